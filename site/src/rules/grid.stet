@@ -1,0 +1,39 @@
+// The map is a grid of square cells, in rows from the open sea in the north to the land in the
+// south. A place on it is measured in cells from the northwest corner.
+import shading { Vec2, vec2 }
+
+pub const columns = 192
+pub const rows = 80
+pub const cell_count = columns * rows
+pub const cell_meters = 10
+
+pub type Cell = Int where 0 <= it < cell_count
+
+pub table Side | dx: Int | dy: Int {
+  north        | 0       | -1
+  east         | 1       | 0
+  south        | 0       | 1
+  west         | -1      | 0
+}
+
+// Past an edge of the map, this is the nearest cell inside.
+pub fn cell_at(column: Int, row: Int) -> Cell {
+  row.clamp(0, rows - 1) * columns + column.clamp(0, columns - 1)
+}
+
+pub fn cell_under(place: Vec2) -> Cell {
+  cell_at(place.x.to_int_clamped(0, columns), place.y.to_int_clamped(0, rows))
+}
+
+pub fn center_of(cell: Cell) -> Vec2 { vec2(F32(cell % columns), F32(cell / columns)) + 0.5 }
+
+// A cell on an edge of the map is its own neighbor on that side.
+pub fn neighbor(cell: Cell, side: Side) -> Cell {
+  cell_at(cell % columns + side.dx, cell / columns + side.dy)
+}
+
+expect neighbor(cell_at(5, 7), :north) == cell_at(5, 6)
+expect neighbor(cell_at(columns - 1, 7), :east) == cell_at(columns - 1, 7)
+expect cell_under(vec2(-3, 2.9)) == cell_at(0, 2)
+
+test "a cell is under its own center" (cell: Cell) { expect cell_under(center_of(cell)) == cell }

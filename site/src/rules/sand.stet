@@ -1,0 +1,96 @@
+// The ledger of all the world's sand. Other modules may ask for any move at all. This one decides
+// how much of it happens, so that they can't make sand, lose it, or move it without waves.
+import ./grid { Cell, Side, cell_count }
+import ./pile { Color, Grains, Pile }
+
+// The strength of the waves, in thousandths of the worst storm's.
+pub const storm_energy = 1000
+pub type Energy = Int where 0 <= it <= storm_energy
+
+// The most sand that waves of this strength can shift from a cell in a day.
+pub fn allowance(energy: Energy) -> Grains { energy * 600 }
+
+// `leaving` and `arriving` go to and from the shore that lies past the map's ends.
+pub type Route = toward(Side) | leaving | arriving
+pub data Move { cell: Cell, route: Route, grains: Grains }
+
+pub type Sand {
+  pub readonly cells: List<Pile>,
+  pub readonly past_ends: Pile,
+  pub readonly quarry: Pile,
+  pub readonly supply: Pile,
+}
+  claim @cells.size == cell_count
+  // Every grain of every color is on the map, past its ends or still in the quarry.
+  claim every color: Color {
+    @cells.sum(pile => pile.count(color)) + @past_ends.count(color) + @quarry.count(color)
+      == @supply.count(color)
+  }
+
+pub fn Sand.new(take cells: List<Pile>, past_ends: Pile, quarry: Pile) -> Sand {
+  require cells.size == cell_count
+
+  var supply = past_ends
+  supply.add(quarry)
+  for pile in cells { supply.add(pile) }
+  Sand { cells, past_ends, quarry, supply }
+}
+
+// Makes a day's moves in order, cutting them short once a cell has used up its allowance.
+pub fn Sand.wash(edit self, moves: [Move], energy: [Energy]) {
+  require energy.size == cell_count
+  claim @supply == old @supply and @quarry == old @quarry
+  claim every cell in 0..cell_count {
+    @cells[cell].total() >= (old @cells)[cell].total() - allowance(energy[cell])
+  }
+
+  var spent = List.filled(cell_count, 0)
+  for move in moves {
+    invariant every cell in 0..cell_count {
+      spent[cell] <= allowance(energy[cell])
+        and @cells[cell].total() >= (old @cells)[cell].total() - spent[cell]
+    }
+
+    grains = min(move.grains, allowance(energy[move.cell]) - spent[move.cell])
+    spent[move.cell] += grains
+    @carry(move.cell, move.route, grains)
+  }
+}
+
+fn Sand.carry(edit self, cell: Cell, route: Route, most: Grains) {
+  claim @supply == old @supply and @quarry == old @quarry
+  claim every other in 0..cell_count {
+    @cells[other].total() >= (old @cells)[other].total() - (if other == cell { most } else { 0 })
+  }
+
+  match route {
+    :toward(side) => {
+      load = @cells[cell].scoop(most)
+      @cells[cell].remove(load)
+      @cells[grid.neighbor(cell, side)].add(load)
+    }
+    :leaving => {
+      load = @cells[cell].scoop(most)
+      @cells[cell].remove(load)
+      @past_ends.add(load)
+    }
+    :arriving => {
+      load = @past_ends.pick(:natural, most)
+      @past_ends.remove(load)
+      @cells[cell].add(load)
+    }
+  }
+}
+
+// Fills a cell from the quarry, up to the top of the beach, and returns how much that took.
+pub fn Sand.fill(edit self, cell: Cell, color: Color, most: Grains) -> Grains {
+  claim @supply == old @supply and result <= most
+  claim @quarry.count(color) == (old @quarry).count(color) - result
+  claim @cells[cell].count(color) == (old @cells)[cell].count(color) + result
+
+  room = max(pile.full - @cells[cell].total(), 0)
+  load = @quarry.pick(color, min(most, room))
+  @quarry.remove(load)
+  @cells[cell].add(load)
+  load.total()
+}
