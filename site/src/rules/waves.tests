@@ -1,0 +1,50 @@
+import ./grid { cell_at }
+
+fn open_water() -> List<Pile> { List.filled(cell_count, Pile {}) }
+
+// Covers part of row 20.
+fn row_of(cover: Cover, from: Int, to: Int) -> List<Cover> {
+  var covers = List.filled(cell_count, Cover.open)
+  for column in from..to { covers[cell_at(column, 20)] = cover }
+  covers
+}
+
+test "open water gets the whole swell, headed the way that it slants" {
+  slant = each(-50, -20, 0, 35)
+  waves = Waves(Swell { slant, energy: 800 }, open_water(), row_of(:open, 0, 0))
+  expect waves.energy.all(energy => energy == 800)
+  expect waves.heading(cell_at(90, 40)).normalize_or_zero().dot(heading_of(F32(slant))) > 0.999
+  expect shading.sign(heading_of(F32(slant)).x) == shading.sign(F32(slant))
+}
+
+test "a shadow falls on the side away from the swell" {
+  side = each(-1, 1)
+  waves = Waves(Swell { slant: 45 * side, energy: 800 }, open_water(), row_of(:wall, 80, 100))
+  expect waves.energy[cell_at(90 + 10 * side, 28)] < 250
+  expect waves.energy[cell_at(90 - 12 * side, 28)] == 800
+  expect waves.energy[cell_at(90, 19)] == 800
+}
+
+test "waves turn in toward the middle of a shadow" {
+  waves = Waves(Swell { slant: 0, energy: 800 }, open_water(), row_of(:wall, 80, 100))
+  expect waves.heading(cell_at(83, 30)).x > 0.2 and waves.heading(cell_at(96, 30)).x < -0.2
+}
+
+test "nothing gets past an unbroken wall" (swell: Swell) {
+  waves = Waves(swell, open_water(), row_of(:wall, 0, columns))
+  expect waves.energy[cell_at(0, 20)..].all(energy => energy == 0)
+}
+
+// It's under 35%, since a slanting wave crosses more than one of the barrier's cells.
+test "a barrier lets about a third of the waves through" {
+  waves = Waves(Swell { slant: 20, energy: 800 }, open_water(), row_of(:barrier, 0, columns))
+  expect waves.energy[cell_at(90, 40)] == 238
+}
+
+test "a bank of sand shelters the water behind it, unless it's under water" {
+  (height, behind) = each((pile.full, 0), (sea_level, 800))
+  var cells = open_water()
+  cells[cell_at(0, 20)..cell_at(0, 26)].fill(Pile { natural: height })
+  waves = Waves(Swell { slant: 20, energy: 800 }, cells, row_of(:open, 0, 0))
+  expect waves.energy[cell_at(90, 40)] == behind
+}
