@@ -32,6 +32,14 @@ pub fn neighbor(cell: Cell, side: Side) -> Cell {
   cell_at(cell % columns + side.dx, cell / columns + side.dy)
 }
 
+// How far a place is from the nearest point of the straight line between two others.
+pub fn distance_to_line(place: Vec2, from: Vec2, to: Vec2) -> F32 {
+  along = (place - from).dot(to - from) / max((to - from).length_squared(), 0.0001)
+  (place - from.mix(to, shading.saturate(along))).length()
+}
+
+expect distance_to_line(vec2(2, 3), vec2(0, 0), vec2(4, 0)) == 3
+expect distance_to_line(vec2(7, 4), vec2(0, 0), vec2(4, 0)) == 5
 expect neighbor(cell_at(5, 7), :north) == cell_at(5, 6)
 expect neighbor(cell_at(columns - 1, 7), :east) == cell_at(columns - 1, 7)
 expect cell_under(vec2(-3, 2.9)) == cell_at(0, 2)

@@ -15,6 +15,9 @@ pub data Pile { natural: Grains = 0, pink: Grains = 0, violet: Grains = 0, orang
 
 pub fn Pile.total(self) -> Grains { @natural + @pink + @violet + @orange }
 
+// This is 0 on the bare seabed, and 1 at the top of the beach.
+pub fn Pile.height(self) -> F32 { F32(@total()) / full }
+
 pub fn Pile.is_dry(self) -> Bool { @total() >= sea_level }
 
 pub fn Pile.count(self, color: Color) -> Grains {

@@ -1,0 +1,65 @@
+// One coast: its sand, what has been built on it, and the waves that it had today.
+import shading
+import ./drift
+import ./geography
+import ./grid { Cell, cell_count }
+import ./pile { Color, Grains, Pile }
+import ./sand { Sand, allowance }
+import ./waves { Cover, Waves }
+import ./weather { Swell }
+
+const sand_past_ends = 20_000 * pile.full
+const quarry_stock = 400 * pile.full
+
+pub type Coast {
+  pub readonly sand: Sand,
+  pub readonly covers: List<Cover>,
+  pub readonly waves: Waves,
+  pub readonly days: Int = 0,
+}
+  claim @covers.size == cell_count
+
+pub fn Coast.new() -> Coast {
+  cells = List.filled_by(cell_count, cell => Pile { natural: geography.sand_at(cell) })
+  covers = List.filled(cell_count, Cover.open)
+  quarry = Pile { pink: quarry_stock, violet: quarry_stock, orange: quarry_stock }
+  Coast {
+    waves: Waves(Swell { slant: weather.usual_slant, energy: weather.fair_energy }, cells, covers),
+    sand: Sand(cells, Pile { natural: sand_past_ends }, quarry),
+    covers,
+  }
+}
+
+pub fn Coast.pass_day(edit self, swell: Swell) {
+  claim @waves.swell == swell and @days == old @days + 1
+  claim @sand.supply == old @sand.supply and @sand.quarry == old @sand.quarry
+  claim @covers == old @covers
+
+  // A cell loses no more sand than the waves that reach it allow.
+  claim waves.is_reduced(@waves.energy, swell.energy, @covers)
+  claim every cell in 0..cell_count {
+    @sand.cells[cell].total() >= (old @sand).cells[cell].total() - allowance(@waves.energy[cell])
+  }
+
+  // However bad the storm, it never takes the ground from under a wall.
+  claim every cell in 0..cell_count {
+    if @covers[cell] == :wall { @sand.cells[cell].total() >= (old @sand).cells[cell].total() }
+  }
+
+  @waves = Waves(swell, @sand.cells, @covers)
+  moves = drift.plan(@sand.cells, @covers, @waves)
+  @sand.wash(moves, @waves.energy)
+  @days += 1
+}
+
+// How many cells' depth of land a column has. It counts a share of each cell at the water's edge,
+// so that it changes smoothly.
+pub fn Coast.land_in(self, column: Int) -> F32 {
+  var land: F32 = 0
+  for row in 0..grid.rows {
+    above_sea = @sand.cells[grid.cell_at(column, row)].total() - pile.sea_level
+    land += shading.saturate(0.5 + F32(above_sea) * 4 / pile.full)
+  }
+
+  land
+}

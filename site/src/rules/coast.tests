@@ -1,0 +1,33 @@
+import ./grid { cell_at }
+
+fn after(days: Int, slant: weather.Slant, energy: sand.Energy) -> Coast {
+  var coast = Coast()
+  for _ in 0..days { coast.pass_day(Swell { slant, energy }) }
+  coast
+}
+
+fn Coast.dry_cells_in(self, column: Int, rows: Int) -> Int {
+  List.filled_by(rows, row => @sand.cells[cell_at(column, row)]).count(pile => pile.is_dry())
+}
+
+test "a flat calm moves nothing" { expect after(3, 30, 0).sand == Coast().sand }
+
+test "a swell from the west grows the spit across the bay, and one from the east doesn't" {
+  expect Coast().dry_cells_in(144, 55) == 0
+  expect after(400, -32, 500).dry_cells_in(144, 50) == 0
+
+  coast = after(400, 32, 500)
+  expect coast.dry_cells_in(144, 50) >= 2
+  lagoon = cell_at(140, 55)
+  expect not coast.sand.cells[lagoon].is_dry() and coast.waves.energy[lagoon] < 100
+}
+
+test "a storm drags the beach offshore, and fair weather brings it back" {
+  var coast = after(100, 0, 400)
+  offshore = cell_at(60, 31)
+  before = coast.sand.cells[offshore].total()
+  for _ in 0..100 { coast.pass_day(Swell { slant: 0, energy: 1000 }) }
+  stormy = coast.sand.cells[offshore].total()
+  for _ in 0..200 { coast.pass_day(Swell { slant: 0, energy: 400 }) }
+  expect stormy > before * 3 / 2 and stormy > coast.sand.cells[offshore].total() * 3 / 2
+}

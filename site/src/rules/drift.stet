@@ -1,0 +1,88 @@
+// Where the waves would take the sand in a day. Each cell looks only at its own waves and at its
+// neighbors, and beaches, spits and bars all come from that. The ledger has the last word.
+import shading { Vec2, saturate, vec2 }
+import ./geography
+import ./grid { Cell, Side, cell_count }
+import ./pile { Pile }
+import ./sand { Move, storm_energy }
+import ./waves { Cover, Waves }
+
+// These are shares of a full cell that the worst storm moves in a day.
+const longshore_rate = 0.5
+const slump_rate = 0.22
+const shoreward_rate = 0.03
+
+// The sand as the day begins, where a height of 1 is the top of the beach.
+type Bed { heights: List<F32>, covers: [Cover] }
+
+pub fn plan(cells: [Pile], covers: [Cover], waves: Waves) -> List<Move> {
+  bed = Bed { heights: cells.map(pile => pile.height()), covers }
+  var moves = List<Move>()
+  for cell in 0..cell_count {
+    if waves.energy[cell] > 0 and bed.heights[cell] > 0.001 { bed.stir(cell, waves, edit moves) }
+  }
+
+  for row in 0..grid.rows {
+    for cell in [grid.cell_at(0, row), grid.cell_at(grid.columns - 1, row)] {
+      moves.push(trade_past_end(cell, cells[cell]))
+    }
+  }
+
+  moves
+}
+
+// The shore past the map's ends keeps its shape, so it takes any surplus and makes up any lack.
+fn trade_past_end(cell: Cell, pile: Pile) -> Move {
+  surplus = pile.total() - geography.sand_at(cell)
+  Move { cell, route: if surplus > 0 { :leaving } else { :arriving }, grains: surplus.abs() }
+}
+
+// Sand that the waves have stirred up goes where they push it, and also slumps downhill.
+fn Bed.stir(self, cell: Cell, waves: Waves, edit moves: List<Move>) {
+  strength = F32(waves.energy[cell]) / storm_energy
+  height = @heights[cell]
+  push = wave_push(height, @uphill(cell), waves.heading(cell), strength)
+  for side in Side.all {
+    next = grid.neighbor(cell, side)
+    if @covers[next] == :wall { continue }
+    room = saturate((1.05 - @heights[next]) * 5)
+    pushed = max(push.x * F32(side.dx) + push.y * F32(side.dy), 0) * room
+    slumped = max(height - @heights[next], 0) * slump_rate
+    grains = ((pushed + slumped) * strength * pile.full).to_int_clamped(0, pile.full)
+    if grains > 0 { moves.push(Move { cell, route: :toward(side), grains }) }
+  }
+}
+
+fn wave_push(height: F32, uphill: Vec2, heading: Vec2, strength: F32) -> Vec2 {
+  // Sand is loosest in the surf, halfway between the seabed and the top of the beach.
+  looseness = max(height * (1 - height), 0)
+
+  // The slanting part of a wave runs along the shore, and is weak where the shore faces away.
+  facing = heading.dot(uphill)
+  longshore = (heading - uphill * facing) * (saturate(0.25 + facing) * min(height * 2, 1))
+
+  // Gentle waves pile a beach up steeply. Storms don't, so they leave its sand offshore.
+  piling = uphill * (slump_rate / (0.8 + strength * 1.1))
+  shoreward = vec2(0, shoreward_rate * (1 - height) * (1 - height))
+  (longshore * longshore_rate + piling + shoreward) * looseness
+}
+
+// The direction in which the bed rises. It's shorter where the bed is nearly flat.
+fn Bed.uphill(self, cell: Cell) -> Vec2 {
+  (southeast, northeast) = (@rise(cell, 1, 1), @rise(cell, 1, -1))
+  slope = vec2(
+    @rise(cell, 1, 0) * 2 + southeast + northeast,
+    @rise(cell, 0, 1) * 2 + southeast - northeast,
+  )
+  slope / (slope.length() + @heights[cell] * 0.16)
+}
+
+fn Bed.rise(self, cell: Cell, dx: Int, dy: Int) -> F32 {
+  @height_beside(cell, dx, dy) - @height_beside(cell, -dx, -dy)
+}
+
+// The sand that's buried under a wall has no part in the slope beside it.
+fn Bed.height_beside(self, cell: Cell, dx: Int, dy: Int) -> F32 {
+  other = grid.cell_at(cell % grid.columns + dx, cell / grid.columns + dy)
+  @heights[if @covers[other] == :wall { cell } else { other }]
+}
