@@ -1,5 +1,5 @@
 // One coast: its sand, what has been built on it, and the waves that it had today.
-import shading
+import shading { Vec2 }
 import ./drift
 import ./geography
 import ./grid { Cell, cell_count }
@@ -9,7 +9,11 @@ import ./waves { Cover, Waves }
 import ./weather { Swell }
 
 const sand_past_ends = 20_000 * pile.full
-const quarry_stock = 400 * pile.full
+
+// One truck on the map stands for a convoy, which brings this much and spreads it this far.
+pub const load = 12 * pile.full
+const load_reach = 6
+const quarry_stock = 60 * load
 
 pub type Coast {
   pub readonly sand: Sand,
@@ -50,6 +54,27 @@ pub fn Coast.pass_day(edit self, swell: Swell) {
   moves = drift.plan(@sand.cells, @covers, @waves)
   @sand.wash(moves, @waves.energy)
   @days += 1
+}
+
+pub fn Coast.set_covers(edit self, take covers: List<Cover>) {
+  require covers.size == cell_count
+
+  @covers = covers
+}
+
+// Tips a load of sand from the quarry, which fills the nearest cells that have room. Returns how
+// much was tipped, which is less than a load if there was no room for it or the quarry ran out.
+pub fn Coast.tip_load(edit self, place: Vec2, color: Color) -> Grains {
+  claim @sand.supply == old @sand.supply and result <= load
+  claim @sand.quarry.count(color) == (old @sand).quarry.count(color) - result
+  claim @days == old @days and @waves.swell == old @waves.swell
+
+  var tipped: Grains = 0
+  for cell in grid.cells_around(place, load_reach) {
+    if @covers[cell] != :wall { tipped += @sand.fill(cell, color, load - tipped) }
+  }
+
+  tipped
 }
 
 // How many cells' depth of land a column has. It counts a share of each cell at the water's edge,

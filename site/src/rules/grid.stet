@@ -32,6 +32,16 @@ pub fn neighbor(cell: Cell, side: Side) -> Cell {
   cell_at(cell % columns + side.dx, cell / columns + side.dy)
 }
 
+// The cells whose centers are within reach of a place, with the nearest first.
+pub fn cells_around(place: Vec2, reach: F32) -> List<Cell> {
+  var near = List<Cell>()
+  for cell in 0..cell_count {
+    if (center_of(cell) - place).length() <= reach { near.push(cell) }
+  }
+
+  near.sorted_by(cell => (center_of(cell) - place).length())
+}
+
 // How far a place is from the nearest point of the straight line between two others.
 pub fn distance_to_line(place: Vec2, from: Vec2, to: Vec2) -> F32 {
   along = (place - from).dot(to - from) / max((to - from).length_squared(), 0.0001)

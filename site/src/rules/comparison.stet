@@ -1,0 +1,74 @@
+// The real coast, beside a ghost of it on which nobody ever builds.
+import shading { Vec2 }
+import ./coast { Coast }
+import ./grid
+import ./pile { Color, Grains }
+import ./towns { Town }
+import ./weather { Swell }
+import ./works { Work }
+
+pub type Comparison {
+  pub readonly real: Coast,
+  pub readonly ghost: Coast,
+  pub readonly works: List<Work> = [],
+  pub readonly is_touched: Bool = false,
+}
+  // Neither coast can be a day ahead of the other, or have had a different swell today.
+  claim @real.days == @ghost.days and @real.waves.swell == @ghost.waves.swell
+  // Both have the same sand in all, and nothing stands on the ghost.
+  claim @real.sand.supply == @ghost.sand.supply
+  claim every cover in @ghost.covers { cover == :open }
+  // So nobody is blamed for the weather: until someone acts, the two don't differ by a grain.
+  claim @is_touched or identical(@real, @ghost)
+
+pub fn Comparison.new() -> Comparison {
+  start = Coast()
+  Comparison { real: start, ghost: start }
+}
+
+pub fn Comparison.pass_day(edit self, swell: Swell) {
+  claim @ghost.days == old @ghost.days + 1 and @ghost.waves.swell == swell
+
+  @real.pass_day(swell)
+  @ghost.pass_day(swell)
+}
+
+pub fn Comparison.build(edit self, work: Work) {
+  claim identical(@ghost, old @ghost) and identical(@real.sand, old @real.sand)
+
+  @is_touched = true
+  @works.push(work)
+  @real.set_covers(works.covers_of(@works))
+}
+
+// The position in `works` of the nearest one, if it's near enough to be pointed at.
+pub fn Comparison.work_near(self, place: Vec2) -> Size? {
+  nearest = try @works.min_by(work => work.distance_to(place))
+  if nearest.distance_to(place) > 4 { return none }
+  @works.find(nearest)
+}
+
+// Returns false if there's nothing near that place.
+pub fn Comparison.remove_near(edit self, place: Vec2) -> Bool {
+  claim identical(@ghost, old @ghost) and identical(@real.sand, old @real.sand)
+
+  position = @work_near(place) else return false
+  @is_touched = true
+  _ = @works.remove(position)
+  @real.set_covers(works.covers_of(@works))
+  true
+}
+
+pub fn Comparison.tip_load(edit self, place: Vec2, color: Color) -> Grains {
+  claim identical(@ghost, old @ghost)
+
+  @is_touched = true
+  @real.tip_load(place, color)
+}
+
+// How many meters wider a town's shore is than the ghost's, on average. A loss is negative.
+pub fn Comparison.gain_of(self, town: Town) -> F32 {
+  var cells: F32 = 0
+  for column in town.west..town.east { cells += @real.land_in(column) - @ghost.land_in(column) }
+  cells * grid.cell_meters / F32(town.east - town.west)
+}

@@ -1,0 +1,93 @@
+import shading { vec2 }
+import ./grid { Cell, cell_at }
+
+const border_wall = Work { kind: :wall, from: vec2(42, 48), to: vec2(42, 24) }
+
+fn Comparison.pass_days(edit self, days: Int, slant: weather.Slant) {
+  for _ in 0..days { @pass_day(Swell { slant, energy: 600 }) }
+}
+
+fn mean_column(coast: Coast, color: Color) -> Int {
+  var weighted = 0
+  for cell, pile in coast.sand.cells { weighted += pile.count(color) * (cell % grid.columns) }
+  weighted / coast.sand.cells.sum(pile => pile.count(color))
+}
+
+test "a wall feeds the town that the sand comes from, and starves the next" {
+  (slant, fed, starved) =
+    each((32, Town.upton, Town.middlewick), (-32, Town.middlewick, Town.upton))
+  var coasts = Comparison()
+  coasts.build(border_wall)
+  coasts.pass_days(400, slant)
+  expect coasts.gain_of(fed) > 5 and coasts.gain_of(starved) < -5
+  expect coasts.gain_of(:last_haven).abs() < 0.5
+}
+
+test "a bar grows out toward a barrier, even when the swell comes straight in" {
+  var coasts = Comparison()
+  coasts.build(Work { kind: :barrier, from: vec2(55, 28), to: vec2(69, 28) })
+  coasts.pass_days(600, 0)
+  expect coasts.real.land_in(62) > coasts.ghost.land_in(62) + 1
+  expect coasts.real.land_in(73) < coasts.ghost.land_in(73)
+}
+
+test "colored sand travels the way that the waves slant" {
+  side = each(-1, 1)
+  var coasts = Comparison()
+  expect coasts.tip_load(vec2(60, 35), :pink) == coast.load
+  coasts.pass_days(200, 32 * side)
+  expect (mean_column(coasts.real, :pink) - 60) * side >= 2
+  expect coasts.gain_of(:middlewick) > 2
+}
+
+test "sand can't be tipped on high ground, or once the quarry is empty" {
+  var coasts = Comparison()
+  expect coasts.tip_load(vec2(60, 75), :pink) == 0
+  for k in 0..60 {
+    expect coasts.tip_load(vec2(F32(k) * 3 + 5, 10), :pink) == coast.load
+  }
+
+  expect coasts.tip_load(vec2(60, 25), :pink) == 0
+  expect coasts.tip_load(vec2(60, 25), :violet) == coast.load
+}
+
+test "removing takes away the nearest work, and leaves one that crossed it" {
+  var coasts = Comparison()
+  coasts.build(border_wall)
+  coasts.build(Work { kind: :barrier, from: vec2(35, 28), to: vec2(50, 28) })
+  expect coasts.real.covers[cell_at(42, 28)] == :wall
+  expect not coasts.remove_near(vec2(90, 30))
+  expect coasts.remove_near(vec2(43, 31))
+  expect coasts.real.covers[cell_at(42, 28)] == :barrier
+  expect coasts.real.covers[cell_at(42, 40)] == :open
+}
+
+test "no sand gets through a slanting wall" {
+  var coasts = Comparison()
+  coasts.build(Work { kind: :wall, from: vec2(50, 50), to: vec2(80, 20) })
+  _ = coasts.tip_load(vec2(56, 34), :pink)
+  coasts.pass_days(200, 32)
+  for cell, pile in coasts.real.sand.cells {
+    expect pile.pink == 0 or cell % grid.columns + cell / grid.columns < 99
+  }
+}
+
+type Deed = day(Swell) | build(works.Kind, Cell, Cell) | remove(Cell) | tip(Cell, Color)
+
+test "whatever people do, the ghost is the coast that the same days make alone" (deeds: [Deed; 6]) {
+  var coasts = Comparison(), alone = Coast()
+  for deed in deeds {
+    match deed {
+      :day(swell) => {
+        coasts.pass_day(swell)
+        alone.pass_day(swell)
+      }
+      :build(kind, from, to) =>
+        coasts.build(Work { kind, from: grid.center_of(from), to: grid.center_of(to) })
+      :remove(cell) => _ = coasts.remove_near(grid.center_of(cell))
+      :tip(cell, color) => _ = coasts.tip_load(grid.center_of(cell), color)
+    }
+  }
+
+  expect coasts.ghost == alone
+}

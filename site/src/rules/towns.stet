@@ -1,0 +1,15 @@
+// The four towns, from west to east. Each has the shore from its `west` column up to its `east`.
+pub table Town | label: Str   | west: Int | east: Int {
+  upton        | "Upton"      | 0         | 42
+  middlewick   | "Middlewick" | 42        | 84
+  netherby     | "Netherby"   | 84        | 126
+  last_haven   | "Last Haven" | 126       | 192
+}
+
+pub fn Town.middle(self) -> F32 { F32(@west + @east) / 2 }
+
+pub fn town_at(x: F32) -> Town {
+  Town.all.first_where(town => x < F32(town.east)) else :last_haven
+}
+
+expect town_at(-3) == :upton and town_at(42) == :middlewick and town_at(200) == :last_haven
