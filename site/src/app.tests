@@ -1,0 +1,81 @@
+import test_tabs { BrowserTab, css, open_blank_tab, open_tab, wait }
+
+with test_tabs
+
+// The window is 192 cells by 120, at five pixels to a cell, and its top is 17 cells above the map.
+fn open_coast() -> BrowserTab {
+  tab = open_blank_tab()
+  tab.add_gpu()
+  tab.resize(960, 600)
+  tab.set_frame_rate(10)
+  tab.set_gpu_drawing(false)
+  tab.visit("/")
+  wait(400ms)
+  tab
+}
+
+// The GPU is slow in a test, so a frame is only drawn when there's something to look at.
+fn draw(tab: BrowserTab) {
+  tab.set_gpu_drawing(true)
+  wait(200ms)
+}
+
+fn let_pass(tab: BrowserTab, time: Duration) {
+  tab.set_gpu_drawing(false)
+  wait(time)
+}
+
+data Seen { r: Int, g: Int, b: Int }
+
+// The color at a place on the map.
+fn look(tab: BrowserTab, x: F64, y: F64) -> Seen {
+  color = tab.color_at(css("canvas"), x * 5.0, (y + 17.0) * 5.0)
+  Seen { r: color.r, g: color.g, b: color.b }
+}
+
+// The color of each pixel along a row of the map.
+fn look_across(tab: BrowserTab, from_x: Int, to_x: Int, y: F64) -> List<Seen> {
+  List.filled_by((to_x - from_x) * 5, k => look(tab, F64(from_x) + F64(k) / 5.0, y))
+}
+
+fn Seen.is_water(self) -> Bool { @b > @r + 30 and @g > @r + 30 }
+fn Seen.is_sand(self) -> Bool { @r > 190 and @r > @g > @b + 20 and @r - @g < 40 }
+fn Seen.is_white(self) -> Bool { min(@r, min(@g, @b)) > 215 }
+fn Seen.is_green(self) -> Bool { @g > @r + 10 and @g > @b + 10 }
+
+test "the first screen has the sea, the surf, the beach, the dunes and a spit" {
+  set_time_limit(120s)
+  tab = open_coast()
+  draw(tab)
+  expect look(tab, 96.0, 15.0).is_water()
+  expect look(tab, 96.0, 15.0).g < look(tab, 96.0, 28.0).g
+  expect look_across(tab, 60, 80, 33.5).any(seen => seen.is_white())
+  expect look(tab, 84.0, 40.0).is_sand()
+  expect look_across(tab, 82, 86, 44.5).any(seen => seen.is_green())
+  expect look(tab, 136.0, 43.5).is_sand() and look(tab, 138.0, 51.0).is_water()
+}
+
+test "the waves move in the open, and leave the water behind the spit still" {
+  set_time_limit(120s)
+  tab = open_coast()
+  draw(tab)
+  (open, sheltered) = (look_across(tab, 90, 96, 20.0), look(tab, 135.0, 49.0))
+  let_pass(tab, 1s)
+  draw(tab)
+  later = look_across(tab, 90, 96, 20.0)
+  expect List.filled_by(open.size, k => (open[k].g - later[k].g).abs()).any(change => change > 10)
+  expect (look(tab, 135.0, 49.0).g - sheltered.g).abs() <= 5
+}
+
+test "the coast is drawn again after the GPU is lost" {
+  set_time_limit(120s)
+  tab = open_coast()
+  tab.lose_gpu(missing_for: 1s)
+  wait(3s)
+  draw(tab)
+  expect look(tab, 96.0, 15.0).is_water() and look(tab, 84.0, 40.0).is_sand()
+}
+
+test "a browser without WebGPU is told so" {
+  expect open_tab("/").is_visible("This page needs WebGPU.")
+}

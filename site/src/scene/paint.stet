@@ -1,0 +1,21 @@
+// What all the shaders share: the moment that's being drawn, and a few ways to make marks.
+import shading { Vec2, floor, noise, smoothstep, vec2 }
+
+// The sun is in the northwest, so this is the way that shadows fall.
+pub const shadow_way = vec2(0.8, 0.6)
+
+// `pixel` is the width of one pixel in cells, `heading` is the way that the swell runs, and `storm`
+// goes from 0 in fair weather to 1.
+pub data Sky { time: F32, pixel: F32, heading: Vec2, storm: F32 }
+
+// How much of a pixel is inside a shape, given its distance outside the shape's edge.
+pub fn Sky.inside(self, distance: F32) -> F32 { smoothstep(@pixel * 0.7, @pixel * -0.7, distance) }
+
+// Noise with both large and small bumps, from 0 to 1.
+pub fn rough_noise(place: Vec2) -> F32 {
+  turned = place.rotate(vec2(1.7, 1.3))
+  noise(place) * 0.54 + noise(turned + 17) * 0.3 + noise(turned.rotate(vec2(1.7, 1.3))) * 0.16
+}
+
+// A random number from 0 to 1, which is the same all over each unit square.
+pub fn patch(place: Vec2) -> F32 { noise(place.map(floor)) }

@@ -1,0 +1,57 @@
+// Draws the world from the ground up. Everything that's kept on the GPU is in a Scene.
+import browser
+import graphics { Frame, RenderPass }
+import shading { Rgb, Vec2, smoothstep, vec2 }
+import ../rules/waves
+import ../world { World }
+import ./chart { Chart }
+import ./framing { Framing }
+import ./land
+import ./paint { Sky }
+import ./sea
+import ./survey { Survey }
+
+pub type Scene { survey: Survey, chart: Chart, surveyed_day: Int }
+
+pub fn Scene.new(world: World) -> Scene {
+  Scene {
+    survey: Survey(world.coasts, waves.heading_of(world.shown_slant)),
+    chart: Chart(),
+    surveyed_day: world.weather.day,
+  }
+}
+
+pub fn Scene.follow(edit self, world: World) {
+  days = world.weather.day - replace(edit @surveyed_day, world.weather.day)
+  if days > 0 { @survey.sound(world.coasts) }
+  @survey.refine(waves.heading_of(world.shown_slant), F32(days))
+  @chart.redraw(@survey)
+}
+
+pub fn Scene.draw(self, world: World, canvas: HTMLCanvasElement) {
+  var frame = Frame.new(canvas)
+  view = Framing(F32(frame.width), F32(frame.height))
+  (long_side, short_side) = (max(frame.width, frame.height), min(frame.width, frame.height))
+  sky = Sky {
+    time: F32(world.time),
+    pixel: view.camera.size.x / F32(long_side),
+    heading: waves.heading_of(world.shown_slant),
+    storm: world.weather.storminess(),
+  }
+
+  map = frame.render_to_texture(long_side, short_side, shading.transparent, (edit pass) => {
+    pass.camera = view.camera
+    @draw_ground(edit pass, sky)
+  })
+
+  frame.render_to_screen(shading.black, (edit pass) => {
+    pass.fill(pixel => pixel.sample(map, view.upright(pixel.uv)).rgb())
+  })
+}
+
+fn Scene.draw_ground(self, edit pass: RenderPass, sky: Sky) {
+  pass.fill(pixel => {
+    here = @chart.read(pixel.position_2d())
+    sea.flood(land.ground(here), here, sky)
+  })
+}

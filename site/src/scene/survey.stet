@@ -1,0 +1,119 @@
+// What the picture needs to know about each cell. The GPU works out part of it a little at each
+// frame, from the cell's neighbors. None of it feeds back into the rules.
+import gpu
+import graphics { Grid }
+import shading { Vec2, Vec3, abs, mix, saturate, smoothstep, sqrt, vec3 }
+import ../rules/comparison { Comparison }
+import ../rules/grid { cell_count, columns, rows }
+import ../rules/pile
+import ../rules/sand { storm_energy }
+
+pub const waterline: F32 = F32(pile.sea_level) / pile.full
+
+// This much comes straight from the rules. `dyes` has the shares of pink, violet and orange sand.
+pub data Sounding {
+  height: F32 = 0,
+  ghost_height: F32 = 0,
+  energy: F32 = 0,
+  wall: F32 = 0,
+  dyes: Vec3 = Vec3.zero(),
+}
+
+// `inland` is the distance from the water's edge, and is negative at sea. `lag` is how many cells a
+// wave's crest has fallen behind where it would be in open water. `turf` is 1 on ground that the
+// sea has never come near, and `grass` is how well dune grass has taken hold.
+pub data Site { inland: F32 = 0, lag: F32 = 0, turf: F32 = 1, grass: F32 = 1 }
+
+pub type Survey {
+  pub readonly soundings: Grid<Sounding>,
+  pub readonly sites: Grid<Site>,
+  spare_sites: Grid<Site>,
+}
+
+pub fn Survey.new(coasts: Comparison, heading: Vec2) -> Survey {
+  blank = Grid.filled(columns, rows, Site {})
+  soundings = Grid.filled(columns, rows, Sounding {})
+  var survey = Survey { soundings, sites: blank, spare_sites: blank }
+  survey.sound(coasts)
+  for _ in 0..rows + 20 { survey.refine(heading, 0) }
+  survey.sites.update((_, _, edit site) => {
+    site.turf = smoothstep(1.5, 3, site.inland)
+    site.grass = smoothstep(4.5, 8, site.inland)
+  })
+
+  survey
+}
+
+pub fn Survey.sound(edit self, coasts: Comparison) {
+  @soundings.cells = gpu.Buffer.of(List.filled_by(cell_count, cell => {
+    here = coasts.real.sand.cells[cell]
+    Sounding {
+      height: here.height(),
+      ghost_height: coasts.ghost.sand.cells[cell].height(),
+      energy: F32(coasts.real.waves.energy[cell]) / storm_energy,
+      wall: if coasts.real.covers[cell] == :wall { 1 } else { 0 },
+      dyes: vec3(F32(here.pink), F32(here.violet), F32(here.orange))
+        / F32(max(here.total(), 50_000)),
+    }
+  }))
+}
+
+pub fn Survey.refine(edit self, heading: Vec2, days: F32) {
+  @spare_sites.update((x, y, edit site) => {
+    sounding = @soundings.at(x, y)
+    around = Around {
+      here: @sites.at(x, y),
+      north: @sites.at(x, y -% 1),
+      east: @sites.at(x +% 1, y),
+      south: @sites.at(x, y +% 1),
+      west: @sites.at(x -% 1, y),
+    }
+
+    inland = around.inland(sounding.height)
+    growth = (smoothstep(4.5, 8, inland) - around.here.grass) * days / 700
+    site = Site {
+      inland,
+      lag: if y == 0 { 0 } else { around.lag(heading, sounding.wall) },
+      turf: min(around.here.turf, smoothstep(0.5, 2.5, inland)),
+      grass: min(around.here.grass + max(growth, 0), smoothstep(0.5, 3, inland)),
+    }
+  })
+
+  swap(edit @sites, edit @spare_sites)
+}
+
+data Around { here: Site, north: Site, east: Site, south: Site, west: Site }
+
+// Near the water's edge the height gives the distance, and from there it spreads outward.
+fn Around.inland(self, height: F32) -> F32 {
+  side: F32 = if height >= waterline { 1 } else { -1 }
+  across = max(min(@west.inland * side, @east.inland * side), -0.5)
+  down = max(min(@north.inland * side, @south.inland * side), -0.5)
+  rise = abs(height - waterline)
+  distance = mix(rise * 5, first_arrival(across, down, 1), smoothstep(0.15, 0.3, rise))
+  mix(@here.inland, min(distance, 40) * side, 0.6)
+}
+
+// Waves slow down in the shallows, which bends their crests toward the beach. They're slower still
+// through a wall, so the crests behind one are those that have curled round its end.
+fn Around.lag(self, heading: Vec2, wall: F32) -> F32 {
+  slowness = 1 + saturate(1 + @here.inland / 16).powi(2) * 1.3 + wall * 5
+  across = min(@west.lag - heading.x, @east.lag + heading.x)
+  down = min(@north.lag - heading.y, @south.lag + heading.y)
+  first_arrival(across, down, slowness)
+}
+
+// When a front reaches a cell, given when it reached the neighbors across from it and above or
+// below it, and the time that it takes to cross one cell.
+fn first_arrival(across: F32, down: F32, crossing: F32) -> F32 {
+  gap = abs(across - down)
+  if gap >= crossing { return min(across, down) + crossing }
+  (across + down + sqrt(2 * crossing * crossing - gap * gap)) / 2
+}
+
+test "the survey finds the distance to the shore, and holds waves back in the shallows" {
+  sites = Survey(Comparison(), shading.vec2(0.6, 0.8)).sites
+  expect abs(sites.at(70, 25).inland + 10.5) < 1 and abs(sites.at(70, 45).inland - 9.5) < 1
+  expect abs(sites.at(70, 10).lag) < 0.1 and sites.at(70, 34).lag > 4
+  expect sites.at(70, 37).grass == 0 and sites.at(70, 50).grass == 1
+}
