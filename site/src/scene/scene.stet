@@ -15,7 +15,7 @@ pub type Scene { survey: Survey, chart: Chart, surveyed_day: Int }
 
 pub fn Scene.new(world: World) -> Scene {
   Scene {
-    survey: Survey(world.coasts, waves.heading_of(world.shown_slant)),
+    survey: Survey(world.snapshot, waves.heading_of(world.shown_slant)),
     chart: Chart(),
     surveyed_day: world.weather.day,
   }
@@ -23,7 +23,7 @@ pub fn Scene.new(world: World) -> Scene {
 
 pub fn Scene.follow(edit self, world: World) {
   days = world.weather.day - replace(edit @surveyed_day, world.weather.day)
-  if days > 0 { @survey.sound(world.coasts) }
+  if days > 0 { @survey.sound(world.snapshot) }
   @survey.refine(waves.heading_of(world.shown_slant), F32(days))
   @chart.redraw(@survey)
 }

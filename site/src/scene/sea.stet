@@ -3,7 +3,7 @@ import math { tau }
 import shading { Rgb, abs, cos, exp, fract, noise, saturate, sin, smoothstep, sqrt, srgb, vec2 }
 import ./chart { Reading }
 import ./paint { Sky, rough_noise }
-import ./survey { waterline }
+import ../engine { waterline }
 
 const wavelength = 8.5
 const wave_speed = 3.6

@@ -1,21 +1,16 @@
 // What the picture needs to know about each cell. The GPU works out part of it a little at each
 // frame, from the cell's neighbors. None of it feeds back into the rules.
-import gpu
+import gpu { Buffer }
 import graphics { Grid }
 import shading { Vec2, Vec3, abs, mix, saturate, smoothstep, sqrt, vec3 }
-import ../rules/comparison { Comparison }
-import ../rules/grid { cell_count, columns, rows }
-import ../rules/pile
-import ../rules/sand { storm_energy }
-
-pub const waterline: F32 = F32(pile.sea_level) / pile.full
+import ../engine { Snapshot, waterline }
+import ../rules/grid { columns, rows }
 
 // This much comes straight from the rules. `dyes` has the shares of pink, violet and orange sand.
 pub data Sounding {
   height: F32 = 0,
   ghost_height: F32 = 0,
   energy: F32 = 0,
-  wall: F32 = 0,
   dyes: Vec3 = Vec3.zero(),
 }
 
@@ -30,11 +25,11 @@ pub type Survey {
   spare_sites: Grid<Site>,
 }
 
-pub fn Survey.new(coasts: Comparison, heading: Vec2) -> Survey {
+pub fn Survey.new(snapshot: Snapshot, heading: Vec2) -> Survey {
   blank = Grid.filled(columns, rows, Site {})
   soundings = Grid.filled(columns, rows, Sounding {})
   var survey = Survey { soundings, sites: blank, spare_sites: blank }
-  survey.sound(coasts)
+  survey.sound(snapshot)
   for _ in 0..rows + 20 { survey.refine(heading, 0) }
   survey.sites.update((_, _, edit site) => {
     site.turf = smoothstep(1.5, 3, site.inland)
@@ -44,18 +39,18 @@ pub fn Survey.new(coasts: Comparison, heading: Vec2) -> Survey {
   survey
 }
 
-pub fn Survey.sound(edit self, coasts: Comparison) {
-  @soundings.cells = gpu.Buffer.of(List.filled_by(cell_count, cell => {
-    here = coasts.real.sand.cells[cell]
-    Sounding {
-      height: here.height(),
-      ghost_height: coasts.ghost.sand.cells[cell].height(),
-      energy: F32(coasts.real.waves.energy[cell]) / storm_energy,
-      wall: if coasts.real.covers[cell] == :wall { 1 } else { 0 },
-      dyes: vec3(F32(here.pink), F32(here.violet), F32(here.orange))
-        / F32(max(here.total(), 50_000)),
+pub fn Survey.sound(edit self, snapshot: Snapshot) {
+  (heights, ghost_heights) = (Buffer.of(snapshot.heights), Buffer.of(snapshot.ghost_heights))
+  (energy, pink) = (Buffer.of(snapshot.energy), Buffer.of(snapshot.pink))
+  (violet, orange) = (Buffer.of(snapshot.violet), Buffer.of(snapshot.orange))
+  @soundings.cells.each((cell, edit sounding) => {
+    sounding = Sounding {
+      height: heights.items()[cell],
+      ghost_height: ghost_heights.items()[cell],
+      energy: energy.items()[cell],
+      dyes: vec3(pink.items()[cell], violet.items()[cell], orange.items()[cell]),
     }
-  }))
+  })
 }
 
 pub fn Survey.refine(edit self, heading: Vec2, days: F32) {
@@ -73,7 +68,7 @@ pub fn Survey.refine(edit self, heading: Vec2, days: F32) {
     growth = (smoothstep(4.5, 8, inland) - around.here.grass) * days / 700
     site = Site {
       inland,
-      lag: if y == 0 { 0 } else { around.lag(heading, sounding.wall) },
+      lag: if y == 0 { 0 } else { around.lag(heading, sounding.energy) },
       turf: min(around.here.turf, smoothstep(0.5, 2.5, inland)),
       grass: min(around.here.grass + max(growth, 0), smoothstep(0.5, 3, inland)),
     }
@@ -94,10 +89,10 @@ fn Around.inland(self, height: F32) -> F32 {
   mix(@here.inland, min(distance, 40) * side, 0.6)
 }
 
-// Waves slow down in the shallows, which bends their crests toward the beach. They're slower still
-// through a wall, so the crests behind one are those that have curled round its end.
-fn Around.lag(self, heading: Vec2, wall: F32) -> F32 {
-  slowness = 1 + saturate(1 + @here.inland / 16).powi(2) * 1.3 + wall * 5
+// Waves slow down in the shallows, which bends their crests toward the beach. They hardly cross a
+// dead calm, so the crests behind a wall are those that have curled round its end.
+fn Around.lag(self, heading: Vec2, energy: F32) -> F32 {
+  slowness = 1 + saturate(1 + @here.inland / 16).powi(2) * 1.3 + shading.step(energy, 0) * 4
   across = min(@west.lag - heading.x, @east.lag + heading.x)
   down = min(@north.lag - heading.y, @south.lag + heading.y)
   first_arrival(across, down, slowness)
@@ -112,7 +107,7 @@ fn first_arrival(across: F32, down: F32, crossing: F32) -> F32 {
 }
 
 test "the survey finds the distance to the shore, and holds waves back in the shallows" {
-  sites = Survey(Comparison(), shading.vec2(0.6, 0.8)).sites
+  sites = Survey(engine.start().snapshot(), shading.vec2(0.6, 0.8)).sites
   expect abs(sites.at(70, 25).inland + 10.5) < 1 and abs(sites.at(70, 45).inland - 9.5) < 1
   expect abs(sites.at(70, 10).lag) < 0.1 and sites.at(70, 34).lag > 4
   expect sites.at(70, 37).grass == 0 and sites.at(70, 50).grass == 1

@@ -1,0 +1,45 @@
+// The page's way in to the rules. They run as Wasm, which is several times faster than JavaScript
+// for this work. Both coasts stay there, and the page gets a snapshot of what it shows.
+import shading { Vec2 }
+import ./rules/comparison { Comparison }
+import ./rules/grid
+import ./rules/pile { Color, Pile }
+import ./rules/sand { storm_energy }
+import ./rules/weather { Swell }
+
+pub const waterline: F32 = F32(pile.sea_level) / pile.full
+
+pub unique type Engine { coasts: Comparison }
+
+// Each list has a number from 0 to about 1 for every cell.
+pub data Snapshot {
+  heights: List<F32>,
+  ghost_heights: List<F32>,
+  energy: List<F32>,
+  pink: List<F32>,
+  violet: List<F32>,
+  orange: List<F32>,
+}
+
+pub fn Snapshot.is_dry(self, place: Vec2) -> Bool { @heights[grid.cell_under(place)] >= waterline }
+
+export fn start() -> Engine { Engine { coasts: Comparison() } }
+
+export fn Engine.pass_day(edit self, swell: Swell) { @coasts.pass_day(swell) }
+
+export fn Engine.snapshot(self) -> Snapshot {
+  cells = @coasts.real.sand.cells
+  Snapshot {
+    heights: cells.map(pile => pile.height()),
+    ghost_heights: @coasts.ghost.sand.cells.map(pile => pile.height()),
+    energy: @coasts.real.waves.energy.map(energy => F32(energy) / storm_energy),
+    pink: shares_of(:pink, cells),
+    violet: shares_of(:violet, cells),
+    orange: shares_of(:orange, cells),
+  }
+}
+
+// A few grains on a bare seabed don't color it, so a pile counts as having some least size.
+fn shares_of(color: Color, cells: [Pile]) -> List<F32> {
+  cells.map(here => F32(here.count(color)) / F32(max(here.total(), pile.full / 20)))
+}
