@@ -25,6 +25,14 @@ fn let_pass(tab: BrowserTab, time: Duration) {
   wait(time)
 }
 
+fn point(tab: BrowserTab, x: F64, y: F64) { tab.point_at(css("canvas"), x * 5.0, (y + 17.0) * 5.0) }
+
+fn click_map(tab: BrowserTab, x: F64, y: F64) {
+  point(tab, x, y)
+  tab.pointer_down()
+  tab.pointer_up()
+}
+
 data Seen { r: Int, g: Int, b: Int }
 
 // The color at a place on the map.
@@ -41,6 +49,11 @@ fn look_across(tab: BrowserTab, from_x: Int, to_x: Int, y: F64) -> List<Seen> {
 fn Seen.is_water(self) -> Bool { @b > @r + 30 and @g > @r + 30 }
 fn Seen.is_sand(self) -> Bool { @r > 190 and @r > @g > @b + 20 and @r - @g < 40 }
 fn Seen.is_white(self) -> Bool { min(@r, min(@g, @b)) > 215 }
+
+fn Seen.is_stone(self) -> Bool {
+  (@r - @b).abs() < 25 and (@r - @g).abs() < 15 and 40 < @r < 215
+}
+
 fn Seen.is_green(self) -> Bool { @g > @r + 10 and @g > @b + 10 }
 
 test "the first screen has the sea, the surf, the beach, the dunes and a spit" {
@@ -78,4 +91,37 @@ test "the coast is drawn again after the GPU is lost" {
 
 test "a browser without WebGPU is told so" {
   expect open_tab("/").is_visible("This page needs WebGPU.")
+}
+
+test "a wall is shown before it's built, is built by a click, and can be removed" {
+  set_time_limit(120s)
+  tab = open_coast()
+  point(tab, 100.0, 30.0)
+  draw(tab)
+  expect look(tab, 98.5, 28.0).is_white() and not look(tab, 100.0, 28.0).is_stone()
+
+  click_map(tab, 100.0, 30.0)
+  let_pass(tab, 1s)
+  draw(tab)
+  expect look(tab, 100.0, 28.0).is_stone() and look(tab, 100.0, 42.0).is_stone()
+
+  tab.click("Remove")
+  click_map(tab, 101.0, 30.0)
+  draw(tab)
+  expect look(tab, 100.0, 28.0).is_water() and look(tab, 100.0, 42.0).is_sand()
+}
+
+test "a barrier is built along a drag" {
+  set_time_limit(120s)
+  tab = open_coast()
+  tab.click("Barrier")
+  point(tab, 80.0, 18.0)
+  tab.pointer_down()
+  point(tab, 110.0, 24.0)
+  tab.pointer_up()
+  let_pass(tab, 1s)
+  draw(tab)
+  expect look_across(tab, 84, 86, 19.0).any(seen => seen.is_stone() and seen.r > 180)
+  expect look_across(tab, 104, 106, 23.0).any(seen => seen.is_stone())
+  expect look(tab, 105.0, 16.0).is_water()
 }

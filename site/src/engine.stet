@@ -1,17 +1,18 @@
 // The page's way in to the rules. They run as Wasm, which is several times faster than JavaScript
 // for this work. Both coasts stay there, and the page gets a snapshot of what it shows.
-import shading { Vec2 }
+import shading { Vec2, vec2 }
 import ./rules/comparison { Comparison }
 import ./rules/grid
 import ./rules/pile { Color, Pile }
 import ./rules/sand { storm_energy }
 import ./rules/weather { Swell }
+import ./rules/works { Work }
 
 pub const waterline: F32 = F32(pile.sea_level) / pile.full
 
 pub unique type Engine { coasts: Comparison }
 
-// Each list has a number from 0 to about 1 for every cell.
+// Each list of F32s has a number from 0 to about 1 for every cell.
 pub data Snapshot {
   heights: List<F32>,
   ghost_heights: List<F32>,
@@ -19,13 +20,29 @@ pub data Snapshot {
   pink: List<F32>,
   violet: List<F32>,
   orange: List<F32>,
+  works: List<Work>,
 }
 
 pub fn Snapshot.is_dry(self, place: Vec2) -> Bool { @heights[grid.cell_under(place)] >= waterline }
 
+// The first dry ground that a boat would meet, coming straight in from the sea.
+pub fn Snapshot.shore_at(self, x: F32) -> Vec2 {
+  var row = 0
+  while row < grid.rows and not @is_dry(vec2(x, F32(row))) { row += 1 }
+  vec2(x, F32(row))
+}
+
 export fn start() -> Engine { Engine { coasts: Comparison() } }
 
 export fn Engine.pass_day(edit self, swell: Swell) { @coasts.pass_day(swell) }
+
+export fn Engine.build(edit self, work: Work) { @coasts.build(work) }
+
+export fn Engine.work_near(self, place: Vec2) -> Work? {
+  @coasts.works[try @coasts.work_near(place)]
+}
+
+export fn Engine.remove_near(edit self, place: Vec2) -> Bool { @coasts.remove_near(place) }
 
 export fn Engine.snapshot(self) -> Snapshot {
   cells = @coasts.real.sand.cells
@@ -36,6 +53,7 @@ export fn Engine.snapshot(self) -> Snapshot {
     pink: shares_of(:pink, cells),
     violet: shares_of(:violet, cells),
     orange: shares_of(:orange, cells),
+    works: @coasts.works,
   }
 }
 

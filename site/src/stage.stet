@@ -2,6 +2,10 @@
 import browser
 import gpu
 import graphics
+import shading { Vec2, vec2 }
+import widgets/toasts
+import ./controls
+import ./scene/framing { Framing }
 import ./scene/scene { Scene }
 import ./world { World }
 
@@ -38,11 +42,22 @@ task play {
       seconds = F32(min((now - last_frame) / 1000.0, longest_frame_seconds))
       last_frame = now
       graphics.resize_to_display(canvas, most_pixels: 2_600_000)
-      world.step(seconds)
+      advance(edit world, seconds)
       scene.follow(world)
-      scene.draw(world, canvas)
+      scene.draw(world, controls.gesture, canvas)
     }
   }
+}
+
+fn advance(edit world: World, seconds: F32) {
+  for order in controls.take_orders() { world.obey(order) }
+  world.step(seconds)
+  for notice in world.take_notices() { toasts.show(notice) }
+}
+
+fn place_of(event: PointerEvent) -> Vec2 {
+  size = vec2(F32(max(event.width, 1.0)), F32(max(event.height, 1.0)))
+  Framing(size.x, size.y).place_at(vec2(F32(event.x), F32(event.y)) / size)
 }
 
 pub view Stage() {
@@ -50,6 +65,13 @@ pub view Stage() {
     role="img"
     aria-label="A sandy coast, seen from above."
     on.mount={@screen = element}
+    on.pointerdown={if event.button == 0 { controls.press_at(place_of(event)) }}
+    on.pointermove={controls.point_at(place_of(event))}
+    on.pointerup={controls.release()}
+    on.pointercancel={controls.put_down()}
+    on.pointerleave={controls.put_down()}
   ></canvas>
-  if @has_gpu == false { <p role="alert">"This page needs WebGPU."</p> }
+  if @has_gpu == false {
+    <p class="panel no-gpu" role="alert">"This page needs WebGPU."</p>
+  }
 }

@@ -1,24 +1,64 @@
 // Everything that happens on the coast. Nothing here is on the GPU, so it outlasts the loss of one.
+import shading { Vec2 }
 import ./engine { Engine, Snapshot }
 import ./rules/weather { Weather }
+import ./rules/works { Work }
+import ./tools { Gesture }
 
 pub const days_a_second = 20
+
+pub type Order = | use_tool(Gesture)
 
 // `time` is in the viewer's seconds. `shown_slant` follows the swell smoothly, so that the waves on
 // the screen swing round and don't jump.
 pub type World {
   engine: Engine,
   pub readonly snapshot: Snapshot,
+  pub readonly snapshot_count: Int = 0,
   pub readonly weather: Weather,
   pub readonly time: F64 = 0.0,
   pub readonly shown_slant: F32 = F32(weather.usual_slant),
   days_owed: F32 = 0,
+  notices: List<Text> = [],
 }
 
 pub fn World.new() -> World {
   started = engine.start()
   World { snapshot: started.snapshot(), engine: started, weather: Weather() }
 }
+
+// What the viewer should be told, since the last time that this was called.
+pub fn World.take_notices(edit self) -> List<Text> { replace(edit @notices, []) }
+
+pub fn World.work_near(self, place: Vec2) -> Work? { @engine.work_near(place) }
+
+// ## Orders
+
+pub fn World.obey(edit self, order: Order) {
+  match order {
+    :use_tool(gesture) => @use_tool(gesture)
+  }
+
+  @take_snapshot()
+}
+
+fn World.use_tool(edit self, gesture: Gesture) {
+  if gesture.proposal(@snapshot) is some(work) {
+    @build(work)
+  } else if not @engine.remove_near(gesture.to) {
+    @notices.push("There's no wall or barrier there.")
+  }
+}
+
+fn World.build(edit self, work: Work) {
+  if work.kind == :barrier and @snapshot.is_dry(work.from.mix(work.to, 0.5)) {
+    @notices.push("A barrier has to stand in the water.")
+  } else {
+    @engine.build(work)
+  }
+}
+
+// ## Time
 
 pub fn World.step(edit self, seconds: F32) {
   @time += seconds
@@ -30,7 +70,12 @@ pub fn World.step(edit self, seconds: F32) {
     @pass_day()
   }
 
+  @take_snapshot()
+}
+
+fn World.take_snapshot(edit self) {
   @snapshot = @engine.snapshot()
+  @snapshot_count += 1
 }
 
 fn World.pass_day(edit self) {

@@ -1,7 +1,23 @@
+import shading { vec2 }
+
 test "days pass at the same rate, whatever the frame rate" {
   frames = each(8, 64)
   var world = World()
   for _ in 0..frames { world.step(1 / F32(frames)) }
   expect world.weather.day == 20
   expect (world.snapshot.energy[0] * 1000 - F32(world.weather.swell().energy)).abs() < 3
+}
+
+fn World.drag(edit self, tool: tools.Tool, from: Vec2, to: Vec2) {
+  @obey(:use_tool(Gesture { tool, from, to }))
+}
+
+test "an order that can't be carried out builds nothing, and says why" {
+  var world = World()
+  world.drag(:barrier, vec2(20, 50), vec2(40, 50))
+  world.drag(:remove, vec2(90, 20), vec2(90, 20))
+  expect world.snapshot.works.is_empty()
+  expect world.take_notices()
+    == ["A barrier has to stand in the water.", "There's no wall or barrier there."]
+  expect world.take_notices().is_empty()
 }

@@ -1,8 +1,9 @@
 // What all the shaders share: the moment that's being drawn, and a few ways to make marks.
-import shading { Vec2, floor, noise, smoothstep, vec2 }
+import shading { Rgb, Rgba, Vec2, floor, noise, smoothstep, vec2 }
 
 // The sun is in the northwest, so this is the way that shadows fall.
 pub const shadow_way = vec2(0.8, 0.6)
+const shadow_color = shading.srgb(0x10222e)
 
 // `pixel` is the width of one pixel in cells, `heading` is the way that the swell runs, and `storm`
 // goes from 0 in fair weather to 1.
@@ -19,3 +20,9 @@ pub fn rough_noise(place: Vec2) -> F32 {
 
 // A random number from 0 to 1, which is the same all over each unit square.
 pub fn patch(place: Vec2) -> F32 { noise(place.map(floor)) }
+
+// A shape that covers this much of a pixel, over a shadow that darkens the rest by `shade`.
+pub fn with_shadow(color: Rgb, cover: F32, shade: F32) -> Rgba {
+  alpha = cover + shade * (1 - cover)
+  shadow_color.mix(color, cover / max(alpha, 0.001)).with_alpha(alpha)
+}

@@ -3,32 +3,43 @@ import browser
 import graphics { Frame, RenderPass }
 import shading { Rgb, Vec2, smoothstep, vec2 }
 import ../rules/waves
+import ../tools { Gesture }
 import ../world { World }
 import ./chart { Chart }
+import ./defenses { Defenses }
 import ./framing { Framing }
 import ./land
 import ./paint { Sky }
 import ./sea
 import ./survey { Survey }
 
-pub type Scene { survey: Survey, chart: Chart, surveyed_day: Int }
+pub type Scene {
+  survey: Survey,
+  chart: Chart,
+  defenses: Defenses,
+  surveyed_day: Int,
+  snapshot_count: Int = 0,
+}
 
 pub fn Scene.new(world: World) -> Scene {
   Scene {
     survey: Survey(world.snapshot, waves.heading_of(world.shown_slant)),
     chart: Chart(),
+    defenses: Defenses(),
     surveyed_day: world.weather.day,
   }
 }
 
 pub fn Scene.follow(edit self, world: World) {
   days = world.weather.day - replace(edit @surveyed_day, world.weather.day)
-  if days > 0 { @survey.sound(world.snapshot) }
+  if @snapshot_count != world.snapshot_count { @survey.sound(world.snapshot) }
+  @snapshot_count = world.snapshot_count
   @survey.refine(waves.heading_of(world.shown_slant), F32(days))
   @chart.redraw(@survey)
+  @defenses.follow(world.snapshot.works, F32(world.time))
 }
 
-pub fn Scene.draw(self, world: World, canvas: HTMLCanvasElement) {
+pub fn Scene.draw(self, world: World, gesture: Gesture?, canvas: HTMLCanvasElement) {
   var frame = Frame.new(canvas)
   view = Framing(F32(frame.width), F32(frame.height))
   (long_side, short_side) = (max(frame.width, frame.height), min(frame.width, frame.height))
@@ -42,6 +53,8 @@ pub fn Scene.draw(self, world: World, canvas: HTMLCanvasElement) {
   map = frame.render_to_texture(long_side, short_side, shading.transparent, (edit pass) => {
     pass.camera = view.camera
     @draw_ground(edit pass, sky)
+    @defenses.draw(edit pass, @chart, sky)
+    if gesture is some(pending) { defenses.draw_preview(edit pass, pending, world, sky) }
   })
 
   frame.render_to_screen(shading.black, (edit pass) => {

@@ -1,6 +1,8 @@
 // The water: its depths, the swell that rolls over them, and the surf.
 import math { tau }
-import shading { Rgb, abs, cos, exp, fract, noise, saturate, sin, smoothstep, sqrt, srgb, vec2 }
+import shading {
+  Rgb, Rgba, abs, cos, exp, fract, noise, saturate, sin, smoothstep, sqrt, srgb, vec2,
+}
 import ./chart { Reading }
 import ./paint { Sky, rough_noise }
 import ../engine { waterline }
@@ -77,6 +79,20 @@ fn surf(age: F32, here: Reading, sky: Sky) -> F32 {
   breaking = max(smoothstep(reach, reach * 0.45, -here.inland), whitecaps)
   amount = breaking * smoothstep(0.04, 0.4, here.energy)
     * (smoothstep(0, 0.05, age) * exp(-age * 3.4) * 1.1 + 0.17)
-  lace = abs(rough_noise(here.place * 0.9 - vec2(0, sky.time * 0.25)) - 0.5) * 3.2
-  smoothstep(0, 0.35, amount - lace * 0.8 - 0.06) * saturate(amount * 2.2)
+  lace(amount, here, sky)
+}
+
+// The white water that each wave throws up, at this distance from the middle of a wall or barrier.
+pub fn spray(distance: F32, here: Reading, sky: Sky) -> Rgba {
+  age = wave_age(here, sky)
+  burst = 0.35 + smoothstep(0, 0.08, age) * exp(-age * 3)
+  amount = smoothstep(3.6, 0.8, distance) * burst * min(here.energy * 3, 1.3)
+  is_wet = smoothstep(waterline, waterline - 0.1, here.height)
+  foam_color.with_alpha(lace(amount, here, sky) * is_wet)
+}
+
+// Thick foam is solid white, and it breaks up into threads as it thins.
+fn lace(amount: F32, here: Reading, sky: Sky) -> F32 {
+  holes = abs(rough_noise(here.place * 0.9 - vec2(0, sky.time * 0.25)) - 0.5) * 2.6
+  smoothstep(0, 0.45, amount - holes - 0.06) * saturate(amount * 2.2)
 }

@@ -1,0 +1,35 @@
+// What the viewer has chosen, and the orders that the world hasn't carried out yet.
+import shading { Vec2 }
+import ./tools { Gesture, Tool }
+import ./world { Order }
+
+pub var tool = Tool.wall
+
+// These are places on the map.
+var pointer: Vec2? = none
+var pressed_at: Vec2? = none
+
+var orders: List<Order> = []
+
+// What would be done if the pointer were let go now.
+pub live gesture: Gesture? =
+  @pointer.map(to => Gesture { tool: @tool, from: @pressed_at else to, to })
+
+pub fn choose(chosen: Tool) { @tool = chosen }
+
+pub fn give(order: Order) { @orders.push(order) }
+
+pub fn take_orders() -> List<Order> {
+  if @orders.is_empty() { [] } else { replace(edit @orders, []) }
+}
+
+pub fn point_at(place: Vec2) { @pointer = place }
+
+pub fn press_at(place: Vec2) { (@pointer, @pressed_at) = (place, place) }
+
+pub fn release() {
+  if @pressed_at is not none and @gesture is some(done) { give(:use_tool(done)) }
+  put_down()
+}
+
+pub fn put_down() { (@pointer, @pressed_at) = (none, none) }

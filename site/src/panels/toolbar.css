@@ -1,0 +1,26 @@
+footer {
+  position: fixed;
+  inset: auto 0.5rem 0.75rem;
+  display: grid;
+  justify-items: center;
+  gap: 0.4rem;
+  pointer-events: none;
+}
+
+.hint {
+  margin: 0;
+  padding: 0.15rem 0.75rem;
+  border-radius: 1rem;
+  color: white;
+  background: #12313fcc;
+  font-size: 0.85rem;
+  text-align: center;
+}
+
+.tools { display: flex; gap: 0.2rem; padding: 0.35rem; }
+
+@media (max-width: 760px) {
+  .hint { font-size: 0.72rem; }
+  .tools { gap: 0; }
+  button { flex-direction: column; gap: 0.1rem; height: auto; padding: 0.3rem; font-size: 0.62rem; }
+}

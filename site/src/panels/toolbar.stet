@@ -1,0 +1,30 @@
+// The tools, along the bottom of the window.
+import icons { Icon }
+import ../controls
+import ../tools { Tool }
+
+pub view Toolbar() {
+  <footer>
+    <p class="hint">{controls.tool.hint}</p>
+    <div class="panel tools" role="group" aria-label="Tools">
+      for tool in Tool.all {
+        <button
+          class="ghost tool-{tool.name}"
+          aria-pressed={controls.tool == tool}
+          on.click={controls.choose(tool)}
+        >
+          <ToolIcon tool={tool}/>
+          {tool.label}
+        </button>
+      }
+    </div>
+  </footer>
+}
+
+view ToolIcon(tool: Tool) {
+  match tool {
+    :wall => <Icon name={icons.brick_wall}/>
+    :barrier => <Icon name={icons.shield}/>
+    :remove => <Icon name={icons.pickaxe}/>
+  }
+}

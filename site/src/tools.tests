@@ -1,0 +1,18 @@
+fn propose(tool: Tool, from: Vec2, to: Vec2) -> (Vec2, Vec2)? {
+  Gesture { tool, from, to }.proposal(engine.start().snapshot()).map(work => (work.from, work.to))
+}
+
+test "a click anywhere in a column builds a wall across its shoreline" {
+  place = vec2(70, F32(each(-20, 30, 100)))
+  expect propose(:wall, place, place) == (vec2(70, 44), vec2(70, 23))
+}
+
+test "a click builds a barrier there at sea, or offshore if it's on land" {
+  expect propose(:barrier, vec2(70, 15), vec2(70, 15)) == (vec2(63, 15), vec2(77, 15))
+  expect propose(:barrier, vec2(70, 60), vec2(70, 60)) == (vec2(63, 27), vec2(77, 27))
+}
+
+test "a drag is kept on the map, and to the longest that can be built" {
+  expect propose(:wall, vec2(-9, 20), vec2(90, 20)) == (vec2(0, 20), vec2(45, 20))
+  expect propose(:remove, vec2(5, 20), vec2(30, 20)) is none
+}
