@@ -1,7 +1,9 @@
 // The page: the map, and the panels that float over it.
 import site
 import widgets/toasts
+import ./panels/masthead { Masthead }
 import ./panels/toolbar { Toolbar }
+import ./panels/town_cards { TownCards }
 import ./stage { Stage }
 
 const config = site.Config { wasm: ["site/src/engine"] }
@@ -9,6 +11,8 @@ const config = site.Config { wasm: ["site/src/engine"] }
 view Page() {
   <main class="light">
     <Stage/>
+    <Masthead figures={stage.figures}/>
+    <TownCards towns={stage.figures.towns} framing={stage.map_framing}/>
     <Toolbar/>
     <toasts.ToastList/>
   </main>

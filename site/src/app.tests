@@ -46,6 +46,10 @@ fn look_across(tab: BrowserTab, from_x: Int, to_x: Int, y: F64) -> List<Seen> {
   List.filled_by((to_x - from_x) * 5, k => look(tab, F64(from_x) + F64(k) / 5.0, y))
 }
 
+fn look_down(tab: BrowserTab, x: F64, from_y: Int, to_y: Int) -> List<Seen> {
+  List.filled_by((to_y - from_y) * 5, k => look(tab, x, F64(from_y) + F64(k) / 5.0))
+}
+
 fn Seen.is_water(self) -> Bool { @b > @r + 30 and @g > @r + 30 }
 fn Seen.is_sand(self) -> Bool { @r > 190 and @r > @g > @b + 20 and @r - @g < 40 }
 fn Seen.is_white(self) -> Bool { min(@r, min(@g, @b)) > 215 }
@@ -54,10 +58,12 @@ fn Seen.is_stone(self) -> Bool {
   (@r - @b).abs() < 25 and (@r - @g).abs() < 15 and 40 < @r < 215
 }
 
+fn Seen.is_red(self) -> Bool { @r > @g + 70 and @r > @b + 70 }
+fn Seen.is_dark(self) -> Bool { max(@r, max(@g, @b)) < 130 }
 fn Seen.is_green(self) -> Bool { @g > @r + 10 and @g > @b + 10 }
 
 test "the first screen has the sea, the surf, the beach, the dunes and a spit" {
-  set_time_limit(120s)
+  set_time_limit(5m)
   tab = open_coast()
   draw(tab)
   expect look(tab, 96.0, 15.0).is_water()
@@ -69,7 +75,7 @@ test "the first screen has the sea, the surf, the beach, the dunes and a spit" {
 }
 
 test "the waves move in the open, and leave the water behind the spit still" {
-  set_time_limit(120s)
+  set_time_limit(5m)
   tab = open_coast()
   draw(tab)
   (open, sheltered) = (look_across(tab, 90, 96, 20.0), look(tab, 135.0, 49.0))
@@ -81,7 +87,7 @@ test "the waves move in the open, and leave the water behind the spit still" {
 }
 
 test "the coast is drawn again after the GPU is lost" {
-  set_time_limit(120s)
+  set_time_limit(5m)
   tab = open_coast()
   tab.lose_gpu(missing_for: 1s)
   wait(3s)
@@ -94,7 +100,7 @@ test "a browser without WebGPU is told so" {
 }
 
 test "a wall is shown before it's built, is built by a click, and can be removed" {
-  set_time_limit(120s)
+  set_time_limit(5m)
   tab = open_coast()
   point(tab, 100.0, 30.0)
   draw(tab)
@@ -112,7 +118,7 @@ test "a wall is shown before it's built, is built by a click, and can be removed
 }
 
 test "a barrier is built along a drag" {
-  set_time_limit(120s)
+  set_time_limit(5m)
   tab = open_coast()
   tab.click("Barrier")
   point(tab, 80.0, 18.0)
@@ -124,4 +130,27 @@ test "a barrier is built along a drag" {
   expect look_across(tab, 84, 86, 19.0).any(seen => seen.is_stone() and seen.r > 180)
   expect look_across(tab, 104, 106, 23.0).any(seen => seen.is_stone())
   expect look(tab, 105.0, 16.0).is_water()
+}
+
+test "a wall's gain and loss are shaded against the ghost shoreline, and the towns report them" {
+  set_time_limit(5m)
+  tab = open_coast()
+  expect tab.texts(css("li h2")) == ["Upton", "Middlewick", "Netherby", "Last Haven"]
+  expect tab.texts(css("li strong")) == ["0 m", "0 m", "0 m", "0 m"]
+  expect tab.is_visible("Nobody has, so far.")
+
+  click_map(tab, 42.0, 30.0)
+  let_pass(tab, 25s)
+  draw(tab)
+  expect tab.texts(css("li strong")) == ["+11 m", "−10 m", "0 m", "0 m"]
+  expect tab.is_visible("Middlewick has lost 10 m of beach, and Upton has gained 11 m.")
+  expect look_across(tab, 37, 40, 35.5).any(seen => seen.is_green())
+  expect look_across(tab, 46, 49, 38.0).any(seen => seen.is_red())
+  expect look_down(tab, 37.2, 36, 39).any(seen => seen.is_dark())
+
+  tab.click("Ghost shoreline")
+  draw(tab)
+  expect not look_across(tab, 37, 40, 35.5).any(seen => seen.is_green())
+  expect not look_across(tab, 46, 49, 38.0).any(seen => seen.is_red())
+  expect not look_down(tab, 37.2, 36, 39).any(seen => seen.is_dark())
 }

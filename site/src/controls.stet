@@ -4,6 +4,7 @@ import ./tools { Gesture, Tool }
 import ./world { Order }
 
 pub var tool = Tool.wall
+pub var shows_ghost = true
 
 // These are places on the map.
 var pointer: Vec2? = none
@@ -16,6 +17,8 @@ pub live gesture: Gesture? =
   @pointer.map(to => Gesture { tool: @tool, from: @pressed_at else to, to })
 
 pub fn choose(chosen: Tool) { @tool = chosen }
+
+pub fn show_ghost(is_shown: Bool) { @shows_ghost = is_shown }
 
 pub fn give(order: Order) { @orders.push(order) }
 

@@ -5,6 +5,7 @@ import ./rules/comparison { Comparison }
 import ./rules/grid
 import ./rules/pile { Color, Pile }
 import ./rules/sand { storm_energy }
+import ./rules/towns { Town }
 import ./rules/weather { Swell }
 import ./rules/works { Work }
 
@@ -12,7 +13,8 @@ pub const waterline: F32 = F32(pile.sea_level) / pile.full
 
 pub unique type Engine { coasts: Comparison }
 
-// Each list of F32s has a number from 0 to about 1 for every cell.
+// The first six lists have a number from 0 to about 1 for every cell. `gains` has one for each
+// town, in meters.
 pub data Snapshot {
   heights: List<F32>,
   ghost_heights: List<F32>,
@@ -21,6 +23,7 @@ pub data Snapshot {
   violet: List<F32>,
   orange: List<F32>,
   works: List<Work>,
+  gains: List<F32>,
 }
 
 pub fn Snapshot.is_dry(self, place: Vec2) -> Bool { @heights[grid.cell_under(place)] >= waterline }
@@ -54,6 +57,7 @@ export fn Engine.snapshot(self) -> Snapshot {
     violet: shares_of(:violet, cells),
     orange: shares_of(:orange, cells),
     works: @coasts.works,
+    gains: Town.all.map(town => @coasts.gain_of(town)),
   }
 }
 

@@ -5,12 +5,16 @@ import graphics
 import shading { Vec2, vec2 }
 import widgets/toasts
 import ./controls
+import ./report { Report }
 import ./scene/framing { Framing }
 import ./scene/scene { Scene }
 import ./world { World }
 
 // A hidden tab gets no frames, and a slow one gets few, so the gap between two is limited.
 const longest_frame_seconds = 0.1
+
+pub var figures = Report {}
+pub var map_framing = Framing(16, 10)
 
 var has_gpu: Bool? = none
 var screen: HTMLCanvasElement? = none
@@ -41,18 +45,26 @@ task play {
       if @has_gpu != true { break }
       seconds = F32(min((now - last_frame) / 1000.0, longest_frame_seconds))
       last_frame = now
-      graphics.resize_to_display(canvas, most_pixels: 2_600_000)
+      fit_window(canvas)
       advance(edit world, seconds)
       scene.follow(world)
-      scene.draw(world, controls.gesture, canvas)
+      scene.draw(world, controls.gesture, controls.shows_ghost, canvas)
     }
   }
+}
+
+fn fit_window(canvas: HTMLCanvasElement) {
+  graphics.resize_to_display(canvas, most_pixels: 2_600_000)
+  fitted = Framing(F32(canvas.width), F32(canvas.height))
+  if fitted != @map_framing { @map_framing = fitted }
 }
 
 fn advance(edit world: World, seconds: F32) {
   for order in controls.take_orders() { world.obey(order) }
   world.step(seconds)
   for notice in world.take_notices() { toasts.show(notice) }
+  latest = world.report()
+  if latest != @figures { @figures = latest }
 }
 
 fn place_of(event: PointerEvent) -> Vec2 {

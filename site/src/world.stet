@@ -1,11 +1,17 @@
 // Everything that happens on the coast. Nothing here is on the GPU, so it outlasts the loss of one.
 import shading { Vec2 }
 import ./engine { Engine, Snapshot }
+import ./report { Report, TownReport }
+import ./rules/towns { Town }
 import ./rules/weather { Weather }
 import ./rules/works { Work }
 import ./tools { Gesture }
 
-pub const days_a_second = 20
+pub const days_a_second = 30
+
+// Each town's gain is noted every two months, and kept for twenty years.
+const days_between_notes = 60
+const notes_kept = 120
 
 pub type Order = | use_tool(Gesture)
 
@@ -19,6 +25,7 @@ pub type World {
   pub readonly time: F64 = 0.0,
   pub readonly shown_slant: F32 = F32(weather.usual_slant),
   days_owed: F32 = 0,
+  past_gains: List<List<F32>> = [],
   notices: List<Text> = [],
 }
 
@@ -31,6 +38,18 @@ pub fn World.new() -> World {
 pub fn World.take_notices(edit self) -> List<Text> { replace(edit @notices, []) }
 
 pub fn World.work_near(self, place: Vec2) -> Work? { @engine.work_near(place) }
+
+pub fn World.report(self) -> Report {
+  Report { towns: Town.all.map(town => @report_on(town)), day: @weather.day }
+}
+
+fn World.report_on(self, town: Town) -> TownReport {
+  TownReport {
+    town,
+    gain: @snapshot.gains[Int(town)].round().to_int_clamped(),
+    history: @past_gains.map(gains => gains[Int(town)]),
+  }
+}
 
 // ## Orders
 
@@ -79,6 +98,8 @@ fn World.take_snapshot(edit self) {
 }
 
 fn World.pass_day(edit self) {
+  if @weather.day % days_between_notes == 0 { @past_gains.push(@snapshot.gains) }
+  if @past_gains.size > notes_kept { _ = @past_gains.remove(0) }
   @weather.pass_day()
   @engine.pass_day(@weather.swell())
 }

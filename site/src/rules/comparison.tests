@@ -40,6 +40,15 @@ test "colored sand travels the way that the waves slant" {
   expect coasts.gain_of(:middlewick) > 2
 }
 
+test "a gain is the new land, spread over the length of the town's shore" {
+  var coasts = Comparison()
+  _ = coasts.tip_load(vec2(100, 10), :pink)
+
+  // That's an island of 1,200 square meters, off 420 meters of shore.
+  expect (coasts.gain_of(:netherby) - 1200.0 / 420.0).abs() < 0.01
+  expect coasts.gain_of(:middlewick) == 0
+}
+
 test "sand can't be tipped on high ground, or once the quarry is empty" {
   var coasts = Comparison()
   expect coasts.tip_load(vec2(60, 75), :pink) == 0

@@ -8,6 +8,7 @@ import ../world { World }
 import ./chart { Chart }
 import ./defenses { Defenses }
 import ./framing { Framing }
+import ./ghost
 import ./land
 import ./paint { Sky }
 import ./sea
@@ -39,7 +40,13 @@ pub fn Scene.follow(edit self, world: World) {
   @defenses.follow(world.snapshot.works, F32(world.time))
 }
 
-pub fn Scene.draw(self, world: World, gesture: Gesture?, canvas: HTMLCanvasElement) {
+pub fn Scene.draw(
+  self,
+  world: World,
+  gesture: Gesture?,
+  shows_ghost: Bool,
+  canvas: HTMLCanvasElement,
+) {
   var frame = Frame.new(canvas)
   view = Framing(F32(frame.width), F32(frame.height))
   (long_side, short_side) = (max(frame.width, frame.height), min(frame.width, frame.height))
@@ -52,7 +59,7 @@ pub fn Scene.draw(self, world: World, gesture: Gesture?, canvas: HTMLCanvasEleme
 
   map = frame.render_to_texture(long_side, short_side, shading.transparent, (edit pass) => {
     pass.camera = view.camera
-    @draw_ground(edit pass, sky)
+    @draw_ground(edit pass, shows_ghost, sky)
     @defenses.draw(edit pass, @chart, sky)
     if gesture is some(pending) { defenses.draw_preview(edit pass, pending, world, sky) }
   })
@@ -62,9 +69,11 @@ pub fn Scene.draw(self, world: World, gesture: Gesture?, canvas: HTMLCanvasEleme
   })
 }
 
-fn Scene.draw_ground(self, edit pass: RenderPass, sky: Sky) {
+fn Scene.draw_ground(self, edit pass: RenderPass, shows_ghost: Bool, sky: Sky) {
   pass.fill(pixel => {
     here = @chart.read(pixel.position_2d())
-    sea.flood(land.ground(here), here, sky)
+    ghost_slope = pixel.derivative(_ => here.ghost_height)
+    color = sea.flood(land.ground(here), here, sky)
+    if shows_ghost { ghost.overlay(color, here, ghost_slope, sky) } else { color }
   })
 }

@@ -1,0 +1,28 @@
+// The figures that the page shows beside the map.
+import ./rules/towns { Town }
+
+// `gain` is in meters of shore, against the ghost. `history` has its past values, oldest first.
+pub data TownReport { key town: Town, gain: Int = 0, history: List<F32> = [] }
+
+pub data Report {
+  towns: List<TownReport> = Town.all.map(town => TownReport { town }),
+  day: Int = 0,
+}
+
+pub fn signed_meters(meters: Int) -> Text {
+  if meters > 0 { "+{meters} m" } else if meters < 0 { "−{-meters} m" } else { "0 m" }
+}
+
+// Names the town that has done worst out of the works, and the one that has done best.
+pub fn verdict(reports: [TownReport]) -> Text {
+  loser = copy reports.filter(report => report.gain < 0).min_by(report => report.gain)
+  winner = copy reports.filter(report => report.gain > 0).max_by(report => report.gain)
+  match (loser, winner) {
+    (some(lost), some(won)) => "{lost.town.label} has lost {-lost.gain} m of beach, and {won.town.label} has gained {won.gain} m."
+    (some(lost), none) =>
+      "{lost.town.label} has lost {-lost.gain} m of beach, and no town has gained any."
+    (none, some(won)) =>
+      "{won.town.label} has gained {won.gain} m of beach, and no town has lost any."
+    (none, none) => "Nobody has, so far."
+  }
+}

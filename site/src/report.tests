@@ -1,0 +1,12 @@
+fn verdict_on(gains: [Int]) -> Text {
+  verdict(Town.all.map(town => TownReport { town, gain: gains[Int(town)] }))
+}
+
+expect verdict_on([0, 0, 0, 0]) == "Nobody has, so far."
+
+expect verdict_on([3, -4, -9, 7])
+  == "Netherby has lost 9 m of beach, and Last Haven has gained 7 m."
+
+expect verdict_on([0, -4, 0, 0]) == "Middlewick has lost 4 m of beach, and no town has gained any."
+expect verdict_on([2, 0, 0, 0]) == "Upton has gained 2 m of beach, and no town has lost any."
+expect [4, 0, -12].map(signed_meters) == ["+4 m", "0 m", "−12 m"]
