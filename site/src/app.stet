@@ -1,9 +1,11 @@
 // The page: the map, and the panels that float over it.
 import site
 import widgets/toasts
+import widgets/tooltips
 import ./panels/masthead { Masthead }
 import ./panels/toolbar { Toolbar }
 import ./panels/town_cards { TownCards }
+import ./panels/weather_panel { WeatherPanel }
 import ./stage { Stage }
 
 const config = site.Config { wasm: ["site/src/engine"] }
@@ -13,7 +15,9 @@ view Page() {
     <Stage/>
     <Masthead figures={stage.figures}/>
     <TownCards towns={stage.figures.towns} framing={stage.map_framing}/>
+    <WeatherPanel figures={stage.figures}/>
     <Toolbar/>
+    <tooltips.Tooltips/>
     <toasts.ToastList/>
   </main>
 }

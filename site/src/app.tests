@@ -154,3 +154,40 @@ test "a wall's gain and loss are shaded against the ghost shoreline, and the tow
   expect not look_across(tab, 46, 49, 38.0).any(seen => seen.is_red())
   expect not look_down(tab, 37.2, 36, 39).any(seen => seen.is_dark())
 }
+
+test "the dial and the slider both set the swell" {
+  tab = open_tab("/")
+  tab.resize(960, 600)
+  expect tab.is_visible("Swell 32° from the west")
+  tab.point_at(css("section > svg"), 30.0, -30.0)
+  tab.pointer_down()
+  tab.pointer_up()
+  expect tab.is_visible("Swell 45° from the east") and tab.value("Swell direction") == "45"
+  tab.type("Swell direction", "0")
+  expect tab.is_visible("Swell straight onshore")
+}
+
+test "turning the swell round makes the same wall starve the other town" {
+  set_time_limit(5m)
+  tab = open_coast()
+  tab.type("Swell direction", "32")
+  tab.click("Fast forward")
+  click_map(tab, 42.0, 30.0)
+  let_pass(tab, 5s)
+  expect tab.is_visible("Year 2, fair")
+  expect tab.texts(css("li.loss h2")) == ["Upton"]
+    and tab.texts(css("li.gain h2")) == ["Middlewick"]
+}
+
+test "a storm darkens the beach and whitens the open sea, and a pause holds it" {
+  set_time_limit(5m)
+  tab = open_coast()
+  tab.click("Call up a storm")
+  let_pass(tab, 3s)
+  tab.click("Pause")
+  let_pass(tab, 10s)
+  draw(tab)
+  expect tab.is_visible("Year 1, stormy")
+  expect look(tab, 84.0, 40.0).r < 212
+  expect look_across(tab, 44, 56, 14.5).any(seen => seen.r > 150)
+}

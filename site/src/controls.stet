@@ -1,10 +1,13 @@
 // What the viewer has chosen, and the orders that the world hasn't carried out yet.
 import shading { Vec2 }
+import ./rules/weather { Slant }
 import ./tools { Gesture, Tool }
-import ./world { Order }
+import ./world { Order, Pace }
 
 pub var tool = Tool.wall
 pub var shows_ghost = true
+pub var pace = Pace.steady
+pub var slant: Slant = weather.usual_slant
 
 // These are places on the map.
 var pointer: Vec2? = none
@@ -19,6 +22,13 @@ pub live gesture: Gesture? =
 pub fn choose(chosen: Tool) { @tool = chosen }
 
 pub fn show_ghost(is_shown: Bool) { @shows_ghost = is_shown }
+
+pub fn set_pace(chosen: Pace) { @pace = chosen }
+
+pub fn turn_swell(chosen: Slant) {
+  @slant = chosen
+  give(:turn_swell(chosen))
+}
 
 pub fn give(order: Order) { @orders.push(order) }
 

@@ -7,6 +7,7 @@ pub data TownReport { key town: Town, gain: Int = 0, history: List<F32> = [] }
 pub data Report {
   towns: List<TownReport> = Town.all.map(town => TownReport { town }),
   day: Int = 0,
+  is_stormy: Bool = false,
 }
 
 pub fn signed_meters(meters: Int) -> Text {

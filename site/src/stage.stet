@@ -61,7 +61,7 @@ fn fit_window(canvas: HTMLCanvasElement) {
 
 fn advance(edit world: World, seconds: F32) {
   for order in controls.take_orders() { world.obey(order) }
-  world.step(seconds)
+  world.step(seconds, controls.pace)
   for notice in world.take_notices() { toasts.show(notice) }
   latest = world.report()
   if latest != @figures { @figures = latest }

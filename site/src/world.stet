@@ -3,17 +3,21 @@ import shading { Vec2 }
 import ./engine { Engine, Snapshot }
 import ./report { Report, TownReport }
 import ./rules/towns { Town }
-import ./rules/weather { Weather }
+import ./rules/weather { Slant, Weather }
 import ./rules/works { Work }
 import ./tools { Gesture }
 
-pub const days_a_second = 30
+pub table Pace | label: Str     | days_a_second: F32 {
+  paused       | "Pause"        | 0
+  steady       | "Play"         | 30
+  fast         | "Fast forward" | 90
+}
 
 // Each town's gain is noted every two months, and kept for twenty years.
 const days_between_notes = 60
 const notes_kept = 120
 
-pub type Order = | use_tool(Gesture)
+pub type Order = use_tool(Gesture) | turn_swell(Slant) | start_storm
 
 // `time` is in the viewer's seconds. `shown_slant` follows the swell smoothly, so that the waves on
 // the screen swing round and don't jump.
@@ -40,7 +44,11 @@ pub fn World.take_notices(edit self) -> List<Text> { replace(edit @notices, []) 
 pub fn World.work_near(self, place: Vec2) -> Work? { @engine.work_near(place) }
 
 pub fn World.report(self) -> Report {
-  Report { towns: Town.all.map(town => @report_on(town)), day: @weather.day }
+  Report {
+    towns: Town.all.map(town => @report_on(town)),
+    day: @weather.day,
+    is_stormy: @weather.is_stormy(),
+  }
 }
 
 fn World.report_on(self, town: Town) -> TownReport {
@@ -56,6 +64,8 @@ fn World.report_on(self, town: Town) -> TownReport {
 pub fn World.obey(edit self, order: Order) {
   match order {
     :use_tool(gesture) => @use_tool(gesture)
+    :turn_swell(slant) => @weather.slant = slant
+    :start_storm => @weather.start_storm()
   }
 
   @take_snapshot()
@@ -79,10 +89,11 @@ fn World.build(edit self, work: Work) {
 
 // ## Time
 
-pub fn World.step(edit self, seconds: F32) {
+// A pause stops the days, but the waves go on rolling.
+pub fn World.step(edit self, seconds: F32, pace: Pace) {
   @time += seconds
   @shown_slant += (F32(@weather.swell().slant) - @shown_slant) * min(seconds * 1.5, 1)
-  @days_owed += seconds * days_a_second
+  @days_owed += seconds * pace.days_a_second
   if @days_owed < 1 { return }
   while @days_owed >= 1 {
     @days_owed -= 1

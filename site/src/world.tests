@@ -3,7 +3,7 @@ import shading { vec2 }
 test "days pass at the same rate, whatever the frame rate" {
   frames = each(8, 64)
   var world = World()
-  for _ in 0..frames { world.step(1 / F32(frames)) }
+  for _ in 0..frames { world.step(1 / F32(frames), :steady) }
   expect world.weather.day == 30
   expect (world.snapshot.energy[0] * 1000 - F32(world.weather.swell().energy)).abs() < 3
 }

@@ -5,6 +5,7 @@ import shading { Rgb, Vec2, smoothstep, vec2 }
 import ../rules/waves
 import ../tools { Gesture }
 import ../world { World }
+import ./air
 import ./chart { Chart }
 import ./defenses { Defenses }
 import ./framing { Framing }
@@ -65,7 +66,10 @@ pub fn Scene.draw(
   })
 
   frame.render_to_screen(shading.black, (edit pass) => {
-    pass.fill(pixel => pixel.sample(map, view.upright(pixel.uv)).rgb())
+    pass.fill(pixel => {
+      below = pixel.sample(map, view.upright(pixel.uv)).rgb()
+      air.seen_through(below, view.place_at(pixel.uv), sky)
+    })
   })
 }
 

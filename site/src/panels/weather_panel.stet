@@ -1,0 +1,88 @@
+// The controls for the swell and for the passing of time.
+import icons { Icon }
+import math { pi }
+import ../controls
+import ../report { Report }
+import ../rules/weather { Slant, max_slant }
+import ../world { Pace }
+
+pub view WeatherPanel(figures: Report) {
+  <section class="panel" aria-label="Weather">
+    <Dial/>
+    // The slider follows the arrow's tail, so its left end is a swell from the west.
+    <input
+      type="range"
+      aria-label="Swell direction"
+      aria-valuetext={describe(controls.slant)}
+      min={-max_slant}
+      max={max_slant}
+      value={-controls.slant}
+      on.input={controls.turn_swell((-value).clamp(-max_slant, max_slant))}
+    />
+    <p class="swell">{describe(controls.slant)}</p>
+    <div>
+      for pace in Pace.all {
+        <button
+          class="ghost icon small"
+          aria-label={pace.label}
+          data-tip={pace.label}
+          aria-pressed={controls.pace == pace}
+          on.click={controls.set_pace(pace)}
+        >
+          match pace {
+            :paused => <Icon name={icons.pause}/>
+            :steady => <Icon name={icons.play}/>
+            :fast => <Icon name={icons.fast_forward}/>
+          }
+        </button>
+      }
+      <button
+        class="ghost icon small"
+        aria-label="Call up a storm"
+        data-tip="Call up a storm"
+        disabled={figures.is_stormy}
+        on.click={controls.give(:start_storm)}
+      >
+        <Icon name={icons.cloud_lightning}/>
+      </button>
+    </div>
+    <p class="date">
+      "Year {figures.day / weather.days_a_year + 1}, {if figures.is_stormy { "stormy" } else { "fair" }}"
+    </p>
+  </section>
+}
+
+// An arrow that swings about a point on a little beach.
+view Dial() {
+  var is_held = false
+
+  <svg
+    viewBox="-60 -56 120 64"
+    aria-hidden="true"
+    on.pointerdown={
+      @is_held = true
+      controls.turn_swell(slant_toward(event))
+    }
+    on.pointermove={if @is_held { controls.turn_swell(slant_toward(event)) }}
+    on.pointerup={@is_held = false}
+    on.pointercancel={@is_held = false}
+  >
+    <path class="sea" d="M-55 0 A55 55 0 0 1 55 0 Z"/>
+    <rect class="beach" x="-55" y="0" width="110" height="7"/>
+    <g transform="rotate({-controls.slant})">
+      <path class="crests" d="M-20 -36 H20 M-16 -28 H16 M-12 -20 H12"/>
+      <path class="arrow" d="M0 -46 V-3 M-6 -11 L0 -3 L6 -11"/>
+      <circle cx="0" cy="-46" r="5.5"/>
+    </g>
+  </svg>
+}
+
+fn slant_toward(event: PointerEvent) -> Slant {
+  (west, seaward) = (event.width / 2.0 - event.x, event.height * 56.0 / 64.0 - event.y)
+  (west.atan2(max(seaward, 1.0)) * 180.0 / pi).round().to_int_clamped(-max_slant, max_slant)
+}
+
+fn describe(slant: Slant) -> Text {
+  if slant == 0 { return "Swell straight onshore" }
+  "Swell {slant.abs()}° from the {if slant > 0 { "west" } else { "east" }}"
+}
