@@ -1,4 +1,7 @@
 import test_tabs { BrowserTab, css, open_blank_tab, open_tab, wait }
+import ./buildings
+import ./scene/country
+import ./streets
 
 with test_tabs
 
@@ -51,7 +54,7 @@ fn look_down(tab: BrowserTab, x: F64, from_y: Int, to_y: Int) -> List<Seen> {
 }
 
 fn Seen.is_water(self) -> Bool { @b > @r + 30 and @g > @r + 30 }
-fn Seen.is_sand(self) -> Bool { @r > 190 and @r > @g > @b + 20 and @r - @g < 40 }
+fn Seen.is_sand(self) -> Bool { @r > 190 and @r > @g > @b + 20 > 140 and @r - @g < 40 }
 fn Seen.is_white(self) -> Bool { min(@r, min(@g, @b)) > 215 }
 
 fn Seen.is_stone(self) -> Bool {
@@ -62,7 +65,7 @@ fn Seen.is_red(self) -> Bool { @r > @g + 70 and @r > @b + 70 }
 fn Seen.is_dark(self) -> Bool { max(@r, max(@g, @b)) < 130 }
 fn Seen.is_green(self) -> Bool { @g > @r + 10 and @g > @b + 10 }
 
-test "the first screen has the sea, the surf, the beach, the dunes and a spit" {
+test "the first screen has the sea, the surf, the beach, the fields and a spit" {
   set_time_limit(5m)
   tab = open_coast()
   draw(tab)
@@ -70,7 +73,7 @@ test "the first screen has the sea, the surf, the beach, the dunes and a spit" {
   expect look(tab, 96.0, 15.0).g < look(tab, 96.0, 28.0).g
   expect look_across(tab, 60, 80, 33.5).any(seen => seen.is_white())
   expect look(tab, 84.0, 40.0).is_sand()
-  expect look_across(tab, 82, 86, 44.5).any(seen => seen.is_green())
+  expect look_across(tab, 80, 82, 50.0).any(seen => seen.is_green())
   expect look(tab, 136.0, 43.5).is_sand() and look(tab, 138.0, 51.0).is_water()
 }
 
@@ -190,4 +193,20 @@ test "a storm darkens the beach and whitens the open sea, and a pause holds it" 
   expect tab.is_visible("Year 1, stormy")
   expect look(tab, 84.0, 40.0).r < 212
   expect look_across(tab, 44, 56, 14.5).any(seen => seen.r > 150)
+}
+
+test "the towns have homes, beach huts, a road and woods" {
+  set_time_limit(5m)
+  tab = open_coast()
+  draw(tab)
+  middlewick = buildings.lay_out().filter(building => building.town == :middlewick)
+  for building in middlewick {
+    seen = look(tab, building.place.x - 0.2, building.place.y - 0.2)
+    expect if building.use == :hut { not seen.is_sand() } else { not seen.is_green() }
+  }
+
+  road = streets.set_back(82, 0.3)
+  expect look(tab, road.x, road.y).is_stone()
+  trees = country.plant_trees().filter(tree => 0 < tree.place.x < 190 and tree.place.y < 100)
+  expect trees[..20].all(tree => look(tab, tree.place.x, tree.place.y).r < 120)
 }

@@ -28,6 +28,10 @@ pub data Snapshot {
 
 pub fn Snapshot.is_dry(self, place: Vec2) -> Bool { @heights[grid.cell_under(place)] >= waterline }
 
+pub fn Snapshot.is_dry_on_ghost(self, place: Vec2) -> Bool {
+  @ghost_heights[grid.cell_under(place)] >= waterline
+}
+
 // The first dry ground that a boat would meet, coming straight in from the sea.
 pub fn Snapshot.shore_at(self, x: F32) -> Vec2 {
   var row = 0

@@ -2,7 +2,13 @@
 import ./rules/towns { Town }
 
 // `gain` is in meters of shore, against the ghost. `history` has its past values, oldest first.
-pub data TownReport { key town: Town, gain: Int = 0, history: List<F32> = [] }
+pub data TownReport {
+  key town: Town,
+  gain: Int = 0,
+  history: List<F32> = [],
+  homes_lost: Int = 0,
+  homes_lost_anyway: Int = 0,
+}
 
 pub data Report {
   towns: List<TownReport> = Town.all.map(town => TownReport { town }),
@@ -12,6 +18,11 @@ pub data Report {
 
 pub fn signed_meters(meters: Int) -> Text {
   if meters > 0 { "+{meters} m" } else if meters < 0 { "−{-meters} m" } else { "0 m" }
+}
+
+pub fn TownReport.toll(self) -> Text? {
+  if @homes_lost == 0 and @homes_lost_anyway == 0 { return none }
+  "{@homes_lost.with_noun("home", "homes")} lost (ghost: {@homes_lost_anyway})"
 }
 
 // Names the town that has done worst out of the works, and the one that has done best.

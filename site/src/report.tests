@@ -10,3 +10,7 @@ expect verdict_on([3, -4, -9, 7])
 expect verdict_on([0, -4, 0, 0]) == "Middlewick has lost 4 m of beach, and no town has gained any."
 expect verdict_on([2, 0, 0, 0]) == "Upton has gained 2 m of beach, and no town has lost any."
 expect [4, 0, -12].map(signed_meters) == ["+4 m", "0 m", "−12 m"]
+expect TownReport { town: :upton }.toll() is none
+
+expect TownReport { town: :upton, homes_lost: 1, homes_lost_anyway: 3 }.toll()
+  == "1 home lost (ghost: 3)"

@@ -1,5 +1,6 @@
 // Everything that happens on the coast. Nothing here is on the GPU, so it outlasts the loss of one.
 import shading { Vec2 }
+import ./buildings { Building }
 import ./engine { Engine, Snapshot }
 import ./report { Report, TownReport }
 import ./rules/towns { Town }
@@ -26,6 +27,7 @@ pub type World {
   pub readonly snapshot: Snapshot,
   pub readonly snapshot_count: Int = 0,
   pub readonly weather: Weather,
+  pub readonly buildings: List<Building>,
   pub readonly time: F64 = 0.0,
   pub readonly shown_slant: F32 = F32(weather.usual_slant),
   days_owed: F32 = 0,
@@ -35,7 +37,12 @@ pub type World {
 
 pub fn World.new() -> World {
   started = engine.start()
-  World { snapshot: started.snapshot(), engine: started, weather: Weather() }
+  World {
+    snapshot: started.snapshot(),
+    engine: started,
+    weather: Weather(),
+    buildings: buildings.lay_out(),
+  }
 }
 
 // What the viewer should be told, since the last time that this was called.
@@ -52,10 +59,13 @@ pub fn World.report(self) -> Report {
 }
 
 fn World.report_on(self, town: Town) -> TownReport {
+  homes = @buildings.filter(building => building.town == town and building.use == :home)
   TownReport {
     town,
     gain: @snapshot.gains[Int(town)].round().to_int_clamped(),
     history: @past_gains.map(gains => gains[Int(town)]),
+    homes_lost: homes.count(home => home.fell_at is not none),
+    homes_lost_anyway: homes.count(home => home.fell_on_ghost),
   }
 }
 
@@ -106,6 +116,7 @@ pub fn World.step(edit self, seconds: F32, pace: Pace) {
 fn World.take_snapshot(edit self) {
   @snapshot = @engine.snapshot()
   @snapshot_count += 1
+  for edit building in @buildings { building.weather(@snapshot, F32(@time)) }
 }
 
 fn World.pass_day(edit self) {

@@ -21,3 +21,18 @@ test "an order that can't be carried out builds nothing, and says why" {
     == ["A barrier has to stand in the water.", "There's no wall or barrier there."]
   expect world.take_notices().is_empty()
 }
+
+fn World.run_years(edit self, years: Int) {
+  while @weather.day < years * weather.days_a_year { @step(0.25, :fast) }
+}
+
+test "a long wall costs the next town homes that the weather alone would have spared" {
+  set_time_limit(3m)
+  var world = World()
+  world.drag(:wall, vec2(42, 58), vec2(42, 14))
+  world.run_years(13)
+  reports = world.report().towns
+  expect reports[0].homes_lost == 0 and reports[1].homes_lost > 0
+  expect reports.all(town => town.homes_lost_anyway == 0)
+  expect reports[1].history.first() == 0 and (reports[1].history.last() else 0) < -50
+}

@@ -3,7 +3,7 @@ ul { margin: 0; padding: 0; list-style: none; }
 /* A card never takes a click, since the sea may reach the ground under it. */
 li.panel {
   position: fixed;
-  top: min(var(--y), 100% - 8.5rem);
+  top: min(var(--y), 100% - 7rem);
   left: max(var(--x), 3rem);
   translate: -50% -50%;
   display: grid;
@@ -18,6 +18,7 @@ li.gain { --trend: #0b7a41; }
 li.loss { --trend: #cc2519; }
 h2 { grid-column: 1 / -1; margin: 0; font-size: 0.95rem; white-space: nowrap; }
 strong { color: var(--trend); font-size: 1.1rem; font-variant-numeric: tabular-nums; white-space: nowrap; }
+small { grid-column: 1 / -1; font-size: 0.7rem; white-space: nowrap; }
 line { stroke: #12313f30; }
 polyline { fill: none; stroke: var(--trend); stroke-width: 1.8; stroke-linejoin: round; }
 

@@ -1,14 +1,13 @@
 // A card for each town, which stands on the map just inland of it.
-import shading { vec2 }
+import shading { Vec2, vec2 }
 import ../report { TownReport, signed_meters }
+import ../rules/towns { Town }
 import ../scene/framing { Framing }
 
 pub view TownCards(towns: [TownReport], framing: Framing) {
   <ul aria-label="Towns">
     for figures in towns {
-      spot = framing.spot_of(
-        vec2(figures.town.middle(), if figures.town == :last_haven { 82 } else { 70 })
-      )
+      spot = framing.spot_of(card_place(figures.town))
       <li
         class="panel"
         class.gain={figures.gain > 0}
@@ -19,9 +18,15 @@ pub view TownCards(towns: [TownReport], framing: Framing) {
         <h2>{figures.town.label}</h2>
         <strong>{signed_meters(figures.gain)}</strong>
         <Trend history={figures.history}/>
+        if figures.toll() is some(toll) { <small>{toll}</small> }
       </li>
     }
   </ul>
+}
+
+// Last Haven's card stands aside, since the town itself is so far south.
+fn card_place(town: Town) -> Vec2 {
+  if town == :last_haven { vec2(148, 85) } else { vec2(town.center, 69) }
 }
 
 view Trend(history: [F32]) {

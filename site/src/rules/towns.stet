@@ -1,12 +1,10 @@
 // The four towns, from west to east. Each has the shore from its `west` column up to its `east`.
-pub table Town | label: Str   | west: Int | east: Int {
-  upton        | "Upton"      | 0         | 42
-  middlewick   | "Middlewick" | 42        | 84
-  netherby     | "Netherby"   | 84        | 126
-  last_haven   | "Last Haven" | 126       | 192
+pub table Town | label: Str   | west: Int | east: Int | center: F32 {
+  upton        | "Upton"      | 0         | 42        | 21
+  middlewick   | "Middlewick" | 42        | 84        | 61
+  netherby     | "Netherby"   | 84        | 126       | 101
+  last_haven   | "Last Haven" | 126       | 192       | 171
 }
-
-pub fn Town.middle(self) -> F32 { F32(@west + @east) / 2 }
 
 pub fn town_at(x: F32) -> Town {
   Town.all.first_where(town => x < F32(town.east)) else :last_haven

@@ -1,7 +1,8 @@
 // The ground: sand of every color, and the dunes behind it.
 import shading { Rgb, Vec3, noise, saturate, sin, smoothstep, sqrt, srgb }
 import ./chart { Reading }
-import ./paint { rough_noise }
+import ./country
+import ./paint { Sky, rough_noise }
 
 const dry_sand = srgb(0xf6e2b0)
 const low_sand = srgb(0xecce92)
@@ -11,11 +12,15 @@ const orange_sand = srgb(0xff861f)
 const marram = srgb(0xa9b86a)
 const scrub = srgb(0x7a9e55)
 
-pub fn ground(here: Reading) -> Rgb {
-  tufts = rough_noise(here.place * 0.7)
+pub fn ground(here: Reading, sky: Sky) -> Rgb {
+  if here.grass + here.turf == 0 { return sand(here) }
+  tufts = rough_noise(here.place * shading.vec2(0.6, 1.1))
   grass =
     marram.mix(scrub, smoothstep(0.35, 0.7, rough_noise(here.place * 0.2))) * (0.8 + tufts * 0.4)
-  sand(here).mix(grass, smoothstep(0, 0.16, here.grass * 0.78 - tufts))
+  dunes = sand(here).mix(grass, smoothstep(0, 0.22, here.grass * 0.72 - tufts) * 0.9)
+
+  // The sea takes the fields and the road in ragged bites.
+  dunes.mix(country.cover(dunes, here.place, sky), smoothstep(0, 0.1, here.turf - tufts * 0.9))
 }
 
 fn sand(here: Reading) -> Rgb {

@@ -26,3 +26,18 @@ pub fn with_shadow(color: Rgb, cover: F32, shade: F32) -> Rgba {
   alpha = cover + shade * (1 - cover)
   shadow_color.mix(color, cover / max(alpha, 0.001)).with_alpha(alpha)
 }
+
+// How far a point is outside a rectangle, given its offset from the center. The rectangle's first
+// size is along `heading`.
+pub fn box_distance(offset: Vec2, heading: Vec2, half_size: Vec2) -> F32 {
+  max(offset.dot(heading).abs() - half_size.x, offset.cross(heading).abs() - half_size.y)
+}
+
+const seaside_colors: List<Rgb> =
+  [0xf04e45, 0xffc93c, 0x2f8fe0, 0x22bfae, 0xff8fb0].map(hex => shading.srgb(u32(hex)))
+
+pub fn bright_color(seed: Int) -> Rgb { pick(seaside_colors, seed) }
+
+pub fn pick(colors: [Rgb], seed: Int) -> Rgb {
+  colors[(shading.random(seed) * F32(colors.size)).to_int_clamped(0, colors.size - 1)]
+}

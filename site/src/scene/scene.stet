@@ -12,6 +12,7 @@ import ./framing { Framing }
 import ./ghost
 import ./land
 import ./paint { Sky }
+import ./scenery { Scenery }
 import ./sea
 import ./survey { Survey }
 
@@ -19,6 +20,7 @@ pub type Scene {
   survey: Survey,
   chart: Chart,
   defenses: Defenses,
+  scenery: Scenery,
   surveyed_day: Int,
   snapshot_count: Int = 0,
 }
@@ -28,6 +30,7 @@ pub fn Scene.new(world: World) -> Scene {
     survey: Survey(world.snapshot, waves.heading_of(world.shown_slant)),
     chart: Chart(),
     defenses: Defenses(),
+    scenery: Scenery(),
     surveyed_day: world.weather.day,
   }
 }
@@ -61,6 +64,7 @@ pub fn Scene.draw(
   map = frame.render_to_texture(long_side, short_side, shading.transparent, (edit pass) => {
     pass.camera = view.camera
     @draw_ground(edit pass, shows_ghost, sky)
+    @scenery.draw(edit pass, world, @chart, sky)
     @defenses.draw(edit pass, @chart, sky)
     if gesture is some(pending) { defenses.draw_preview(edit pass, pending, world, sky) }
   })
@@ -77,7 +81,7 @@ fn Scene.draw_ground(self, edit pass: RenderPass, shows_ghost: Bool, sky: Sky) {
   pass.fill(pixel => {
     here = @chart.read(pixel.position_2d())
     ghost_slope = pixel.derivative(_ => here.ghost_height)
-    color = sea.flood(land.ground(here), here, sky)
+    color = sea.flood(land.ground(here, sky), here, sky)
     if shows_ghost { ghost.overlay(color, here, ghost_slope, sky) } else { color }
   })
 }

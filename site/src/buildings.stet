@@ -1,0 +1,66 @@
+// The homes and beach huts, which fall when the sea reaches them. They have no effect on the sand.
+import shading { Vec2, random, vec2 }
+import ./engine { Snapshot }
+import ./rules/grid
+import ./rules/towns { Town }
+import ./streets
+
+pub type Use = home | hut
+
+// `fell_at` is the time at which the sea took it. `fell_on_ghost` is whether that would have
+// happened by now without any works.
+pub data Building {
+  town: Town,
+  use: Use,
+  place: Vec2,
+  seed: u32,
+  fell_at: F32? = none,
+  fell_on_ghost: Bool = false,
+}
+
+// These are distances to either side of a town's center, and back from the coast road.
+const home_plots: [F32; _] = [2.2, 5, 7.8, 12.3, 15.1]
+const home_rows: [F32; _] = [2.1, 5, 9, 12]
+const hut_plots: [F32; _] = [5.5, 6.8, 8.1, 9.4, 10.7]
+const hut_row = -1.7
+
+pub fn lay_out() -> List<Building> {
+  var all = List<Building>()
+  for town in Town.all {
+    for side in [F32(-1), 1] {
+      for plot in hut_plots { all.push(Building(town, :hut, plot * side, hut_row)) }
+      for row in home_rows {
+        for plot in home_plots {
+          // A town thins out toward its back corners.
+          home = Building(town, :home, plot * side, row)
+          if row + plot * 0.6 + random(home.seed) * 6 < 18 { all.push(home) }
+        }
+      }
+    }
+  }
+
+  all
+}
+
+fn Building.new(town: Town, use: Use, along: F32, setback: F32) -> Building {
+  place = streets.set_back(town.center + along, setback)
+  Building { town, use, place, seed: u32(grid.cell_under(place)) * 8 }
+}
+
+// A building is undermined once there's water just in front of it.
+pub fn Building.weather(edit self, coast: Snapshot, time: F32) {
+  doorstep = @place - vec2(0, 1)
+  if @fell_at is none and not coast.is_dry(doorstep) { @fell_at = time }
+  if not coast.is_dry_on_ghost(doorstep) { @fell_on_ghost = true }
+}
+
+test "every building starts on dry ground, clear of the streets and in its own town" {
+  coast = engine.start().snapshot()
+  var all = lay_out()
+  for edit building in all {
+    building.weather(coast, 0)
+    expect building.fell_at is none and not building.fell_on_ghost
+    expect streets.to_street(building.place.x, streets.setback_of(building.place)) > 1.5
+    expect towns.town_at(building.place.x) == building.town
+  }
+}

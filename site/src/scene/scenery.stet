@@ -1,0 +1,30 @@
+// The things that stand on the map.
+import gpu { Buffer }
+import graphics { RenderPass }
+import ../world { World }
+import ./chart { Chart }
+import ./country { Tree }
+import ./paint { Sky }
+import ./roofs { Roof }
+
+pub type Scenery { trees: Buffer<Tree> }
+
+pub fn Scenery.new() -> Scenery { Scenery { trees: Buffer.of(country.plant_trees()) } }
+
+pub fn Scenery.draw(self, edit pass: RenderPass, world: World, chart: Chart, sky: Sky) {
+  pass.draw_quads(
+    @trees,
+    :alpha,
+    tree => tree.quad(),
+    (pixel, tree) => {
+      if chart.read(tree.place).turf < 0.5 { return none }
+      tree.color_at(pixel.position_2d(), sky)
+    },
+  )
+  pass.draw_quads(
+    Buffer.of(world.buildings.map(building => Roof(building, sky.time))),
+    :alpha,
+    roof => roof.quad(),
+    (pixel, roof) => roof.color_at(pixel.position_2d(), sky),
+  )
+}
