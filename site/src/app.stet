@@ -2,6 +2,7 @@
 import site
 import widgets/toasts
 import widgets/tooltips
+import ./panels/ledger { Ledger }
 import ./panels/masthead { Masthead }
 import ./panels/toolbar { Toolbar }
 import ./panels/town_cards { TownCards }
@@ -16,6 +17,7 @@ view Page() {
     <Masthead figures={stage.figures}/>
     <TownCards towns={stage.figures.towns} framing={stage.map_framing}/>
     <WeatherPanel figures={stage.figures}/>
+    <Ledger tally={stage.figures.tally}/>
     <Toolbar/>
     <tooltips.Tooltips/>
     <toasts.ToastList/>

@@ -210,3 +210,30 @@ test "the towns have homes, beach huts, a road and woods" {
   trees = country.plant_trees().filter(tree => 0 < tree.place.x < 190 and tree.place.y < 100)
   expect trees[..20].all(tree => look(tab, tree.place.x, tree.place.y).r < 120)
 }
+
+test "trucks bring sand of each color to the shore, and the ledger's total doesn't change" {
+  set_time_limit(5m)
+  tab = open_coast()
+  expect tab.texts(css("dt"))
+    == ["Beaches and land", "Offshore", "Past the ends", "In the quarry", "Total"]
+  before = tab.texts(css("dd"))
+  for (label, x) in [("Pink sand", 70.0), ("Violet sand", 82.0), ("Orange sand", 116.0)] {
+    tab.click(label)
+    click_map(tab, x, 37.0)
+  }
+
+  let_pass(tab, 400ms)
+  draw(tab)
+  expect look_across(tab, 76, 84, 43.0).any(seen => seen.r > 220 and seen.g > 160 and seen.b < 70)
+
+  let_pass(tab, 2s)
+  draw(tab)
+  (pink, violet, orange) = (look(tab, 70.0, 37.0), look(tab, 82.0, 37.5), look(tab, 116.0, 41.0))
+  expect pink.r > pink.b > pink.g + 20
+  expect violet.b > violet.r > violet.g + 20
+  expect orange.r > orange.g + 60 and orange.g > orange.b + 40
+
+  after = tab.texts(css("dd"))
+  expect before[3] == "1,080,000" and after[3] == "1,062,000"
+  expect after[0] != before[0] and after[4] == before[4]
+}

@@ -4,7 +4,7 @@ import shading { Vec2, vec2 }
 import ./rules/comparison { Comparison }
 import ./rules/grid
 import ./rules/pile { Color, Pile }
-import ./rules/sand { storm_energy }
+import ./rules/sand { Tally, storm_energy }
 import ./rules/towns { Town }
 import ./rules/weather { Swell }
 import ./rules/works { Work }
@@ -24,6 +24,8 @@ pub data Snapshot {
   orange: List<F32>,
   works: List<Work>,
   gains: List<F32>,
+  tally: Tally,
+  quarry: Pile,
 }
 
 pub fn Snapshot.is_dry(self, place: Vec2) -> Bool { @heights[grid.cell_under(place)] >= waterline }
@@ -51,6 +53,10 @@ export fn Engine.work_near(self, place: Vec2) -> Work? {
 
 export fn Engine.remove_near(edit self, place: Vec2) -> Bool { @coasts.remove_near(place) }
 
+export fn Engine.tip_load(edit self, place: Vec2, color: Color) -> Int {
+  @coasts.tip_load(place, color)
+}
+
 export fn Engine.snapshot(self) -> Snapshot {
   cells = @coasts.real.sand.cells
   Snapshot {
@@ -62,6 +68,8 @@ export fn Engine.snapshot(self) -> Snapshot {
     orange: shares_of(:orange, cells),
     works: @coasts.works,
     gains: Town.all.map(town => @coasts.gain_of(town)),
+    tally: @coasts.real.sand.tally(),
+    quarry: @coasts.real.sand.quarry,
   }
 }
 

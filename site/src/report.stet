@@ -1,4 +1,6 @@
 // The figures that the page shows beside the map.
+import ./rules/pile { grains_per_cubic_meter }
+import ./rules/sand { Tally }
 import ./rules/towns { Town }
 
 // `gain` is in meters of shore, against the ghost. `history` has its past values, oldest first.
@@ -12,6 +14,7 @@ pub data TownReport {
 
 pub data Report {
   towns: List<TownReport> = Town.all.map(town => TownReport { town }),
+  tally: Tally = Tally {},
   day: Int = 0,
   is_stormy: Bool = false,
 }
@@ -37,4 +40,26 @@ pub fn verdict(reports: [TownReport]) -> Text {
       "{won.town.label} has gained {won.gain} m of beach, and no town has lost any."
     (none, none) => "Nobody has, so far."
   }
+}
+
+pub data LedgerLine { key label: Text, cubic_meters: Int }
+
+// It's the running total that's rounded, so that the lines always add up to the last one.
+pub fn ledger_lines(tally: Tally) -> List<LedgerLine> {
+  parts = [
+    ("Beaches and land", tally.beaches),
+    ("Offshore", tally.offshore),
+    ("Past the ends", tally.past_ends),
+    ("In the quarry", tally.quarry),
+  ]
+
+  var lines = List<LedgerLine>(), grains = 0, shown = 0
+  for (label, part) in parts {
+    grains += part
+    cubic_meters = grains / grains_per_cubic_meter - shown
+    shown += cubic_meters
+    lines.push(LedgerLine { label, cubic_meters })
+  }
+
+  lines + [LedgerLine { label: "Total", cubic_meters: shown }]
 }

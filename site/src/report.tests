@@ -14,3 +14,8 @@ expect TownReport { town: :upton }.toll() is none
 
 expect TownReport { town: :upton, homes_lost: 1, homes_lost_anyway: 3 }.toll()
   == "1 home lost (ghost: 3)"
+
+test "the ledger's lines add up, though each is a cubic meter and a half" {
+  lines = ledger_lines(Tally { beaches: 3000, offshore: 3000, past_ends: 3000, quarry: 3000 })
+  expect lines.map(line => line.cubic_meters) == [1, 2, 1, 2, 6]
+}

@@ -3,10 +3,13 @@ import shading { Vec2 }
 import ./buildings { Building }
 import ./engine { Engine, Snapshot }
 import ./report { Report, TownReport }
+import ./rules/coast
+import ./rules/pile { Color }
 import ./rules/towns { Town }
 import ./rules/weather { Slant, Weather }
 import ./rules/works { Work }
 import ./tools { Gesture }
+import ./trucks { Truck }
 
 pub table Pace | label: Str     | days_a_second: F32 {
   paused       | "Pause"        | 0
@@ -28,6 +31,7 @@ pub type World {
   pub readonly snapshot_count: Int = 0,
   pub readonly weather: Weather,
   pub readonly buildings: List<Building>,
+  pub readonly trucks: List<Truck> = [],
   pub readonly time: F64 = 0.0,
   pub readonly shown_slant: F32 = F32(weather.usual_slant),
   days_owed: F32 = 0,
@@ -53,6 +57,7 @@ pub fn World.work_near(self, place: Vec2) -> Work? { @engine.work_near(place) }
 pub fn World.report(self) -> Report {
   Report {
     towns: Town.all.map(town => @report_on(town)),
+    tally: @snapshot.tally,
     day: @weather.day,
     is_stormy: @weather.is_stormy(),
   }
@@ -84,6 +89,8 @@ pub fn World.obey(edit self, order: Order) {
 fn World.use_tool(edit self, gesture: Gesture) {
   if gesture.proposal(@snapshot) is some(work) {
     @build(work)
+  } else if gesture.tool.tips is some(color) {
+    @send_trucks(color, gesture.tipping_places())
   } else if not @engine.remove_near(gesture.to) {
     @notices.push("There's no wall or barrier there.")
   }
@@ -97,12 +104,26 @@ fn World.build(edit self, work: Work) {
   }
 }
 
+// A load stays in the quarry's books until it's tipped, so a truck holds no sand of its own.
+fn World.send_trucks(edit self, color: Color, places: [Vec2]) {
+  for place in places {
+    promised = @trucks.count(truck => truck.color == color and truck.is_loaded()) * coast.load
+    if @snapshot.quarry.count(color) <= promised {
+      @notices.push("The quarry has no more {color.name} sand.")
+      return
+    }
+
+    if trucks.send(color, place, @snapshot) is some(truck) { @trucks.push(truck) }
+  }
+}
+
 // ## Time
 
-// A pause stops the days, but the waves go on rolling.
+// A pause stops the days, but the waves and the trucks go on rolling.
 pub fn World.step(edit self, seconds: F32, pace: Pace) {
   @time += seconds
   @shown_slant += (F32(@weather.swell().slant) - @shown_slant) * min(seconds * 1.5, 1)
+  @drive_trucks(seconds)
   @days_owed += seconds * pace.days_a_second
   if @days_owed < 1 { return }
   while @days_owed >= 1 {
@@ -111,6 +132,16 @@ pub fn World.step(edit self, seconds: F32, pace: Pace) {
   }
 
   @take_snapshot()
+}
+
+fn World.drive_trucks(edit self, seconds: F32) {
+  var tipped = 0
+  for edit truck in @trucks {
+    if truck.drive(seconds) { tipped += @engine.tip_load(truck.destination(), truck.color) }
+  }
+
+  @trucks.retain(truck => not truck.has_left())
+  if tipped > 0 { @take_snapshot() }
 }
 
 fn World.take_snapshot(edit self) {

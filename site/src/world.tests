@@ -36,3 +36,17 @@ test "a long wall costs the next town homes that the weather alone would have sp
   expect reports.all(town => town.homes_lost_anyway == 0)
   expect reports[1].history.first() == 0 and (reports[1].history.last() else 0) < -50
 }
+
+test "trucks tip their loads on arriving, until the quarry is empty" {
+  var world = World()
+  before = world.snapshot.tally
+  for _ in 0..5 { world.drag(:violet, vec2(10, 30), vec2(120, 30)) }
+  expect world.trucks.size == 60 and world.take_notices().is_empty()
+  world.drag(:violet, vec2(10, 30), vec2(10, 30))
+  expect world.take_notices() == ["The quarry has no more violet sand."]
+  expect world.snapshot.tally == before
+
+  for _ in 0..100 { world.step(0.1, :paused) }
+  expect world.trucks.is_empty() and world.weather.day == 0
+  expect world.snapshot.tally.quarry == before.quarry - 60 * coast.load
+}

@@ -1,4 +1,4 @@
-header { position: fixed; top: 1rem; left: 1.25rem; max-width: calc(100% - 17rem); pointer-events: none; }
+header { position: fixed; top: 1rem; left: 1.25rem; max-width: max(100% - 28rem, 30rem); pointer-events: none; }
 h1, .verdict { margin: 0; color: white; text-shadow: 0 1px 8px #06283a; }
 h1 { font-size: 2.2rem; line-height: 1.15; }
 .verdict { margin-bottom: 0.6rem; font: italic 1.15rem var(--font-heading); }

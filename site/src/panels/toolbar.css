@@ -18,6 +18,10 @@ footer {
 }
 
 .tools { display: flex; gap: 0.2rem; padding: 0.35rem; }
+.load { display: flex; padding: 0.2rem; border-radius: 50%; color: white; }
+.tool-pink .load { background: #f0458e; }
+.tool-violet .load { background: #8f62f5; }
+.tool-orange .load { background: #f07a14; }
 
 @media (max-width: 760px) {
   .hint { font-size: 0.72rem; }

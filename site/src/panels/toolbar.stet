@@ -5,7 +5,7 @@ import ../tools { Tool }
 
 pub view Toolbar() {
   <footer>
-    <p class="hint">{controls.tool.hint}</p>
+    <p class="hint">{tools.hint(controls.tool)}</p>
     <div class="panel tools" role="group" aria-label="Tools">
       for tool in Tool.all {
         <button
@@ -25,6 +25,7 @@ view ToolIcon(tool: Tool) {
   match tool {
     :wall => <Icon name={icons.brick_wall}/>
     :barrier => <Icon name={icons.shield}/>
+    :pink | :violet | :orange => <span class="load"><Icon name={icons.truck}/></span>
     :remove => <Icon name={icons.pickaxe}/>
   }
 }

@@ -10,9 +10,9 @@ import ./weather { Swell }
 
 const sand_past_ends = 20_000 * pile.full
 
-// One truck on the map stands for a convoy, which brings this much and spreads it this far.
+// One truck on the map stands for a convoy, which brings this much. It looks this far for room.
 pub const load = 12 * pile.full
-const load_reach = 6
+const load_reach = 14
 const quarry_stock = 60 * load
 
 pub type Coast {

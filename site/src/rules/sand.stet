@@ -94,3 +94,31 @@ pub fn Sand.fill(edit self, cell: Cell, color: Color, most: Grains) -> Grains {
   @cells[cell].add(load)
   load.total()
 }
+
+// The beaches include the sandy ground that the towns stand on.
+pub data Tally {
+  beaches: Grains = 0,
+  offshore: Grains = 0,
+  past_ends: Grains = 0,
+  quarry: Grains = 0,
+}
+
+pub fn Sand.tally(self) -> Tally {
+  claim result.beaches + result.offshore + result.past_ends + result.quarry == @supply.total()
+
+  var dry = Pile {}, wet = Pile {}
+  for counted, pile in @cells {
+    invariant every color: Color {
+      dry.count(color) + wet.count(color) == @cells[..counted].sum(other => other.count(color))
+    }
+
+    if pile.is_dry() { dry.add(pile) } else { wet.add(pile) }
+  }
+
+  Tally {
+    beaches: dry.total(),
+    offshore: wet.total(),
+    past_ends: @past_ends.total(),
+    quarry: @quarry.total(),
+  }
+}

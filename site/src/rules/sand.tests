@@ -44,3 +44,10 @@ test "filling stops at the top of the beach, or when the quarry runs out" {
   expect sand.fill(east, :violet, pile.full) == 50_000
   expect sand.fill(east, :violet, pile.full) == 0
 }
+
+test "sand is counted as offshore where it's under water" {
+  var sand = one_heap()
+  sand.wash([Move { cell: here, route: :toward(:east), grains: 4000 }], everywhere(1000))
+  expect sand.tally()
+    == Tally { beaches: 796_000, offshore: 4000, past_ends: 10_000, quarry: 250_000 }
+}

@@ -5,6 +5,7 @@ import ../world { World }
 import ./chart { Chart }
 import ./country { Tree }
 import ./paint { Sky }
+import ./props
 import ./roofs { Roof }
 
 pub type Scenery { trees: Buffer<Tree> }
@@ -26,5 +27,11 @@ pub fn Scenery.draw(self, edit pass: RenderPass, world: World, chart: Chart, sky
     :alpha,
     roof => roof.quad(),
     (pixel, roof) => roof.color_at(pixel.position_2d(), sky),
+  )
+  pass.draw_quads(
+    Buffer.of(world.trucks.map(props.of_truck)),
+    :alpha,
+    prop => prop.quad(),
+    (pixel, prop) => prop.color_at(pixel.position_2d(), sky),
   )
 }

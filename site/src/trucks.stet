@@ -1,0 +1,93 @@
+// Trucks, which bring colored sand from the coast road to the water's edge.
+import shading { Vec2 }
+import ./engine { Snapshot, waterline }
+import ./rules/grid { Cell, Side }
+import ./rules/pile { Color }
+import ./streets
+
+const cells_a_second = 13
+
+// A truck stands at the end of its route for as long as it would take to drive this far.
+const tipping_cells = 5
+
+// `driven` counts steps of the route, on the way out and then on the way back.
+pub type Truck { pub readonly color: Color, route: List<Vec2>, driven: F32 = 0 }
+  where route.size > 0
+
+// The truck goes to the nearest bit of shore that it can reach over dry land, if there is any.
+pub fn send(color: Color, toward: Vec2, coast: Snapshot) -> Truck? {
+  came_from = tracks_from_road(coast)
+  shore = came_from.keys().filter(cell => is_by_water(cell, coast))
+  var cell = try shore.min_by(edge => (grid.center_of(edge) - toward).length())
+  var route: List<Vec2> = [grid.center_of(cell)]
+  while came_from[cell] != cell {
+    cell = came_from[cell]
+    route.push(grid.center_of(cell))
+  }
+
+  route.append(approach(grid.center_of(cell), coast))
+  Truck { color, route: route.reversed() }
+}
+
+fn is_by_water(cell: Cell, coast: Snapshot) -> Bool {
+  Side.all.any(side => coast.heights[grid.neighbor(cell, side)] < waterline)
+}
+
+// For each cell that a truck can reach, the one before it on the shortest way from the road. A cell
+// that's on the road or behind it leads to itself.
+fn tracks_from_road(coast: Snapshot) -> Map<Cell, Cell> {
+  var came_from = Map<Cell, Cell>(), frontier = Deque<Cell>()
+  for cell in 0..grid.cell_count {
+    if coast.heights[cell] >= waterline and streets.setback_of(grid.center_of(cell)) > -0.5 {
+      came_from[cell] = cell
+      frontier.push_back(cell)
+    }
+  }
+
+  while frontier.pop_front() is some(cell) {
+    for side in Side.all {
+      next = grid.neighbor(cell, side)
+      if coast.heights[next] < waterline or came_from.has(next) { continue }
+      came_from[next] = cell
+      frontier.push_back(next)
+    }
+  }
+
+  came_from
+}
+
+// The stretch of road that leads to a turning, from there westward, for as far as it's dry.
+fn approach(turning: Vec2, coast: Snapshot) -> List<Vec2> {
+  road =
+    List.filled_by(10, k => streets.set_back(turning.x - F32(k + 1), streets.setback_of(turning)))
+  road[..(road.find_where(place => not coast.is_dry(place)) else road.size)]
+}
+
+// Returns true at the moment when the truck arrives.
+pub fn Truck.drive(edit self, seconds: F32) -> Bool {
+  was_loaded = @is_loaded()
+  @driven += seconds * cells_a_second
+  was_loaded and not @is_loaded()
+}
+
+pub fn Truck.is_loaded(self) -> Bool { @driven < F32(@route.size) }
+
+pub fn Truck.has_left(self) -> Bool { @progress() < 0 }
+
+pub fn Truck.destination(self) -> Vec2 { @route[@route.size - 1] }
+
+// How far along its route it is.
+pub fn Truck.progress(self) -> F32 { min(@driven, F32(@route.size) * 2 + tipping_cells - @driven) }
+
+pub fn Truck.place(self) -> Vec2 { @place_at(@progress()) }
+
+pub fn Truck.heading(self) -> Vec2 {
+  along = min(@progress(), F32(@route.size - 1))
+  outward = (@place_at(along + 1) - @place_at(along - 1)).normalize() else shading.vec2(1, 0)
+  if @progress() < @driven { outward * -1 } else { outward }
+}
+
+fn Truck.place_at(self, along: F32) -> Vec2 {
+  step = along.to_int_clamped(0, @route.size - 1)
+  @route[step].mix(@route[min(step + 1, @route.size - 1)], along - F32(step))
+}
