@@ -1,6 +1,10 @@
+import shading { vec2 }
 import test_tabs { BrowserTab, css, open_blank_tab, open_tab, wait }
 import ./buildings
+import ./engine
 import ./scene/country
+import ./scene/holiday { Holiday }
+import ./scene/props { Shape }
 import ./streets
 
 with test_tabs
@@ -51,6 +55,11 @@ fn look_across(tab: BrowserTab, from_x: Int, to_x: Int, y: F64) -> List<Seen> {
 
 fn look_down(tab: BrowserTab, x: F64, from_y: Int, to_y: Int) -> List<Seen> {
   List.filled_by((to_y - from_y) * 5, k => look(tab, x, F64(from_y) + F64(k) / 5.0))
+}
+
+// Every pixel within a cell of a place.
+fn look_around(tab: BrowserTab, place: shading.Vec2) -> List<Seen> {
+  List.filled_by(81, k => look(tab, place.x + F32(k % 9 - 4) / 5, place.y + F32(k / 9 - 4) / 5))
 }
 
 fn Seen.is_water(self) -> Bool { @b > @r + 30 and @g > @r + 30 }
@@ -236,4 +245,27 @@ test "trucks bring sand of each color to the shore, and the ledger's total doesn
   after = tab.texts(css("dd"))
   expect before[3] == "1,080,000" and after[3] == "1,062,000"
   expect after[0] != before[0] and after[4] == before[4]
+}
+
+test "there are parasols, dinghies, yachts and gulls" {
+  set_time_limit(5m)
+  tab = open_coast()
+  draw(tab)
+  props = Holiday(engine.start().snapshot()).props() + holiday.gulls(0.4)
+
+  // Each has some white in it, and these are all well away from the surf.
+  for shape in [Shape.parasol, :dinghy, :yacht, :gull] {
+    spot = match shape {
+      :parasol => vec2(100, 41)
+      :dinghy => vec2(136, 49)
+      else => vec2(100, 10)
+    }
+
+    nearest = props
+      .filter(prop => prop.shape == shape)
+      .map(prop => prop.place)
+      .min_by(place => (place - spot).length())
+    expect look_around(tab, nearest else panic("there's no {shape.name}"))
+      .any(seen => seen.is_white())
+  }
 }

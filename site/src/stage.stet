@@ -47,7 +47,7 @@ task play {
       last_frame = now
       fit_window(canvas)
       advance(edit world, seconds)
-      scene.follow(world)
+      scene.follow(world, seconds)
       scene.draw(world, controls.gesture, controls.shows_ghost, canvas)
     }
   }

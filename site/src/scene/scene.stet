@@ -30,18 +30,19 @@ pub fn Scene.new(world: World) -> Scene {
     survey: Survey(world.snapshot, waves.heading_of(world.shown_slant)),
     chart: Chart(),
     defenses: Defenses(),
-    scenery: Scenery(),
+    scenery: Scenery(world),
     surveyed_day: world.weather.day,
   }
 }
 
-pub fn Scene.follow(edit self, world: World) {
+pub fn Scene.follow(edit self, world: World, seconds: F32) {
   days = world.weather.day - replace(edit @surveyed_day, world.weather.day)
   if @snapshot_count != world.snapshot_count { @survey.sound(world.snapshot) }
   @snapshot_count = world.snapshot_count
   @survey.refine(waves.heading_of(world.shown_slant), F32(days))
   @chart.redraw(@survey)
   @defenses.follow(world.snapshot.works, F32(world.time))
+  @scenery.step(world, seconds)
 }
 
 pub fn Scene.draw(
@@ -64,8 +65,8 @@ pub fn Scene.draw(
   map = frame.render_to_texture(long_side, short_side, shading.transparent, (edit pass) => {
     pass.camera = view.camera
     @draw_ground(edit pass, shows_ghost, sky)
-    @scenery.draw(edit pass, world, @chart, sky)
     @defenses.draw(edit pass, @chart, sky)
+    @scenery.draw(edit pass, world, @chart, sky)
     if gesture is some(pending) { defenses.draw_preview(edit pass, pending, world, sky) }
   })
 
