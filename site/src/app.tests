@@ -269,3 +269,12 @@ test "there are parasols, dinghies, yachts and gulls" {
       .any(seen => seen.is_white())
   }
 }
+
+test "golden specks run along the surf" {
+  set_time_limit(5m)
+  tab = open_coast()
+  let_pass(tab, 3s)
+  draw(tab)
+  surf = look_across(tab, 60, 80, 34.0) + look_across(tab, 60, 80, 34.6)
+  expect surf.any(seen => seen.r > 200 and seen.b < 130)
+}

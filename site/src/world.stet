@@ -6,6 +6,7 @@ import ./report { Report, TownReport }
 import ./rules/coast
 import ./rules/pile { Color }
 import ./rules/towns { Town }
+import ./rules/waves
 import ./rules/weather { Slant, Weather }
 import ./rules/works { Work }
 import ./tools { Gesture }
@@ -33,7 +34,7 @@ pub type World {
   pub readonly buildings: List<Building>,
   pub readonly trucks: List<Truck> = [],
   pub readonly time: F64 = 0.0,
-  pub readonly shown_slant: F32 = F32(weather.usual_slant),
+  shown_slant: F32 = F32(weather.usual_slant),
   days_owed: F32 = 0,
   past_gains: List<List<F32>> = [],
   notices: List<Text> = [],
@@ -51,6 +52,8 @@ pub fn World.new() -> World {
 
 // What the viewer should be told, since the last time that this was called.
 pub fn World.take_notices(edit self) -> List<Text> { replace(edit @notices, []) }
+
+pub fn World.swell_heading(self) -> Vec2 { waves.heading_of(@shown_slant) }
 
 pub fn World.work_near(self, place: Vec2) -> Work? { @engine.work_near(place) }
 

@@ -60,6 +60,14 @@ pub fn Chart.read(self, place: Vec2) -> Reading {
   }
 }
 
+pub fn Chart.slope_at(self, place: Vec2) -> Vec2 {
+  vec2(@rise(place, vec2(0.5, 0)), @rise(place, vec2(0, 0.5)))
+}
+
+fn Chart.rise(self, place: Vec2, step: Vec2) -> F32 {
+  @water.sample((place + step) / map_size).r - @water.sample((place - step) / map_size).r
+}
+
 // A cubic B-spline through the cells, from four plain samples. It hides the grid in the shoreline.
 fn sample_smoothly(texture: Texture, place: Vec2) -> Rgba {
   (across, down) = (spline_taps(place.x), spline_taps(place.y))

@@ -1,8 +1,7 @@
 // Draws the world from the ground up. Everything that's kept on the GPU is in a Scene.
 import browser
 import graphics { Frame, RenderPass }
-import shading { Rgb, Vec2, smoothstep, vec2 }
-import ../rules/waves
+import shading
 import ../tools { Gesture }
 import ../world { World }
 import ./air
@@ -14,6 +13,7 @@ import ./land
 import ./paint { Sky }
 import ./scenery { Scenery }
 import ./sea
+import ./specks { Specks }
 import ./survey { Survey }
 
 pub type Scene {
@@ -21,16 +21,18 @@ pub type Scene {
   chart: Chart,
   defenses: Defenses,
   scenery: Scenery,
+  specks: Specks,
   surveyed_day: Int,
   snapshot_count: Int = 0,
 }
 
 pub fn Scene.new(world: World) -> Scene {
   Scene {
-    survey: Survey(world.snapshot, waves.heading_of(world.shown_slant)),
+    survey: Survey(world.snapshot, world.swell_heading()),
     chart: Chart(),
     defenses: Defenses(),
     scenery: Scenery(world),
+    specks: Specks(),
     surveyed_day: world.weather.day,
   }
 }
@@ -39,9 +41,10 @@ pub fn Scene.follow(edit self, world: World, seconds: F32) {
   days = world.weather.day - replace(edit @surveyed_day, world.weather.day)
   if @snapshot_count != world.snapshot_count { @survey.sound(world.snapshot) }
   @snapshot_count = world.snapshot_count
-  @survey.refine(waves.heading_of(world.shown_slant), F32(days))
+  @survey.refine(world.swell_heading(), F32(days))
   @chart.redraw(@survey)
   @defenses.follow(world.snapshot.works, F32(world.time))
+  @specks.step(@chart, world.swell_heading(), seconds)
   @scenery.step(world, seconds)
 }
 
@@ -58,13 +61,14 @@ pub fn Scene.draw(
   sky = Sky {
     time: F32(world.time),
     pixel: view.camera.size.x / F32(long_side),
-    heading: waves.heading_of(world.shown_slant),
+    heading: world.swell_heading(),
     storm: world.weather.storminess(),
   }
 
   map = frame.render_to_texture(long_side, short_side, shading.transparent, (edit pass) => {
     pass.camera = view.camera
     @draw_ground(edit pass, shows_ghost, sky)
+    @specks.draw(edit pass, sky)
     @defenses.draw(edit pass, @chart, sky)
     @scenery.draw(edit pass, world, @chart, sky)
     if gesture is some(pending) { defenses.draw_preview(edit pass, pending, world, sky) }
