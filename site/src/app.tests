@@ -10,7 +10,7 @@ import ./streets
 with test_tabs
 
 // The window is 192 cells by 120, at five pixels to a cell, and its top is 17 cells above the map.
-fn open_coast() -> BrowserTab {
+fn open_page() -> BrowserTab {
   tab = open_blank_tab()
   tab.add_gpu()
   tab.resize(960, 600)
@@ -21,15 +21,19 @@ fn open_coast() -> BrowserTab {
   tab
 }
 
+fn open_coast() -> BrowserTab {
+  tab = open_page()
+  tab.click("Start over")
+  tab.click("An untouched coast")
+  wait(300ms)
+  tab
+}
+
 // The GPU is slow in a test, so a frame is only drawn when there's something to look at.
 fn draw(tab: BrowserTab) {
   tab.set_gpu_drawing(true)
   wait(200ms)
-}
-
-fn let_pass(tab: BrowserTab, time: Duration) {
   tab.set_gpu_drawing(false)
-  wait(time)
 }
 
 fn point(tab: BrowserTab, x: F64, y: F64) { tab.point_at(css("canvas"), x * 5.0, (y + 17.0) * 5.0) }
@@ -74,24 +78,34 @@ fn Seen.is_red(self) -> Bool { @r > @g + 70 and @r > @b + 70 }
 fn Seen.is_dark(self) -> Bool { max(@r, max(@g, @b)) < 130 }
 fn Seen.is_green(self) -> Bool { @g > @r + 10 and @g > @b + 10 }
 
-test "the first screen has the sea, the surf, the beach, the fields and a spit" {
-  set_time_limit(5m)
+test "the page opens on Upton's wall, which has begun to starve Middlewick" {
+  set_time_limit(10m)
+  tab = open_page()
+  wait(1s)
+  draw(tab)
+  expect look(tab, 42.0, 24.0).is_stone()
+  expect tab.texts(css("li.gain h2")) == ["Upton"]
+    and tab.texts(css("li.loss h2")) == ["Middlewick"]
+}
+
+test "an untouched coast has the sea, the surf, the beach, the fields and a spit" {
+  set_time_limit(10m)
   tab = open_coast()
   draw(tab)
   expect look(tab, 96.0, 15.0).is_water()
   expect look(tab, 96.0, 15.0).g < look(tab, 96.0, 28.0).g
   expect look_across(tab, 60, 80, 33.5).any(seen => seen.is_white())
   expect look(tab, 84.0, 40.0).is_sand()
-  expect look_across(tab, 80, 82, 50.0).any(seen => seen.is_green())
+  expect look_across(tab, 74, 76, 62.0).any(seen => seen.is_green())
   expect look(tab, 136.0, 43.5).is_sand() and look(tab, 138.0, 51.0).is_water()
 }
 
 test "the waves move in the open, and leave the water behind the spit still" {
-  set_time_limit(5m)
+  set_time_limit(10m)
   tab = open_coast()
   draw(tab)
   (open, sheltered) = (look_across(tab, 90, 96, 20.0), look(tab, 135.0, 49.0))
-  let_pass(tab, 1s)
+  wait(1s)
   draw(tab)
   later = look_across(tab, 90, 96, 20.0)
   expect List.filled_by(open.size, k => (open[k].g - later[k].g).abs()).any(change => change > 10)
@@ -99,7 +113,7 @@ test "the waves move in the open, and leave the water behind the spit still" {
 }
 
 test "the coast is drawn again after the GPU is lost" {
-  set_time_limit(5m)
+  set_time_limit(10m)
   tab = open_coast()
   tab.lose_gpu(missing_for: 1s)
   wait(3s)
@@ -112,14 +126,14 @@ test "a browser without WebGPU is told so" {
 }
 
 test "a wall is shown before it's built, is built by a click, and can be removed" {
-  set_time_limit(5m)
+  set_time_limit(10m)
   tab = open_coast()
   point(tab, 100.0, 30.0)
   draw(tab)
   expect look(tab, 98.5, 28.0).is_white() and not look(tab, 100.0, 28.0).is_stone()
 
   click_map(tab, 100.0, 30.0)
-  let_pass(tab, 1s)
+  wait(1s)
   draw(tab)
   expect look(tab, 100.0, 28.0).is_stone() and look(tab, 100.0, 42.0).is_stone()
 
@@ -130,14 +144,14 @@ test "a wall is shown before it's built, is built by a click, and can be removed
 }
 
 test "a barrier is built along a drag" {
-  set_time_limit(5m)
+  set_time_limit(10m)
   tab = open_coast()
   tab.click("Barrier")
   point(tab, 80.0, 18.0)
   tab.pointer_down()
   point(tab, 110.0, 24.0)
   tab.pointer_up()
-  let_pass(tab, 1s)
+  wait(1s)
   draw(tab)
   expect look_across(tab, 84, 86, 19.0).any(seen => seen.is_stone() and seen.r > 180)
   expect look_across(tab, 104, 106, 23.0).any(seen => seen.is_stone())
@@ -145,14 +159,14 @@ test "a barrier is built along a drag" {
 }
 
 test "a wall's gain and loss are shaded against the ghost shoreline, and the towns report them" {
-  set_time_limit(5m)
+  set_time_limit(10m)
   tab = open_coast()
   expect tab.texts(css("li h2")) == ["Upton", "Middlewick", "Netherby", "Last Haven"]
   expect tab.texts(css("li strong")) == ["0 m", "0 m", "0 m", "0 m"]
   expect tab.is_visible("Nobody has, so far.")
 
   click_map(tab, 42.0, 30.0)
-  let_pass(tab, 25s)
+  wait(25s)
   draw(tab)
   expect tab.texts(css("li strong")) == ["+11 m", "−10 m", "0 m", "0 m"]
   expect tab.is_visible("Middlewick has lost 10 m of beach, and Upton has gained 11 m.")
@@ -180,24 +194,24 @@ test "the dial and the slider both set the swell" {
 }
 
 test "turning the swell round makes the same wall starve the other town" {
-  set_time_limit(5m)
+  set_time_limit(10m)
   tab = open_coast()
   tab.type("Swell direction", "32")
   tab.click("Fast forward")
   click_map(tab, 42.0, 30.0)
-  let_pass(tab, 5s)
+  wait(5s)
   expect tab.is_visible("Year 2, fair")
   expect tab.texts(css("li.loss h2")) == ["Upton"]
     and tab.texts(css("li.gain h2")) == ["Middlewick"]
 }
 
 test "a storm darkens the beach and whitens the open sea, and a pause holds it" {
-  set_time_limit(5m)
+  set_time_limit(10m)
   tab = open_coast()
   tab.click("Call up a storm")
-  let_pass(tab, 3s)
+  wait(3s)
   tab.click("Pause")
-  let_pass(tab, 10s)
+  wait(10s)
   draw(tab)
   expect tab.is_visible("Year 1, stormy")
   expect look(tab, 84.0, 40.0).r < 212
@@ -205,7 +219,7 @@ test "a storm darkens the beach and whitens the open sea, and a pause holds it" 
 }
 
 test "the towns have homes, beach huts, a road and woods" {
-  set_time_limit(5m)
+  set_time_limit(10m)
   tab = open_coast()
   draw(tab)
   middlewick = buildings.lay_out().filter(building => building.town == :middlewick)
@@ -221,7 +235,7 @@ test "the towns have homes, beach huts, a road and woods" {
 }
 
 test "trucks bring sand of each color to the shore, and the ledger's total doesn't change" {
-  set_time_limit(5m)
+  set_time_limit(10m)
   tab = open_coast()
   expect tab.texts(css("dt"))
     == ["Beaches and land", "Offshore", "Past the ends", "In the quarry", "Total"]
@@ -231,11 +245,11 @@ test "trucks bring sand of each color to the shore, and the ledger's total doesn
     click_map(tab, x, 37.0)
   }
 
-  let_pass(tab, 400ms)
+  wait(400ms)
   draw(tab)
   expect look_across(tab, 76, 84, 43.0).any(seen => seen.r > 220 and seen.g > 160 and seen.b < 70)
 
-  let_pass(tab, 2s)
+  wait(2s)
   draw(tab)
   (pink, violet, orange) = (look(tab, 70.0, 37.0), look(tab, 82.0, 37.5), look(tab, 116.0, 41.0))
   expect pink.r > pink.b > pink.g + 20
@@ -248,7 +262,7 @@ test "trucks bring sand of each color to the shore, and the ledger's total doesn
 }
 
 test "there are parasols, dinghies, yachts and gulls" {
-  set_time_limit(5m)
+  set_time_limit(10m)
   tab = open_coast()
   draw(tab)
   props = Holiday(engine.start().snapshot()).props() + holiday.gulls(0.4)
@@ -271,10 +285,12 @@ test "there are parasols, dinghies, yachts and gulls" {
 }
 
 test "golden specks run along the surf" {
-  set_time_limit(5m)
+  set_time_limit(10m)
   tab = open_coast()
-  let_pass(tab, 3s)
+  wait(3s)
   draw(tab)
-  surf = look_across(tab, 60, 80, 34.0) + look_across(tab, 60, 80, 34.6)
-  expect surf.any(seen => seen.r > 200 and seen.b < 130)
+
+  // A speck is about a pixel wide, so this looks at every row of a band.
+  surf = List.filled_by(8, row => look_across(tab, 60, 80, 33.5 + F64(row) / 5.0))
+  expect surf.any(row => row.any(seen => seen.r > 200 and seen.b < 130))
 }

@@ -1,6 +1,7 @@
 // What the viewer has chosen, and the orders that the world hasn't carried out yet.
 import shading { Vec2 }
 import ./rules/weather { Slant }
+import ./stories { Story }
 import ./tools { Gesture, Tool }
 import ./world { Order, Pace }
 
@@ -14,6 +15,7 @@ var pointer: Vec2? = none
 var pressed_at: Vec2? = none
 
 var orders: List<Order> = []
+var next_story: Story? = none
 
 // What would be done if the pointer were let go now.
 pub live gesture: Gesture? =
@@ -34,6 +36,15 @@ pub fn give(order: Order) { @orders.push(order) }
 
 pub fn take_orders() -> List<Order> {
   if @orders.is_empty() { [] } else { replace(edit @orders, []) }
+}
+
+pub fn start_over(story: Story) {
+  (@next_story, @slant) = (story, weather.usual_slant)
+  @orders.clear()
+}
+
+pub fn take_story() -> Story? {
+  if @next_story is none { none } else { @next_story.take() }
 }
 
 pub fn point_at(place: Vec2) { @pointer = place }

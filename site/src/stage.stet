@@ -35,7 +35,7 @@ task find_gpu {
 task play {
   run while @screen is some(canvas)
 
-  var world = World()
+  var world = World.opening()
   loop {
     var last_frame = await Window.next_frame()
     if @has_gpu != true { continue }
@@ -45,6 +45,11 @@ task play {
       if @has_gpu != true { break }
       seconds = F32(min((now - last_frame) / 1000.0, longest_frame_seconds))
       last_frame = now
+      if controls.take_story() is some(story) {
+        world = World.from_story(story)
+        scene = Scene(world)
+      }
+
       fit_window(canvas)
       advance(edit world, seconds)
       scene.follow(world, seconds)

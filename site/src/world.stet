@@ -9,6 +9,7 @@ import ./rules/towns { Town }
 import ./rules/waves
 import ./rules/weather { Slant, Weather }
 import ./rules/works { Work }
+import ./stories { Story }
 import ./tools { Gesture }
 import ./trucks { Truck }
 
@@ -48,6 +49,19 @@ pub fn World.new() -> World {
     weather: Weather(),
     buildings: buildings.lay_out(),
   }
+}
+
+pub fn World.from_story(story: Story) -> World {
+  var world = World()
+  for gesture in story.gestures() { world.obey(:use_tool(gesture)) }
+  world
+}
+
+// The page opens a year into a story, so that there's already a difference to see.
+pub fn World.opening() -> World {
+  var world = World.from_story(:first_wall)
+  for _ in 0..weather.days_a_year / days_between_notes { world.pass_days(days_between_notes) }
+  world
 }
 
 // What the viewer should be told, since the last time that this was called.
@@ -128,12 +142,13 @@ pub fn World.step(edit self, seconds: F32, pace: Pace) {
   @shown_slant += (F32(@weather.swell().slant) - @shown_slant) * min(seconds * 1.5, 1)
   @drive_trucks(seconds)
   @days_owed += seconds * pace.days_a_second
-  if @days_owed < 1 { return }
-  while @days_owed >= 1 {
-    @days_owed -= 1
-    @pass_day()
-  }
+  days = @days_owed.to_int_clamped()
+  @days_owed -= F32(days)
+  if days > 0 { @pass_days(days) }
+}
 
+fn World.pass_days(edit self, days: Int) {
+  for _ in 0..days { @pass_day() }
   @take_snapshot()
 }
 

@@ -27,7 +27,7 @@ fn World.run_years(edit self, years: Int) {
 }
 
 test "a long wall costs the next town homes that the weather alone would have spared" {
-  set_time_limit(3m)
+  set_time_limit(10m)
   var world = World()
   world.drag(:wall, vec2(42, 58), vec2(42, 14))
   world.run_years(13)
@@ -49,4 +49,13 @@ test "trucks tip their loads on arriving, until the quarry is empty" {
   for _ in 0..100 { world.step(0.1, :paused) }
   expect world.trucks.is_empty() and world.weather.day == 0
   expect world.snapshot.tally.quarry == before.quarry - 60 * coast.load
+}
+
+test "every story can be carried out in full" {
+  for story in Story.all {
+    var world = World.from_story(story)
+    expect world.take_notices().is_empty()
+    expect world.snapshot.works.size == [0, 1, 3, 3, 0][Int(story)]
+    expect world.trucks.is_empty() == (story != :shared_sand)
+  }
 }

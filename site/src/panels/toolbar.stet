@@ -1,6 +1,8 @@
 // The tools, along the bottom of the window.
 import icons { Icon }
+import widgets/menus
 import ../controls
+import ../stories { Story }
 import ../tools { Tool }
 
 pub view Toolbar() {
@@ -17,6 +19,15 @@ pub view Toolbar() {
           {tool.label}
         </button>
       }
+      <menus.Menu class="ghost">
+        view label() {
+          <Icon name={icons.rotate_ccw}/>
+          "Start over"
+        }
+        for story in Story.all {
+          <menus.MenuItem on.click={controls.start_over(story)}>{story.label}</menus.MenuItem>
+        }
+      </menus.Menu>
     </div>
   </footer>
 }

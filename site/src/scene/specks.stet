@@ -10,7 +10,7 @@ import ./paint { Sky }
 
 const speck_count = 450
 const lifetime = 3.0
-const gold = srgb(0xffb833)
+const gold = srgb(0xffc43d)
 
 data Speck {
   seed: u32,
