@@ -6,8 +6,9 @@
   --radius: 10px;
 }
 
-html, body { height: 100%; margin: 0; overflow: hidden; background: #0c5486; }
-canvas { position: fixed; inset: 0; width: 100%; height: 100%; touch-action: none; cursor: crosshair; }
+html, body { height: 100%; margin: 0; overflow: hidden; background: #0b3f5e; }
+.map { position: fixed; inset: 0; }
+canvas { display: block; width: 100%; height: 100%; touch-action: none; cursor: crosshair; }
 
 .panel {
   border-radius: 14px;
@@ -19,3 +20,12 @@ canvas { position: fixed; inset: 0; width: 100%; height: 100%; touch-action: non
 
 .panel button[aria-pressed="true"] { color: white; background: #12516b; }
 .no-gpu { position: fixed; top: 40%; left: 50%; translate: -50%; padding: 1rem 1.5rem; }
+
+/* In a tall window the coast runs from top to bottom, so the panels would cover its ends. */
+@media (orientation: portrait) {
+  .map { inset: 9.5rem 0 6.2rem; }
+}
+
+@media (orientation: portrait) and (max-width: 760px) {
+  .map { inset: 6.4rem 0 6.9rem; }
+}

@@ -13,9 +13,11 @@ const config = site.Config { wasm: ["site/src/engine"] }
 
 view Page() {
   <main class="light">
-    <Stage/>
+    <div class="map">
+      <Stage/>
+      <TownCards towns={stage.figures.towns} framing={stage.map_framing}/>
+    </div>
     <Masthead figures={stage.figures}/>
-    <TownCards towns={stage.figures.towns} framing={stage.map_framing}/>
     <WeatherPanel figures={stage.figures}/>
     <Ledger tally={stage.figures.tally}/>
     <Toolbar/>

@@ -47,8 +47,10 @@ fn click_map(tab: BrowserTab, x: F64, y: F64) {
 data Seen { r: Int, g: Int, b: Int }
 
 // The color at a place on the map.
-fn look(tab: BrowserTab, x: F64, y: F64) -> Seen {
-  color = tab.color_at(css("canvas"), x * 5.0, (y + 17.0) * 5.0)
+fn look(tab: BrowserTab, x: F64, y: F64) -> Seen { look_at_pixel(tab, x * 5.0, (y + 17.0) * 5.0) }
+
+fn look_at_pixel(tab: BrowserTab, x: F64, y: F64) -> Seen {
+  color = tab.color_at(css("canvas"), x, y)
   Seen { r: color.r, g: color.g, b: color.b }
 }
 
@@ -293,4 +295,21 @@ test "golden specks run along the surf" {
   // A speck is about a pixel wide, so this looks at every row of a band.
   surf = List.filled_by(8, row => look_across(tab, 60, 80, 33.5 + F64(row) / 5.0))
   expect surf.any(row => row.any(seen => seen.r > 200 and seen.b < 130))
+}
+
+test "on a phone the map is turned, and a wall goes where it's tapped" {
+  set_time_limit(10m)
+  tab = open_coast()
+  tab.resize(390, 800)
+  wait(200ms)
+  (canvas, tools) = (css("canvas"), tab.bounding_box(css(".tools")))
+  expect tools.x >= 0.0 and tools.x + tools.width <= 390.0
+
+  tab.point_at(canvas, 240.0, 200.0)
+  tab.pointer_down()
+  tab.pointer_up()
+  wait(1s)
+  draw(tab)
+  expect look_at_pixel(tab, 240.0, 200.0).is_stone() and look_at_pixel(tab, 260.0, 300.0).is_water()
+  expect look_at_pixel(tab, 137.0, 229.0).is_green()
 }

@@ -23,8 +23,11 @@ footer {
 .tool-violet .load { background: #8f62f5; }
 .tool-orange .load { background: #f07a14; }
 
-@media (max-width: 760px) {
-  .hint { font-size: 0.72rem; }
+@media (max-width: 920px) {
+  footer { inset: auto 0.25rem 0.3rem; gap: 0.2rem; }
+  .hint { font-size: 0.7rem; line-height: 1.25; }
   .tools { gap: 0; }
   button { flex-direction: column; gap: 0.1rem; height: auto; padding: 0.3rem; font-size: 0.62rem; }
+  button { justify-content: start; line-height: 1.1; white-space: normal; }
+  .load { margin: -0.1rem; padding: 0.1rem; }
 }

@@ -2,7 +2,7 @@ ul { margin: 0; padding: 0; list-style: none; }
 
 /* A card never takes a click, since the sea may reach the ground under it. */
 li.panel {
-  position: fixed;
+  position: absolute;
   top: min(var(--y), 100% - 7rem);
   left: max(var(--x), 3rem);
   translate: -50% -50%;
