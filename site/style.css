@@ -19,6 +19,7 @@ canvas { display: block; width: 100%; height: 100%; touch-action: none; cursor: 
 }
 
 .panel button[aria-pressed="true"] { color: white; background: #12516b; }
+.toasts { --toasts-inset: auto 1rem 7rem auto; }
 .no-gpu { position: fixed; top: 40%; left: 50%; translate: -50%; padding: 1rem 1.5rem; }
 
 /* In a tall window the coast runs from top to bottom, so the panels would cover its ends. */

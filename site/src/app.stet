@@ -2,6 +2,9 @@
 import site
 import widgets/toasts
 import widgets/tooltips
+import ./controls
+import ./keys
+import ./panels/help { Help }
 import ./panels/ledger { Ledger }
 import ./panels/masthead { Masthead }
 import ./panels/toolbar { Toolbar }
@@ -12,7 +15,7 @@ import ./stage { Stage }
 const config = site.Config { wasm: ["site/src/engine"] }
 
 view Page() {
-  <main class="light">
+  <main class="light" on.keydown={keys.press(event)}>
     <div class="map">
       <Stage/>
       <TownCards towns={stage.figures.towns} framing={stage.map_framing}/>
@@ -21,6 +24,7 @@ view Page() {
     <WeatherPanel figures={stage.figures}/>
     <Ledger tally={stage.figures.tally}/>
     <Toolbar/>
+    if controls.shows_help { <Help on.close={controls.show_help(false)}/> }
     <tooltips.Tooltips/>
     <toasts.ToastList/>
   </main>

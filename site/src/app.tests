@@ -313,3 +313,27 @@ test "on a phone the map is turned, and a wall goes where it's tapped" {
   expect look_at_pixel(tab, 240.0, 200.0).is_stone() and look_at_pixel(tab, 260.0, 300.0).is_water()
   expect look_at_pixel(tab, 137.0, 229.0).is_green()
 }
+
+test "keys choose a tool, pause, hide the ghost and open the help" {
+  tab = open_tab("/")
+  for key in ["3", "p", "g"] { tab.press(key) }
+  expect tab.attribute("Pink sand", "aria-pressed") == "true"
+  expect tab.attribute("Pause", "aria-pressed") == "true"
+  expect not tab.is_checked("Ghost shoreline")
+
+  tab.press("?")
+  expect tab.is_visible("A beach is a slow river of sand")
+  tab.click("Back to the beach")
+  expect not tab.is_visible("A beach is a slow river of sand")
+}
+
+test "the arrow keys and Enter use a tool, and a use that does nothing says so" {
+  set_time_limit(10m)
+  tab = open_coast()
+  tab.focus(css("canvas"))
+  for key in ["6", "right", "right", "enter", "1", "enter"] { tab.press(key) }
+  wait(1s)
+  draw(tab)
+  expect tab.is_visible("There's no wall or barrier there.")
+  expect look(tab, 102.0, 30.0).is_stone()
+}

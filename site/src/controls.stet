@@ -7,6 +7,7 @@ import ./world { Order, Pace }
 
 pub var tool = Tool.wall
 pub var shows_ghost = true
+pub var shows_help = false
 pub var pace = Pace.steady
 pub var slant: Slant = weather.usual_slant
 
@@ -24,6 +25,8 @@ pub live gesture: Gesture? =
 pub fn choose(chosen: Tool) { @tool = chosen }
 
 pub fn show_ghost(is_shown: Bool) { @shows_ghost = is_shown }
+
+pub fn show_help(is_shown: Bool) { @shows_help = is_shown }
 
 pub fn set_pace(chosen: Pace) { @pace = chosen }
 
@@ -52,8 +55,17 @@ pub fn point_at(place: Vec2) { @pointer = place }
 pub fn press_at(place: Vec2) { (@pointer, @pressed_at) = (place, place) }
 
 pub fn release() {
-  if @pressed_at is not none and @gesture is some(done) { give(:use_tool(done)) }
+  if @pressed_at is not none { use_tool() }
   put_down()
 }
 
 pub fn put_down() { (@pointer, @pressed_at) = (none, none) }
+
+// The arrow keys start from the middle of the shore.
+pub fn nudge(step: Vec2) {
+  @pointer = tools.onto_map((@pointer else shading.vec2(96, 30)) + step)
+}
+
+pub fn use_tool() {
+  if @gesture is some(done) { give(:use_tool(done)) }
+}

@@ -77,10 +77,25 @@ fn place_of(event: PointerEvent) -> Vec2 {
   Framing(size.x, size.y).place_at(vec2(F32(event.x), F32(event.y)) / size)
 }
 
+fn steer(event: KeyEvent) {
+  on_screen = match event.key {
+    "ArrowLeft" => vec2(-1, 0)
+    "ArrowRight" => vec2(1, 0)
+    "ArrowUp" => vec2(0, -1)
+    "ArrowDown" => vec2(0, 1)
+    else => return
+  }
+
+  event.prevent_default()
+  controls.nudge((@map_framing.upright(on_screen) - @map_framing.upright(Vec2.zero())) * 3)
+}
+
 pub view Stage() {
   <canvas
     role="img"
-    aria-label="A sandy coast, seen from above."
+    aria-label="A sandy coast, seen from above. The arrow keys move your tool, and Enter uses it."
+    tabindex="0"
+    on.keydown={if event.key == "Enter" { controls.use_tool() } else { steer(event) }}
     on.mount={@screen = element}
     on.pointerdown={if event.button == 0 { controls.press_at(place_of(event)) }}
     on.pointermove={controls.point_at(place_of(event))}

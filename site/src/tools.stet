@@ -55,6 +55,6 @@ pub fn Gesture.tipping_places(self) -> List<Vec2> {
   List.filled_by(gaps + 1, k => @from.mix(@to, F32(k) / F32(max(gaps, 1))))
 }
 
-fn onto_map(place: Vec2) -> Vec2 {
+pub fn onto_map(place: Vec2) -> Vec2 {
   vec2(clamp(place.x, 0, F32(grid.columns)), clamp(place.y, 3, F32(grid.rows)))
 }

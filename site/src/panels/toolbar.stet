@@ -28,6 +28,9 @@ pub view Toolbar() {
           <menus.MenuItem on.click={controls.start_over(story)}>{story.label}</menus.MenuItem>
         }
       </menus.Menu>
+      <button class="ghost" on.click={controls.show_help(true)}>
+        <Icon name={icons.life_buoy}/>"Help"
+      </button>
     </div>
   </footer>
 }

@@ -46,19 +46,22 @@ pub fn Defenses.draw(self, edit pass: RenderPass, chart: Chart, sky: Sky) {
   )
 }
 
-// Shows what the tool would build or remove if it were used here.
+// Shows what the tool would build or remove if it were used here, or else just where it is.
 pub fn draw_preview(edit pass: RenderPass, gesture: Gesture, world: World, sky: Sky) {
-  (found, color) = if gesture.tool == :remove {
-    (world.work_near(gesture.to), doomed)
-  } else {
-    (gesture.proposal(world.snapshot), shading.white)
-  }
-
-  work = found else return
   pass.draw_quads(
-    Buffer.of([Outline { from: work.from, to: work.to, color }]),
+    Buffer.of([outline_of(gesture, world)]),
     :alpha,
     outline => outline.quad(),
     (pixel, outline) => outline.color_at(pixel.position_2d(), sky),
   )
+}
+
+fn outline_of(gesture: Gesture, world: World) -> Outline {
+  if gesture.proposal(world.snapshot) is some(planned) {
+    Outline { from: planned.from, to: planned.to, color: shading.white }
+  } else if gesture.tool == :remove and world.work_near(gesture.to) is some(standing) {
+    Outline { from: standing.from, to: standing.to, color: doomed }
+  } else {
+    Outline { from: gesture.from, to: gesture.to, color: shading.white }
+  }
 }

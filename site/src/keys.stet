@@ -1,0 +1,38 @@
+// The keyboard's shortcuts.
+import widgets/shortcuts { Command }
+import ./controls
+import ./tools { Tool }
+
+pub type Action = choose(Tool) | pause | hurry | storm | ghost | cancel | help
+
+pub const commands: List<Command<Action>> = tool_commands() + [
+  Command { id: Action.pause, label: "Pause or play", keys: "p" },
+  Command { id: Action.hurry, label: "Faster or slower", keys: "f" },
+  Command { id: Action.storm, label: "Call up a storm", keys: "s" },
+  Command { id: Action.ghost, label: "Show or hide the ghost", keys: "g" },
+  Command { id: Action.cancel, label: "Cancel a drag", keys: "escape" },
+  Command { id: Action.help, label: "Help", keys: "?" },
+]
+
+fn tool_commands() -> List<Command<Action>> {
+  Tool.all.map(tool => Command {
+    id: Action.choose(tool),
+    label: tool.label,
+    keys: "{Int(tool) + 1}",
+  })
+}
+
+var listener = shortcuts.Listener()
+
+pub fn press(event: KeyEvent) {
+  chosen = @listener.press(event, commands) else return
+  match chosen {
+    :choose(tool) => controls.choose(tool)
+    :pause => controls.set_pace(if controls.pace == :paused { :steady } else { :paused })
+    :hurry => controls.set_pace(if controls.pace == :fast { :steady } else { :fast })
+    :storm => controls.give(:start_storm)
+    :ghost => controls.show_ghost(not controls.shows_ghost)
+    :cancel => controls.put_down()
+    :help => controls.show_help(true)
+  }
+}

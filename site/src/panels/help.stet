@@ -1,0 +1,25 @@
+// A few words on what's happening, and on what to try.
+import widgets/dialog
+import widgets/shortcuts
+import ../keys
+
+pub view Help(on.close) {
+  <dialog.Dialog aria-label="How it works" on.close={on.close()}>
+    <h2 tabindex="-1" autofocus>"A beach is a slow river of sand"</h2>
+    <p>
+      "Waves that arrive at a slant pass sand along the shore. A town keeps its beach only while as "
+      "much comes in as goes out, so whatever one town catches, the next goes without."
+    </p>
+    <p>
+      "The dashed line is a ghost of this coast, which gets the same weather and none of your works. "
+      "Each town's card says how much wider or narrower its shore is than the ghost's, on average."
+    </p>
+    <p>
+      "Try tipping colored sand east of Netherby, and watch it build the spit. Or put a barrier just "
+      "offshore, and see a bar grow out to meet it. Can you leave all four towns better off?"
+    </p>
+    <p>"When the map has the focus, the arrow keys move your tool and Enter uses it."</p>
+    <shortcuts.Sheet commands={keys.commands}/>
+    <footer><button class="primary" on.click={on.close()}>"Back to the beach"</button></footer>
+  </dialog.Dialog>
+}
