@@ -302,10 +302,10 @@ test "on a phone the map is turned, and a wall goes where it's tapped" {
   tab = open_coast()
   tab.resize(390, 800)
   wait(200ms)
-  (canvas, tools) = (css("canvas"), tab.bounding_box(css(".tools")))
-  expect tools.x >= 0.0 and tools.x + tools.width <= 390.0
+  (first, last) = (tab.bounding_box("Rock wall"), tab.bounding_box("Help"))
+  expect first.x >= 0.0 and last.x + last.width <= 390.0
 
-  tab.point_at(canvas, 240.0, 200.0)
+  tab.point_at(css("canvas"), 240.0, 200.0)
   tab.pointer_down()
   tab.pointer_up()
   wait(1s)

@@ -26,8 +26,18 @@ footer {
 @media (max-width: 940px) {
   footer { inset: auto 0.25rem 0.3rem; gap: 0.2rem; }
   .hint { font-size: 0.7rem; line-height: 1.25; }
-  .tools { gap: 0; }
-  button { flex-direction: column; gap: 0.1rem; height: auto; padding: 0.3rem; font-size: 0.62rem; }
-  button { justify-content: start; line-height: 1.1; white-space: normal; }
+  .tools { gap: 0; max-width: calc(100vw - 0.5rem); }
+  button {
+    flex: 0 1 auto;
+    flex-direction: column;
+    justify-content: start;
+    gap: 0.2rem;
+    min-width: min-content;
+    height: auto;
+    padding: 0.3rem;
+    font-size: 0.62rem;
+    line-height: 1.1;
+    white-space: normal;
+  }
   .load { margin: -0.1rem; padding: 0.1rem; }
 }
