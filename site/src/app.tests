@@ -25,7 +25,7 @@ fn open_coast() -> BrowserTab {
   tab = open_page()
   tab.click("Start over")
   tab.click("An untouched coast")
-  wait(300ms)
+  wait(400ms)
   tab
 }
 

@@ -16,7 +16,7 @@ var pointer: Vec2? = none
 var pressed_at: Vec2? = none
 
 var orders: List<Order> = []
-var next_story: Story? = none
+pub var next_story: Story? = none
 
 // What would be done if the pointer were let go now.
 pub live gesture: Gesture? =
@@ -46,9 +46,7 @@ pub fn start_over(story: Story) {
   @orders.clear()
 }
 
-pub fn take_story() -> Story? {
-  if @next_story is none { none } else { @next_story.take() }
-}
+pub fn take_story() -> Story? { @next_story.take() }
 
 pub fn point_at(place: Vec2) { @pointer = place }
 

@@ -13,9 +13,13 @@ import ./world { World }
 // A hidden tab gets no frames, and a slow one gets few, so the gap between two is limited.
 const longest_frame_seconds = 0.1
 
+// Figures that changed at every frame couldn't be read.
+const seconds_between_reports = 0.25
+
 pub var figures = Report {}
 pub var map_framing = Framing(16, 10)
 
+var next_report: F32 = 0
 var has_gpu: Bool? = none
 var screen: HTMLCanvasElement? = none
 
@@ -35,27 +39,31 @@ task find_gpu {
 task play {
   run while @screen is some(canvas)
 
+  // The opening takes a moment to work out, which is only worth it if it can be shown.
+  await wait_for_gpu()
   var world = World.opening()
   loop {
-    var last_frame = await Window.next_frame()
-    if @has_gpu != true { continue }
     var scene = Scene(world)
+    var last_frame = await Window.next_frame()
     loop {
       now = await Window.next_frame()
-      if @has_gpu != true { break }
+      if @has_gpu != true or controls.next_story is not none { break }
       seconds = F32(min((now - last_frame) / 1000.0, longest_frame_seconds))
       last_frame = now
-      if controls.take_story() is some(story) {
-        world = World.from_story(story)
-        scene = Scene(world)
-      }
-
       fit_window(canvas)
       advance(edit world, seconds)
       scene.follow(world, seconds)
       scene.draw(world, controls.gesture, controls.shows_ghost, canvas)
     }
+
+    if controls.take_story() is some(story) { world = World.from_story(story) }
+    @next_report = 0
+    await wait_for_gpu()
   }
+}
+
+fn wait_for_gpu() {
+  while @has_gpu != true { _ = await Window.next_frame() }
 }
 
 fn fit_window(canvas: HTMLCanvasElement) {
@@ -68,8 +76,10 @@ fn advance(edit world: World, seconds: F32) {
   for order in controls.take_orders() { world.obey(order) }
   world.step(seconds, controls.pace)
   for notice in world.take_notices() { toasts.show(notice) }
-  latest = world.report()
-  if latest != @figures { @figures = latest }
+  @next_report -= seconds
+  if @next_report <= 0 {
+    (@figures, @next_report) = (world.report(), seconds_between_reports)
+  }
 }
 
 fn place_of(event: PointerEvent) -> Vec2 {
