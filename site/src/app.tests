@@ -68,6 +68,10 @@ fn look_around(tab: BrowserTab, place: shading.Vec2) -> List<Seen> {
   List.filled_by(81, k => look(tab, place.x + F32(k % 9 - 4) / 5, place.y + F32(k / 9 - 4) / 5))
 }
 
+fn Seen.is_like(self, other: Seen) -> Bool {
+  (@r - other.r).abs() + (@g - other.g).abs() + (@b - other.b).abs() < 40
+}
+
 fn Seen.is_water(self) -> Bool { @b > @r + 30 and @g > @r + 30 }
 fn Seen.is_sand(self) -> Bool { @r > 190 and @r > @g > @b + 20 > 140 and @r - @g < 40 }
 fn Seen.is_white(self) -> Bool { min(@r, min(@g, @b)) > 215 }
@@ -158,6 +162,12 @@ test "a barrier is built along a drag" {
   expect look_across(tab, 84, 86, 19.0).any(seen => seen.is_stone() and seen.r > 180)
   expect look_across(tab, 104, 106, 23.0).any(seen => seen.is_stone())
   expect look(tab, 105.0, 16.0).is_water()
+
+  // The waves throw up spray on its seaward side.
+  expect List
+      .filled_by(100, k => look(tab, 85.0 + F64(k) / 5.0, 17.1 + F64(k) / 25.0))
+      .count(seen => seen.is_white())
+    > 10
 }
 
 test "a wall's gain and loss are shaded against the ghost shoreline, and the towns report them" {
@@ -336,4 +346,25 @@ test "the arrow keys and Enter use a tool, and a use that does nothing says so" 
   draw(tab)
   expect tab.is_visible("There's no wall or barrier there.")
   expect look(tab, 102.0, 30.0).is_stone()
+}
+
+test "Middlewick's barriers cost Netherby its seafront homes" {
+  set_time_limit(10m)
+  tab = open_page()
+  tab.click("Start over")
+  tab.click("Middlewick tries barriers")
+  tab.click("Fast forward")
+  tab.click("Ghost shoreline")  // Its red hatching could pass for a roof.
+  wait(500ms)
+  draw(tab)
+  home = streets.set_back(101 - 5, 2.1)
+  roof = look(tab, home.x, home.y - 0.3)
+  expect look_around(tab, home).count(seen => seen.is_like(roof)) > 15
+  expect tab.count(css("li small")) == 0
+
+  wait(46s)
+  draw(tab)
+  expect tab.texts(css("li:has(small) h2")) == ["Netherby"]
+  expect tab.has_text(css("li small"), "homes lost (ghost: 0)")
+  expect look_around(tab, home).count(seen => seen.is_like(roof)) < 5
 }
