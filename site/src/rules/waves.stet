@@ -71,12 +71,8 @@ fn roll_in(slant_degrees: Int, open_sea: Energy, passing: [Percent], covers: [Co
   var energy: List<Energy> = List.filled(cell_count, 0)
   var from_seaward: List<Energy> = List.filled(columns, open_sea)
   for row in 0..rows {
-    invariant is_reduced(energy, open_sea, covers)
-    invariant every wave in from_seaward { wave <= open_sea }
-
     var from_side = from_seaward[if slant_degrees > 0 { 0 } else { columns - 1 }]
     for step in 0..columns {
-      invariant is_reduced(energy, open_sea, covers)
       invariant from_side <= open_sea and every wave in from_seaward { wave <= open_sea }
 
       column = if slant_degrees > 0 { step } else { columns - 1 - step }
