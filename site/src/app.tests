@@ -263,7 +263,7 @@ test "trucks bring sand of each color to the shore, and the ledger's total doesn
 
   wait(2s)
   draw(tab)
-  (pink, violet, orange) = (look(tab, 70.0, 37.0), look(tab, 82.0, 37.5), look(tab, 116.0, 41.0))
+  (pink, violet, orange) = (look(tab, 70.0, 37.0), look(tab, 82.0, 37.5), look(tab, 116.0, 39.8))
   expect pink.r > pink.b > pink.g + 20
   expect violet.b > violet.r > violet.g + 20
   expect orange.r > orange.g + 60 and orange.g > orange.b + 40
