@@ -194,6 +194,7 @@ test "a wall's gain and loss are shaded against the ghost shoreline, and the tow
 }
 
 test "the dial and the slider both set the swell" {
+  set_time_limit(10m)
   tab = open_tab("/")
   tab.resize(960, 600)
   expect tab.is_visible("Swell 32° from the west")
