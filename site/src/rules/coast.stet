@@ -2,9 +2,9 @@
 import shading { Vec2 }
 import ./drift
 import ./geography
-import ./grid { Cell, cell_count }
+import ./grid { Cell, Side, cell_count }
 import ./pile { Color, Grains, Pile }
-import ./sand { Sand, allowance }
+import ./sand { Haul, Sand, allowance }
 import ./waves { Cover, Waves }
 import ./weather { Swell }
 
@@ -45,9 +45,25 @@ pub fn Coast.pass_day(edit self, swell: Swell) {
     @sand.cells[cell].total() >= (old @sand).cells[cell].total() - allowance(@waves.energy[cell])
   }
 
-  // However bad the storm, it never takes the ground from under a wall.
+  // Nor does it pass more on, and what it sends each way is at most what its own waves stir up.
+  claim any hauls: List<Haul> {
+    sand.accounts_for(hauls, old @sand.cells, @sand.cells) and every cell in 0..cell_count {
+      sand.moved_by(cell, hauls) <= allowance(@waves.energy[cell]) and every side: Side {
+        sand.hauled(cell, :toward(side), hauls) <= drift.stirred(
+          old @sand.cells,
+          @covers,
+          cell,
+          side,
+          @waves.energy[cell],
+          @waves.heading(cell),
+        )
+      }
+    }
+  }
+
+  // However bad the storm, no grain goes into or out of the ground under a wall.
   claim every cell in 0..cell_count {
-    if @covers[cell] == :wall { @sand.cells[cell].total() >= (old @sand).cells[cell].total() }
+    if @covers[cell] == :wall { @sand.cells[cell] == (old @sand).cells[cell] }
   }
 
   @waves = Waves(swell, @sand.cells, @covers)

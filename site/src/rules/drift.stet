@@ -3,8 +3,8 @@
 import shading { Vec2, saturate, vec2 }
 import ./geography
 import ./grid { Cell, Side, cell_count }
-import ./pile { Pile }
-import ./sand { Move, storm_energy }
+import ./pile { Grains, Pile }
+import ./sand { Energy, Move, asked, storm_energy }
 import ./waves { Cover, Waves }
 
 // These are shares of a full cell that the worst storm moves in a day.
@@ -14,12 +14,67 @@ const shoreward_rate = 0.03
 
 // The sand as the day begins, where a height of 1 is the top of the beach.
 type Bed { heights: List<F32>, covers: [Cover] }
+  claim @heights.size == cell_count and @covers.size == cell_count
+
+fn Bed.new(cells: [Pile], covers: [Cover]) -> Bed {
+  require cells.size == cell_count and covers.size == cell_count
+
+  Bed { heights: cells.map(pile => pile.height()), covers }
+}
+
+// The sand that a cell would send to one side. Of all the waves, this is given only the strength
+// and the heading of those in that cell, so the open sea's can have no part in it.
+pub fn stirred(
+  cells: [Pile],
+  covers: [Cover],
+  cell: Cell,
+  side: Side,
+  energy: Energy,
+  heading: Vec2,
+) -> Grains {
+  Bed(cells, covers).stir(cell, energy, heading)[Int(side)]
+}
+
+// Sand never goes into a wall, and only leaves the map or arrives on it at one of its ends.
+pub spec fn is_possible(move: Move, covers: [Cover]) -> Bool {
+  require covers.size == cell_count
+
+  match move.route {
+    :toward(side) => covers[grid.neighbor(move.cell, side)] != :wall
+    :leaving | :arriving =>
+      move.cell % grid.columns == 0 or move.cell % grid.columns == grid.columns - 1
+  }
+}
 
 pub fn plan(cells: [Pile], covers: [Cover], waves: Waves) -> List<Move> {
-  bed = Bed { heights: cells.map(pile => pile.height()), covers }
+  require cells.size == cell_count and covers.size == cell_count
+  claim every cell in 0..cell_count {
+    every side: Side {
+      asked(cell, :toward(side), result)
+        == stirred(cells, covers, cell, side, waves.energy[cell], waves.heading(cell))
+    }
+  }
+
+  claim every move in result { is_possible(move, covers) }
+
+  bed = Bed(cells, covers)
   var moves = List<Move>()
   for cell in 0..cell_count {
-    if waves.energy[cell] > 0 and bed.heights[cell] > 0.001 { bed.stir(cell, waves, edit moves) }
+    invariant every move in moves { is_possible(move, covers) }
+    invariant every other in 0..cell_count {
+      every side: Side {
+        asked(other, :toward(side), moves)
+          == if other < cell {
+            stirred(cells, covers, other, side, waves.energy[other], waves.heading(other))
+          } else {
+            0
+          }
+      }
+    }
+
+    if bed.is_stirred(cell, waves.energy[cell]) {
+      propose(cell, bed.stir(cell, waves.energy[cell], waves.heading(cell)), edit moves)
+    }
   }
 
   for row in 0..grid.rows {
@@ -31,26 +86,62 @@ pub fn plan(cells: [Pile], covers: [Cover], waves: Waves) -> List<Move> {
   moves
 }
 
+fn propose(cell: Cell, sent: [Grains; 4], edit moves: List<Move>) {
+  claim every other in 0..cell_count {
+    every side: Side {
+      asked(other, :toward(side), moves)
+        == asked(other, :toward(side), old moves)
+          + (if other == cell { sent[Int(side)] } else { 0 })
+    }
+  }
+
+  claim every move in moves {
+    (old moves).has(move)
+      or (move.cell == cell and move.route is :toward(side) and sent[Int(side)] > 0)
+  }
+
+  for side in Side.all {
+    grains = sent[Int(side)]
+    if grains > 0 { moves.push(Move { cell, route: :toward(side), grains }) }
+  }
+}
+
 // The shore past the map's ends keeps its shape, so it takes any surplus and makes up any lack.
 fn trade_past_end(cell: Cell, pile: Pile) -> Move {
   surplus = pile.total() - geography.sand_at(cell)
   Move { cell, route: if surplus > 0 { :leaving } else { :arriving }, grains: surplus.abs() }
 }
 
-// Sand that the waves have stirred up goes where they push it, and also slumps downhill.
-fn Bed.stir(self, cell: Cell, waves: Waves, edit moves: List<Move>) {
-  strength = F32(waves.energy[cell]) / storm_energy
+fn Bed.is_stirred(self, cell: Cell, energy: Energy) -> Bool {
+  energy > 0 and @heights[cell] > 0.001
+}
+
+// Sand that the waves have stirred up goes where they push it, and also slumps downhill. Returns
+// how much goes to each side.
+fn Bed.stir(self, cell: Cell, energy: Energy, heading: Vec2) -> [Grains; 4] {
+  claim if not @is_stirred(cell, energy) {
+    every grains in result { grains == 0 }
+  }
+
+  claim every side: Side {
+    if @covers[grid.neighbor(cell, side)] == :wall { result[Int(side)] == 0 }
+  }
+
+  var sent: [Grains; 4] = [0; 4]
+  if not @is_stirred(cell, energy) { return sent }
+  strength = F32(energy) / storm_energy
   height = @heights[cell]
-  push = wave_push(height, @uphill(cell), waves.heading(cell), strength)
+  push = wave_push(height, @uphill(cell), heading, strength)
   for side in Side.all {
     next = grid.neighbor(cell, side)
     if @covers[next] == :wall { continue }
     room = saturate((1.05 - @heights[next]) * 5)
     pushed = max(push.x * F32(side.dx) + push.y * F32(side.dy), 0) * room
     slumped = max(height - @heights[next], 0) * slump_rate
-    grains = ((pushed + slumped) * strength * pile.full).to_int_clamped(0, pile.full)
-    if grains > 0 { moves.push(Move { cell, route: :toward(side), grains }) }
+    sent[Int(side)] = ((pushed + slumped) * strength * pile.full).to_int_clamped(0, pile.full)
   }
+
+  sent
 }
 
 fn wave_push(height: F32, uphill: Vec2, heading: Vec2, strength: F32) -> Vec2 {

@@ -29,6 +29,8 @@ pub fn center_of(cell: Cell) -> Vec2 { vec2(F32(cell % columns), F32(cell / colu
 
 // A cell on an edge of the map is its own neighbor on that side.
 pub fn neighbor(cell: Cell, side: Side) -> Cell {
+  claim (result % columns - cell % columns).abs() + (result / columns - cell / columns).abs() <= 1
+
   cell_at(cell % columns + side.dx, cell / columns + side.dy)
 }
 

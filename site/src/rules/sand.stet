@@ -8,11 +8,57 @@ pub const storm_energy = 1000
 pub type Energy = Int where 0 <= it <= storm_energy
 
 // The most sand that waves of this strength can shift from a cell in a day.
-pub fn allowance(energy: Energy) -> Grains { energy * 600 }
+pub fn allowance(energy: Energy) -> Grains {
+  claim result * storm_energy * 100 == energy * pile.full * 60
+
+  energy * 600
+}
 
 // `leaving` and `arriving` go to and from the shore that lies past the map's ends.
 pub type Route = toward(Side) | leaving | arriving
 pub data Move { cell: Cell, route: Route, grains: Grains }
+
+pub spec fn Move.leads_into(self, cell: Int) -> Bool {
+  @route is :toward(side) and grid.neighbor(@cell, side) == cell
+}
+
+// A move as it was really made, with the grains that it took. Only proofs keep these. They let a
+// claim speak of the sand that passes through a cell, which the cell's height doesn't show.
+pub data Haul { cell: Cell, route: Route, load: Pile }
+
+// What a haul adds to a cell, of one color. It's negative where the sand came from.
+pub spec fn Haul.change_to(self, cell: Int, color: Color) -> Int {
+  grains = @load.count(color)
+  here = if cell == @cell { grains } else { 0 }
+  match @route {
+    :toward(side) => (if cell == grid.neighbor(@cell, side) { grains } else { 0 }) - here
+    :leaving => -here
+    :arriving => here
+  }
+}
+
+// The hauls account for every grain, of every color, by which each cell has changed.
+pub spec fn accounts_for(hauls: [Haul], before: [Pile], after: [Pile]) -> Bool {
+  before.size == after.size and every cell in 0..before.size {
+    every color: Color {
+      after[cell].count(color)
+        == before[cell].count(color) + hauls.sum(haul => haul.change_to(cell, color))
+    }
+  }
+}
+
+// All the sand that a cell has moved, wherever that sand began the day.
+pub spec fn moved_by(cell: Int, hauls: [Haul]) -> Int {
+  hauls.sum(haul => if haul.cell == cell { haul.load.total() } else { 0 })
+}
+
+pub spec fn hauled(cell: Int, route: Route, hauls: [Haul]) -> Int {
+  hauls.sum(haul => if haul.cell == cell and haul.route == route { haul.load.total() } else { 0 })
+}
+
+pub spec fn asked(cell: Int, route: Route, moves: [Move]) -> Int {
+  moves.sum(move => if move.cell == cell and move.route == route { move.grains } else { 0 })
+}
 
 pub type Sand {
   pub readonly cells: List<Pile>,
@@ -44,8 +90,32 @@ pub fn Sand.wash(edit self, moves: [Move], energy: [Energy]) {
     @cells[cell].total() >= (old @cells)[cell].total() - allowance(energy[cell])
   }
 
+  // A cell that's in a dead calm, and that no move leads into, stays exactly as it was.
+  claim every cell in 0..cell_count {
+    if energy[cell] == 0 and every move in moves { not move.leads_into(cell) } {
+      @cells[cell] == (old @cells)[cell]
+    }
+  }
+
+  // No cell moves more than its allowance in all, or more along any route than it was asked to.
+  claim any hauls: List<Haul> {
+    accounts_for(hauls, old @cells, @cells) and every cell in 0..cell_count {
+      moved_by(cell, hauls) <= allowance(energy[cell])
+        and every route: Route { hauled(cell, route, hauls) <= asked(cell, route, moves) }
+    }
+  }
+
   var spent = List.filled(cell_count, 0)
-  for move in moves {
+  spec var hauls: List<Haul> = []
+  for made, move in moves {
+    invariant accounts_for(hauls, old @cells, @cells)
+    invariant every cell in 0..cell_count {
+      every route: Route {
+        hauled(cell, route, hauls) <= asked(cell, route, moves[..made])
+      }
+    }
+
+    invariant every cell in 0..cell_count { moved_by(cell, hauls) <= spent[cell] }
     invariant every cell in 0..cell_count {
       spent[cell] <= allowance(energy[cell])
         and @cells[cell].total() >= (old @cells)[cell].total() - spent[cell]
@@ -53,12 +123,22 @@ pub fn Sand.wash(edit self, moves: [Move], energy: [Energy]) {
 
     grains = min(move.grains, allowance(energy[move.cell]) - spent[move.cell])
     spent[move.cell] += grains
-    @carry(move.cell, move.route, grains)
+    load = @carry(move.cell, move.route, grains)
+    spec hauls = hauls + [Haul { cell: move.cell, route: move.route, load }]
   }
 }
 
-fn Sand.carry(edit self, cell: Cell, route: Route, most: Grains) {
+fn Sand.carry(edit self, cell: Cell, route: Route, most: Grains) -> Pile {
   claim @supply == old @supply and @quarry == old @quarry
+  claim result.total() <= most
+  claim every other in 0..cell_count {
+    every color: Color {
+      @cells[other].count(color)
+        == (old @cells)[other].count(color)
+          + Haul { cell, route, load: result }.change_to(other, color)
+    }
+  }
+
   claim every other in 0..cell_count {
     @cells[other].total() >= (old @cells)[other].total() - (if other == cell { most } else { 0 })
   }
@@ -68,16 +148,19 @@ fn Sand.carry(edit self, cell: Cell, route: Route, most: Grains) {
       load = @cells[cell].scoop(most)
       @cells[cell].remove(load)
       @cells[grid.neighbor(cell, side)].add(load)
+      load
     }
     :leaving => {
       load = @cells[cell].scoop(most)
       @cells[cell].remove(load)
       @past_ends.add(load)
+      load
     }
     :arriving => {
       load = @past_ends.pick(:natural, most)
       @past_ends.remove(load)
       @cells[cell].add(load)
+      load
     }
   }
 }

@@ -36,6 +36,13 @@ pub fn Waves.new(swell: Swell, cells: [Pile], covers: [Cover]) -> Waves {
   claim result.swell == swell
   claim is_reduced(result.energy, swell.energy, covers)
 
+  // These are the figures that the viewer is promised, whatever Cover's table may say.
+  claim every cell, energy in result.energy {
+    energy <= swell.energy
+      and (covers[cell] != :barrier or energy * 100 <= swell.energy * 35)
+      and (covers[cell] != :wall or energy == 0)
+  }
+
   passing = cells.map(pile => passing_over(pile.total()))
   left = roll_in(swell.slant - spread_degrees, swell.energy / 4, passing, covers)
   middle = roll_in(swell.slant, swell.energy / 2, passing, covers)
