@@ -149,6 +149,18 @@ test "a wall is shown before it's built, is built by a click, and can be removed
   expect look(tab, 100.0, 28.0).is_water() and look(tab, 100.0, 42.0).is_sand()
 }
 
+test "each of many walls is drawn, and the last one works as the first does" {
+  set_time_limit(10m)
+  tab = open_coast()
+  columns = [6.0, 12.0, 18.0, 24.0, 30.0, 84.0]
+  for x in columns { click_map(tab, x, 30.0) }
+  tab.click("Fast forward")
+  wait(5s)
+  draw(tab)
+  expect columns.all(x => look_down(tab, x, 27, 30).count(seen => seen.is_stone()) > 10)
+  expect tab.texts(css("li.loss h2")).has("Netherby")
+}
+
 test "a barrier is built along a drag" {
   set_time_limit(10m)
   tab = open_coast()

@@ -18,6 +18,8 @@ pub type Comparison {
   // Both have the same sand in all, and nothing stands on the ghost.
   claim @real.sand.supply == @ghost.sand.supply
   claim every cover in @ghost.covers { cover == :open }
+  // The works that are listed are just those that stand on the real coast.
+  claim works.are_covers_of(@real.covers, @works)
   // So nobody is blamed for the weather: until someone acts, the two don't differ by a grain.
   claim @is_touched or identical(@real, @ghost)
 
@@ -28,6 +30,7 @@ pub fn Comparison.new() -> Comparison {
 
 pub fn Comparison.pass_day(edit self, swell: Swell) {
   claim @ghost.days == old @ghost.days + 1 and @ghost.waves.swell == swell
+  claim identical(@works, old @works)
 
   @real.pass_day(swell)
   @ghost.pass_day(swell)
@@ -35,6 +38,7 @@ pub fn Comparison.pass_day(edit self, swell: Swell) {
 
 pub fn Comparison.build(edit self, work: Work) {
   claim identical(@ghost, old @ghost) and identical(@real.sand, old @real.sand)
+  claim identical(@works, old @works + [work])
 
   @is_touched = true
   @works.push(work)
@@ -51,6 +55,10 @@ pub fn Comparison.work_near(self, place: Vec2) -> Size? {
 // Returns false if there's nothing near that place.
 pub fn Comparison.remove_near(edit self, place: Vec2) -> Bool {
   claim identical(@ghost, old @ghost) and identical(@real.sand, old @real.sand)
+  claim match (old self).work_near(place) {
+    some(position) => result and identical(@works, (old @works).without(position))
+    none => not result and identical(self, old self)
+  }
 
   position = @work_near(place) else return false
   @is_touched = true
@@ -60,7 +68,7 @@ pub fn Comparison.remove_near(edit self, place: Vec2) -> Bool {
 }
 
 pub fn Comparison.tip_load(edit self, place: Vec2, color: Color) -> Grains {
-  claim identical(@ghost, old @ghost)
+  claim identical(@ghost, old @ghost) and identical(@works, old @works)
 
   @is_touched = true
   @real.tip_load(place, color)

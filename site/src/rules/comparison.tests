@@ -71,6 +71,16 @@ test "removing takes away the nearest work, and leaves one that crossed it" {
   expect coasts.real.covers[cell_at(42, 40)] == :open
 }
 
+test "removing takes the nearer of two works, and none that's more than four cells away" {
+  var coasts = Comparison()
+  other = Work { kind: :wall, from: vec2(47, 48), to: vec2(47, 24) }
+  coasts.build(border_wall)
+  coasts.build(other)
+  expect not coasts.remove_near(vec2(51.1, 30))
+  (x, left) = each((44.4, other), (44.6, border_wall), (50.9, border_wall))
+  expect coasts.remove_near(vec2(F32(x), 30)) and coasts.works == [left]
+}
+
 test "no sand gets through a slanting wall" {
   var coasts = Comparison()
   coasts.build(Work { kind: :wall, from: vec2(50, 50), to: vec2(80, 20) })

@@ -1,6 +1,6 @@
 // The walls and barriers that people build.
 import shading { Vec2 }
-import ./grid { cell_count }
+import ./grid { Cell, cell_count }
 import ./waves { Cover }
 
 // A work is wide enough to leave no gap between its cells, at whatever angle it's laid.
@@ -15,14 +15,38 @@ pub data Work { kind: Kind, from: Vec2, to: Vec2 }
 
 pub fn Work.distance_to(self, place: Vec2) -> F32 { grid.distance_to_line(place, @from, @to) }
 
-// What stands in each cell. Where a wall and a barrier cross, it's the wall.
+pub fn Work.stands_in(self, cell: Cell) -> Bool { @distance_to(grid.center_of(cell)) < half_width }
+
+// Every work covers its cells, and nothing else covers any. Where a wall and a barrier cross, it's
+// the wall.
+pub spec fn are_covers_of(covers: [Cover], works: [Work]) -> Bool {
+  covers.size == cell_count
+    and every cell in 0..cell_count { covers[cell] == cover_in(cell, works) }
+}
+
+spec fn cover_in(cell: Cell, works: [Work]) -> Cover {
+  if works.any(work => work.kind == :wall and work.stands_in(cell)) { return :wall }
+  if works.any(work => work.kind == :barrier and work.stands_in(cell)) { :barrier } else { :open }
+}
+
 pub fn covers_of(works: [Work]) -> List<Cover> {
+  claim are_covers_of(result, works)
+
   var covers = List.filled(cell_count, Cover.open)
-  for work in works {
+  for laid, work in works {
+    invariant are_covers_of(covers, works[..laid])
+
     for cell in 0..cell_count {
-      if covers[cell] != :wall and work.distance_to(grid.center_of(cell)) < half_width {
-        covers[cell] = work.kind.cover
+      invariant covers.size == cell_count and every other in 0..cell_count {
+        covers[other]
+          == if other < cell {
+            cover_in(other, works[..laid + 1])
+          } else {
+            cover_in(other, works[..laid])
+          }
       }
+
+      if covers[cell] != :wall and work.stands_in(cell) { covers[cell] = work.kind.cover }
     }
   }
 
