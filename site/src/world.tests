@@ -1,4 +1,6 @@
 import shading { vec2 }
+import ./rules/grid
+import ./rules/pile { Pile }
 
 test "days pass at the same rate, whatever the frame rate" {
   frames = each(8, 64)
@@ -49,6 +51,23 @@ test "trucks tip their loads on arriving, until the quarry is empty" {
   for _ in 0..100 { world.step(0.1, :paused) }
   expect world.trucks.is_empty() and world.weather.day == 0
   expect world.snapshot.tally.quarry == before.quarry - 60 * coast.load
+}
+
+test "a truck that's sent to a wall tips all of its load, and none of it under the wall" {
+  var world = World()
+  world.drag(:wall, vec2(70, 44), vec2(70, 23))
+  before = copy world.snapshot
+  world.drag(:pink, vec2(70, 35), vec2(70, 35))
+  for _ in 0..100 { world.step(0.1, :paused) }
+  expect world.snapshot.quarry == Pile { ..before.quarry, pink: before.quarry.pink - coast.load }
+  for row in 22..45 {
+    for cell in [grid.cell_at(69, row), grid.cell_at(70, row)] {
+      expect world.snapshot.heights[cell] == before.heights[cell]
+    }
+  }
+
+  expect world.snapshot.pink[grid.cell_at(68, 35)] > 0.3
+  expect world.snapshot.ghost_heights == before.ghost_heights
 }
 
 test "every story can be carried out in full" {

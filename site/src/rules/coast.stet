@@ -85,6 +85,13 @@ pub fn Coast.tip_load(edit self, place: Vec2, color: Color) -> Grains {
   claim @sand.quarry.count(color) == (old @sand).quarry.count(color) - result
   claim @days == old @days and @waves.swell == old @waves.swell
 
+  // None goes under a wall. No cell loses any sand, or is heaped above the top of the beach.
+  claim every cell, before in old @sand.cells {
+    after = @sand.cells[cell]
+    (@covers[cell] != :wall or after == before)
+      and before.total() <= after.total() <= max(before.total(), pile.full)
+  }
+
   var tipped: Grains = 0
   for cell in grid.cells_around(place, load_reach) {
     if @covers[cell] != :wall { tipped += @sand.fill(cell, color, load - tipped) }

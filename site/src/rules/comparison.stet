@@ -23,6 +23,17 @@ pub type Comparison {
   // So nobody is blamed for the weather: until someone acts, the two don't differ by a grain.
   claim @is_touched or identical(@real, @ghost)
 
+// Wherever a listed wall stands, the sand is just as it was on an earlier coast.
+pub spec fn Comparison.keeps_ground_under_walls(self, earlier: Coast) -> Bool {
+  every work in @works {
+    every cell in 0..grid.cell_count {
+      if work.kind == :wall and work.stands_in(cell) {
+        @real.sand.cells[cell] == earlier.sand.cells[cell]
+      }
+    }
+  }
+}
+
 pub fn Comparison.new() -> Comparison {
   start = Coast()
   Comparison { real: start, ghost: start }
@@ -31,6 +42,7 @@ pub fn Comparison.new() -> Comparison {
 pub fn Comparison.pass_day(edit self, swell: Swell) {
   claim @ghost.days == old @ghost.days + 1 and @ghost.waves.swell == swell
   claim identical(@works, old @works)
+  claim @keeps_ground_under_walls(old @real)
 
   @real.pass_day(swell)
   @ghost.pass_day(swell)
@@ -69,6 +81,7 @@ pub fn Comparison.remove_near(edit self, place: Vec2) -> Bool {
 
 pub fn Comparison.tip_load(edit self, place: Vec2, color: Color) -> Grains {
   claim identical(@ghost, old @ghost) and identical(@works, old @works)
+  claim @keeps_ground_under_walls(old @real)
 
   @is_touched = true
   @real.tip_load(place, color)

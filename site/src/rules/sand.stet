@@ -170,6 +170,8 @@ pub fn Sand.fill(edit self, cell: Cell, color: Color, most: Grains) -> Grains {
   claim @supply == old @supply and result <= most
   claim @quarry.count(color) == (old @quarry).count(color) - result
   claim @cells[cell].count(color) == (old @cells)[cell].count(color) + result
+  claim @cells[cell].total() == (old @cells)[cell].total() + result
+  claim every other in 0..cell_count { other == cell or @cells[other] == (old @cells)[other] }
 
   room = max(pile.full - @cells[cell].total(), 0)
   load = @quarry.pick(color, min(most, room))
