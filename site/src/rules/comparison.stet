@@ -12,7 +12,10 @@ pub type Comparison {
   pub readonly ghost: Coast,
   pub readonly works: List<Work> = [],
   pub readonly is_touched: Bool = false,
+  pub readonly swells: ProofOnly<List<Swell>> = proof_only([]),
 }
+  // The ghost is the very coast that the swells of all the days so far would have made alone.
+  claim left_alone(@swells) is some(alone) and identical(@ghost, alone)
   // Neither coast can be a day ahead of the other, or have had a different swell today.
   claim @real.days == @ghost.days and @real.waves.swell == @ghost.waves.swell
   // Both have the same sand in all, and nothing stands on the ghost.
@@ -22,6 +25,20 @@ pub type Comparison {
   claim works.are_covers_of(@real.covers, @works)
   // So nobody is blamed for the weather: until someone acts, the two don't differ by a grain.
   claim @is_touched or identical(@real, @ghost)
+
+// The first day's coast, after a day of each of these swells and nothing else.
+pub spec fn left_alone(swells: [Swell]) -> Coast? {
+  swell = swells.last() else return first_coast()
+  a_day_later(try left_alone(swells[..swells.size - 1]), swell)
+}
+
+// To a proof, these two are none if the call wouldn't return, as when memory runs out.
+pub fn first_coast() -> Coast? { Coast() }
+
+pub fn a_day_later(take coast: Coast, swell: Swell) -> Coast? {
+  coast.pass_day(swell)
+  coast
+}
 
 // Wherever a listed wall stands, the sand is just as it was on an earlier coast.
 pub spec fn Comparison.keeps_ground_under_walls(self, earlier: Coast) -> Bool {
@@ -35,20 +52,26 @@ pub spec fn Comparison.keeps_ground_under_walls(self, earlier: Coast) -> Bool {
 }
 
 pub fn Comparison.new() -> Comparison {
+  claim result.swells == [] and result.works.is_empty() and not result.is_touched
+
   start = Coast()
   Comparison { real: start, ghost: start }
 }
 
 pub fn Comparison.pass_day(edit self, swell: Swell) {
   claim @ghost.days == old @ghost.days + 1 and @ghost.waves.swell == swell
-  claim identical(@works, old @works)
+  claim @swells == old @swells + [swell]
+  claim identical(@works, old @works) and @is_touched == old @is_touched
+  claim a_day_later(old @real, swell) is some(later) and identical(@real, later)
   claim @keeps_ground_under_walls(old @real)
 
   @real.pass_day(swell)
   @ghost.pass_day(swell)
+  @swells = proof_only(@swells + [swell])
 }
 
 pub fn Comparison.build(edit self, work: Work) {
+  claim @swells == old @swells
   claim identical(@ghost, old @ghost) and identical(@real.sand, old @real.sand)
   claim identical(@works, old @works + [work])
 
@@ -66,6 +89,7 @@ pub fn Comparison.work_near(self, place: Vec2) -> Size? {
 
 // Returns false if there's nothing near that place.
 pub fn Comparison.remove_near(edit self, place: Vec2) -> Bool {
+  claim @swells == old @swells
   claim identical(@ghost, old @ghost) and identical(@real.sand, old @real.sand)
   claim match (old self).work_near(place) {
     some(position) => result and identical(@works, (old @works).without(position))
@@ -80,6 +104,7 @@ pub fn Comparison.remove_near(edit self, place: Vec2) -> Bool {
 }
 
 pub fn Comparison.tip_load(edit self, place: Vec2, color: Color) -> Grains {
+  claim @swells == old @swells
   claim identical(@ghost, old @ghost) and identical(@works, old @works)
   claim @keeps_ground_under_walls(old @real)
 
