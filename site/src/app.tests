@@ -230,6 +230,34 @@ test "turning the swell round makes the same wall starve the other town" {
     and tab.texts(css("li.gain h2")) == ["Middlewick"]
 }
 
+fn figures_after_starting_over(tab: BrowserTab) -> List<Text> {
+  tab.click("Start over")
+  tab.click("Upton builds a wall")
+  wait(4s)
+  tab.texts(css("dd, li strong, .swell, .date"))
+}
+
+test "starting over leaves nothing of the old works, trucks, swell or storm" {
+  set_time_limit(10m)
+  tab = open_coast()
+  fresh = figures_after_starting_over(tab)
+  expect fresh.has("Swell 32° from the west") and fresh.has("Year 1, fair")
+
+  tab.type("Swell direction", "45")
+  tab.click("Call up a storm")
+  click_map(tab, 84.0, 30.0)
+  wait(1s)
+  tab.click("Pink sand")
+  click_map(tab, 70.0, 37.0)
+  wait(100ms)
+  expect tab.is_visible("Year 1, stormy")
+
+  // No frame comes after these, so the old world never carries them out.
+  tab.type("Swell direction", "20")
+  click_map(tab, 100.0, 37.0)
+  expect figures_after_starting_over(tab) == fresh
+}
+
 test "a storm darkens the beach and whitens the open sea, and a pause holds it" {
   set_time_limit(10m)
   tab = open_coast()

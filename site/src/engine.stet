@@ -13,6 +13,9 @@ pub const waterline: F32 = F32(pile.sea_level) / pile.full
 
 pub unique type Engine { coasts: Comparison }
 
+// Only claims can look at the coasts from outside.
+pub spec fn Engine.comparison(self) -> Comparison { @coasts }
+
 // The first six lists have a number from 0 to about 1 for every cell. `gains` has one for each
 // town, in meters.
 pub data Snapshot {
@@ -58,6 +61,11 @@ export fn Engine.tip_load(edit self, place: Vec2, color: Color) -> Int {
 }
 
 export fn Engine.snapshot(self) -> Snapshot {
+  claim identical(result.heights, @coasts.real.sand.cells.map(pile => pile.height()))
+  claim identical(result.ghost_heights, @coasts.ghost.sand.cells.map(pile => pile.height()))
+  claim identical(result.works, @coasts.works)
+  claim result.tally == @coasts.real.sand.tally() and result.quarry == @coasts.real.sand.quarry
+
   cells = @coasts.real.sand.cells
   Snapshot {
     heights: cells.map(pile => pile.height()),

@@ -7,7 +7,7 @@ import ./rules/coast
 import ./rules/pile { Color }
 import ./rules/towns { Town }
 import ./rules/waves
-import ./rules/weather { Slant, Weather }
+import ./rules/weather { Slant, Swell, Weather }
 import ./rules/works { Work }
 import ./stories { Story }
 import ./tools { Gesture }
@@ -40,8 +40,27 @@ pub type World {
   past_gains: List<List<F32>> = [],
   notices: List<Text> = [],
 }
+  // The coasts have had one swell for each of the weather's days.
+  claim @engine.comparison().swells.size == @weather.day
+
+// The swell of each day so far. The ghost is the coast that these would have made alone.
+pub spec fn World.swells(self) -> List<Swell> { @engine.comparison().swells }
+
+// All that has happened to the weather since then is that days have passed, and both coasts have
+// had each of those days' swells.
+pub spec fn World.has_had_weather_since(self, weather: Weather, swells: [Swell]) -> Bool {
+  weather.outlook(@weather.day - weather.day) is some(outlook)
+    and @weather == outlook.weather
+    and @swells() == swells + outlook.swells
+}
+
+// The snapshot, which is all that the page sees of the coasts, is of the coasts as they are now.
+pub spec fn World.is_up_to_date(self) -> Bool { identical(@snapshot, @engine.snapshot()) }
 
 pub fn World.new() -> World {
+  claim result.swells() == [] and result.weather == Weather() and result.is_up_to_date()
+  claim not result.engine.comparison().is_touched
+
   started = engine.start()
   World {
     snapshot: started.snapshot(),
@@ -52,6 +71,8 @@ pub fn World.new() -> World {
 }
 
 pub fn World.from_story(story: Story) -> World {
+  claim result.swells() == [] and result.weather == Weather() and result.is_up_to_date()
+
   var world = World()
   for gesture in story.gestures() { world.obey(:use_tool(gesture)) }
   world
@@ -59,8 +80,16 @@ pub fn World.from_story(story: Story) -> World {
 
 // The page opens a year into a story, so that there's already a difference to see.
 pub fn World.opening() -> World {
+  claim result.has_had_weather_since(Weather(), []) and result.is_up_to_date()
+
   var world = World.from_story(:first_wall)
-  for _ in 0..weather.days_a_year / days_between_notes { world.pass_days(days_between_notes) }
+  for _ in 0..weather.days_a_year / days_between_notes {
+    invariant world.has_had_weather_since(Weather(), []) and world.is_up_to_date()
+
+    proof weather.outlooks_join(Weather(), world.weather.day, days_between_notes)
+    world.pass_days(days_between_notes)
+  }
+
   world
 }
 
@@ -94,6 +123,15 @@ fn World.report_on(self, town: Town) -> TownReport {
 // ## Orders
 
 pub fn World.obey(edit self, order: Order) {
+  claim @swells() == old @swells() and @is_up_to_date()
+
+  // A tool can't change the weather, and the weather's controls can't change either coast.
+  claim match order {
+    :use_tool(_) => @weather == old @weather
+    :turn_swell(slant) => @weather.slant == slant and identical(@engine, old @engine)
+    :start_storm => @weather.is_stormy() and identical(@engine, old @engine)
+  }
+
   match order {
     :use_tool(gesture) => @use_tool(gesture)
     :turn_swell(slant) => @weather.slant = slant
@@ -138,6 +176,9 @@ fn World.send_trucks(edit self, color: Color, places: [Vec2]) {
 
 // A pause stops the days, but the waves and the trucks go on rolling.
 pub fn World.step(edit self, seconds: F32, pace: Pace) {
+  claim @has_had_weather_since(old @weather, old @swells())
+  claim if old @is_up_to_date() { @is_up_to_date() }
+
   @time += seconds
   @shown_slant += (F32(@weather.swell().slant) - @shown_slant) * min(seconds * 1.5, 1)
   @drive_trucks(seconds)
@@ -148,18 +189,35 @@ pub fn World.step(edit self, seconds: F32, pace: Pace) {
 }
 
 fn World.pass_days(edit self, days: Int) {
-  for _ in 0..days { @pass_day() }
+  claim @weather.day == old @weather.day + max(days, 0)
+  claim @has_had_weather_since(old @weather, old @swells()) and @is_up_to_date()
+
+  for _ in 0..days {
+    invariant @has_had_weather_since(old @weather, old @swells())
+      and @weather.day >= old @weather.day
+
+    @pass_day()
+  }
+
   @take_snapshot()
 }
 
 fn World.drive_trucks(edit self, seconds: F32) {
-  var tipped = 0
+  claim @weather == old @weather and @swells() == old @swells()
+  claim if old @is_up_to_date() { @is_up_to_date() }
+
+  var has_tipped = false
   for edit truck in @trucks {
-    if truck.drive(seconds) { tipped += @engine.tip_load(truck.destination(), truck.color) }
+    invariant has_tipped or identical(@engine, old @engine)
+
+    if truck.drive(seconds) {
+      _ = @engine.tip_load(truck.destination(), truck.color)
+      has_tipped = true
+    }
   }
 
   @trucks.retain(truck => not truck.has_left())
-  if tipped > 0 { @take_snapshot() }
+  if has_tipped { @take_snapshot() }
 }
 
 fn World.take_snapshot(edit self) {

@@ -1,5 +1,6 @@
 import shading { vec2 }
-import ./rules/grid
+import ./rules/coast { Coast }
+import ./rules/grid { Cell }
 import ./rules/pile { Pile }
 
 test "days pass at the same rate, whatever the frame rate" {
@@ -77,4 +78,54 @@ test "every story can be carried out in full" {
     expect world.snapshot.works.size == [0, 1, 3, 3, 0][Int(story)]
     expect world.trucks.is_empty() == (story != :shared_sand)
   }
+}
+
+type Deed = use(tools.Tool, Cell, Cell) | turn(Slant) | storm | watch(Pace) | start_over(Story)
+
+// Does the deeds in a world. Beside it, a lone coast and its weather hear only of the dial, the
+// storms and the days.
+fn expect_ghost_to_be_left_alone(deeds: [Deed]) {
+  var world = World(), alone = Coast(), sky = Weather()
+  for deed in deeds {
+    match deed {
+      :use(tool, from, to) => world.drag(tool, grid.center_of(from), grid.center_of(to))
+      :turn(slant) => {
+        world.obey(:turn_swell(slant))
+        sky.slant = slant
+      }
+      :storm => {
+        world.obey(:start_storm)
+        sky.start_storm()
+      }
+      :watch(pace) => {
+        // A paused world is watched for long enough that its trucks arrive.
+        world.step(if pace == :paused { 4 } else { 0.1 }, pace)
+        for _ in 0..[0, 3, 9][Int(pace)] {
+          sky.pass_day()
+          alone.pass_day(sky.swell())
+        }
+      }
+      :start_over(story) => (world, alone, sky) = (World.from_story(story), Coast(), Weather())
+    }
+
+    expect world.weather == sky
+    expect world.snapshot.ghost_heights == alone.sand.cells.map(pile => pile.height())
+  }
+}
+
+test "whatever the viewer does, the ghost is the coast that the weather makes alone" (
+  deeds: [Deed; 8],
+) {
+  set_time_limit(10m)
+  expect_ghost_to_be_left_alone(deeds)
+}
+
+test "each story's ghost is left alone through trucks, a storm, the dial and starting over" {
+  (shore, sea) = (grid.cell_at(70, 40), grid.cell_at(70, 25))
+  expect_ghost_to_be_left_alone([
+    :turn(10), :storm, :watch(:fast), :use(:orange, shore, shore),
+    :start_over(each(Story.all)), :watch(:fast), :use(:pink, shore, shore), :storm, :watch(:fast),
+    :watch(:paused), :use(:wall, shore, sea), :turn(-50), :watch(:steady), :use(:remove, sea, sea),
+    :watch(:fast),
+  ])
 }

@@ -29,9 +29,40 @@ pub fn Weather.pass_day(edit self) {
   if @day >= @storm_start + storm_days { @storm_start += days_between_storms }
 }
 
+// To a proof, this is none if the count of days would overflow.
+pub fn Weather.tomorrow(take self) -> Weather? {
+  @pass_day()
+  self
+}
+
+// The weather after some days in which nobody changes it, and the swell on each of those days.
+pub spec data Outlook { weather: Weather, swells: List<Swell> }
+
+pub spec fn Weather.outlook(self, days: Int) -> Outlook? {
+  if days <= 0 { return Outlook { weather: self, swells: [] } }
+  earlier = try @outlook(days - 1)
+  weather = try earlier.weather.tomorrow()
+  Outlook { weather, swells: earlier.swells + [weather.swell()] }
+}
+
+// It makes no difference whether days pass all at once or in two runs.
+pub proof fn outlooks_join(start: Weather, days: Int, more: Int) {
+  require days >= 0 and more >= 0
+  claim if start.outlook(days) is some(first) and first.weather.outlook(more) is some(second) {
+    start.outlook(days + more)
+      == Outlook { weather: second.weather, swells: first.swells + second.swells }
+  }
+
+  if more > 0 { outlooks_join(start, days, more - 1) }
+}
+
 pub fn Weather.is_stormy(self) -> Bool { @day >= @storm_start }
 
-pub fn Weather.start_storm(edit self) { @storm_start = min(@storm_start, @day) }
+pub fn Weather.start_storm(edit self) {
+  claim @is_stormy() and @day == old @day and @slant == old @slant
+
+  @storm_start = min(@storm_start, @day)
+}
 
 // This rises from 0 to 1 as a stormy season sets in, and falls again at its end.
 pub fn Weather.storminess(self) -> F32 {

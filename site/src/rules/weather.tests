@@ -19,3 +19,14 @@ test "a storm that's called up builds, blows over, and comes again by itself" {
   weather.pass_days(1700)
   expect weather.swell().energy == storm_energy
 }
+
+test "left to itself, a stormy season comes in the fourth year and every fifth after it" {
+  var weather = Weather(), years = List<Int>()
+  while weather.day < 20 * 365 {
+    was_stormy = weather.is_stormy()
+    weather.pass_day()
+    if weather.is_stormy() and not was_stormy { years.push(weather.day / 365 + 1) }
+  }
+
+  expect years == [4, 9, 14, 19]
+}
