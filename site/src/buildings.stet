@@ -1,6 +1,6 @@
 // The homes and beach huts, which fall when the sea reaches them. They have no effect on the sand.
 import shading { Vec2, random, vec2 }
-import ./engine { Snapshot }
+import ./engine { Snapshot, waterline }
 import ./rules/grid
 import ./rules/towns { Town }
 import ./streets
@@ -25,6 +25,8 @@ const hut_plots: [F32; _] = [5.5, 6.8, 8.1, 9.4, 10.7]
 const hut_row = -1.7
 
 pub fn lay_out() -> List<Building> {
+  claim every building in result { building.fell_at is none and not building.fell_on_ghost }
+
   var all = List<Building>()
   for town in Town.all {
     for side in [F32(-1), 1] {
@@ -47,11 +49,28 @@ fn Building.new(town: Town, use: Use, along: F32, setback: F32) -> Building {
   Building { town, use, place, seed: u32(grid.cell_under(place)) * 8 }
 }
 
+pub spec fn Building.is_home_in(self, town: Town) -> Bool { @town == town and @use == :home }
+
 // A building is undermined once there's water just in front of it.
+pub fn Building.doorstep(self) -> Vec2 { @place - vec2(0, 1) }
+
 pub fn Building.weather(edit self, coast: Snapshot, time: F32) {
-  doorstep = @place - vec2(0, 1)
-  if @fell_at is none and not coast.is_dry(doorstep) { @fell_at = time }
-  if not coast.is_dry_on_ghost(doorstep) { @fell_on_ghost = true }
+  require coast.heights.size == grid.cell_count and coast.ghost_heights.size == grid.cell_count
+  claim @has_weathered(old self, coast)
+
+  if @fell_at is none and not coast.is_dry(@doorstep()) { @fell_at = time }
+  if not coast.is_dry_on_ghost(@doorstep()) { @fell_on_ghost = true }
+}
+
+// On each coast, it's down just if it was down before or that coast's sea has now reached it.
+pub spec fn Building.has_weathered(self, before: Building, coast: Snapshot) -> Bool {
+  cell = grid.cell_under(before.doorstep())
+  cell < coast.heights.size
+    and cell < coast.ghost_heights.size
+    and identical(self, Building { ..before, fell_at: @fell_at, fell_on_ghost: @fell_on_ghost })
+    and (@fell_at is none) == (before.fell_at is none and coast.heights[cell] >= waterline)
+    and (not @fell_on_ghost)
+      == (not before.fell_on_ghost and coast.ghost_heights[cell] >= waterline)
 }
 
 test "every building starts on dry ground, clear of the streets and in its own town" {
@@ -63,4 +82,18 @@ test "every building starts on dry ground, clear of the streets and in its own t
     expect streets.to_street(building.place.x, streets.setback_of(building.place)) > 1.5
     expect towns.town_at(building.place.x) == building.town
   }
+}
+
+test "a building falls on the coast whose sea reaches its doorstep, and stays down" {
+  (is_wet, is_wet_on_ghost) = (each(false, true), each(false, true))
+  dry = engine.start().snapshot()
+  var flooded = copy dry
+  if is_wet { flooded.heights[grid.cell_at(60, 49)] = 0.54 }
+  if is_wet_on_ghost { flooded.ghost_heights[grid.cell_at(60, 49)] = 0.54 }
+
+  var home = Building { town: :middlewick, use: :home, place: vec2(60.5, 50.5), seed: 0 }
+  home.weather(flooded, 3)
+  home.weather(flooded, 4)
+  home.weather(dry, 5)
+  expect home.fell_at == (if is_wet { 3 } else { none }) and home.fell_on_ghost == is_wet_on_ghost
 }

@@ -42,6 +42,11 @@ pub type World {
 }
   // The coasts have had one swell for each of the weather's days.
   claim @engine.comparison().swells.size == @weather.day
+  // No building is left standing where the snapshot has the sea, on either coast.
+  claim every building in @buildings { building.has_weathered(building, @snapshot) }
+  // Nobody is blamed for a home that the weather took: until someone acts, both lose the same ones.
+  claim @engine.comparison().is_touched
+    or every building in @buildings { (building.fell_at is not none) == building.fell_on_ghost }
 
 // The swell of each day so far. The ghost is the coast that these would have made alone.
 pub spec fn World.swells(self) -> List<Swell> { @engine.comparison().swells }
@@ -57,17 +62,29 @@ pub spec fn World.has_had_weather_since(self, weather: Weather, swells: [Swell])
 // The snapshot, which is all that the page sees of the coasts, is of the coasts as they are now.
 pub spec fn World.is_up_to_date(self) -> Bool { identical(@snapshot, @engine.snapshot()) }
 
+// Each of those buildings has now been set against the snapshot.
+pub spec fn World.has_weathered(self, buildings: [Building]) -> Bool {
+  @buildings.size == buildings.size
+    and every k, building in @buildings { building.has_weathered(buildings[k], @snapshot) }
+}
+
+// Each of those buildings that had fallen, on either coast, is still down.
+pub spec fn World.keeps_ruins(self, buildings: [Building]) -> Bool {
+  @buildings.size == buildings.size and every k, before in buildings {
+    (before.fell_at is none or @buildings[k].fell_at is not none)
+      and (not before.fell_on_ghost or @buildings[k].fell_on_ghost)
+  }
+}
+
 pub fn World.new() -> World {
   claim result.swells() == [] and result.weather == Weather() and result.is_up_to_date()
   claim not result.engine.comparison().is_touched
 
   started = engine.start()
-  World {
-    snapshot: started.snapshot(),
-    engine: started,
-    weather: Weather(),
-    buildings: buildings.lay_out(),
-  }
+  snapshot = started.snapshot()
+  var all = buildings.lay_out()
+  for edit building in all { building.weather(snapshot, 0) }
+  World { snapshot, engine: started, weather: Weather(), buildings: all }
 }
 
 pub fn World.from_story(story: Story) -> World {
@@ -101,6 +118,10 @@ pub fn World.swell_heading(self) -> Vec2 { waves.heading_of(@shown_slant) }
 pub fn World.work_near(self, place: Vec2) -> Work? { @engine.work_near(place) }
 
 pub fn World.report(self) -> Report {
+  claim result.tally == @snapshot.tally
+  claim result.towns.size == Town.all.size
+    and every k, card in result.towns { card.town == Town.all[k] and @is_toll_right(card) }
+
   Report {
     towns: Town.all.map(town => @report_on(town)),
     tally: @snapshot.tally,
@@ -109,7 +130,18 @@ pub fn World.report(self) -> Report {
   }
 }
 
+// A town's card counts the fallen homes of that town, on each coast, and no beach huts.
+pub spec fn World.is_toll_right(self, card: TownReport) -> Bool {
+  card.homes_lost == @buildings.count(
+    building => building.is_home_in(card.town) and building.fell_at is not none
+  )
+    and card.homes_lost_anyway
+      == @buildings.count(building => building.is_home_in(card.town) and building.fell_on_ghost)
+}
+
 fn World.report_on(self, town: Town) -> TownReport {
+  claim result.town == town and @is_toll_right(result)
+
   homes = @buildings.filter(building => building.town == town and building.use == :home)
   TownReport {
     town,
@@ -123,7 +155,7 @@ fn World.report_on(self, town: Town) -> TownReport {
 // ## Orders
 
 pub fn World.obey(edit self, order: Order) {
-  claim @swells() == old @swells() and @is_up_to_date()
+  claim @swells() == old @swells() and @is_up_to_date() and @has_weathered(old @buildings)
 
   // A tool can't change the weather, and the weather's controls can't change either coast.
   claim match order {
@@ -178,6 +210,13 @@ fn World.send_trucks(edit self, color: Color, places: [Vec2]) {
 pub fn World.step(edit self, seconds: F32, pace: Pace) {
   claim @has_had_weather_since(old @weather, old @swells())
   claim if old @is_up_to_date() { @is_up_to_date() }
+  claim @keeps_ruins(old @buildings)
+
+  // Time alone builds nothing, and it only touches the real coast by a truck that was sent.
+  claim identical(@engine.comparison().works, old @engine.comparison().works)
+  claim if old @trucks.is_empty() {
+    @engine.comparison().is_touched == old @engine.comparison().is_touched
+  }
 
   @time += seconds
   @shown_slant += (F32(@weather.swell().slant) - @shown_slant) * min(seconds * 1.5, 1)
@@ -189,7 +228,9 @@ pub fn World.step(edit self, seconds: F32, pace: Pace) {
 }
 
 fn World.pass_days(edit self, days: Int) {
-  claim @weather.day == old @weather.day + max(days, 0)
+  claim @weather.day == old @weather.day + max(days, 0) and @has_weathered(old @buildings)
+  claim identical(@engine.comparison().works, old @engine.comparison().works)
+  claim @engine.comparison().is_touched == old @engine.comparison().is_touched
   claim @has_had_weather_since(old @weather, old @swells()) and @is_up_to_date()
 
   for _ in 0..days {
@@ -203,7 +244,9 @@ fn World.pass_days(edit self, days: Int) {
 }
 
 fn World.drive_trucks(edit self, seconds: F32) {
-  claim @weather == old @weather and @swells() == old @swells()
+  claim @weather == old @weather and @swells() == old @swells() and @keeps_ruins(old @buildings)
+  claim identical(@engine.comparison().works, old @engine.comparison().works)
+  claim if old @trucks.is_empty() { identical(@engine, old @engine) }
   claim if old @is_up_to_date() { @is_up_to_date() }
 
   var has_tipped = false
@@ -221,6 +264,8 @@ fn World.drive_trucks(edit self, seconds: F32) {
 }
 
 fn World.take_snapshot(edit self) {
+  claim @is_up_to_date() and @has_weathered(old @buildings)
+
   @snapshot = @engine.snapshot()
   @snapshot_count += 1
   for edit building in @buildings { building.weather(@snapshot, F32(@time)) }

@@ -40,6 +40,17 @@ test "a long wall costs the next town homes that the weather alone would have sp
   expect reports[1].history.first() == 0 and (reports[1].history.last() else 0) < -50
 }
 
+test "a swell from the far east costs the ghost's Netherby homes, though a wall saves the real ones" {
+  set_time_limit(10m)
+  var world = World()
+  world.obey(:turn_swell(-50))
+  world.drag(:wall, vec2(84, 58), vec2(84, 14))
+  world.run_years(20)
+  reports = world.report().towns
+  expect reports.map(town => town.homes_lost_anyway) == [0, 0, 9, 0]
+  expect reports[1].homes_lost > 0 and reports[2].homes_lost == 0
+}
+
 test "trucks tip their loads on arriving, until the quarry is empty" {
   var world = World()
   before = world.snapshot.tally
