@@ -64,6 +64,7 @@ export fn Engine.snapshot(self) -> Snapshot {
   claim identical(result.heights, @coasts.real.sand.cells.map(pile => pile.height()))
   claim identical(result.ghost_heights, @coasts.ghost.sand.cells.map(pile => pile.height()))
   claim identical(result.works, @coasts.works)
+  claim identical(result.gains, Town.all.map(town => @coasts.gain_of(town)))
   claim result.tally == @coasts.real.sand.tally() and result.quarry == @coasts.real.sand.quarry
 
   cells = @coasts.real.sand.cells

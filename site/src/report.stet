@@ -46,6 +46,15 @@ pub data LedgerLine { key label: Text, cubic_meters: Int }
 
 // It's the running total that's rounded, so that the lines always add up to the last one.
 pub fn ledger_lines(tally: Tally) -> List<LedgerLine> {
+  spec places = [tally.beaches, tally.offshore, tally.past_ends, tally.quarry]
+  claim result.size == 5 and result[4].cubic_meters == places.sum() / grains_per_cubic_meter
+  claim result[..4].sum(line => line.cubic_meters) == result[4].cubic_meters
+
+  // No line is out by as much as a cubic meter.
+  claim every k in 0..4 {
+    (result[k].cubic_meters * grains_per_cubic_meter - places[k]).abs() < grains_per_cubic_meter
+  }
+
   parts = [
     ("Beaches and land", tally.beaches),
     ("Offshore", tally.offshore),

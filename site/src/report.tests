@@ -19,3 +19,14 @@ test "the ledger's lines add up, though each is a cubic meter and a half" {
   lines = ledger_lines(Tally { beaches: 3000, offshore: 3000, past_ends: 3000, quarry: 3000 })
   expect lines.map(line => line.cubic_meters) == [1, 2, 1, 2, 6]
 }
+
+test "each line of the ledger has its own place's sand" {
+  lines = ledger_lines(Tally { beaches: 2000, offshore: 40_000, past_ends: 600_000, quarry: 0 })
+  expect lines.map(line => "{line.label}: {line.cubic_meters}") == [
+    "Beaches and land: 1",
+    "Offshore: 20",
+    "Past the ends: 300",
+    "In the quarry: 0",
+    "Total: 321",
+  ]
+}

@@ -18,7 +18,8 @@ pub type Comparison {
   claim left_alone(@swells) is some(alone) and identical(@ghost, alone)
   // Neither coast can be a day ahead of the other, or have had a different swell today.
   claim @real.days == @ghost.days and @real.waves.swell == @ghost.waves.swell
-  // Both have the same sand in all, and nothing stands on the ghost.
+  // Both have all the sand that there was on the first day, and nothing stands on the ghost.
+  claim first_coast() is some(first) and @real.sand.supply == first.sand.supply
   claim @real.sand.supply == @ghost.sand.supply
   claim every cover in @ghost.covers { cover == :open }
   // The works that are listed are just those that stand on the real coast.

@@ -1,7 +1,7 @@
 // The ledger of all the world's sand. Other modules may ask for any move at all. This one decides
 // how much of it happens, so that they can't make sand, lose it, or move it without waves.
 import ./grid { Cell, Side, cell_count }
-import ./pile { Color, Grains, Pile }
+import ./pile { Color, Grains, Pile, sea_level }
 
 // The strength of the waves, in thousandths of the worst storm's.
 pub const storm_energy = 1000
@@ -188,14 +188,22 @@ pub data Tally {
   quarry: Grains = 0,
 }
 
+pub spec fn dry_grains(pile: Pile) -> Int {
+  if pile.total() >= sea_level { pile.total() } else { 0 }
+}
+
 pub fn Sand.tally(self) -> Tally {
   claim result.beaches + result.offshore + result.past_ends + result.quarry == @supply.total()
+  claim result.past_ends == @past_ends.total() and result.quarry == @quarry.total()
+  claim result.beaches == @cells.sum(dry_grains)
 
   var dry = Pile {}, wet = Pile {}
   for counted, pile in @cells {
     invariant every color: Color {
       dry.count(color) + wet.count(color) == @cells[..counted].sum(other => other.count(color))
     }
+
+    invariant dry.total() == @cells[..counted].sum(dry_grains)
 
     if pile.is_dry() { dry.add(pile) } else { wet.add(pile) }
   }
