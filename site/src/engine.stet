@@ -86,3 +86,13 @@ export fn Engine.snapshot(self) -> Snapshot {
 fn shares_of(color: Color, cells: [Pile]) -> List<F32> {
   cells.map(here => F32(here.count(color)) / F32(max(here.total(), pile.full / 20)))
 }
+
+test "a snapshot shows tipped sand in its own color, and only on the real coast" {
+  color = each(Color.pink, Color.violet, Color.orange)
+  var started = start()
+  _ = started.tip_load(vec2(100, 10), color)
+  (seen, island) = (started.snapshot(), grid.cell_at(100, 10))
+  expect [seen.pink[island], seen.violet[island], seen.orange[island]]
+    == [Color.pink, :violet, :orange].map(dye => if dye == color { F32(1) } else { 0 })
+  expect seen.is_dry(vec2(100, 10)) and not seen.is_dry_on_ghost(vec2(100, 10))
+}

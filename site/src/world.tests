@@ -65,6 +65,30 @@ test "trucks tip their loads on arriving, until the quarry is empty" {
   expect world.snapshot.tally.quarry == before.quarry - 60 * coast.load
 }
 
+test "loads that are on their way only use up their own color" {
+  var world = World()
+  for _ in 0..5 { world.drag(:violet, vec2(10, 30), vec2(120, 30)) }
+  world.drag(:orange, vec2(10, 30), vec2(10, 30))
+  expect world.trucks.size == 61 and world.take_notices().is_empty()
+}
+
+// Each load makes an island of 1,200 square meters. Last Haven has 660 meters of shore, and the
+// others have 420.
+test "each town's card has its own gain, to the nearest meter" {
+  var world = World()
+  for x in [50, 90, 98, 106, 114, 150] { _ = world.engine.tip_load(vec2(F32(x), 10), :pink) }
+  world.take_snapshot()
+  expect world.report().towns.map(card => card.gain) == [0, 3, 11, 2]
+}
+
+test "a town's history lets go of its oldest gains" {
+  var world = World()
+  world.past_gains = List.filled_by(notes_kept, k => List.filled(4, F32(k + 1)))
+  world.pass_days(1)
+  history = world.report().towns[0].history
+  expect history.size == notes_kept and history.first() == 2 and history.last() == 0
+}
+
 test "a truck that's sent to a wall tips all of its load, and none of it under the wall" {
   var world = World()
   world.drag(:wall, vec2(70, 44), vec2(70, 23))

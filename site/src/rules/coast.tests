@@ -31,3 +31,10 @@ test "a storm drags the beach offshore, and fair weather brings it back" {
   for _ in 0..200 { coast.pass_day(Swell { slant: 0, energy: 400 }) }
   expect stormy > before * 3 / 2 and stormy > coast.sand.cells[offshore].total() * 3 / 2
 }
+
+test "a column's land is its dry cells, give or take the water's edge" {
+  coast = Coast()
+  for column in 0..grid.columns {
+    expect (coast.land_in(column) - F32(coast.dry_cells_in(column, grid.rows))).abs() < 1
+  }
+}

@@ -49,6 +49,22 @@ test "a gain is the new land, spread over the length of the town's shore" {
   expect coasts.gain_of(:middlewick) == 0
 }
 
+test "every column of the map counts toward one town's gain" {
+  // These are islands of 1,200 square meters, astride a border or at an end of the map.
+  (x, areas) = each(
+    (0, [1200, 0, 0, 0]),
+    (42, [600, 600, 0, 0]),
+    (84, [0, 600, 600, 0]),
+    (126, [0, 0, 600, 600]),
+    (192, [0, 0, 0, 1200]),
+  )
+  var coasts = Comparison()
+  _ = coasts.tip_load(vec2(F32(x), 10), :pink)
+  for k, shore_meters in [420, 420, 420, 660] {
+    expect (coasts.gain_of(Town.all[k]) * F32(shore_meters) - F32(areas[k])).abs() < 1
+  }
+}
+
 test "sand can't be tipped on high ground, or once the quarry is empty" {
   var coasts = Comparison()
   expect coasts.tip_load(vec2(60, 75), :pink) == 0
@@ -89,6 +105,15 @@ test "no sand gets through a slanting wall" {
   for cell, pile in coasts.real.sand.cells {
     expect pile.pink == 0 or cell % grid.columns + cell / grid.columns < 99
   }
+}
+
+test "sand gets through a barrier" {
+  var coasts = Comparison()
+  coasts.build(Work { kind: :barrier, from: vec2(60, 50), to: vec2(60, 20) })
+  _ = coasts.tip_load(vec2(56, 35), :pink)
+  expect coasts.real.sand.cells[cell_at(61, 35)].pink == 0
+  coasts.pass_days(200, 32)
+  expect coasts.real.sand.cells[cell_at(61, 35)].pink > 0
 }
 
 type Deed = day(Swell) | build(works.Kind, Cell, Cell) | remove(Cell) | tip(Cell, Color)
