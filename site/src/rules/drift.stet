@@ -60,7 +60,6 @@ pub fn plan(cells: [Pile], covers: [Cover], waves: Waves) -> List<Move> {
   bed = Bed(cells, covers)
   var moves = List<Move>()
   for cell in 0..cell_count {
-    invariant every move in moves { is_possible(move, covers) }
     invariant every other in 0..cell_count {
       every side: Side {
         asked(other, :toward(side), moves)

@@ -33,19 +33,8 @@ pub fn covers_of(works: [Work]) -> List<Cover> {
   claim are_covers_of(result, works)
 
   var covers = List.filled(cell_count, Cover.open)
-  for laid, work in works {
-    invariant are_covers_of(covers, works[..laid])
-
+  for work in works {
     for cell in 0..cell_count {
-      invariant covers.size == cell_count and every other in 0..cell_count {
-        covers[other]
-          == if other < cell {
-            cover_in(other, works[..laid + 1])
-          } else {
-            cover_in(other, works[..laid])
-          }
-      }
-
       if covers[cell] != :wall and work.stands_in(cell) { covers[cell] = work.kind.cover }
     }
   }
