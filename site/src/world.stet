@@ -59,7 +59,7 @@ pub spec fn World.has_had_weather_since(self, weather: Weather, swells: [Swell])
     and @swells() == swells + outlook.swells
 }
 
-// The snapshot, which is all that the page sees of the coasts, is of the coasts as they are now.
+// The snapshot, from which the page draws the coasts, is of the coasts as they are now.
 pub spec fn World.is_up_to_date(self) -> Bool { identical(@snapshot, @engine.snapshot()) }
 
 // Each of those buildings has now been set against the snapshot.

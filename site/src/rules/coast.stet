@@ -39,6 +39,9 @@ pub fn Coast.pass_day(edit self, swell: Swell) {
   claim @sand.supply == old @sand.supply and @sand.quarry == old @sand.quarry
   claim @covers == old @covers
 
+  // The day's waves come over the sand and the works as they stood that morning.
+  claim identical(@waves, Waves(swell, old @sand.cells, @covers))
+
   // A cell loses no more sand than the waves that reach it allow.
   claim waves.is_reduced(@waves.energy, swell.energy, @covers)
   claim every cell in 0..cell_count {

@@ -7,6 +7,7 @@ import ./towns { Town }
 import ./weather { Swell }
 import ./works { Work }
 
+// `swells` has the swell of each day so far. Only proofs keep it.
 pub type Comparison {
   pub readonly real: Coast,
   pub readonly ghost: Coast,
@@ -33,7 +34,8 @@ pub spec fn left_alone(swells: [Swell]) -> Coast? {
   a_day_later(try left_alone(swells[..swells.size - 1]), swell)
 }
 
-// To a proof, these two are none if the call wouldn't return, as when memory runs out.
+// Only claims call these two. To a proof they're none if the call wouldn't return, as when memory
+// runs out.
 pub fn first_coast() -> Coast? { Coast() }
 
 pub fn a_day_later(take coast: Coast, swell: Swell) -> Coast? {

@@ -23,7 +23,8 @@ fn Bed.new(cells: [Pile], covers: [Cover]) -> Bed {
 }
 
 // The sand that a cell would send to one side. Of all the waves, this is given only the strength
-// and the heading of those in that cell, so the open sea's can have no part in it.
+// and the heading of those in that cell, so the open sea's can have no part in it. Claims hold
+// `plan` to it.
 pub fn stirred(
   cells: [Pile],
   covers: [Cover],

@@ -29,7 +29,7 @@ pub fn Weather.pass_day(edit self) {
   if @day >= @storm_start + storm_days { @storm_start += days_between_storms }
 }
 
-// To a proof, this is none if the count of days would overflow.
+// Only claims call this. To a proof it's none if the count of days would overflow.
 pub fn Weather.tomorrow(take self) -> Weather? {
   @pass_day()
   self
