@@ -231,10 +231,14 @@ fn World.pass_days(edit self, days: Int) {
   claim @engine.comparison().is_touched == old @engine.comparison().is_touched
   claim @has_had_weather_since(old @weather, old @swells()) and @is_up_to_date()
 
-  for _ in 0..days {
-    invariant @has_had_weather_since(old @weather, old @swells())
-      and @weather.day >= old @weather.day
+  for passed in 0..days {
+    invariant @weather.day == old @weather.day + passed
+    invariant (old @weather).outlook(passed) is some(outlook)
+      and @weather == outlook.weather
+      and @swells() == old @swells() + outlook.swells
 
+    // Without this, the proof takes a long search.
+    proof weather.outlook_goes_on(old @weather, passed)
     @pass_day()
   }
 
@@ -270,6 +274,9 @@ fn World.take_snapshot(edit self) {
 }
 
 fn World.pass_day(edit self) {
+  claim (old @weather).tomorrow() == @weather and @weather.day == old @weather.day + 1
+  claim @swells() == old @swells() + [@weather.swell()]
+
   if @weather.day % days_between_notes == 0 { @past_gains.push(@snapshot.gains) }
   if @past_gains.size > notes_kept { _ = @past_gains.remove(0) }
   @weather.pass_day()

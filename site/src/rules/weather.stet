@@ -45,6 +45,13 @@ pub spec fn Weather.outlook(self, days: Int) -> Outlook? {
   Outlook { weather, swells: earlier.swells + [weather.swell()] }
 }
 
+pub proof fn outlook_goes_on(start: Weather, days: Int) {
+  require days >= 0
+  claim if start.outlook(days) is some(earlier) and earlier.weather.tomorrow() is some(weather) {
+    start.outlook(days + 1) == Outlook { weather, swells: earlier.swells + [weather.swell()] }
+  }
+}
+
 // It makes no difference whether days pass all at once or in two runs.
 pub proof fn outlooks_join(start: Weather, days: Int, more: Int) {
   require days >= 0 and more >= 0
