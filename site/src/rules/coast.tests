@@ -38,3 +38,15 @@ test "a column's land is its dry cells, give or take the water's edge" {
     expect (coast.land_in(column) - F32(coast.dry_cells_in(column, grid.rows))).abs() < 1
   }
 }
+
+test "the shoreline holds still from one day of a storm to the next" {
+  var coast = after(100, 32, sand.storm_energy)
+  before = coast.sand.cells.map(pile => pile.is_dry())
+  coast.pass_day(Swell { slant: 32, energy: sand.storm_energy })
+  var changed = 0
+  for cell, pile in coast.sand.cells {
+    if pile.is_dry() != before[cell] { changed += 1 }
+  }
+
+  expect changed < 20
+}
