@@ -1,4 +1,5 @@
 import ./grid { cell_at }
+import ./works { Work }
 
 fn after(days: Int, slant: weather.Slant, energy: sand.Energy) -> Coast {
   var coast = Coast()
@@ -49,4 +50,35 @@ test "the shoreline holds still from one day of a storm to the next" {
   }
 
   expect changed < 20
+}
+
+// The most that any cell rises on one day only to fall on the next, or the other way round.
+fn Coast.worst_seesaw(take self, swell: Swell, days: Int) -> Int {
+  var changes = List.filled(cell_count, 0), worst = 0
+  for _ in 0..days {
+    before = @sand.cells.map(pile => pile.total())
+    @pass_day(swell)
+    for cell, pile in @sand.cells {
+      change = pile.total() - before[cell]
+      if change * changes[cell] < 0 { worst = max(worst, min(change.abs(), changes[cell].abs())) }
+      changes[cell] = change
+    }
+  }
+
+  worst
+}
+
+// A day that moves too much sand overshoots, and each day after it overshoots by more. The worst
+// storm moves the most.
+test "a steady storm never sets a cell seesawing, whatever has been built" (
+  slant: weather.Slant,
+  kind: works.Kind,
+  from: Cell,
+  to: Cell,
+) {
+  set_time_limit(10m)
+  var coast = Coast()
+  work = Work { kind, from: grid.center_of(from), to: grid.center_of(to) }
+  coast.set_covers(works.covers_of([work]))
+  expect coast.worst_seesaw(Swell { slant, energy: sand.storm_energy }, 120) < pile.full / 20
 }
