@@ -7,9 +7,10 @@ import ./pile { Grains, Pile }
 import ./sand { Energy, Move, asked, storm_energy }
 import ./waves { Cover, Waves }
 
-// These are shares of a full cell that the worst storm moves in a day.
+// These are shares of a full cell that the worst storm moves in a day. They can't be much higher: a
+// slump rate of 0.2 overshoots, and the surf then seesaws from day to day.
 const longshore_rate = 0.5
-const slump_rate = 0.22
+const slump_rate = 0.18
 const shoreward_rate = 0.03
 
 // The sand as the day begins, where a height of 1 is the top of the beach.
@@ -106,10 +107,11 @@ fn propose(cell: Cell, sent: [Grains; 4], edit moves: List<Move>) {
   }
 }
 
-// The shore past the map's ends keeps its shape, so it takes any surplus and makes up any lack.
+// The shore past the map's ends keeps its shape, so it takes any surplus and makes up any lack. It
+// trades half each day, since the drift is evening out the same cell and the two would overshoot.
 fn trade_past_end(cell: Cell, pile: Pile) -> Move {
   surplus = pile.total() - geography.sand_at(cell)
-  Move { cell, route: if surplus > 0 { :leaving } else { :arriving }, grains: surplus.abs() }
+  Move { cell, route: if surplus > 0 { :leaving } else { :arriving }, grains: surplus.abs() / 2 }
 }
 
 fn Bed.is_stirred(self, cell: Cell, energy: Energy) -> Bool {

@@ -35,7 +35,7 @@ test "waves of half the strength move about half the sand" {
   expect strong * 45 <= weak * 100 <= strong * 57 and weak > 0
 }
 
-test "an end of the map gives up its surplus, and has its lack made up" {
+test "each day, an end of the map gives up half its surplus, or has half its lack made up" {
   (column, row) = each((0, 37), (columns - 1, 44))
   (change, route) = each((700, sand.Route.leaving), (-700, sand.Route.arriving))
   cell = cell_at(column, row)
@@ -43,5 +43,5 @@ test "an end of the map gives up its surplus, and has its lack made up" {
   cells[cell].natural += change
   moves = plan(cells, open_sea(), Waves(Swell { slant: 0, energy: 500 }, cells, open_sea()))
   expect moves.filter(move => move.route is not :toward(_) and move.grains > 0)
-    == [Move { cell, route, grains: 700 }]
+    == [Move { cell, route, grains: 350 }]
 }
