@@ -164,3 +164,33 @@ test "each story's ghost is left alone through trucks, a storm, the dial and sta
     :watch(:fast),
   ])
 }
+
+// Three walls in a storm, and a home in every cell near the first day's shoreline.
+fn crowded_shore(slant: Slant) -> World {
+  var world = World.from_story(:wall_war)
+  world.buildings = List.filled_by(grid.columns * 20, k => Building {
+    town: :upton,
+    use: :home,
+    place: grid.center_of(grid.cell_at(0, 34) + k),
+    seed: 0,
+  })
+
+  world.obey(:turn_swell(slant))
+  world.obey(:start_storm)
+  world
+}
+
+// Behind the spit, the sea reaches one doorstep on just the 109th and 110th days.
+test "a home falls to a flood that's over before the next frame" {
+  var daily = crowded_shore(-40), hurried = crowded_shore(-40)
+  for _ in 0..117 { daily.pass_days(1) }
+  for _ in 0..13 { hurried.pass_days(9) }
+  expect hurried.report().towns[0].homes_lost == daily.report().towns[0].homes_lost
+}
+
+test "a town's history has the gain of the day that it was noted, even in the middle of a frame" {
+  var daily = World.from_story(:first_wall), hurried = World.from_story(:first_wall)
+  daily.pass_days(days_between_notes)
+  for _ in 0..7 { hurried.pass_days(9) }
+  expect hurried.report().towns[0].history == [0, daily.snapshot.gains[0]]
+}
