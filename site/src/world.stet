@@ -277,6 +277,9 @@ fn World.pass_day(edit self) {
   claim (old @weather).tomorrow() == @weather and @weather.day == old @weather.day + 1
   claim @swells() == old @swells() + [@weather.swell()]
 
+  // Every day's sea is set against the buildings, however many days a frame has.
+  claim @is_up_to_date() and @has_weathered(old @buildings)
+
   if @weather.day % days_between_notes == 0 { @past_gains.push(@snapshot.gains) }
   if @past_gains.size > notes_kept { _ = @past_gains.remove(0) }
   @weather.pass_day()

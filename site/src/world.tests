@@ -194,3 +194,12 @@ test "a town's history has the gain of the day that it was noted, even in the mi
   for _ in 0..7 { hurried.pass_days(9) }
   expect hurried.report().towns[0].history == [0, daily.snapshot.gains[0]]
 }
+
+test "days leave the same world, however they're shared out among frames" {
+  set_time_limit(10m)
+  (slant, days_a_frame) = (each(-40, 32), each(2..10))
+  var daily = crowded_shore(slant), hurried = crowded_shore(slant)
+  while hurried.weather.day <= days_between_notes { hurried.pass_days(days_a_frame) }
+  while daily.weather.day < hurried.weather.day { daily.pass_days(1) }
+  expect hurried.report() == daily.report() and hurried.buildings == daily.buildings
+}
