@@ -101,6 +101,8 @@ pub fn World.opening() -> World {
 
   var world = World.from_story(:first_wall)
   for _ in 0..weather.days_a_year / days_between_notes {
+    invariant world.is_up_to_date()
+
     proof weather.outlooks_join(Weather(), world.weather.day, days_between_notes)
     world.pass_days(days_between_notes)
   }
@@ -222,14 +224,15 @@ pub fn World.step(edit self, seconds: F32, pace: Pace) {
   @days_owed += seconds * pace.days_a_second
   days = @days_owed.to_int_clamped()
   @days_owed -= F32(days)
-  if days > 0 { @pass_days(days) }
+  @pass_days(days)
 }
 
 fn World.pass_days(edit self, days: Int) {
-  claim @weather.day == old @weather.day + max(days, 0) and @has_weathered(old @buildings)
+  claim @weather.day == old @weather.day + max(days, 0) and @keeps_ruins(old @buildings)
   claim identical(@engine.comparison().works, old @engine.comparison().works)
   claim @engine.comparison().is_touched == old @engine.comparison().is_touched
-  claim @has_had_weather_since(old @weather, old @swells()) and @is_up_to_date()
+  claim @has_had_weather_since(old @weather, old @swells())
+  claim if old @is_up_to_date() { @is_up_to_date() }
 
   for passed in 0..days {
     invariant @weather.day == old @weather.day + passed
@@ -241,8 +244,6 @@ fn World.pass_days(edit self, days: Int) {
     proof weather.outlook_goes_on(old @weather, passed)
     @pass_day()
   }
-
-  @take_snapshot()
 }
 
 fn World.drive_trucks(edit self, seconds: F32) {
@@ -284,4 +285,5 @@ fn World.pass_day(edit self) {
   if @past_gains.size > notes_kept { _ = @past_gains.remove(0) }
   @weather.pass_day()
   @engine.pass_day(@weather.swell())
+  @take_snapshot()
 }
