@@ -203,3 +203,12 @@ test "days leave the same world, however they're shared out among frames" {
   while daily.weather.day < hurried.weather.day { daily.pass_days(1) }
   expect hurried.report() == daily.report() and hurried.buildings == daily.buildings
 }
+
+test "trucks that tip beside a wall put no sand on its other side" {
+  var world = World()
+  world.drag(:wall, vec2(70, 44), vec2(70, 23))
+  for _ in 0..4 { world.drag(:pink, vec2(68, 35), vec2(68, 35)) }
+  for _ in 0..100 { world.step(0.1, :paused) }
+  expect world.snapshot.quarry.pink == world.snapshot.quarry.violet - 4 * coast.load
+  for cell, share in world.snapshot.pink { expect share == 0 or cell % grid.columns < 69 }
+}
