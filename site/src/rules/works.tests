@@ -1,4 +1,5 @@
 import shading { vec2 }
+import ./coast { Coast }
 import ./grid { Side, cell_at, center_of }
 
 // A place on the map, in tenths of a cell.
@@ -33,6 +34,32 @@ test "no step from a cell to the next crosses a wall without meeting it" (start:
           and are_astride(from, to, here, there) {
         expect covers[cell] == :wall or covers[next] == :wall
       }
+    }
+  }
+}
+
+// How far a truck is from the middle of a wall, in tenths of a cell.
+type Offset = Int where -60 <= it <= 60
+
+test "no load is tipped through a wall, at any angle" (end: Spot, east: Offset, south: Offset) {
+  set_time_limit(10m)
+  middle = vec2(96, 18)
+  along = (end.place() - middle).normalize_or_zero() * 8
+  (from, to) = (middle - along, middle + along)
+  place = middle + vec2(F32(east), F32(south)) / 10
+  var shore = Coast()
+  shore.set_covers(covers_of([Work { kind: :wall, from, to }]))
+  for _ in 0..6 { expect shore.tip_load(place, :pink) == coast.load }
+
+  // A truck that stands on the wall itself can tip on both sides.
+  if shore.covers[grid.cell_under(place)] == :wall { return }
+  for cell, pile in shore.sand.cells {
+    there = center_of(cell)
+    is_in_line = along.perpendicular().dot(there - place) == 0
+    if not is_in_line
+        and are_astride(place, there, from, to)
+        and are_astride(from, to, place, there) {
+      expect pile.pink == 0
     }
   }
 }
