@@ -81,8 +81,9 @@ pub fn Coast.set_covers(edit self, take covers: List<Cover>) {
   @covers = covers
 }
 
-// Tips a load of sand from the quarry, which fills the nearest cells that have room. Returns how
-// much was tipped, which is less than a load if there was no room for it or the quarry ran out.
+// Tips a load of sand from the quarry, which fills the nearest cells that have room and aren't
+// behind a wall. Returns how much was tipped, which is less than a load if there was no room for it
+// or the quarry ran out.
 pub fn Coast.tip_load(edit self, place: Vec2, color: Color) -> Grains {
   claim @sand.supply == old @sand.supply and result <= load
   claim @sand.quarry.count(color) == (old @sand).quarry.count(color) - result
@@ -97,10 +98,25 @@ pub fn Coast.tip_load(edit self, place: Vec2, color: Color) -> Grains {
 
   var tipped: Grains = 0
   for cell in grid.cells_around(place, load_reach) {
-    if @covers[cell] != :wall { tipped += @sand.fill(cell, color, load - tipped) }
+    if @covers[cell] == :wall or @runs_into_wall(place, grid.center_of(cell)) { continue }
+    tipped += @sand.fill(cell, color, load - tipped)
   }
 
   tipped
+}
+
+// Whether a straight line goes from open ground into a wall. One that starts on a wall may leave it
+// on either side. It looks at every half cell, which is too often to step over a wall.
+fn Coast.runs_into_wall(self, from: Vec2, to: Vec2) -> Bool {
+  steps = ((to - from).length() * 2).to_int_clamped(0, 2 * load_reach) + 1
+  var was_open = false
+  for step in 0..=steps {
+    is_open = @covers[grid.cell_under(from.mix(to, F32(step) / F32(steps)))] != :wall
+    if was_open and not is_open { return true }
+    was_open = is_open
+  }
+
+  false
 }
 
 // How many cells' depth of land a column has. It counts a share of each cell at the water's edge,
