@@ -257,7 +257,12 @@ fn World.drive_trucks(edit self, seconds: F32) {
     invariant has_tipped or identical(@engine, old @engine)
 
     if truck.drive(seconds) {
-      _ = @engine.tip_load(truck.destination(), truck.color)
+      if @engine.tip_load(truck.destination(), truck.color) < coast.load {
+        @notices.push(
+          "A truck had no room to tip all its sand, so the rest goes back to the quarry."
+        )
+      }
+
       has_tipped = true
     }
   }

@@ -63,6 +63,7 @@ test "trucks tip their loads on arriving, until the quarry is empty" {
   for _ in 0..100 { world.step(0.1, :paused) }
   expect world.trucks.is_empty() and world.weather.day == 0
   expect world.snapshot.tally.quarry == before.quarry - 60 * coast.load
+  expect world.take_notices().is_empty()
 }
 
 test "loads that are on their way only use up their own color" {
@@ -211,4 +212,14 @@ test "trucks that tip beside a wall put no sand on its other side" {
   for _ in 0..100 { world.step(0.1, :paused) }
   expect world.snapshot.quarry.pink == world.snapshot.quarry.violet - 4 * coast.load
   for cell, share in world.snapshot.pink { expect share == 0 or cell % grid.columns < 69 }
+}
+
+test "a truck that's hemmed in by a wall says that it couldn't tip its whole load" {
+  var world = World()
+  world.drag(:wall, vec2(48, 34), vec2(92, 34))
+  for _ in 0..4 { world.drag(:pink, vec2(70, 36), vec2(70, 36)) }
+  for _ in 0..100 { world.step(0.1, :paused) }
+  expect world.snapshot.quarry.pink > world.snapshot.quarry.violet - 4 * coast.load
+  expect world.take_notices()
+    == ["A truck had no room to tip all its sand, so the rest goes back to the quarry."]
 }
