@@ -223,3 +223,12 @@ test "a truck that's hemmed in by a wall says that it couldn't tip its whole loa
   expect world.take_notices()
     == ["A truck had no room to tip all its sand, so the rest goes back to the quarry."]
 }
+
+test "one click removes a wall that a double click built" {
+  var world = World()
+  world.drag(:wall, vec2(70.2, 30), vec2(70.2, 30))
+  world.step(0.2, :steady)
+  world.drag(:wall, vec2(70.4, 30), vec2(70.4, 30))
+  world.drag(:remove, vec2(70, 30), vec2(70, 30))
+  expect world.snapshot.works.is_empty()
+}
