@@ -232,3 +232,19 @@ test "one click removes a wall that a double click built" {
   world.drag(:remove, vec2(70, 30), vec2(70, 30))
   expect world.snapshot.works.is_empty()
 }
+
+test "a gesture that's repeated builds nothing more" (is_wall: Bool, from: Cell, to: Cell?) {
+  set_time_limit(10m)
+  (tool, other): (tools.Tool, tools.Tool) = if is_wall {
+    (:wall, :barrier)
+  } else {
+    (:barrier, :wall)
+  }
+
+  (start, end) = (grid.center_of(from), grid.center_of(to else from))
+  var world = World(), once = World()
+  for used in [tool, other] { once.drag(used, start, end) }
+  for used in [tool, tool, other, tool] { world.drag(used, start, end) }
+  expect world.snapshot.works == once.snapshot.works
+  expect world.snapshot.works.count(work => work.kind == :wall) == 1
+}
