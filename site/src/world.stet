@@ -186,6 +186,8 @@ fn World.use_tool(edit self, gesture: Gesture) {
 fn World.build(edit self, work: Work) {
   if work.kind == :barrier and @snapshot.is_dry(work.from.mix(work.to, 0.5)) {
     @notices.push("A barrier has to stand in the water.")
+  } else if @snapshot.works.any(standing => work.repeats(standing)) {
+    @notices.push("There's already a {work.kind.name} there.")
   } else {
     @engine.build(work)
   }

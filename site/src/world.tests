@@ -248,3 +248,15 @@ test "a gesture that's repeated builds nothing more" (is_wall: Bool, from: Cell,
   expect world.snapshot.works == once.snapshot.works
   expect world.snapshot.works.count(work => work.kind == :wall) == 1
 }
+
+test "a wall can be lengthened, doubled or crossed, but says so if it's only built again" {
+  var world = World()
+  world.drag(:wall, vec2(70, 44), vec2(70, 23))
+  world.drag(:wall, vec2(70, 44), vec2(70, 21))
+  world.drag(:wall, vec2(72, 44), vec2(72, 23))
+  world.drag(:wall, vec2(70, 30), vec2(60, 30))
+  expect world.snapshot.works.size == 4 and world.take_notices().is_empty()
+  world.drag(:wall, vec2(70, 25), vec2(70, 35))
+  expect world.snapshot.works.size == 4
+    and world.take_notices() == ["There's already a wall there."]
+}

@@ -17,6 +17,12 @@ pub fn Work.distance_to(self, place: Vec2) -> F32 { grid.distance_to_line(place,
 
 pub fn Work.stands_in(self, cell: Cell) -> Bool { @distance_to(grid.center_of(cell)) < half_width }
 
+// Whether it would only be laid on top of another of its kind. There's some slack, since the hand
+// and the shore both move a little between two clicks.
+pub fn Work.repeats(self, other: Work) -> Bool {
+  @kind == other.kind and max(other.distance_to(@from), other.distance_to(@to)) < half_width * 1.5
+}
+
 // Every work covers its cells, and nothing else covers any. Where a wall and a barrier cross, it's
 // the wall.
 pub spec fn are_covers_of(covers: [Cover], works: [Work]) -> Bool {
