@@ -16,3 +16,8 @@ test "a drag is kept on the map, and to the longest that can be built" {
   expect propose(:wall, vec2(-9, 20), vec2(90, 20)) == (vec2(0, 20), vec2(45, 20))
   expect propose(:remove, vec2(5, 20), vec2(30, 20)) is none
 }
+
+test "a click in the bay behind the spit builds there, and not on the spit" {
+  expect propose(:barrier, vec2(138, 52), vec2(138, 52)) == (vec2(131, 52), vec2(145, 52))
+  expect propose(:wall, vec2(138, 64), vec2(138, 64)) == (vec2(138, 72), vec2(138, 51))
+}
