@@ -21,3 +21,20 @@ test "a click in the bay behind the spit builds there, and not on the spit" {
   expect propose(:barrier, vec2(138, 52), vec2(138, 52)) == (vec2(131, 52), vec2(145, 52))
   expect propose(:wall, vec2(138, 64), vec2(138, 64)) == (vec2(138, 72), vec2(138, 51))
 }
+
+test "a click on any shore or in any clear water builds there, whatever lies farther out" (
+  island: grid.Cell,
+) {
+  set_time_limit(10m)
+  var started = engine.start()
+  _ = started.tip_load(grid.center_of(island), :pink)
+  coast = started.snapshot()
+  for cell in grid.cell_at(0, 3)..grid.cell_count {
+    place = grid.center_of(cell)
+    is_shore = coast.is_dry(place) and not coast.is_dry(place - vec2(0, 1))
+    is_clear = [0, 1, 2, 3].all(south => not coast.is_dry(place + vec2(0, F32(south))))
+    if not is_shore and not is_clear { continue }
+    click = Gesture { tool: if is_shore { :wall } else { :barrier }, from: place, to: place }
+    expect click.proposal(coast) is some(work) and work.stands_in(cell)
+  }
+}
