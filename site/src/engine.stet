@@ -37,11 +37,13 @@ pub fn Snapshot.is_dry_on_ghost(self, place: Vec2) -> Bool {
   @ghost_heights[grid.cell_under(place)] >= waterline
 }
 
-// The first dry ground that a boat would meet, coming straight in from the sea.
-pub fn Snapshot.shore_at(self, x: F32) -> Vec2 {
-  var row = 0
-  while row < grid.rows and not @is_dry(vec2(x, F32(row))) { row += 1 }
-  vec2(x, F32(row))
+// The seaward edge of the land that a place is on. From the water, it's the first dry ground that a
+// boat would meet going straight in.
+pub fn Snapshot.shore_at(self, place: Vec2) -> Vec2 {
+  var row = grid.cell_under(place) / grid.columns
+  while row < grid.rows and not @is_dry(vec2(place.x, F32(row))) { row += 1 }
+  while row > 0 and @is_dry(vec2(place.x, F32(row - 1))) { row -= 1 }
+  vec2(place.x, F32(row))
 }
 
 export fn start() -> Engine { Engine { coasts: Comparison() } }

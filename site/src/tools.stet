@@ -39,7 +39,7 @@ pub fn Gesture.proposal(self, coast: Snapshot) -> Work? {
 
 // A click builds a wall straight out from the beach, or a barrier that lies along it.
 fn usual_work(kind: Kind, place: Vec2, coast: Snapshot) -> Work {
-  shore = coast.shore_at(place.x)
+  shore = coast.shore_at(place)
   middle = if place.y < shore.y - 3 { place } else { shore - vec2(0, 9) }
   (from, to) = match kind {
     :wall => (shore + vec2(0, 8), shore - vec2(0, 13))
