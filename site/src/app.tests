@@ -9,9 +9,10 @@ import ./streets
 
 with test_tabs
 
+fn open_page() -> BrowserTab { visit_page(open_blank_tab()) }
+
 // The window is 192 cells by 120, at five pixels to a cell, and its top is 17 cells above the map.
-fn open_page() -> BrowserTab {
-  tab = open_blank_tab()
+fn visit_page(tab: BrowserTab) -> BrowserTab {
   tab.add_gpu()
   tab.resize(960, 600)
   tab.set_frame_rate(10)
@@ -408,4 +409,37 @@ test "Middlewick's barriers cost Netherby its seafront homes" {
   expect tab.texts(css("li:has(small) h2")) == ["Netherby"]
   expect tab.has_text(css("li small"), "homes lost (ghost: 0)")
   expect look_around(tab, home).count(seen => seen.is_like(roof)) < 5
+}
+
+fn open_touch_page() -> BrowserTab {
+  tab = open_blank_tab()
+  tab.add_touch_screen()
+  visit_page(tab)
+}
+
+// How many loads have left the quarry, once the trucks have had time to arrive.
+fn loads_tipped(tab: BrowserTab) -> Int {
+  wait(3s)
+  left = tab.texts(css("dd"))[3].replace(",", "").to_int() else panic("it's a number")
+  (1_080_000 - left) / 6000
+}
+
+test "a second finger doesn't turn a tap into a drag" {
+  set_time_limit(10m)
+  tab = open_touch_page()
+  for label in ["Pause", "Pink sand"] { tab.click(label) }
+  tab.finger_down(css("canvas"), 350.0, 270.0)
+  tab.finger_down(css("canvas"), 550.0, 270.0, finger: 2)
+  tab.finger_move(css("canvas"), 351.0, 270.0)
+  tab.finger_up()
+  tab.finger_up(finger: 2)
+  expect loads_tipped(tab) == 1
+}
+
+test "a right click on the dial leaves the swell alone" {
+  set_time_limit(10m)
+  tab = open_tab("/")
+  tab.resize(960, 600)
+  tab.right_click(css("section > svg"))
+  expect tab.is_visible("Swell 32° from the west")
 }
