@@ -443,3 +443,55 @@ test "a right click on the dial leaves the swell alone" {
   tab.right_click(css("section > svg"))
   expect tab.is_visible("Swell 32° from the west")
 }
+
+// One finger is put down, dragged and lifted. A second comes down after the first's step number
+// `comes`, wanders after each step, and is lifted after the step number `goes`.
+fn drag_with_stray_finger(
+  tab: BrowserTab,
+  target: Str,
+  path: [(F64, F64); 2],
+  stray: (F64, F64),
+  comes: Int,
+  goes: Int,
+) {
+  for step in 0..3 {
+    match step {
+      0 => tab.finger_down(target, path[0].0, path[0].1)
+      1 => tab.finger_move(target, path[1].0, path[1].1)
+      else => tab.finger_up()
+    }
+
+    if step == comes { tab.finger_down(target, stray.0, stray.1, finger: 2) }
+    if comes <= step <= goes {
+      tab.finger_move(target, stray.0 + F64(step + 1), stray.1, finger: 2)
+    }
+
+    if step == goes { tab.finger_up(finger: 2) }
+  }
+}
+
+test "a drag on the map or the dial is its first finger's, whenever a second comes and goes" {
+  set_time_limit(10m)
+  (comes, goes) = each((0, 0), (0, 1), (0, 2), (1, 1), (1, 2))
+  tab = open_touch_page()
+  for label in ["Pause", "Pink sand"] { tab.click(label) }
+  drag_with_stray_finger(
+    tab,
+    css("canvas"),
+    [(350.0, 270.0), (395.0, 270.0)],
+    (550.0, 270.0),
+    comes,
+    goes,
+  )
+  expect loads_tipped(tab) == 3
+
+  drag_with_stray_finger(
+    tab,
+    css("section > svg"),
+    [(0.0, -30.0), (30.0, -30.0)],
+    (-30.0, -30.0),
+    comes,
+    goes,
+  )
+  expect tab.is_visible("Swell 45° from the east")
+}
