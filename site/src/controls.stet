@@ -15,6 +15,9 @@ pub var slant: Slant = weather.usual_slant
 var pointer: Vec2? = none
 var pressed_at: Vec2? = none
 
+// The id of the finger, pen or mouse that's pressed on the map. Until it lifts, no other is heard.
+var holder: Int? = none
+
 var orders: List<Order> = []
 pub var next_story: Story? = none
 
@@ -48,16 +51,26 @@ pub fn start_over(story: Story) {
 
 pub fn take_story() -> Story? { @next_story.take() }
 
-pub fn point_at(place: Vec2) { @pointer = place }
+fn hears(id: Int) -> Bool { @holder is none or @holder == id }
 
-pub fn press_at(place: Vec2) { (@pointer, @pressed_at) = (place, place) }
-
-pub fn release() {
-  if @pressed_at is not none { use_tool() }
-  put_down()
+pub fn point_at(id: Int, place: Vec2) {
+  if hears(id) { @pointer = place }
 }
 
-pub fn put_down() { (@pointer, @pressed_at) = (none, none) }
+pub fn press_at(id: Int, place: Vec2) {
+  if hears(id) { (@pointer, @pressed_at, @holder) = (place, place, id) }
+}
+
+pub fn release(id: Int) {
+  if @holder == id { use_tool() }
+  leave(id)
+}
+
+pub fn leave(id: Int) {
+  if hears(id) { put_down() }
+}
+
+pub fn put_down() { (@pointer, @pressed_at, @holder) = (none, none, none) }
 
 // The arrow keys start from the middle of the shore.
 pub fn nudge(step: Vec2) {

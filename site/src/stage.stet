@@ -107,11 +107,11 @@ pub view Stage() {
     tabindex="0"
     on.keydown={if event.key == "Enter" { controls.use_tool() } else { steer(event) }}
     on.mount={@screen = element}
-    on.pointerdown={if event.button == 0 { controls.press_at(place_of(event)) }}
-    on.pointermove={controls.point_at(place_of(event))}
-    on.pointerup={controls.release()}
-    on.pointercancel={controls.put_down()}
-    on.pointerleave={controls.put_down()}
+    on.pointerdown={if event.button == 0 { controls.press_at(event.id, place_of(event)) }}
+    on.pointermove={controls.point_at(event.id, place_of(event))}
+    on.pointerup={controls.release(event.id)}
+    on.pointercancel={controls.leave(event.id)}
+    on.pointerleave={controls.leave(event.id)}
   ></canvas>
   if @has_gpu == false {
     <p class="panel no-gpu" role="alert">"This page needs WebGPU."</p>

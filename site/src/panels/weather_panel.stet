@@ -54,18 +54,20 @@ pub view WeatherPanel(figures: Report) {
 
 // An arrow that swings about a point on a little beach.
 view Dial() {
-  var is_held = false
+  // The id of the pointer that's turning it.
+  var holder: Int? = none
 
   <svg
     viewBox="-60 -56 120 64"
     aria-hidden="true"
     on.pointerdown={
-      @is_held = true
+      if event.button != 0 or (@holder is not none and @holder != event.id) { return }
+      @holder = event.id
       controls.turn_swell(slant_toward(event))
     }
-    on.pointermove={if @is_held { controls.turn_swell(slant_toward(event)) }}
-    on.pointerup={@is_held = false}
-    on.pointercancel={@is_held = false}
+    on.pointermove={if @holder == event.id { controls.turn_swell(slant_toward(event)) }}
+    on.pointerup={if @holder == event.id { @holder = none }}
+    on.pointercancel={if @holder == event.id { @holder = none }}
   >
     <path class="sea" d="M-55 0 A55 55 0 0 1 55 0 Z"/>
     <rect class="beach" x="-55" y="0" width="110" height="7"/>
