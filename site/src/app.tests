@@ -495,3 +495,19 @@ test "a drag on the map or the dial is its first finger's, whenever a second com
   )
   expect tab.is_visible("Swell 45° from the east")
 }
+
+fn hold(tab: BrowserTab, key: Str, repeats: Int) {
+  tab.key_down(key)
+  for _ in 0..repeats { tab.key_repeat(key) }
+  tab.key_up(key)
+}
+
+test "holding Enter sends one truck" {
+  set_time_limit(10m)
+  tab = open_page()
+  for label in ["Pause", "Pink sand"] { tab.click(label) }
+  tab.focus(css("canvas"))
+  tab.press("left")
+  hold(tab, "enter", 9)
+  expect loads_tipped(tab) == 1
+}
