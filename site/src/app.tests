@@ -511,3 +511,11 @@ test "holding Enter sends one truck" {
   hold(tab, "enter", 9)
   expect loads_tipped(tab) == 1
 }
+
+test "every shortcut does the same when it's held as when it's tapped" {
+  key = each(keys.commands.map(command => Text(command.keys)))
+  (tapped, held) = (open_tab("/"), open_tab("/"))
+  tapped.press(key)
+  hold(held, key, 1)
+  expect held.screen() == tapped.screen()
+}
