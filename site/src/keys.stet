@@ -26,6 +26,7 @@ var listener = shortcuts.Listener()
 
 pub fn press(event: KeyEvent) {
   chosen = @listener.press(event, commands) else return
+  if event.repeat { return }
   match chosen {
     :choose(tool) => controls.choose(tool)
     :pause => controls.set_pace(if controls.pace == :paused { :steady } else { :paused })
