@@ -519,3 +519,18 @@ test "every shortcut does the same when it's held as when it's tapped" {
   hold(held, key, 1)
   expect held.screen() == tapped.screen()
 }
+
+test "Shift and the arrow keys draw a slanting wall, as a drag does" {
+  set_time_limit(10m)
+  tab = open_coast()
+  tab.focus(css("canvas"))
+  for _ in 0..4 {
+    for key in ["shift+right", "shift+up"] { tab.press(key) }
+  }
+
+  tab.press("enter")
+  wait(1s)
+  draw(tab)
+  expect look(tab, 99.0, 27.0).is_stone() and look(tab, 105.0, 21.0).is_stone()
+  expect look(tab, 108.0, 28.0).is_water()
+}
