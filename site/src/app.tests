@@ -6,6 +6,7 @@ import ./scene/country
 import ./scene/holiday { Holiday }
 import ./scene/props { Shape }
 import ./streets
+import ./tools
 
 with test_tabs
 
@@ -533,4 +534,40 @@ test "Shift and the arrow keys draw a slanting wall, as a drag does" {
   draw(tab)
   expect look(tab, 99.0, 27.0).is_stone() and look(tab, 105.0, 21.0).is_stone()
   expect look(tab, 108.0, 28.0).is_water()
+}
+
+fn figures_after(tab: BrowserTab) -> List<Text> {
+  tab.click("Fast forward")
+  wait(2s)
+  tab.click("Pause")
+  wait(300ms)
+  tab.texts(css("dd, li strong, .date"))
+}
+
+// The keys start from (96, 30), and each takes the tool three cells.
+test "with any tool, the keys can make the drag that a mouse makes" {
+  set_time_limit(10m)
+  tool = each(tools.Tool.all)
+  tab = open_page()
+  var outcomes = List<List<Text>>()
+  for uses_keys in [false, true] {
+    for label in ["Pause", "Start over", "Middlewick tries barriers", tool.label] {
+      tab.click(label)
+    }
+
+    wait(400ms)
+    if uses_keys {
+      tab.focus(css("canvas"))
+      for key in ["left", "shift+left", "shift+left", "shift+up", "enter"] { tab.press(key) }
+    } else {
+      point(tab, 93.0, 30.0)
+      tab.pointer_down()
+      point(tab, 87.0, 27.0)
+      tab.pointer_up()
+    }
+
+    outcomes.push(figures_after(tab))
+  }
+
+  expect outcomes[1] == outcomes[0]
 }
