@@ -54,6 +54,7 @@ pub fn take_story() -> Story? { @next_story.take() }
 fn hears(id: Int) -> Bool { @holder is none or @holder == id }
 
 pub fn point_at(id: Int, place: Vec2) {
+  if @holder is none { @pressed_at = none }  // That ends a drag that the keys began.
   if hears(id) { @pointer = place }
 }
 
@@ -73,10 +74,13 @@ pub fn leave(id: Int) {
 pub fn put_down() { (@pointer, @pressed_at, @holder) = (none, none, none) }
 
 // The arrow keys start from the middle of the shore.
-pub fn nudge(step: Vec2) {
-  @pointer = tools.onto_map((@pointer else shading.vec2(96, 30)) + step)
+pub fn nudge(step: Vec2, is_dragging: Bool) {
+  from = @pointer else shading.vec2(96, 30)
+  @pressed_at = if is_dragging { @pressed_at else from } else { none }
+  @pointer = tools.onto_map(from + step)
 }
 
 pub fn use_tool() {
   if @gesture is some(done) { give(:use_tool(done)) }
+  (@pressed_at, @holder) = (none, none)
 }

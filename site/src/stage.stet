@@ -97,13 +97,14 @@ fn steer(event: KeyEvent) {
   }
 
   event.prevent_default()
-  controls.nudge((@map_framing.upright(on_screen) - @map_framing.upright(Vec2.zero())) * 3)
+  on_map = @map_framing.upright(on_screen) - @map_framing.upright(Vec2.zero())
+  controls.nudge(on_map * 3, event.shift)
 }
 
 pub view Stage() {
   <canvas
     role="img"
-    aria-label="A sandy coast, seen from above. The arrow keys move your tool, and Enter uses it."
+    aria-label="A sandy coast, seen from above. The arrow keys move your tool, or drag it with Shift, and Enter uses it."
     tabindex="0"
     on.keydown={if event.key == "Enter" and not event.repeat { controls.use_tool() } else { steer(event) }}
     on.mount={@screen = element}

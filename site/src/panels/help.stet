@@ -18,7 +18,10 @@ pub view Help(on.close) {
       "Try tipping colored sand east of Netherby, and watch it build the spit. Or put a barrier just "
       "offshore, and see a bar grow out to meet it. Can you leave all four towns better off?"
     </p>
-    <p>"When the map has the focus, the arrow keys move your tool and Enter uses it."</p>
+    <p>
+      "When the map has the focus, the arrow keys move your tool and Enter uses it. Hold Shift with "
+      "the arrows to drag."
+    </p>
     <shortcuts.Sheet commands={keys.commands}/>
     <footer><button class="primary" on.click={on.close()}>"Back to the beach"</button></footer>
   </dialog.Dialog>
