@@ -571,3 +571,13 @@ test "with any tool, the keys can make the drag that a mouse makes" {
 
   expect outcomes[1] == outcomes[0]
 }
+
+test "Help is within reach on a small tablet" {
+  set_time_limit(10m)
+  tab = open_blank_tab()
+  tab.add_touch_screen()
+  tab.visit("/")
+  tab.resize(960, 600)
+  help = tab.bounding_box("Help")
+  expect help.x + help.width <= 960.0
+}
