@@ -581,3 +581,16 @@ test "Help is within reach on a small tablet" {
   help = tab.bounding_box("Help")
   expect help.x + help.width <= 960.0
 }
+
+test "every control is inside the window at any width, with a mouse or a finger" {
+  set_time_limit(10m)
+  tab = open_blank_tab()
+  if each(false, true) { tab.add_touch_screen() }
+  tab.visit("/")
+  for width in 321..1200 by 20 {
+    tab.resize(width, 600)
+    for box in tab.bounding_boxes(css("button, input")) {
+      expect box.x >= 0.0 and box.x + box.width <= F64(width)
+    }
+  }
+}
