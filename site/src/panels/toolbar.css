@@ -23,7 +23,8 @@ footer {
 .tool-violet .load { background: #8f62f5; }
 .tool-orange .load { background: #f07a14; }
 
-@media (max-width: 940px) {
+/* Buttons are larger on a touch screen. */
+@media (max-width: 940px), (pointer: coarse) and (max-width: 1020px) {
   footer { inset: auto 0.25rem 0.3rem; gap: 0.2rem; }
   .hint { font-size: 0.7rem; line-height: 1.25; }
   .tools { gap: 0; max-width: calc(100vw - 0.5rem); }
