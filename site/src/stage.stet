@@ -106,7 +106,9 @@ pub view Stage() {
     role="img"
     aria-label="A sandy coast, seen from above. The arrow keys move your tool, or drag it with Shift, and Enter uses it."
     tabindex="0"
-    on.keydown={if event.key == "Enter" and not event.repeat { controls.use_tool() } else { steer(event) }}
+    on.keydown={
+      if event.key == "Enter" and not event.repeat { controls.use_tool() } else { steer(event) }
+    }
     on.mount={@screen = element}
     on.pointerdown={if event.button == 0 { controls.press_at(event.id, place_of(event)) }}
     on.pointermove={controls.point_at(event.id, place_of(event))}

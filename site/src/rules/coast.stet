@@ -49,18 +49,22 @@ pub fn Coast.pass_day(edit self, swell: Swell) {
   }
 
   // Nor does it pass more on, and what it sends each way is at most what its own waves stir up.
+  // Only a cell at an end trades with the shore beyond, so that's no shortcut along the coast.
   claim any hauls: List<Haul> {
     sand.accounts_for(hauls, old @sand.cells, @sand.cells) and every cell in 0..cell_count {
-      sand.moved_by(cell, hauls) <= allowance(@waves.energy[cell]) and every side: Side {
-        sand.hauled(cell, :toward(side), hauls) <= drift.stirred(
-          old @sand.cells,
-          @covers,
-          cell,
-          side,
-          @waves.energy[cell],
-          @waves.heading(cell),
-        )
-      }
+      traded = sand.hauled(cell, :leaving, hauls) + sand.hauled(cell, :arriving, hauls)
+      (grid.is_at_end(cell) or traded == 0)
+        and sand.moved_by(cell, hauls) <= allowance(@waves.energy[cell])
+        and every side: Side {
+          sand.hauled(cell, :toward(side), hauls) <= drift.stirred(
+            old @sand.cells,
+            @covers,
+            cell,
+            side,
+            @waves.energy[cell],
+            @waves.heading(cell),
+          )
+        }
     }
   }
 

@@ -43,8 +43,7 @@ pub spec fn is_possible(move: Move, covers: [Cover]) -> Bool {
 
   match move.route {
     :toward(side) => covers[grid.neighbor(move.cell, side)] != :wall
-    :leaving | :arriving =>
-      move.cell % grid.columns == 0 or move.cell % grid.columns == grid.columns - 1
+    :leaving | :arriving => grid.is_at_end(move.cell)
   }
 }
 

@@ -27,6 +27,8 @@ pub fn cell_under(place: Vec2) -> Cell {
 
 pub fn center_of(cell: Cell) -> Vec2 { vec2(F32(cell % columns), F32(cell / columns)) + 0.5 }
 
+pub spec fn is_at_end(cell: Int) -> Bool { cell % columns == 0 or cell % columns == columns - 1 }
+
 // A cell on an edge of the map is its own neighbor on that side.
 pub fn neighbor(cell: Cell, side: Side) -> Cell {
   claim (result % columns - cell % columns).abs() + (result / columns - cell / columns).abs() <= 1
