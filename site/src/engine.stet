@@ -65,6 +65,10 @@ export fn Engine.tip_load(edit self, place: Vec2, color: Color) -> Int {
 export fn Engine.snapshot(self) -> Snapshot {
   claim identical(result.heights, @coasts.real.sand.cells.map(pile => pile.height()))
   claim identical(result.ghost_heights, @coasts.ghost.sand.cells.map(pile => pile.height()))
+  claim identical(
+    result.energy,
+    @coasts.real.waves.energy.map(energy => F32(energy) / storm_energy),
+  )
   claim identical(result.works, @coasts.works)
   claim identical(result.gains, Town.all.map(town => @coasts.gain_of(town)))
   claim result.tally == @coasts.real.sand.tally() and result.quarry == @coasts.real.sand.quarry

@@ -164,6 +164,10 @@ pub fn World.obey(edit self, order: Order) {
     :start_storm => @weather.is_stormy() and identical(@engine, old @engine)
   }
 
+  // The dial doesn't start or end a storm, and a storm doesn't turn the dial.
+  claim order is :start_storm or @weather.is_stormy() == old @weather.is_stormy()
+  claim order is :turn_swell(_) or @weather.slant == old @weather.slant
+
   match order {
     :use_tool(gesture) => @use_tool(gesture)
     :turn_swell(slant) => @weather.slant = slant
