@@ -52,16 +52,21 @@ test "the shoreline holds still from one day of a storm to the next" {
   expect changed < 20
 }
 
-// The most that any cell rises on one day only to fall on the next, or the other way round.
+// The most that any cell goes up, down and up again on three days in a row, or the other way round.
+// A cell that only turns once has just had the crest of a bar go by.
 fn Coast.worst_seesaw(take self, swell: Swell, days: Int) -> Int {
-  var changes = List.filled(cell_count, 0), worst = 0
+  var changes = List.filled(cell_count, (0, 0)), worst = 0
   for _ in 0..days {
     before = @sand.cells.map(pile => pile.total())
     @pass_day(swell)
     for cell, pile in @sand.cells {
-      change = pile.total() - before[cell]
-      if change * changes[cell] < 0 { worst = max(worst, min(change.abs(), changes[cell].abs())) }
-      changes[cell] = change
+      (first, second) = changes[cell]
+      third = pile.total() - before[cell]
+      if first * second < 0 and second * third < 0 {
+        worst = max(worst, min(first.abs(), min(second.abs(), third.abs())))
+      }
+
+      changes[cell] = (second, third)
     }
   }
 
@@ -81,4 +86,11 @@ test "a steady storm never sets a cell seesawing, whatever has been built" (
   work = Work { kind, from: grid.center_of(from), to: grid.center_of(to) }
   coast.set_covers(works.covers_of([work]))
   expect coast.worst_seesaw(Swell { slant, energy: sand.storm_energy }, 120) < pile.full / 20
+}
+
+test "a bar that a storm drives along a wall doesn't set the cells seesawing" {
+  var coast = Coast()
+  wall = Work { kind: :wall, from: shading.vec2(187.5, 79.5), to: shading.vec2(26.5, 5.5) }
+  coast.set_covers(works.covers_of([wall]))
+  expect coast.worst_seesaw(Swell { slant: -31, energy: sand.storm_energy }, 120) < pile.full / 20
 }
