@@ -594,3 +594,29 @@ test "every control is inside the window at any width, with a mouse or a finger"
     }
   }
 }
+
+fn has_surf_at_netherby(tab: BrowserTab) -> Bool {
+  wait(800ms)
+  draw(tab)
+  [35.5, 36.5].any(y => look_across(tab, 100, 114, y).any(seen => seen.is_white()))
+}
+
+test "in a pause, the surf goes and comes back within a second of a barrier being built or removed" {
+  set_time_limit(10m)
+  tab = open_page()
+  for label in ["Pause", "Barrier"] { tab.click(label) }
+  expect has_surf_at_netherby(tab)
+  figures = tab.texts(css("dd, li, .date"))
+
+  point(tab, 81.0, 23.0)
+  tab.pointer_down()
+  point(tab, 121.0, 23.0)
+  tab.pointer_up()
+  expect not has_surf_at_netherby(tab)
+  expect tab.texts(css("dd, li, .date")) == figures
+
+  tab.click("Remove")
+  click_map(tab, 101.0, 23.0)
+  expect has_surf_at_netherby(tab)
+  expect tab.texts(css("dd, li, .date")) == figures
+}

@@ -260,3 +260,44 @@ test "a wall can be lengthened, doubled or crossed, but says so if it's only bui
   expect world.snapshot.works.size == 4
     and world.take_notices() == ["There's already a wall there."]
 }
+
+// The waves that are shown at a place, as a percentage of those in the open sea.
+fn World.waves_at(self, x: F32, y: F32) -> Int {
+  (@snapshot.energy[grid.cell_under(vec2(x, y))] / @snapshot.energy[0] * 100).to_int_clamped()
+}
+
+fn World.wait_paused(edit self) { @step(0.1, :paused) }
+
+test "a barrier that's built in a pause calms the water until it's removed, and no figure changes" {
+  set_time_limit(2m)
+  var world = World.opening()
+  figures = world.report()
+  world.wait_paused()
+  before = copy world.snapshot
+  expect world.waves_at(105, 34) > 90
+
+  world.drag(:barrier, vec2(81, 23), vec2(121, 23))
+  world.wait_paused()
+  expect world.waves_at(105, 34) < 35 and world.report() == figures
+
+  world.drag(:remove, vec2(101, 23), vec2(101, 23))
+  world.wait_paused()
+  expect world.snapshot == before and world.report() == figures
+}
+
+test "turning the swell in a pause takes the calm to the other side of Upton's wall" {
+  set_time_limit(2m)
+  var world = World.opening()
+  world.wait_paused()
+  expect world.waves_at(45, 27) < 35 and world.waves_at(39, 27) == 100
+
+  world.obey(:turn_swell(-50))
+  world.wait_paused()
+  expect world.waves_at(39, 27) < 35 and world.waves_at(45, 27) == 100
+}
+
+test "a story that's chosen in a pause has its shadows on the first day" {
+  var world = World.from_story(:barriers)
+  world.wait_paused()
+  expect world.waves_at(65.5, 30) < 35 and world.weather.day == 0
+}
