@@ -5,8 +5,9 @@ import ./engine { Engine, Snapshot }
 import ./report { Report, TownReport }
 import ./rules/coast
 import ./rules/pile { Color }
+import ./rules/sand
 import ./rules/towns { Town }
-import ./rules/waves
+import ./rules/waves { Waves }
 import ./rules/weather { Slant, Swell, Weather }
 import ./rules/works { Work }
 import ./stories { Story }
@@ -61,6 +62,14 @@ pub spec fn World.has_had_weather_since(self, weather: Weather, swells: [Swell])
 
 // The snapshot, from which the page draws the coasts, is of the coasts as they are now.
 pub spec fn World.is_up_to_date(self) -> Bool { identical(@snapshot, @engine.snapshot()) }
+
+// The waves that the page is given are those that the swell, as it's now set, makes over the real
+// coast's sand and works as they now stand.
+pub spec fn World.shows_present_waves(self) -> Bool {
+  real = @engine.comparison().real
+  present = Waves(@weather.swell(), real.sand.cells, real.covers)
+  identical(@snapshot.energy, present.energy.map(energy => F32(energy) / sand.storm_energy))
+}
 
 // Each of those buildings has now been set against the snapshot.
 pub spec fn World.has_weathered(self, buildings: [Building]) -> Bool {
@@ -223,6 +232,11 @@ pub fn World.step(edit self, seconds: F32, pace: Pace) {
   claim if old @trucks.is_empty() {
     @engine.comparison().is_touched == old @engine.comparison().is_touched
   }
+
+  // A pause shows the present waves, and showing them changes neither the weather nor the coasts.
+  claim if pace == :paused and old @is_up_to_date() { @shows_present_waves() }
+  claim if pace == :paused { @weather == old @weather }
+  claim if pace == :paused and old @trucks.is_empty() { identical(@engine, old @engine) }
 
   @time += seconds
   @shown_slant += (F32(@weather.swell().slant) - @shown_slant) * min(seconds * 1.5, 1)

@@ -301,3 +301,85 @@ test "a story that's chosen in a pause has its shadows on the first day" {
   world.wait_paused()
   expect world.waves_at(65.5, 30) < 35 and world.weather.day == 0
 }
+
+fn World.do(edit self, deed: Deed) {
+  match deed {
+    :use(tool, from, to) => @drag(tool, grid.center_of(from), grid.center_of(to))
+    :turn(slant) => @obey(:turn_swell(slant))
+    :storm => @obey(:start_storm)
+    :watch(pace) => @step(if pace == :paused { 4 } else { 0.1 }, pace)
+    :start_over(story) => self = World.from_story(story)
+  }
+}
+
+// The waves that the swell makes on the sand and the works that are in the picture.
+fn World.waves_due(self) -> List<F32> {
+  cells = @snapshot.heights.map(height => Pile {
+    natural: (height * pile.full).round().to_int_clamped(0, 9 * pile.full),
+  })
+
+  due = Waves(@weather.swell(), cells, works.covers_of(@snapshot.works))
+  due.energy.map(energy => F32(energy) / sand.storm_energy)
+}
+
+// One world pauses after each deed, for no time, so that its trucks keep pace with the other's.
+fn expect_pauses_only_to_show_waves(deeds: [Deed]) {
+  var paused = World(), unbroken = World()
+  for deed in deeds {
+    paused.do(deed)
+    unbroken.do(deed)
+    paused.step(0, :paused)
+    expect paused.snapshot.energy == paused.waves_due()
+    expect Snapshot { ..paused.snapshot, energy: unbroken.snapshot.energy } == unbroken.snapshot
+    expect paused.report() == unbroken.report() and paused.buildings == unbroken.buildings
+  }
+
+  paused.pass_days(1)
+  unbroken.pass_days(1)
+  expect paused.snapshot == unbroken.snapshot
+}
+
+test "whatever the viewer does, a pause shows the present waves and changes nothing else" (
+  deeds: [Deed; 6],
+) {
+  set_time_limit(10m)
+  expect_pauses_only_to_show_waves(deeds)
+}
+
+test "in each story, a pause shows the present waves through trucks, works, the dial and a storm" {
+  set_time_limit(2m)
+  (shore, sea) = (grid.cell_at(70, 40), grid.cell_at(70, 25))
+  expect_pauses_only_to_show_waves([
+    :start_over(each(Story.all)), :use(:pink, shore, shore), :watch(:paused), :storm, :watch(:fast),
+    :use(:wall, shore, sea), :turn(-50), :watch(:steady), :use(:remove, sea, sea),
+  ])
+}
+
+test "a plan that's tried and undone in a pause leaves both coasts as they'd have been" {
+  set_time_limit(10m)
+  var world = World.from_story(:barriers), unbroken = World.from_story(:barriers)
+  world.pass_days(1000)
+  (west, east) = (grid.cell_at(81, 23), grid.cell_at(121, 23))
+  for deed in [Deed.turn(-50), :use(:barrier, west, east), :use(:remove, west, west), :turn(32)] {
+    world.wait_paused()
+    world.do(deed)
+  }
+
+  world.wait_paused()
+  expect world.take_notices().is_empty()
+  world.pass_days(2650)
+  unbroken.pass_days(3650)
+  expect world.snapshot == unbroken.snapshot
+  expect world.snapshot.tally.beaches == 7_018_145_543
+  expect world.report().towns.map(card => (card.gain, card.homes_lost, card.homes_lost_anyway))
+    == [(35, 0, 0), (32, 0, 0), (-58, 6, 0), (-5, 0, 0)]
+}
+
+test "in a pause, the crests swing right round within a second" {
+  var world = World()
+  world.obey(:turn_swell(50))
+  for _ in 0..60 { world.wait_paused() }
+  world.obey(:turn_swell(-50))
+  for _ in 0..60 { world.step(1 / F32(60), :paused) }
+  expect (world.shown_slant - F32(world.weather.swell().slant)).abs() < 1
+}
