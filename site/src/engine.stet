@@ -6,6 +6,7 @@ import ./rules/grid
 import ./rules/pile { Color, Pile }
 import ./rules/sand { Tally, storm_energy }
 import ./rules/towns { Town }
+import ./rules/waves { Waves }
 import ./rules/weather { Swell }
 import ./rules/works { Work }
 
@@ -62,13 +63,17 @@ export fn Engine.tip_load(edit self, place: Vec2, color: Color) -> Int {
   @coasts.tip_load(place, color)
 }
 
-export fn Engine.snapshot(self) -> Snapshot {
+// It has the waves that the real coast last had. Given a swell, it has those that this would make
+// there now instead, which are only for show.
+export fn Engine.snapshot(self, swell: Swell? = none) -> Snapshot {
+  spec shown = match swell {
+    some(given) => Waves(given, @coasts.real.sand.cells, @coasts.real.covers)
+    none => @coasts.real.waves
+  }
+
   claim identical(result.heights, @coasts.real.sand.cells.map(pile => pile.height()))
   claim identical(result.ghost_heights, @coasts.ghost.sand.cells.map(pile => pile.height()))
-  claim identical(
-    result.energy,
-    @coasts.real.waves.energy.map(energy => F32(energy) / storm_energy),
-  )
+  claim identical(result.energy, shown.energy.map(energy => F32(energy) / storm_energy))
   claim identical(result.works, @coasts.works)
   claim identical(result.gains, Town.all.map(town => @coasts.gain_of(town)))
   claim result.tally == @coasts.real.sand.tally() and result.quarry == @coasts.real.sand.quarry
@@ -77,7 +82,10 @@ export fn Engine.snapshot(self) -> Snapshot {
   Snapshot {
     heights: cells.map(pile => pile.height()),
     ghost_heights: @coasts.ghost.sand.cells.map(pile => pile.height()),
-    energy: @coasts.real.waves.energy.map(energy => F32(energy) / storm_energy),
+    energy: match swell {
+      some(given) => strengths_of(Waves(given, cells, @coasts.real.covers))
+      none => strengths_of(@coasts.real.waves)
+    },
     pink: shares_of(:pink, cells),
     violet: shares_of(:violet, cells),
     orange: shares_of(:orange, cells),
@@ -86,6 +94,10 @@ export fn Engine.snapshot(self) -> Snapshot {
     tally: @coasts.real.sand.tally(),
     quarry: @coasts.real.sand.quarry,
   }
+}
+
+fn strengths_of(waves: Waves) -> List<F32> {
+  waves.energy.map(energy => F32(energy) / storm_energy)
 }
 
 // A few grains on a bare seabed don't color it, so a pile counts as having some least size.

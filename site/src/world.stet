@@ -14,10 +14,11 @@ import ./stories { Story }
 import ./tools { Gesture }
 import ./trucks { Truck }
 
-pub table Pace | label: Str     | days_a_second: F32 {
-  paused       | "Pause"        | 0
-  steady       | "Play"         | 30
-  fast         | "Fast forward" | 90
+// `swing` is how quickly the crests on the screen turn to follow the swell.
+pub table Pace | label: Str     | days_a_second: F32 | swing: F32 {
+  paused       | "Pause"        | 0                  | 5
+  steady       | "Play"         | 30                 | 1.5
+  fast         | "Fast forward" | 90                 | 1.5
 }
 
 // Each town's gain is noted every two months, and kept for twenty years.
@@ -27,7 +28,8 @@ const notes_kept = 120
 pub type Order = use_tool(Gesture) | turn_swell(Slant) | start_storm
 
 // `time` is in the viewer's seconds. `shown_slant` follows the swell smoothly, so that the waves on
-// the screen swing round and don't jump.
+// the screen swing round and don't jump. `is_paused` lasts until the next day passes, so that the
+// waves from before a pause never come back.
 pub type World {
   engine: Engine,
   pub readonly snapshot: Snapshot,
@@ -37,6 +39,7 @@ pub type World {
   pub readonly trucks: List<Truck> = [],
   pub readonly time: F64 = 0.0,
   shown_slant: F32 = F32(weather.usual_slant),
+  is_paused: Bool = false,
   days_owed: F32 = 0,
   past_gains: List<List<F32>> = [],
   notices: List<Text> = [],
@@ -61,7 +64,10 @@ pub spec fn World.has_had_weather_since(self, weather: Weather, swells: [Swell])
 }
 
 // The snapshot, from which the page draws the coasts, is of the coasts as they are now.
-pub spec fn World.is_up_to_date(self) -> Bool { identical(@snapshot, @engine.snapshot()) }
+pub spec fn World.is_up_to_date(self) -> Bool {
+  identical(@snapshot, @engine.snapshot(@swell_to_show()))
+    and (not @is_paused or @shows_present_waves())
+}
 
 // The waves that the page is given are those that the swell, as it's now set, makes over the real
 // coast's sand and works as they now stand.
@@ -100,7 +106,12 @@ pub fn World.from_story(story: Story) -> World {
   claim result.swells() == [] and result.weather == Weather() and result.is_up_to_date()
 
   var world = World()
-  for gesture in story.gestures() { world.obey(:use_tool(gesture)) }
+  for gesture in story.gestures() {
+    invariant world.is_up_to_date()
+
+    world.obey(:use_tool(gesture))
+  }
+
   world
 }
 
@@ -239,12 +250,23 @@ pub fn World.step(edit self, seconds: F32, pace: Pace) {
   claim if pace == :paused and old @trucks.is_empty() { identical(@engine, old @engine) }
 
   @time += seconds
-  @shown_slant += (F32(@weather.swell().slant) - @shown_slant) * min(seconds * 1.5, 1)
+  @shown_slant += (F32(@weather.swell().slant) - @shown_slant) * min(seconds * pace.swing, 1)
   @drive_trucks(seconds)
+  if pace == :paused { return @pause() }
   @days_owed += seconds * pace.days_a_second
   days = @days_owed.to_int_clamped()
   @days_owed -= F32(days)
   @pass_days(days)
+}
+
+fn World.pause(edit self) {
+  claim @is_paused and @weather == old @weather and identical(@engine, old @engine)
+  claim if old @is_up_to_date() { @is_up_to_date() }
+  claim @keeps_ruins(old @buildings)
+
+  if @is_paused { return }
+  @is_paused = true
+  @take_snapshot()
 }
 
 fn World.pass_days(edit self, days: Int) {
@@ -252,7 +274,7 @@ fn World.pass_days(edit self, days: Int) {
   claim identical(@engine.comparison().works, old @engine.comparison().works)
   claim @engine.comparison().is_touched == old @engine.comparison().is_touched
   claim @has_had_weather_since(old @weather, old @swells())
-  claim if old @is_up_to_date() { @is_up_to_date() }
+  claim if days > 0 { @is_up_to_date() } else { identical(self, old self) }
 
   for passed in 0..days {
     invariant @weather.day == old @weather.day + passed
@@ -291,10 +313,15 @@ fn World.drive_trucks(edit self, seconds: F32) {
   if has_tipped { @take_snapshot() }
 }
 
+// A day works out its own waves. In a pause there's none to do so, and the snapshot has to.
+fn World.swell_to_show(self) -> Swell? {
+  if @is_paused { @weather.swell() } else { none }
+}
+
 fn World.take_snapshot(edit self) {
   claim @is_up_to_date() and @has_weathered(old @buildings)
 
-  @snapshot = @engine.snapshot()
+  @snapshot = @engine.snapshot(@swell_to_show())
   @snapshot_count += 1
   for edit building in @buildings { building.weather(@snapshot, F32(@time)) }
 }
@@ -306,9 +333,13 @@ fn World.pass_day(edit self) {
   // Every day's sea is set against the buildings, however many days a frame has.
   claim @is_up_to_date() and @has_weathered(old @buildings)
 
+  // The page is given that day's own waves, even straight after a pause.
+  claim identical(@snapshot, @engine.snapshot(swell: none))
+
   if @weather.day % days_between_notes == 0 { @past_gains.push(@snapshot.gains) }
   if @past_gains.size > notes_kept { _ = @past_gains.remove(0) }
   @weather.pass_day()
   @engine.pass_day(@weather.swell())
+  @is_paused = false
   @take_snapshot()
 }
