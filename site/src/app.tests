@@ -1,8 +1,9 @@
 import shading { vec2 }
-import test_tabs { BrowserTab, css, open_blank_tab, open_tab, wait }
+import test_tabs { BoundingBox, BrowserTab, css, open_blank_tab, open_tab, wait }
 import ./buildings
 import ./engine
 import ./scene/country
+import ./scene/framing { Framing }
 import ./scene/holiday { Holiday }
 import ./scene/props { Shape }
 import ./streets
@@ -619,4 +620,33 @@ test "in a pause, the surf goes and comes back within a second of a barrier bein
   click_map(tab, 101.0, 23.0)
   expect has_surf_at_netherby(tab)
   expect tab.texts(css("dd, li, .date")) == figures
+}
+
+// The part of the map that's under a box, from its northwest corner to its southeast.
+data Patch { from: shading.Vec2, to: shading.Vec2 }
+
+fn patch_under(box: BoundingBox, map: BoundingBox) -> Patch {
+  view = Framing(F32(map.width), F32(map.height))
+  [a, b] = [(box.x, box.y), (box.x + box.width, box.y + box.height)].map(
+    ((x, y)) => view.place_at(vec2(F32((x - map.x) / map.width), F32((y - map.y) / map.height)))
+  ) else panic("there are two corners")
+  Patch { from: vec2(min(a.x, b.x), min(a.y, b.y)), to: vec2(max(a.x, b.x), max(a.y, b.y)) }
+}
+
+fn Patch.distance_to(self, place: shading.Vec2) -> F32 {
+  (place - vec2(place.x.clamp(@from.x, @to.x), place.y.clamp(@from.y, @to.y))).length()
+}
+
+// No corner of a roof is further than this from its middle.
+const roof_reach = 1.55
+
+fn Patch.hides_a_building(self) -> Bool {
+  buildings.lay_out().any(building => @distance_to(building.place) < roof_reach)
+}
+
+test "Last Haven's card leaves its homes in view on the opening page" {
+  set_time_limit(10m)
+  tab = open_page()
+  card = tab.bounding_boxes(css("li"))[3]
+  expect not patch_under(card, tab.bounding_box(css("canvas"))).hides_a_building()
 }
