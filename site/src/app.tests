@@ -2,6 +2,8 @@ import shading { vec2 }
 import test_tabs { BoundingBox, BrowserTab, css, open_blank_tab, open_tab, wait }
 import ./buildings
 import ./engine
+import ./rules/grid
+import ./rules/towns { Town }
 import ./scene/country
 import ./scene/framing { Framing }
 import ./scene/holiday { Holiday }
@@ -649,4 +651,104 @@ test "Last Haven's card leaves its homes in view on the opening page" {
   tab = open_page()
   card = tab.bounding_boxes(css("li"))[3]
   expect not patch_under(card, tab.bounding_box(css("canvas"))).hides_a_building()
+}
+
+// The beach, the lagoon and the sea are all on the far side of the coast road.
+fn Patch.hides_the_shore(self) -> Bool {
+  for cell in 0..grid.cell_count {
+    place = grid.center_of(cell)
+    if @distance_to(place) < 0.5 and streets.setback_of(place) < 0.5 { return true }
+  }
+
+  false
+}
+
+fn Patch.is_beside(self, town: Town) -> Bool {
+  nearest = copy buildings.lay_out().min_by(building => @distance_to(building.place))
+  nearest is some(home) and home.town == town and @distance_to(home.place) < 8
+}
+
+fn is_within(box: BoundingBox, frame: BoundingBox) -> Bool {
+  frame.x <= box.x <= frame.x + frame.width - box.width
+    and frame.y <= box.y <= frame.y + frame.height - box.height
+}
+
+// All that's wrong with having the towns' cards in these boxes, on the page as it now is.
+fn layout_faults(tab: BrowserTab, cards: [BoundingBox]) -> List<Text> {
+  map = tab.bounding_box(css("canvas"))
+  panels = tab.bounding_boxes(css(".hint, .tools, header, section"))
+  var faults = List<Text>()
+  for k, card in cards {
+    (town, patch) = (Town.all[k], patch_under(card, map))
+    for (is_wrong, fault) in [
+      (patch.hides_a_building(), "hides a building"),
+      (patch.hides_the_shore(), "hides the shore"),
+      (not patch.is_beside(town), "isn't beside its town"),
+      (not is_within(card, map), "is cut off"),
+      (cards[..k].any(other => card.overlaps(other)), "meets another card"),
+      (panels.any(panel => card.overlaps(panel)), "meets a panel"),
+    ] {
+      if is_wrong { faults.push("{town.label}'s card {fault}") }
+    }
+  }
+
+  for box in tab.bounding_boxes(css(".hint, .tools")) {
+    patch = patch_under(box, map)
+    if patch.hides_a_building() or patch.hides_the_shore() {
+      faults.push("the tools hide the coast")
+    }
+  }
+
+  faults
+}
+
+fn fit(tab: BrowserTab, size: (Int, Int)) {
+  tab.resize(size.0, size.1)
+  wait(200ms)
+}
+
+// No story costs every town homes. So Netherby's card shows how a card grows, and the rest, which
+// are of the same size, are each tried with that much more.
+test "at five sizes, the cards and the tools leave the coast in view, whoever has lost homes" {
+  set_time_limit(10m)
+  tab = if each(false, true) { open_touch_page() } else { open_page() }
+  sizes = [(390, 800), (844, 390), (960, 600), (1280, 640), (1440, 900)]
+  for label in ["Pause", "Start over", "Middlewick tries barriers"] { tab.click(label) }
+  var first_day = List<List<BoundingBox>>()
+  for size in sizes {
+    fit(tab, size)
+    first_day.push(tab.bounding_boxes(css("li")))
+  }
+
+  tab.click("Fast forward")
+  wait(40.5s)
+  tab.click("Pause")
+  wait(300ms)
+  expect tab.texts(css("li strong")) == ["+35 m", "+32 m", "−58 m", "−5 m"]
+  expect tab.texts(css("li small")) == ["6 homes lost (ghost: 0)"]
+
+  var faults = List<Text>()
+  for k, size in sizes {
+    fit(tab, size)
+    (plain, cards) = (first_day[k], tab.bounding_boxes(css("li")))
+    grown = plain.map(card => BoundingBox { ..card, height: cards[2].height })
+    var found = List<Text>()
+    if cards != [plain[0], plain[1], grown[2], plain[3]] {
+      found.push("a card doesn't just grow down")
+    }
+
+    if plain.any(card => (card.width, card.height) != (plain[2].width, plain[2].height)) {
+      found.push("the cards differ in size")
+    }
+
+    if tab.overflows_horizontally(css("li")) { found.push("a card's words don't fit") }
+    for tool in ["Rock wall", "Barrier", "Pink sand", "Remove"] {
+      tab.click(tool)
+      for boxes in [plain, cards, grown] { found.append(layout_faults(tab, boxes)) }
+    }
+
+    for fault in Set.of(found) { faults.push("at {size.0}x{size.1} {fault}") }
+  }
+
+  expect faults.join(", ") == ""
 }
