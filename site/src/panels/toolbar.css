@@ -23,10 +23,8 @@ footer {
 .tool-violet .load { background: #8f62f5; }
 .tool-orange .load { background: #f07a14; }
 
-/* Buttons are larger on a touch screen. */
-@media (max-width: 940px), (pointer: coarse) and (max-width: 1020px) {
-  footer { inset: auto 0.25rem 0.3rem; gap: 0.2rem; }
-  .hint { font-size: 0.7rem; line-height: 1.25; }
+/* Labels go under their icons in a narrow or a low window. Buttons are larger on a touch screen. */
+@media (max-width: 940px), (pointer: coarse) and (max-width: 1020px), (max-height: 800px) {
   .tools { gap: 0; max-width: calc(100vw - 0.5rem); }
   button {
     flex: 0 1 auto;
@@ -35,10 +33,21 @@ footer {
     gap: 0.2rem;
     min-width: min-content;
     height: auto;
-    padding: 0.3rem;
-    font-size: 0.62rem;
+    padding: 0.3rem 0.55rem;
+    font-size: 0.85rem;
     line-height: 1.1;
     white-space: normal;
   }
   .load { margin: -0.1rem; padding: 0.1rem; }
+}
+
+@media (max-width: 940px), (pointer: coarse) and (max-width: 1020px) {
+  footer { inset: auto 0.25rem 0.3rem; gap: 0.2rem; }
+  .hint { font-size: 0.7rem; line-height: 1.25; }
+  button { padding: 0.3rem; font-size: 0.62rem; }
+}
+
+/* Last Haven and its card reach the bottom of a low window, so the tools keep to the west of them. */
+@media (orientation: landscape) and (max-height: 800px) {
+  footer { right: clamp(0.25rem, 100% - 28rem, 20% + 10.5rem); }
 }

@@ -3,13 +3,15 @@ import shading { Vec2, vec2 }
 import ../report { TownReport, signed_meters }
 import ../rules/towns { Town }
 import ../scene/framing { Framing }
+import ../streets
 
 pub view TownCards(towns: [TownReport], framing: Framing) {
-  <ul aria-label="Towns">
+  <ul aria-label="Towns" class.turned={framing.is_turned}>
     for figures in towns {
       spot = framing.spot_of(card_place(figures.town))
       <li
         class="panel"
+        class.aside={figures.town == :last_haven}
         class.gain={figures.gain > 0}
         class.loss={figures.gain < 0}
         style.--x="{spot.x * 100}%"
@@ -24,9 +26,10 @@ pub view TownCards(towns: [TownReport], framing: Framing) {
   </ul>
 }
 
-// Last Haven's card stands aside, since the town itself is so far south.
+// Where a card's seaward edge is, which is just behind its town's last homes. Last Haven is so far
+// south that its card stands aside, to the west of this place.
 fn card_place(town: Town) -> Vec2 {
-  if town == :last_haven { vec2(148, 85) } else { vec2(town.center, 69) }
+  if town == :last_haven { vec2(153.5, 75.5) } else { streets.set_back(town.center, 14.5) }
 }
 
 view Trend(history: [F32]) {
