@@ -750,3 +750,30 @@ test "at five sizes, the cards and the tools leave the coast in view, whoever ha
 
   expect faults.join(", ") == ""
 }
+
+const key_labels: List<Text> = ["without your works", "gained", "lost"]
+
+fn sand_in_help(tab: BrowserTab) -> List<Int> {
+  tab.click("Help")
+  expect key_labels.all(label => tab.count(css("dialog span", text: label)) == 1)
+  shown = tab.texts(css("dialog .sand dd"))
+  tab.click("Back to the beach")
+  shown.map(figure => figure.replace(",", "").to_int() else panic("it's a number"))
+}
+
+test "on a phone, Help has the ghost's key and the sand's figures, which follow a truck" {
+  set_time_limit(10m)
+  tab = open_touch_page()
+  fit(tab, (390, 800))
+  for label in ["Pause", "Start over", "An untouched coast", "Pink sand"] { tab.click(label) }
+  wait(500ms)
+  expect sand_in_help(tab)[3..] == [1_080_000, 14_546_079]
+
+  map = tab.bounding_box(css("canvas"))
+  beach = Framing(F32(map.width), F32(map.height)).spot_of(vec2(63, 37))
+  tab.finger_down(css("canvas"), map.width * beach.x, map.height * beach.y)
+  tab.finger_up()
+  wait(3s)
+  after = sand_in_help(tab)
+  expect after[3..] == [1_074_000, 14_546_079] and after[..4].sum() == after[4]
+}
