@@ -777,3 +777,21 @@ test "on a phone, Help has the ghost's key and the sand's figures, which follow 
   after = sand_in_help(tab)
   expect after[3..] == [1_074_000, 14_546_079] and after[..4].sum() == after[4]
 }
+
+// These are on each side of every width and height at which the page leaves something out.
+test "in any window, Help has the key and the sand's figures just as a large page shows them" {
+  set_time_limit(10m)
+  tab = open_page()
+  tab.click("Pause")
+  wait(300ms)
+  shown = tab.texts(css(".key span, section :is(h2, dt, dd)"))
+  expect shown.size == 14
+  tab.click("Help")
+  for width in [320, 760, 761, 940, 941] {
+    for height in [390, 500, 501, 1000] {
+      fit(tab, (width, height))
+      expect tab.texts(css("dialog :is(.key span, .sand :is(h2, dt, dd))")) == shown
+      expect not tab.overflows_horizontally(css("dialog"))
+    }
+  }
+}
