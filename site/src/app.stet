@@ -24,7 +24,9 @@ view Page() {
     <WeatherPanel figures={stage.figures}/>
     <Ledger tally={stage.figures.tally}/>
     <Toolbar/>
-    if controls.shows_help { <Help on.close={controls.show_help(false)}/> }
+    if controls.shows_help {
+      <Help tally={stage.figures.tally} on.close={controls.show_help(false)}/>
+    }
     <tooltips.Tooltips/>
     <toasts.ToastList/>
   </main>

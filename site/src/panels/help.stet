@@ -1,9 +1,13 @@
-// A few words on what's happening, and on what to try.
+// A few words on what's happening, and on what to try. It repeats the ghost's key and the sand's
+// figures, since a small window has no room for them.
 import widgets/dialog
 import widgets/shortcuts
 import ../keys
+import ../rules/sand { Tally }
+import ./ledger { SandFigures }
+import ./masthead { GhostKey }
 
-pub view Help(on.close) {
+pub view Help(tally: Tally, on.close) {
   <dialog.Dialog aria-label="How it works" on.close={on.close()}>
     <h2 tabindex="-1" autofocus>"A beach is a slow river of sand"</h2>
     <p>
@@ -14,6 +18,8 @@ pub view Help(on.close) {
       "The dashed line is a ghost of this coast, which gets the same weather and none of your works. "
       "Each town's card says how much wider or narrower its shore is than the ghost's, on average."
     </p>
+    <p class="key"><GhostKey/></p>
+    <div class="sand"><SandFigures tally={tally}/></div>
     <p>
       "Try tipping colored sand east of Netherby, and watch it build the spit. Or put a barrier just "
       "offshore, and see a bar grow out to meet it. Can you leave all four towns better off?"

@@ -14,5 +14,5 @@ span::before { content: ""; display: inline-block; width: 1.3rem; height: 0.75re
   header { top: 0.4rem; left: 0.5rem; max-width: calc(100% - 10rem); }
   h1 { font-size: 1.15rem; }
   .verdict { margin-bottom: 0.2rem; font-size: 0.8rem; }
-  span { display: none; }
+  header span { display: none; }
 }

@@ -16,9 +16,13 @@ pub view Masthead(figures: Report) {
         />
         "Ghost shoreline"
       </label>
-      <span class="dashes">"without your works"</span>
-      <span class="gained">"gained"</span>
-      <span class="lost">"lost"</span>
+      <GhostKey/>
     </div>
   </header>
+}
+
+pub view GhostKey() {
+  <span class="dashes">"without your works"</span>
+  <span class="gained">"gained"</span>
+  <span class="lost">"lost"</span>
 }
