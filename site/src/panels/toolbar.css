@@ -33,7 +33,7 @@ footer {
     gap: 0.2rem;
     min-width: min-content;
     height: auto;
-    padding: 0.3rem 0.55rem;
+    padding: 0.3rem 0.4rem;
     font-size: 0.85rem;
     line-height: 1.1;
     white-space: normal;
