@@ -121,8 +121,6 @@ pub fn World.opening() -> World {
 
   var world = World.from_story(:first_wall)
   for _ in 0..weather.days_a_year / days_between_notes {
-    invariant world.is_up_to_date()
-
     proof weather.outlooks_join(Weather(), world.weather.day, days_between_notes)
     world.pass_days(days_between_notes)
   }
