@@ -2,17 +2,20 @@
 import shading { Vec2 }
 import ./coast { Coast }
 import ./grid
+import ./history { Event }
 import ./pile { Color, Grains }
 import ./towns { Town }
 import ./weather { Swell }
 import ./works { Work }
 
-// `swells` has the swell of each day so far. Only proofs keep it.
+// `events` has all that has happened to the real coast. `swells` has the swell of each day so far,
+// and only proofs keep it.
 pub type Comparison {
   pub readonly real: Coast,
   pub readonly ghost: Coast,
   pub readonly works: List<Work> = [],
   pub readonly is_touched: Bool = false,
+  pub readonly events: List<Event> = [],
   pub readonly swells: ProofOnly<List<Swell>> = proof_only([]),
 }
   // The ghost is the very coast that the swells of all the days so far would have made alone.
@@ -27,6 +30,10 @@ pub type Comparison {
   claim works.are_covers_of(@real.covers, @works)
   // So nobody is blamed for the weather: until someone acts, the two don't differ by a grain.
   claim @is_touched or identical(@real, @ghost)
+  // Nothing is missing from the record: played again, it makes the real coast, to the grain.
+  claim history.made_by(@events) is some(again)
+    and identical(again.coast, @real)
+    and identical(again.works, @works)
 
 // The first day's coast, after a day of each of these swells and nothing else.
 pub spec fn left_alone(swells: [Swell]) -> Coast? {
@@ -63,22 +70,24 @@ pub fn Comparison.new() -> Comparison {
 
 pub fn Comparison.pass_day(edit self, swell: Swell) {
   claim @ghost.days == old @ghost.days + 1 and @ghost.waves.swell == swell
-  claim @swells == old @swells + [swell]
+  claim @swells == old @swells + [swell] and identical(@events, old @events + [:day(swell)])
   claim identical(@works, old @works) and @is_touched == old @is_touched
   claim a_day_later(old @real, swell) is some(later) and identical(@real, later)
   claim @keeps_ground_under_walls(old @real)
 
   @real.pass_day(swell)
   @ghost.pass_day(swell)
+  @events.push(:day(swell))
   @swells = proof_only(@swells + [swell])
 }
 
 pub fn Comparison.build(edit self, work: Work) {
   claim @swells == old @swells
   claim identical(@ghost, old @ghost) and identical(@real.sand, old @real.sand)
-  claim identical(@works, old @works + [work])
+  claim identical(@works, old @works + [work]) and identical(@events, old @events + [:build(work)])
 
   @is_touched = true
+  @events.push(:build(work))
   @works.push(work)
   @real.set_covers(works.covers_of(@works))
 }
@@ -95,13 +104,15 @@ pub fn Comparison.remove_near(edit self, place: Vec2) -> Bool {
   claim @swells == old @swells
   claim identical(@ghost, old @ghost) and identical(@real.sand, old @real.sand)
   claim match (old self).work_near(place) {
-    some(position) => result and identical(@works, (old @works).without(position))
+    some(position) => result
+      and identical(@works, (old @works).without(position))
+      and identical(@events, old @events + [:remove((old @works)[position])])
     none => not result and identical(self, old self)
   }
 
   position = @work_near(place) else return false
   @is_touched = true
-  _ = @works.remove(position)
+  @events.push(:remove(@works.remove(position)))
   @real.set_covers(works.covers_of(@works))
   true
 }
@@ -110,8 +121,10 @@ pub fn Comparison.tip_load(edit self, place: Vec2, color: Color) -> Grains {
   claim @swells == old @swells
   claim identical(@ghost, old @ghost) and identical(@works, old @works)
   claim @keeps_ground_under_walls(old @real)
+  claim identical(@events, old @events + [:tip(place, color)])
 
   @is_touched = true
+  @events.push(:tip(place, color))
   @real.tip_load(place, color)
 }
 

@@ -1,5 +1,6 @@
 import shading { vec2 }
 import ./grid { Cell, cell_at }
+import ./history { Replay }
 
 const border_wall = Work { kind: :wall, from: vec2(42, 48), to: vec2(42, 24) }
 
@@ -134,4 +135,20 @@ test "whatever people do, the ghost is the coast that the same days make alone" 
   }
 
   expect coasts.ghost == alone
+}
+
+test "the record of a coast makes it again, with each day's deeds in their order" {
+  var coasts = Comparison()
+  coasts.pass_days(2, 32)
+  _ = coasts.tip_load(vec2(40, 35), :pink)
+  coasts.build(border_wall)
+  _ = coasts.tip_load(vec2(40, 35), :violet)
+  expect not coasts.remove_near(vec2(90, 30)) and coasts.remove_near(vec2(42, 30))
+  coasts.build(Work { kind: :barrier, from: vec2(35, 28), to: vec2(50, 28) })
+  coasts.pass_days(3, -20)
+
+  var again = Replay()
+  for event in coasts.events { again.play(event) }
+  expect coasts.events.size == 10
+  expect again.coast == coasts.real and again.works == coasts.works
 }
