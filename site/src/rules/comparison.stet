@@ -4,6 +4,7 @@ import ./coast { Coast }
 import ./grid
 import ./history { Event }
 import ./pile { Color, Grains }
+import ./suspects { Suspect }
 import ./towns { Town }
 import ./weather { Swell }
 import ./works { Work }
@@ -34,6 +35,7 @@ pub type Comparison {
   claim history.made_by(@events) is some(again)
     and identical(again.coast, @real)
     and identical(again.works, @works)
+  claim history.swells_in(@events) == @swells
 
 // The first day's coast, after a day of each of these swells and nothing else.
 pub spec fn left_alone(swells: [Swell]) -> Coast? {
@@ -126,6 +128,11 @@ pub fn Comparison.tip_load(edit self, place: Vec2, color: Color) -> Grains {
   @is_touched = true
   @events.push(:tip(place, color))
   @real.tip_load(place, color)
+}
+
+pub fn Comparison.suspects(self) -> List<Suspect> {
+  (left, stock) = (@real.sand.quarry, @ghost.sand.quarry)
+  suspects.line_up(@events, Color.all.filter(color => left.count(color) < stock.count(color)))
 }
 
 // How many meters wider a town's shore is than the ghost's, on average. A loss is negative.

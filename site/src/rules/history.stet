@@ -9,6 +9,12 @@ import ./works { Work }
 // they don't depend on how the shore lies.
 pub type Event = day(Swell) | build(Work) | remove(Work) | tip(place: Vec2, color: Color)
 
+pub fn Event.is_load_of(self, color: Color) -> Bool { self is :tip(_, load) and load == color }
+
+pub spec fn swells_in(events: [Event]) -> [Swell] {
+  events.flat_map(event => if event is :day(swell) { [swell] } else { [] })
+}
+
 // The coast that some events have made, and the works that they've left standing on it.
 pub data Replay { coast: Coast, works: List<Work> = [] }
 

@@ -1,0 +1,85 @@
+// Who might have taken a beach, and what would have happened without each of them.
+import shading { Vec2 }
+import ./history { Event }
+import ./pile { Color }
+import ./towns { Town }
+import ./works { Work }
+
+// A work is known by the position of the event that built it, since another may later be built on
+// the very same cells.
+pub type Charge = built(Size) | tipped(Color)
+
+// A work's place runs from one end to the other, and a tipping spot ends where it begins.
+pub data Place { from: Vec2, to: Vec2 }
+
+pub data Suspect { name: Text, charge: Charge, places: List<Place>, is_removed: Bool = false }
+
+// `tipped` has the colors of which any sand has left the quarry.
+pub fn line_up(events: [Event], tipped: [Color]) -> List<Suspect> {
+  var suspects = List<Suspect>(), namesakes = Map<Text, Int>()
+  for position, event in events {
+    :build(work) = event else continue
+    removal = events[position..].find(:remove(work))
+    if removal is some(end) and not events[position..][..end].any(later => later is :day(_)) {
+      continue
+    }
+
+    name = "{town_of(work).label}'s {work.kind.name}"
+    namesakes.get_or_insert(name, 0) += 1
+    suspects.push(Suspect {
+      name: if namesakes[name] == 1 { name } else { "{name} {namesakes[name]}" },
+      charge: :built(position),
+      places: [Place { from: work.from, to: work.to }],
+      is_removed: removal is not none,
+    })
+  }
+
+  for (color, name) in [
+    (Color.pink, "Pink sand"),
+    (:violet, "Violet sand"),
+    (:orange, "Orange sand"),
+  ] {
+    if tipped.has(color) {
+      suspects.push(Suspect { name, charge: :tipped(color), places: spots_of(color, events) })
+    }
+  }
+
+  suspects
+}
+
+// Unlike `towns.town_at`, this gives a boundary to the western town.
+fn town_of(work: Work) -> Town {
+  middle = (work.from.x + work.to.x) / 2
+  Town.all.first_where(town => middle <= F32(town.east)) else :last_haven
+}
+
+fn spots_of(color: Color, events: [Event]) -> List<Place> {
+  var spots = List<Place>()
+  for event in events {
+    :tip(place, load) = event else continue
+    spot = Place { from: place, to: place }
+    if load == color and not spots.has(spot) { spots.push(spot) }
+  }
+
+  spots
+}
+
+// A work's removal can stay, since it finds nothing to remove: the world never lets two works that
+// are just alike stand at once.
+pub fn Charge.left_out_of(self, take events: List<Event>) -> List<Event> {
+  require self is not :built(position) or (position < events.size and events[position] is :build(_))
+  claim match self {
+    :built(position) => identical(result, (old events).without(position))
+    :tipped(color) => identical(result, (old events).filter(event => not event.is_load_of(color)))
+  }
+
+  // No suspect can take a day of weather with it.
+  claim history.swells_in(result) == history.swells_in(old events)
+
+  match self {
+    :built(position) => _ = events.remove(position)
+    :tipped(color) => events.retain(event => not event.is_load_of(color))
+  }
+
+  events
+}

@@ -1,0 +1,74 @@
+import shading { vec2 }
+import ./comparison { Comparison }
+import ./weather { Swell }
+
+const day = Event.day(Swell { slant: 32, energy: 500 })
+
+fn wall(x: F32) -> Work { Work { kind: :wall, from: vec2(x, 48), to: vec2(x, 24) } }
+
+fn barrier(west: F32, east: F32) -> Work {
+  Work { kind: :barrier, from: vec2(west, 28), to: vec2(east, 28) }
+}
+
+fn names_in(events: [Event]) -> List<Text> {
+  line_up(events, [])
+    .map(suspect => suspect.name + if suspect.is_removed { ", removed" } else { "" })
+}
+
+expect names_in([]) == [] and names_in([day]) == []
+
+test "works are listed in the order built, and numbered by town and kind" {
+  built = [wall(100), wall(10), barrier(5, 20), wall(30), wall(150), barrier(20, 40), wall(20)]
+  expect names_in(built.map(work => Event.build(work))) == [
+    "Netherby's wall", "Upton's wall", "Upton's barrier", "Upton's wall 2", "Last Haven's wall",
+    "Upton's barrier 2", "Upton's wall 3",
+  ]
+}
+
+test "a work belongs to the town that has its middle, or to the western one on a boundary" {
+  (work, name) = each(
+    (wall(0), "Upton's wall"),
+    (wall(42), "Upton's wall"),
+    (wall(42.1), "Middlewick's wall"),
+    (wall(126), "Netherby's wall"),
+    (wall(192), "Last Haven's wall"),
+    (barrier(90, 78), "Middlewick's barrier"),
+    (barrier(80, 90), "Netherby's barrier"),
+  )
+  expect names_in([:build(work)]) == [name]
+}
+
+test "a removed work is a suspect, unless no day passed while it stood" {
+  (build, remove) = (Event.build(wall(10)), Event.remove(wall(10)))
+  expect names_in([build, day, remove]) == ["Upton's wall, removed"]
+  expect names_in([day, build, :tip(vec2(9, 35), :pink), remove, day]) == []
+
+  // One that's no suspect doesn't use up a number.
+  expect names_in([build, remove, build, day, remove, build])
+    == ["Upton's wall, removed", "Upton's wall 2"]
+}
+
+test "each color that was tipped is one suspect, after the works and in a fixed order" {
+  var coasts = Comparison()
+  for (x, color) in [(90, Color.orange), (60, :pink), (70, :pink), (60, :pink)] {
+    _ = coasts.tip_load(vec2(F32(x), 35), color)
+  }
+
+  expect coasts.tip_load(vec2(60, 75), :violet) == 0
+  coasts.build(wall(10))
+  found = coasts.suspects()
+  expect found.map(suspect => suspect.name) == ["Upton's wall", "Pink sand", "Orange sand"]
+  expect found[0].places == [Place { from: vec2(10, 48), to: vec2(10, 24) }]
+  expect found[1].places == [vec2(60, 35), vec2(70, 35)].map(spot => Place { from: spot, to: spot })
+}
+
+test "leaving a suspect out keeps all the other events, in their order" {
+  (pink, violet) = (Event.tip(vec2(60, 35), :pink), Event.tip(vec2(60, 35), :violet))
+  (build, remove) = (Event.build(wall(10)), Event.remove(wall(10)))
+  events: List<Event> = [pink, build, violet, day, remove, pink, build]
+  expect line_up(events, [:pink]).map(suspect => suspect.charge.left_out_of(events)) == [
+    [pink, violet, day, remove, pink, build],
+    [pink, build, violet, day, remove, pink],
+    [build, violet, day, remove, build],
+  ]
+}
