@@ -4,7 +4,9 @@ import shading { Vec2, vec2 }
 import ./rules/comparison { Comparison }
 import ./rules/grid
 import ./rules/pile { Color, Pile }
+import ./rules/rerun { Dossier, Finding, Home, Rerun }
 import ./rules/sand { Tally, storm_energy }
+import ./rules/suspects { Charge, Suspect }
 import ./rules/towns { Town }
 import ./rules/waves { Waves }
 import ./rules/weather { Swell }
@@ -104,6 +106,29 @@ fn strengths_of(waves: Waves) -> List<F32> {
 fn shares_of(color: Color, cells: [Pile]) -> List<F32> {
   cells.map(here => F32(here.count(color)) / F32(max(here.total(), pile.full / 20)))
 }
+
+// ## Reruns
+
+export fn Engine.suspects(self) -> List<Suspect> { @coasts.suspects() }
+
+export fn Engine.dossier(self, homes: List<Home>) -> Dossier {
+  Dossier {
+    events: @coasts.events,
+    ghost_land: Town.all.map(town => @coasts.ghost.land_along(town)),
+    homes,
+  }
+}
+
+// A rerun stays in the Wasm of the worker that it's on.
+pub unique type Hearing { rerun: Rerun }
+
+export fn hear(dossier: Dossier, without: Charge) -> Hearing {
+  Hearing { rerun: Rerun(dossier, without) }
+}
+
+export fn Hearing.advance(edit self, events: Size) -> F64 { @rerun.advance(events) }
+
+export fn Hearing.finding(self) -> Finding? { @rerun.finding() }
 
 test "a snapshot shows tipped sand in its own color, and only on the real coast" {
   color = each(Color.pink, Color.violet, Color.orange)

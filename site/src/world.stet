@@ -4,8 +4,12 @@ import ./buildings { Building }
 import ./engine { Engine, Snapshot }
 import ./report { Report, TownReport }
 import ./rules/coast
+import ./rules/history
 import ./rules/pile { Color }
+import ./rules/grid
+import ./rules/rerun { Dossier, Home }
 import ./rules/sand
+import ./rules/suspects { Suspect }
 import ./rules/towns { Town }
 import ./rules/waves { Waves }
 import ./rules/weather { Slant, Swell, Weather }
@@ -168,6 +172,23 @@ fn World.report_on(self, town: Town) -> TownReport {
     homes_lost: homes.count(home => home.fell_at is not none),
     homes_lost_anyway: homes.count(home => home.fell_on_ghost),
   }
+}
+
+// ## What an inquiry is told
+
+pub fn World.suspects(self) -> List<Suspect> { @engine.suspects() }
+
+pub fn World.dossier(self) -> Dossier {
+  // The page's own coast is what the dossier's events make, and they have the ghost's weather.
+  claim history.made_by(result.events) is some(made)
+    and identical(made.coast, @engine.comparison().real)
+  claim history.swells_in(result.events) == @swells()
+
+  homes = @buildings.filter(building => building.use == :home)
+  @engine.dossier(homes.map(home => Home {
+    town: home.town,
+    doorstep: grid.cell_under(home.doorstep()),
+  }))
 }
 
 // ## Orders

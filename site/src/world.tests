@@ -2,6 +2,7 @@ import shading { vec2 }
 import ./rules/coast { Coast }
 import ./rules/grid { Cell }
 import ./rules/pile { Pile }
+import ./rules/rerun { Rerun }
 
 test "days pass at the same rate, whatever the frame rate" {
   frames = each(8, 64)
@@ -382,4 +383,151 @@ test "in a pause, the crests swing right round within a second" {
   world.obey(:turn_swell(-50))
   for _ in 0..60 { world.step(1 / F32(60), :paused) }
   expect (world.shown_slant - F32(world.weather.swell().slant)).abs() < 1
+}
+
+fn World.rerun_without(self, suspect: Suspect) -> Rerun {
+  var again = Rerun(@dossier(), suspect.charge)
+  while again.finding() is none { _ = again.advance(7) }
+  again
+}
+
+test "without its one wall, the opening page's coast is the ghost, to the grain" {
+  set_time_limit(2m)
+  world = World.opening()
+  [suspect] = world.suspects() else panic("there's one suspect")
+  var ghost = Coast(), sky = Weather()
+  for _ in 0..360 {
+    sky.pass_day()
+    ghost.pass_day(sky.swell())
+  }
+
+  again = world.rerun_without(suspect)
+  expect suspect.name == "Upton's wall" and again.replay.coast == ghost
+  expect again.finding()?.heights == world.snapshot.ghost_heights
+  expect again.finding()?.gains == [0, 0, 0, 0]
+}
+
+// There are few places, all close together, so that works are often rebuilt and loads meet them.
+type Spot = west | middle | east
+
+type Act =
+  | put(works.Kind, Spot)
+  | take_away(works.Kind, Spot)
+  | tip(Dye, Spot)
+  | days(Slant)
+  | storm
+
+type Dye = pink | orange
+
+fn work_at(kind: works.Kind, spot: Spot) -> Work {
+  x = 60 + 3 * F32(Int(spot))
+  match kind {
+    :wall => Work { kind, from: vec2(x, 44), to: vec2(x, 28) }
+    :barrier => Work { kind, from: vec2(x + 1.5, 20), to: vec2(x + 1.5, 32) }
+  }
+}
+
+// A world with a home in every cell near those places, in which the acts are done, except for those
+// at some positions. It also returns the positions of each suspect's acts, and keeps no record.
+fn act_out(acts: [Act], skipped: [Int]) -> (World, List<List<Int>>) {
+  var world = World()
+  var standing = Map<(works.Kind, Spot), (Int, Int)>()
+  var of_works = List<List<Int>>()
+  world.buildings = List
+    .filled_by(200, k => Building {
+      town: :middlewick,
+      use: :home,
+      place: grid.center_of(grid.cell_at(54 + k % 20, 35 + k / 20)),
+      seed: 0,
+    })
+    .filter(home => world.snapshot.is_dry(home.doorstep()))
+  for position, act in acts {
+    if skipped.has(position) { continue }
+    match act {
+      :put(kind, spot) => if not standing.has((kind, spot)) {
+        world.build(work_at(kind, spot))
+        standing[(kind, spot)] = (of_works.size, world.weather.day)
+        of_works.push([position])
+      } else {
+        world.build(work_at(kind, spot))
+        of_works[standing[(kind, spot)].0].push(position)
+      }
+      :take_away(kind, spot) => if standing.swap_remove((kind, spot)) is some((number, day)) {
+        expect world.engine.remove_near(work_at(kind, spot).from)
+        if day == world.weather.day { of_works[number].clear() }
+      }
+      :tip(dye, spot) => _ = world.engine.tip_load(
+        vec2(59 + 3 * F32(Int(spot)), 36),
+        if dye == :pink { :pink } else { :orange },
+      )
+      :days(slant) => {
+        world.obey(:turn_swell(slant))
+        world.pass_days(4)
+      }
+      :storm => world.obey(:start_storm)
+    }
+
+    world.take_snapshot()
+  }
+
+  of_sand = Dye.all.map(
+    dye => List
+      .filled_by(acts.size, k => k)
+      .filter(k => acts[k] is :tip(tipped, _) and tipped == dye)
+  )
+  (world, (of_works + of_sand).filter(positions => not positions.is_empty()))
+}
+
+fn expect_reruns_to_be_games_without_each_suspect(acts: [Act]) {
+  (world, acts_by_suspect) = act_out(acts, [])
+  expect world.suspects().size == acts_by_suspect.size
+  for k, suspect in world.suspects() {
+    (other, _) = act_out(acts, acts_by_suspect[k])
+    again = world.rerun_without(suspect)
+    expect again.finding() == rerun.Finding {
+      gains: other.snapshot.gains,
+      homes_lost: other.report().towns.map(card => card.homes_lost),
+      heights: other.snapshot.heights,
+    }
+
+    expect again.replay.works == other.snapshot.works
+    expect again.replay.coast.sand.quarry == other.snapshot.quarry
+  }
+}
+
+test "whatever is done, a rerun is the game that would have been played without its suspect" (
+  acts: [Act; 9],
+) {
+  set_time_limit(10m)
+  expect_reruns_to_be_games_without_each_suspect(acts)
+}
+
+test "a rerun keeps a rebuilt wall, one that stood for no days, and the loads that met them" {
+  set_time_limit(2m)
+  expect_reruns_to_be_games_without_each_suspect([
+    :storm, :put(:wall, :west), :tip(:pink, :west), :days(-50), :take_away(:wall, :west),
+    :put(:wall, :middle), :tip(:orange, :middle), :take_away(:wall, :middle), :days(50),
+    :put(:wall, :west), :put(:wall, :west), :put(:barrier, :east), :tip(:pink, :east), :days(20),
+    :take_away(:wall, :west), :days(0), :put(:wall, :east),
+  ])
+}
+
+test "a load that found no room is still tipped in a rerun that has room for it" {
+  var world = World()
+  place = vec2(70, 50)
+  while world.engine.tip_load(place, :pink) > 0 {}
+  expect world.engine.tip_load(place, :violet) == 0
+  [pink] = world.suspects() else panic("no violet sand was tipped")
+  quarry = copy world.rerun_without(pink).replay.coast.sand.quarry
+  expect quarry.pink == quarry.orange and quarry.violet < quarry.orange
+}
+
+test "a rerun counts a home that fell to a flood which has since gone" {
+  set_time_limit(2m)
+  var world = crowded_shore(-40)
+  world.pass_days(117)
+  world.drag(:wall, vec2(10, 30), vec2(10, 20))
+  [_, _, _, late] = world.suspects() else panic("there are four walls")
+  expect world.rerun_without(late).finding()?.homes_lost
+    == world.report().towns.map(card => card.homes_lost)
 }

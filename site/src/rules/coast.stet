@@ -5,6 +5,7 @@ import ./geography
 import ./grid { Cell, Side, cell_count }
 import ./pile { Color, Grains, Pile }
 import ./sand { Haul, Sand, allowance }
+import ./towns { Town }
 import ./waves { Cover, Waves }
 import ./weather { Swell }
 
@@ -133,4 +134,15 @@ pub fn Coast.land_in(self, column: Int) -> F32 {
   }
 
   land
+}
+
+pub fn Coast.land_along(self, town: Town) -> List<F32> {
+  List.filled_by(town.east - town.west, k => @land_in(town.west + k))
+}
+
+// How many meters wider a town's shore is than on a coast with that land along it, on average.
+pub fn Coast.gain_over(self, other_land: [F32], town: Town) -> F32 {
+  var cells: F32 = 0
+  for k, land in other_land { cells += @land_in(town.west + k) - land }
+  cells * grid.cell_meters / F32(town.east - town.west)
 }

@@ -137,7 +137,5 @@ pub fn Comparison.suspects(self) -> List<Suspect> {
 
 // How many meters wider a town's shore is than the ghost's, on average. A loss is negative.
 pub fn Comparison.gain_of(self, town: Town) -> F32 {
-  var cells: F32 = 0
-  for column in town.west..town.east { cells += @real.land_in(column) - @ghost.land_in(column) }
-  cells * grid.cell_meters / F32(town.east - town.west)
+  @real.gain_over(@ghost.land_along(town), town)
 }
