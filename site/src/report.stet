@@ -19,9 +19,13 @@ pub data Report {
   is_stormy: Bool = false,
 }
 
-pub fn signed_meters(meters: Int) -> Text {
-  if meters > 0 { "+{meters} m" } else if meters < 0 { "−{-meters} m" } else { "0 m" }
+pub fn whole_meters(gain: F32) -> Int { gain.round().to_int_clamped() }
+
+pub fn signed(number: Int) -> Text {
+  if number > 0 { "+{number}" } else if number < 0 { "−{-number}" } else { "0" }
 }
+
+pub fn signed_meters(meters: Int) -> Text { "{signed(meters)} m" }
 
 pub fn TownReport.toll(self) -> Text? {
   if @homes_lost == 0 and @homes_lost_anyway == 0 { return none }

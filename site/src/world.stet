@@ -167,7 +167,7 @@ fn World.report_on(self, town: Town) -> TownReport {
   homes = @buildings.filter(building => building.town == town and building.use == :home)
   TownReport {
     town,
-    gain: @snapshot.gains[Int(town)].round().to_int_clamped(),
+    gain: report.whole_meters(@snapshot.gains[Int(town)]),
     history: @past_gains.map(gains => gains[Int(town)]),
     homes_lost: homes.count(home => home.fell_at is not none),
     homes_lost_anyway: homes.count(home => home.fell_on_ghost),
