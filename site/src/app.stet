@@ -2,9 +2,11 @@
 import site
 import widgets/toasts
 import widgets/tooltips
+import ./asking
 import ./controls
 import ./keys
 import ./panels/help { Help }
+import ./panels/inquiry_table { InquiryTable }
 import ./panels/ledger { Ledger }
 import ./panels/masthead { Masthead }
 import ./panels/toolbar { Toolbar }
@@ -24,6 +26,7 @@ view Page() {
     <WeatherPanel figures={stage.figures}/>
     <Ledger tally={stage.figures.tally}/>
     <Toolbar/>
+    if asking.is_open { <InquiryTable/> }
     if controls.shows_help {
       <Help tally={stage.figures.tally} on.close={controls.show_help(false)}/>
     }

@@ -1,5 +1,5 @@
 import shading { vec2 }
-import test_tabs { BoundingBox, BrowserTab, css, open_blank_tab, open_tab, wait }
+import test_tabs { BoundingBox, BrowserTab, becomes_true, css, open_blank_tab, open_tab, wait }
 import ./buildings
 import ./engine
 import ./rules/grid
@@ -794,4 +794,71 @@ test "in any window, Help has the key and the sand's figures just as a large pag
       expect not tab.overflows_horizontally(css("dialog"))
     }
   }
+}
+
+// ## The inquiry
+
+fn begin_paused(tab: BrowserTab, story: Str) {
+  for label in ["Pause", "Start over", story] { tab.click(label) }
+  wait(400ms)
+}
+
+fn wait_for_answers(tab: BrowserTab) {
+  expect becomes_true(10s, () => tab.count(css(".answers p")) == 4)
+}
+
+fn table_in(tab: BrowserTab) -> List<Text> {
+  tab.texts(css("dialog tbody :is(th, td)")).chunks(5).map(cells => cells.join(" | "))
+}
+
+test "the opening page's inquiry has Upton's wall, and starting over forgets it" {
+  set_time_limit(10m)
+  tab = open_blank_tab()
+  tab.add_gpu()
+  tab.resize(960, 600)
+  tab.set_frame_rate(10)
+  tab.set_gpu_drawing(false)
+  tab.visit("/")
+  tab.click("Who took it?")
+  wait_for_answers(tab)
+  expect tab.texts(css("dialog thead th"))
+    == ["Suspect", "Upton", "Middlewick", "Netherby", "Last Haven"]
+  expect table_in(tab)
+    == ["Upton's wall | +5 | −3 | 0 | 0", "Together | 0 | 0 | 0 | 0", "In all | +5 | −3 | 0 | 0"]
+  expect tab.texts(css(".answers p")) == [
+    "Nobody took Upton's beach.", "Upton's wall took 3 m from Middlewick.",
+    "Nobody took Netherby's beach.", "Nobody took Last Haven's beach.",
+  ]
+
+  tab.click("Close")
+  begin_paused(tab, "An untouched coast")
+  for tool in ["Barrier", "Remove"] {
+    tab.click(tool)
+    click_map(tab, 60.0, 25.0)
+    wait(200ms)
+  }
+
+  tab.press("w")
+  wait(200ms)
+  expect tab.is_visible("There are no suspects yet.") and tab.count(css("dialog table")) == 0
+  expect not tab.is_visible("There's no wall or barrier there.")
+}
+
+test "a truck waits while the inquiry is open, and its sand is a suspect once it's tipped" {
+  set_time_limit(10m)
+  tab = open_coast()
+  tab.click("Pink sand")
+  click_map(tab, 70.0, 37.0)
+  wait(200ms)
+  tab.press("w")
+  wait(10s)
+  expect tab.is_visible("There are no suspects yet.") and loads_tipped(tab) == 0
+
+  tab.press("escape")
+  expect loads_tipped(tab) == 1
+  tab.press("w")
+  wait_for_answers(tab)
+  [sand, together, in_all] = table_in(tab) else panic("there's one suspect")
+  expect sand == in_all.replace("In all", "Pink sand") and sand != "Pink sand | 0 | 0 | 0 | 0"
+  expect together == "Together | 0 | 0 | 0 | 0"
 }

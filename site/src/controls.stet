@@ -1,5 +1,6 @@
 // What the viewer has chosen, and the orders that the world hasn't carried out yet.
 import shading { Vec2 }
+import ./asking
 import ./rules/weather { Slant }
 import ./stories { Story }
 import ./tools { Gesture, Tool }
@@ -32,6 +33,11 @@ pub fn show_ghost(is_shown: Bool) { @shows_ghost = is_shown }
 pub fn show_help(is_shown: Bool) { @shows_help = is_shown }
 
 pub fn set_pace(chosen: Pace) { @pace = chosen }
+
+pub fn ask() {
+  put_down()
+  asking.open()
+}
 
 pub fn turn_swell(chosen: Slant) {
   @slant = chosen

@@ -3,13 +3,14 @@ import widgets/shortcuts { Command }
 import ./controls
 import ./tools { Tool }
 
-pub type Action = choose(Tool) | pause | hurry | storm | ghost | cancel | help
+pub type Action = choose(Tool) | pause | hurry | storm | ghost | ask | cancel | help
 
 pub const commands: List<Command<Action>> = tool_commands() + [
   Command { id: Action.pause, label: "Pause or play", keys: "p" },
   Command { id: Action.hurry, label: "Faster or slower", keys: "f" },
   Command { id: Action.storm, label: "Call up a storm", keys: "s" },
   Command { id: Action.ghost, label: "Show or hide the ghost", keys: "g" },
+  Command { id: Action.ask, label: "Who took it?", keys: "w" },
   Command { id: Action.cancel, label: "Cancel a drag", keys: "escape" },
   Command { id: Action.help, label: "Help", keys: "?" },
 ]
@@ -33,6 +34,7 @@ pub fn press(event: KeyEvent) {
     :hurry => controls.set_pace(if controls.pace == :fast { :steady } else { :fast })
     :storm => controls.give(:start_storm)
     :ghost => controls.show_ghost(not controls.shows_ghost)
+    :ask => controls.ask()
     :cancel => controls.put_down()
     :help => controls.show_help(true)
   }

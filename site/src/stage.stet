@@ -4,6 +4,7 @@ import gpu
 import graphics
 import shading { Vec2, vec2 }
 import widgets/toasts
+import ./asking
 import ./controls
 import ./report { Report }
 import ./scene/framing { Framing }
@@ -74,7 +75,18 @@ fn fit_window(canvas: HTMLCanvasElement) {
 
 fn advance(edit world: World, seconds: F32) {
   for order in controls.take_orders() { world.obey(order) }
-  world.step(seconds, controls.pace)
+  if asking.is_open {
+    // The cards are brought up to date, so that they agree with the table.
+    if asking.current is none {
+      asking.begin(world)
+      @next_report = 0
+    }
+
+    world.mark_time(seconds, controls.pace)
+  } else {
+    world.step(seconds, controls.pace)
+  }
+
   for notice in world.take_notices() { toasts.show(notice) }
   @next_report -= seconds
   if @next_report <= 0 {

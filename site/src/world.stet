@@ -268,14 +268,23 @@ pub fn World.step(edit self, seconds: F32, pace: Pace) {
   claim if pace == :paused { @weather == old @weather }
   claim if pace == :paused and old @trucks.is_empty() { identical(@engine, old @engine) }
 
-  @time += seconds
-  @shown_slant += (F32(@weather.swell().slant) - @shown_slant) * min(seconds * pace.swing, 1)
+  @mark_time(seconds, pace)
   @drive_trucks(seconds)
   if pace == :paused { return @pause() }
   @days_owed += seconds * pace.days_a_second
   days = @days_owed.to_int_clamped()
   @days_owed -= F32(days)
   @pass_days(days)
+}
+
+// Only the picture moves on. This is all of a frame while an inquiry is open.
+pub fn World.mark_time(edit self, seconds: F32, pace: Pace) {
+  claim identical(@engine, old @engine) and identical(@snapshot, old @snapshot)
+  claim @weather == old @weather and identical(@days_owed, old @days_owed)
+  claim identical(@buildings, old @buildings) and identical(@trucks, old @trucks)
+
+  @time += seconds
+  @shown_slant += (F32(@weather.swell().slant) - @shown_slant) * min(seconds * pace.swing, 1)
 }
 
 fn World.pause(edit self) {

@@ -19,6 +19,9 @@ pub view Toolbar() {
           {tool.label}
         </button>
       }
+      <button class="ghost" on.click={controls.ask()}>
+        <Icon name={icons.search}/>"Who took it?"
+      </button>
       <menus.Menu class="ghost">
         view label() {
           <Icon name={icons.rotate_ccw}/>
