@@ -20,13 +20,17 @@ view Page() {
   <main class="light" on.keydown={keys.press(event)}>
     <div class="map">
       <Stage/>
-      <TownCards towns={stage.figures.towns} framing={stage.map_framing}/>
+      <TownCards
+        towns={stage.cards}
+        shows_trends={asking.stand_in is none}
+        framing={stage.map_framing}
+      />
     </div>
-    <Masthead figures={stage.figures}/>
+    <Masthead towns={stage.cards}/>
     <WeatherPanel figures={stage.figures}/>
     <Ledger tally={stage.figures.tally}/>
     <Toolbar/>
-    if asking.is_open { <InquiryTable/> }
+    if asking.is_open and asking.stand_in is none { <InquiryTable/> }
     if controls.shows_help {
       <Help tally={stage.figures.tally} on.close={controls.show_help(false)}/>
     }

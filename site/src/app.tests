@@ -862,3 +862,107 @@ test "a truck waits while the inquiry is open, and its sand is a suspect once it
   expect sand == in_all.replace("In all", "Pink sand") and sand != "Pink sand | 0 | 0 | 0 | 0"
   expect together == "Together | 0 | 0 | 0 | 0"
 }
+
+fn Seen.is_mark(self) -> Bool { @r > 225 and 180 < @g < 230 and @b < 110 }
+
+fn is_marked_at(tab: BrowserTab, x: F32, y: F32) -> Bool {
+  look_around(tab, vec2(x, y)).count(seen => seen.is_mark()) > 12
+}
+
+fn has_red_hatching_at_last_haven(tab: BrowserTab) -> Bool {
+  look_across(tab, 126, 134, 51.0).any(seen => seen.is_red())
+}
+
+// About half of a hatched row is green. A parasol can account for a few pixels.
+fn has_green_hatching_at_upton(tab: BrowserTab) -> Bool {
+  look_across(tab, 30, 40, 35.0).count(seen => seen.is_green()) > 10
+}
+
+fn has_dashes_on_uptons_shore(tab: BrowserTab) -> Bool {
+  [24.0, 24.5, 25.0, 25.5, 26.0].any(x => look_down(tab, x, 30, 34).any(seen => seen.is_dark()))
+}
+
+// It stops at day 3,645, where the figures are the same as on day 3,650.
+fn ask_after_ten_years_of_walls(tab: BrowserTab) {
+  begin_paused(tab, "Three towns build walls")
+  tab.click("Fast forward")
+  wait(40.5s)
+  tab.click("Pause")
+  tab.click("Who took it?")
+  wait_for_answers(tab)
+}
+
+test "a rerun stands in for the ghost, even one that's switched off, until the inquiry is closed" {
+  set_time_limit(20m)
+  tab = open_page()
+  tab.click("Ghost shoreline")
+  ask_after_ten_years_of_walls(tab)
+  table = table_in(tab)
+  expect table == [
+    "Upton's wall | +52 | −61 | 0 | 0",
+    "Middlewick's wall | 0 | +54 saved 3 homes | −52 | 0",
+    "Netherby's wall | 0 | 0 | +55 saved 4 homes | −29",
+    "Together | +5 | +18 | −8 | −8",
+    "In all | +57 | +11 | −5 | −37",
+  ]
+
+  tab.click("Netherby's wall")
+  draw(tab)
+  expect tab.is_visible("Ghost: without Netherby's wall") and tab.count(css("dialog")) == 0
+  expect tab.texts(css("li strong")) == ["0 m", "0 m", "+55 m", "−29 m"]
+  expect tab.texts(css("li small")) == ["0 homes lost (ghost: 4)"] and tab.count(css("li svg")) == 0
+  expect tab.is_visible("Last Haven has lost 29 m of beach, and Netherby has gained 55 m.")
+  expect is_marked_at(tab, 122.2, 30) and not is_marked_at(tab, 86.2, 30)
+  expect has_red_hatching_at_last_haven(tab)
+  expect look_across(tab, 114, 117, 38.0).any(seen => seen.is_green())
+
+  // At Upton the dashes are on today's shore, and the beach behind them isn't hatched.
+  expect has_dashes_on_uptons_shore(tab)
+  expect not has_green_hatching_at_upton(tab)
+
+  // No time passes here, so nothing can have been worked out again.
+  tab.click("Back")
+  expect table_in(tab) == table and tab.is_focused("Netherby's wall")
+
+  tab.click("Close")
+  draw(tab)
+  expect tab.texts(css("li strong")) == ["+57 m", "+11 m", "−5 m", "−37 m"]
+  expect tab.count(css("li svg")) == 4 and not tab.is_checked("Ghost shoreline")
+  expect not is_marked_at(tab, 122.2, 30) and not has_red_hatching_at_last_haven(tab)
+
+  tab.click("Ghost shoreline")
+  draw(tab)
+  expect has_green_hatching_at_upton(tab)
+  expect not has_dashes_on_uptons_shore(tab)
+}
+
+test "a removed wall's place is marked, and so is each spot where a suspect's sand was tipped" {
+  set_time_limit(10m)
+  tab = open_page()
+  for (tool, x) in [
+    ("Remove", 42.0), ("Violet sand", 82.0), ("Pink sand", 70.0), ("Pink sand", 100.0),
+  ] {
+    tab.click(tool)
+    click_map(tab, x, 37.0)
+  }
+
+  expect loads_tipped(tab) == 3
+  tab.press("w")
+  wait_for_answers(tab)
+  expect tab.texts(css("dialog tbody tr > :first-child"))
+    == ["Upton's wall removed", "Pink sand", "Violet sand", "Together", "In all"]
+
+  var marked = List<List<Bool>>()
+  for suspect in ["Upton's wall", "Pink sand"] {
+    tab.click(suspect)
+    draw(tab)
+    marked.push(
+      [44, 70, 82, 100].map(
+        x => look_down(tab, F64(x) + 0.2, 31, 43).count(seen => seen.is_mark()) > 3
+      )
+    )
+    tab.click("Back")
+  }
+
+  expect marked == [[true, false, false, false], [false, true, false, true]]
+}

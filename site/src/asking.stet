@@ -1,9 +1,9 @@
 // The inquiry that's open, if there is one, and the workers that do its reruns.
 import browser
-import widgets/toasts
 import worker
+import widgets/toasts
 import ./engine { Hearing }
-import ./inquiry { Inquiry }
+import ./inquiry { Inquiry, StandIn }
 import ./rules/rerun { Dossier }
 import ./world { World }
 
@@ -20,11 +20,26 @@ pub var progress: List<F64> = []
 
 var next_row: Size = 0
 
-pub fn open() { @is_open = true }
+// The row that was last chosen is kept, so that "Back" can return to it.
+pub var last_chosen: Size? = none
+var is_on_map = false
+
+pub live stand_in: StandIn? = if @is_on_map
+    and @last_chosen is some(row)
+    and @current is some(asked) {
+  asked.stand_in(row)
+} else {
+  none
+}
+
+// It shows the table, even if the inquiry is open already.
+pub fn open() { (@is_open, @is_on_map) = (true, false) }
+
+pub fn choose(row: Size) { (@last_chosen, @is_on_map) = (row, true) }
 
 pub fn close() {
   rerun_all.stop()
-  (@is_open, @current, @progress) = (false, none, [])
+  (@is_open, @current, @progress, @last_chosen) = (false, none, [], none)
 }
 
 pub fn begin(world: World) {
@@ -41,11 +56,10 @@ action rerun_all(dossier: Dossier) {
 
   cores = navigator.hardware_concurrency.to_int_clamped(1, Size.largest())
   workers = List.filled_by(min(cores, @progress.size), k => k)
-  _ = await all_of(workers, _ => await rerun_some(dossier))
-    catch NoWorker(_) {
-      toasts.show("The inquiry couldn't be loaded. Check your connection, and ask again.")
-      close()
-    }
+  _ = await all_of(workers, _ => await rerun_some(dossier)) catch NoWorker(_) {
+    toasts.show("The inquiry couldn't be loaded. Check your connection, and ask again.")
+    close()
+  }
 }
 
 // One worker takes the next suspect that's waiting, until there are none.

@@ -67,8 +67,17 @@ pub fn Entry.toll(self) -> Text? {
   "{if @homes > 0 { "cost" } else { "saved" }} {@homes.abs().with_noun("home", "homes")}"
 }
 
-// The cards as they read while a suspect's rerun stands in for the ghost.
-pub fn Inquiry.cards_without(self, row: Size) -> List<TownReport>? {
+// ## On the map
+
+// A rerun that takes the ghost's place, with the cards as they read against it.
+pub data StandIn { row: Size, suspect: Suspect, heights: List<F32>, cards: List<TownReport> }
+
+pub fn Inquiry.stand_in(self, row: Size) -> StandIn? {
+  heights = (try @findings[row]).heights
+  StandIn { row, suspect: @suspects[row], heights, cards: try @cards_without(row) }
+}
+
+fn Inquiry.cards_without(self, row: Size) -> List<TownReport>? {
   var cards = List<TownReport>()
   for town in Town.all {
     (entry, lost) = (try @entry(row, town), @cards[Int(town)].homes_lost)

@@ -1,5 +1,6 @@
 // The keyboard's shortcuts.
 import widgets/shortcuts { Command }
+import ./asking
 import ./controls
 import ./tools { Tool }
 
@@ -11,7 +12,7 @@ pub const commands: List<Command<Action>> = tool_commands() + [
   Command { id: Action.storm, label: "Call up a storm", keys: "s" },
   Command { id: Action.ghost, label: "Show or hide the ghost", keys: "g" },
   Command { id: Action.ask, label: "Who took it?", keys: "w" },
-  Command { id: Action.cancel, label: "Cancel a drag", keys: "escape" },
+  Command { id: Action.cancel, label: "Cancel a drag, or close the inquiry", keys: "escape" },
   Command { id: Action.help, label: "Help", keys: "?" },
 ]
 
@@ -35,7 +36,7 @@ pub fn press(event: KeyEvent) {
     :storm => controls.give(:start_storm)
     :ghost => controls.show_ghost(not controls.shows_ghost)
     :ask => controls.ask()
-    :cancel => controls.put_down()
+    :cancel => if asking.is_open { asking.close() } else { controls.put_down() }
     :help => controls.show_help(true)
   }
 }

@@ -18,6 +18,7 @@ const longest_frame_seconds = 0.1
 const seconds_between_reports = 0.25
 
 pub var figures = Report {}
+pub live cards = asking.stand_in?.cards else @figures.towns
 pub var map_framing = Framing(16, 10)
 
 var next_report: F32 = 0
@@ -53,7 +54,7 @@ task play {
       last_frame = now
       fit_window(canvas)
       advance(edit world, seconds)
-      scene.follow(world, seconds)
+      scene.follow(world, asking.stand_in, seconds)
       scene.draw(world, controls.gesture, controls.shows_ghost, canvas)
     }
 

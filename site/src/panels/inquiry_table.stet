@@ -1,6 +1,6 @@
 // The inquiry's answers, and the table that they come from.
-import extra/data_table
 import fields
+import extra/data_table
 import widgets/dialog
 import ../asking
 import ../inquiry { Entry, Inquiry }
@@ -10,7 +10,7 @@ import ../rules/towns { Town }
 pub view InquiryTable() {
   <dialog.AlertDialog class="inquiry" aria-label="The inquiry" on.close={asking.close()}>
     <header>
-      <h2 tabindex="-1" autofocus>"Who took it?"</h2>
+      <h2 tabindex="-1" autofocus={asking.last_chosen is none}>"Who took it?"</h2>
       <button class="small" on.click={asking.close()}>"Close"</button>
     </header>
     if asking.current is some(asked) {
@@ -21,7 +21,7 @@ pub view InquiryTable() {
         <Entries asked={asked}/>
         <p class="muted note">
           "Each row has the meters of beach that a suspect gave or took, found by running the coast "
-          "again without it."
+          "again without it. Choose one to see that on the map."
         </p>
       }
     }
@@ -44,7 +44,8 @@ view Answers(asked: Inquiry) {
   </div>
 }
 
-// `entries` has one for each town, or none while they're awaited. Only a suspect's line has a `row`.
+// `entries` has one for each town, or none while they're awaited. Only a suspect's line has a
+// `row`.
 data Line { name: Text, row: Size? = none, is_removed: Bool = false, entries: List<Entry> }
 
 Line is fields.Fields
@@ -66,7 +67,13 @@ fn lines_of(asked: Inquiry) -> List<Line> {
 
 view Entries(asked: Inquiry) {
   live columns = [data_table.column("name", "Suspect", sortable: false)] + Town.all.map(
-    town => data_table.column(town.name, town.label, sortable: false, numeric: true, has_data: false)
+    town => data_table.column(
+      town.name,
+      town.label,
+      sortable: false,
+      numeric: true,
+      has_data: false,
+    )
   )
   live table = data_table.table(lines_of(asked), line => line.name, @columns, is_paged: false)
 
@@ -74,8 +81,15 @@ view Entries(asked: Inquiry) {
     view cell(line, field) {
       if Town.from_name(field) is some(town) {
         <Meters entry={line.entries.get(Int(town))}/>
-      } else if line.row is some(_) {
-        {line.name}
+      } else if line.row is some(row) {
+        <button
+          class="link row-link"
+          disabled={line.entries.is_empty()}
+          autofocus={asking.last_chosen == row}
+          on.click={asking.choose(row)}
+        >
+          {line.name}
+        </button>
         if line.is_removed { " " <small>"removed"</small> }
       } else {
         <b>{line.name}</b>
@@ -86,7 +100,9 @@ view Entries(asked: Inquiry) {
 
 view Meters(entry: Entry?) {
   if entry is some(known) {
-    <span class.gain={known.meters > 0} class.loss={known.meters < 0}>{report.signed(known.meters)}</span>
+    <span class.gain={known.meters > 0} class.loss={known.meters < 0}>
+      {report.signed(known.meters)}
+    </span>
     if known.toll() is some(toll) { " " <small>{toll}</small> }
   } else {
     <span class="muted">"…"</span>

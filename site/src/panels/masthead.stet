@@ -1,17 +1,18 @@
 // The title, the answer to its question, and the key to the map.
+import ../asking
 import ../controls
-import ../report { Report }
+import ../report { TownReport }
 
-pub view Masthead(figures: Report) {
+pub view Masthead(towns: [TownReport]) {
   <header>
     <h1>"Who Took Our Beach?"</h1>
-    <p class="verdict">{report.verdict(figures.towns)}</p>
+    <p class="verdict">{report.verdict(towns)}</p>
     <div class="panel key">
       <label>
         <input
           type="checkbox"
           role="switch"
-          checked={controls.shows_ghost}
+          checked={controls.shows_ghost or asking.stand_in is not none}
           on.change={controls.show_ghost(checked)}
         />
         "Ghost shoreline"
@@ -22,7 +23,9 @@ pub view Masthead(figures: Report) {
 }
 
 pub view GhostKey() {
-  <span class="dashes">"without your works"</span>
+  <span class="dashes">
+    if asking.stand_in is none { "without your works" } else { "without the suspect" }
+  </span>
   <span class="gained">"gained"</span>
   <span class="lost">"lost"</span>
 }

@@ -1,13 +1,19 @@
 // The tools, along the bottom of the window.
 import icons { Icon }
 import widgets/menus
+import ../asking
 import ../controls
 import ../stories { Story }
 import ../tools { Tool }
+import ./inquiry_strip { InquiryStrip }
 
 pub view Toolbar() {
   <footer>
-    <p class="hint">{tools.hint(controls.tool)}</p>
+    if asking.stand_in is some(rerun) {
+      <InquiryStrip suspect={rerun.suspect.name}/>
+    } else {
+      <p class="hint">{tools.hint(controls.tool)}</p>
+    }
     <div class="panel tools" role="group" aria-label="Tools">
       for tool in Tool.all {
         <button

@@ -5,7 +5,7 @@ import ../rules/towns { Town }
 import ../scene/framing { Framing }
 import ../streets
 
-pub view TownCards(towns: [TownReport], framing: Framing) {
+pub view TownCards(towns: [TownReport], shows_trends: Bool, framing: Framing) {
   <ul aria-label="Towns" class.turned={framing.is_turned}>
     for figures in towns {
       spot = framing.spot_of(card_place(figures.town))
@@ -19,7 +19,7 @@ pub view TownCards(towns: [TownReport], framing: Framing) {
       >
         <h2>{figures.town.label}</h2>
         <strong>{signed_meters(figures.gain)}</strong>
-        <Trend history={figures.history}/>
+        if shows_trends { <Trend history={figures.history}/> }
         if figures.toll() is some(toll) { <small>{toll}</small> }
       </li>
     }

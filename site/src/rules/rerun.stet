@@ -27,7 +27,8 @@ pub type Rerun {
 
 pub fn Rerun.new(take dossier: Dossier, without: Charge) -> Rerun {
   claim identical(result.events, without.left_out_of((old dossier).events)) and result.done == 0
-  claim result.homes == (old dossier).homes and identical(result.ghost_land, (old dossier).ghost_land)
+  claim result.homes == (old dossier).homes
+    and identical(result.ghost_land, (old dossier).ghost_land)
 
   Dossier { events, ghost_land, homes } = take dossier
   Rerun { events: without.left_out_of(events), replay: Replay(), homes, ghost_land }

@@ -9,7 +9,7 @@ const lost = srgb(0xf5382c)
 const ink = srgb(0x10304a)
 
 // `ghost_slope` is how much the ghost's height changes from this pixel to the next.
-pub fn overlay(color: Rgb, here: Reading, ghost_slope: Vec2, sky: Sky) -> Rgb {
+pub fn overlay(color: Rgb, here: Reading, ghost_slope: Vec2, is_rerun: Bool, sky: Sky) -> Rgb {
   is_land = smoothstep(-0.01, 0.01, here.height - waterline)
   was_land = smoothstep(-0.01, 0.01, here.ghost_height - waterline)
 
@@ -19,14 +19,15 @@ pub fn overlay(color: Rgb, here: Reading, ghost_slope: Vec2, sky: Sky) -> Rgb {
   gain = is_land * (1 - was_land) * (0.2 + hatch(here.place.x + here.place.y, sky) * 0.62)
     * (1 - dyed * 0.75)
   loss = was_land * (1 - is_land) * (0.12 + hatch(here.place.x - here.place.y, sky) * 0.85)
-  shoreline(color.mix(gained, gain).mix(lost, loss), here, ghost_slope, sky)
+  shoreline(color.mix(gained, gain).mix(lost, loss), here, ghost_slope, is_rerun, sky)
 }
 
-// A dashed line, which fades out wherever the two coasts agree.
-fn shoreline(color: Rgb, here: Reading, ghost_slope: Vec2, sky: Sky) -> Rgb {
+// A dashed line, which fades out wherever the two coasts agree. A rerun's doesn't, since it's news
+// that a suspect made no difference there.
+fn shoreline(color: Rgb, here: Reading, ghost_slope: Vec2, is_rerun: Bool, sky: Sky) -> Rgb {
   distance = abs(here.ghost_height - waterline) / max(ghost_slope.length() / sky.pixel, 0.01)
   along = if abs(ghost_slope.y) > abs(ghost_slope.x) { here.place.x } else { here.place.y }
-  shown = smoothstep(0.01, 0.06, abs(here.height - here.ghost_height))
+  shown = if is_rerun { 1 } else { smoothstep(0.01, 0.06, abs(here.height - here.ghost_height)) }
   dashes = ink.mix(shading.white, smoothstep(-0.2, 0.2, sin(along * 3)))
   color.mix(dashes, sky.inside(distance - max(0.19, sky.pixel * 0.8)) * shown)
 }

@@ -2,6 +2,9 @@
 import browser
 import graphics { Frame, RenderPass }
 import shading
+import ../engine { Snapshot }
+import ../inquiry { StandIn }
+import ../rules/suspects { Place }
 import ../tools { Gesture }
 import ../world { World }
 import ./air
@@ -10,12 +13,14 @@ import ./defenses { Defenses }
 import ./framing { Framing }
 import ./ghost
 import ./land
+import ./marks
 import ./paint { Sky }
 import ./scenery { Scenery }
 import ./sea
 import ./specks { Specks }
 import ./survey { Survey }
 
+// `stand_in_row` says which of an inquiry's reruns the survey has in place of the ghost, if any.
 pub type Scene {
   survey: Survey,
   chart: Chart,
@@ -24,6 +29,8 @@ pub type Scene {
   specks: Specks,
   surveyed_day: Int,
   snapshot_count: Int = 0,
+  stand_in_row: Size? = none,
+  marked: List<Place> = [],
 }
 
 pub fn Scene.new(world: World) -> Scene {
@@ -37,10 +44,18 @@ pub fn Scene.new(world: World) -> Scene {
   }
 }
 
-pub fn Scene.follow(edit self, world: World, seconds: F32) {
+pub fn Scene.follow(edit self, world: World, stand_in: StandIn?, seconds: F32) {
   days = world.weather.day - replace(edit @surveyed_day, world.weather.day)
-  if @snapshot_count != world.snapshot_count { @survey.sound(world.snapshot) }
-  @snapshot_count = world.snapshot_count
+  if @snapshot_count != world.snapshot_count or @stand_in_row != stand_in?.row {
+    match stand_in {
+      some(rerun) => @survey.sound(Snapshot { ..world.snapshot, ghost_heights: rerun.heights })
+      none => @survey.sound(world.snapshot)
+    }
+
+    @marked = stand_in?.suspect.places else []
+  }
+
+  (@snapshot_count, @stand_in_row) = (world.snapshot_count, stand_in?.row)
   @survey.refine(world.swell_heading(), F32(days))
   @chart.redraw(@survey)
   @defenses.follow(world.snapshot.works, F32(world.time))
@@ -71,6 +86,7 @@ pub fn Scene.draw(
     @specks.draw(edit pass, sky)
     @defenses.draw(edit pass, @chart, sky)
     @scenery.draw(edit pass, world, @chart, sky)
+    if not @marked.is_empty() { marks.draw(edit pass, @marked, sky) }
     if gesture is some(pending) { defenses.draw_preview(edit pass, pending, world, sky) }
   })
 
@@ -83,10 +99,15 @@ pub fn Scene.draw(
 }
 
 fn Scene.draw_ground(self, edit pass: RenderPass, shows_ghost: Bool, sky: Sky) {
+  is_rerun = @stand_in_row is not none
   pass.fill(pixel => {
     here = @chart.read(pixel.position_2d())
     ghost_slope = pixel.derivative(_ => here.ghost_height)
     color = sea.flood(land.ground(here, sky), here, sky)
-    if shows_ghost { ghost.overlay(color, here, ghost_slope, sky) } else { color }
+    if shows_ghost or is_rerun {
+      ghost.overlay(color, here, ghost_slope, is_rerun, sky)
+    } else {
+      color
+    }
   })
 }
