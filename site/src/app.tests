@@ -966,3 +966,116 @@ test "a removed wall's place is marked, and so is each spot where a suspect's sa
 
   expect marked == [[true, false, false, false], [false, true, false, true]]
 }
+
+fn choose_on_opening_page(tab: BrowserTab) {
+  tab.press("w")
+  wait_for_answers(tab)
+  tab.click("Upton's wall")
+}
+
+fn choices_in(tab: BrowserTab) -> List<Text?> {
+  ["Rock wall", "Pause", "Play", "Fast forward"].map(label => tab.attribute(label, "aria-pressed"))
+    + [if tab.is_checked("Ghost shoreline") { "ghost" } else { none }]
+}
+
+test "while a rerun is on the map, the waves roll but no tool, key or weather control does anything" {
+  set_time_limit(10m)
+  tab = open_page()
+  tab.click("Pause")
+  wait(300ms)
+  (figures, choices) = (tab.texts(css("dd, li, .date, .swell")), choices_in(tab))
+  choose_on_opening_page(tab)
+  for label in tools.Tool.all.map(tool => Text(tool.label))
+      + ["Pause", "Play", "Fast forward", "Call up a storm", "Swell direction", "Ghost shoreline"] {
+    expect tab.is_disabled(label)
+  }
+
+  click_map(tab, 100.0, 30.0)
+  tab.point_at(css("section > svg"), 30.0, -30.0)
+  tab.pointer_down()
+  tab.pointer_up()
+  tab.focus(css("canvas"))
+  for key in ["left", "enter", "3", "s", "g", "f"] { tab.press(key) }
+  draw(tab)
+  open_sea = look_across(tab, 110, 116, 20.0)
+  expect not look(tab, 91.5, 28.0).is_white()
+  wait(1s)
+  draw(tab)
+  expect look_across(tab, 110, 116, 20.0) != open_sea
+
+  tab.press("escape")
+  wait(500ms)
+  expect tab.texts(css("dd, li, .date, .swell")) == figures and choices_in(tab) == choices
+  tab.press("w")
+  wait_for_answers(tab)
+  expect table_in(tab).size == 3
+}
+
+test "asking in the middle of a drag builds nothing" {
+  set_time_limit(10m)
+  tab = open_coast()
+  point(tab, 80.0, 40.0)
+  tab.pointer_down()
+  point(tab, 80.0, 20.0)
+  tab.press("w")
+  tab.press("escape")
+  tab.pointer_up()
+  wait(500ms)
+  tab.press("w")
+  wait(200ms)
+  expect tab.is_visible("There are no suspects yet.")
+}
+
+test "Escape closes Help or a menu before the strip, and starting over ends the inquiry" {
+  set_time_limit(10m)
+  tab = open_page()
+  choose_on_opening_page(tab)
+  for label in ["Help", "Start over"] {
+    tab.click(label)
+    tab.press("escape")
+    expect tab.is_visible("Ghost: without Upton's wall")
+  }
+
+  tab.click("Start over")
+  tab.click("An untouched coast")
+  wait(400ms)
+  expect tab.count(css("dialog, .strip")) == 0 and tab.is_enabled("Rock wall")
+  expect tab.texts(css("li strong")) == ["0 m", "0 m", "0 m", "0 m"]
+}
+
+// A frame of "Fast forward" is nine days here, and the last is made to be five.
+test "asking twice in the middle of ten years leaves them just as they would have been" {
+  set_time_limit(20m)
+  tab = open_page()
+  begin_paused(tab, "Middlewick tries barriers")
+  tab.click("Fast forward")
+  wait(11.1s)
+  tab.press("w")
+  expect becomes_true(200ms, () => tab.is_visible("0 of 3 reruns done"))
+  expect tab.count(css("progress")) == 1 and tab.is_disabled("Middlewick's barrier")
+  expect table_in(tab)[3] == "Together | … | … | … | …"
+  tab.press("escape")
+  expect tab.attribute("Fast forward", "aria-pressed") == "true" and tab.count(css("dialog")) == 0
+
+  wait(1s)
+  tab.press("w")
+  wait_for_answers(tab)
+  tab.click("Middlewick's barrier 2")
+  click_map(tab, 100.0, 30.0)
+  tab.press("s")
+  wait(2s)
+  tab.click("Close")
+  wait(28.4s)
+  tab.click("Pause")
+  tab.set_frame_rate(17)
+  wait(1s)
+  tab.click("Fast forward")
+  wait(1s / 17)
+  tab.click("Pause")
+  wait(500ms)
+
+  // world.tests has these ten years' beaches as 7,018,145,543 grains.
+  expect tab.texts(css("dd"))[0] == "3,509,072"
+  expect tab.texts(css("li strong")) == ["+35 m", "+32 m", "−58 m", "−5 m"]
+  expect tab.texts(css("li small")) == ["6 homes lost (ghost: 0)"]
+}

@@ -1,4 +1,6 @@
-// What the viewer has chosen, and the orders that the world hasn't carried out yet.
+// What the viewer has chosen, and the orders that the world hasn't carried out yet. While an
+// inquiry is open, no choice is heard and no order is taken, so it ends with all of them as they
+// were.
 import shading { Vec2 }
 import ./asking
 import ./rules/weather { Slant }
@@ -26,13 +28,19 @@ pub var next_story: Story? = none
 pub live gesture: Gesture? =
   @pointer.map(to => Gesture { tool: @tool, from: @pressed_at else to, to })
 
-pub fn choose(chosen: Tool) { @tool = chosen }
+pub fn choose(chosen: Tool) {
+  if not asking.is_open { @tool = chosen }
+}
 
-pub fn show_ghost(is_shown: Bool) { @shows_ghost = is_shown }
+pub fn show_ghost(is_shown: Bool) {
+  if not asking.is_open { @shows_ghost = is_shown }
+}
 
 pub fn show_help(is_shown: Bool) { @shows_help = is_shown }
 
-pub fn set_pace(chosen: Pace) { @pace = chosen }
+pub fn set_pace(chosen: Pace) {
+  if not asking.is_open { @pace = chosen }
+}
 
 pub fn ask() {
   put_down()
@@ -40,11 +48,14 @@ pub fn ask() {
 }
 
 pub fn turn_swell(chosen: Slant) {
+  if asking.is_open { return }
   @slant = chosen
   give(:turn_swell(chosen))
 }
 
-pub fn give(order: Order) { @orders.push(order) }
+pub fn give(order: Order) {
+  if not asking.is_open { @orders.push(order) }
+}
 
 pub fn take_orders() -> List<Order> {
   if @orders.is_empty() { [] } else { replace(edit @orders, []) }
@@ -53,11 +64,12 @@ pub fn take_orders() -> List<Order> {
 pub fn start_over(story: Story) {
   (@next_story, @slant) = (story, weather.usual_slant)
   @orders.clear()
+  asking.close()
 }
 
 pub fn take_story() -> Story? { @next_story.take() }
 
-fn hears(id: Int) -> Bool { @holder is none or @holder == id }
+fn hears(id: Int) -> Bool { not asking.is_open and (@holder is none or @holder == id) }
 
 pub fn point_at(id: Int, place: Vec2) {
   if @holder is none { @pressed_at = none }  // That ends a drag that the keys began.
@@ -81,6 +93,7 @@ pub fn put_down() { (@pointer, @pressed_at, @holder) = (none, none, none) }
 
 // The arrow keys start from the middle of the shore.
 pub fn nudge(step: Vec2, is_dragging: Bool) {
+  if asking.is_open { return }
   from = @pointer else shading.vec2(96, 30)
   @pressed_at = if is_dragging { @pressed_at else from } else { none }
   @pointer = tools.onto_map(from + step)

@@ -13,6 +13,7 @@ pub view Masthead(towns: [TownReport]) {
           type="checkbox"
           role="switch"
           checked={controls.shows_ghost or asking.stand_in is not none}
+          disabled={asking.is_open}
           on.change={controls.show_ghost(checked)}
         />
         "Ghost shoreline"

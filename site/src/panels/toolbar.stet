@@ -19,6 +19,7 @@ pub view Toolbar() {
         <button
           class="ghost tool-{tool.name}"
           aria-pressed={controls.tool == tool}
+          disabled={asking.is_open}
           on.click={controls.choose(tool)}
         >
           <ToolIcon tool={tool}/>

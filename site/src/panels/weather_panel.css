@@ -5,6 +5,7 @@ div { display: flex; justify-content: center; margin-top: 0.25rem; }
 input { display: block; width: 100%; min-height: 0; height: 1.3rem; margin: 0; }
 
 svg { display: block; width: 8rem; margin: auto; cursor: grab; touch-action: none; }
+svg.disabled { opacity: 0.5; cursor: default; }
 .sea { fill: #13789b; }
 .beach { fill: #ecce92; }
 .crests { stroke: #8fe6f5a0; stroke-width: 1.6; stroke-linecap: round; }

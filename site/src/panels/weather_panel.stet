@@ -1,6 +1,7 @@
 // The controls for the swell and for the passing of time.
 import icons { Icon }
 import math { pi }
+import ../asking
 import ../controls
 import ../report { Report }
 import ../rules/weather { Slant, max_slant }
@@ -17,6 +18,7 @@ pub view WeatherPanel(figures: Report) {
       min={-max_slant}
       max={max_slant}
       value={-controls.slant}
+      disabled={asking.is_open}
       on.input={controls.turn_swell((-value).clamp(-max_slant, max_slant))}
     />
     <p class="swell">{describe(controls.slant)}</p>
@@ -27,6 +29,7 @@ pub view WeatherPanel(figures: Report) {
           aria-label={pace.label}
           data-tip={pace.label}
           aria-pressed={controls.pace == pace}
+          disabled={asking.is_open}
           on.click={controls.set_pace(pace)}
         >
           match pace {
@@ -40,7 +43,7 @@ pub view WeatherPanel(figures: Report) {
         class="ghost icon small"
         aria-label="Call up a storm"
         data-tip="Call up a storm"
-        disabled={figures.is_stormy}
+        disabled={figures.is_stormy or asking.is_open}
         on.click={controls.give(:start_storm)}
       >
         <Icon name={icons.cloud_lightning}/>
@@ -60,6 +63,7 @@ view Dial() {
   <svg
     viewBox="-60 -56 120 64"
     aria-hidden="true"
+    class.disabled={asking.is_open}
     on.pointerdown={
       if event.button != 0 or (@holder is not none and @holder != event.id) { return }
       @holder = event.id
