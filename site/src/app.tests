@@ -590,10 +590,12 @@ test "every control is inside the window at any width, with a mouse or a finger"
   tab = open_blank_tab()
   if each(false, true) { tab.add_touch_screen() }
   tab.visit("/")
-  for width in 321..1200 by 20 {
-    tab.resize(width, 600)
-    for box in tab.bounding_boxes(css("button, input")) {
-      expect box.x >= 0.0 and box.x + box.width <= F64(width)
+  for width in 321..1300 by 20 {
+    for height in [600, 900] {
+      tab.resize(width, height)
+      for box in tab.bounding_boxes(css("button, input")) {
+        expect box.x >= 0.0 and box.x + box.width <= F64(width)
+      }
     }
   }
 }
@@ -676,7 +678,7 @@ fn is_within(box: BoundingBox, frame: BoundingBox) -> Bool {
 // All that's wrong with having the towns' cards in these boxes, on the page as it now is.
 fn layout_faults(tab: BrowserTab, cards: [BoundingBox]) -> List<Text> {
   map = tab.bounding_box(css("canvas"))
-  panels = tab.bounding_boxes(css(".hint, .tools, header, section"))
+  panels = tab.bounding_boxes(css(".hint, .strip, .tools, header, section"))
   var faults = List<Text>()
   for k, card in cards {
     (town, patch) = (Town.all[k], patch_under(card, map))
@@ -692,7 +694,7 @@ fn layout_faults(tab: BrowserTab, cards: [BoundingBox]) -> List<Text> {
     }
   }
 
-  for box in tab.bounding_boxes(css(".hint, .tools")) {
+  for box in tab.bounding_boxes(css(".hint, .strip, .tools")) {
     patch = patch_under(box, map)
     if patch.hides_a_building() or patch.hides_the_shore() {
       faults.push("the tools hide the coast")
@@ -701,6 +703,8 @@ fn layout_faults(tab: BrowserTab, cards: [BoundingBox]) -> List<Text> {
 
   faults
 }
+
+const sizes: List<(Int, Int)> = [(390, 800), (844, 390), (960, 600), (1280, 640), (1440, 900)]
 
 fn fit(tab: BrowserTab, size: (Int, Int)) {
   tab.resize(size.0, size.1)
@@ -712,7 +716,6 @@ fn fit(tab: BrowserTab, size: (Int, Int)) {
 test "at five sizes, the cards and the tools leave the coast in view, whoever has lost homes" {
   set_time_limit(10m)
   tab = if each(false, true) { open_touch_page() } else { open_page() }
-  sizes = [(390, 800), (844, 390), (960, 600), (1280, 640), (1440, 900)]
   for label in ["Pause", "Start over", "Middlewick tries barriers"] { tab.click(label) }
   var first_day = List<List<BoundingBox>>()
   for size in sizes {
@@ -1078,4 +1081,76 @@ test "asking twice in the middle of ten years leaves them just as they would hav
   expect tab.texts(css("dd"))[0] == "3,509,072"
   expect tab.texts(css("li strong")) == ["+35 m", "+32 m", "−58 m", "−5 m"]
   expect tab.texts(css("li small")) == ["6 homes lost (ghost: 0)"]
+}
+
+// With a finger it taps, and with a mouse it clicks.
+fn press_on(tab: BrowserTab, target: Str, is_touch: Bool) {
+  wait(600ms)  // Anything quicker could be taken for the rest of a double click.
+  if is_touch { tab.tap(target) } else { tab.click(target) }
+}
+
+// This suspect has the longest name in any story, and its rerun gives two cards a toll.
+test "at five sizes, the table fits, and the strip hides no building, shore, card or control" {
+  set_time_limit(20m)
+  is_touch = each(false, true)
+  tab = if is_touch { open_touch_page() } else { open_page() }
+  begin_paused(tab, "Middlewick tries barriers")
+  tab.click("Fast forward")
+  wait(40.5s)
+  tab.click("Pause")
+  press_on(tab, "Who took it?", is_touch)
+  wait_for_answers(tab)
+
+  var faults = List<Text>()
+  for size in sizes {
+    fit(tab, size)
+    window = BoundingBox { x: 0.0, y: 0.0, width: F64(size.0), height: F64(size.1) }
+    var found = List<Text>()
+    if not tab.bounding_boxes(css("dialog, dialog > *")).all(box => is_within(box, window)) {
+      found.push("the inquiry is cut off")
+    }
+
+    if tab.overflows_horizontally(css("dialog :is(.entries, th, td)")) {
+      found.push("the table's words don't fit")
+    }
+
+    press_on(tab, "Middlewick's barrier 3", is_touch)
+    expect tab.texts(css("li:has(small) h2")) == ["Middlewick", "Netherby"]
+    strip = tab.bounding_box(css(".strip"))
+    if not is_within(strip, window) { found.push("the strip is cut off") }
+    if tab.bounding_boxes(css(".tools, header, section")).any(panel => strip.overlaps(panel)) {
+      found.push("the strip meets a panel")
+    }
+
+    found.append(layout_faults(tab, tab.bounding_boxes(css("li"))))
+    for fault in found { faults.push("at {size.0}x{size.1} {fault}") }
+    press_on(tab, "Back", is_touch)
+  }
+
+  expect faults.join(", ") == ""
+}
+
+test "the keyboard reaches the last of many suspects, and comes back to it" {
+  set_time_limit(10m)
+  tab = open_page()
+  begin_paused(tab, "An untouched coast")
+  for k in 0..60 { click_map(tab, 3.0 + F64(k) * 2.0, 30.0) }
+  wait(200ms)
+  tab.press("w")
+  wait_for_answers(tab)
+  last = "Netherby's wall 19"
+  expect table_in(tab).size == 62
+
+  // The first two stops are "Close" and the box that scrolls.
+  for _ in 0..62 { tab.press("tab") }
+  expect tab.is_focused(last)
+  tab.press("enter")
+  expect tab.is_visible("Ghost: without {last}") and tab.is_focused("Back")
+  tab.press("enter")
+  wait(300ms)
+  expect tab.is_focused(last)
+  expect is_within(tab.bounding_box(last), tab.bounding_box(css(".entries")))
+  tab.press("escape")
+  tab.press("3")
+  expect tab.attribute("Pink sand", "aria-pressed") == "true"
 }

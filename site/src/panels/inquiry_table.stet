@@ -75,9 +75,13 @@ view Entries(asked: Inquiry) {
       has_data: false,
     )
   )
-  live table = data_table.table(lines_of(asked), line => line.name, @columns, is_paged: false)
 
-  <data_table.Table table={@table} label="Meters of beach" cards={false} class="entries pin-first">
+  // It's one long page, since a list that only draws what's in view can't give a row the focus.
+  live lines = lines_of(asked)
+  live one_page = data_table.Query { page_size: @lines.size }
+  live table = data_table.table(@lines, line => line.name, @columns, @one_page)
+
+  <data_table.Table table={@table} label="Meters of beach" cards={false} class="entries">
     view cell(line, field) {
       if Town.from_name(field) is some(town) {
         <Meters entry={line.entries.get(Int(town))}/>
