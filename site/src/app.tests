@@ -1154,3 +1154,10 @@ test "the keyboard reaches the last of many suspects, and comes back to it" {
   tab.press("3")
   expect tab.attribute("Pink sand", "aria-pressed") == "true"
 }
+
+test "Help explains the inquiry, and lists its key" {
+  tab = open_tab("/")
+  tab.press("?")
+  expect tab.has_text(css("dialog"), "“Who took it?” opens an inquiry.")
+  expect tab.has_text(css("dl.shortcuts"), "Who took it?") and tab.texts(css("kbd kbd")).has("W")
+}

@@ -21,6 +21,12 @@ pub view Help(tally: Tally, on.close) {
     <p class="key"><GhostKey/></p>
     <div class="sand"><SandFigures tally={tally}/></div>
     <p>
+      "“Who took it?” opens an inquiry. It runs the coast again from the first day without each wall, "
+      "barrier and color of sand, and shows the meters that each gave to a town or took from it. "
+      "Works help and hinder each other, so “Together” has what's left over. Choose a row, and the "
+      "ghost becomes the coast without that suspect. No day passes until you close it."
+    </p>
+    <p>
       "Try tipping colored sand east of Netherby, and watch it build the spit. Or put a barrier just "
       "offshore, and see a bar grow out to meet it. Can you leave all four towns better off?"
     </p>
