@@ -1161,3 +1161,40 @@ test "Help explains the inquiry, and lists its key" {
   expect tab.has_text(css("dialog"), "“Who took it?” opens an inquiry.")
   expect tab.has_text(css("dl.shortcuts"), "Who took it?") and tab.texts(css("kbd kbd")).has("W")
 }
+
+// The figures are those that the same reruns give one at a time, without a page.
+test "workers that share out many suspects each fill the right row, even behind the strip" {
+  set_time_limit(10m)
+  tab = open_page()
+  begin_paused(tab, "An untouched coast")
+  for x in [12, 30, 42, 56, 72, 84, 100, 114, 126] { click_map(tab, F64(x), 30.0) }
+  tab.click("Fast forward")
+  wait(4s)
+  tab.press("w")
+  expect becomes_true(1s, () => tab.count(css("tbody button:enabled")) > 0)
+  tab.click("Upton's wall")
+  wait(1s)
+  expect tab.texts(css("li strong")) == ["−1 m", "0 m", "0 m", "0 m"]
+
+  tab.press("w")
+  expect table_in(tab) == [
+    "Upton's wall | −1 | 0 | 0 | 0",
+    "Upton's wall 2 | +1 | 0 | 0 | 0",
+    "Upton's wall 3 | +2 | −1 | 0 | 0",
+    "Middlewick's wall | 0 | +1 | 0 | 0",
+    "Middlewick's wall 2 | 0 | 0 | 0 | 0",
+    "Middlewick's wall 3 | 0 | +3 | −3 | 0",
+    "Netherby's wall | 0 | 0 | 0 | 0",
+    "Netherby's wall 2 | 0 | 0 | 0 | 0",
+    "Netherby's wall 3 | 0 | 0 | +3 | −2",
+    "Together | +3 | +1 | +2 | −2",
+    "In all | +5 | +4 | +2 | −4",
+  ]
+
+  // A press anywhere on a row chooses it.
+  tab.point_at(css("tbody tr:nth-child(3)"), 600.0, 10.0)
+  wait(600ms)
+  tab.pointer_down()
+  tab.pointer_up()
+  expect tab.is_visible("Ghost: without Upton's wall 3")
+}
