@@ -116,6 +116,17 @@ pub fn Column.culprit(self) -> Culprit {
 
   var culprit = Culprit.nobody, worst = 0
   for row, meters in @meters {
+    invariant every earlier in @meters[..row] { earlier >= worst }
+    invariant match culprit {
+      :suspect(blamed, loss) => blamed < row
+        and @meters[blamed] == worst
+        and loss == -worst
+        and worst < 0
+        and every earlier in @meters[..blamed] { earlier > worst }
+      :together(_) => false
+      :nobody => worst == 0
+    }
+
     if meters < worst { (culprit, worst) = (:suspect(row, -meters), meters) }
   }
 

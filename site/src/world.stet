@@ -183,6 +183,10 @@ pub fn World.dossier(self) -> Dossier {
   claim history.made_by(result.events) is some(made)
     and identical(made.coast, @engine.comparison().real)
   claim history.swells_in(result.events) == @swells()
+  claim identical(
+    result.ghost_land,
+    Town.all.map(town => @engine.comparison().ghost.land_along(town)),
+  )
 
   homes = @buildings.filter(building => building.use == :home)
   @engine.dossier(homes.map(home => Home {

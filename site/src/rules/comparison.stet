@@ -113,6 +113,9 @@ pub fn Comparison.remove_near(edit self, place: Vec2) -> Bool {
   }
 
   position = @work_near(place) else return false
+
+  // The record names the work and not its position, and that leads back to the same one.
+  prove @works.find(@works[position]) == position
   @is_touched = true
   @events.push(:remove(@works.remove(position)))
   @real.set_covers(works.covers_of(@works))

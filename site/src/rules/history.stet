@@ -1,6 +1,7 @@
 // All that has happened to a coast, as a list of events from which it can be made again.
 import shading { Vec2 }
 import ./coast { Coast }
+import ./comparison
 import ./pile { Color }
 import ./weather { Swell }
 import ./works { Work }
@@ -15,6 +16,12 @@ pub spec fn swells_in(events: [Event]) -> [Swell] {
   events.flat_map(event => if event is :day(swell) { [swell] } else { [] })
 }
 
+pub proof fn loads_have_no_swells(events: [Event], color: Color) {
+  claim swells_in(events.filter(event => not event.is_load_of(color))) == swells_in(events)
+
+  if events.size > 0 { loads_have_no_swells(events[..events.size - 1], color) }
+}
+
 // The coast that some events have made, and the works that they've left standing on it.
 pub data Replay { coast: Coast, works: List<Work> = [] }
 
@@ -22,30 +29,53 @@ pub fn Replay.new() -> Replay { Replay { coast: Coast() } }
 
 // Removing a work that isn't there does nothing.
 pub fn Replay.play(edit self, event: Event) {
+  claim (old self).after(event) is some(later) and identical(self, later)
+
   match event {
     :day(swell) => @coast.pass_day(swell)
-    :build(work) => {
-      @works.push(work)
-      @coast.set_covers(works.covers_of(@works))
-    }
-    :remove(work) => if @works.find(work) is some(position) {
-      _ = @works.remove(position)
-      @coast.set_covers(works.covers_of(@works))
-    }
+    :build(work) => @build(work)
+    :remove(work) => @remove(work)
     :tip(place, color) => _ = @coast.tip_load(place, color)
   }
 }
 
-// The first day's coast, after each of these events and nothing else.
-pub spec fn made_by(events: [Event]) -> Replay? {
-  event = events.last() else return before_any()
-  played(try made_by(events[..events.size - 1]), event)
+fn Replay.build(edit self, work: Work) {
+  @works.push(work)
+  @coast.set_covers(works.covers_of(@works))
 }
 
-// Only claims call these two. To a proof they're none if the call wouldn't return.
-pub fn before_any() -> Replay? { Replay() }
+fn Replay.remove(edit self, work: Work) {
+  _ = @works.remove(@works.find(work) else return)
+  @coast.set_covers(works.covers_of(@works))
+}
 
-pub fn played(take replay: Replay, event: Event) -> Replay? {
-  replay.play(event)
+// The first day's coast, after each of these events and nothing else.
+pub spec fn made_by(events: [Event]) -> Replay? {
+  event = events.last() else return Replay { coast: try comparison.first_coast() }
+  (try made_by(events[..events.size - 1])).after(event)
+}
+
+pub spec fn Replay.after(self, event: Event) -> Replay? {
+  match event {
+    :day(swell) => Replay { coast: try comparison.a_day_later(@coast, swell), works: @works }
+    :build(work) => with_work(self, work)
+    :remove(work) => without_work(self, work)
+    :tip(place, color) => Replay { coast: try with_load(@coast, place, color), works: @works }
+  }
+}
+
+// Only claims call these three. To a proof they're none if the call wouldn't return.
+pub fn with_work(take replay: Replay, work: Work) -> Replay? {
+  replay.build(work)
   replay
+}
+
+pub fn without_work(take replay: Replay, work: Work) -> Replay? {
+  replay.remove(work)
+  replay
+}
+
+pub fn with_load(take coast: Coast, place: Vec2, color: Color) -> Coast? {
+  _ = coast.tip_load(place, color)
+  coast
 }

@@ -37,6 +37,7 @@ pub fn Rerun.new(take dossier: Dossier, without: Charge) -> Rerun {
 // Plays up to this many more events, and returns the share of them all that has been played.
 pub fn Rerun.advance(edit self, most: Size) -> F64 {
   claim identical(@events, old @events) and @done == min(old @done + most, @events.size)
+  claim identical(@ghost_land, old @ghost_land)
 
   for _ in 0..min(most, @events.size - @done) { @play_next() }
   if @done == @events.size { 1.0 } else { F64(@done) / F64(@events.size) }

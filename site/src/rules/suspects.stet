@@ -78,7 +78,10 @@ pub fn Charge.left_out_of(self, take events: List<Event>) -> List<Event> {
 
   match self {
     :built(position) => _ = events.remove(position)
-    :tipped(color) => events.retain(event => not event.is_load_of(color))
+    :tipped(color) => {
+      proof history.loads_have_no_swells(events, color)
+      events.retain(event => not event.is_load_of(color))
+    }
   }
 
   events
