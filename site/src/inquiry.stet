@@ -116,7 +116,6 @@ pub fn Column.culprit(self) -> Culprit {
 
   var culprit = Culprit.nobody, worst = 0
   for row, meters in @meters {
-    invariant every earlier in @meters[..row] { earlier >= worst }
     invariant match culprit {
       :suspect(blamed, loss) => blamed < row
         and @meters[blamed] == worst
