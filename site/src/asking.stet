@@ -24,12 +24,10 @@ var next_row: Size = 0
 pub var last_chosen: Size? = none
 var is_on_map = false
 
-pub live stand_in: StandIn? = if @is_on_map
-    and @last_chosen is some(row)
-    and @current is some(asked) {
-  asked.stand_in(row)
-} else {
-  none
+pub live stand_in = find_stand_in()
+
+fn find_stand_in() -> StandIn? {
+  if @is_on_map { (try @current).stand_in(try @last_chosen) } else { none }
 }
 
 // It shows the table, even if the inquiry is open already.
