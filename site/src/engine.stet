@@ -3,6 +3,7 @@
 import shading { Vec2, vec2 }
 import ./rules/comparison { Comparison }
 import ./rules/grid
+import ./rules/history { Removal }
 import ./rules/pile { Color, Pile }
 import ./rules/rerun { Dossier, Finding, Home, Rerun }
 import ./rules/sand { Tally, storm_energy }
@@ -59,7 +60,7 @@ export fn Engine.work_near(self, place: Vec2) -> Work? {
   @coasts.works[try @coasts.work_near(place)]
 }
 
-export fn Engine.remove_near(edit self, place: Vec2) -> Bool { @coasts.remove_near(place) }
+export fn Engine.remove_near(edit self, place: Vec2) -> Removal? { @coasts.remove_near(place) }
 
 export fn Engine.tip_load(edit self, place: Vec2, color: Color) -> Int {
   @coasts.tip_load(place, color)

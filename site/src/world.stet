@@ -225,7 +225,7 @@ fn World.use_tool(edit self, gesture: Gesture) {
     @build(work)
   } else if gesture.tool.tips is some(color) {
     @send_trucks(color, gesture.tipping_places())
-  } else if not @engine.remove_near(gesture.to) {
+  } else if @engine.remove_near(gesture.to) is none {
     @notices.push("There's no wall or barrier there.")
   }
 }

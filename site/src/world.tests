@@ -453,7 +453,7 @@ fn act_out(acts: [Act], skipped: [Int]) -> (World, List<List<Int>>) {
         of_works[standing[(kind, spot)].0].push(position)
       }
       :take_away(kind, spot) => if standing.swap_remove((kind, spot)) is some((number, day)) {
-        expect world.engine.remove_near(work_at(kind, spot).from)
+        expect world.engine.remove_near(work_at(kind, spot).from) is not none
         if day == world.weather.day { of_works[number].clear() }
       }
       :tip(dye, spot) => _ = world.engine.tip_load(

@@ -2,7 +2,7 @@
 import shading { Vec2 }
 import ./coast { Coast }
 import ./grid
-import ./history { Event }
+import ./history { Event, Removal }
 import ./pile { Color, Grains }
 import ./suspects { Suspect }
 import ./towns { Town }
@@ -101,25 +101,59 @@ pub fn Comparison.work_near(self, place: Vec2) -> Size? {
   @works.find(nearest)
 }
 
-// Returns false if there's nothing near that place.
-pub fn Comparison.remove_near(edit self, place: Vec2) -> Bool {
+// Returns none if there's nothing near that place.
+pub fn Comparison.remove_near(edit self, place: Vec2) -> Removal? {
   claim @swells == old @swells
   claim identical(@ghost, old @ghost) and identical(@real.sand, old @real.sand)
   claim match (old self).work_near(place) {
-    some(position) => result
+    some(position) => result is some(removal)
+      and removal.position == position
+      and identical(removal.work, (old @works)[position])
       and identical(@works, (old @works).without(position))
       and identical(@events, old @events + [:remove((old @works)[position])])
-    none => not result and identical(self, old self)
+    none => result is none and identical(self, old self)
   }
 
-  position = @work_near(place) else return false
+  position = try @work_near(place)
 
   // The record names the work and not its position, and that leads back to the same one.
   prove @works.find(@works[position]) == position
+  work = copy @works[position]
+  removal = Removal { work, position, built: history.building_of(work, @events) }
+  @remove(work)
+  removal
+}
+
+pub fn Comparison.remove(edit self, work: Work) {
+  claim @swells == old @swells and @is_touched
+  claim identical(@ghost, old @ghost) and identical(@real.sand, old @real.sand)
+  claim (old @works).find(work) is some(position)
+    and identical(@works, (old @works).without(position))
+  claim identical(@events, old @events + [:remove(work)])
+
+  position = @works.find(work) else panic("only a work that stands is removed")
   @is_touched = true
-  @events.push(:remove(@works.remove(position)))
+  @events.push(:remove(work))
+  _ = @works.remove(position)
   @real.set_covers(works.covers_of(@works))
-  true
+}
+
+// It gets its old position too, which decides how crossing works are drawn, and which of two is
+// nearest on a tie.
+pub fn Comparison.put_back(edit self, removal: Removal) {
+  require removal.position <= @works.size
+  claim @swells == old @swells
+  claim identical(@ghost, old @ghost) and identical(@real.sand, old @real.sand)
+  claim identical(
+    @works,
+    (old @works)[..removal.position] + [removal.work] + (old @works)[removal.position..],
+  )
+  claim identical(@events, old @events + [:put_back(removal)])
+
+  @is_touched = true
+  @events.push(:put_back(removal))
+  @works.insert(removal.position, removal.work)
+  @real.set_covers(works.covers_of(@works))
 }
 
 pub fn Comparison.tip_load(edit self, place: Vec2, color: Color) -> Grains {

@@ -82,8 +82,8 @@ test "removing takes away the nearest work, and leaves one that crossed it" {
   coasts.build(border_wall)
   coasts.build(Work { kind: :barrier, from: vec2(35, 28), to: vec2(50, 28) })
   expect coasts.real.covers[cell_at(42, 28)] == :wall
-  expect not coasts.remove_near(vec2(90, 30))
-  expect coasts.remove_near(vec2(43, 31))
+  expect coasts.remove_near(vec2(90, 30)) is none
+  expect coasts.remove_near(vec2(43, 31))?.work == border_wall
   expect coasts.real.covers[cell_at(42, 28)] == :barrier
   expect coasts.real.covers[cell_at(42, 40)] == :open
 }
@@ -93,9 +93,34 @@ test "removing takes the nearer of two works, and none that's more than four cel
   other = Work { kind: :wall, from: vec2(47, 48), to: vec2(47, 24) }
   coasts.build(border_wall)
   coasts.build(other)
-  expect not coasts.remove_near(vec2(51.1, 30))
+  expect coasts.remove_near(vec2(51.1, 30)) is none
   (x, left) = each((44.4, other), (44.6, border_wall), (50.9, border_wall))
-  expect coasts.remove_near(vec2(F32(x), 30)) and coasts.works == [left]
+  expect coasts.remove_near(vec2(F32(x), 30)) is not none and coasts.works == [left]
+}
+
+test "a work that's put back has its old cells and its old place in the list" {
+  var coasts = Comparison()
+  coasts.build(border_wall)
+  coasts.build(Work { kind: :barrier, from: vec2(35, 28), to: vec2(50, 28) })
+  before = copy coasts
+  removal = coasts.remove_near(vec2(42, 40)) else panic("there's a wall")
+  expect coasts.real != before.real
+  coasts.put_back(removal)
+  expect coasts.real == before.real and coasts.works == before.works
+}
+
+test "a wall that's put back is its old self, though a twin has come and gone since" {
+  var coasts = Comparison()
+  coasts.build(border_wall)
+  coasts.pass_days(1, 32)
+  first = coasts.remove_near(vec2(42, 40)) else panic("there's a wall")
+  coasts.build(border_wall)
+  coasts.pass_days(1, 32)
+  coasts.remove(border_wall)
+  coasts.put_back(first)
+  expect coasts.suspects().map(suspect => (suspect.name, suspect.is_removed))
+    == [("Upton's wall", false), ("Upton's wall 2", true)]
+  expect coasts.remove_near(vec2(42, 40)) == first
 }
 
 test "no sand gets through a slanting wall" {
@@ -143,7 +168,7 @@ test "the record of a coast makes it again, with each day's deeds in their order
   _ = coasts.tip_load(vec2(40, 35), :pink)
   coasts.build(border_wall)
   _ = coasts.tip_load(vec2(40, 35), :violet)
-  expect not coasts.remove_near(vec2(90, 30)) and coasts.remove_near(vec2(42, 30))
+  expect coasts.remove_near(vec2(90, 30)) is none and coasts.remove_near(vec2(42, 30)) is not none
   coasts.build(Work { kind: :barrier, from: vec2(35, 28), to: vec2(50, 28) })
   coasts.pass_days(3, -20)
 

@@ -8,7 +8,31 @@ import ./works { Work }
 
 // These have the places where things really happened, and not the gestures that led to them, so
 // they don't depend on how the shore lies.
-pub type Event = day(Swell) | build(Work) | remove(Work) | tip(place: Vec2, color: Color)
+pub type Event =
+  | day(Swell)
+  | build(Work)
+  | remove(Work)
+  | put_back(Removal)
+  | tip(place: Vec2, color: Color)
+
+// A work that was removed. `position` is where it was in the list of works, and `built` is where the
+// record has its building.
+pub data Removal { work: Work, position: Size, built: Size }
+
+pub fn Event.puts_back(self, built: Size) -> Bool {
+  self is :put_back(removal) and removal.built == built
+}
+
+// Where the record has the building of a work that now stands. One that was put back may be older
+// than another that has since come and gone on the very same cells.
+pub fn building_of(work: Work, events: [Event]) -> Size {
+  for position, event in reverse events {
+    if event == :build(work) { return position }
+    if event is :put_back(removal) and removal.work == work { return removal.built }
+  }
+
+  panic("a work that stands was built")
+}
 
 pub fn Event.is_load_of(self, color: Color) -> Bool { self is :tip(_, load) and load == color }
 
@@ -35,6 +59,7 @@ pub fn Replay.play(edit self, event: Event) {
     :day(swell) => @coast.pass_day(swell)
     :build(work) => @build(work)
     :remove(work) => @remove(work)
+    :put_back(removal) => @put_back(removal)
     :tip(place, color) => _ = @coast.tip_load(place, color)
   }
 }
@@ -49,6 +74,12 @@ fn Replay.remove(edit self, work: Work) {
   @coast.set_covers(works.covers_of(@works))
 }
 
+// A rerun lacks its suspect, so its list may be shorter than the real one was.
+fn Replay.put_back(edit self, removal: Removal) {
+  @works.insert(min(removal.position, @works.size), removal.work)
+  @coast.set_covers(works.covers_of(@works))
+}
+
 // The first day's coast, after each of these events and nothing else.
 pub spec fn made_by(events: [Event]) -> Replay? {
   event = events.last() else return Replay { coast: try comparison.first_coast() }
@@ -60,11 +91,12 @@ pub spec fn Replay.after(self, event: Event) -> Replay? {
     :day(swell) => Replay { coast: try comparison.a_day_later(@coast, swell), works: @works }
     :build(work) => with_work(self, work)
     :remove(work) => without_work(self, work)
+    :put_back(removal) => with_work_back(self, removal)
     :tip(place, color) => Replay { coast: try with_load(@coast, place, color), works: @works }
   }
 }
 
-// Only claims call these three. To a proof they're none if the call wouldn't return.
+// Only claims call these. To a proof they're none if the call wouldn't return.
 pub fn with_work(take replay: Replay, work: Work) -> Replay? {
   replay.build(work)
   replay
@@ -72,6 +104,11 @@ pub fn with_work(take replay: Replay, work: Work) -> Replay? {
 
 pub fn without_work(take replay: Replay, work: Work) -> Replay? {
   replay.remove(work)
+  replay
+}
+
+pub fn with_work_back(take replay: Replay, removal: Removal) -> Replay? {
+  replay.put_back(removal)
   replay
 }
 

@@ -19,10 +19,8 @@ pub fn line_up(events: [Event], tipped: [Color]) -> List<Suspect> {
   var suspects = List<Suspect>(), namesakes = Map<Text, Int>()
   for position, event in events {
     :build(work) = event else continue
-    removal = events[position..].find(:remove(work))
-    if removal is some(end) and not events[position..][..end].any(later => later is :day(_)) {
-      continue
-    }
+    life = life_of(work, position, events)
+    if not life.is_standing and not life.has_stood_a_day { continue }
 
     name = "{town_of(work).label}'s {work.kind.name}"
     namesakes.get_or_insert(name, 0) += 1
@@ -30,7 +28,7 @@ pub fn line_up(events: [Event], tipped: [Color]) -> List<Suspect> {
       name: if namesakes[name] == 1 { name } else { "{name} {namesakes[name]}" },
       charge: :built(position),
       places: [Place { from: work.from, to: work.to }],
-      is_removed: removal is not none,
+      is_removed: not life.is_standing,
     })
   }
 
@@ -45,6 +43,20 @@ pub fn line_up(events: [Event], tipped: [Color]) -> List<Suspect> {
   }
 
   suspects
+}
+
+data Life { is_standing: Bool = true, has_stood_a_day: Bool = false }
+
+// What has become of the work that was built at that position.
+fn life_of(work: Work, built: Size, events: [Event]) -> Life {
+  var life = Life {}
+  for event in events[built..] {
+    if event is :day(_) and life.is_standing { life.has_stood_a_day = true }
+    if event == :remove(work) { life.is_standing = false }
+    if event.puts_back(built) { life.is_standing = true }
+  }
+
+  life
 }
 
 // Unlike `towns.town_at`, this gives a boundary to the western town.
@@ -69,7 +81,10 @@ fn spots_of(color: Color, events: [Event]) -> List<Place> {
 pub fn Charge.left_out_of(self, take events: List<Event>) -> List<Event> {
   require self is not :built(position) or (position < events.size and events[position] is :build(_))
   claim match self {
-    :built(position) => identical(result, (old events).without(position))
+    :built(position) => identical(
+      result,
+      (old events).without(position).filter(event => not event.puts_back(position)),
+    )
     :tipped(color) => identical(result, (old events).filter(event => not event.is_load_of(color)))
   }
 
@@ -77,7 +92,10 @@ pub fn Charge.left_out_of(self, take events: List<Event>) -> List<Event> {
   claim history.swells_in(result) == history.swells_in(old events)
 
   match self {
-    :built(position) => _ = events.remove(position)
+    :built(position) => {
+      _ = events.remove(position)
+      events.retain(event => not event.puts_back(position))
+    }
     :tipped(color) => {
       proof history.loads_have_no_swells(events, color)
       events.retain(event => not event.is_load_of(color))

@@ -48,6 +48,29 @@ test "a removed work is a suspect, unless no day passed while it stood" {
     == ["Upton's wall, removed", "Upton's wall 2"]
 }
 
+fn put_back(work: Work, built: Size) -> Event {
+  :put_back(history.Removal { work, position: 0, built })
+}
+
+test "a work that's put back is the suspect that it was, if it stands or ever stood for a day" {
+  (build, remove, back) = (Event.build(wall(10)), Event.remove(wall(10)), put_back(wall(10), 0))
+  expect names_in([build, day, remove, back]) == ["Upton's wall"]
+  expect names_in([build, remove, day, back]) == ["Upton's wall"]
+  expect names_in([build, remove, day, back, remove]) == []
+  expect names_in([build, remove, back, day, remove]) == ["Upton's wall, removed"]
+  expect names_in([build, day, remove, build, remove, back]) == ["Upton's wall"]
+}
+
+test "a work that's left out is never put back, but its twin is" {
+  (build, remove) = (Event.build(wall(10)), Event.remove(wall(10)))
+  (first_back, second_back) = (put_back(wall(10), 0), put_back(wall(10), 3))
+  events: List<Event> = [build, day, remove, build, remove, second_back, day, remove, first_back]
+  expect line_up(events, []).map(suspect => suspect.charge.left_out_of(events)) == [
+    [day, remove, build, remove, second_back, day, remove],
+    [build, day, remove, remove, day, remove, first_back],
+  ]
+}
+
 test "each color that was tipped is one suspect, after the works and in a fixed order" {
   var coasts = Comparison()
   for (x, color) in [(90, Color.orange), (60, :pink), (70, :pink), (60, :pink)] {
