@@ -4,6 +4,7 @@ import shading { Vec2, vec2 }
 import ./rules/comparison { Comparison }
 import ./rules/grid
 import ./rules/history { Removal }
+import ./rules/lots { Lot }
 import ./rules/pile { Color, Pile }
 import ./rules/rerun { Dossier, Finding, Home, Rerun }
 import ./rules/sand { Tally, storm_energy }
@@ -62,9 +63,7 @@ export fn Engine.work_near(self, place: Vec2) -> Work? {
 
 export fn Engine.remove_near(edit self, place: Vec2) -> Removal? { @coasts.remove_near(place) }
 
-export fn Engine.tip_load(edit self, place: Vec2, color: Color) -> Int {
-  @coasts.tip_load(place, color)
-}
+export fn Engine.tip_load(edit self, place: Vec2, lot: Lot) -> Int { @coasts.tip_load(place, lot) }
 
 // It has the waves that the real coast last had. Given a swell, it has those that this would make
 // there now instead, which are only for show.
@@ -134,7 +133,7 @@ export fn Hearing.finding(self) -> Finding? { @rerun.finding() }
 test "a snapshot shows tipped sand in its own color, and only on the real coast" {
   color = each(Color.pink, Color.violet, Color.orange)
   var started = start()
-  _ = started.tip_load(vec2(100, 10), color)
+  _ = started.tip_load(vec2(100, 10), Lot { color })
   (seen, island) = (started.snapshot(), grid.cell_at(100, 10))
   expect [seen.pink[island], seen.violet[island], seen.orange[island]]
     == [Color.pink, :violet, :orange].map(dye => if dye == color { F32(1) } else { 0 })

@@ -5,6 +5,7 @@ import ./engine { Engine, Snapshot }
 import ./report { Report, TownReport }
 import ./rules/coast
 import ./rules/history
+import ./rules/lots { Lot }
 import ./rules/pile { Color }
 import ./rules/grid
 import ./rules/rerun { Dossier, Home }
@@ -331,7 +332,7 @@ fn World.drive_trucks(edit self, seconds: F32) {
     invariant has_tipped or identical(@engine, old @engine)
 
     if truck.drive(seconds) {
-      if @engine.tip_load(truck.destination(), truck.color) < coast.load {
+      if @engine.tip_load(truck.destination(), Lot { color: truck.color }) < coast.load {
         @notices.push(
           "A truck had no room to tip all its sand, so the rest goes back to the quarry."
         )

@@ -78,7 +78,10 @@ test "loads that are on their way only use up their own color" {
 // others have 420.
 test "each town's card has its own gain, to the nearest meter" {
   var world = World()
-  for x in [50, 90, 98, 106, 114, 150] { _ = world.engine.tip_load(vec2(F32(x), 10), :pink) }
+  for x in [50, 90, 98, 106, 114, 150] {
+    _ = world.engine.tip_load(vec2(F32(x), 10), Lot { color: :pink })
+  }
+
   world.take_snapshot()
   expect world.report().towns.map(card => card.gain) == [0, 3, 11, 2]
 }
@@ -456,10 +459,9 @@ fn act_out(acts: [Act], skipped: [Int]) -> (World, List<List<Int>>) {
         expect world.engine.remove_near(work_at(kind, spot).from) is not none
         if day == world.weather.day { of_works[number].clear() }
       }
-      :tip(dye, spot) => _ = world.engine.tip_load(
-        vec2(59 + 3 * F32(Int(spot)), 36),
-        if dye == :pink { :pink } else { :orange },
-      )
+      :tip(dye, spot) => _ = world.engine.tip_load(vec2(59 + 3 * F32(Int(spot)), 36), Lot {
+        color: if dye == :pink { :pink } else { :orange },
+      })
       :days(slant) => {
         world.obey(:turn_swell(slant))
         world.pass_days(4)
@@ -515,8 +517,8 @@ test "a rerun keeps a rebuilt wall, one that stood for no days, and the loads th
 test "a load that found no room is still tipped in a rerun that has room for it" {
   var world = World()
   place = vec2(70, 50)
-  while world.engine.tip_load(place, :pink) > 0 {}
-  expect world.engine.tip_load(place, :violet) == 0
+  while world.engine.tip_load(place, Lot { color: :pink }) > 0 {}
+  expect world.engine.tip_load(place, Lot { color: :violet }) == 0
   [pink] = world.suspects() else panic("no violet sand was tipped")
   quarry = copy world.rerun_without(pink).replay.coast.sand.quarry
   expect quarry.pink == quarry.orange and quarry.violet < quarry.orange

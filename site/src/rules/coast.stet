@@ -3,8 +3,9 @@ import shading { Vec2 }
 import ./drift
 import ./geography
 import ./grid { Cell, Side, cell_count }
+import ./lots { Delivery, Layer, Lot }
 import ./pile { Color, Grains, Pile }
-import ./sand { Haul, Sand, allowance }
+import ./sand { Haul, Sand, Source, allowance }
 import ./towns { Town }
 import ./waves { Cover, Waves }
 import ./weather { Swell }
@@ -16,11 +17,13 @@ pub const load = 12 * pile.full
 const load_reach = 14
 const quarry_stock = 60 * load
 
+// `deliveries` has each lot that has been tipped and not taken back.
 pub type Coast {
   pub readonly sand: Sand,
   pub readonly covers: List<Cover>,
   pub readonly waves: Waves,
   pub readonly days: Int = 0,
+  pub readonly deliveries: Map<Lot, Delivery> = Map(),
 }
   claim @covers.size == cell_count
 
@@ -89,9 +92,9 @@ pub fn Coast.set_covers(edit self, take covers: List<Cover>) {
 // Tips a load of sand from the quarry, which fills the nearest cells that have room and aren't
 // behind a wall. Returns how much was tipped, which is less than a load if there was no room for it
 // or the quarry ran out.
-pub fn Coast.tip_load(edit self, place: Vec2, color: Color) -> Grains {
+pub fn Coast.tip_load(edit self, place: Vec2, lot: Lot) -> Grains {
   claim @sand.supply == old @sand.supply and result <= load
-  claim @sand.quarry.count(color) == (old @sand).quarry.count(color) - result
+  claim @sand.quarry.count(lot.color) == (old @sand).quarry.count(lot.color) - result
   claim @days == old @days and @waves.swell == old @waves.swell
 
   // None goes under a wall. No cell loses any sand, or is heaped above the top of the beach.
@@ -101,13 +104,44 @@ pub fn Coast.tip_load(edit self, place: Vec2, color: Color) -> Grains {
       and before.total() <= after.total() <= max(before.total(), pile.full)
   }
 
-  var tipped: Grains = 0
+  var tipped: Grains = 0, layers = List<Layer>()
   for cell in grid.cells_around(place, load_reach) {
     if @covers[cell] == :wall or @runs_into_wall(place, grid.center_of(cell)) { continue }
-    tipped += @sand.fill(cell, color, load - tipped)
+    grains = @sand.fill(cell, lot.color, load - tipped)
+    if grains > 0 { layers.push(Layer { cell, grains }) }
+    tipped += grains
   }
 
+  edit delivery = @deliveries.get_or_insert(lot, Delivery {})
+  delivery.spots.push(place)
+  delivery.layers.append(layers)
   tipped
+}
+
+// Takes all that a lot's trucks have tipped back to the quarry. Grains of one color can't be told
+// apart, so any that the waves have moved are made up from the nearest that there are.
+pub fn Coast.take_back(edit self, lot: Lot) {
+  delivery = @deliveries.swap_remove(lot) else return
+  var owed = delivery.grains()
+  for layer in delivery.layers {
+    owed -= @sand.dig(:cell(layer.cell), lot.color, layer.grains)
+  }
+
+  if owed == 0 { return }
+  for source in @sources_of(lot.color, delivery) { owed -= @sand.dig(source, lot.color, owed) }
+}
+
+// Everywhere that has sand of a color, with the nearest to a delivery first. The ground under walls
+// comes last, since what lies there was usually buried before that delivery was made.
+fn Coast.sources_of(self, color: Color, delivery: Delivery) -> List<Source> {
+  everywhere = List.filled_by(cell_count, cell => Source.cell(cell)) + [:past_ends]
+  everywhere
+    .filter(source => @sand.count_at(source, color) > 0)
+    .sorted_by(source => (@is_walled(source), delivery.distance_to(source)))
+}
+
+fn Coast.is_walled(self, source: Source) -> Bool {
+  source is :cell(cell) and @covers[cell] == :wall
 }
 
 // Whether a straight line goes from open ground into a wall. One that starts on a wall may leave it

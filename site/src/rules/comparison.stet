@@ -3,20 +3,23 @@ import shading { Vec2 }
 import ./coast { Coast }
 import ./grid
 import ./history { Event, Removal }
+import ./lots { Lot }
 import ./pile { Color, Grains }
 import ./suspects { Suspect }
 import ./towns { Town }
 import ./weather { Swell }
 import ./works { Work }
 
-// `events` has all that has happened to the real coast. `swells` has the swell of each day so far,
-// and only proofs keep it.
+// `events` has all that has happened to the real coast. `washed` has the colors that have been out
+// of the quarry while a day passed. `swells` has the swell of each day so far, and only proofs keep
+// it.
 pub type Comparison {
   pub readonly real: Coast,
   pub readonly ghost: Coast,
   pub readonly works: List<Work> = [],
   pub readonly is_touched: Bool = false,
   pub readonly events: List<Event> = [],
+  pub readonly washed: List<Color> = [],
   pub readonly swells: ProofOnly<List<Swell>> = proof_only([]),
 }
   // The ghost is the very coast that the swells of all the days so far would have made alone.
@@ -77,6 +80,7 @@ pub fn Comparison.pass_day(edit self, swell: Swell) {
   claim a_day_later(old @real, swell) is some(later) and identical(@real, later)
   claim @keeps_ground_under_walls(old @real)
 
+  @washed = @colors_tipped()
   @real.pass_day(swell)
   @ghost.pass_day(swell)
   @events.push(:day(swell))
@@ -156,20 +160,33 @@ pub fn Comparison.put_back(edit self, removal: Removal) {
   @real.set_covers(works.covers_of(@works))
 }
 
-pub fn Comparison.tip_load(edit self, place: Vec2, color: Color) -> Grains {
+pub fn Comparison.tip_load(edit self, place: Vec2, lot: Lot) -> Grains {
   claim @swells == old @swells
   claim identical(@ghost, old @ghost) and identical(@works, old @works)
   claim @keeps_ground_under_walls(old @real)
-  claim identical(@events, old @events + [:tip(place, color)])
+  claim identical(@events, old @events + [:tip(place, lot)])
 
   @is_touched = true
-  @events.push(:tip(place, color))
-  @real.tip_load(place, color)
+  @events.push(:tip(place, lot))
+  @real.tip_load(place, lot)
 }
 
-pub fn Comparison.suspects(self) -> List<Suspect> {
+pub fn Comparison.take_back(edit self, lot: Lot) {
+  claim @swells == old @swells and @is_touched
+  claim identical(@ghost, old @ghost) and identical(@works, old @works)
+  claim identical(@events, old @events + [:take_back(lot)])
+
+  @is_touched = true
+  @events.push(:take_back(lot))
+  @real.take_back(lot)
+}
+
+pub fn Comparison.suspects(self) -> List<Suspect> { suspects.line_up(@events, @colors_tipped()) }
+
+// Sand that was taken back before a day passed doesn't count.
+fn Comparison.colors_tipped(self) -> List<Color> {
   (left, stock) = (@real.sand.quarry, @ghost.sand.quarry)
-  suspects.line_up(@events, Color.all.filter(color => left.count(color) < stock.count(color)))
+  Color.all.filter(color => left.count(color) < stock.count(color) or @washed.has(color))
 }
 
 // How many meters wider a town's shore is than the ghost's, on average. A loss is negative.

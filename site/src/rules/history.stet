@@ -2,6 +2,7 @@
 import shading { Vec2 }
 import ./coast { Coast }
 import ./comparison
+import ./lots { Lot }
 import ./pile { Color }
 import ./weather { Swell }
 import ./works { Work }
@@ -13,10 +14,11 @@ pub type Event =
   | build(Work)
   | remove(Work)
   | put_back(Removal)
-  | tip(place: Vec2, color: Color)
+  | tip(place: Vec2, lot: Lot)
+  | take_back(Lot)
 
-// A work that was removed. `position` is where it was in the list of works, and `built` is where the
-// record has its building.
+// A work that was removed. `position` is where it was in the list of works, and `built` is where
+// the record has its building.
 pub data Removal { work: Work, position: Size, built: Size }
 
 pub fn Event.puts_back(self, built: Size) -> Bool {
@@ -34,7 +36,7 @@ pub fn building_of(work: Work, events: [Event]) -> Size {
   panic("a work that stands was built")
 }
 
-pub fn Event.is_load_of(self, color: Color) -> Bool { self is :tip(_, load) and load == color }
+pub fn Event.is_load_of(self, color: Color) -> Bool { self is :tip(_, lot) and lot.color == color }
 
 pub spec fn swells_in(events: [Event]) -> [Swell] {
   events.flat_map(event => if event is :day(swell) { [swell] } else { [] })
@@ -51,7 +53,7 @@ pub data Replay { coast: Coast, works: List<Work> = [] }
 
 pub fn Replay.new() -> Replay { Replay { coast: Coast() } }
 
-// Removing a work that isn't there does nothing.
+// Removing a work that isn't there does nothing, and nor does taking back a lot that never came.
 pub fn Replay.play(edit self, event: Event) {
   claim (old self).after(event) is some(later) and identical(self, later)
 
@@ -60,7 +62,8 @@ pub fn Replay.play(edit self, event: Event) {
     :build(work) => @build(work)
     :remove(work) => @remove(work)
     :put_back(removal) => @put_back(removal)
-    :tip(place, color) => _ = @coast.tip_load(place, color)
+    :tip(place, lot) => _ = @coast.tip_load(place, lot)
+    :take_back(lot) => @coast.take_back(lot)
   }
 }
 
@@ -92,7 +95,8 @@ pub spec fn Replay.after(self, event: Event) -> Replay? {
     :build(work) => with_work(self, work)
     :remove(work) => without_work(self, work)
     :put_back(removal) => with_work_back(self, removal)
-    :tip(place, color) => Replay { coast: try with_load(@coast, place, color), works: @works }
+    :tip(place, lot) => Replay { coast: try with_load(@coast, place, lot), works: @works }
+    :take_back(lot) => Replay { coast: try without_lot(@coast, lot), works: @works }
   }
 }
 
@@ -112,7 +116,12 @@ pub fn with_work_back(take replay: Replay, removal: Removal) -> Replay? {
   replay
 }
 
-pub fn with_load(take coast: Coast, place: Vec2, color: Color) -> Coast? {
-  _ = coast.tip_load(place, color)
+pub fn with_load(take coast: Coast, place: Vec2, lot: Lot) -> Coast? {
+  _ = coast.tip_load(place, lot)
+  coast
+}
+
+pub fn without_lot(take coast: Coast, lot: Lot) -> Coast? {
+  coast.take_back(lot)
   coast
 }

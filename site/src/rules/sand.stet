@@ -180,6 +180,32 @@ pub fn Sand.fill(edit self, cell: Cell, color: Color, most: Grains) -> Grains {
   load.total()
 }
 
+// Where sand can lie once it has left the quarry.
+pub type Source = cell(Cell) | past_ends
+
+pub fn Sand.count_at(self, source: Source, color: Color) -> Grains {
+  match source {
+    :cell(cell) => @cells[cell].count(color)
+    :past_ends => @past_ends.count(color)
+  }
+}
+
+// Takes sand of one color back to the quarry, and returns how much there was to take.
+pub fn Sand.dig(edit self, source: Source, color: Color, most: Grains) -> Grains {
+  load = match source {
+    :cell(cell) => @cells[cell].pick(color, most)
+    :past_ends => @past_ends.pick(color, most)
+  }
+
+  match source {
+    :cell(cell) => @cells[cell].remove(load)
+    :past_ends => @past_ends.remove(load)
+  }
+
+  @quarry.add(load)
+  load.total()
+}
+
 // The beaches include the sandy ground that the towns stand on.
 pub data Tally {
   beaches: Grains = 0,

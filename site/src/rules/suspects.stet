@@ -14,7 +14,7 @@ pub data Place { from: Vec2, to: Vec2 }
 
 pub data Suspect { name: Text, charge: Charge, places: List<Place>, is_removed: Bool = false }
 
-// `tipped` has the colors of which any sand has left the quarry.
+// `tipped` has the colors of which any sand is out of the quarry, or ever was for a day.
 pub fn line_up(events: [Event], tipped: [Color]) -> List<Suspect> {
   var suspects = List<Suspect>(), namesakes = Map<Text, Int>()
   for position, event in events {
@@ -65,19 +65,23 @@ fn town_of(work: Work) -> Town {
   Town.all.first_where(town => middle <= F32(town.east)) else :last_haven
 }
 
+// A load that was taken back before a day passed has no spot.
 fn spots_of(color: Color, events: [Event]) -> List<Place> {
   var spots = List<Place>()
-  for event in events {
-    :tip(place, load) = event else continue
+  for position, event in events {
+    :tip(place, lot) = event else continue
     spot = Place { from: place, to: place }
-    if load == color and not spots.has(spot) { spots.push(spot) }
+    next = events[position..].first_where(later => later is :day(_) or later == :take_back(lot))
+    if lot.color == color and next is not some(:take_back(_)) and not spots.has(spot) {
+      spots.push(spot)
+    }
   }
 
   spots
 }
 
 // A work's removal can stay, since it finds nothing to remove: the world never lets two works that
-// are just alike stand at once.
+// are just alike stand at once. Nor does the undoing of a color's loads find anything to take.
 pub fn Charge.left_out_of(self, take events: List<Event>) -> List<Event> {
   require self is not :built(position) or (position < events.size and events[position] is :build(_))
   claim match self {

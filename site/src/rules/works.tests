@@ -1,6 +1,7 @@
 import shading { vec2 }
 import ./coast { Coast }
 import ./grid { Side, cell_at, center_of }
+import ./lots { Lot }
 
 // A place on the map, in tenths of a cell.
 data Spot { x: Int, y: Int } where 0 <= x <= 1920 and 0 <= y <= 800
@@ -49,7 +50,9 @@ test "no load is tipped through a wall, at any angle" (end: Spot, east: Offset, 
   place = middle + vec2(F32(east), F32(south)) / 10
   var shore = Coast()
   shore.set_covers(covers_of([Work { kind: :wall, from, to }]))
-  for _ in 0..6 { expect shore.tip_load(place, :pink) == coast.load }
+  for _ in 0..6 {
+    expect shore.tip_load(place, Lot { color: :pink }) == coast.load
+  }
 
   // A truck that stands on the wall itself can tip on both sides.
   if shore.covers[grid.cell_under(place)] == :wall { return }
