@@ -63,7 +63,13 @@ export fn Engine.work_near(self, place: Vec2) -> Work? {
 
 export fn Engine.remove_near(edit self, place: Vec2) -> Removal? { @coasts.remove_near(place) }
 
+export fn Engine.remove(edit self, work: Work) { @coasts.remove(work) }
+
+export fn Engine.put_back(edit self, removal: Removal) { @coasts.put_back(removal) }
+
 export fn Engine.tip_load(edit self, place: Vec2, lot: Lot) -> Int { @coasts.tip_load(place, lot) }
+
+export fn Engine.take_back(edit self, lot: Lot) { @coasts.take_back(lot) }
 
 // It has the waves that the real coast last had. Given a swell, it has those that this would make
 // there now instead, which are only for show.

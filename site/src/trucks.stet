@@ -2,7 +2,7 @@
 import shading { Vec2 }
 import ./engine { Snapshot, waterline }
 import ./rules/grid { Cell, Side }
-import ./rules/pile { Color }
+import ./rules/lots { Lot }
 import ./streets
 
 const cells_a_second = 13
@@ -11,11 +11,15 @@ const cells_a_second = 13
 const tipping_cells = 5
 
 // `driven` counts steps of the route, on the way out and then on the way back.
-pub type Truck { pub readonly color: Color, route: List<Vec2>, driven: F32 = 0 }
-  where route.size > 0
+pub type Truck {
+  pub readonly lot: Lot,
+  route: List<Vec2>,
+  driven: F32 = 0,
+  has_turned_back: Bool = false,
+} where route.size > 0
 
 // The truck goes to the nearest bit of shore that it can reach over dry land, if there is any.
-pub fn send(color: Color, toward: Vec2, coast: Snapshot) -> Truck? {
+pub fn send(lot: Lot, toward: Vec2, coast: Snapshot) -> Truck? {
   came_from = tracks_from_road(coast)
   shore = came_from.keys().filter(cell => is_by_water(cell, coast))
   var cell = try shore.min_by(edge => (grid.center_of(edge) - toward).length())
@@ -26,7 +30,7 @@ pub fn send(color: Color, toward: Vec2, coast: Snapshot) -> Truck? {
   }
 
   route.append(approach(grid.center_of(cell), coast))
-  Truck { color, route: route.reversed() }
+  Truck { lot, route: route.reversed() }
 }
 
 fn is_by_water(cell: Cell, coast: Snapshot) -> Bool {
@@ -65,19 +69,31 @@ fn approach(turning: Vec2, coast: Snapshot) -> List<Vec2> {
 
 // Returns true at the moment when the truck arrives.
 pub fn Truck.drive(edit self, seconds: F32) -> Bool {
-  was_loaded = @is_loaded()
+  was_due = @is_due()
   @driven += seconds * cells_a_second
-  was_loaded and not @is_loaded()
+  was_due and not @is_due()
 }
 
-pub fn Truck.is_loaded(self) -> Bool { @driven < F32(@route.size) }
+// One that's on its way out turns round where it is, and keeps its load.
+pub fn Truck.turn_back(edit self) {
+  if @is_due() {
+    (@driven, @has_turned_back) = (@round_trip() - @driven, true)
+  }
+}
+
+// Whether it's still going to tip.
+pub fn Truck.is_due(self) -> Bool { not @has_turned_back and @driven < F32(@route.size) }
+
+pub fn Truck.is_loaded(self) -> Bool { @is_due() or @has_turned_back }
 
 pub fn Truck.has_left(self) -> Bool { @progress() < 0 }
 
 pub fn Truck.destination(self) -> Vec2 { @route[@route.size - 1] }
 
 // How far along its route it is.
-pub fn Truck.progress(self) -> F32 { min(@driven, F32(@route.size) * 2 + tipping_cells - @driven) }
+pub fn Truck.progress(self) -> F32 { min(@driven, @round_trip() - @driven) }
+
+fn Truck.round_trip(self) -> F32 { F32(@route.size) * 2 + tipping_cells }
 
 pub fn Truck.place(self) -> Vec2 { @place_at(@progress()) }
 

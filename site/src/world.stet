@@ -18,6 +18,7 @@ import ./rules/works { Work }
 import ./stories { Story }
 import ./tools { Gesture }
 import ./trucks { Truck }
+import ./undo { Step }
 
 // `swing` is how quickly the crests on the screen turn to follow the swell.
 pub table Pace | label: Str     | days_a_second: F32 | swing: F32 {
@@ -30,11 +31,11 @@ pub table Pace | label: Str     | days_a_second: F32 | swing: F32 {
 const days_between_notes = 60
 const notes_kept = 120
 
-pub type Order = use_tool(Gesture) | turn_swell(Slant) | start_storm
+pub type Order = use_tool(Gesture) | undo | turn_swell(Slant) | start_storm
 
 // `time` is in the viewer's seconds. `shown_slant` follows the swell smoothly, so that the waves on
 // the screen swing round and don't jump. `is_paused` lasts until the next day passes, so that the
-// waves from before a pause never come back.
+// waves from before a pause never come back. `steps` has what can be undone, with the latest last.
 pub type World {
   engine: Engine,
   pub readonly snapshot: Snapshot,
@@ -48,6 +49,8 @@ pub type World {
   days_owed: F32 = 0,
   past_gains: List<List<F32>> = [],
   notices: List<Text> = [],
+  steps: List<Step> = [],
+  lots_sent: Int = 0,
 }
   // The coasts have had one swell for each of the weather's days.
   claim @engine.comparison().swells.size == @weather.day
@@ -117,6 +120,7 @@ pub fn World.from_story(story: Story) -> World {
     world.obey(:use_tool(gesture))
   }
 
+  world.steps.clear()  // A story's own works and trucks can't be undone.
   world
 }
 
@@ -135,6 +139,8 @@ pub fn World.opening() -> World {
 
 // What the viewer should be told, since the last time that this was called.
 pub fn World.take_notices(edit self) -> List<Text> { replace(edit @notices, []) }
+
+pub fn World.can_undo(self) -> Bool { not @steps.is_empty() }
 
 pub fn World.swell_heading(self) -> Vec2 { waves.heading_of(@shown_slant) }
 
@@ -201,9 +207,9 @@ pub fn World.dossier(self) -> Dossier {
 pub fn World.obey(edit self, order: Order) {
   claim @swells() == old @swells() and @is_up_to_date() and @has_weathered(old @buildings)
 
-  // A tool can't change the weather, and the weather's controls can't change either coast.
+  // A tool or its undoing can't change the weather, and the weather's controls can't change either coast.
   claim match order {
-    :use_tool(_) => @weather == old @weather
+    :use_tool(_) | :undo => @weather == old @weather
     :turn_swell(slant) => @weather.slant == slant and identical(@engine, old @engine)
     :start_storm => @weather.is_stormy() and identical(@engine, old @engine)
   }
@@ -214,6 +220,7 @@ pub fn World.obey(edit self, order: Order) {
 
   match order {
     :use_tool(gesture) => @use_tool(gesture)
+    :undo => @undo()
     :turn_swell(slant) => @weather.slant = slant
     :start_storm => @weather.start_storm()
   }
@@ -226,7 +233,9 @@ fn World.use_tool(edit self, gesture: Gesture) {
     @build(work)
   } else if gesture.tool.tips is some(color) {
     @send_trucks(color, gesture.tipping_places())
-  } else if @engine.remove_near(gesture.to) is none {
+  } else if @engine.remove_near(gesture.to) is some(removal) {
+    @steps.push(:removed(removal))
+  } else {
     @notices.push("There's no wall or barrier there.")
   }
 }
@@ -238,20 +247,44 @@ fn World.build(edit self, work: Work) {
     @notices.push("There's already a {work.kind.name} there.")
   } else {
     @engine.build(work)
+    @steps.push(:built(work))
   }
 }
 
 // A load stays in the quarry's books until it's tipped, so a truck holds no sand of its own.
 fn World.send_trucks(edit self, color: Color, places: [Vec2]) {
+  lot = Lot { color, number: @lots_sent }
   for place in places {
-    promised = @trucks.count(truck => truck.color == color and truck.is_loaded()) * coast.load
+    promised = @trucks.count(truck => truck.lot.color == color and truck.is_due()) * coast.load
     if @snapshot.quarry.count(color) <= promised {
       @notices.push("The quarry has no more {color.name} sand.")
-      return
+      break
     }
 
-    if trucks.send(color, place, @snapshot) is some(truck) { @trucks.push(truck) }
+    if trucks.send(lot, place, @snapshot) is some(truck) { @trucks.push(truck) }
   }
+
+  if @trucks.any(truck => truck.lot == lot) {
+    @steps.push(:sent(lot))
+    @lots_sent += 1
+  }
+}
+
+fn World.undo(edit self) {
+  step = @steps.pop() else return
+  match step {
+    :built(work) => @engine.remove(work)
+    :removed(removal) => @engine.put_back(removal)
+    :sent(lot) => {
+      for edit truck in @trucks {
+        if truck.lot == lot { truck.turn_back() }
+      }
+
+      @engine.take_back(lot)
+    }
+  }
+
+  @notices.push(step.notice())
 }
 
 // ## Time
@@ -332,7 +365,7 @@ fn World.drive_trucks(edit self, seconds: F32) {
     invariant has_tipped or identical(@engine, old @engine)
 
     if truck.drive(seconds) {
-      if @engine.tip_load(truck.destination(), Lot { color: truck.color }) < coast.load {
+      if @engine.tip_load(truck.destination(), truck.lot) < coast.load {
         @notices.push(
           "A truck had no room to tip all its sand, so the rest goes back to the quarry."
         )

@@ -15,7 +15,7 @@ pub type Shape = truck | parasol | dinghy | yacht | gull
 pub data Prop { shape: Shape, place: Vec2, heading: Vec2, size: F32, color: Rgb, lift: F32 = 0.35 }
 
 pub fn of_truck(truck: Truck) -> Prop {
-  dyes = match truck.color {
+  dyes = match truck.lot.color {
     :pink => vec3(1, 0, 0)
     :violet => vec3(0, 1, 0)
     else => vec3(0, 0, 1)
