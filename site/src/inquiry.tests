@@ -151,3 +151,32 @@ test "sand instead of stone takes nobody's beach" {
     == ["Pink sand: +7, +3, 0, 0", "Violet sand: 0, +1, +15, 0", "Orange sand: +2, +11, +2, 0"]
   expect asked.answers() == Town.all.map(town => "Nobody took {town.label}'s beach.")
 }
+
+// ## Undo
+
+test "Upton's wall that's removed and put back is the same suspect, and has the same future" {
+  set_time_limit(20m)
+  var world = World.opening(), left_alone = World.opening()
+  click(edit world, :remove, 42, 30)
+  world.obey(:undo)
+  expect world.snapshot == left_alone.snapshot and not world.can_undo()
+  expect ask(world).lines() == ask(left_alone).lines()
+  expect ask(world).lines()[0] == "Upton's wall: +5, −3, 0, 0"
+
+  play_to(edit world, 3650)
+  play_to(edit left_alone, 3650)
+  expect world.report().towns.map(card => card.gain) == [58, -46, -16, -1]
+  expect world.snapshot == left_alone.snapshot
+}
+
+test "a wall that's undone after a year is a removed suspect, and what it did stays done" {
+  set_time_limit(2m)
+  var world = World()
+  world.obey(:use_tool(Gesture { tool: :wall, from: vec2(42, 51), to: vec2(42, 18) }))
+  play_to(edit world, 360)
+  figures = world.report()
+  world.obey(:undo)
+  expect world.snapshot.works.is_empty() and world.report() == figures and figures.day == 360
+  expect ask(world).lines()
+    == ["Upton's wall, removed: +5, −3, 0, 0", "Together: 0, 0, 0, 0", "In all: +5, −3, 0, 0"]
+}

@@ -207,7 +207,8 @@ pub fn World.dossier(self) -> Dossier {
 pub fn World.obey(edit self, order: Order) {
   claim @swells() == old @swells() and @is_up_to_date() and @has_weathered(old @buildings)
 
-  // A tool or its undoing can't change the weather, and the weather's controls can't change either coast.
+  // A tool or its undoing can't change the weather, and the weather's controls can't change either
+  // coast.
   claim match order {
     :use_tool(_) | :undo => @weather == old @weather
     :turn_swell(slant) => @weather.slant == slant and identical(@engine, old @engine)

@@ -120,7 +120,13 @@ test "every story can be carried out in full" {
   }
 }
 
-type Deed = use(tools.Tool, Cell, Cell) | turn(Slant) | storm | watch(Pace) | start_over(Story)
+type Deed =
+  | use(tools.Tool, Cell, Cell)
+  | undo
+  | turn(Slant)
+  | storm
+  | watch(Pace)
+  | start_over(Story)
 
 // Does the deeds in a world. Beside it, a lone coast and its weather hear only of the dial, the
 // storms and the days.
@@ -129,6 +135,7 @@ fn expect_ghost_to_be_left_alone(deeds: [Deed]) {
   for deed in deeds {
     match deed {
       :use(tool, from, to) => world.drag(tool, grid.center_of(from), grid.center_of(to))
+      :undo => world.obey(:undo)
       :turn(slant) => {
         world.obey(:turn_swell(slant))
         sky.slant = slant
@@ -166,7 +173,7 @@ test "each story's ghost is left alone through trucks, a storm, the dial and sta
     :turn(10), :storm, :watch(:fast), :use(:orange, shore, shore),
     :start_over(each(Story.all)), :watch(:fast), :use(:pink, shore, shore), :storm, :watch(:fast),
     :watch(:paused), :use(:wall, shore, sea), :turn(-50), :watch(:steady), :use(:remove, sea, sea),
-    :watch(:fast),
+    :watch(:fast), :undo, :watch(:steady), :undo, :undo, :watch(:fast),
   ])
 }
 
@@ -309,6 +316,7 @@ test "a story that's chosen in a pause has its shadows on the first day" {
 fn World.do(edit self, deed: Deed) {
   match deed {
     :use(tool, from, to) => @drag(tool, grid.center_of(from), grid.center_of(to))
+    :undo => @obey(:undo)
     :turn(slant) => @obey(:turn_swell(slant))
     :storm => @obey(:start_storm)
     :watch(pace) => @step(if pace == :paused { 4 } else { 0.1 }, pace)
@@ -354,8 +362,18 @@ test "in each story, a pause shows the present waves through trucks, works, the 
   set_time_limit(2m)
   (shore, sea) = (grid.cell_at(70, 40), grid.cell_at(70, 25))
   expect_pauses_only_to_show_waves([
-    :start_over(each(Story.all)), :use(:pink, shore, shore), :watch(:paused), :storm, :watch(:fast),
-    :use(:wall, shore, sea), :turn(-50), :watch(:steady), :use(:remove, sea, sea),
+    :start_over(each(Story.all)),
+    :use(:pink, shore, shore),
+    :watch(:paused),
+    :storm,
+    :watch(:fast),
+    :use(:wall, shore, sea),
+    :turn(-50),
+    :watch(:steady),
+    :use(:remove, sea, sea),
+    :undo,
+    :undo,
+    :undo,
   ])
 }
 
@@ -417,6 +435,7 @@ type Act =
   | put(works.Kind, Spot)
   | take_away(works.Kind, Spot)
   | tip(Dye, Spot)
+  | undo
   | days(Slant)
   | storm
 
@@ -430,12 +449,12 @@ fn work_at(kind: works.Kind, spot: Spot) -> Work {
   }
 }
 
-// A world with a home in every cell near those places, in which the acts are done, except for those
-// at some positions. It also returns the positions of each suspect's acts, and keeps no record.
-fn act_out(acts: [Act], skipped: [Int]) -> (World, List<List<Int>>) {
+// A work or a load, with the positions of the acts that concern it.
+data Thing { put: Act, positions: List<Int>, is_there: Bool = true, has_seen_a_day: Bool = false }
+
+// A world with a home in every cell near those places.
+fn world_with_homes_by_spots() -> World {
   var world = World()
-  var standing = Map<(works.Kind, Spot), (Int, Int)>()
-  var of_works = List<List<Int>>()
   world.buildings = List
     .filled_by(200, k => Building {
       town: :middlewick,
@@ -444,27 +463,55 @@ fn act_out(acts: [Act], skipped: [Int]) -> (World, List<List<Int>>) {
       seed: 0,
     })
     .filter(home => world.snapshot.is_dry(home.doorstep()))
+  world
+}
+
+// That world once the acts are done, except for those at some positions. It also returns the
+// positions of each suspect's acts, and keeps no record.
+fn act_out(acts: [Act], skipped: [Int]) -> (World, List<List<Int>>) {
+  var world = world_with_homes_by_spots(), things = List<Thing>()
+
+  // The thing that each click or drag brought or took away.
+  var changed = List<Int>()
   for position, act in acts {
     if skipped.has(position) { continue }
     match act {
-      :put(kind, spot) => if not standing.has((kind, spot)) {
+      :put(kind, spot) => {
         world.build(work_at(kind, spot))
-        standing[(kind, spot)] = (of_works.size, world.weather.day)
-        of_works.push([position])
-      } else {
-        world.build(work_at(kind, spot))
-        of_works[standing[(kind, spot)].0].push(position)
+        if things.find_where(thing => thing.is_there and thing.put == act) is some(k) {
+          things[k].positions.push(position)
+        } else {
+          changed.push(things.size)
+          things.push(Thing { put: act, positions: [position] })
+        }
       }
-      :take_away(kind, spot) => if standing.swap_remove((kind, spot)) is some((number, day)) {
-        expect world.engine.remove_near(work_at(kind, spot).from) is not none
-        if day == world.weather.day { of_works[number].clear() }
+      :take_away(kind, spot) => {
+        k = things.find_where(thing => thing.is_there and thing.put == :put(kind, spot))
+          else continue
+        world.drag(:remove, work_at(kind, spot).from, work_at(kind, spot).from)
+        changed.push(k)
+        things[k].is_there = false
+        things[k].positions.push(position)
       }
-      :tip(dye, spot) => _ = world.engine.tip_load(vec2(59 + 3 * F32(Int(spot)), 36), Lot {
-        color: if dye == :pink { :pink } else { :orange },
-      })
+      :tip(dye, spot) => {
+        lot = Lot { color: if dye == :pink { :pink } else { :orange }, number: position }
+        _ = world.engine.tip_load(vec2(59 + 3 * F32(Int(spot)), 36), lot)
+        world.steps.push(:sent(lot))
+        changed.push(things.size)
+        things.push(Thing { put: act, positions: [position] })
+      }
+      :undo => {
+        world.obey(:undo)
+        edit thing = things[changed.pop() else continue]
+        thing.is_there = not thing.is_there
+        thing.positions.push(position)
+      }
       :days(slant) => {
         world.obey(:turn_swell(slant))
         world.pass_days(4)
+        for edit thing in things {
+          thing.has_seen_a_day = thing.has_seen_a_day or thing.is_there
+        }
       }
       :storm => world.obey(:start_storm)
     }
@@ -472,12 +519,11 @@ fn act_out(acts: [Act], skipped: [Int]) -> (World, List<List<Int>>) {
     world.take_snapshot()
   }
 
-  of_sand = Dye.all.map(
-    dye => List
-      .filled_by(acts.size, k => k)
-      .filter(k => acts[k] is :tip(tipped, _) and tipped == dye)
-  )
-  (world, (of_works + of_sand).filter(positions => not positions.is_empty()))
+  of_works = things.filter(thing => thing.put is :put(_, _)).map(thing => List.filled(1, thing))
+  of_sand = Dye.all.map(dye => things.filter(thing => thing.put is :tip(load, _) and load == dye))
+  suspected =
+    (of_works + of_sand).filter(group => group.any(thing => thing.is_there or thing.has_seen_a_day))
+  (world, suspected.map(group => group.flat_map(thing => thing.positions)))
 }
 
 fn expect_reruns_to_be_games_without_each_suspect(acts: [Act]) {
@@ -514,6 +560,16 @@ test "a rerun keeps a rebuilt wall, one that stood for no days, and the loads th
   ])
 }
 
+test "a rerun puts back each wall but its suspect, and takes back what was tipped in that rerun" {
+  set_time_limit(2m)
+  expect_reruns_to_be_games_without_each_suspect([
+    :storm, :put(:wall, :west), :tip(:pink, :west), :tip(:orange, :west), :undo, :days(-50),
+    :take_away(:wall, :west), :days(50), :put(:wall, :west), :tip(:pink, :middle), :days(50),
+    :take_away(:wall, :west), :undo, :days(20), :undo, :undo, :days(0), :undo, :days(20),
+    :put(:barrier, :east), :take_away(:barrier, :east), :days(20), :undo, :undo,
+  ])
+}
+
 test "a load that found no room is still tipped in a rerun that has room for it" {
   var world = World()
   place = vec2(70, 50)
@@ -532,4 +588,53 @@ test "a rerun counts a home that fell to a flood which has since gone" {
   [_, _, _, late] = world.suspects() else panic("there are four walls")
   expect world.rerun_without(late).finding()?.homes_lost
     == world.report().towns.map(card => card.homes_lost)
+}
+
+// ## Undo
+
+// A click or a drag near Middlewick, in fifteenths of a cell, and the tenths of a second that
+// follow it.
+data Slip { tool: tools.Tool, from: (u8, u8), to: (u8, u8)?, tenths: Tenths }
+
+type Tenths = Int where 0 <= it <= 20
+
+fn near_middlewick(spot: (u8, u8)) -> Vec2 { vec2(55 + F32(spot.0) / 15, 25 + F32(spot.1) / 15) }
+
+// The slips are all made in one pause, on a coast with works and drifted sand, and then undone.
+fn expect_slips_to_leave_no_trace(slips: [Slip]) {
+  var world = World.from_story(:barriers)
+  world.drag(:wall, vec2(63, 44), vec2(63, 23))
+  world.drag(:pink, vec2(58, 35), vec2(62, 35))
+  while not world.trucks.is_empty() { world.step(0.5, :paused) }
+  world.pass_days(3)
+  world.wait_paused()
+  (snapshot, suspects, steps) = (copy world.snapshot, world.suspects(), copy world.steps)
+  (figures, buildings) = (world.report(), copy world.buildings)
+  for slip in slips {
+    world.drag(slip.tool, near_middlewick(slip.from), near_middlewick(slip.to else slip.from))
+    world.step(F32(slip.tenths) / 10, :paused)
+  }
+
+  while world.steps != steps {
+    world.obey(:undo)
+    world.wait_paused()
+  }
+
+  while not world.trucks.is_empty() { world.step(0.5, :paused) }
+  expect world.snapshot == snapshot and world.suspects() == suspects
+  expect world.report() == figures and world.buildings == buildings
+}
+
+test "whatever is done and undone in a pause leaves the coast and the suspects as they were" (
+  slips: [Slip; 4],
+) {
+  set_time_limit(10m)
+  expect_slips_to_leave_no_trace(slips)
+}
+
+test "sand that's tipped where a wall was removed is taken back once that wall is back" {
+  expect_slips_to_leave_no_trace([
+    Slip { tool: :pink, from: (135, 150), to: none, tenths: 0 },
+    Slip { tool: :remove, from: (120, 225), to: none, tenths: 20 },
+  ])
 }
