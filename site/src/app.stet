@@ -29,7 +29,7 @@ view Page() {
     <Masthead towns={stage.cards}/>
     <WeatherPanel figures={stage.figures}/>
     <Ledger tally={stage.figures.tally}/>
-    <Toolbar/>
+    <Toolbar can_undo={stage.can_undo}/>
     if asking.is_open and asking.stand_in is none { <InquiryTable/> }
     if controls.shows_help {
       <Help tally={stage.figures.tally} on.close={controls.show_help(false)}/>

@@ -500,10 +500,11 @@ test "a drag on the map or the dial is its first finger's, whenever a second com
   expect tab.is_visible("Swell 45° from the east")
 }
 
-fn hold(tab: BrowserTab, key: Str, repeats: Int) {
-  tab.key_down(key)
-  for _ in 0..repeats { tab.key_repeat(key) }
-  tab.key_up(key)
+fn hold(tab: BrowserTab, chord: Str, repeats: Int) {
+  pressed = chord.split('+').list()
+  for key in pressed { tab.key_down(key) }
+  for _ in 0..repeats { tab.key_repeat(pressed[pressed.size - 1]) }
+  for key in pressed.reversed() { tab.key_up(key) }
 }
 
 test "holding Enter sends one truck" {
@@ -517,7 +518,7 @@ test "holding Enter sends one truck" {
 }
 
 test "every shortcut does the same when it's held as when it's tapped" {
-  key = each(keys.commands.map(command => Text(command.keys)))
+  key = each(keys.commands.map(command => command.keys.replace("mod", "ctrl")))
   (tapped, held) = (open_tab("/"), open_tab("/"))
   tapped.press(key)
   hold(held, key, 1)
@@ -814,14 +815,20 @@ fn table_in(tab: BrowserTab) -> List<Text> {
   tab.texts(css("dialog tbody :is(th, td)")).chunks(5).map(cells => cells.join(" | "))
 }
 
-test "the opening page's inquiry has Upton's wall, and starting over forgets it" {
-  set_time_limit(10m)
+// No frame has come yet, so it's still day 360.
+fn open_before_first_frame() -> BrowserTab {
   tab = open_blank_tab()
   tab.add_gpu()
   tab.resize(960, 600)
   tab.set_frame_rate(10)
   tab.set_gpu_drawing(false)
   tab.visit("/")
+  tab
+}
+
+test "the opening page's inquiry has Upton's wall, and starting over forgets it" {
+  set_time_limit(10m)
+  tab = open_before_first_frame()
   tab.click("Who took it?")
   wait_for_answers(tab)
   expect tab.texts(css("dialog thead th"))
@@ -1197,4 +1204,150 @@ test "workers that share out many suspects each fill the right row, even behind 
   tab.pointer_down()
   tab.pointer_up()
   expect tab.is_visible("Ghost: without Upton's wall 3")
+}
+
+// ## Undo
+
+fn open_paused() -> BrowserTab {
+  tab = open_before_first_frame()
+  tab.click("Pause")
+  wait(400ms)
+  tab
+}
+
+fn use_at(tab: BrowserTab, tool: Str, x: F64, y: F64) {
+  tab.click(tool)
+  click_map(tab, x, y)
+  wait(200ms)
+}
+
+fn undo_by(tab: BrowserTab, key: Str) {
+  tab.press(key)
+  wait(300ms)
+}
+
+// The page has the newest first, and this has the oldest.
+fn notices_in(tab: BrowserTab) -> List<Text> {
+  tab.texts(css(".toast")).reversed().map(toast => toast.replace(" ×", ""))
+}
+
+test "the opening page has nothing to undo, even after the dial and a storm" {
+  set_time_limit(10m)
+  tab = open_paused()
+  expect tab.is_disabled("Undo")
+  undo_by(tab, "z")
+  tab.type("Swell direction", "20")
+  tab.click("Call up a storm")
+  wait(300ms)
+  expect tab.is_disabled("Undo")
+  undo_by(tab, "z")
+  draw(tab)
+  expect look(tab, 42.0, 24.0).is_stone() and notices_in(tab).is_empty()
+  expect tab.is_visible("Swell 20° from the east") and tab.is_visible("Year 1, stormy")
+}
+
+test "Upton's wall is put back as the same suspect, and an inquiry holds the button and the keys" {
+  set_time_limit(10m)
+  tab = open_paused()
+  use_at(tab, "Remove", 42.0, 30.0)
+  choose_on_opening_page(tab)
+  expect tab.is_disabled("Undo")
+  for key in ["z", "ctrl+z"] { undo_by(tab, key) }
+  tab.click("Close")
+  draw(tab)
+  expect look(tab, 42.0, 24.0).is_water() and notices_in(tab).is_empty()
+
+  tab.click("Undo")
+  wait(1s)
+  draw(tab)
+  expect look(tab, 42.0, 24.0).is_stone() and tab.is_disabled("Undo")
+  expect notices_in(tab) == ["Undone: the wall is put back."]
+
+  // The focus was on the button when it was dimmed, and the keys are still heard.
+  tab.press("w")
+  wait_for_answers(tab)
+  expect table_in(tab)
+    == ["Upton's wall | +5 | −3 | 0 | 0", "Together | 0 | 0 | 0 | 0", "In all | +5 | −3 | 0 | 0"]
+}
+
+test "Z, Ctrl+Z and Cmd+Z each undo one step, even if held, and starting over leaves none" {
+  set_time_limit(10m)
+  tab = open_page()
+  begin_paused(tab, "An untouched coast")
+  for (tool, x) in [("Rock wall", 42.0), ("Barrier", 100.0), ("Remove", 42.0)] {
+    use_at(tab, tool, x, 28.0)
+  }
+
+  hold(tab, "z", 3)
+  wait(300ms)
+  expect notices_in(tab) == ["Undone: the wall is put back."]
+  for key in ["ctrl+z", "meta+z"] { undo_by(tab, key) }
+  expect notices_in(tab) == [
+    "Undone: the wall is put back.",
+    "Undone: the barrier is taken away.",
+    "Undone: the wall is taken away.",
+  ]
+
+  draw(tab)
+  expect look(tab, 42.0, 28.0).is_water() and look(tab, 100.0, 28.0).is_water()
+  expect tab.is_disabled("Undo")
+
+  use_at(tab, "Rock wall", 60.0, 28.0)
+  expect tab.is_enabled("Undo")
+  begin_paused(tab, "Three towns build walls")
+  expect tab.is_disabled("Undo")
+}
+
+test "undoing a stray drag of sand brings back the quarry's figure, the card and the beach" {
+  set_time_limit(10m)
+  tab = open_page()
+  begin_paused(tab, "An untouched coast")
+  figures = tab.texts(css("dd, li, .date"))
+  tab.click("Violet sand")
+  point(tab, 104.0, 38.0)
+  tab.pointer_down()
+  point(tab, 124.0, 38.0)
+  tab.pointer_up()
+  expect loads_tipped(tab) == 6 and tab.texts(css("li strong"))[2] == "+17 m"
+  draw(tab)
+  expect has_violet_at_netherby(tab)
+
+  tab.click("Undo")
+  expect loads_tipped(tab) == 0 and tab.texts(css("dd, li, .date")) == figures
+  draw(tab)
+  expect not has_violet_at_netherby(tab)
+}
+
+fn has_violet_at_netherby(tab: BrowserTab) -> Bool {
+  look_across(tab, 104, 124, 38.0).count(seen => seen.b > seen.r > seen.g + 20) > 10
+}
+
+test "Help explains undo, and lists its keys" {
+  tab = open_tab("/")
+  tab.press("?")
+  expect tab.has_text(css("dialog"), "“Undo” takes back your latest click or drag")
+  expect tab.has_text(css("dl.shortcuts"), "Undo")
+  expect tab.texts(css("kbd kbd")).count(key => key == "Z") == 2
+}
+
+test "at five sizes, a mouse, a finger or Enter can press Undo, and no notice gets in the way" {
+  set_time_limit(10m)
+  is_touch = each(false, true)
+  tab = if is_touch { open_touch_page() } else { open_page() }
+  begin_paused(tab, "An untouched coast")
+  for k in 0..15 { click_map(tab, 5.0 + F64(k) * 8.0, 30.0) }
+  for size in sizes {
+    fit(tab, size)
+    for _ in 0..2 { press_on(tab, "Undo", is_touch) }
+    tab.press_in("Undo", "enter")
+    wait(600ms)
+    expect notices_in(tab) == List.filled(3, "Undone: the wall is taken away.")
+
+    (button, notices) = (tab.bounding_box("Undo"), tab.bounding_boxes(css(".toast")))
+    window = BoundingBox { x: 0.0, y: 0.0, width: F64(size.0), height: F64(size.1) }
+    expect is_within(button, window) and min(button.width, button.height) >= 24.0
+    expect notices.all(notice => is_within(notice, window) and not notice.overlaps(button))
+  }
+
+  expect tab.is_disabled("Undo")
 }

@@ -4,9 +4,11 @@ import ./asking
 import ./controls
 import ./tools { Tool }
 
-pub type Action = choose(Tool) | pause | hurry | storm | ghost | ask | cancel | help
+pub type Action = choose(Tool) | undo | pause | hurry | storm | ghost | ask | cancel | help
 
 pub const commands: List<Command<Action>> = tool_commands() + [
+  Command { id: Action.undo, label: "Undo", keys: "z" },
+  Command { id: Action.undo, label: "Undo", keys: "mod+z" },
   Command { id: Action.pause, label: "Pause or play", keys: "p" },
   Command { id: Action.hurry, label: "Faster or slower", keys: "f" },
   Command { id: Action.storm, label: "Call up a storm", keys: "s" },
@@ -31,6 +33,7 @@ pub fn press(event: KeyEvent) {
   if event.repeat { return }
   match chosen {
     :choose(tool) => controls.choose(tool)
+    :undo => controls.give(:undo)
     :pause => controls.set_pace(if controls.pace == :paused { :steady } else { :paused })
     :hurry => controls.set_pace(if controls.pace == :fast { :steady } else { :fast })
     :storm => controls.give(:start_storm)

@@ -20,6 +20,7 @@ const seconds_between_reports = 0.25
 pub var figures = Report {}
 pub live cards = asking.stand_in?.cards else @figures.towns
 pub var map_framing = Framing(16, 10)
+pub var can_undo = false
 
 var next_report: F32 = 0
 var has_gpu: Bool? = none
@@ -89,6 +90,7 @@ fn advance(edit world: World, seconds: F32) {
   }
 
   for notice in world.take_notices() { toasts.show(notice) }
+  @can_undo = world.can_undo()
   @next_report -= seconds
   if @next_report <= 0 {
     (@figures, @next_report) = (world.report(), seconds_between_reports)

@@ -10,6 +10,6 @@ pub fn Step.notice(self) -> Text {
   match self {
     :built(work) => "Undone: the {work.kind.name} is taken away."
     :removed(removal) => "Undone: the {removal.work.kind.name} is put back."
-    :sent(lot) => "Undone: the {lot.color.name} sand goes back to the quarry."
+    :sent(lot) => "Undone: the {lot.color.name} sand is sent back."
   }
 }

@@ -1,6 +1,5 @@
 import shading { Vec2, vec2 }
 import ./engine { Snapshot }
-import ./rules/grid { Cell }
 import ./rules/pile { grains_per_cubic_meter }
 import ./stories { Story }
 import ./tools { Gesture, Tool }
@@ -66,7 +65,7 @@ test "a truck that's undone before it arrives turns back, and its sand is no sus
   world.step(0.5, :paused)
   world.obey(:undo)
   expect world.trucks.size == 1
-  expect world.take_notices() == ["Undone: the pink sand goes back to the quarry."]
+  expect world.take_notices() == ["Undone: the pink sand is sent back."]
   world.step(0.6, :paused)
   expect world.trucks.is_empty() and world.snapshot == before
 

@@ -27,6 +27,11 @@ pub view Help(tally: Tally, on.close) {
       "ghost becomes the coast without that suspect. No day passes until you close it."
     </p>
     <p>
+      "“Undo” takes back your latest click or drag, and then the one before. A work that you built is "
+      "taken away, one that you removed is put back, and sand goes back to the quarry. It doesn't turn "
+      "back time, so what the waves have done meanwhile stays done."
+    </p>
+    <p>
       "Try tipping colored sand east of Netherby, and watch it build the spit. Or put a barrier just "
       "offshore, and see a bar grow out to meet it. Can you leave all four towns better off?"
     </p>

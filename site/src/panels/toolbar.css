@@ -24,7 +24,7 @@ footer {
 .tool-orange .load { background: #f07a14; }
 
 /* Labels go under their icons in a narrow or a low window. Buttons are larger on a touch screen. */
-@media (max-width: 1080px), (pointer: coarse) and (max-width: 1180px), (max-height: 800px) {
+@media (max-width: 1160px), (pointer: coarse) and (max-width: 1270px), (max-height: 800px) {
   .tools { gap: 0; max-width: calc(100vw - 0.5rem); }
   button {
     flex: 0 1 auto;
@@ -42,18 +42,18 @@ footer {
 }
 
 /* This keeps each label on one line, in the room that a low window has to the west. */
-@media (max-width: 1050px) and (max-height: 800px) {
-  button { padding: 0.3rem; font-size: 0.75rem; }
+@media (max-width: 1100px) and (max-height: 800px) {
+  button { padding: 0.3rem 0.2rem; font-size: 0.75rem; }
 }
 
 @media (max-width: 940px), (pointer: coarse) and (max-width: 1020px) {
   footer { inset: auto 0.25rem 0.3rem; gap: 0.2rem; }
   .hint { font-size: 0.7rem; line-height: 1.25; }
-  button { padding: 0.3rem; font-size: 0.62rem; }
+  button { padding: 0.3rem 0.2rem; font-size: 0.62rem; }
 }
 
 @media (max-width: 380px) {
-  button { padding-inline: 0.1rem; }
+  button { padding-inline: 0.05rem; }
 }
 
 /* Last Haven and its card reach the bottom of a low window, so the tools keep to the west of them. */

@@ -7,7 +7,7 @@ import ../stories { Story }
 import ../tools { Tool }
 import ./inquiry_strip { InquiryStrip }
 
-pub view Toolbar() {
+pub view Toolbar(can_undo: Bool) {
   <footer>
     if asking.stand_in is some(rerun) {
       <InquiryStrip suspect={rerun.suspect.name}/>
@@ -26,6 +26,13 @@ pub view Toolbar() {
           {tool.label}
         </button>
       }
+      <button
+        class="ghost"
+        disabled={not can_undo or asking.is_open}
+        on.click={controls.give(:undo)}
+      >
+        <Icon name={icons.undo_2}/>"Undo"
+      </button>
       <button class="ghost" on.click={controls.ask()}>
         <Icon name={icons.search}/>"Who took it?"
       </button>
