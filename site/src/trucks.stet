@@ -69,6 +69,8 @@ fn approach(turning: Vec2, coast: Snapshot) -> List<Vec2> {
 
 // Returns true at the moment when the truck arrives.
 pub fn Truck.drive(edit self, seconds: F32) -> Bool {
+  claim if old @has_turned_back { @has_turned_back and not result }
+
   was_due = @is_due()
   @driven += seconds * cells_a_second
   was_due and not @is_due()
@@ -76,6 +78,8 @@ pub fn Truck.drive(edit self, seconds: F32) -> Bool {
 
 // One that's on its way out turns round where it is, and keeps its load.
 pub fn Truck.turn_back(edit self) {
+  claim not @is_due() and @lot == old @lot and (@has_turned_back or not old @is_due())
+
   if @is_due() {
     (@driven, @has_turned_back) = (@round_trip() - @driven, true)
   }

@@ -112,6 +112,7 @@ pub fn World.new() -> World {
 
 pub fn World.from_story(story: Story) -> World {
   claim result.swells() == [] and result.weather == Weather() and result.is_up_to_date()
+  claim not result.can_undo()
 
   var world = World()
   for gesture in story.gestures() {
@@ -215,6 +216,10 @@ pub fn World.obey(edit self, order: Order) {
     :start_storm => @weather.is_stormy() and identical(@engine, old @engine)
   }
 
+  // No order changes the date or the ghost.
+  claim @weather.day == old @weather.day
+  claim identical(@engine.comparison().ghost, old @engine.comparison().ghost)
+
   // The dial doesn't start or end a storm, and a storm doesn't turn the dial.
   claim order is :start_storm or @weather.is_stormy() == old @weather.is_stormy()
   claim order is :turn_swell(_) or @weather.slant == old @weather.slant
@@ -230,6 +235,16 @@ pub fn World.obey(edit self, order: Order) {
 }
 
 fn World.use_tool(edit self, gesture: Gesture) {
+  // Either it adds one step, which says what it did, or it did nothing.
+  spec before = old @engine.comparison()
+  claim if @steps.size > (old @steps).size {
+    @steps.last() is some(step)
+      and identical(@steps, old @steps + [step])
+      and step.is_done(before, @engine.comparison())
+  } else {
+    identical(@steps, old @steps) and identical(@engine.comparison(), before)
+  }
+
   if gesture.proposal(@snapshot) is some(work) {
     @build(work)
   } else if gesture.tool.tips is some(color) {
@@ -272,6 +287,25 @@ fn World.send_trucks(edit self, color: Color, places: [Vec2]) {
 }
 
 fn World.undo(edit self) {
+  spec before = old @engine.comparison()
+  claim @weather == old @weather
+    and identical(@engine.comparison().ghost, before.ghost)
+    and @swells() == old @swells()
+  claim match (old @steps).last() {
+    some(step) =>
+      identical(@steps + [step], old @steps) and step.is_undone(before, @engine.comparison())
+    none => identical(self, old self)
+  }
+
+  // The trucks of that click or drag won't tip, and all the others go on as they were.
+  claim @trucks.size == (old @trucks).size and every k, truck in old @trucks {
+    if (old @steps).last() is some(:sent(lot)) and lot == truck.lot {
+      not @trucks[k].is_due()
+    } else {
+      identical(@trucks[k], truck)
+    }
+  }
+
   step = @steps.pop() else return
   match step {
     :built(work) => @engine.remove(work)

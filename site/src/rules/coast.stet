@@ -27,6 +27,11 @@ pub type Coast {
 }
   claim @covers.size == cell_count
 
+// Where all that a lot has tipped so far fell.
+pub spec fn Coast.layers_of(self, lot: Lot) -> [Layer] {
+  if @deliveries.get(lot) is some(delivery) { delivery.layers } else { [] }
+}
+
 pub fn Coast.new() -> Coast {
   cells = List.filled_by(cell_count, cell => Pile { natural: geography.sand_at(cell) })
   covers = List.filled(cell_count, Cover.open)
@@ -104,8 +109,20 @@ pub fn Coast.tip_load(edit self, place: Vec2, lot: Lot) -> Grains {
       and before.total() <= after.total() <= max(before.total(), pile.full)
   }
 
+  // Every grain that's tipped is noted against its lot and its cell, and no other grain moves.
+  claim any added: List<Layer> {
+    @layers_of(lot) == old @layers_of(lot) + added
+      and added.sum(layer => layer.grains) == result
+      and lots.is_layered(@sand, old @sand, lot.color, added)
+  }
+
+  claim every other: Lot { other == lot or @layers_of(other) == old @layers_of(other) }
+
   var tipped: Grains = 0, layers = List<Layer>()
   for cell in grid.cells_around(place, load_reach) {
+    invariant layers.sum(layer => layer.grains) == tipped
+    invariant lots.is_layered(@sand, old @sand, lot.color, layers)
+
     if @covers[cell] == :wall or @runs_into_wall(place, grid.center_of(cell)) { continue }
     grains = @sand.fill(cell, lot.color, load - tipped)
     if grains > 0 { layers.push(Layer { cell, grains }) }
@@ -114,27 +131,72 @@ pub fn Coast.tip_load(edit self, place: Vec2, lot: Lot) -> Grains {
 
   edit delivery = @deliveries.get_or_insert(lot, Delivery {})
   delivery.spots.push(place)
-  delivery.layers.append(layers)
+  delivery.layers.extend(layers)
+  prove @layers_of(lot) == old @layers_of(lot) + layers
   tipped
 }
 
 // Takes all that a lot's trucks have tipped back to the quarry. Grains of one color can't be told
 // apart, so any that the waves have moved are made up from the nearest that there are.
 pub fn Coast.take_back(edit self, lot: Lot) {
-  delivery = @deliveries.swap_remove(lot) else return
-  var owed = delivery.grains()
-  for layer in delivery.layers {
-    owed -= @sand.dig(:cell(layer.cell), lot.color, layer.grains)
+  spec layers = old @layers_of(lot)
+  claim @sand.supply == old @sand.supply and @covers == old @covers
+  claim @days == old @days and identical(@waves, old @waves)
+  claim every other: Lot {
+    @layers_of(other) == if other == lot { [] } else { old @layers_of(other) }
   }
 
-  if owed == 0 { return }
-  for source in @sources_of(lot.color, delivery) { owed -= @sand.dig(source, lot.color, owed) }
+  // The quarry gets back just what that lot took, if there's that much of its color anywhere else.
+  claim @sand.quarry.count(lot.color) == min(
+    (old @sand).quarry.count(lot.color) + layers.sum(layer => layer.grains),
+    @sand.supply.count(lot.color),
+  )
+
+  // No sand of another color is touched, and no cell gains any.
+  claim every cell, before in old @sand.cells {
+    every dye: Color {
+      after = @sand.cells[cell].count(dye)
+      after == before.count(dye) or (dye == lot.color and after < before.count(dye))
+    }
+  }
+
+  // If each cell still has what the lot put there, then it's just that which goes.
+  claim if lots.are_in_place(layers, lot.color, old @sand) {
+    lots.is_layered(old @sand, @sand, lot.color, layers)
+  }
+
+  delivery = @deliveries.swap_remove(lot) else return
+  moved = delivery.grains() - lots.lift(edit @sand, lot.color, delivery.layers)
+  if moved > 0 {
+    lots.gather(edit @sand, lot.color, moved, @sources_of(lot.color, delivery))
+  }
+}
+
+// Only the prover needs this. However many loads a new lot tips, and wherever, taking it back
+// before anything else happens leaves every grain where it was.
+pub fn tip_and_take_back(edit coast: Coast, lot: Lot, places: [Vec2]) {
+  require not coast.deliveries.has(lot)
+  claim coast.sand.cells == old coast.sand.cells
+    and coast.sand.past_ends == old coast.sand.past_ends
+  claim coast.sand.quarry == old coast.sand.quarry and coast.covers == old coast.covers
+
+  for place in places {
+    invariant lots.is_layered(coast.sand, old coast.sand, lot.color, coast.layers_of(lot))
+
+    _ = coast.tip_load(place, lot)
+  }
+
+  coast.take_back(lot)
 }
 
 // Everywhere that has sand of a color, with the nearest to a delivery first. The ground under walls
 // comes last, since what lies there was usually buried before that delivery was made.
 fn Coast.sources_of(self, color: Color, delivery: Delivery) -> List<Source> {
+  claim every source: Source { @sand.count_at(source, color) == 0 or result.has(source) }
+
   everywhere = List.filled_by(cell_count, cell => Source.cell(cell)) + [:past_ends]
+  prove every cell: Cell { everywhere[cell] == :cell(cell) }
+  prove every source: Source { everywhere.has(source) }
   everywhere
     .filter(source => @sand.count_at(source, color) > 0)
     .sorted_by(source => (@is_walled(source), delivery.distance_to(source)))

@@ -156,7 +156,7 @@ pub fn Comparison.put_back(edit self, removal: Removal) {
 
   @is_touched = true
   @events.push(:put_back(removal))
-  @works.insert(removal.position, removal.work)
+  removal.put_back_among(edit @works)
   @real.set_covers(works.covers_of(@works))
 }
 

@@ -21,6 +21,11 @@ pub type Event =
 // the record has its building.
 pub data Removal { work: Work, position: Size, built: Size }
 
+// A rerun lacks its suspect, so its list may be shorter than the real one was.
+pub fn Removal.put_back_among(self, edit standing: List<Work>) {
+  standing.insert(min(@position, standing.size), @work)
+}
+
 pub fn Event.puts_back(self, built: Size) -> Bool {
   self is :put_back(removal) and removal.built == built
 }
@@ -46,6 +51,12 @@ pub proof fn loads_have_no_swells(events: [Event], color: Color) {
   claim swells_in(events.filter(event => not event.is_load_of(color))) == swells_in(events)
 
   if events.size > 0 { loads_have_no_swells(events[..events.size - 1], color) }
+}
+
+pub proof fn putting_back_has_no_swells(events: [Event], built: Size) {
+  claim swells_in(events.filter(event => not event.puts_back(built))) == swells_in(events)
+
+  if events.size > 0 { putting_back_has_no_swells(events[..events.size - 1], built) }
 }
 
 // The coast that some events have made, and the works that they've left standing on it.
@@ -77,9 +88,8 @@ fn Replay.remove(edit self, work: Work) {
   @coast.set_covers(works.covers_of(@works))
 }
 
-// A rerun lacks its suspect, so its list may be shorter than the real one was.
 fn Replay.put_back(edit self, removal: Removal) {
-  @works.insert(min(removal.position, @works.size), removal.work)
+  removal.put_back_among(edit @works)
   @coast.set_covers(works.covers_of(@works))
 }
 

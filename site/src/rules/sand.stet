@@ -192,6 +192,19 @@ pub fn Sand.count_at(self, source: Source, color: Color) -> Grains {
 
 // Takes sand of one color back to the quarry, and returns how much there was to take.
 pub fn Sand.dig(edit self, source: Source, color: Color, most: Grains) -> Grains {
+  claim @supply == old @supply and result == min(most, old @count_at(source, color))
+  claim every dye: Color {
+    moved = if dye == color { result } else { 0 }
+    @quarry.count(dye) == (old @quarry).count(dye) + moved
+      and @past_ends.count(dye)
+        == (old @past_ends).count(dye) - (if source == :past_ends { moved } else { 0 })
+      and every cell in 0..cell_count {
+        @cells[cell].count(dye)
+          == (old @cells)[cell].count(dye)
+            - (if source is :cell(dug) and dug == cell { moved } else { 0 })
+      }
+  }
+
   load = match source {
     :cell(cell) => @cells[cell].pick(color, most)
     :past_ends => @past_ends.pick(color, most)

@@ -98,6 +98,7 @@ pub fn Charge.left_out_of(self, take events: List<Event>) -> List<Event> {
   match self {
     :built(position) => {
       _ = events.remove(position)
+      proof history.putting_back_has_no_swells(events, position)
       events.retain(event => not event.puts_back(position))
     }
     :tipped(color) => {
