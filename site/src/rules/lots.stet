@@ -53,7 +53,6 @@ pub fn lift(edit sand: Sand, color: Color, layers: [Layer]) -> Grains {
 
   var lifted: Grains = 0
   for done, layer in layers {
-    invariant lifted <= layers[..done].sum(earlier => earlier.grains)
     invariant if are_in_place(layers, color, old sand) {
       is_layered(old sand, sand, color, layers[..done])
         and lifted == layers[..done].sum(earlier => earlier.grains)
