@@ -46,7 +46,7 @@ pub fn Coast.new() -> Coast {
 pub fn Coast.pass_day(edit self, swell: Swell) {
   claim @waves.swell == swell and @days == old @days + 1
   claim @sand.supply == old @sand.supply and @sand.quarry == old @sand.quarry
-  claim @covers == old @covers
+  claim @covers == old @covers and identical(@deliveries, old @deliveries)
 
   // The day's waves come over the sand and the works as they stood that morning.
   claim identical(@waves, Waves(swell, old @sand.cells, @covers))
@@ -90,6 +90,7 @@ pub fn Coast.pass_day(edit self, swell: Swell) {
 
 pub fn Coast.set_covers(edit self, take covers: List<Cover>) {
   require covers.size == cell_count
+  claim identical(@deliveries, old @deliveries)
 
   @covers = covers
 }
