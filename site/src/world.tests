@@ -638,3 +638,49 @@ test "sand that's tipped where a wall was removed is taken back once that wall i
     Slip { tool: :remove, from: (120, 225), to: none, tenths: 20 },
   ])
 }
+
+// ## Which side of a wall sand goes to
+
+fn World.click(edit self, tool: tools.Tool, x: F32, y: F32) { @drag(tool, vec2(x, y), vec2(x, y)) }
+
+fn World.wait_for_trucks(edit self) {
+  while not @trucks.is_empty() { @wait_paused() }
+}
+
+fn World.cards(self) -> List<Int> { @report().towns.map(card => card.gain) }
+
+// No test that asks this tips any orange.
+fn World.pink_tipped(self) -> Int { @snapshot.quarry.orange - @snapshot.quarry.pink }
+
+fn World.pink_places(self) -> List<Vec2> {
+  cells: List<Cell> = List.filled_by(grid.cell_count, cell => cell)
+  cells.filter(cell => @snapshot.pink[cell] > 0).map(cell => grid.center_of(cell))
+}
+
+fn first_wall_on(day: Int) -> World {
+  var world = World.from_story(:first_wall)
+  world.pass_days(day)
+  world
+}
+
+test "sand that's sent east of Upton's wall all goes to Middlewick, though Upton's beach is nearer" {
+  set_time_limit(10m)
+  (day, east, loads, cards) = each((3600, 66, 6, [57, -45, -16, -1]), (360, 46, 1, [5, -3, 0, 0]))
+  var world = first_wall_on(day)
+  expect world.cards() == cards
+  world.drag(:pink, vec2(46, 29), vec2(F32(east), 29))
+  world.wait_for_trucks()
+  expect world.cards()[0] == cards[0] and world.cards()[1] > cards[1]
+  expect world.pink_tipped() == loads * coast.load
+    and world.pink_places().all(place => place.x > 42)
+}
+
+test "a truck goes to the open shore, and not to a wall that the beach has grown along" {
+  set_time_limit(10m)
+  var world = first_wall_on(5400)
+  expect world.cards()[0] == 76
+  world.click(:pink, 35, 36)
+  world.wait_for_trucks()
+  expect world.pink_tipped() == coast.load and world.pink_places().all(place => place.x < 42)
+  expect world.cards()[0] > 76 and world.take_notices().is_empty()
+}
