@@ -1,3 +1,4 @@
+import random
 import shading { vec2 }
 import ./rules/coast { Coast }
 import ./rules/grid { Cell }
@@ -683,4 +684,65 @@ test "a truck goes to the open shore, and not to a wall that the beach has grown
   world.wait_for_trucks()
   expect world.pink_tipped() == coast.load and world.pink_places().all(place => place.x < 42)
   expect world.cards()[0] > 76 and world.take_notices().is_empty()
+}
+
+// Anywhere from the open sea to behind the road.
+fn off_middlewick(edit dice: random.Rng) -> Vec2 {
+  vec2(50, 18) + vec2(F32(dice.float()), F32(dice.float())) * 32
+}
+
+// Whether a walk from one place to the other goes over the middle of a wall that it didn't start
+// on.
+fn is_across(wall: Work, from: Vec2, to: Vec2) -> Bool {
+  steps = ((to - from).length() * 10).to_int_clamped() + 1
+  walk = List.filled_by(steps + 1, step => from.mix(to, F32(step) / F32(steps)))
+  wall.distance_to(from) >= works.half_width and walk.any(place => wall.distance_to(place) < 0.1)
+}
+
+// The last wall is built while the trucks are on their way.
+test "whatever walls there are, no sand is tipped across one from the place pointed at" (seed: u32) {
+  set_time_limit(10m)
+  var world = World(), dice = random.new(seed)
+  for _ in 0..2 { world.drag(:wall, off_middlewick(edit dice), off_middlewick(edit dice)) }
+  aim = off_middlewick(edit dice)
+  for _ in 0..3 { world.drag(:pink, aim, aim) }
+  world.drag(:wall, off_middlewick(edit dice), off_middlewick(edit dice))
+  world.wait_for_trucks()
+  for place in world.pink_places() {
+    expect not world.snapshot.works.any(wall => is_across(wall, aim, place))
+  }
+}
+
+// The first dry row here is the 36th, so these have water under both their rows, one, or neither.
+test "sand is tipped off a seawall, on the side pointed at, and then from the beach that it makes" {
+  y = F32(each(35, 36, 37))
+  var world = World()
+  world.drag(:wall, vec2(48, y), vec2(92, y))
+  for _ in 0..3 {
+    world.click(:pink, 70, 25)
+    world.wait_for_trucks()
+  }
+
+  expect world.pink_tipped() == 3 * coast.load and world.take_notices().is_empty()
+  expect world.pink_places().all(place => place.y < y - 1 and (place.x - 70).abs() < 6)
+}
+
+test "a place on a seawall is served from the side that has water" {
+  var world = World()
+  world.drag(:wall, vec2(48, 36), vec2(92, 36))
+  world.click(:pink, 70, each(35.2, 36, 36.8))
+  world.wait_for_trucks()
+  expect world.pink_tipped() == coast.load
+  expect world.pink_places().all(place => place.y < 35 and (place.x - 70).abs() < 6)
+}
+
+test "no truck goes to a place that's walled off from every shore, and a notice says so" {
+  // One pen is on land, and the other is at sea.
+  y = F32(each(50, 10))
+  var world = World()
+  corners = [vec2(60, y), vec2(80, y), vec2(70, y + 15), vec2(60, y)]
+  for k in 0..3 { world.drag(:wall, corners[k], corners[k + 1]) }
+  world.click(:pink, 70, y + 5)
+  expect world.trucks.is_empty() and world.steps.size == 3
+  expect world.take_notices() == ["No truck goes there, since a wall cuts it off from the shore."]
 }
