@@ -4,7 +4,7 @@ import shading { Vec2, vec2 }
 import ./rules/comparison { Comparison }
 import ./rules/grid
 import ./rules/history { Removal }
-import ./rules/lots { Lot }
+import ./rules/lots { Lot, Target }
 import ./rules/pile { Color, Pile }
 import ./rules/rerun { Dossier, Finding, Home, Rerun }
 import ./rules/sand { Tally, storm_energy }
@@ -67,7 +67,9 @@ export fn Engine.remove(edit self, work: Work) { @coasts.remove(work) }
 
 export fn Engine.put_back(edit self, removal: Removal) { @coasts.put_back(removal) }
 
-export fn Engine.tip_load(edit self, place: Vec2, lot: Lot) -> Int { @coasts.tip_load(place, lot) }
+export fn Engine.tip_load(edit self, target: Target, lot: Lot) -> Int {
+  @coasts.tip_load(target, lot)
+}
 
 export fn Engine.take_back(edit self, lot: Lot) { @coasts.take_back(lot) }
 
@@ -139,7 +141,7 @@ export fn Hearing.finding(self) -> Finding? { @rerun.finding() }
 test "a snapshot shows tipped sand in its own color, and only on the real coast" {
   color = each(Color.pink, Color.violet, Color.orange)
   var started = start()
-  _ = started.tip_load(vec2(100, 10), Lot { color })
+  _ = started.tip_load(Target.at(vec2(100, 10)), Lot { color })
   (seen, island) = (started.snapshot(), grid.cell_at(100, 10))
   expect [seen.pink[island], seen.violet[island], seen.orange[island]]
     == [Color.pink, :violet, :orange].map(dye => if dye == color { F32(1) } else { 0 })

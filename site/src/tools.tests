@@ -1,4 +1,4 @@
-import ./rules/lots { Lot }
+import ./rules/lots { Lot, Target }
 
 fn propose(tool: Tool, from: Vec2, to: Vec2) -> (Vec2, Vec2)? {
   Gesture { tool, from, to }.proposal(engine.start().snapshot()).map(work => (work.from, work.to))
@@ -29,7 +29,7 @@ test "a click on any shore or in any clear water builds there, whatever lies far
 ) {
   set_time_limit(10m)
   var started = engine.start()
-  _ = started.tip_load(grid.center_of(island), Lot { color: :pink })
+  _ = started.tip_load(Target.at(grid.center_of(island)), Lot { color: :pink })
   coast = started.snapshot()
   for cell in grid.cell_at(0, 3)..grid.cell_count {
     place = grid.center_of(cell)

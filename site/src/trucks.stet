@@ -2,7 +2,8 @@
 import shading { Vec2 }
 import ./engine { Snapshot, waterline }
 import ./rules/grid { Cell, Side }
-import ./rules/lots { Lot }
+import ./rules/lots { Lot, Target }
+import ./rules/works
 import ./streets
 
 const cells_a_second = 13
@@ -10,19 +11,33 @@ const cells_a_second = 13
 // A truck stands at the end of its route for as long as it would take to drive this far.
 const tipping_cells = 5
 
+// A slanting work is up to this many cells across.
+const widest_work = 3
+
 // `driven` counts steps of the route, on the way out and then on the way back.
 pub type Truck {
   pub readonly lot: Lot,
+  pub readonly target: Target,
   route: List<Vec2>,
   driven: F32 = 0,
   has_turned_back: Bool = false,
 } where route.size > 0
 
-// The truck goes to the nearest bit of shore that it can reach over dry land, if there is any.
-pub fn send(lot: Lot, toward: Vec2, coast: Snapshot) -> Truck? {
+// A bit of shore where a truck can stand, the water beside it, and where its load would fall.
+data Stop { cell: Cell, water: Cell, spot: Vec2 }
+
+fn Stop.serves(self, aim: Vec2, coast: Snapshot) -> Bool {
+  not [@spot, grid.center_of(@water)].any(place => works.is_wall_between(aim, place, coast.works))
+}
+
+// The truck goes to the nearest bit of shore that it can reach, and that has no wall between it and
+// the aim, if there is any.
+pub fn send(lot: Lot, aim: Vec2, coast: Snapshot) -> Truck? {
   came_from = tracks_from_road(coast)
-  shore = came_from.keys().filter(cell => is_by_water(cell, coast))
-  var cell = try shore.min_by(edge => (grid.center_of(edge) - toward).length())
+  stop = try stops_among(came_from.keys(), coast)
+    .sorted_by(shore => (grid.center_of(shore.cell) - aim).length())
+    .first_where(shore => shore.serves(aim, coast))
+  var cell = stop.cell
   var route: List<Vec2> = [grid.center_of(cell)]
   while came_from[cell] != cell {
     cell = came_from[cell]
@@ -30,11 +45,27 @@ pub fn send(lot: Lot, toward: Vec2, coast: Snapshot) -> Truck? {
   }
 
   route.append(approach(grid.center_of(cell), coast))
-  Truck { lot, route: route.reversed() }
+  Truck { lot, target: Target { spot: stop.spot, aim }, route: route.reversed() }
 }
 
-fn is_by_water(cell: Cell, coast: Snapshot) -> Bool {
-  Side.all.any(side => coast.heights[grid.neighbor(cell, side)] < waterline)
+// A truck that stands on a wall tips over the edge, so that its load is all on the water's side.
+fn stops_among(cells: [Cell], coast: Snapshot) -> List<Stop> {
+  var stops = List<Stop>()
+  for cell in cells {
+    for side in Side.all {
+      water = grid.neighbor(cell, side)
+      if not shows_water(water, coast) { continue }
+      is_on_wall = coast.works.any(work => work.kind == :wall and work.stands_in(cell))
+      stops.push(Stop { cell, water, spot: grid.center_of(if is_on_wall { water } else { cell }) })
+    }
+  }
+
+  stops
+}
+
+// The water under a work's rocks can't be seen, and may be far inland.
+fn shows_water(cell: Cell, coast: Snapshot) -> Bool {
+  coast.heights[cell] < waterline and not coast.works.any(work => work.stands_in(cell))
 }
 
 // For each cell that a truck can reach, the one before it on the shortest way from the road. A cell
@@ -50,14 +81,31 @@ fn tracks_from_road(coast: Snapshot) -> Map<Cell, Cell> {
 
   while frontier.pop_front() is some(cell) {
     for side in Side.all {
-      next = grid.neighbor(cell, side)
-      if coast.heights[next] < waterline or came_from.has(next) { continue }
-      came_from[next] = cell
-      frontier.push_back(next)
+      var next = cell
+      for _ in 0..stride(cell, side, coast) {
+        last = next
+        next = grid.neighbor(last, side)
+        if came_from.has(next) { continue }
+        came_from[next] = last
+        if coast.heights[next] >= waterline { frontier.push_back(next) }
+      }
     }
   }
 
   came_from
+}
+
+// How many cells a truck goes from dry ground, to the next that's dry or to the water's edge. It
+// can drive straight across rocks that stand in the sea, but not out along them.
+fn stride(from: Cell, side: Side, coast: Snapshot) -> Int {
+  var cell = from
+  for rocks in 0..=widest_work {
+    cell = grid.neighbor(cell, side)
+    if coast.heights[cell] >= waterline { return rocks + 1 }
+    if shows_water(cell, coast) { return rocks }
+  }
+
+  0
 }
 
 // The stretch of road that leads to a turning, from there westward, for as far as it's dry.
@@ -91,8 +139,6 @@ pub fn Truck.is_due(self) -> Bool { not @has_turned_back and @driven < F32(@rout
 pub fn Truck.is_loaded(self) -> Bool { @is_due() or @has_turned_back }
 
 pub fn Truck.has_left(self) -> Bool { @progress() < 0 }
-
-pub fn Truck.destination(self) -> Vec2 { @route[@route.size - 1] }
 
 // How far along its route it is.
 pub fn Truck.progress(self) -> F32 { min(@driven, @round_trip() - @driven) }

@@ -2,6 +2,8 @@ import random
 import shading { vec2 }
 import ./rules/works { Kind, Work }
 
+fn Truck.destination(self) -> Vec2 { @route[@route.size - 1] }
+
 test "a truck keeps to dry land, arrives once, and leaves" {
   // The second is off the spit's tip, and the straight way there is across the bay.
   (toward, edge) =

@@ -277,7 +277,10 @@ fn World.send_trucks(edit self, color: Color, places: [Vec2]) {
       break
     }
 
-    if trucks.send(lot, place, @snapshot) is some(truck) { @trucks.push(truck) }
+    match trucks.send(lot, place, @snapshot) {
+      some(truck) => @trucks.push(truck)
+      none => @notices.push("No truck goes there, since a wall cuts it off from the shore.")
+    }
   }
 
   if @trucks.any(truck => truck.lot == lot) {
@@ -400,7 +403,7 @@ fn World.drive_trucks(edit self, seconds: F32) {
     invariant has_tipped or identical(@engine, old @engine)
 
     if truck.drive(seconds) {
-      if @engine.tip_load(truck.destination(), truck.lot) < coast.load {
+      if @engine.tip_load(truck.target, truck.lot) < coast.load {
         @notices.push(
           "A truck had no room to tip all its sand, so the rest goes back to the quarry."
         )

@@ -2,6 +2,7 @@ import random
 import shading { vec2 }
 import ./rules/coast { Coast }
 import ./rules/grid { Cell }
+import ./rules/lots { Target }
 import ./rules/pile { Pile }
 import ./rules/rerun { Rerun }
 
@@ -80,7 +81,7 @@ test "loads that are on their way only use up their own color" {
 test "each town's card has its own gain, to the nearest meter" {
   var world = World()
   for x in [50, 90, 98, 106, 114, 150] {
-    _ = world.engine.tip_load(vec2(F32(x), 10), Lot { color: :pink })
+    _ = world.engine.tip_load(Target.at(vec2(F32(x), 10)), Lot { color: :pink })
   }
 
   world.take_snapshot()
@@ -496,7 +497,7 @@ fn act_out(acts: [Act], skipped: [Int]) -> (World, List<List<Int>>) {
       }
       :tip(dye, spot) => {
         lot = Lot { color: if dye == :pink { :pink } else { :orange }, number: position }
-        _ = world.engine.tip_load(vec2(59 + 3 * F32(Int(spot)), 36), lot)
+        _ = world.engine.tip_load(Target.at(vec2(59 + 3 * F32(Int(spot)), 36)), lot)
         world.steps.push(:sent(lot))
         changed.push(things.size)
         things.push(Thing { put: act, positions: [position] })
@@ -574,8 +575,8 @@ test "a rerun puts back each wall but its suspect, and takes back what was tippe
 test "a load that found no room is still tipped in a rerun that has room for it" {
   var world = World()
   place = vec2(70, 50)
-  while world.engine.tip_load(place, Lot { color: :pink }) > 0 {}
-  expect world.engine.tip_load(place, Lot { color: :violet }) == 0
+  while world.engine.tip_load(Target.at(place), Lot { color: :pink }) > 0 {}
+  expect world.engine.tip_load(Target.at(place), Lot { color: :violet }) == 0
   [pink] = world.suspects() else panic("no violet sand was tipped")
   quarry = copy world.rerun_without(pink).replay.coast.sand.quarry
   expect quarry.pink == quarry.orange and quarry.violet < quarry.orange
@@ -700,10 +701,15 @@ fn is_across(wall: Work, from: Vec2, to: Vec2) -> Bool {
 }
 
 // The last wall is built while the trucks are on their way.
-test "whatever walls there are, no sand is tipped across one from the place pointed at" (seed: u32) {
+test "whatever walls there are, no sand is tipped across one from the place pointed at" (
+  seed: u32,
+) {
   set_time_limit(10m)
   var world = World(), dice = random.new(seed)
-  for _ in 0..2 { world.drag(:wall, off_middlewick(edit dice), off_middlewick(edit dice)) }
+  for _ in 0..2 {
+    world.drag(:wall, off_middlewick(edit dice), off_middlewick(edit dice))
+  }
+
   aim = off_middlewick(edit dice)
   for _ in 0..3 { world.drag(:pink, aim, aim) }
   world.drag(:wall, off_middlewick(edit dice), off_middlewick(edit dice))

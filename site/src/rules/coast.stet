@@ -1,14 +1,15 @@
 // One coast: its sand, what has been built on it, and the waves that it had today.
-import shading { Vec2 }
+import shading
 import ./drift
 import ./geography
 import ./grid { Cell, Side, cell_count }
-import ./lots { Delivery, Layer, Lot }
+import ./lots { Delivery, Layer, Lot, Target }
 import ./pile { Color, Grains, Pile }
 import ./sand { Haul, Sand, Source, allowance }
 import ./towns { Town }
 import ./waves { Cover, Waves }
 import ./weather { Swell }
+import ./works { Work }
 
 const sand_past_ends = 20_000 * pile.full
 
@@ -21,6 +22,7 @@ const quarry_stock = 60 * load
 pub type Coast {
   pub readonly sand: Sand,
   pub readonly covers: List<Cover>,
+  pub readonly walls: List<Work> = [],
   pub readonly waves: Waves,
   pub readonly days: Int = 0,
   pub readonly deliveries: Map<Lot, Delivery> = Map(),
@@ -46,7 +48,8 @@ pub fn Coast.new() -> Coast {
 pub fn Coast.pass_day(edit self, swell: Swell) {
   claim @waves.swell == swell and @days == old @days + 1
   claim @sand.supply == old @sand.supply and @sand.quarry == old @sand.quarry
-  claim @covers == old @covers and identical(@deliveries, old @deliveries)
+  claim @covers == old @covers and identical(@walls, old @walls)
+  claim identical(@deliveries, old @deliveries)
 
   // The day's waves come over the sand and the works as they stood that morning.
   claim identical(@waves, Waves(swell, old @sand.cells, @covers))
@@ -88,17 +91,17 @@ pub fn Coast.pass_day(edit self, swell: Swell) {
   @days += 1
 }
 
-pub fn Coast.set_covers(edit self, take covers: List<Cover>) {
-  require covers.size == cell_count
+pub fn Coast.set_works(edit self, standing: [Work]) {
   claim identical(@deliveries, old @deliveries)
 
-  @covers = covers
+  @covers = works.covers_of(standing)
+  @walls = standing.filter(work => work.kind == :wall)
 }
 
 // Tips a load of sand from the quarry, which fills the nearest cells that have room and aren't
 // behind a wall. Returns how much was tipped, which is less than a load if there was no room for it
 // or the quarry ran out.
-pub fn Coast.tip_load(edit self, place: Vec2, lot: Lot) -> Grains {
+pub fn Coast.tip_load(edit self, target: Target, lot: Lot) -> Grains {
   claim @sand.supply == old @sand.supply and result <= load
   claim @sand.quarry.count(lot.color) == (old @sand).quarry.count(lot.color) - result
   claim @days == old @days and @waves.swell == old @waves.swell
@@ -108,6 +111,12 @@ pub fn Coast.tip_load(edit self, place: Vec2, lot: Lot) -> Grains {
     after = @sand.cells[cell]
     (@covers[cell] != :wall or after == before)
       and before.total() <= after.total() <= max(before.total(), pile.full)
+  }
+
+  // None goes across a wall from the place that was pointed at.
+  claim every cell, before in old @sand.cells {
+    @sand.cells[cell] == before
+      or not works.is_wall_between(target.aim, grid.center_of(cell), @walls)
   }
 
   // Every grain that's tipped is noted against its lot and its cell, and no other grain moves.
@@ -120,18 +129,18 @@ pub fn Coast.tip_load(edit self, place: Vec2, lot: Lot) -> Grains {
   claim every other: Lot { other == lot or @layers_of(other) == old @layers_of(other) }
 
   var tipped: Grains = 0, layers = List<Layer>()
-  for cell in grid.cells_around(place, load_reach) {
+  for cell in grid.cells_around(target.spot, load_reach) {
     invariant layers.sum(layer => layer.grains) == tipped
     invariant lots.is_layered(@sand, old @sand, lot.color, layers)
 
-    if @covers[cell] == :wall or @runs_into_wall(place, grid.center_of(cell)) { continue }
+    if @covers[cell] == :wall or not target.reaches(cell, @walls) { continue }
     grains = @sand.fill(cell, lot.color, load - tipped)
     if grains > 0 { layers.push(Layer { cell, grains }) }
     tipped += grains
   }
 
   edit delivery = @deliveries.get_or_insert(lot, Delivery {})
-  delivery.spots.push(place)
+  delivery.spots.push(target.spot)
   delivery.layers.extend(layers)
   prove @layers_of(lot) == old @layers_of(lot) + layers
   tipped
@@ -175,16 +184,16 @@ pub fn Coast.take_back(edit self, lot: Lot) {
 
 // Only the prover needs this. However many loads a new lot tips, and wherever, taking it back
 // before anything else happens leaves every grain where it was.
-pub fn tip_and_take_back(edit coast: Coast, lot: Lot, places: [Vec2]) {
+pub fn tip_and_take_back(edit coast: Coast, lot: Lot, targets: [Target]) {
   require not coast.deliveries.has(lot)
   claim coast.sand.cells == old coast.sand.cells
     and coast.sand.past_ends == old coast.sand.past_ends
   claim coast.sand.quarry == old coast.sand.quarry and coast.covers == old coast.covers
 
-  for place in places {
+  for target in targets {
     invariant lots.is_layered(coast.sand, old coast.sand, lot.color, coast.layers_of(lot))
 
-    _ = coast.tip_load(place, lot)
+    _ = coast.tip_load(target, lot)
   }
 
   coast.take_back(lot)
@@ -205,20 +214,6 @@ fn Coast.sources_of(self, color: Color, delivery: Delivery) -> List<Source> {
 
 fn Coast.is_walled(self, source: Source) -> Bool {
   source is :cell(cell) and @covers[cell] == :wall
-}
-
-// Whether a straight line goes from open ground into a wall. One that starts on a wall may leave it
-// on either side. It looks at every half cell, which is too often to step over a wall.
-fn Coast.runs_into_wall(self, from: Vec2, to: Vec2) -> Bool {
-  steps = ((to - from).length() * 2).to_int_clamped(0, 2 * load_reach) + 1
-  var was_open = false
-  for step in 0..=steps {
-    is_open = @covers[grid.cell_under(from.mix(to, F32(step) / F32(steps)))] != :wall
-    if was_open and not is_open { return true }
-    was_open = is_open
-  }
-
-  false
 }
 
 // How many cells' depth of land a column has. It counts a share of each cell at the water's edge,

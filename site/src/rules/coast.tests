@@ -85,14 +85,14 @@ test "a steady storm never sets a cell seesawing, whatever has been built" (
   set_time_limit(10m)
   var coast = Coast()
   work = Work { kind, from: grid.center_of(from), to: grid.center_of(to) }
-  coast.set_covers(works.covers_of([work]))
+  coast.set_works([work])
   expect coast.worst_seesaw(Swell { slant, energy: sand.storm_energy }, 120) < pile.full / 20
 }
 
 test "a bar that a storm drives along a wall doesn't set the cells seesawing" {
   var coast = Coast()
   wall = Work { kind: :wall, from: vec2(187.5, 79.5), to: vec2(26.5, 5.5) }
-  coast.set_covers(works.covers_of([wall]))
+  coast.set_works([wall])
   expect coast.worst_seesaw(Swell { slant: -31, energy: sand.storm_energy }, 120) < pile.full / 20
 }
 
@@ -115,18 +115,18 @@ fn Coast.pink_between(self, west: Int, east: Int) -> Int {
 }
 
 fn Coast.wall_off(edit self, x: F32) {
-  @set_covers(works.covers_of([Work { kind: :wall, from: vec2(x, 48), to: vec2(x, 24) }]))
+  @set_works([Work { kind: :wall, from: vec2(x, 48), to: vec2(x, 24) }])
 }
 
 test "a lot that's taken back at once leaves the coast as it was, even among sand of its color" (
   places: [(u8, u8); 3],
 ) {
   var coast = Coast()
-  _ = coast.tip_load(vec2(60, 35), kept)
+  _ = coast.tip_load(Target.at(vec2(60, 35)), kept)
   coast.pass_days(2)
   before = copy coast
   for (x, y) in places {
-    _ = coast.tip_load(vec2(50 + F32(x) / 12, 25 + F32(y) / 12), slip)
+    _ = coast.tip_load(Target.at(vec2(50 + F32(x) / 12, 25 + F32(y) / 12)), slip)
   }
 
   expect coast != before
@@ -137,8 +137,8 @@ test "a lot that's taken back at once leaves the coast as it was, even among san
 test "sand that has drifted, even past an end, is all taken back, and a distant lot is left alone" {
   x = each(100, 190)
   var coast = Coast()
-  _ = coast.tip_load(vec2(30, 35), kept)
-  _ = coast.tip_load(vec2(F32(x), geography.shore_at(F32(x))), slip)
+  _ = coast.tip_load(Target.at(vec2(30, 35)), kept)
+  _ = coast.tip_load(Target.at(vec2(F32(x), geography.shore_at(F32(x)))), slip)
   coast.pass_days(200)
   before = copy coast
   expect (before.sand.past_ends.pink > 0) == (x == 190)
@@ -153,7 +153,7 @@ test "sand that has drifted, even past an end, is all taken back, and a distant 
 
 test "two lots that have mixed each give back as much as they brought" {
   var coast = Coast()
-  for lot in [kept, slip, slip] { _ = coast.tip_load(vec2(60, 35), lot) }
+  for lot in [kept, slip, slip] { _ = coast.tip_load(Target.at(vec2(60, 35)), lot) }
   coast.pass_days(100)
   coast.take_back(slip)
   coast.take_back(slip)
@@ -164,10 +164,10 @@ test "two lots that have mixed each give back as much as they brought" {
 
 test "a wall keeps the sand that was under it before a lot came" {
   var coast = Coast()
-  _ = coast.tip_load(vec2(60, 35), kept)
+  _ = coast.tip_load(Target.at(vec2(60, 35)), kept)
   coast.wall_off(60)
   buried = coast.pink_between(59, 61)
-  _ = coast.tip_load(vec2(62, 35), slip)
+  _ = coast.tip_load(Target.at(vec2(62, 35)), slip)
   coast.pass_days(100)
   coast.take_back(slip)
   expect buried > 0 and coast.pink_between(59, 61) == buried
@@ -177,7 +177,7 @@ test "a wall keeps the sand that was under it before a lot came" {
 test "a lot is dug out from under a wall that was put back on top of it" {
   (x, days) = each((60, 0), (66, 100))
   var coast = Coast()
-  _ = coast.tip_load(vec2(60, 35), slip)
+  _ = coast.tip_load(Target.at(vec2(60, 35)), slip)
   coast.pass_days(days)
   coast.wall_off(F32(x))
   expect coast.pink_between(x - 1, x + 1) > 0

@@ -3,7 +3,7 @@ import shading { Vec2 }
 import ./coast { Coast }
 import ./grid
 import ./history { Event, Removal }
-import ./lots { Lot }
+import ./lots { Lot, Target }
 import ./pile { Color, Grains }
 import ./suspects { Suspect }
 import ./towns { Town }
@@ -32,6 +32,7 @@ pub type Comparison {
   claim every cover in @ghost.covers { cover == :open }
   // The works that are listed are just those that stand on the real coast.
   claim works.are_covers_of(@real.covers, @works)
+  claim identical(@real.walls, @works.filter(work => work.kind == :wall))
   // So nobody is blamed for the weather: until someone acts, the two don't differ by a grain.
   claim @is_touched or identical(@real, @ghost)
   // Nothing is missing from the record: played again, it makes the real coast, to the grain.
@@ -95,7 +96,7 @@ pub fn Comparison.build(edit self, work: Work) {
   @is_touched = true
   @events.push(:build(work))
   @works.push(work)
-  @real.set_covers(works.covers_of(@works))
+  @real.set_works(@works)
 }
 
 // The position in `works` of the nearest one, if it's near enough to be pointed at.
@@ -139,7 +140,7 @@ pub fn Comparison.remove(edit self, work: Work) {
   @is_touched = true
   @events.push(:remove(work))
   _ = @works.remove(position)
-  @real.set_covers(works.covers_of(@works))
+  @real.set_works(@works)
 }
 
 // It gets its old position too, which decides how crossing works are drawn, and which of two is
@@ -157,18 +158,18 @@ pub fn Comparison.put_back(edit self, removal: Removal) {
   @is_touched = true
   @events.push(:put_back(removal))
   removal.put_back_among(edit @works)
-  @real.set_covers(works.covers_of(@works))
+  @real.set_works(@works)
 }
 
-pub fn Comparison.tip_load(edit self, place: Vec2, lot: Lot) -> Grains {
+pub fn Comparison.tip_load(edit self, target: Target, lot: Lot) -> Grains {
   claim @swells == old @swells
   claim identical(@ghost, old @ghost) and identical(@works, old @works)
   claim @keeps_ground_under_walls(old @real)
-  claim identical(@events, old @events + [:tip(place, lot)])
+  claim identical(@events, old @events + [:tip(target, lot)])
 
   @is_touched = true
-  @events.push(:tip(place, lot))
-  @real.tip_load(place, lot)
+  @events.push(:tip(target, lot))
+  @real.tip_load(target, lot)
 }
 
 pub fn Comparison.take_back(edit self, lot: Lot) {

@@ -1,20 +1,19 @@
 // All that has happened to a coast, as a list of events from which it can be made again.
-import shading { Vec2 }
 import ./coast { Coast }
 import ./comparison
-import ./lots { Lot }
+import ./lots { Lot, Target }
 import ./pile { Color }
 import ./weather { Swell }
 import ./works { Work }
 
 // These have the places where things really happened, and not the gestures that led to them, so
-// they don't depend on how the shore lies.
+// they don't depend on how the shore lies. A load's `aim` only says which side of a wall it's for.
 pub type Event =
   | day(Swell)
   | build(Work)
   | remove(Work)
   | put_back(Removal)
-  | tip(place: Vec2, lot: Lot)
+  | tip(Target, Lot)
   | take_back(Lot)
 
 // A work that was removed. `position` is where it was in the list of works, and `built` is where
@@ -73,24 +72,24 @@ pub fn Replay.play(edit self, event: Event) {
     :build(work) => @build(work)
     :remove(work) => @remove(work)
     :put_back(removal) => @put_back(removal)
-    :tip(place, lot) => _ = @coast.tip_load(place, lot)
+    :tip(target, lot) => _ = @coast.tip_load(target, lot)
     :take_back(lot) => @coast.take_back(lot)
   }
 }
 
 fn Replay.build(edit self, work: Work) {
   @works.push(work)
-  @coast.set_covers(works.covers_of(@works))
+  @coast.set_works(@works)
 }
 
 fn Replay.remove(edit self, work: Work) {
   _ = @works.remove(@works.find(work) else return)
-  @coast.set_covers(works.covers_of(@works))
+  @coast.set_works(@works)
 }
 
 fn Replay.put_back(edit self, removal: Removal) {
   removal.put_back_among(edit @works)
-  @coast.set_covers(works.covers_of(@works))
+  @coast.set_works(@works)
 }
 
 // The first day's coast, after each of these events and nothing else.
@@ -105,7 +104,7 @@ pub spec fn Replay.after(self, event: Event) -> Replay? {
     :build(work) => with_work(self, work)
     :remove(work) => without_work(self, work)
     :put_back(removal) => with_work_back(self, removal)
-    :tip(place, lot) => Replay { coast: try with_load(@coast, place, lot), works: @works }
+    :tip(target, lot) => Replay { coast: try with_load(@coast, target, lot), works: @works }
     :take_back(lot) => Replay { coast: try without_lot(@coast, lot), works: @works }
   }
 }
@@ -126,8 +125,8 @@ pub fn with_work_back(take replay: Replay, removal: Removal) -> Replay? {
   replay
 }
 
-pub fn with_load(take coast: Coast, place: Vec2, lot: Lot) -> Coast? {
-  _ = coast.tip_load(place, lot)
+pub fn with_load(take coast: Coast, target: Target, lot: Lot) -> Coast? {
+  _ = coast.tip_load(target, lot)
   coast
 }
 

@@ -3,8 +3,20 @@ import shading { Vec2 }
 import ./grid { Cell, cell_count }
 import ./pile { Color, Grains }
 import ./sand { Sand, Source }
+import ./works { Work }
 
 pub data Lot { color: Color, number: Int = 0 }
+
+// `spot` is where a load falls, and `aim` is the place that the viewer pointed at.
+pub data Target { spot: Vec2, aim: Vec2 }
+
+pub fn Target.at(place: Vec2) -> Target { Target { spot: place, aim: place } }
+
+// Whether the load may spread to a cell, which it mustn't across a wall from either place.
+pub fn Target.reaches(self, cell: Cell, walls: [Work]) -> Bool {
+  not works.is_wall_between(@spot, grid.center_of(cell), walls)
+    and not works.is_wall_between(@aim, grid.center_of(cell), walls)
+}
 
 // The grains that a load added to a cell.
 pub data Layer { cell: Cell, grains: Grains }

@@ -69,8 +69,8 @@ fn town_of(work: Work) -> Town {
 fn spots_of(color: Color, events: [Event]) -> List<Place> {
   var spots = List<Place>()
   for position, event in events {
-    :tip(place, lot) = event else continue
-    spot = Place { from: place, to: place }
+    :tip(target, lot) = event else continue
+    spot = Place { from: target.spot, to: target.spot }
     next = events[position..].first_where(later => later is :day(_) or later == :take_back(lot))
     if lot.color == color and next is not some(:take_back(_)) and not spots.has(spot) {
       spots.push(spot)

@@ -17,6 +17,24 @@ pub fn Work.distance_to(self, place: Vec2) -> F32 { grid.distance_to_line(place,
 
 pub fn Work.stands_in(self, cell: Cell) -> Bool { @distance_to(grid.center_of(cell)) < half_width }
 
+// Whether it's a wall, and the straight line between two places meets it. A place on the wall
+// itself is on both its sides.
+pub fn Work.parts(self, first: Vec2, second: Vec2) -> Bool {
+  if @kind != :wall or min(@distance_to(first), @distance_to(second)) < half_width { return false }
+  is_crossed = lie_astride(first, second, @from, @to) and lie_astride(@from, @to, first, second)
+  is_crossed or [@from, @to].any(end => grid.distance_to_line(end, first, second) < half_width)
+}
+
+// Whether two places are on opposite sides of the line through two others.
+fn lie_astride(first: Vec2, second: Vec2, from: Vec2, to: Vec2) -> Bool {
+  across = (to - from).perpendicular()
+  (first - from).dot(across) * (second - from).dot(across) < 0
+}
+
+pub fn is_wall_between(first: Vec2, second: Vec2, works: [Work]) -> Bool {
+  works.any(work => work.parts(first, second))
+}
+
 // Whether it would only be laid on top of another of its kind. There's some slack, since the hand
 // and the shore both move a little between two clicks.
 pub fn Work.repeats(self, other: Work) -> Bool {

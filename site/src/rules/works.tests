@@ -1,7 +1,7 @@
 import shading { vec2 }
 import ./coast { Coast }
 import ./grid { Side, cell_at, center_of }
-import ./lots { Lot }
+import ./lots { Lot, Target }
 
 // A place on the map, in tenths of a cell.
 data Spot { x: Int, y: Int } where 0 <= x <= 1920 and 0 <= y <= 800
@@ -49,13 +49,13 @@ test "no load is tipped through a wall, at any angle" (end: Spot, east: Offset, 
   (from, to) = (middle - along, middle + along)
   place = middle + vec2(F32(east), F32(south)) / 10
   var shore = Coast()
-  shore.set_covers(covers_of([Work { kind: :wall, from, to }]))
+  shore.set_works([Work { kind: :wall, from, to }])
   for _ in 0..6 {
-    expect shore.tip_load(place, Lot { color: :pink }) == coast.load
+    expect shore.tip_load(Target.at(place), Lot { color: :pink }) == coast.load
   }
 
-  // A truck that stands on the wall itself can tip on both sides.
-  if shore.covers[grid.cell_under(place)] == :wall { return }
+  // A place on the wall itself is on both its sides.
+  if grid.distance_to_line(place, from, to) < half_width { return }
   for cell, pile in shore.sand.cells {
     there = center_of(cell)
     is_in_line = along.perpendicular().dot(there - place) == 0
