@@ -752,3 +752,46 @@ test "no truck goes to a place that's walled off from every shore, and a notice 
   expect world.trucks.is_empty() and world.steps.size == 3
   expect world.take_notices() == ["No truck goes there, since a wall cuts it off from the shore."]
 }
+
+// ## Undoing sand that the waves have had
+
+// One drag is west of Upton's wall, and the later one is east of it.
+fn World.tip_on_both_sides(edit self, eastern: tools.Tool) {
+  @drag(:pink, vec2(20, 34), vec2(40.2, 34))
+  @wait_for_trucks()
+  @drag(eastern, vec2(45, 36), vec2(65.2, 36))
+  @wait_for_trucks()
+}
+
+test "undoing a drag after 180 days leaves the beach that another made across the wall" {
+  set_time_limit(2m)
+  var world = World.opening()
+  world.tip_on_both_sides(each(tools.Tool.violet, tools.Tool.pink))
+  world.pass_days(180)
+  expect world.cards() == [25, 11, 0, 0]
+  quarry = world.snapshot.tally.quarry
+  world.obey(:undo)
+  expect world.snapshot.tally.quarry == quarry + 6 * coast.load and world.cards() == [25, -6, 0, 0]
+}
+
+const too_long = "The pink sand has been on the coast too long to take back."
+
+test "after 181 days each press passes over a drag of sand, and a work can still be undone" {
+  set_time_limit(2m)
+  var world = World.opening()
+  world.click(:barrier, 150, 20)
+  world.tip_on_both_sides(:pink)
+  world.pass_days(181)
+  (snapshot, figures, dossier) = (copy world.snapshot, world.report(), world.dossier())
+  for _ in 0..2 {
+    world.obey(:undo)
+    expect world.take_notices() == [too_long]
+    expect world.snapshot == snapshot and world.report() == figures and world.dossier() == dossier
+  }
+
+  world.obey(:undo)
+  expect world.snapshot.works.map(work => work.kind) == [:wall] and not world.can_undo()
+  expect world.suspects().last() is some(pink)
+    and pink.name == "Pink sand"
+    and pink.places.size == 12
+}
