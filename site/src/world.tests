@@ -795,3 +795,39 @@ test "after 181 days each press passes over a drag of sand, and a work can still
     and pink.name == "Pink sand"
     and pink.places.size == 12
 }
+
+// The drag runs along the spit, so that each truck has farther to go than the last.
+test "a drag's 180 days run from its last truck's tipping, however long ago its first tipped" {
+  set_time_limit(5m)
+  (gap, age) = each((1, 180), (1, 181), (200, 0), (200, 180), (200, 181), (0, 720))
+  var world = World()
+  world.drag(:pink, vec2(124, 40), vec2(138, 40))
+  while world.pink_tipped() == 0 { world.wait_paused() }
+  expect world.trucks.any(truck => truck.is_due())
+  world.pass_days(gap)
+  world.wait_for_trucks()
+  world.pass_days(age)
+  before = copy world.snapshot
+  world.obey(:undo)
+  expect not world.can_undo()
+  if age <= 180 {
+    expect world.pink_tipped() == 0
+    expect world.take_notices() == ["Undone: the pink sand is sent back."]
+  } else {
+    expect world.snapshot == before and world.take_notices() == [too_long]
+  }
+}
+
+test "a drag can be undone while its last truck is on the way, however old its first load is" {
+  set_time_limit(2m)
+  var world = World()
+  world.click(:pink, 30, 36)
+  world.wait_for_trucks()
+  world.drag(:pink, vec2(124, 40), vec2(138, 40))
+  while world.pink_tipped() == coast.load { world.wait_paused() }
+  world.pass_days(181)
+  for _ in 0..2 { world.obey(:undo) }
+  world.wait_for_trucks()
+  expect world.take_notices() == ["Undone: the pink sand is sent back.", too_long]
+  expect world.pink_tipped() == coast.load
+}

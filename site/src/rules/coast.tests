@@ -1,3 +1,4 @@
+import random
 import shading { vec2 }
 import ./grid { cell_at }
 import ./works { Work }
@@ -182,5 +183,46 @@ test "a lot is dug out from under a wall that was put back on top of it" {
   coast.wall_off(F32(x))
   expect coast.pink_between(x - 1, x + 1) > 0
   coast.take_back(slip)
+  expect coast.sand.quarry == Coast().sand.quarry
+}
+
+// No sand gets round a wall this long, so each side has only its own lot's. Near an end of the map,
+// some of one lot goes past it.
+test "a lot is all taken back from its own side of a wall, at any angle and in any swell" (
+  slant: weather.Slant,
+  seed: u32,
+) {
+  set_time_limit(10m)
+  var coast = Coast(), dice = random.new(seed)
+  x = F32([9, 60, 100, 183][dice.below(4)])
+  (foot, along) = (vec2(x, geography.shore_at(x)), vec2(F32(dice.between(-8, 8)), -20))
+  coast.set_works([Work { kind: :wall, from: foot - along, to: foot + along }])
+  slip_side = F32(dice.below(2) * 2 - 1)
+  for (lot, side) in [(kept, -slip_side), (slip, slip_side)] {
+    for _ in 0..3 {
+      spot = x + side * F32(dice.between(3, 8))
+      _ = coast.tip_load(Target.at(vec2(spot, geography.shore_at(spot))), lot)
+    }
+  }
+
+  for _ in 0..dice.between(1, 60) { coast.pass_day(Swell { slant, energy: 700 }) }
+  before = copy coast
+  coast.take_back(slip)
+  for cell, pile in coast.sand.cells {
+    east_of_wall = (grid.center_of(cell) - foot).dot(vec2(-along.y, along.x))
+    expect pile.pink == if east_of_wall * slip_side > 0 { 0 } else { before.sand.cells[cell].pink }
+  }
+}
+
+test "sand that has drifted round a short wall is taken back last" {
+  var coast = Coast()
+  coast.set_works([Work { kind: :wall, from: vec2(63, 48), to: vec2(63, 35) }])
+  for lot in [kept, slip] { _ = coast.tip_load(Target.at(vec2(60, 36)), lot) }
+  coast.pass_days(100)
+  behind_wall = cell_at(65, 36)
+  drifted = coast.sand.cells[behind_wall].pink
+  coast.take_back(slip)
+  expect drifted > 0 and coast.sand.cells[behind_wall].pink == drifted
+  coast.take_back(kept)
   expect coast.sand.quarry == Coast().sand.quarry
 }
