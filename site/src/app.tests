@@ -1326,6 +1326,7 @@ test "Help explains undo, and lists its keys" {
   tab = open_tab("/")
   tab.press("?")
   expect tab.has_text(css("dialog"), "“Undo” takes back your latest click or drag")
+  expect tab.has_text(css("dialog"), "Sand can only be taken back for 180 days")
   expect tab.has_text(css("dl.shortcuts"), "Undo")
   expect tab.texts(css("kbd kbd")).count(key => key == "Z") == 2
 }

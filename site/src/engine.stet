@@ -71,6 +71,8 @@ export fn Engine.tip_load(edit self, target: Target, lot: Lot) -> Int {
   @coasts.tip_load(target, lot)
 }
 
+export fn Engine.days_since_load_of(self, lot: Lot) -> Int? { @coasts.real.days_since_load_of(lot) }
+
 export fn Engine.take_back(edit self, lot: Lot) { @coasts.take_back(lot) }
 
 // It has the waves that the real coast last had. Given a swell, it has those that this would make

@@ -4,6 +4,9 @@ import ./rules/history { Removal }
 import ./rules/lots { Lot }
 import ./rules/works { Work }
 
+// Grains of one color can't be told apart, so a lot can only be undone for this long.
+pub const days_to_undo_sand = 180
+
 pub type Step = built(Work) | removed(Removal) | sent(Lot)
 
 // It's the only change between the two. Sending for sand changes nothing until a truck tips.

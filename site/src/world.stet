@@ -295,8 +295,12 @@ fn World.undo(edit self) {
     and identical(@engine.comparison().ghost, before.ghost)
     and @swells() == old @swells()
   claim match (old @steps).last() {
-    some(step) =>
-      identical(@steps + [step], old @steps) and step.is_undone(before, @engine.comparison())
+    some(step) => identical(@steps + [step], old @steps)
+      and if step is :sent(lot) and (old self).has_settled(lot) {
+        identical(@engine, old @engine) and identical(@trucks, old @trucks)
+      } else {
+        step.is_undone(before, @engine.comparison())
+      }
     none => identical(self, old self)
   }
 
@@ -313,6 +317,8 @@ fn World.undo(edit self) {
   match step {
     :built(work) => @engine.remove(work)
     :removed(removal) => @engine.put_back(removal)
+    :sent(lot) if @has_settled(lot) =>
+      return @notices.push("The {lot.color.name} sand has been on the coast too long to take back.")
     :sent(lot) => {
       for edit truck in @trucks {
         if truck.lot == lot { truck.turn_back() }
@@ -323,6 +329,13 @@ fn World.undo(edit self) {
   }
 
   @notices.push(step.notice())
+}
+
+// Whether it's too late to undo a lot.
+fn World.has_settled(self, lot: Lot) -> Bool {
+  not @trucks.any(truck => truck.lot == lot and truck.is_due())
+    and @engine.days_since_load_of(lot) is some(days)
+    and days > undo.days_to_undo_sand
 }
 
 // ## Time

@@ -4,6 +4,7 @@ import widgets/dialog
 import widgets/shortcuts
 import ../keys
 import ../rules/sand { Tally }
+import ../undo
 import ./ledger { SandFigures }
 import ./masthead { GhostKey }
 
@@ -29,7 +30,8 @@ pub view Help(tally: Tally, on.close) {
     <p>
       "“Undo” takes back your latest click or drag, and then the one before. A work that you built is "
       "taken away, one that you removed is put back, and sand goes back to the quarry. It doesn't turn "
-      "back time, so what the waves have done meanwhile stays done."
+      "back time, so what the waves have done meanwhile stays done. Sand can only be taken back for "
+      "{undo.days_to_undo_sand} days after its last truck has tipped."
     </p>
     <p>
       "Try tipping colored sand east of Netherby, and watch it build the spit. Or put a barrier just "

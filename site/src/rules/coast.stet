@@ -34,6 +34,11 @@ pub spec fn Coast.layers_of(self, lot: Lot) -> [Layer] {
   if @deliveries.get(lot) is some(delivery) { delivery.layers } else { [] }
 }
 
+// There's none if that lot has yet to tip, or has been taken back.
+pub fn Coast.days_since_load_of(self, lot: Lot) -> Int? {
+  @days - (try @deliveries.get(lot)).last_day
+}
+
 pub fn Coast.new() -> Coast {
   cells = List.filled_by(cell_count, cell => Pile { natural: geography.sand_at(cell) })
   covers = List.filled(cell_count, Cover.open)
@@ -105,6 +110,7 @@ pub fn Coast.tip_load(edit self, target: Target, lot: Lot) -> Grains {
   claim @sand.supply == old @sand.supply and result <= load
   claim @sand.quarry.count(lot.color) == (old @sand).quarry.count(lot.color) - result
   claim @days == old @days and @waves.swell == old @waves.swell
+  claim @days_since_load_of(lot) == 0
 
   // None goes under a wall. No cell loses any sand, or is heaped above the top of the beach.
   claim every cell, before in old @sand.cells {
@@ -142,6 +148,7 @@ pub fn Coast.tip_load(edit self, target: Target, lot: Lot) -> Grains {
   edit delivery = @deliveries.get_or_insert(lot, Delivery {})
   delivery.spots.push(target.spot)
   delivery.layers.extend(layers)
+  delivery.last_day = @days
   prove @layers_of(lot) == old @layers_of(lot) + layers
   tipped
 }
@@ -199,8 +206,9 @@ pub fn tip_and_take_back(edit coast: Coast, lot: Lot, targets: [Target]) {
   coast.take_back(lot)
 }
 
-// Everywhere that has sand of a color, with the nearest to a delivery first. The ground under walls
-// comes last, since what lies there was usually buried before that delivery was made.
+// Everywhere that has sand of a color, with the nearest to a delivery first, and all that's on its
+// side of the walls before any that's across one. The ground under walls comes last, since what
+// lies there was usually buried before that delivery was made.
 fn Coast.sources_of(self, color: Color, delivery: Delivery) -> List<Source> {
   claim every source: Source { @sand.count_at(source, color) == 0 or result.has(source) }
 
@@ -209,7 +217,7 @@ fn Coast.sources_of(self, color: Color, delivery: Delivery) -> List<Source> {
   prove every source: Source { everywhere.has(source) }
   everywhere
     .filter(source => @sand.count_at(source, color) > 0)
-    .sorted_by(source => (@is_walled(source), delivery.distance_to(source)))
+    .sorted_by(source => (@is_walled(source), delivery.remoteness_of(source, @walls)))
 }
 
 fn Coast.is_walled(self, source: Source) -> Bool {

@@ -1,5 +1,5 @@
 // A lot is all the sand that one click or drag sends for. An undo takes back a whole lot.
-import shading { Vec2 }
+import shading { Vec2, vec2 }
 import ./grid { Cell, cell_count }
 import ./pile { Color, Grains }
 import ./sand { Sand, Source }
@@ -21,19 +21,27 @@ pub fn Target.reaches(self, cell: Cell, walls: [Work]) -> Bool {
 // The grains that a load added to a cell.
 pub data Layer { cell: Cell, grains: Grains }
 
-// Where a lot's trucks have tipped so far, and where that sand fell.
-pub data Delivery { spots: List<Vec2> = [], layers: List<Layer> = [] }
+// Where a lot's trucks have tipped so far, where that sand fell, and the day of the latest load.
+pub data Delivery { spots: List<Vec2> = [], layers: List<Layer> = [], last_day: Int = 0 }
 
 pub fn Delivery.grains(self) -> Grains { @layers.sum(layer => layer.grains) }
 
-// How far it is from the nearest of the spots.
-pub fn Delivery.distance_to(self, source: Source) -> F32 {
-  distances = @spots.map(spot => match source {
-    :cell(cell) => (grid.center_of(cell) - spot).length()
-    :past_ends => min(spot.x, F32(grid.columns) - spot.x)
+// Whether a source is across a wall from all the spots, and how far it is from the nearest that it
+// isn't parted from, if there's one. The lower this is, the likelier that its sand is this lot's.
+pub fn Delivery.remoteness_of(self, source: Source, walls: [Work]) -> (Bool, F32) {
+  ways = @spots.map(spot => match source {
+    :cell(cell) => way_between(spot, grid.center_of(cell), walls)
+    :past_ends => min(
+      way_between(spot, vec2(0, spot.y), walls),
+      way_between(spot, vec2(F32(grid.columns), spot.y), walls),
+    )
   })
 
-  distances.min() else panic("a delivery begins with a load")
+  ways.min() else panic("a delivery begins with a load")
+}
+
+fn way_between(spot: Vec2, place: Vec2, walls: [Work]) -> (Bool, F32) {
+  (works.is_wall_between(spot, place, walls), (place - spot).length())
 }
 
 pub spec fn grains_in(cell: Int, layers: [Layer]) -> Int {
