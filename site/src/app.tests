@@ -1352,3 +1352,41 @@ test "at five sizes, a mouse, a finger or Enter can press Undo, and no notice ge
 
   expect tab.is_disabled("Undo")
 }
+
+// ## The sea past the map's ends
+
+// This window is 256 cells by 88, at five pixels to a cell, so it shows 32 past each end.
+fn wide_pixel(x: F64, y: F64) -> (F64, F64) { ((x + 32.0) * 5.0, (y + 1.0) * 5.0) }
+
+// How much the waves change the water's brightness at each place, as one of them goes by.
+fn swell_seen_at(tab: BrowserTab, places: [(F64, F64)]) -> List<Int> {
+  var greens = places.map(_ => List<Int>())
+  for _ in 0..6 {
+    wait(200ms)
+    draw(tab)
+    for k, (x, y) in places {
+      (across, down) = wide_pixel(x, y)
+      greens[k].push(look_at_pixel(tab, across, down).g)
+    }
+  }
+
+  greens.map(seen => (seen.max() else 0) - (seen.min() else 0))
+}
+
+test "a wide window shows waves getting round a wall at an end of the map, and its shadow beyond" {
+  set_time_limit(10m)
+  tab = open_page()
+  begin_paused(tab, "An untouched coast")
+  fit(tab, (1280, 440))
+  for (from, to) in [(0.0, 30.0), (162.0, 192.0)] {
+    tab.point_at(css("canvas"), wide_pixel(from, 22.0).0, wide_pixel(from, 22.0).1)
+    tab.pointer_down()
+    tab.point_at(css("canvas"), wide_pixel(to, 22.0).0, wide_pixel(to, 22.0).1)
+    tab.pointer_up()
+  }
+
+  wait(1s)
+  [west, east, shadow] = swell_seen_at(tab, [(-8.0, 22.0), (210.0, 22.0), (193.0, 29.0)])
+    else panic("there are three places")
+  expect min(west, east) > 10 and shadow < min(west, east)
+}

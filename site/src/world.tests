@@ -831,3 +831,28 @@ test "a drag can be undone while its last truck is on the way, however old its f
   expect world.take_notices() == ["Undone: the pink sand is sent back.", too_long]
   expect world.pink_tipped() == coast.load
 }
+
+// ## Works at the map's ends
+
+fn cards_after_ten_years(slant: Slant, tool: tools.Tool, from: Vec2, to: Vec2) -> List<Int> {
+  var world = World()
+  world.obey(:turn_swell(slant))
+  world.drag(tool, from, to)
+  world.pass_days(3600)
+  world.cards()
+}
+
+// The figures are those of the same clicks, 20 m further from the end.
+test "a barrier that touches an end of the map does much what one just inside it does" {
+  set_time_limit(10m)
+  western = cards_after_ten_years(32, :barrier, vec2(7, 10), vec2(7, 10))
+  for k, inside in [5, -15, -4, -1] { expect (western[k] - inside).abs() <= 5 }
+  eastern = cards_after_ten_years(-32, :barrier, vec2(185, 20), vec2(185, 20))
+  expect (eastern[3] + 25).abs() <= 5
+}
+
+test "a stub that touches an end of the map costs no town more than 5 m" {
+  set_time_limit(10m)
+  tool = each(tools.Tool.barrier, tools.Tool.wall)
+  for gain in cards_after_ten_years(32, tool, vec2(0, 10), vec2(3.1, 10)) { expect gain >= -5 }
+}
