@@ -48,3 +48,33 @@ test "a bank of sand shelters the water behind it, unless it's under water" {
   waves = Waves(Swell { slant: 20, energy: 800 }, cells, row_of(:open, 0, 0))
   expect waves.energy[cell_at(90, 40)] == behind
 }
+
+type Length = Int where 1 <= it <= 30
+
+fn block_of(cover: Cover, west: Int, width: Length, depth: Length) -> List<Cover> {
+  var covers = List.filled(cell_count, Cover.open)
+  for row in 10..10 + depth {
+    for column in west..west + width { covers[cell_at(column, row)] = cover }
+  }
+
+  covers
+}
+
+test "a work at either end of the map casts just the shadow that it would in the middle" (
+  swell: Swell,
+  cover: Cover,
+  width: Length,
+  depth: Length,
+) {
+  set_time_limit(5m)
+  middle = Waves(swell, open_water(), block_of(cover, 80, width, depth))
+  for west in [0, columns - width] {
+    at_end = Waves(swell, open_water(), block_of(cover, west, width, depth))
+    for row in 0..rows {
+      for column in max(west - 40, 0)..min(west + 70, columns) {
+        expect at_end.energy[cell_at(column, row)]
+          == middle.energy[cell_at(column - west + 80, row)]
+      }
+    }
+  }
+}
