@@ -77,8 +77,13 @@ fn roll_in(slant_degrees: Int, open_sea: Energy, passing: [Percent], covers: [Co
   sideways: Percent = (100 * heading.x.abs() / (heading.x.abs() + heading.y)).to_int_clamped(0, 100)
   var energy: List<Energy> = List.filled(cell_count, 0)
   var from_seaward: List<Energy> = List.filled(columns, open_sea)
+
+  // The shore past an end has the sand of the map's last column, and none of its works.
+  end = if slant_degrees > 0 { 0 } else { columns - 1 }
+  var past_end = open_sea
   for row in 0..rows {
-    var from_side = from_seaward[if slant_degrees > 0 { 0 } else { columns - 1 }]
+    var from_side = past_end
+    past_end = reduce(past_end, passing[row * columns + end])
     for step in 0..columns {
       invariant from_side <= open_sea and every wave in from_seaward { wave <= open_sea }
 

@@ -30,8 +30,14 @@ test "waves turn in toward the middle of a shadow" {
   expect waves.heading(cell_at(83, 30)).x > 0.2 and waves.heading(cell_at(96, 30)).x < -0.2
 }
 
+// It goes down both ends too, or the waves would get round it there.
 test "nothing gets past an unbroken wall" (swell: Swell) {
-  waves = Waves(swell, open_water(), row_of(:wall, 0, columns))
+  var covers = row_of(:wall, 0, columns)
+  for row in 20..rows {
+    for column in [0, columns - 1] { covers[cell_at(column, row)] = :wall }
+  }
+
+  waves = Waves(swell, open_water(), covers)
   expect waves.energy[cell_at(0, 20)..].all(energy => energy == 0)
 }
 
