@@ -21,8 +21,8 @@ pub unique type Engine { coasts: Comparison }
 // Only claims can look at the coasts from outside.
 pub spec fn Engine.comparison(self) -> Comparison { @coasts }
 
-// The first six lists have a number from 0 to about 1 for every cell. `gains` has one for each
-// town, in meters.
+// The first six lists have a number from 0 to about 1 for every cell, and `margin_energy` has the
+// waves past the map's ends. `gains` has a number for each town, in meters.
 pub data Snapshot {
   heights: List<F32>,
   ghost_heights: List<F32>,
@@ -30,6 +30,7 @@ pub data Snapshot {
   pink: List<F32>,
   violet: List<F32>,
   orange: List<F32>,
+  margin_energy: List<F32>,
   works: List<Work>,
   gains: List<F32>,
   tally: Tally,
@@ -91,16 +92,19 @@ export fn Engine.snapshot(self, swell: Swell? = none) -> Snapshot {
   claim result.tally == @coasts.real.sand.tally() and result.quarry == @coasts.real.sand.quarry
 
   cells = @coasts.real.sand.cells
+  (energy, margin_energy) = match swell {
+    some(given) => strengths_of(Waves(given, cells, @coasts.real.covers), cells)
+    none => strengths_of(@coasts.real.waves, cells)
+  }
+
   Snapshot {
     heights: cells.map(pile => pile.height()),
     ghost_heights: @coasts.ghost.sand.cells.map(pile => pile.height()),
-    energy: match swell {
-      some(given) => strengths_of(Waves(given, cells, @coasts.real.covers))
-      none => strengths_of(@coasts.real.waves)
-    },
+    energy,
     pink: shares_of(:pink, cells),
     violet: shares_of(:violet, cells),
     orange: shares_of(:orange, cells),
+    margin_energy,
     works: @coasts.works,
     gains: Town.all.map(town => @coasts.gain_of(town)),
     tally: @coasts.real.sand.tally(),
@@ -108,8 +112,12 @@ export fn Engine.snapshot(self, swell: Swell? = none) -> Snapshot {
   }
 }
 
-fn strengths_of(waves: Waves) -> List<F32> {
-  waves.energy.map(energy => F32(energy) / storm_energy)
+// On the map, and in its margins.
+fn strengths_of(waves: Waves, cells: [Pile]) -> (List<F32>, List<F32>) {
+  (
+    waves.energy.map(energy => F32(energy) / storm_energy),
+    waves.in_margins(cells).map(energy => F32(energy) / storm_energy),
+  )
 }
 
 // A few grains on a bare seabed don't color it, so a pile counts as having some least size.

@@ -344,7 +344,8 @@ fn expect_pauses_only_to_show_waves(deeds: [Deed]) {
     unbroken.do(deed)
     paused.step(0, :paused)
     expect paused.snapshot.energy == paused.waves_due()
-    expect Snapshot { ..paused.snapshot, energy: unbroken.snapshot.energy } == unbroken.snapshot
+    (energy, margin_energy) = (unbroken.snapshot.energy, unbroken.snapshot.margin_energy)
+    expect Snapshot { ..paused.snapshot, energy, margin_energy } == unbroken.snapshot
     expect paused.report() == unbroken.report() and paused.buildings == unbroken.buildings
   }
 

@@ -84,3 +84,26 @@ test "a work at either end of the map casts just the shadow that it would in the
     }
   }
 }
+
+test "past an end, a work's shadow goes on as it would in the middle, and then fades out" (
+  swell: Swell,
+  cover: Cover,
+  width: Length,
+  depth: Length,
+) {
+  set_time_limit(5m)
+  middle = Waves(swell, open_water(), block_of(cover, 80, width, depth))
+  [western, eastern] = [0, columns - width].map(
+    west => Waves(swell, open_water(), block_of(cover, west, width, depth)).in_margins(open_water())
+  ) else panic("there are two ends")
+  for row in 0..rows {
+    at_map = (row * 2 + 1) * margin
+    for step in 0..margin / 2 {
+      expect western[at_map - 1 - step] == middle.energy[cell_at(79 - step, row)]
+      expect eastern[at_map + step] == middle.energy[cell_at(80 + width + step, row)]
+    }
+
+    expect western[at_map - margin] == middle.energy[0]
+    expect eastern[at_map + margin - 1] == middle.energy[0]
+  }
+}

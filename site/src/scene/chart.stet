@@ -1,10 +1,9 @@
 // The survey as textures, which a shader can read smoothly at any place on the map.
 import graphics { Texture }
 import shading { Rgba, Vec2, Vec3, floor, rgba, vec2 }
-import ../rules/grid { columns, rows }
+import ../rules/grid { rows }
+import ../rules/waves { margin }
 import ./survey { Survey }
-
-const map_size = vec2(F32(columns), F32(rows))
 
 pub type Chart { water: Texture, ground: Texture, dyes: Texture }
 
@@ -25,7 +24,7 @@ pub fn Chart.new() -> Chart {
   Chart { water: new_sheet(), ground: new_sheet(), dyes: new_sheet() }
 }
 
-fn new_sheet() -> Texture { graphics.create_writable_texture(columns, rows) }
+fn new_sheet() -> Texture { graphics.create_writable_texture(survey.width, rows) }
 
 pub fn Chart.redraw(self, survey: Survey) {
   @water.fill((x, y) => {
@@ -43,10 +42,10 @@ pub fn Chart.redraw(self, survey: Survey) {
 
 pub fn Chart.read(self, place: Vec2) -> Reading {
   water = sample_smoothly(@water, place)
-  ground = @ground.sample(place / map_size)
+  ground = sample(@ground, place)
 
   // The sea can't get beyond the map's last row.
-  upland = shading.saturate(place.y - map_size.y + 1)
+  upland = shading.saturate(place.y - F32(rows) + 1)
   Reading {
     place,
     height: max(water.r, upland),
@@ -56,7 +55,7 @@ pub fn Chart.read(self, place: Vec2) -> Reading {
     inland: ground.r + min(place.y, 0),
     turf: max(ground.g, upland),
     grass: ground.b,
-    dyes: @dyes.sample(place / map_size).xyz(),
+    dyes: sample(@dyes, place).xyz(),
   }
 }
 
@@ -65,16 +64,20 @@ pub fn Chart.slope_at(self, place: Vec2) -> Vec2 {
 }
 
 fn Chart.rise(self, place: Vec2, step: Vec2) -> F32 {
-  @water.sample((place + step) / map_size).r - @water.sample((place - step) / map_size).r
+  sample(@water, place + step).r - sample(@water, place - step).r
+}
+
+fn sample(texture: Texture, place: Vec2) -> Rgba {
+  texture.sample((place + vec2(F32(margin), 0)) / vec2(F32(survey.width), F32(rows)))
 }
 
 // A cubic B-spline through the cells, from four plain samples. It hides the grid in the shoreline.
 fn sample_smoothly(texture: Texture, place: Vec2) -> Rgba {
   (across, down) = (spline_taps(place.x), spline_taps(place.y))
-  upper = texture.sample(vec2(across.first, down.first) / map_size)
-    .mix(texture.sample(vec2(across.second, down.first) / map_size), across.blend)
-  lower = texture.sample(vec2(across.first, down.second) / map_size)
-    .mix(texture.sample(vec2(across.second, down.second) / map_size), across.blend)
+  upper = sample(texture, vec2(across.first, down.first))
+    .mix(sample(texture, vec2(across.second, down.first)), across.blend)
+  lower = sample(texture, vec2(across.first, down.second))
+    .mix(sample(texture, vec2(across.second, down.second)), across.blend)
   upper.mix(lower, down.blend)
 }
 

@@ -5,6 +5,10 @@ import graphics { Grid }
 import shading { Vec2, Vec3, abs, mix, saturate, smoothstep, sqrt, vec3 }
 import ../engine { Snapshot, waterline }
 import ../rules/grid { columns, rows }
+import ../rules/waves { margin }
+
+// It goes past both ends of the map, so that crests can curl round a work that touches one.
+pub const width = columns + 2 * margin
 
 // This much comes straight from the rules. `dyes` has the shares of pink, violet and orange sand.
 pub data Sounding {
@@ -26,8 +30,8 @@ pub type Survey {
 }
 
 pub fn Survey.new(snapshot: Snapshot, heading: Vec2) -> Survey {
-  blank = Grid.filled(columns, rows, Site {})
-  soundings = Grid.filled(columns, rows, Sounding {})
+  blank = Grid.filled(width, rows, Site {})
+  soundings = Grid.filled(width, rows, Sounding {})
   var survey = Survey { soundings, sites: blank, spare_sites: blank }
   survey.sound(snapshot)
   for _ in 0..rows + 20 { survey.refine(heading, 0) }
@@ -43,11 +47,17 @@ pub fn Survey.sound(edit self, snapshot: Snapshot) {
   (heights, ghost_heights) = (Buffer.of(snapshot.heights), Buffer.of(snapshot.ghost_heights))
   (energy, pink) = (Buffer.of(snapshot.energy), Buffer.of(snapshot.pink))
   (violet, orange) = (Buffer.of(snapshot.violet), Buffer.of(snapshot.orange))
-  @soundings.cells.each((cell, edit sounding) => {
+  margin_energy = Buffer.of(snapshot.margin_energy)
+  @soundings.update((x, y, edit sounding) => {
+    cell = grid.cell_at(x - margin, y)
     sounding = Sounding {
       height: heights.items()[cell],
       ghost_height: ghost_heights.items()[cell],
-      energy: energy.items()[cell],
+      energy: if margin <= x < margin + columns {
+        energy.items()[cell]
+      } else {
+        margin_energy.items()[y * 2 * margin + (if x < margin { x } else { x - columns })]
+      },
       dyes: vec3(pink.items()[cell], violet.items()[cell], orange.items()[cell]),
     }
   })
@@ -108,7 +118,8 @@ fn first_arrival(across: F32, down: F32, crossing: F32) -> F32 {
 
 test "the survey finds the distance to the shore, and holds waves back in the shallows" {
   sites = Survey(engine.start().snapshot(), shading.vec2(0.6, 0.8)).sites
-  expect abs(sites.at(70, 25).inland + 10.5) < 1 and abs(sites.at(70, 45).inland - 9.5) < 1
-  expect abs(sites.at(70, 10).lag) < 0.1 and sites.at(70, 34).lag > 4
-  expect sites.at(70, 37).grass == 0 and sites.at(70, 50).grass == 1
+  x = margin + 70
+  expect abs(sites.at(x, 25).inland + 10.5) < 1 and abs(sites.at(x, 45).inland - 9.5) < 1
+  expect abs(sites.at(x, 10).lag) < 0.1 and sites.at(x, 34).lag > 4
+  expect sites.at(x, 37).grass == 0 and sites.at(x, 50).grass == 1
 }
