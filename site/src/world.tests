@@ -857,3 +857,29 @@ test "a stub that touches an end of the map costs no town more than 5 m" {
   tool = each(tools.Tool.barrier, tools.Tool.wall)
   for gain in cards_after_ten_years(32, tool, vec2(0, 10), vec2(3.1, 10)) { expect gain >= -5 }
 }
+
+// ## The quarry's last load
+
+const no_more = "The quarry has no more pink sand."
+
+// The quarry has a part load of pink left, and this many whole ones. The first load here is on high
+// ground, where there's only room for some of it.
+fn nearly_out_of_pink(whole_loads: Int) -> World {
+  var world = World()
+  earlier = Lot { color: :pink, number: -1 }
+  _ = world.engine.tip_load(Target.at(vec2(10, 53)), earlier)
+  for k in 0..59 - whole_loads {
+    _ = world.engine.tip_load(Target.at(vec2(F32(k) * 3 + 5, 5)), earlier)
+  }
+
+  world.take_snapshot()
+  expect 0 < world.snapshot.quarry.pink - whole_loads * coast.load < coast.load
+  world
+}
+
+test "a truck that tips the quarry's last part load says that there's no more" {
+  var world = nearly_out_of_pink(0)
+  world.click(:pink, 100, 30)
+  world.wait_for_trucks()
+  expect world.snapshot.quarry.pink == 0 and world.take_notices() == [no_more]
+}
