@@ -861,6 +861,7 @@ test "a stub that touches an end of the map costs no town more than 5 m" {
 // ## The quarry's last load
 
 const no_more = "The quarry has no more pink sand."
+const no_room = "A truck had no room to tip all its sand, so the rest goes back to the quarry."
 
 // The quarry has a part load of pink left, and this many whole ones. The first load here is on high
 // ground, where there's only room for some of it.
@@ -882,4 +883,26 @@ test "a truck that tips the quarry's last part load says that there's no more" {
   world.click(:pink, 100, 30)
   world.wait_for_trucks()
   expect world.snapshot.quarry.pink == 0 and world.take_notices() == [no_more]
+}
+
+// Behind the wall there's room for three loads and a bit. The trucks all arrive in one frame.
+test "only a truck that takes sand back speaks of no room, however little the quarry has" {
+  set_time_limit(5m)
+  (whole_loads, is_hemmed) = (each(0..6), each(false, true))
+  var world = nearly_out_of_pink(whole_loads), due = List<Text>()
+  if is_hemmed { world.drag(:wall, vec2(48, 34), vec2(92, 34)) }
+  var left = world.snapshot.quarry.pink
+  for _ in 0..=whole_loads { world.click(:pink, 70, 36) }
+  world.wait_for_trucks()
+
+  // Each truck in turn brings a load, or all that's left, and the room runs out where the quarry
+  // ended up.
+  for _ in 0..=whole_loads {
+    brought = min(left, coast.load)
+    tipped = min(brought, left - world.snapshot.quarry.pink)
+    if tipped < brought { due.push(no_room) } else if brought < coast.load { due.push(no_more) }
+    left -= tipped
+  }
+
+  expect world.take_notices() == due and due.has(no_room) == (left > 0)
 }
