@@ -72,6 +72,8 @@ export fn Engine.tip_load(edit self, target: Target, lot: Lot) -> Int {
   @coasts.tip_load(target, lot)
 }
 
+export fn Engine.quarry(self) -> Pile { @coasts.real.sand.quarry }
+
 export fn Engine.days_since_load_of(self, lot: Lot) -> Int? { @coasts.real.days_since_load_of(lot) }
 
 export fn Engine.take_back(edit self, lot: Lot) { @coasts.take_back(lot) }

@@ -273,7 +273,7 @@ fn World.send_trucks(edit self, color: Color, places: [Vec2]) {
   for place in places {
     promised = @trucks.count(truck => truck.lot.color == color and truck.is_due()) * coast.load
     if @snapshot.quarry.count(color) <= promised {
-      @notices.push("The quarry has no more {color.name} sand.")
+      @notices.push(out_of(color))
       break
     }
 
@@ -288,6 +288,8 @@ fn World.send_trucks(edit self, color: Color, places: [Vec2]) {
     @lots_sent += 1
   }
 }
+
+fn out_of(color: Color) -> Text { "The quarry has no more {color.name} sand." }
 
 fn World.undo(edit self) {
   spec before = old @engine.comparison()
@@ -418,7 +420,11 @@ fn World.drive_trucks(edit self, seconds: F32) {
     if truck.drive(seconds) {
       if @engine.tip_load(truck.target, truck.lot) < coast.load {
         @notices.push(
-          "A truck had no room to tip all its sand, so the rest goes back to the quarry."
+          if @engine.quarry().count(truck.lot.color) == 0 {
+            out_of(truck.lot.color)
+          } else {
+            "A truck had no room to tip all its sand, so the rest goes back to the quarry."
+          }
         )
       }
 
