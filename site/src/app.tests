@@ -1390,3 +1390,43 @@ test "a wide window shows waves getting round a wall at an end of the map, and i
     else panic("there are three places")
   expect min(west, east) > 10 and shadow < min(west, east)
 }
+
+// ## Notices
+
+// All that's wrong with the notices that are now shown.
+fn notice_faults(tab: BrowserTab, size: (Int, Int)) -> List<Text> {
+  window = BoundingBox { x: 0.0, y: 0.0, width: F64(size.0), height: F64(size.1) }
+  others = tab.bounding_boxes(css("li, .strip, .tools, header, section"))
+  notices = tab.bounding_boxes(css(".toast"))
+  var faults = List<Text>()
+  if notices.size != 1 { faults.push("there are {notices.size} notices") }
+  for notice in notices {
+    patch = patch_under(notice, tab.bounding_box(css("canvas")))
+    for (is_wrong, fault) in [
+      (not is_within(notice, window) or tab.overflows_horizontally(css(".toast")), "isn't whole"),
+      (patch.hides_a_building() or patch.hides_the_shore(), "hides the coast"),
+      (others.any(other => notice.overlaps(other)), "covers a card or a control"),
+    ] {
+      if is_wrong { faults.push("a notice {fault}") }
+    }
+  }
+
+  faults.map(fault => "at {size.0}x{size.1} {fault}")
+}
+
+test "at five sizes, three quick undos show one notice, which covers nothing" {
+  set_time_limit(10m)
+  tab = open_page()
+  begin_paused(tab, "An untouched coast")
+  tab.click("Barrier")
+  for k in 0..15 { click_map(tab, 10.0 + F64(k) * 8.0, 25.0) }
+  var faults = List<Text>()
+  for size in sizes {
+    fit(tab, size)
+    for _ in 0..3 { undo_by(tab, "z") }
+    expect notices_in(tab).last() == "Undone: the barrier is taken away."
+    faults.append(notice_faults(tab, size))
+  }
+
+  expect faults.join(", ") == ""
+}
