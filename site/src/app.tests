@@ -1430,3 +1430,42 @@ test "at five sizes, three quick undos show one notice, which covers nothing" {
 
   expect faults.join(", ") == ""
 }
+
+fn drag_with(tab: BrowserTab, tool: Str, from_x: F64, to_x: F64, y: F64) {
+  tab.click(tool)
+  point(tab, from_x, y)
+  tab.pointer_down()
+  point(tab, to_x, y)
+  tab.pointer_up()
+}
+
+fn expect_clear_notice(tab: BrowserTab, text: Str) {
+  expect becomes_true(4s, () => notices_in(tab).last() == text)
+  for size in sizes {
+    fit(tab, size)
+    expect notice_faults(tab, size).join(", ") == ""
+  }
+
+  fit(tab, (960, 600))
+}
+
+test "at five sizes, with a mouse or a finger, each of the longer notices covers nothing" {
+  set_time_limit(10m)
+  tab = if each(false, true) { open_touch_page() } else { open_page() }
+  begin_paused(tab, "An untouched coast")
+  drag_with(tab, "Rock wall", 48.0, 92.0, 34.0)
+  for _ in 0..4 { use_at(tab, "Orange sand", 70.0, 36.0) }
+  expect_clear_notice(
+    tab,
+    "A truck had no room to tip all its sand, so the rest goes back to the quarry.",
+  )
+
+  tab.click("Fast forward")
+  wait(2.5s)
+  for label in ["Pause", "Undo"] { tab.click(label) }
+  expect_clear_notice(tab, "The orange sand has been on the coast too long to take back.")
+
+  drag_with(tab, "Rock wall", 76.0, 120.0, 16.0)
+  use_at(tab, "Orange sand", 98.0, 14.0)
+  expect_clear_notice(tab, "No truck goes there, since a wall cuts it off from the shore.")
+}
