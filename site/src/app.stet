@@ -1,6 +1,5 @@
 // The page: the map, and the panels that float over it.
 import site
-import widgets/toasts
 import widgets/tooltips
 import ./asking
 import ./controls
@@ -35,6 +34,5 @@ view Page() {
       <Help tally={stage.figures.tally} on.close={controls.show_help(false)}/>
     }
     <tooltips.Tooltips/>
-    <toasts.ToastList/>
   </main>
 }

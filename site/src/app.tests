@@ -1226,10 +1226,7 @@ fn undo_by(tab: BrowserTab, key: Str) {
   wait(300ms)
 }
 
-// The page has the newest first, and this has the oldest.
-fn notices_in(tab: BrowserTab) -> List<Text> {
-  tab.texts(css(".toast")).reversed().map(toast => toast.replace(" ×", ""))
-}
+fn notices_in(tab: BrowserTab) -> List<Text> { tab.texts(css("[role=alert] .notice")) }
 
 test "the opening page has nothing to undo, even after the dial and a storm" {
   set_time_limit(10m)
@@ -1281,12 +1278,10 @@ test "Z, Ctrl+Z and Cmd+Z each undo one step, even if held, and starting over le
   hold(tab, "z", 3)
   wait(300ms)
   expect notices_in(tab) == ["Undone: the wall is put back."]
-  for key in ["ctrl+z", "meta+z"] { undo_by(tab, key) }
-  expect notices_in(tab) == [
-    "Undone: the wall is put back.",
-    "Undone: the barrier is taken away.",
-    "Undone: the wall is taken away.",
-  ]
+  undo_by(tab, "ctrl+z")
+  expect notices_in(tab) == ["Undone: the barrier is taken away."]
+  undo_by(tab, "meta+z")
+  expect notices_in(tab) == ["Undone: the wall is taken away."]
 
   draw(tab)
   expect look(tab, 42.0, 28.0).is_water() and look(tab, 100.0, 28.0).is_water()
@@ -1342,9 +1337,9 @@ test "at five sizes, a mouse, a finger or Enter can press Undo, and no notice ge
     for _ in 0..2 { press_on(tab, "Undo", is_touch) }
     tab.press_in("Undo", "enter")
     wait(600ms)
-    expect notices_in(tab) == List.filled(3, "Undone: the wall is taken away.")
+    expect notices_in(tab) == ["Undone: the wall is taken away."]
 
-    (button, notices) = (tab.bounding_box("Undo"), tab.bounding_boxes(css(".toast")))
+    (button, notices) = (tab.bounding_box("Undo"), tab.bounding_boxes(css(".notice")))
     window = BoundingBox { x: 0.0, y: 0.0, width: F64(size.0), height: F64(size.1) }
     expect is_within(button, window) and min(button.width, button.height) >= 24.0
     expect notices.all(notice => is_within(notice, window) and not notice.overlaps(button))
@@ -1397,13 +1392,13 @@ test "a wide window shows waves getting round a wall at an end of the map, and i
 fn notice_faults(tab: BrowserTab, size: (Int, Int)) -> List<Text> {
   window = BoundingBox { x: 0.0, y: 0.0, width: F64(size.0), height: F64(size.1) }
   others = tab.bounding_boxes(css("li, .strip, .tools, header, section"))
-  notices = tab.bounding_boxes(css(".toast"))
+  notices = tab.bounding_boxes(css(".notice"))
   var faults = List<Text>()
   if notices.size != 1 { faults.push("there are {notices.size} notices") }
   for notice in notices {
     patch = patch_under(notice, tab.bounding_box(css("canvas")))
     for (is_wrong, fault) in [
-      (not is_within(notice, window) or tab.overflows_horizontally(css(".toast")), "isn't whole"),
+      (not is_within(notice, window) or tab.overflows_horizontally(css(".notice")), "isn't whole"),
       (patch.hides_a_building() or patch.hides_the_shore(), "hides the coast"),
       (others.any(other => notice.overlaps(other)), "covers a card or a control"),
     ] {
@@ -1468,4 +1463,30 @@ test "at five sizes, with a mouse or a finger, each of the longer notices covers
   drag_with(tab, "Rock wall", 76.0, 120.0, 16.0)
   use_at(tab, "Orange sand", 98.0, 14.0)
   expect_clear_notice(tab, "No truck goes there, since a wall cuts it off from the shore.")
+}
+
+test "the latest notice has the hint's place for five seconds, and is heard in Help too" {
+  set_time_limit(10m)
+  tab = open_paused()
+  for _ in 0..2 {
+    use_at(tab, "Remove", 100.0, 20.0)
+    wait(4s)
+    expect notices_in(tab) == ["There's no wall or barrier there."] and tab.count(css(".hint")) == 0
+  }
+
+  tab.click("Help")
+  expect tab.texts(css("dialog [role=status]")) == ["There's no wall or barrier there."]
+  tab.click("Back to the beach")
+  wait(1.1s)
+  expect notices_in(tab).is_empty() and tab.count(css(".hint")) == 1
+}
+
+test "a notice makes way for the inquiry's strip" {
+  set_time_limit(10m)
+  tab = open_paused()
+  use_at(tab, "Remove", 100.0, 20.0)
+  choose_on_opening_page(tab)
+  expect notices_in(tab).is_empty()
+  tab.click("Close")
+  expect notices_in(tab) == ["There's no wall or barrier there."]
 }

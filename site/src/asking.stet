@@ -1,9 +1,9 @@
 // The inquiry that's open, if there is one, and the workers that do its reruns.
 import browser
 import worker
-import widgets/toasts
 import ./engine { Hearing }
 import ./inquiry { Inquiry, StandIn }
+import ./notices
 import ./rules/rerun { Dossier }
 import ./world { World }
 
@@ -55,7 +55,7 @@ action rerun_all(dossier: Dossier) {
   cores = navigator.hardware_concurrency.to_int_clamped(1, Size.largest())
   workers = List.filled_by(min(cores, @progress.size), k => k)
   _ = await all_of(workers, _ => await rerun_some(dossier)) catch NoWorker(_) {
-    toasts.show("The inquiry couldn't be loaded. Check your connection, and ask again.")
+    notices.show("The inquiry couldn't be loaded. Check your connection, and ask again.")
     close()
   }
 }

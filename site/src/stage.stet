@@ -3,9 +3,9 @@ import browser
 import gpu
 import graphics
 import shading { Vec2, vec2 }
-import widgets/toasts
 import ./asking
 import ./controls
+import ./notices
 import ./report { Report }
 import ./scene/framing { Framing }
 import ./scene/scene { Scene }
@@ -89,7 +89,7 @@ fn advance(edit world: World, seconds: F32) {
     world.step(seconds, controls.pace)
   }
 
-  for notice in world.take_notices() { toasts.show(notice) }
+  if world.take_notices().last() is some(notice) { notices.show(notice) }
   @can_undo = world.can_undo()
   @next_report -= seconds
   if @next_report <= 0 {

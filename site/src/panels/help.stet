@@ -3,6 +3,7 @@
 import widgets/dialog
 import widgets/shortcuts
 import ../keys
+import ../notices
 import ../rules/sand { Tally }
 import ../undo
 import ./ledger { SandFigures }
@@ -42,6 +43,8 @@ pub view Help(tally: Tally, on.close) {
       "the arrows to drag."
     </p>
     <shortcuts.Sheet commands={keys.commands}/>
+    // Trucks go on behind the dialog, where a screen reader can't hear their notices.
+    <p class="sr-only" role="status">{notices.latest else ""}</p>
     <footer><button class="primary" on.click={on.close()}>"Back to the beach"</button></footer>
   </dialog.Dialog>
 }

@@ -7,7 +7,7 @@ footer {
   pointer-events: none;
 }
 
-.hint {
+.hint, .notice {
   margin: 0;
   padding: 0.15rem 0.75rem;
   border-radius: 1rem;
@@ -16,6 +16,10 @@ footer {
   font-size: 0.85rem;
   text-align: center;
 }
+
+/* It flashes, so that a notice which is repeated can be seen to be new. */
+.notice { color: #12313f; background: #ffd83d; animation: arrive 0.4s; }
+@keyframes arrive { from { background: white; } }
 
 .tools { display: flex; gap: 0.2rem; padding: 0.35rem; }
 .load { display: flex; padding: 0.2rem; border-radius: 50%; color: white; }
@@ -48,7 +52,7 @@ footer {
 
 @media (max-width: 940px), (pointer: coarse) and (max-width: 1020px) {
   footer { inset: auto 0.25rem 0.3rem; gap: 0.2rem; }
-  .hint { font-size: 0.7rem; line-height: 1.25; }
+  .hint, .notice { font-size: 0.7rem; line-height: 1.25; }
   button { padding: 0.3rem 0.2rem; font-size: 0.62rem; }
 }
 

@@ -3,6 +3,7 @@ import icons { Icon }
 import widgets/menus
 import ../asking
 import ../controls
+import ../notices
 import ../stories { Story }
 import ../tools { Tool }
 import ./inquiry_strip { InquiryStrip }
@@ -12,7 +13,7 @@ pub view Toolbar(can_undo: Bool) {
     if asking.stand_in is some(rerun) {
       <InquiryStrip suspect={rerun.suspect.name}/>
     } else {
-      <p class="hint">{tools.hint(controls.tool)}</p>
+      <HintOrNotice/>
     }
     <div class="panel tools" role="group" aria-label="Tools">
       for tool in Tool.all {
@@ -50,6 +51,16 @@ pub view Toolbar(can_undo: Bool) {
       </button>
     </div>
   </footer>
+}
+
+// Each notice is a new element, so that a screen reader hears one that's repeated.
+view HintOrNotice() {
+  <div>
+    if notices.latest is none { <p class="hint">{tools.hint(controls.tool)}</p> }
+    <div role="alert">
+      if notices.latest is some(notice) { <p class="notice" key={notices.count}>{notice}</p> }
+    </div>
+  </div>
 }
 
 view ToolIcon(tool: Tool) {
