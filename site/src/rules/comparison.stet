@@ -97,6 +97,9 @@ pub fn Comparison.build(edit self, work: Work) {
   @events.push(:build(work))
   @works.push(work)
   @real.set_works(@works)
+  prove history.made_by(old @events) is some(before)
+    and history.with_work(before, work) is some(after)
+    and identical(after.coast, @real)
 }
 
 // The position in `works` of the nearest one, if it's near enough to be pointed at.
@@ -159,6 +162,9 @@ pub fn Comparison.put_back(edit self, removal: Removal) {
   @events.push(:put_back(removal))
   removal.put_back_among(edit @works)
   @real.set_works(@works)
+  prove history.made_by(old @events) is some(before)
+    and history.with_work_back(before, removal) is some(after)
+    and identical(after.coast, @real)
 }
 
 pub fn Comparison.tip_load(edit self, target: Target, lot: Lot) -> Grains {
