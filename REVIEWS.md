@@ -1,5 +1,7 @@
 # Reviews
 
+The ticket "Sand for the wrong town, and four more faults" has since fixed the bugs in these two reviews, and answered their questions. README.md has the rules as they are today.
+
 ## 2027-01-08, at 96780d1
 Places are in meters from the map's west end, and then from its seaward edge. Cards are for Upton, Middlewick, Netherby and Last Haven.
 
