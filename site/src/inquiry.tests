@@ -1,8 +1,6 @@
 import shading { vec2 }
 import ./engine
-import ./stories { Story }
-import ./tools { Gesture, Tool }
-import ./world { World }
+import ./world { World, cards, click, drag, play_to, story_on, wait_for_trucks }
 
 expect [4, 1, 0, -1].map(homes => Entry { meters: 0, homes }.toll())
   == ["cost 4 homes", "cost 1 home", none, "saved 1 home"]
@@ -20,9 +18,9 @@ test culprit_of {
 }
 
 test "rows fill in any order, and the leftover and the answers wait for them all" {
-  cards = Town.all.map(town => TownReport { town, gain: -3, homes_lost: 1 })
+  today = Town.all.map(town => TownReport { town, gain: -3, homes_lost: 1 })
   var asked =
-    Inquiry(cards, ["A", "B"].map(name => Suspect { name, charge: :built(0), places: [] }))
+    Inquiry(today, ["A", "B"].map(name => Suspect { name, charge: :built(0), places: [] }))
   asked.record(1, Finding { gains: [1.6, -0.4, -3.4, -9], homes_lost: [0, 1, 3, 1], heights: [] })
   expect asked.entry(0, :upton) is none and asked.cards_without(0) is none
   expect asked.cards_without(1)?.map(card => (card.gain, card.homes_lost, card.homes_lost_anyway))
@@ -66,21 +64,6 @@ fn Inquiry.lines(self) -> List<Text> {
 
 fn Inquiry.answers(self) -> List<Text> { Town.all.filter_map(town => @answer(town)) }
 
-// A frame is less than a day long, so this stops on that very day.
-fn play_to(edit world: World, day: Int) {
-  while world.weather.day < day { world.step(1 / F32(64), :steady) }
-}
-
-fn click(edit world: World, tool: Tool, x: F32, y: F32) {
-  world.obey(:use_tool(Gesture { tool, from: vec2(x, y), to: vec2(x, y) }))
-}
-
-fn after_ten_years(story: Story) -> Inquiry {
-  var world = World.from_story(story)
-  play_to(edit world, 3650)
-  ask(world)
-}
-
 test "on the opening page, the one suspect accounts for the cards" {
   set_time_limit(2m)
   expect ask(World.opening()).lines()
@@ -89,7 +72,7 @@ test "on the opening page, the one suspect accounts for the cards" {
 
 test "of three towns' walls, each took from the next town" {
   set_time_limit(20m)
-  asked = after_ten_years(:wall_war)
+  asked = ask(story_on(:wall_war, 3650))
   expect asked.lines() == [
     "Upton's wall: +52, −61, 0, 0",
     "Middlewick's wall: 0, +54 saved 3 homes, −52, 0",
@@ -107,7 +90,7 @@ test "of three towns' walls, each took from the next town" {
 
 test "Middlewick's barriers took more from Netherby together than any did alone" {
   set_time_limit(20m)
-  asked = after_ten_years(:barriers)
+  asked = ask(story_on(:barriers, 3650))
   expect asked.lines() == [
     "Middlewick's barrier: +22, −24, 0, 0",
     "Middlewick's barrier 2: 0, +3, −2 saved 1 home, +1",
@@ -144,7 +127,7 @@ test "reruns have the storm and the swell that were chosen, and a wall stands wh
 test "sand instead of stone takes nobody's beach" {
   set_time_limit(20m)
   var world = World.from_story(:shared_sand)
-  while not world.trucks.is_empty() { world.step(0.1, :paused) }
+  wait_for_trucks(edit world)
   play_to(edit world, 1825)
   asked = ask(world)
   expect asked.lines()[..3]
@@ -165,14 +148,14 @@ test "Upton's wall that's removed and put back is the same suspect, and has the 
 
   play_to(edit world, 3650)
   play_to(edit left_alone, 3650)
-  expect world.report().towns.map(card => card.gain) == [58, -46, -16, -1]
+  expect cards(world) == [58, -46, -16, -1]
   expect world.snapshot == left_alone.snapshot
 }
 
 test "a wall that's undone after a year is a removed suspect, and what it did stays done" {
   set_time_limit(2m)
   var world = World()
-  world.obey(:use_tool(Gesture { tool: :wall, from: vec2(42, 51), to: vec2(42, 18) }))
+  drag(edit world, :wall, vec2(42, 51), vec2(42, 18))
   play_to(edit world, 360)
   figures = world.report()
   world.obey(:undo)

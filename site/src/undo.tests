@@ -1,31 +1,11 @@
-import shading { Vec2, vec2 }
+import shading { vec2 }
 import ./engine { Snapshot }
-import ./rules/pile { grains_per_cubic_meter }
 import ./stories { Story }
-import ./tools { Gesture, Tool }
-import ./world { World }
-
-fn drag(edit world: World, tool: Tool, from: Vec2, to: Vec2) {
-  world.obey(:use_tool(Gesture { tool, from, to }))
-}
-
-fn click(edit world: World, tool: Tool, x: F32, y: F32) {
-  drag(edit world, tool, vec2(x, y), vec2(x, y))
-}
-
-fn wait_for_trucks(edit world: World) {
-  while not world.trucks.is_empty() { world.step(0.1, :paused) }
-}
+import ./world { World, cards, click, drag, in_quarry, wait_for_trucks, wait_paused }
 
 fn paused(take world: World) -> World {
   world.step(0, :paused)
   world
-}
-
-// The quarry is in cubic meters.
-fn quarry_and_cards(world: World) -> (Int, List<Int>) {
-  figures = world.report()
-  (figures.tally.quarry / grains_per_cubic_meter, figures.towns.map(card => card.gain))
 }
 
 fn suspects_in(world: World) -> List<Text> {
@@ -51,7 +31,7 @@ test "a story's works and trucks, the dial and a storm can't be undone" {
 test "undoing sand leaves a story's trucks of the same color to tip theirs" {
   var world = World.from_story(:shared_sand), left_alone = World.from_story(:shared_sand)
   click(edit world, :pink, 90, 36)
-  for _ in 0..each(1, 25) { world.step(0.1, :paused) }
+  for _ in 0..each(1, 25) { wait_paused(edit world) }
   world.obey(:undo)
   wait_for_trucks(edit world)
   wait_for_trucks(edit left_alone)
@@ -70,7 +50,9 @@ test "a truck that's undone before it arrives turns back, and its sand is no sus
   expect world.trucks.is_empty() and world.snapshot == before
 
   world.step(1, :steady)
-  expect quarry_and_cards(world) == (1_080_000, [0, 0, 0, 0]) and world.suspects().is_empty()
+  expect in_quarry(world) == 1_080_000
+    and cards(world) == [0, 0, 0, 0]
+    and world.suspects().is_empty()
 }
 
 test "two loads on one spot are undone one at a time" {
@@ -81,11 +63,15 @@ test "two loads on one spot are undone one at a time" {
     wait_for_trucks(edit world)
   }
 
-  expect quarry_and_cards(world) == (1_068_000, [0, 6, 0, 0])
+  expect in_quarry(world) == 1_068_000 and cards(world) == [0, 6, 0, 0]
   world.obey(:undo)
-  expect quarry_and_cards(world) == (1_074_000, [0, 3, 0, 0]) and world.snapshot == earlier[1]
+  expect in_quarry(world) == 1_074_000
+    and cards(world) == [0, 3, 0, 0]
+    and world.snapshot == earlier[1]
   world.obey(:undo)
-  expect quarry_and_cards(world) == (1_080_000, [0, 0, 0, 0]) and world.snapshot == earlier[0]
+  expect in_quarry(world) == 1_080_000
+    and cards(world) == [0, 0, 0, 0]
+    and world.snapshot == earlier[0]
   expect world.snapshot.pink.all(share => share == 0) and world.suspects().is_empty()
 }
 
@@ -95,9 +81,9 @@ test "one undo takes back a whole drag of sand, whether all its trucks have tipp
   drag(edit world, :violet, vec2(104, 38), vec2(124, 38))
   expect world.trucks.size == 6
   wait_for_trucks(edit world)
-  expect quarry_and_cards(world) == (1_044_000, [0, 0, 17, 0])
+  expect in_quarry(world) == 1_044_000 and cards(world) == [0, 0, 17, 0]
   world.obey(:undo)
-  expect quarry_and_cards(world) == (1_080_000, [0, 0, 0, 0]) and not world.can_undo()
+  expect in_quarry(world) == 1_080_000 and cards(world) == [0, 0, 0, 0] and not world.can_undo()
 
   drag(edit world, :violet, vec2(104, 38), vec2(124, 38))
   while world.trucks.all(truck => truck.is_due()) { world.step(0.02, :paused) }
@@ -158,11 +144,11 @@ test "a stray drag that's undone while the days go by gives all its sand back" {
     left_alone.step(0.1, :steady)
   }
 
-  expect quarry_and_cards(world).0 == 1_044_000
+  expect in_quarry(world) == 1_044_000
   world.obey(:undo)
 
   // Netherby keeps the meter of natural sand that gathered against the violet in those days.
-  expect quarry_and_cards(world) == (1_080_000, [0, 0, 1, 0])
+  expect in_quarry(world) == 1_080_000 and cards(world) == [0, 0, 1, 0]
   expect world.snapshot.violet.all(share => share == 0) and suspects_in(world) == ["Violet sand"]
   expect world.weather == left_alone.weather
   expect world.snapshot.ghost_heights == left_alone.snapshot.ghost_heights

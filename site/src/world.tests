@@ -1,3 +1,4 @@
+// The helpers of every test that plays a world, and then the tests of world.stet itself.
 import random
 import shading { vec2 }
 import ./rules/coast { Coast }
@@ -5,6 +6,108 @@ import ./rules/grid { Cell }
 import ./rules/lots { Target }
 import ./rules/pile { Pile }
 import ./rules/rerun { Rerun }
+import ./tools { Tool }
+
+// ## Playing as a viewer does
+
+pub fn drag(edit world: World, tool: Tool, from: Vec2, to: Vec2) {
+  world.obey(:use_tool(Gesture { tool, from, to }))
+}
+
+pub fn click(edit world: World, tool: Tool, x: F32, y: F32) {
+  drag(edit world, tool, vec2(x, y), vec2(x, y))
+}
+
+pub fn wait_paused(edit world: World) { world.step(0.1, :paused) }
+
+pub fn wait_for_trucks(edit world: World) {
+  while not world.trucks.is_empty() { wait_paused(edit world) }
+}
+
+// A frame is less than a day long, so this stops on that very day.
+pub fn play_to(edit world: World, day: Int) {
+  while world.weather.day < day { world.step(1 / F32(64), :steady) }
+}
+
+pub fn story_on(story: Story, day: Int) -> World {
+  var world = World.from_story(story)
+  play_to(edit world, day)
+  world
+}
+
+pub type Deed = use(Tool, Cell, Cell) | undo | turn(Slant) | storm | watch(Pace) | start_over(Story)
+
+// A paused world is watched for long enough that its trucks arrive.
+pub fn do_deed(edit world: World, deed: Deed) {
+  match deed {
+    :use(tool, from, to) => drag(edit world, tool, grid.center_of(from), grid.center_of(to))
+    :undo => world.obey(:undo)
+    :turn(slant) => world.obey(:turn_swell(slant))
+    :storm => world.obey(:start_storm)
+    :watch(pace) => world.step(if pace == :paused { 4 } else { 0.1 }, pace)
+    :start_over(story) => world = World.from_story(story)
+  }
+}
+
+// ## Reading a world
+
+pub fn cards(world: World) -> List<Int> { world.report().towns.map(card => card.gain) }
+
+// In cubic meters, as the page has it.
+pub fn in_quarry(world: World) -> Int { world.report().tally.quarry / pile.grains_per_cubic_meter }
+
+// No test that asks this tips any orange.
+pub fn pink_tipped(world: World) -> Int {
+  world.snapshot.quarry.orange - world.snapshot.quarry.pink
+}
+
+pub fn steps_in(world: World) -> List<Step> { world.steps }
+
+// ## What no viewer can do
+
+// They all pass in one frame, in which no truck moves.
+pub fn pass_days(edit world: World, days: Int) { world.pass_days(days) }
+
+// Tips a load on that very place, with no truck, and returns how much left the quarry. It's undone
+// as a click would be.
+pub fn tip_at_once(edit world: World, color: Color, place: Vec2) -> Int {
+  lot = Lot { color, number: -1 - world.snapshot_count }  // No truck's lot has a negative number.
+  before = world.snapshot.quarry.count(color)
+  _ = world.engine.tip_load(Target.at(place), lot)
+  world.steps.push(:sent(lot))
+  world.take_snapshot()
+  before - world.snapshot.quarry.count(color)
+}
+
+// A home in each cell of a block, from its northwest corner.
+pub fn homes_in_block(
+  town: Town,
+  west: Int,
+  north: Int,
+  columns: Int,
+  rows: Int,
+) -> List<Building> {
+  List.filled_by(columns * rows, k => Building {
+    town,
+    use: :home,
+    place: grid.center_of(grid.cell_at(west + k % columns, north + k / columns)),
+    seed: 0,
+  })
+}
+
+// These take the place of all the towns' buildings.
+pub fn settle(edit world: World, homes: [Building]) { world.buildings = homes }
+
+// Three walls in a storm, and a home in every cell near the first day's shoreline.
+pub fn crowded_shore(slant: Slant) -> World {
+  var world = World.from_story(:wall_war)
+  settle(edit world, homes_in_block(:upton, 0, 34, grid.columns, 20))
+  world.obey(:turn_swell(slant))
+  world.obey(:start_storm)
+  world
+}
+
+// ## Time
 
 test "days pass at the same rate, whatever the frame rate" {
   frames = each(8, 64)
@@ -14,29 +117,21 @@ test "days pass at the same rate, whatever the frame rate" {
   expect (world.snapshot.energy[0] * 1000 - F32(world.weather.swell().energy)).abs() < 3
 }
 
-fn World.drag(edit self, tool: tools.Tool, from: Vec2, to: Vec2) {
-  @obey(:use_tool(Gesture { tool, from, to }))
-}
-
 test "an order that can't be carried out builds nothing, and says why" {
   var world = World()
-  world.drag(:barrier, vec2(20, 50), vec2(40, 50))
-  world.drag(:remove, vec2(90, 20), vec2(90, 20))
+  drag(edit world, :barrier, vec2(20, 50), vec2(40, 50))
+  click(edit world, :remove, 90, 20)
   expect world.snapshot.works.is_empty()
   expect world.take_notices()
     == ["A barrier has to stand in the water.", "There's no wall or barrier there."]
   expect world.take_notices().is_empty()
 }
 
-fn World.run_years(edit self, years: Int) {
-  while @weather.day < years * weather.days_a_year { @step(0.25, :fast) }
-}
-
 test "a long wall costs the next town homes that the weather alone would have spared" {
   set_time_limit(10m)
   var world = World()
-  world.drag(:wall, vec2(42, 58), vec2(42, 14))
-  world.run_years(13)
+  drag(edit world, :wall, vec2(42, 58), vec2(42, 14))
+  play_to(edit world, 13 * weather.days_a_year)
   reports = world.report().towns
   expect reports[0].homes_lost == 0 and reports[1].homes_lost > 0
   expect reports.all(town => town.homes_lost_anyway == 0)
@@ -47,8 +142,8 @@ test "a swell from the far east costs the ghost's Netherby homes, though a wall 
   set_time_limit(10m)
   var world = World()
   world.obey(:turn_swell(-50))
-  world.drag(:wall, vec2(84, 58), vec2(84, 14))
-  world.run_years(20)
+  drag(edit world, :wall, vec2(84, 58), vec2(84, 14))
+  play_to(edit world, 20 * weather.days_a_year)
   reports = world.report().towns
   expect reports.map(town => town.homes_lost_anyway) == [0, 0, 9, 0]
   expect reports[1].homes_lost > 0 and reports[2].homes_lost == 0
@@ -57,9 +152,9 @@ test "a swell from the far east costs the ghost's Netherby homes, though a wall 
 test "trucks tip their loads on arriving, until the quarry is empty" {
   var world = World()
   before = world.snapshot.tally
-  for _ in 0..5 { world.drag(:violet, vec2(10, 30), vec2(120, 30)) }
+  for _ in 0..5 { drag(edit world, :violet, vec2(10, 30), vec2(120, 30)) }
   expect world.trucks.size == 60 and world.take_notices().is_empty()
-  world.drag(:violet, vec2(10, 30), vec2(10, 30))
+  click(edit world, :violet, 10, 30)
   expect world.take_notices() == ["The quarry has no more violet sand."]
   expect world.snapshot.tally == before
 
@@ -71,8 +166,8 @@ test "trucks tip their loads on arriving, until the quarry is empty" {
 
 test "loads that are on their way only use up their own color" {
   var world = World()
-  for _ in 0..5 { world.drag(:violet, vec2(10, 30), vec2(120, 30)) }
-  world.drag(:orange, vec2(10, 30), vec2(10, 30))
+  for _ in 0..5 { drag(edit world, :violet, vec2(10, 30), vec2(120, 30)) }
+  click(edit world, :orange, 10, 30)
   expect world.trucks.size == 61 and world.take_notices().is_empty()
 }
 
@@ -80,28 +175,24 @@ test "loads that are on their way only use up their own color" {
 // others have 420.
 test "each town's card has its own gain, to the nearest meter" {
   var world = World()
-  for x in [50, 90, 98, 106, 114, 150] {
-    _ = world.engine.tip_load(Target.at(vec2(F32(x), 10)), Lot { color: :pink })
-  }
-
-  world.take_snapshot()
-  expect world.report().towns.map(card => card.gain) == [0, 3, 11, 2]
+  for x in [50, 90, 98, 106, 114, 150] { _ = tip_at_once(edit world, :pink, vec2(F32(x), 10)) }
+  expect cards(world) == [0, 3, 11, 2]
 }
 
 test "a town's history lets go of its oldest gains" {
   var world = World()
   world.past_gains = List.filled_by(notes_kept, k => List.filled(4, F32(k + 1)))
-  world.pass_days(1)
+  pass_days(edit world, 1)
   history = world.report().towns[0].history
   expect history.size == notes_kept and history.first() == 2 and history.last() == 0
 }
 
 test "a truck that's sent to a wall tips all of its load, and none of it under the wall" {
   var world = World()
-  world.drag(:wall, vec2(70, 44), vec2(70, 23))
+  drag(edit world, :wall, vec2(70, 44), vec2(70, 23))
   before = copy world.snapshot
-  world.drag(:pink, vec2(70, 35), vec2(70, 35))
-  for _ in 0..100 { world.step(0.1, :paused) }
+  click(edit world, :pink, 70, 35)
+  wait_for_trucks(edit world)
   expect world.snapshot.quarry == Pile { ..before.quarry, pink: before.quarry.pink - coast.load }
   for row in 22..45 {
     for cell in [grid.cell_at(69, row), grid.cell_at(70, row)] {
@@ -122,39 +213,23 @@ test "every story can be carried out in full" {
   }
 }
 
-type Deed =
-  | use(tools.Tool, Cell, Cell)
-  | undo
-  | turn(Slant)
-  | storm
-  | watch(Pace)
-  | start_over(Story)
-
 // Does the deeds in a world. Beside it, a lone coast and its weather hear only of the dial, the
 // storms and the days.
 fn expect_ghost_to_be_left_alone(deeds: [Deed]) {
   var world = World(), alone = Coast(), sky = Weather()
   for deed in deeds {
+    do_deed(edit world, deed)
     match deed {
-      :use(tool, from, to) => world.drag(tool, grid.center_of(from), grid.center_of(to))
-      :undo => world.obey(:undo)
-      :turn(slant) => {
-        world.obey(:turn_swell(slant))
-        sky.slant = slant
-      }
-      :storm => {
-        world.obey(:start_storm)
-        sky.start_storm()
-      }
+      :use(_, _, _) | :undo => {}
+      :turn(slant) => sky.slant = slant
+      :storm => sky.start_storm()
       :watch(pace) => {
-        // A paused world is watched for long enough that its trucks arrive.
-        world.step(if pace == :paused { 4 } else { 0.1 }, pace)
         for _ in 0..[0, 3, 9][Int(pace)] {
           sky.pass_day()
           alone.pass_day(sky.swell())
         }
       }
-      :start_over(story) => (world, alone, sky) = (World.from_story(story), Coast(), Weather())
+      :start_over(_) => (alone, sky) = (Coast(), Weather())
     }
 
     expect world.weather == sky
@@ -179,33 +254,18 @@ test "each story's ghost is left alone through trucks, a storm, the dial and sta
   ])
 }
 
-// Three walls in a storm, and a home in every cell near the first day's shoreline.
-fn crowded_shore(slant: Slant) -> World {
-  var world = World.from_story(:wall_war)
-  world.buildings = List.filled_by(grid.columns * 20, k => Building {
-    town: :upton,
-    use: :home,
-    place: grid.center_of(grid.cell_at(0, 34) + k),
-    seed: 0,
-  })
-
-  world.obey(:turn_swell(slant))
-  world.obey(:start_storm)
-  world
-}
-
 // Behind the spit, the sea reaches one doorstep on just the 109th and 110th days.
 test "a home falls to a flood that's over before the next frame" {
   var daily = crowded_shore(-40), hurried = crowded_shore(-40)
-  for _ in 0..117 { daily.pass_days(1) }
-  for _ in 0..13 { hurried.pass_days(9) }
+  for _ in 0..117 { pass_days(edit daily, 1) }
+  for _ in 0..13 { pass_days(edit hurried, 9) }
   expect hurried.report().towns[0].homes_lost == daily.report().towns[0].homes_lost
 }
 
 test "a town's history has the gain of the day that it was noted, even in the middle of a frame" {
   var daily = World.from_story(:first_wall), hurried = World.from_story(:first_wall)
-  daily.pass_days(days_between_notes)
-  for _ in 0..7 { hurried.pass_days(9) }
+  pass_days(edit daily, days_between_notes)
+  for _ in 0..7 { pass_days(edit hurried, 9) }
   expect hurried.report().towns[0].history == [0, daily.snapshot.gains[0]]
 }
 
@@ -213,25 +273,25 @@ test "days leave the same world, however they're shared out among frames" {
   set_time_limit(10m)
   (slant, days_a_frame) = (each(-40, 32), each(2..10))
   var daily = crowded_shore(slant), hurried = crowded_shore(slant)
-  while hurried.weather.day <= days_between_notes { hurried.pass_days(days_a_frame) }
-  while daily.weather.day < hurried.weather.day { daily.pass_days(1) }
+  while hurried.weather.day <= days_between_notes { pass_days(edit hurried, days_a_frame) }
+  while daily.weather.day < hurried.weather.day { pass_days(edit daily, 1) }
   expect hurried.report() == daily.report() and hurried.buildings == daily.buildings
 }
 
 test "trucks that tip beside a wall put no sand on its other side" {
   var world = World()
-  world.drag(:wall, vec2(70, 44), vec2(70, 23))
-  for _ in 0..4 { world.drag(:pink, vec2(68, 35), vec2(68, 35)) }
-  for _ in 0..100 { world.step(0.1, :paused) }
+  drag(edit world, :wall, vec2(70, 44), vec2(70, 23))
+  for _ in 0..4 { click(edit world, :pink, 68, 35) }
+  wait_for_trucks(edit world)
   expect world.snapshot.quarry.pink == world.snapshot.quarry.violet - 4 * coast.load
   for cell, share in world.snapshot.pink { expect share == 0 or cell % grid.columns < 69 }
 }
 
 test "a truck that's hemmed in by a wall says that it couldn't tip its whole load" {
   var world = World()
-  world.drag(:wall, vec2(48, 34), vec2(92, 34))
-  for _ in 0..4 { world.drag(:pink, vec2(70, 36), vec2(70, 36)) }
-  for _ in 0..100 { world.step(0.1, :paused) }
+  drag(edit world, :wall, vec2(48, 34), vec2(92, 34))
+  for _ in 0..4 { click(edit world, :pink, 70, 36) }
+  wait_for_trucks(edit world)
   expect world.snapshot.quarry.pink > world.snapshot.quarry.violet - 4 * coast.load
   expect world.take_notices()
     == ["A truck had no room to tip all its sand, so the rest goes back to the quarry."]
@@ -239,37 +299,33 @@ test "a truck that's hemmed in by a wall says that it couldn't tip its whole loa
 
 test "one click removes a wall that a double click built" {
   var world = World()
-  world.drag(:wall, vec2(70.2, 30), vec2(70.2, 30))
+  click(edit world, :wall, 70.2, 30)
   world.step(0.2, :steady)
-  world.drag(:wall, vec2(70.4, 30), vec2(70.4, 30))
-  world.drag(:remove, vec2(70, 30), vec2(70, 30))
+  click(edit world, :wall, 70.4, 30)
+  click(edit world, :remove, 70, 30)
   expect world.snapshot.works.is_empty()
 }
 
 test "a gesture that's repeated builds nothing more" (is_wall: Bool, from: Cell, to: Cell?) {
   set_time_limit(10m)
-  (tool, other): (tools.Tool, tools.Tool) = if is_wall {
-    (:wall, :barrier)
-  } else {
-    (:barrier, :wall)
-  }
+  (tool, other): (Tool, Tool) = if is_wall { (:wall, :barrier) } else { (:barrier, :wall) }
 
   (start, end) = (grid.center_of(from), grid.center_of(to else from))
   var world = World(), once = World()
-  for used in [tool, other] { once.drag(used, start, end) }
-  for used in [tool, tool, other, tool] { world.drag(used, start, end) }
+  for used in [tool, other] { drag(edit once, used, start, end) }
+  for used in [tool, tool, other, tool] { drag(edit world, used, start, end) }
   expect world.snapshot.works == once.snapshot.works
   expect world.snapshot.works.count(work => work.kind == :wall) == 1
 }
 
 test "a wall can be lengthened, doubled or crossed, but says so if it's only built again" {
   var world = World()
-  world.drag(:wall, vec2(70, 44), vec2(70, 23))
-  world.drag(:wall, vec2(70, 44), vec2(70, 21))
-  world.drag(:wall, vec2(72, 44), vec2(72, 23))
-  world.drag(:wall, vec2(70, 30), vec2(60, 30))
+  drag(edit world, :wall, vec2(70, 44), vec2(70, 23))
+  drag(edit world, :wall, vec2(70, 44), vec2(70, 21))
+  drag(edit world, :wall, vec2(72, 44), vec2(72, 23))
+  drag(edit world, :wall, vec2(70, 30), vec2(60, 30))
   expect world.snapshot.works.size == 4 and world.take_notices().is_empty()
-  world.drag(:wall, vec2(70, 25), vec2(70, 35))
+  drag(edit world, :wall, vec2(70, 25), vec2(70, 35))
   expect world.snapshot.works.size == 4
     and world.take_notices() == ["There's already a wall there."]
 }
@@ -279,51 +335,38 @@ fn World.waves_at(self, x: F32, y: F32) -> Int {
   (@snapshot.energy[grid.cell_under(vec2(x, y))] / @snapshot.energy[0] * 100).to_int_clamped()
 }
 
-fn World.wait_paused(edit self) { @step(0.1, :paused) }
-
 test "a barrier that's built in a pause calms the water until it's removed, and no figure changes" {
   set_time_limit(2m)
   var world = World.opening()
   figures = world.report()
-  world.wait_paused()
+  wait_paused(edit world)
   before = copy world.snapshot
   expect world.waves_at(105, 34) > 90
 
-  world.drag(:barrier, vec2(81, 23), vec2(121, 23))
-  world.wait_paused()
+  drag(edit world, :barrier, vec2(81, 23), vec2(121, 23))
+  wait_paused(edit world)
   expect world.waves_at(105, 34) < 35 and world.report() == figures
 
-  world.drag(:remove, vec2(101, 23), vec2(101, 23))
-  world.wait_paused()
+  click(edit world, :remove, 101, 23)
+  wait_paused(edit world)
   expect world.snapshot == before and world.report() == figures
 }
 
 test "turning the swell in a pause takes the calm to the other side of Upton's wall" {
   set_time_limit(2m)
   var world = World.opening()
-  world.wait_paused()
+  wait_paused(edit world)
   expect world.waves_at(45, 27) < 35 and world.waves_at(39, 27) == 100
 
   world.obey(:turn_swell(-50))
-  world.wait_paused()
+  wait_paused(edit world)
   expect world.waves_at(39, 27) < 35 and world.waves_at(45, 27) == 100
 }
 
 test "a story that's chosen in a pause has its shadows on the first day" {
   var world = World.from_story(:barriers)
-  world.wait_paused()
+  wait_paused(edit world)
   expect world.waves_at(65.5, 30) < 35 and world.weather.day == 0
-}
-
-fn World.do(edit self, deed: Deed) {
-  match deed {
-    :use(tool, from, to) => @drag(tool, grid.center_of(from), grid.center_of(to))
-    :undo => @obey(:undo)
-    :turn(slant) => @obey(:turn_swell(slant))
-    :storm => @obey(:start_storm)
-    :watch(pace) => @step(if pace == :paused { 4 } else { 0.1 }, pace)
-    :start_over(story) => self = World.from_story(story)
-  }
 }
 
 // The waves that the swell makes on the sand and the works that are in the picture.
@@ -340,8 +383,8 @@ fn World.waves_due(self) -> List<F32> {
 fn expect_pauses_only_to_show_waves(deeds: [Deed]) {
   var paused = World(), unbroken = World()
   for deed in deeds {
-    paused.do(deed)
-    unbroken.do(deed)
+    do_deed(edit paused, deed)
+    do_deed(edit unbroken, deed)
     paused.step(0, :paused)
     expect paused.snapshot.energy == paused.waves_due()
     (energy, margin_energy) = (unbroken.snapshot.energy, unbroken.snapshot.margin_energy)
@@ -349,8 +392,8 @@ fn expect_pauses_only_to_show_waves(deeds: [Deed]) {
     expect paused.report() == unbroken.report() and paused.buildings == unbroken.buildings
   }
 
-  paused.pass_days(1)
-  unbroken.pass_days(1)
+  pass_days(edit paused, 1)
+  pass_days(edit unbroken, 1)
   expect paused.snapshot == unbroken.snapshot
 }
 
@@ -383,17 +426,17 @@ test "in each story, a pause shows the present waves through trucks, works, the 
 test "a plan that's tried and undone in a pause leaves both coasts as they'd have been" {
   set_time_limit(10m)
   var world = World.from_story(:barriers), unbroken = World.from_story(:barriers)
-  world.pass_days(1000)
+  pass_days(edit world, 1000)
   (west, east) = (grid.cell_at(81, 23), grid.cell_at(121, 23))
   for deed in [Deed.turn(-50), :use(:barrier, west, east), :use(:remove, west, west), :turn(32)] {
-    world.wait_paused()
-    world.do(deed)
+    wait_paused(edit world)
+    do_deed(edit world, deed)
   }
 
-  world.wait_paused()
+  wait_paused(edit world)
   expect world.take_notices().is_empty()
-  world.pass_days(2650)
-  unbroken.pass_days(3650)
+  pass_days(edit world, 2650)
+  pass_days(edit unbroken, 3650)
   expect world.snapshot == unbroken.snapshot
   expect world.snapshot.tally.beaches == 7_018_145_543
   expect world.report().towns.map(card => (card.gain, card.homes_lost, card.homes_lost_anyway))
@@ -403,7 +446,7 @@ test "a plan that's tried and undone in a pause leaves both coasts as they'd hav
 test "in a pause, the crests swing right round within a second" {
   var world = World()
   world.obey(:turn_swell(50))
-  for _ in 0..60 { world.wait_paused() }
+  for _ in 0..60 { wait_paused(edit world) }
   world.obey(:turn_swell(-50))
   for _ in 0..60 { world.step(1 / F32(60), :paused) }
   expect (world.shown_slant - F32(world.weather.swell().slant)).abs() < 1
@@ -458,14 +501,8 @@ data Thing { put: Act, positions: List<Int>, is_there: Bool = true, has_seen_a_d
 // A world with a home in every cell near those places.
 fn world_with_homes_by_spots() -> World {
   var world = World()
-  world.buildings = List
-    .filled_by(200, k => Building {
-      town: :middlewick,
-      use: :home,
-      place: grid.center_of(grid.cell_at(54 + k % 20, 35 + k / 20)),
-      seed: 0,
-    })
-    .filter(home => world.snapshot.is_dry(home.doorstep()))
+  homes = homes_in_block(:middlewick, 54, 35, 20, 10)
+  settle(edit world, homes.filter(home => world.snapshot.is_dry(home.doorstep())))
   world
 }
 
@@ -480,7 +517,8 @@ fn act_out(acts: [Act], skipped: [Int]) -> (World, List<List<Int>>) {
     if skipped.has(position) { continue }
     match act {
       :put(kind, spot) => {
-        world.build(work_at(kind, spot))
+        work = work_at(kind, spot)
+        drag(edit world, if kind == :wall { :wall } else { :barrier }, work.from, work.to)
         if things.find_where(thing => thing.is_there and thing.put == act) is some(k) {
           things[k].positions.push(position)
         } else {
@@ -491,15 +529,14 @@ fn act_out(acts: [Act], skipped: [Int]) -> (World, List<List<Int>>) {
       :take_away(kind, spot) => {
         k = things.find_where(thing => thing.is_there and thing.put == :put(kind, spot))
           else continue
-        world.drag(:remove, work_at(kind, spot).from, work_at(kind, spot).from)
+        drag(edit world, :remove, work_at(kind, spot).from, work_at(kind, spot).from)
         changed.push(k)
         things[k].is_there = false
         things[k].positions.push(position)
       }
       :tip(dye, spot) => {
-        lot = Lot { color: if dye == :pink { :pink } else { :orange }, number: position }
-        _ = world.engine.tip_load(Target.at(vec2(59 + 3 * F32(Int(spot)), 36)), lot)
-        world.steps.push(:sent(lot))
+        color: Color = if dye == :pink { :pink } else { :orange }
+        _ = tip_at_once(edit world, color, vec2(59 + 3 * F32(Int(spot)), 36))
         changed.push(things.size)
         things.push(Thing { put: act, positions: [position] })
       }
@@ -511,15 +548,13 @@ fn act_out(acts: [Act], skipped: [Int]) -> (World, List<List<Int>>) {
       }
       :days(slant) => {
         world.obey(:turn_swell(slant))
-        world.pass_days(4)
+        pass_days(edit world, 4)
         for edit thing in things {
           thing.has_seen_a_day = thing.has_seen_a_day or thing.is_there
         }
       }
       :storm => world.obey(:start_storm)
     }
-
-    world.take_snapshot()
   }
 
   of_works = things.filter(thing => thing.put is :put(_, _)).map(thing => List.filled(1, thing))
@@ -576,8 +611,8 @@ test "a rerun puts back each wall but its suspect, and takes back what was tippe
 test "a load that found no room is still tipped in a rerun that has room for it" {
   var world = World()
   place = vec2(70, 50)
-  while world.engine.tip_load(Target.at(place), Lot { color: :pink }) > 0 {}
-  expect world.engine.tip_load(Target.at(place), Lot { color: :violet }) == 0
+  while tip_at_once(edit world, :pink, place) > 0 {}
+  expect tip_at_once(edit world, :violet, place) == 0
   [pink] = world.suspects() else panic("no violet sand was tipped")
   quarry = copy world.rerun_without(pink).replay.coast.sand.quarry
   expect quarry.pink == quarry.orange and quarry.violet < quarry.orange
@@ -586,8 +621,8 @@ test "a load that found no room is still tipped in a rerun that has room for it"
 test "a rerun counts a home that fell to a flood which has since gone" {
   set_time_limit(2m)
   var world = crowded_shore(-40)
-  world.pass_days(117)
-  world.drag(:wall, vec2(10, 30), vec2(10, 20))
+  pass_days(edit world, 117)
+  drag(edit world, :wall, vec2(10, 30), vec2(10, 20))
   [_, _, _, late] = world.suspects() else panic("there are four walls")
   expect world.rerun_without(late).finding()?.homes_lost
     == world.report().towns.map(card => card.homes_lost)
@@ -597,33 +632,33 @@ test "a rerun counts a home that fell to a flood which has since gone" {
 
 // A click or a drag near Middlewick, in fifteenths of a cell, and the tenths of a second that
 // follow it.
-data Slip { tool: tools.Tool, from: (u8, u8), to: (u8, u8)?, tenths: Tenths }
+data Slip { tool: Tool, from: (u8, u8), to: (u8, u8)?, tenths: Tenths }
 
 type Tenths = Int where 0 <= it <= 20
 
-fn near_middlewick(spot: (u8, u8)) -> Vec2 { vec2(55 + F32(spot.0) / 15, 25 + F32(spot.1) / 15) }
+fn place_of(spot: (u8, u8)) -> Vec2 { vec2(55 + F32(spot.0) / 15, 25 + F32(spot.1) / 15) }
 
 // The slips are all made in one pause, on a coast with works and drifted sand, and then undone.
 fn expect_slips_to_leave_no_trace(slips: [Slip]) {
   var world = World.from_story(:barriers)
-  world.drag(:wall, vec2(63, 44), vec2(63, 23))
-  world.drag(:pink, vec2(58, 35), vec2(62, 35))
-  while not world.trucks.is_empty() { world.step(0.5, :paused) }
-  world.pass_days(3)
-  world.wait_paused()
-  (snapshot, suspects, steps) = (copy world.snapshot, world.suspects(), copy world.steps)
+  drag(edit world, :wall, vec2(63, 44), vec2(63, 23))
+  drag(edit world, :pink, vec2(58, 35), vec2(62, 35))
+  wait_for_trucks(edit world)
+  pass_days(edit world, 3)
+  wait_paused(edit world)
+  (snapshot, suspects, steps) = (copy world.snapshot, world.suspects(), steps_in(world))
   (figures, buildings) = (world.report(), copy world.buildings)
   for slip in slips {
-    world.drag(slip.tool, near_middlewick(slip.from), near_middlewick(slip.to else slip.from))
+    drag(edit world, slip.tool, place_of(slip.from), place_of(slip.to else slip.from))
     world.step(F32(slip.tenths) / 10, :paused)
   }
 
-  while world.steps != steps {
+  while steps_in(world) != steps {
     world.obey(:undo)
-    world.wait_paused()
+    wait_paused(edit world)
   }
 
-  while not world.trucks.is_empty() { world.step(0.5, :paused) }
+  wait_for_trucks(edit world)
   expect world.snapshot == snapshot and world.suspects() == suspects
   expect world.report() == figures and world.buildings == buildings
 }
@@ -644,53 +679,30 @@ test "sand that's tipped where a wall was removed is taken back once that wall i
 
 // ## Which side of a wall sand goes to
 
-fn World.click(edit self, tool: tools.Tool, x: F32, y: F32) { @drag(tool, vec2(x, y), vec2(x, y)) }
-
-fn World.wait_for_trucks(edit self) {
-  while not @trucks.is_empty() { @wait_paused() }
-}
-
-fn World.cards(self) -> List<Int> { @report().towns.map(card => card.gain) }
-
-// No test that asks this tips any orange.
-fn World.pink_tipped(self) -> Int { @snapshot.quarry.orange - @snapshot.quarry.pink }
-
 fn World.pink_places(self) -> List<Vec2> {
   cells: List<Cell> = List.filled_by(grid.cell_count, cell => cell)
   cells.filter(cell => @snapshot.pink[cell] > 0).map(cell => grid.center_of(cell))
 }
 
-fn first_wall_on(day: Int) -> World {
-  var world = World.from_story(:first_wall)
-  world.pass_days(day)
-  world
-}
-
 test "sand that's sent east of Upton's wall all goes to Middlewick, though Upton's beach is nearer" {
   set_time_limit(10m)
-  (day, east, loads, cards) = each((3600, 66, 6, [57, -45, -16, -1]), (360, 46, 1, [5, -3, 0, 0]))
-  var world = first_wall_on(day)
-  expect world.cards() == cards
-  world.drag(:pink, vec2(46, 29), vec2(F32(east), 29))
-  world.wait_for_trucks()
-  expect world.cards()[0] == cards[0] and world.cards()[1] > cards[1]
-  expect world.pink_tipped() == loads * coast.load
-    and world.pink_places().all(place => place.x > 42)
+  (day, east, loads, before) = each((3600, 66, 6, [57, -45, -16, -1]), (360, 46, 1, [5, -3, 0, 0]))
+  var world = story_on(:first_wall, day)
+  expect cards(world) == before
+  drag(edit world, :pink, vec2(46, 29), vec2(F32(east), 29))
+  wait_for_trucks(edit world)
+  expect cards(world)[0] == before[0] and cards(world)[1] > before[1]
+  expect pink_tipped(world) == loads * coast.load and world.pink_places().all(place => place.x > 42)
 }
 
 test "a truck goes to the open shore, and not to a wall that the beach has grown along" {
   set_time_limit(10m)
-  var world = first_wall_on(5400)
-  expect world.cards()[0] == 76
-  world.click(:pink, 35, 36)
-  world.wait_for_trucks()
-  expect world.pink_tipped() == coast.load and world.pink_places().all(place => place.x < 42)
-  expect world.cards()[0] > 76 and world.take_notices().is_empty()
-}
-
-// Anywhere from the open sea to behind the road.
-fn off_middlewick(edit dice: random.Rng) -> Vec2 {
-  vec2(50, 18) + vec2(F32(dice.float()), F32(dice.float())) * 32
+  var world = story_on(:first_wall, 5400)
+  expect cards(world)[0] == 76
+  click(edit world, :pink, 35, 36)
+  wait_for_trucks(edit world)
+  expect pink_tipped(world) == coast.load and world.pink_places().all(place => place.x < 42)
+  expect cards(world)[0] > 76 and world.take_notices().is_empty()
 }
 
 // Whether a walk from one place to the other goes over the middle of a wall that it didn't start
@@ -701,6 +713,15 @@ fn is_across(wall: Work, from: Vec2, to: Vec2) -> Bool {
   wall.distance_to(from) >= works.half_width and walk.any(place => wall.distance_to(place) < 0.1)
 }
 
+data Square { corner: Vec2, side: F32 }
+
+fn place_in(edit dice: random.Rng, square: Square) -> Vec2 {
+  square.corner + vec2(F32(dice.float()), F32(dice.float())) * square.side
+}
+
+// This goes from the open sea off Middlewick to behind its road.
+const sea_to_road = Square { corner: vec2(50, 18), side: 32 }
+
 // The last wall is built while the trucks are on their way.
 test "whatever walls there are, no sand is tipped across one from the place pointed at" (
   seed: u32,
@@ -708,13 +729,13 @@ test "whatever walls there are, no sand is tipped across one from the place poin
   set_time_limit(10m)
   var world = World(), dice = random.new(seed)
   for _ in 0..2 {
-    world.drag(:wall, off_middlewick(edit dice), off_middlewick(edit dice))
+    drag(edit world, :wall, place_in(edit dice, sea_to_road), place_in(edit dice, sea_to_road))
   }
 
-  aim = off_middlewick(edit dice)
-  for _ in 0..3 { world.drag(:pink, aim, aim) }
-  world.drag(:wall, off_middlewick(edit dice), off_middlewick(edit dice))
-  world.wait_for_trucks()
+  aim = place_in(edit dice, sea_to_road)
+  for _ in 0..3 { drag(edit world, :pink, aim, aim) }
+  drag(edit world, :wall, place_in(edit dice, sea_to_road), place_in(edit dice, sea_to_road))
+  wait_for_trucks(edit world)
   for place in world.pink_places() {
     expect not world.snapshot.works.any(wall => is_across(wall, aim, place))
   }
@@ -724,22 +745,22 @@ test "whatever walls there are, no sand is tipped across one from the place poin
 test "sand is tipped off a seawall, on the side pointed at, and then from the beach that it makes" {
   y = F32(each(35, 36, 37))
   var world = World()
-  world.drag(:wall, vec2(48, y), vec2(92, y))
+  drag(edit world, :wall, vec2(48, y), vec2(92, y))
   for _ in 0..3 {
-    world.click(:pink, 70, 25)
-    world.wait_for_trucks()
+    click(edit world, :pink, 70, 25)
+    wait_for_trucks(edit world)
   }
 
-  expect world.pink_tipped() == 3 * coast.load and world.take_notices().is_empty()
+  expect pink_tipped(world) == 3 * coast.load and world.take_notices().is_empty()
   expect world.pink_places().all(place => place.y < y - 1 and (place.x - 70).abs() < 6)
 }
 
 test "a place on a seawall is served from the side that has water" {
   var world = World()
-  world.drag(:wall, vec2(48, 36), vec2(92, 36))
-  world.click(:pink, 70, each(35.2, 36, 36.8))
-  world.wait_for_trucks()
-  expect world.pink_tipped() == coast.load
+  drag(edit world, :wall, vec2(48, 36), vec2(92, 36))
+  click(edit world, :pink, 70, each(35.2, 36, 36.8))
+  wait_for_trucks(edit world)
+  expect pink_tipped(world) == coast.load
   expect world.pink_places().all(place => place.y < 35 and (place.x - 70).abs() < 6)
 }
 
@@ -748,31 +769,31 @@ test "no truck goes to a place that's walled off from every shore, and a notice 
   y = F32(each(50, 10))
   var world = World()
   corners = [vec2(60, y), vec2(80, y), vec2(70, y + 15), vec2(60, y)]
-  for k in 0..3 { world.drag(:wall, corners[k], corners[k + 1]) }
-  world.click(:pink, 70, y + 5)
-  expect world.trucks.is_empty() and world.steps.size == 3
+  for k in 0..3 { drag(edit world, :wall, corners[k], corners[k + 1]) }
+  click(edit world, :pink, 70, y + 5)
+  expect world.trucks.is_empty() and steps_in(world).size == 3
   expect world.take_notices() == ["No truck goes there, since a wall cuts it off from the shore."]
 }
 
 // ## Undoing sand that the waves have had
 
 // One drag is west of Upton's wall, and the later one is east of it.
-fn World.tip_on_both_sides(edit self, eastern: tools.Tool) {
-  @drag(:pink, vec2(20, 34), vec2(40.2, 34))
-  @wait_for_trucks()
-  @drag(eastern, vec2(45, 36), vec2(65.2, 36))
-  @wait_for_trucks()
+fn tip_on_both_sides(edit world: World, eastern: Tool) {
+  drag(edit world, :pink, vec2(20, 34), vec2(40.2, 34))
+  wait_for_trucks(edit world)
+  drag(edit world, eastern, vec2(45, 36), vec2(65.2, 36))
+  wait_for_trucks(edit world)
 }
 
 test "undoing a drag after 180 days leaves the beach that another made across the wall" {
   set_time_limit(2m)
   var world = World.opening()
-  world.tip_on_both_sides(each(tools.Tool.violet, tools.Tool.pink))
-  world.pass_days(180)
-  expect world.cards() == [25, 11, 0, 0]
+  tip_on_both_sides(edit world, each(Tool.violet, Tool.pink))
+  pass_days(edit world, 180)
+  expect cards(world) == [25, 11, 0, 0]
   quarry = world.snapshot.tally.quarry
   world.obey(:undo)
-  expect world.snapshot.tally.quarry == quarry + 6 * coast.load and world.cards() == [25, -6, 0, 0]
+  expect world.snapshot.tally.quarry == quarry + 6 * coast.load and cards(world) == [25, -6, 0, 0]
 }
 
 const too_long = "The pink sand has been on the coast too long to take back."
@@ -780,9 +801,9 @@ const too_long = "The pink sand has been on the coast too long to take back."
 test "after 181 days each press passes over a drag of sand, and a work can still be undone" {
   set_time_limit(2m)
   var world = World.opening()
-  world.click(:barrier, 150, 20)
-  world.tip_on_both_sides(:pink)
-  world.pass_days(181)
+  click(edit world, :barrier, 150, 20)
+  tip_on_both_sides(edit world, :pink)
+  pass_days(edit world, 181)
   (snapshot, figures, dossier) = (copy world.snapshot, world.report(), world.dossier())
   for _ in 0..2 {
     world.obey(:undo)
@@ -802,17 +823,17 @@ test "a drag's 180 days run from its last truck's tipping, however long ago its 
   set_time_limit(5m)
   (gap, age) = each((1, 180), (1, 181), (200, 0), (200, 180), (200, 181), (0, 720))
   var world = World()
-  world.drag(:pink, vec2(124, 40), vec2(138, 40))
-  while world.pink_tipped() == 0 { world.wait_paused() }
+  drag(edit world, :pink, vec2(124, 40), vec2(138, 40))
+  while pink_tipped(world) == 0 { wait_paused(edit world) }
   expect world.trucks.any(truck => truck.is_due())
-  world.pass_days(gap)
-  world.wait_for_trucks()
-  world.pass_days(age)
+  pass_days(edit world, gap)
+  wait_for_trucks(edit world)
+  pass_days(edit world, age)
   before = copy world.snapshot
   world.obey(:undo)
   expect not world.can_undo()
   if age <= 180 {
-    expect world.pink_tipped() == 0
+    expect pink_tipped(world) == 0
     expect world.take_notices() == ["Undone: the pink sand is sent back."]
   } else {
     expect world.snapshot == before and world.take_notices() == [too_long]
@@ -822,25 +843,25 @@ test "a drag's 180 days run from its last truck's tipping, however long ago its 
 test "a drag can be undone while its last truck is on the way, however old its first load is" {
   set_time_limit(2m)
   var world = World()
-  world.click(:pink, 30, 36)
-  world.wait_for_trucks()
-  world.drag(:pink, vec2(124, 40), vec2(138, 40))
-  while world.pink_tipped() == coast.load { world.wait_paused() }
-  world.pass_days(181)
+  click(edit world, :pink, 30, 36)
+  wait_for_trucks(edit world)
+  drag(edit world, :pink, vec2(124, 40), vec2(138, 40))
+  while pink_tipped(world) == coast.load { wait_paused(edit world) }
+  pass_days(edit world, 181)
   for _ in 0..2 { world.obey(:undo) }
-  world.wait_for_trucks()
+  wait_for_trucks(edit world)
   expect world.take_notices() == ["Undone: the pink sand is sent back.", too_long]
-  expect world.pink_tipped() == coast.load
+  expect pink_tipped(world) == coast.load
 }
 
 // ## Works at the map's ends
 
-fn cards_after_ten_years(slant: Slant, tool: tools.Tool, from: Vec2, to: Vec2) -> List<Int> {
+fn cards_after_ten_years(slant: Slant, tool: Tool, from: Vec2, to: Vec2) -> List<Int> {
   var world = World()
   world.obey(:turn_swell(slant))
-  world.drag(tool, from, to)
-  world.pass_days(3600)
-  world.cards()
+  drag(edit world, tool, from, to)
+  pass_days(edit world, 3600)
+  cards(world)
 }
 
 // The figures are those of the same clicks, 20 m further from the end.
@@ -854,7 +875,7 @@ test "a barrier that touches an end of the map does much what one just inside it
 
 test "a stub that touches an end of the map costs no town more than 5 m" {
   set_time_limit(10m)
-  tool = each(tools.Tool.barrier, tools.Tool.wall)
+  tool = each(Tool.barrier, Tool.wall)
   for gain in cards_after_ten_years(32, tool, vec2(0, 10), vec2(3.1, 10)) { expect gain >= -5 }
 }
 
@@ -867,21 +888,16 @@ const no_room = "A truck had no room to tip all its sand, so the rest goes back 
 // ground, where there's only room for some of it.
 fn nearly_out_of_pink(whole_loads: Int) -> World {
   var world = World()
-  earlier = Lot { color: :pink, number: -1 }
-  _ = world.engine.tip_load(Target.at(vec2(10, 53)), earlier)
-  for k in 0..59 - whole_loads {
-    _ = world.engine.tip_load(Target.at(vec2(F32(k) * 3 + 5, 5)), earlier)
-  }
-
-  world.take_snapshot()
+  _ = tip_at_once(edit world, :pink, vec2(10, 53))
+  for k in 0..59 - whole_loads { _ = tip_at_once(edit world, :pink, vec2(F32(k) * 3 + 5, 5)) }
   expect 0 < world.snapshot.quarry.pink - whole_loads * coast.load < coast.load
   world
 }
 
 test "a truck that tips the quarry's last part load says that there's no more" {
   var world = nearly_out_of_pink(0)
-  world.click(:pink, 100, 30)
-  world.wait_for_trucks()
+  click(edit world, :pink, 100, 30)
+  wait_for_trucks(edit world)
   expect world.snapshot.quarry.pink == 0 and world.take_notices() == [no_more]
 }
 
@@ -890,10 +906,10 @@ test "only a truck that takes sand back speaks of no room, however little the qu
   set_time_limit(5m)
   (whole_loads, is_hemmed) = (each(0..6), each(false, true))
   var world = nearly_out_of_pink(whole_loads), due = List<Text>()
-  if is_hemmed { world.drag(:wall, vec2(48, 34), vec2(92, 34)) }
+  if is_hemmed { drag(edit world, :wall, vec2(48, 34), vec2(92, 34)) }
   var left = world.snapshot.quarry.pink
-  for _ in 0..=whole_loads { world.click(:pink, 70, 36) }
-  world.wait_for_trucks()
+  for _ in 0..=whole_loads { click(edit world, :pink, 70, 36) }
+  wait_for_trucks(edit world)
 
   // Each truck in turn brings a load, or all that's left, and the room runs out where the quarry
   // ended up.
