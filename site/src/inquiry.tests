@@ -1,5 +1,5 @@
-import shading { vec2 }
 import ./engine
+import ./rules/suspects { label_of }
 import ./world { World, cards, click, drag, play_to, story_on, wait_for_trucks }
 
 expect [4, 1, 0, -1].map(homes => Entry { meters: 0, homes }.toll())
@@ -34,7 +34,7 @@ test "rows fill in any order, and the leftover and the answers wait for them all
 
 // ## The ticket's cases
 
-fn ask(world: World) -> Inquiry {
+pub fn ask(world: World) -> Inquiry {
   var asked = Inquiry(world.report().towns, world.suspects())
   for row, suspect in world.suspects() {
     var hearing = engine.hear(world.dossier(), suspect.charge)
@@ -45,20 +45,18 @@ fn ask(world: World) -> Inquiry {
   asked
 }
 
-fn Inquiry.lines(self) -> List<Text> {
+pub fn lines_of(asked: Inquiry) -> List<Text> {
   var lines = List<Text>()
-  for row, suspect in @suspects {
+  for row, suspect in asked.suspects {
     entries = Town.all
-      .filter_map(town => @entry(row, town))
+      .filter_map(town => asked.entry(row, town))
       .map(entry => report.signed(entry.meters) + (entry.toll().map(toll => " {toll}") else ""))
-    lines.push(
-      "{suspect.name}{if suspect.is_removed { ", removed" } else { "" }}: {entries.join(", ")}"
-    )
+    lines.push("{label_of(suspect)}: {entries.join(", ")}")
   }
 
   together =
-    Town.all.filter_map(town => @column(town)).map(column => report.signed(column.together))
-  in_all = Town.all.map(town => report.signed(@in_all(town)))
+    Town.all.filter_map(town => asked.column(town)).map(column => report.signed(column.together))
+  in_all = Town.all.map(town => report.signed(asked.in_all(town)))
   lines + ["Together: {together.join(", ")}", "In all: {in_all.join(", ")}"]
 }
 
@@ -66,14 +64,14 @@ fn Inquiry.answers(self) -> List<Text> { Town.all.filter_map(town => @answer(tow
 
 test "on the opening page, the one suspect accounts for the cards" {
   set_time_limit(2m)
-  expect ask(World.opening()).lines()
+  expect lines_of(ask(World.opening()))
     == ["Upton's wall: +5, −3, 0, 0", "Together: 0, 0, 0, 0", "In all: +5, −3, 0, 0"]
 }
 
 test "of three towns' walls, each took from the next town" {
   set_time_limit(20m)
   asked = ask(story_on(:wall_war, 3650))
-  expect asked.lines() == [
+  expect lines_of(asked) == [
     "Upton's wall: +52, −61, 0, 0",
     "Middlewick's wall: 0, +54 saved 3 homes, −52, 0",
     "Netherby's wall: 0, 0, +55 saved 4 homes, −29",
@@ -91,7 +89,7 @@ test "of three towns' walls, each took from the next town" {
 test "Middlewick's barriers took more from Netherby together than any did alone" {
   set_time_limit(20m)
   asked = ask(story_on(:barriers, 3650))
-  expect asked.lines() == [
+  expect lines_of(asked) == [
     "Middlewick's barrier: +22, −24, 0, 0",
     "Middlewick's barrier 2: 0, +3, −2 saved 1 home, +1",
     "Middlewick's barrier 3: 0, +23 saved 2 homes, −15 cost 4 homes, −4",
@@ -116,7 +114,7 @@ test "reruns have the storm and the swell that were chosen, and a wall stands wh
   play_to(edit world, 2500)
   world.obey(:turn_swell(-30))
   play_to(edit world, 3000)
-  expect ask(world).lines() == [
+  expect lines_of(ask(world)) == [
     "Upton's wall, removed: +15, −10, −8, −1",
     "Upton's wall 2: +5, −1, 0, 0",
     "Together: +6, −6, −1, 0",
@@ -130,36 +128,7 @@ test "sand instead of stone takes nobody's beach" {
   wait_for_trucks(edit world)
   play_to(edit world, 1825)
   asked = ask(world)
-  expect asked.lines()[..3]
+  expect lines_of(asked)[..3]
     == ["Pink sand: +7, +3, 0, 0", "Violet sand: 0, +1, +15, 0", "Orange sand: +2, +11, +2, 0"]
   expect asked.answers() == Town.all.map(town => "Nobody took {town.label}'s beach.")
-}
-
-// ## Undo
-
-test "Upton's wall that's removed and put back is the same suspect, and has the same future" {
-  set_time_limit(20m)
-  var world = World.opening(), left_alone = World.opening()
-  click(edit world, :remove, 42, 30)
-  world.obey(:undo)
-  expect world.snapshot == left_alone.snapshot and not world.can_undo()
-  expect ask(world).lines() == ask(left_alone).lines()
-  expect ask(world).lines()[0] == "Upton's wall: +5, −3, 0, 0"
-
-  play_to(edit world, 3650)
-  play_to(edit left_alone, 3650)
-  expect cards(world) == [58, -46, -16, -1]
-  expect world.snapshot == left_alone.snapshot
-}
-
-test "a wall that's undone after a year is a removed suspect, and what it did stays done" {
-  set_time_limit(2m)
-  var world = World()
-  drag(edit world, :wall, vec2(42, 51), vec2(42, 18))
-  play_to(edit world, 360)
-  figures = world.report()
-  world.obey(:undo)
-  expect world.snapshot.works.is_empty() and world.report() == figures and figures.day == 360
-  expect ask(world).lines()
-    == ["Upton's wall, removed: +5, −3, 0, 0", "Together: 0, 0, 0, 0", "In all: +5, −3, 0, 0"]
 }

@@ -569,134 +569,6 @@ test "a rerun counts a home that fell to a flood which has since gone" {
     == world.report().towns.map(card => card.homes_lost)
 }
 
-// ## Undo
-
-// A click or a drag near Middlewick, in fifteenths of a cell, and the tenths of a second that
-// follow it.
-data Slip { tool: Tool, from: (u8, u8), to: (u8, u8)?, tenths: Tenths }
-
-type Tenths = Int where 0 <= it <= 20
-
-fn place_of(spot: (u8, u8)) -> Vec2 { vec2(55 + F32(spot.0) / 15, 25 + F32(spot.1) / 15) }
-
-// The slips are all made in one pause, on a coast with works and drifted sand, and then undone.
-fn expect_slips_to_leave_no_trace(slips: [Slip]) {
-  var world = World.from_story(:barriers)
-  drag(edit world, :wall, vec2(63, 44), vec2(63, 23))
-  drag(edit world, :pink, vec2(58, 35), vec2(62, 35))
-  wait_for_trucks(edit world)
-  pass_days(edit world, 3)
-  wait_paused(edit world)
-  (snapshot, suspects, steps) = (copy world.snapshot, world.suspects(), steps_in(world))
-  (figures, buildings) = (world.report(), copy world.buildings)
-  for slip in slips {
-    drag(edit world, slip.tool, place_of(slip.from), place_of(slip.to else slip.from))
-    world.step(F32(slip.tenths) / 10, :paused)
-  }
-
-  while steps_in(world) != steps {
-    world.obey(:undo)
-    wait_paused(edit world)
-  }
-
-  wait_for_trucks(edit world)
-  expect world.snapshot == snapshot and world.suspects() == suspects
-  expect world.report() == figures and world.buildings == buildings
-}
-
-test "whatever is done and undone in a pause leaves the coast and the suspects as they were" (
-  slips: [Slip; 4],
-) {
-  set_time_limit(10m)
-  expect_slips_to_leave_no_trace(slips)
-}
-
-test "sand that's tipped where a wall was removed is taken back once that wall is back" {
-  expect_slips_to_leave_no_trace([
-    Slip { tool: :pink, from: (135, 150), to: none, tenths: 0 },
-    Slip { tool: :remove, from: (120, 225), to: none, tenths: 20 },
-  ])
-}
-
-// ## Undoing sand that the waves have had
-
-// One drag is west of Upton's wall, and the later one is east of it.
-fn tip_on_both_sides(edit world: World, eastern: Tool) {
-  drag(edit world, :pink, vec2(20, 34), vec2(40.2, 34))
-  wait_for_trucks(edit world)
-  drag(edit world, eastern, vec2(45, 36), vec2(65.2, 36))
-  wait_for_trucks(edit world)
-}
-
-test "undoing a drag after 180 days leaves the beach that another made across the wall" {
-  set_time_limit(2m)
-  var world = World.opening()
-  tip_on_both_sides(edit world, each(Tool.violet, Tool.pink))
-  pass_days(edit world, 180)
-  expect cards(world) == [25, 11, 0, 0]
-  quarry = world.snapshot.tally.quarry
-  world.obey(:undo)
-  expect world.snapshot.tally.quarry == quarry + 6 * coast.load and cards(world) == [25, -6, 0, 0]
-}
-
-const too_long = "The pink sand has been on the coast too long to take back."
-
-test "after 181 days each press passes over a drag of sand, and a work can still be undone" {
-  set_time_limit(2m)
-  var world = World.opening()
-  click(edit world, :barrier, 150, 20)
-  tip_on_both_sides(edit world, :pink)
-  pass_days(edit world, 181)
-  (snapshot, figures, dossier) = (copy world.snapshot, world.report(), world.dossier())
-  for _ in 0..2 {
-    world.obey(:undo)
-    expect world.take_notices() == [too_long]
-    expect world.snapshot == snapshot and world.report() == figures and world.dossier() == dossier
-  }
-
-  world.obey(:undo)
-  expect world.snapshot.works.map(work => work.kind) == [:wall] and not world.can_undo()
-  expect world.suspects().last() is some(pink)
-    and pink.name == "Pink sand"
-    and pink.places.size == 12
-}
-
-// The drag runs along the spit, so that each truck has farther to go than the last.
-test "a drag's 180 days run from its last truck's tipping, however long ago its first tipped" {
-  set_time_limit(5m)
-  (gap, age) = each((1, 180), (1, 181), (200, 0), (200, 180), (200, 181), (0, 720))
-  var world = World()
-  drag(edit world, :pink, vec2(124, 40), vec2(138, 40))
-  while pink_tipped(world) == 0 { wait_paused(edit world) }
-  expect world.trucks.any(truck => truck.is_due())
-  pass_days(edit world, gap)
-  wait_for_trucks(edit world)
-  pass_days(edit world, age)
-  before = copy world.snapshot
-  world.obey(:undo)
-  expect not world.can_undo()
-  if age <= 180 {
-    expect pink_tipped(world) == 0
-    expect world.take_notices() == ["Undone: the pink sand is sent back."]
-  } else {
-    expect world.snapshot == before and world.take_notices() == [too_long]
-  }
-}
-
-test "a drag can be undone while its last truck is on the way, however old its first load is" {
-  set_time_limit(2m)
-  var world = World()
-  click(edit world, :pink, 30, 36)
-  wait_for_trucks(edit world)
-  drag(edit world, :pink, vec2(124, 40), vec2(138, 40))
-  while pink_tipped(world) == coast.load { wait_paused(edit world) }
-  pass_days(edit world, 181)
-  for _ in 0..2 { world.obey(:undo) }
-  wait_for_trucks(edit world)
-  expect world.take_notices() == ["Undone: the pink sand is sent back.", too_long]
-  expect pink_tipped(world) == coast.load
-}
-
 // ## Works at the map's ends
 
 fn cards_after_ten_years(slant: Slant, tool: Tool, from: Vec2, to: Vec2) -> List<Int> {

@@ -11,10 +11,12 @@ fn barrier(west: F32, east: F32) -> Work {
   Work { kind: :barrier, from: vec2(west, 28), to: vec2(east, 28) }
 }
 
-fn names_in(events: [Event]) -> List<Text> {
-  line_up(events, [])
-    .map(suspect => suspect.name + if suspect.is_removed { ", removed" } else { "" })
+// Its name, and whether it's been removed.
+pub fn label_of(suspect: Suspect) -> Text {
+  suspect.name + if suspect.is_removed { ", removed" } else { "" }
 }
+
+fn names_in(events: [Event]) -> List<Text> { line_up(events, []).map(label_of) }
 
 expect names_in([]) == [] and names_in([day]) == []
 
