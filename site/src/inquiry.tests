@@ -1,6 +1,17 @@
+import shading { vec2 }
 import ./engine
+import ./rules/coast { Coast }
+import ./rules/pile { Color }
+import ./rules/rerun { Rerun }
 import ./rules/suspects { label_of }
-import ./world { World, cards, click, drag, play_to, story_on, wait_for_trucks }
+import ./rules/weather { Slant, Weather }
+import ./rules/works { Work }
+import ./world {
+  World, click, crowded_shore, drag, homes_in_block, pass_days, play_to, settle, story_on,
+  tip_at_once, wait_for_trucks,
+}
+
+// ## The table and the answers
 
 expect [4, 1, 0, -1].map(homes => Entry { meters: 0, homes }.toll())
   == ["cost 4 homes", "cost 1 home", none, "saved 1 home"]
@@ -32,7 +43,7 @@ test "rows fill in any order, and the leftover and the answers wait for them all
   expect asked.answer(:upton) == "B took 5 m from Upton."
 }
 
-// ## The ticket's cases
+// ## Whole inquiries
 
 pub fn ask(world: World) -> Inquiry {
   var asked = Inquiry(world.report().towns, world.suspects())
@@ -131,4 +142,184 @@ test "sand instead of stone takes nobody's beach" {
   expect lines_of(asked)[..3]
     == ["Pink sand: +7, +3, 0, 0", "Violet sand: 0, +1, +15, 0", "Orange sand: +2, +11, +2, 0"]
   expect asked.answers() == Town.all.map(town => "Nobody took {town.label}'s beach.")
+}
+
+// ## Reruns
+
+fn rerun_without(world: World, suspect: Suspect) -> Rerun {
+  var again = Rerun(world.dossier(), suspect.charge)
+  while again.finding() is none { _ = again.advance(7) }
+  again
+}
+
+test "without its one wall, the opening page's coast is the ghost, to the grain" {
+  set_time_limit(2m)
+  world = World.opening()
+  [suspect] = world.suspects() else panic("there's one suspect")
+  var ghost = Coast(), sky = Weather()
+  for _ in 0..360 {
+    sky.pass_day()
+    ghost.pass_day(sky.swell())
+  }
+
+  again = rerun_without(world, suspect)
+  expect suspect.name == "Upton's wall" and again.replay.coast == ghost
+  expect again.finding()?.heights == world.snapshot.ghost_heights
+  expect again.finding()?.gains == [0, 0, 0, 0]
+}
+
+test "a load that found no room is still tipped in a rerun that has room for it" {
+  var world = World()
+  place = vec2(70, 50)
+  while tip_at_once(edit world, :pink, place) > 0 {}
+  expect tip_at_once(edit world, :violet, place) == 0
+  [pink] = world.suspects() else panic("no violet sand was tipped")
+  quarry = copy rerun_without(world, pink).replay.coast.sand.quarry
+  expect quarry.pink == quarry.orange and quarry.violet < quarry.orange
+}
+
+test "a rerun counts a home that fell to a flood which has since gone" {
+  set_time_limit(2m)
+  var world = crowded_shore(-40)
+  pass_days(edit world, 117)
+  drag(edit world, :wall, vec2(10, 30), vec2(10, 20))
+  [_, _, _, late] = world.suspects() else panic("there are four walls")
+  expect rerun_without(world, late).finding()?.homes_lost
+    == world.report().towns.map(card => card.homes_lost)
+}
+
+// ## Reruns against games that were played without the suspect
+
+// There are few places, all close together, so that works are often rebuilt and loads meet them.
+type Spot = west | middle | east
+
+type Act =
+  | put(works.Kind, Spot)
+  | take_away(works.Kind, Spot)
+  | tip(Dye, Spot)
+  | undo
+  | days(Slant)
+  | storm
+
+type Dye = pink | orange
+
+fn work_at(kind: works.Kind, spot: Spot) -> Work {
+  x = 60 + 3 * F32(Int(spot))
+  match kind {
+    :wall => Work { kind, from: vec2(x, 44), to: vec2(x, 28) }
+    :barrier => Work { kind, from: vec2(x + 1.5, 20), to: vec2(x + 1.5, 32) }
+  }
+}
+
+// A work or a load, with the positions of the acts that concern it.
+data Thing { put: Act, positions: List<Int>, is_there: Bool = true, has_seen_a_day: Bool = false }
+
+// A world with a home in every cell near those places.
+fn world_with_homes_by_spots() -> World {
+  var world = World()
+  homes = homes_in_block(:middlewick, 54, 35, 20, 10)
+  settle(edit world, homes.filter(home => world.snapshot.is_dry(home.doorstep())))
+  world
+}
+
+// That world once the acts are done, except for those at some positions. It also returns the
+// positions of each suspect's acts, and keeps no record.
+fn act_out(acts: [Act], skipped: [Int]) -> (World, List<List<Int>>) {
+  var world = world_with_homes_by_spots(), things = List<Thing>()
+
+  // The thing that each click or drag brought or took away.
+  var changed = List<Int>()
+  for position, act in acts {
+    if skipped.has(position) { continue }
+    match act {
+      :put(kind, spot) => {
+        work = work_at(kind, spot)
+        drag(edit world, if kind == :wall { :wall } else { :barrier }, work.from, work.to)
+        if things.find_where(thing => thing.is_there and thing.put == act) is some(k) {
+          things[k].positions.push(position)
+        } else {
+          changed.push(things.size)
+          things.push(Thing { put: act, positions: [position] })
+        }
+      }
+      :take_away(kind, spot) => {
+        k = things.find_where(thing => thing.is_there and thing.put == :put(kind, spot))
+          else continue
+        drag(edit world, :remove, work_at(kind, spot).from, work_at(kind, spot).from)
+        changed.push(k)
+        things[k].is_there = false
+        things[k].positions.push(position)
+      }
+      :tip(dye, spot) => {
+        color: Color = if dye == :pink { :pink } else { :orange }
+        _ = tip_at_once(edit world, color, vec2(59 + 3 * F32(Int(spot)), 36))
+        changed.push(things.size)
+        things.push(Thing { put: act, positions: [position] })
+      }
+      :undo => {
+        world.obey(:undo)
+        edit thing = things[changed.pop() else continue]
+        thing.is_there = not thing.is_there
+        thing.positions.push(position)
+      }
+      :days(slant) => {
+        world.obey(:turn_swell(slant))
+        pass_days(edit world, 4)
+        for edit thing in things {
+          thing.has_seen_a_day = thing.has_seen_a_day or thing.is_there
+        }
+      }
+      :storm => world.obey(:start_storm)
+    }
+  }
+
+  of_works = things.filter(thing => thing.put is :put(_, _)).map(thing => List.filled(1, thing))
+  of_sand = Dye.all.map(dye => things.filter(thing => thing.put is :tip(load, _) and load == dye))
+  suspected =
+    (of_works + of_sand).filter(group => group.any(thing => thing.is_there or thing.has_seen_a_day))
+  (world, suspected.map(group => group.flat_map(thing => thing.positions)))
+}
+
+fn expect_reruns_to_be_games_without_each_suspect(acts: [Act]) {
+  (world, acts_by_suspect) = act_out(acts, [])
+  expect world.suspects().size == acts_by_suspect.size
+  for k, suspect in world.suspects() {
+    (other, _) = act_out(acts, acts_by_suspect[k])
+    again = rerun_without(world, suspect)
+    expect again.finding() == rerun.Finding {
+      gains: other.snapshot.gains,
+      homes_lost: other.report().towns.map(card => card.homes_lost),
+      heights: other.snapshot.heights,
+    }
+
+    expect again.replay.works == other.snapshot.works
+    expect again.replay.coast.sand.quarry == other.snapshot.quarry
+  }
+}
+
+test "whatever is done, a rerun is the game that would have been played without its suspect" (
+  acts: [Act; 9],
+) {
+  set_time_limit(10m)
+  expect_reruns_to_be_games_without_each_suspect(acts)
+}
+
+test "a rerun keeps a rebuilt wall, one that stood for no days, and the loads that met them" {
+  set_time_limit(2m)
+  expect_reruns_to_be_games_without_each_suspect([
+    :storm, :put(:wall, :west), :tip(:pink, :west), :days(-50), :take_away(:wall, :west),
+    :put(:wall, :middle), :tip(:orange, :middle), :take_away(:wall, :middle), :days(50),
+    :put(:wall, :west), :put(:wall, :west), :put(:barrier, :east), :tip(:pink, :east), :days(20),
+    :take_away(:wall, :west), :days(0), :put(:wall, :east),
+  ])
+}
+
+test "a rerun puts back each wall but its suspect, and takes back what was tipped in that rerun" {
+  set_time_limit(2m)
+  expect_reruns_to_be_games_without_each_suspect([
+    :storm, :put(:wall, :west), :tip(:pink, :west), :tip(:orange, :west), :undo, :days(-50),
+    :take_away(:wall, :west), :days(50), :put(:wall, :west), :tip(:pink, :middle), :days(50),
+    :take_away(:wall, :west), :undo, :days(20), :undo, :undo, :days(0), :undo, :days(20),
+    :put(:barrier, :east), :take_away(:barrier, :east), :days(20), :undo, :undo,
+  ])
 }
