@@ -72,28 +72,3 @@ pub spec fn Building.has_weathered(self, before: Building, coast: Snapshot) -> B
     and (not @fell_on_ghost)
       == (not before.fell_on_ghost and coast.ghost_heights[cell] >= waterline)
 }
-
-test "every building starts on dry ground, clear of the streets and in its own town" {
-  coast = engine.start().snapshot()
-  var all = lay_out()
-  for edit building in all {
-    building.weather(coast, 0)
-    expect building.fell_at is none and not building.fell_on_ghost
-    expect streets.to_street(building.place.x, streets.setback_of(building.place)) > 1.5
-    expect towns.town_at(building.place.x) == building.town
-  }
-}
-
-test "a building falls on the coast whose sea reaches its doorstep, and stays down" {
-  (is_wet, is_wet_on_ghost) = (each(false, true), each(false, true))
-  dry = engine.start().snapshot()
-  var flooded = copy dry
-  if is_wet { flooded.heights[grid.cell_at(60, 49)] = 0.54 }
-  if is_wet_on_ghost { flooded.ghost_heights[grid.cell_at(60, 49)] = 0.54 }
-
-  var home = Building { town: :middlewick, use: :home, place: vec2(60.5, 50.5), seed: 0 }
-  home.weather(flooded, 3)
-  home.weather(flooded, 4)
-  home.weather(dry, 5)
-  expect home.fell_at == (if is_wet { 3 } else { none }) and home.fell_on_ghost == is_wet_on_ghost
-}

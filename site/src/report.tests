@@ -1,3 +1,16 @@
+import shading { vec2 }
+import ./world { World, cards, pass_days, tip_at_once }
+
+// ## The cards
+
+// Each load makes an island of 1,200 square meters. Last Haven has 660 meters of shore, and the
+// others have 420.
+test "each town's card has its own gain, to the nearest meter" {
+  var world = World()
+  for x in [50, 90, 98, 106, 114, 150] { _ = tip_at_once(edit world, :pink, vec2(F32(x), 10)) }
+  expect cards(world) == [0, 3, 11, 2]
+}
+
 fn verdict_on(gains: [Int]) -> Text {
   verdict(Town.all.map(town => TownReport { town, gain: gains[Int(town)] }))
 }
@@ -14,6 +27,8 @@ expect TownReport { town: :upton }.toll() is none
 
 expect TownReport { town: :upton, homes_lost: 1, homes_lost_anyway: 3 }.toll()
   == "1 home lost (ghost: 3)"
+
+// ## The sand's figures
 
 test "the ledger's lines add up, though each is a cubic meter and a half" {
   lines = ledger_lines(Tally { beaches: 3000, offshore: 3000, past_ends: 3000, quarry: 3000 })

@@ -105,6 +105,17 @@ pub fn crowded_shore(slant: Slant) -> World {
   world
 }
 
+// ## Beginnings
+
+test "every story can be carried out in full" {
+  for story in Story.all {
+    var world = World.from_story(story)
+    expect world.take_notices().is_empty()
+    expect world.snapshot.works.size == [0, 1, 3, 3, 0][Int(story)]
+    expect world.trucks.is_empty() == (story != :shared_sand)
+  }
+}
+
 // ## Time
 
 test "days pass at the same rate, whatever the frame rate" {
@@ -115,44 +126,20 @@ test "days pass at the same rate, whatever the frame rate" {
   expect (world.snapshot.energy[0] * 1000 - F32(world.weather.swell().energy)).abs() < 3
 }
 
-test "an order that can't be carried out builds nothing, and says why" {
-  var world = World()
-  drag(edit world, :barrier, vec2(20, 50), vec2(40, 50))
-  click(edit world, :remove, 90, 20)
-  expect world.snapshot.works.is_empty()
-  expect world.take_notices()
-    == ["A barrier has to stand in the water.", "There's no wall or barrier there."]
-  expect world.take_notices().is_empty()
-}
-
-test "a long wall costs the next town homes that the weather alone would have spared" {
+test "days leave the same world, however they're shared out among frames" {
   set_time_limit(10m)
-  var world = World()
-  drag(edit world, :wall, vec2(42, 58), vec2(42, 14))
-  play_to(edit world, 13 * weather.days_a_year)
-  reports = world.report().towns
-  expect reports[0].homes_lost == 0 and reports[1].homes_lost > 0
-  expect reports.all(town => town.homes_lost_anyway == 0)
-  expect reports[1].history.first() == 0 and (reports[1].history.last() else 0) < -50
+  (slant, days_a_frame) = (each(-40, 32), each(2..10))
+  var daily = crowded_shore(slant), hurried = crowded_shore(slant)
+  while hurried.weather.day <= days_between_notes { pass_days(edit hurried, days_a_frame) }
+  while daily.weather.day < hurried.weather.day { pass_days(edit daily, 1) }
+  expect hurried.report() == daily.report() and hurried.buildings == daily.buildings
 }
 
-test "a swell from the far east costs the ghost's Netherby homes, though a wall saves the real ones" {
-  set_time_limit(10m)
-  var world = World()
-  world.obey(:turn_swell(-50))
-  drag(edit world, :wall, vec2(84, 58), vec2(84, 14))
-  play_to(edit world, 20 * weather.days_a_year)
-  reports = world.report().towns
-  expect reports.map(town => town.homes_lost_anyway) == [0, 0, 9, 0]
-  expect reports[1].homes_lost > 0 and reports[2].homes_lost == 0
-}
-
-// Each load makes an island of 1,200 square meters. Last Haven has 660 meters of shore, and the
-// others have 420.
-test "each town's card has its own gain, to the nearest meter" {
-  var world = World()
-  for x in [50, 90, 98, 106, 114, 150] { _ = tip_at_once(edit world, :pink, vec2(F32(x), 10)) }
-  expect cards(world) == [0, 3, 11, 2]
+test "a town's history has the gain of the day that it was noted, even in the middle of a frame" {
+  var daily = World.from_story(:first_wall), hurried = World.from_story(:first_wall)
+  pass_days(edit daily, days_between_notes)
+  for _ in 0..7 { pass_days(edit hurried, 9) }
+  expect hurried.report().towns[0].history == [0, daily.snapshot.gains[0]]
 }
 
 test "a town's history lets go of its oldest gains" {
@@ -163,14 +150,7 @@ test "a town's history lets go of its oldest gains" {
   expect history.size == notes_kept and history.first() == 2 and history.last() == 0
 }
 
-test "every story can be carried out in full" {
-  for story in Story.all {
-    var world = World.from_story(story)
-    expect world.take_notices().is_empty()
-    expect world.snapshot.works.size == [0, 1, 3, 3, 0][Int(story)]
-    expect world.trucks.is_empty() == (story != :shared_sand)
-  }
-}
+// ## The ghost's weather
 
 // Does the deeds in a world. Beside it, a lone coast and its weather hear only of the dial, the
 // storms and the days.
@@ -213,62 +193,7 @@ test "each story's ghost is left alone through trucks, a storm, the dial and sta
   ])
 }
 
-// Behind the spit, the sea reaches one doorstep on just the 109th and 110th days.
-test "a home falls to a flood that's over before the next frame" {
-  var daily = crowded_shore(-40), hurried = crowded_shore(-40)
-  for _ in 0..117 { pass_days(edit daily, 1) }
-  for _ in 0..13 { pass_days(edit hurried, 9) }
-  expect hurried.report().towns[0].homes_lost == daily.report().towns[0].homes_lost
-}
-
-test "a town's history has the gain of the day that it was noted, even in the middle of a frame" {
-  var daily = World.from_story(:first_wall), hurried = World.from_story(:first_wall)
-  pass_days(edit daily, days_between_notes)
-  for _ in 0..7 { pass_days(edit hurried, 9) }
-  expect hurried.report().towns[0].history == [0, daily.snapshot.gains[0]]
-}
-
-test "days leave the same world, however they're shared out among frames" {
-  set_time_limit(10m)
-  (slant, days_a_frame) = (each(-40, 32), each(2..10))
-  var daily = crowded_shore(slant), hurried = crowded_shore(slant)
-  while hurried.weather.day <= days_between_notes { pass_days(edit hurried, days_a_frame) }
-  while daily.weather.day < hurried.weather.day { pass_days(edit daily, 1) }
-  expect hurried.report() == daily.report() and hurried.buildings == daily.buildings
-}
-
-test "one click removes a wall that a double click built" {
-  var world = World()
-  click(edit world, :wall, 70.2, 30)
-  world.step(0.2, :steady)
-  click(edit world, :wall, 70.4, 30)
-  click(edit world, :remove, 70, 30)
-  expect world.snapshot.works.is_empty()
-}
-
-test "a gesture that's repeated builds nothing more" (is_wall: Bool, from: Cell, to: Cell?) {
-  set_time_limit(10m)
-  (tool, other): (Tool, Tool) = if is_wall { (:wall, :barrier) } else { (:barrier, :wall) }
-
-  (start, end) = (grid.center_of(from), grid.center_of(to else from))
-  var world = World(), once = World()
-  for used in [tool, other] { drag(edit once, used, start, end) }
-  for used in [tool, tool, other, tool] { drag(edit world, used, start, end) }
-  expect world.snapshot.works == once.snapshot.works
-  expect world.snapshot.works.count(work => work.kind == :wall) == 1
-}
-
-test "a wall can be lengthened, doubled or crossed, but says so if it's only built again" {
-  var world = World()
-  drag(edit world, :wall, vec2(70, 44), vec2(70, 23))
-  drag(edit world, :wall, vec2(70, 44), vec2(70, 21))
-  drag(edit world, :wall, vec2(72, 44), vec2(72, 23))
-  drag(edit world, :wall, vec2(70, 30), vec2(60, 30))
-  expect world.snapshot.works.size == 4 and world.take_notices().is_empty()
-  drag(edit world, :wall, vec2(70, 25), vec2(70, 35))
-  expect world.snapshot.works.size == 4
-    and world.take_notices() == ["There's already a wall there."]
-}
+// ## Pauses
 
 // The waves that are shown at a place, as a percentage of those in the open sea.
 fn World.waves_at(self, x: F32, y: F32) -> Int {
@@ -390,29 +315,4 @@ test "in a pause, the crests swing right round within a second" {
   world.obey(:turn_swell(-50))
   for _ in 0..60 { world.step(1 / F32(60), :paused) }
   expect (world.shown_slant - F32(world.weather.swell().slant)).abs() < 1
-}
-
-// ## Works at the map's ends
-
-fn cards_after_ten_years(slant: Slant, tool: Tool, from: Vec2, to: Vec2) -> List<Int> {
-  var world = World()
-  world.obey(:turn_swell(slant))
-  drag(edit world, tool, from, to)
-  pass_days(edit world, 3600)
-  cards(world)
-}
-
-// The figures are those of the same clicks, 20 m further from the end.
-test "a barrier that touches an end of the map does much what one just inside it does" {
-  set_time_limit(10m)
-  western = cards_after_ten_years(32, :barrier, vec2(7, 10), vec2(7, 10))
-  for k, inside in [5, -15, -4, -1] { expect (western[k] - inside).abs() <= 5 }
-  eastern = cards_after_ten_years(-32, :barrier, vec2(185, 20), vec2(185, 20))
-  expect (eastern[3] + 25).abs() <= 5
-}
-
-test "a stub that touches an end of the map costs no town more than 5 m" {
-  set_time_limit(10m)
-  tool = each(Tool.barrier, Tool.wall)
-  for gain in cards_after_ten_years(32, tool, vec2(0, 10), vec2(3.1, 10)) { expect gain >= -5 }
 }

@@ -1,4 +1,7 @@
+import ../tools { Tool }
+import ../world { World, cards, drag, pass_days }
 import ./grid { cell_at }
+import ./weather { Slant }
 
 fn open_water() -> List<Pile> { List.filled(cell_count, Pile {}) }
 
@@ -55,6 +58,8 @@ test "a bank of sand shelters the water behind it, unless it's under water" {
   expect waves.energy[cell_at(90, 40)] == behind
 }
 
+// ## Works at the map's ends
+
 type Length = Int where 1 <= it <= 30
 
 fn block_of(cover: Cover, west: Int, width: Length, depth: Length) -> List<Cover> {
@@ -106,4 +111,27 @@ test "past an end, a work's shadow goes on as it would in the middle, and then f
     expect western[at_map - margin] == middle.energy[0]
     expect eastern[at_map + margin - 1] == middle.energy[0]
   }
+}
+
+fn cards_after_3600_days(slant: Slant, tool: Tool, from: Vec2, to: Vec2) -> List<Int> {
+  var world = World()
+  world.obey(:turn_swell(slant))
+  drag(edit world, tool, from, to)
+  pass_days(edit world, 3600)
+  cards(world)
+}
+
+// The figures are those of the same clicks, 20 m further from the end.
+test "a barrier that touches an end of the map does much what one just inside it does" {
+  set_time_limit(10m)
+  western = cards_after_3600_days(32, :barrier, vec2(7, 10), vec2(7, 10))
+  for k, inside in [5, -15, -4, -1] { expect (western[k] - inside).abs() <= 5 }
+  eastern = cards_after_3600_days(-32, :barrier, vec2(185, 20), vec2(185, 20))
+  expect (eastern[3] + 25).abs() <= 5
+}
+
+test "a stub that touches an end of the map costs no town more than 5 m" {
+  set_time_limit(10m)
+  tool = each(Tool.barrier, Tool.wall)
+  for gain in cards_after_3600_days(32, tool, vec2(0, 10), vec2(3.1, 10)) { expect gain >= -5 }
 }
