@@ -6,9 +6,10 @@ import ./rules/rerun { Rerun }
 import ./rules/suspects { label_of }
 import ./rules/weather { Slant, Weather }
 import ./rules/works { Work }
+import ./trucks { no_room }
 import ./world {
-  World, click, crowded_shore, drag, homes_in_block, pass_days, play_to, settle, story_on,
-  tip_at_once, wait_for_trucks,
+  World, click, crowded_shore, drag, homes_in_block, pass_days, pink_tipped, play_to, settle,
+  story_on, tip_at_once, wait_for_trucks,
 }
 
 // ## The table and the answers
@@ -142,6 +143,46 @@ test "sand instead of stone takes nobody's beach" {
   expect lines_of(asked)[..3]
     == ["Pink sand: +7, +3, 0, 0", "Violet sand: 0, +1, +15, 0", "Orange sand: +2, +11, +2, 0"]
   expect asked.answers() == Town.all.map(town => "Nobody took {town.label}'s beach.")
+}
+
+test "a drag of pink east of Upton's wall more than makes up Middlewick's loss" {
+  set_time_limit(5m)
+  var world = World.opening()
+  drag(edit world, :pink, vec2(46, 29), vec2(66, 29))
+  wait_for_trucks(edit world)
+  play_to(edit world, 720)
+  expect lines_of(ask(world)) == [
+    "Upton's wall: +8, −5, −1, 0",
+    "Pink sand: 0, +17, 0, 0",
+    "Together: +3, −3, 0, 0",
+    "In all: +11, +9, −1, 0",
+  ]
+}
+
+test "a barrier that touches the west end is a suspect like any other" {
+  set_time_limit(10m)
+  var world = World()
+  click(edit world, :barrier, 7, 10)
+  click(edit world, :wall, 84, 30)
+  play_to(edit world, 1800)
+  expect lines_of(ask(world)) == [
+    "Upton's barrier: +2, −10, +1, −1",
+    "Middlewick's wall: 0, +34, −31, −2",
+    "Together: +1, +4, −2, +1",
+    "In all: +3, +28, −32, −2",
+  ]
+}
+
+test "sand that a wall kept out is no suspect, though the wall's rerun tips it" {
+  set_time_limit(2m)
+  var world = World()
+  click(edit world, :pink, 70, 25)
+  drag(edit world, :wall, vec2(50, 30), vec2(90, 30))
+  wait_for_trucks(edit world)
+  expect pink_tipped(world) == 0 and world.take_notices() == [no_room]
+  play_to(edit world, 90)
+  expect lines_of(ask(world))
+    == ["Middlewick's wall: 0, +1, −1, 0", "Together: 0, +3, 0, 0", "In all: 0, +4, −1, 0"]
 }
 
 // ## Reruns

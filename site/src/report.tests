@@ -1,5 +1,5 @@
 import shading { vec2 }
-import ./world { World, cards, pass_days, tip_at_once }
+import ./world { World, cards, story_on, pass_days, tip_at_once }
 
 // ## The cards
 
@@ -44,4 +44,11 @@ test "each line of the ledger has its own place's sand" {
     "In the quarry: 0",
     "Total: 321",
   ]
+}
+
+test "the sand's figures add up to the first day's total after ten years of three walls" {
+  set_time_limit(10m)
+  lines = ledger_lines(story_on(:wall_war, 3650).report().tally)
+  expect lines.map(line => line.cubic_meters)
+    == [3_526_503, 100_944, 9_838_632, 1_080_000, 14_546_079]
 }

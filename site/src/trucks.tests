@@ -4,11 +4,13 @@ import ./rules/coast
 import ./rules/pile { Pile }
 import ./rules/works { Kind, Work }
 import ./world {
-  World, cards, click, drag, pink_tipped, steps_in, story_on, tip_at_once, wait_for_trucks,
+  World, cards, click, drag, in_quarry, pink_tipped, steps_in, story_on, tip_at_once,
+  wait_for_trucks,
 }
 
+const cut_off = "No truck goes there, since a wall cuts it off from the shore."
 const no_more = "The quarry has no more pink sand."
-const no_room = "A truck had no room to tip all its sand, so the rest goes back to the quarry."
+pub const no_room = "A truck had no room to tip all its sand, so the rest goes back to the quarry."
 
 fn Truck.destination(self) -> Vec2 { @route[@route.size - 1] }
 
@@ -128,7 +130,20 @@ test "no truck goes to a place that's walled off from every shore, and a notice 
   for k in 0..3 { drag(edit world, :wall, corners[k], corners[k + 1]) }
   click(edit world, :pink, 70, y + 5)
   expect world.trucks.is_empty() and steps_in(world).size == 3
-  expect world.take_notices() == ["No truck goes there, since a wall cuts it off from the shore."]
+  expect world.take_notices() == [cut_off]
+}
+
+test "the trucks of a drag that a wall doesn't cut off still go, and are undone as one" {
+  var world = World()
+  drag(edit world, :wall, vec2(76, 16), vec2(120, 16))
+  drag(edit world, :pink, vec2(58, 14), vec2(98, 14))
+  expect world.trucks.size == 6 and world.take_notices() == List<Text>.filled(5, cut_off)
+  wait_for_trucks(edit world)
+  expect in_quarry(world) == 1_044_000 and cards(world) == [3, 15, 0, 0]
+
+  world.obey(:undo)
+  expect in_quarry(world) == 1_080_000 and cards(world) == [0, 0, 0, 0]
+  expect world.snapshot.works.size == 1
 }
 
 // ## Which side of a wall sand goes to

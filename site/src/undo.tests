@@ -195,6 +195,25 @@ test "a stray drag that's undone while the days go by gives all its sand back" {
   expect world.snapshot.ghost_heights == left_alone.snapshot.ghost_heights
 }
 
+test "undoing sand can fell a home, and undoing an old wall changes no card" {
+  set_time_limit(10m)
+  var world = World()
+  click(edit world, :wall, 42, 30)
+  play_to(edit world, 3000)
+  drag(edit world, :pink, vec2(48, 42), vec2(60, 42))
+  wait_for_trucks(edit world)
+  play_to(edit world, 3180)
+  expect cards(world) == [52, -35, -9, 0] and world.report().towns.all(card => card.toll() is none)
+
+  world.obey(:undo)
+  figures = world.report()
+  expect cards(world) == [52, -47, -9, 0]
+  expect figures.towns.map(card => card.toll()) == [none, "1 home lost (ghost: 0)", none, none]
+
+  world.obey(:undo)
+  expect world.snapshot.works.is_empty() and world.report() == figures
+}
+
 // ## Slips that are undone in a pause
 
 // A click or a drag near Middlewick, in fifteenths of a cell, and the tenths of a second that
@@ -319,4 +338,23 @@ test "a drag can be undone while its last truck is on the way, however old its f
   wait_for_trucks(edit world)
   expect world.take_notices() == ["Undone: the pink sand is sent back.", too_long]
   expect pink_tipped(world) == coast.load
+}
+
+test "each click of sand has its own 180 days" {
+  set_time_limit(2m)
+  var world = World()
+  for (x, day) in [(F32(60), 100), (100, 200)] {
+    click(edit world, :pink, x, 34)
+    wait_for_trucks(edit world)
+    play_to(edit world, day)
+  }
+
+  expect cards(world) == [0, 3, 3, 0]
+  world.obey(:undo)
+  expect cards(world) == [0, 3, 0, 0] and in_quarry(world) == 1_074_000
+
+  figures = world.report()
+  world.obey(:undo)
+  expect world.take_notices() == ["Undone: the pink sand is sent back.", too_long]
+  expect world.report() == figures and not world.can_undo()
 }
