@@ -2,8 +2,13 @@ import shading { vec2 }
 import test_tabs { BoundingBox, BrowserTab, becomes_true, css, open_blank_tab, open_tab, wait }
 import ./buildings
 import ./engine
-import ./rules/grid
-import ./rules/towns { Town }
+import ./page/boxes { fit, is_within, layout_faults, patch_under, sizes, window_of }
+import ./page/pixels { draw, look, look_across, look_around, look_at_pixel, look_down }
+import ./page/steps {
+  cards_in, choose_on_opening_page, click_at, click_map, click_with, drag_pixels, drag_with,
+  fast_forward, hold, load_page, loads_tipped, notices_in, number_in, open_page, point, press_on,
+  start_over, table_in, undo_by, untouched, wait_for_answers,
+}
 import ./scene/country
 import ./scene/framing { Framing }
 import ./scene/holiday { Holiday }
@@ -12,82 +17,6 @@ import ./streets
 import ./tools
 
 with test_tabs
-
-fn open_page() -> BrowserTab { visit_page(open_blank_tab()) }
-
-// The window is 192 cells by 120, at five pixels to a cell, and its top is 17 cells above the map.
-fn visit_page(tab: BrowserTab) -> BrowserTab {
-  tab.add_gpu()
-  tab.resize(960, 600)
-  tab.set_frame_rate(10)
-  tab.set_gpu_drawing(false)
-  tab.visit("/")
-  wait(400ms)
-  tab
-}
-
-fn open_coast() -> BrowserTab {
-  tab = open_page()
-  tab.click("Start over")
-  tab.click("An untouched coast")
-  wait(400ms)
-  tab
-}
-
-// The GPU is slow in a test, so a frame is only drawn when there's something to look at.
-fn draw(tab: BrowserTab) {
-  tab.set_gpu_drawing(true)
-  wait(200ms)
-  tab.set_gpu_drawing(false)
-}
-
-fn point(tab: BrowserTab, x: F64, y: F64) { tab.point_at(css("canvas"), x * 5.0, (y + 17.0) * 5.0) }
-
-fn click_map(tab: BrowserTab, x: F64, y: F64) {
-  point(tab, x, y)
-  tab.pointer_down()
-  tab.pointer_up()
-}
-
-data Seen { r: Int, g: Int, b: Int }
-
-// The color at a place on the map.
-fn look(tab: BrowserTab, x: F64, y: F64) -> Seen { look_at_pixel(tab, x * 5.0, (y + 17.0) * 5.0) }
-
-fn look_at_pixel(tab: BrowserTab, x: F64, y: F64) -> Seen {
-  color = tab.color_at(css("canvas"), x, y)
-  Seen { r: color.r, g: color.g, b: color.b }
-}
-
-// The color of each pixel along a row of the map.
-fn look_across(tab: BrowserTab, from_x: Int, to_x: Int, y: F64) -> List<Seen> {
-  List.filled_by((to_x - from_x) * 5, k => look(tab, F64(from_x) + F64(k) / 5.0, y))
-}
-
-fn look_down(tab: BrowserTab, x: F64, from_y: Int, to_y: Int) -> List<Seen> {
-  List.filled_by((to_y - from_y) * 5, k => look(tab, x, F64(from_y) + F64(k) / 5.0))
-}
-
-// Every pixel within a cell of a place.
-fn look_around(tab: BrowserTab, place: shading.Vec2) -> List<Seen> {
-  List.filled_by(81, k => look(tab, place.x + F32(k % 9 - 4) / 5, place.y + F32(k / 9 - 4) / 5))
-}
-
-fn Seen.is_like(self, other: Seen) -> Bool {
-  (@r - other.r).abs() + (@g - other.g).abs() + (@b - other.b).abs() < 40
-}
-
-fn Seen.is_water(self) -> Bool { @b > @r + 30 and @g > @r + 30 }
-fn Seen.is_sand(self) -> Bool { @r > 190 and @r > @g > @b + 20 > 140 and @r - @g < 40 }
-fn Seen.is_white(self) -> Bool { min(@r, min(@g, @b)) > 215 }
-
-fn Seen.is_stone(self) -> Bool {
-  (@r - @b).abs() < 25 and (@r - @g).abs() < 15 and 40 < @r < 215
-}
-
-fn Seen.is_red(self) -> Bool { @r > @g + 70 and @r > @b + 70 }
-fn Seen.is_dark(self) -> Bool { max(@r, max(@g, @b)) < 130 }
-fn Seen.is_green(self) -> Bool { @g > @r + 10 and @g > @b + 10 }
 
 test "the page opens on Upton's wall, which has begun to starve Middlewick" {
   set_time_limit(10m)
@@ -101,7 +30,7 @@ test "the page opens on Upton's wall, which has begun to starve Middlewick" {
 
 test "an untouched coast has the sea, the surf, the beach, the fields and a spit" {
   set_time_limit(10m)
-  tab = open_coast()
+  tab = open_page(story: untouched)
   draw(tab)
   expect look(tab, 96.0, 15.0).is_water()
   expect look(tab, 96.0, 15.0).g < look(tab, 96.0, 28.0).g
@@ -113,7 +42,7 @@ test "an untouched coast has the sea, the surf, the beach, the fields and a spit
 
 test "the waves move in the open, and leave the water behind the spit still" {
   set_time_limit(10m)
-  tab = open_coast()
+  tab = open_page(story: untouched)
   draw(tab)
   (open, sheltered) = (look_across(tab, 90, 96, 20.0), look(tab, 135.0, 49.0))
   wait(1s)
@@ -125,7 +54,7 @@ test "the waves move in the open, and leave the water behind the spit still" {
 
 test "the coast is drawn again after the GPU is lost" {
   set_time_limit(10m)
-  tab = open_coast()
+  tab = open_page(story: untouched)
   tab.lose_gpu(missing_for: 1s)
   wait(3s)
   draw(tab)
@@ -138,7 +67,7 @@ test "a browser without WebGPU is told so" {
 
 test "a wall is shown before it's built, is built by a click, and can be removed" {
   set_time_limit(10m)
-  tab = open_coast()
+  tab = open_page(story: untouched)
   point(tab, 100.0, 30.0)
   draw(tab)
   expect look(tab, 98.5, 28.0).is_white() and not look(tab, 100.0, 28.0).is_stone()
@@ -156,7 +85,7 @@ test "a wall is shown before it's built, is built by a click, and can be removed
 
 test "each of many walls is drawn, and the last one works as the first does" {
   set_time_limit(10m)
-  tab = open_coast()
+  tab = open_page(story: untouched)
   columns = [6.0, 12.0, 18.0, 24.0, 30.0, 84.0]
   for x in columns { click_map(tab, x, 30.0) }
   tab.click("Fast forward")
@@ -168,12 +97,8 @@ test "each of many walls is drawn, and the last one works as the first does" {
 
 test "a barrier is built along a drag" {
   set_time_limit(10m)
-  tab = open_coast()
-  tab.click("Barrier")
-  point(tab, 80.0, 18.0)
-  tab.pointer_down()
-  point(tab, 110.0, 24.0)
-  tab.pointer_up()
+  tab = open_page(story: untouched)
+  drag_with(tab, "Barrier", (80.0, 18.0), (110.0, 24.0))
   wait(1s)
   draw(tab)
   expect look_across(tab, 84, 86, 19.0).any(seen => seen.is_stone() and seen.r > 180)
@@ -189,15 +114,15 @@ test "a barrier is built along a drag" {
 
 test "a wall's gain and loss are shaded against the ghost shoreline, and the towns report them" {
   set_time_limit(10m)
-  tab = open_coast()
+  tab = open_page(story: untouched)
   expect tab.texts(css("li h2")) == ["Upton", "Middlewick", "Netherby", "Last Haven"]
-  expect tab.texts(css("li strong")) == ["0 m", "0 m", "0 m", "0 m"]
+  expect cards_in(tab) == ["0 m", "0 m", "0 m", "0 m"]
   expect tab.is_visible("Nobody has, so far.")
 
   click_map(tab, 42.0, 30.0)
   wait(25s)
   draw(tab)
-  expect tab.texts(css("li strong")) == ["+11 m", "−10 m", "0 m", "0 m"]
+  expect cards_in(tab) == ["+11 m", "−10 m", "0 m", "0 m"]
   expect tab.is_visible("Middlewick has lost 10 m of beach, and Upton has gained 11 m.")
   expect look_across(tab, 37, 40, 35.5).any(seen => seen.is_green())
   expect look_across(tab, 46, 49, 38.0).any(seen => seen.is_red())
@@ -215,9 +140,7 @@ test "the dial and the slider both set the swell" {
   tab = open_tab("/")
   tab.resize(960, 600)
   expect tab.is_visible("Swell 32° from the west")
-  tab.point_at(css("section > svg"), 30.0, -30.0)
-  tab.pointer_down()
-  tab.pointer_up()
+  click_at(tab, css("section > svg"), 30.0, -30.0)
   expect tab.is_visible("Swell 45° from the east") and tab.value("Swell direction") == "45"
   tab.type("Swell direction", "0")
   expect tab.is_visible("Swell straight onshore")
@@ -225,7 +148,7 @@ test "the dial and the slider both set the swell" {
 
 test "turning the swell round makes the same wall starve the other town" {
   set_time_limit(10m)
-  tab = open_coast()
+  tab = open_page(story: untouched)
   tab.type("Swell direction", "32")
   tab.click("Fast forward")
   click_map(tab, 42.0, 30.0)
@@ -236,15 +159,14 @@ test "turning the swell round makes the same wall starve the other town" {
 }
 
 fn figures_after_starting_over(tab: BrowserTab) -> List<Text> {
-  tab.click("Start over")
-  tab.click("Upton builds a wall")
-  wait(4s)
+  start_over(tab, "Upton builds a wall")
+  wait(3.6s)
   tab.texts(css("dd, li strong, .swell, .date"))
 }
 
 test "starting over leaves nothing of the old works, trucks, swell or storm" {
   set_time_limit(10m)
-  tab = open_coast()
+  tab = open_page(story: untouched)
   fresh = figures_after_starting_over(tab)
   expect fresh.has("Swell 32° from the west") and fresh.has("Year 1, fair")
 
@@ -265,7 +187,7 @@ test "starting over leaves nothing of the old works, trucks, swell or storm" {
 
 test "a storm darkens the beach and whitens the open sea, and a pause holds it" {
   set_time_limit(10m)
-  tab = open_coast()
+  tab = open_page(story: untouched)
   tab.click("Call up a storm")
   wait(3s)
   tab.click("Pause")
@@ -278,7 +200,7 @@ test "a storm darkens the beach and whitens the open sea, and a pause holds it" 
 
 test "the towns have homes, beach huts, a road and woods" {
   set_time_limit(10m)
-  tab = open_coast()
+  tab = open_page(story: untouched)
   draw(tab)
   middlewick = buildings.lay_out().filter(building => building.town == :middlewick)
   for building in middlewick {
@@ -294,7 +216,7 @@ test "the towns have homes, beach huts, a road and woods" {
 
 test "trucks bring sand of each color to the shore, and the ledger's total doesn't change" {
   set_time_limit(10m)
-  tab = open_coast()
+  tab = open_page(story: untouched)
   expect tab.texts(css("dt"))
     == ["Beaches and land", "Offshore", "Past the ends", "In the quarry", "Total"]
   before = tab.texts(css("dd"))
@@ -321,7 +243,7 @@ test "trucks bring sand of each color to the shore, and the ledger's total doesn
 
 test "there are parasols, dinghies, yachts and gulls" {
   set_time_limit(10m)
-  tab = open_coast()
+  tab = open_page(story: untouched)
   draw(tab)
   props = Holiday(engine.start().snapshot()).props() + holiday.gulls(0.4)
 
@@ -344,7 +266,7 @@ test "there are parasols, dinghies, yachts and gulls" {
 
 test "golden specks run along the surf" {
   set_time_limit(10m)
-  tab = open_coast()
+  tab = open_page(story: untouched)
   wait(3s)
   draw(tab)
 
@@ -355,15 +277,13 @@ test "golden specks run along the surf" {
 
 test "on a phone the map is turned, and a wall goes where it's tapped" {
   set_time_limit(10m)
-  tab = open_coast()
+  tab = open_page(story: untouched)
   tab.resize(390, 800)
   wait(200ms)
   (first, last) = (tab.bounding_box("Rock wall"), tab.bounding_box("Help"))
   expect first.x >= 0.0 and last.x + last.width <= 390.0
 
-  tab.point_at(css("canvas"), 240.0, 200.0)
-  tab.pointer_down()
-  tab.pointer_up()
+  click_at(tab, css("canvas"), 240.0, 200.0)
   wait(1s)
   draw(tab)
   expect look_at_pixel(tab, 240.0, 200.0).is_stone() and look_at_pixel(tab, 260.0, 300.0).is_water()
@@ -385,7 +305,7 @@ test "keys choose a tool, pause, hide the ghost and open the help" {
 
 test "the arrow keys and Enter use a tool, and a use that does nothing says so" {
   set_time_limit(10m)
-  tab = open_coast()
+  tab = open_page(story: untouched)
   tab.focus(css("canvas"))
   for key in ["6", "right", "right", "enter", "1", "enter"] { tab.press(key) }
   wait(1s)
@@ -396,9 +316,7 @@ test "the arrow keys and Enter use a tool, and a use that does nothing says so" 
 
 test "Middlewick's barriers cost Netherby its seafront homes" {
   set_time_limit(10m)
-  tab = open_page()
-  tab.click("Start over")
-  tab.click("Middlewick tries barriers")
+  tab = open_page(story: "Middlewick tries barriers")
   tab.click("Fast forward")
   tab.click("Ghost shoreline")  // Its red hatching could pass for a roof.
   wait(500ms)
@@ -415,22 +333,9 @@ test "Middlewick's barriers cost Netherby its seafront homes" {
   expect look_around(tab, home).count(seen => seen.is_like(roof)) < 5
 }
 
-fn open_touch_page() -> BrowserTab {
-  tab = open_blank_tab()
-  tab.add_touch_screen()
-  visit_page(tab)
-}
-
-// How many loads have left the quarry, once the trucks have had time to arrive.
-fn loads_tipped(tab: BrowserTab) -> Int {
-  wait(3s)
-  left = tab.texts(css("dd"))[3].replace(",", "").to_int() else panic("it's a number")
-  (1_080_000 - left) / 6000
-}
-
 test "a second finger doesn't turn a tap into a drag" {
   set_time_limit(10m)
-  tab = open_touch_page()
+  tab = open_page(is_touch: true)
   for label in ["Pause", "Pink sand"] { tab.click(label) }
   tab.finger_down(css("canvas"), 350.0, 270.0)
   tab.finger_down(css("canvas"), 550.0, 270.0, finger: 2)
@@ -477,7 +382,7 @@ fn drag_with_stray_finger(
 test "a drag on the map or the dial is its first finger's, whenever a second comes and goes" {
   set_time_limit(10m)
   (comes, goes) = each((0, 0), (0, 1), (0, 2), (1, 1), (1, 2))
-  tab = open_touch_page()
+  tab = open_page(is_touch: true)
   for label in ["Pause", "Pink sand"] { tab.click(label) }
   drag_with_stray_finger(
     tab,
@@ -500,13 +405,6 @@ test "a drag on the map or the dial is its first finger's, whenever a second com
   expect tab.is_visible("Swell 45° from the east")
 }
 
-fn hold(tab: BrowserTab, chord: Str, repeats: Int) {
-  pressed = chord.split('+').list()
-  for key in pressed { tab.key_down(key) }
-  for _ in 0..repeats { tab.key_repeat(pressed[pressed.size - 1]) }
-  for key in pressed.reversed() { tab.key_up(key) }
-}
-
 test "holding Enter sends one truck" {
   set_time_limit(10m)
   tab = open_page()
@@ -527,7 +425,7 @@ test "every shortcut does the same when it's held as when it's tapped" {
 
 test "Shift and the arrow keys draw a slanting wall, as a drag does" {
   set_time_limit(10m)
-  tab = open_coast()
+  tab = open_page(story: untouched)
   tab.focus(css("canvas"))
   for _ in 0..4 {
     for key in ["shift+right", "shift+up"] { tab.press(key) }
@@ -541,9 +439,7 @@ test "Shift and the arrow keys draw a slanting wall, as a drag does" {
 }
 
 fn figures_after(tab: BrowserTab) -> List<Text> {
-  tab.click("Fast forward")
-  wait(2s)
-  tab.click("Pause")
+  fast_forward(tab, 2s)
   wait(300ms)
   tab.texts(css("dd, li strong, .date"))
 }
@@ -552,22 +448,16 @@ fn figures_after(tab: BrowserTab) -> List<Text> {
 test "with any tool, the keys can make the drag that a mouse makes" {
   set_time_limit(10m)
   tool = each(tools.Tool.all)
-  tab = open_page()
+  tab = open_page(is_paused: true)
   var outcomes = List<List<Text>>()
   for uses_keys in [false, true] {
-    for label in ["Pause", "Start over", "Middlewick tries barriers", tool.label] {
-      tab.click(label)
-    }
-
-    wait(400ms)
+    start_over(tab, "Middlewick tries barriers")
     if uses_keys {
+      tab.click(tool.label)
       tab.focus(css("canvas"))
       for key in ["left", "shift+left", "shift+left", "shift+up", "enter"] { tab.press(key) }
     } else {
-      point(tab, 93.0, 30.0)
-      tab.pointer_down()
-      point(tab, 87.0, 27.0)
-      tab.pointer_up()
+      drag_with(tab, tool.label, (93.0, 30.0), (87.0, 27.0))
     }
 
     outcomes.push(figures_after(tab))
@@ -610,14 +500,11 @@ fn has_surf_at_netherby(tab: BrowserTab) -> Bool {
 test "in a pause, the surf goes and comes back within a second of a barrier being built or removed" {
   set_time_limit(10m)
   tab = open_page()
-  for label in ["Pause", "Barrier"] { tab.click(label) }
+  tab.click("Pause")
   expect has_surf_at_netherby(tab)
   figures = tab.texts(css("dd, li, .date"))
 
-  point(tab, 81.0, 23.0)
-  tab.pointer_down()
-  point(tab, 121.0, 23.0)
-  tab.pointer_up()
+  drag_with(tab, "Barrier", (81.0, 23.0), (121.0, 23.0))
   expect not has_surf_at_netherby(tab)
   expect tab.texts(css("dd, li, .date")) == figures
 
@@ -627,28 +514,6 @@ test "in a pause, the surf goes and comes back within a second of a barrier bein
   expect tab.texts(css("dd, li, .date")) == figures
 }
 
-// The part of the map that's under a box, from its northwest corner to its southeast.
-data Patch { from: shading.Vec2, to: shading.Vec2 }
-
-fn patch_under(box: BoundingBox, map: BoundingBox) -> Patch {
-  view = Framing(F32(map.width), F32(map.height))
-  [a, b] = [(box.x, box.y), (box.x + box.width, box.y + box.height)].map(
-    ((x, y)) => view.place_at(vec2(F32((x - map.x) / map.width), F32((y - map.y) / map.height)))
-  ) else panic("there are two corners")
-  Patch { from: vec2(min(a.x, b.x), min(a.y, b.y)), to: vec2(max(a.x, b.x), max(a.y, b.y)) }
-}
-
-fn Patch.distance_to(self, place: shading.Vec2) -> F32 {
-  (place - vec2(place.x.clamp(@from.x, @to.x), place.y.clamp(@from.y, @to.y))).length()
-}
-
-// No corner of a roof is further than this from its middle.
-const roof_reach = 1.55
-
-fn Patch.hides_a_building(self) -> Bool {
-  buildings.lay_out().any(building => @distance_to(building.place) < roof_reach)
-}
-
 test "Last Haven's card leaves its homes in view on the opening page" {
   set_time_limit(10m)
   tab = open_page()
@@ -656,79 +521,20 @@ test "Last Haven's card leaves its homes in view on the opening page" {
   expect not patch_under(card, tab.bounding_box(css("canvas"))).hides_a_building()
 }
 
-// The beach, the lagoon and the sea are all on the far side of the coast road.
-fn Patch.hides_the_shore(self) -> Bool {
-  for cell in 0..grid.cell_count {
-    place = grid.center_of(cell)
-    if @distance_to(place) < 0.5 and streets.setback_of(place) < 0.5 { return true }
-  }
-
-  false
-}
-
-fn Patch.is_beside(self, town: Town) -> Bool {
-  nearest = copy buildings.lay_out().min_by(building => @distance_to(building.place))
-  nearest is some(home) and home.town == town and @distance_to(home.place) < 8
-}
-
-fn is_within(box: BoundingBox, frame: BoundingBox) -> Bool {
-  frame.x <= box.x <= frame.x + frame.width - box.width
-    and frame.y <= box.y <= frame.y + frame.height - box.height
-}
-
-// All that's wrong with having the towns' cards in these boxes, on the page as it now is.
-fn layout_faults(tab: BrowserTab, cards: [BoundingBox]) -> List<Text> {
-  map = tab.bounding_box(css("canvas"))
-  panels = tab.bounding_boxes(css(".hint, .strip, .tools, header, section"))
-  var faults = List<Text>()
-  for k, card in cards {
-    (town, patch) = (Town.all[k], patch_under(card, map))
-    for (is_wrong, fault) in [
-      (patch.hides_a_building(), "hides a building"),
-      (patch.hides_the_shore(), "hides the shore"),
-      (not patch.is_beside(town), "isn't beside its town"),
-      (not is_within(card, map), "is cut off"),
-      (cards[..k].any(other => card.overlaps(other)), "meets another card"),
-      (panels.any(panel => card.overlaps(panel)), "meets a panel"),
-    ] {
-      if is_wrong { faults.push("{town.label}'s card {fault}") }
-    }
-  }
-
-  for box in tab.bounding_boxes(css(".hint, .strip, .tools")) {
-    patch = patch_under(box, map)
-    if patch.hides_a_building() or patch.hides_the_shore() {
-      faults.push("the tools hide the coast")
-    }
-  }
-
-  faults
-}
-
-const sizes: List<(Int, Int)> = [(390, 800), (844, 390), (960, 600), (1280, 640), (1440, 900)]
-
-fn fit(tab: BrowserTab, size: (Int, Int)) {
-  tab.resize(size.0, size.1)
-  wait(200ms)
-}
-
 // No story costs every town homes. So Netherby's card shows how a card grows, and the rest, which
 // are of the same size, are each tried with that much more.
 test "at five sizes, the cards and the tools leave the coast in view, whoever has lost homes" {
   set_time_limit(10m)
-  tab = if each(false, true) { open_touch_page() } else { open_page() }
-  for label in ["Pause", "Start over", "Middlewick tries barriers"] { tab.click(label) }
+  tab = open_page(story: "Middlewick tries barriers", is_paused: true, is_touch: each(false, true))
   var first_day = List<List<BoundingBox>>()
   for size in sizes {
     fit(tab, size)
     first_day.push(tab.bounding_boxes(css("li")))
   }
 
-  tab.click("Fast forward")
-  wait(40.5s)
-  tab.click("Pause")
+  fast_forward(tab, 40.5s)
   wait(300ms)
-  expect tab.texts(css("li strong")) == ["+35 m", "+32 m", "−58 m", "−5 m"]
+  expect cards_in(tab) == ["+35 m", "+32 m", "−58 m", "−5 m"]
   expect tab.texts(css("li small")) == ["6 homes lost (ghost: 0)"]
 
   var faults = List<Text>()
@@ -762,15 +568,15 @@ fn sand_in_help(tab: BrowserTab) -> List<Int> {
   expect key_labels.all(label => tab.count(css("dialog span", text: label)) == 1)
   shown = tab.texts(css("dialog .sand dd"))
   tab.click("Back to the beach")
-  shown.map(figure => figure.replace(",", "").to_int() else panic("it's a number"))
+  shown.map(figure => number_in(figure))
 }
 
 test "on a phone, Help has the ghost's key and the sand's figures, which follow a truck" {
   set_time_limit(10m)
-  tab = open_touch_page()
+  tab = open_page(is_touch: true)
   fit(tab, (390, 800))
-  for label in ["Pause", "Start over", "An untouched coast", "Pink sand"] { tab.click(label) }
-  wait(500ms)
+  for label in ["Pause", "Pink sand"] { tab.click(label) }
+  start_over(tab, untouched)
   expect sand_in_help(tab)[3..] == [1_080_000, 14_546_079]
 
   map = tab.bounding_box(css("canvas"))
@@ -802,33 +608,9 @@ test "in any window, Help has the key and the sand's figures just as a large pag
 
 // ## The inquiry
 
-fn begin_paused(tab: BrowserTab, story: Str) {
-  for label in ["Pause", "Start over", story] { tab.click(label) }
-  wait(400ms)
-}
-
-fn wait_for_answers(tab: BrowserTab) {
-  expect becomes_true(10s, () => tab.count(css(".answers p")) == 4)
-}
-
-fn table_in(tab: BrowserTab) -> List<Text> {
-  tab.texts(css("dialog tbody :is(th, td)")).chunks(5).map(cells => cells.join(" | "))
-}
-
-// No frame has come yet, so it's still day 360.
-fn open_before_first_frame() -> BrowserTab {
-  tab = open_blank_tab()
-  tab.add_gpu()
-  tab.resize(960, 600)
-  tab.set_frame_rate(10)
-  tab.set_gpu_drawing(false)
-  tab.visit("/")
-  tab
-}
-
 test "the opening page's inquiry has Upton's wall, and starting over forgets it" {
   set_time_limit(10m)
-  tab = open_before_first_frame()
+  tab = load_page()
   tab.click("Who took it?")
   wait_for_answers(tab)
   expect tab.texts(css("dialog thead th"))
@@ -841,12 +623,9 @@ test "the opening page's inquiry has Upton's wall, and starting over forgets it"
   ]
 
   tab.click("Close")
-  begin_paused(tab, "An untouched coast")
-  for tool in ["Barrier", "Remove"] {
-    tab.click(tool)
-    click_map(tab, 60.0, 25.0)
-    wait(200ms)
-  }
+  tab.click("Pause")
+  start_over(tab, untouched)
+  for tool in ["Barrier", "Remove"] { click_with(tab, tool, 60.0, 25.0) }
 
   tab.press("w")
   wait(200ms)
@@ -856,10 +635,8 @@ test "the opening page's inquiry has Upton's wall, and starting over forgets it"
 
 test "a truck waits while the inquiry is open, and its sand is a suspect once it's tipped" {
   set_time_limit(10m)
-  tab = open_coast()
-  tab.click("Pink sand")
-  click_map(tab, 70.0, 37.0)
-  wait(200ms)
+  tab = open_page(story: untouched)
+  click_with(tab, "Pink sand", 70.0, 37.0)
   tab.press("w")
   wait(10s)
   expect tab.is_visible("There are no suspects yet.") and loads_tipped(tab) == 0
@@ -872,8 +649,6 @@ test "a truck waits while the inquiry is open, and its sand is a suspect once it
   expect sand == in_all.replace("In all", "Pink sand") and sand != "Pink sand | 0 | 0 | 0 | 0"
   expect together == "Together | 0 | 0 | 0 | 0"
 }
-
-fn Seen.is_mark(self) -> Bool { @r > 225 and 180 < @g < 230 and @b < 110 }
 
 fn is_marked_at(tab: BrowserTab, x: F32, y: F32) -> Bool {
   look_around(tab, vec2(x, y)).count(seen => seen.is_mark()) > 12
@@ -892,21 +667,14 @@ fn has_dashes_on_uptons_shore(tab: BrowserTab) -> Bool {
   [24.0, 24.5, 25.0, 25.5, 26.0].any(x => look_down(tab, x, 30, 34).any(seen => seen.is_dark()))
 }
 
-// It stops at day 3,645, where the figures are the same as on day 3,650.
-fn ask_after_ten_years_of_walls(tab: BrowserTab) {
-  begin_paused(tab, "Three towns build walls")
-  tab.click("Fast forward")
-  wait(40.5s)
-  tab.click("Pause")
-  tab.click("Who took it?")
-  wait_for_answers(tab)
-}
-
 test "a rerun stands in for the ghost, even one that's switched off, until the inquiry is closed" {
   set_time_limit(20m)
-  tab = open_page()
+  tab = open_page(is_paused: true)
   tab.click("Ghost shoreline")
-  ask_after_ten_years_of_walls(tab)
+  start_over(tab, "Three towns build walls")
+  fast_forward(tab, 40.5s)  // That's day 3,645, where the figures are the same as on day 3,650.
+  tab.click("Who took it?")
+  wait_for_answers(tab)
   table = table_in(tab)
   expect table == [
     "Upton's wall | +52 | −61 | 0 | 0",
@@ -919,7 +687,7 @@ test "a rerun stands in for the ghost, even one that's switched off, until the i
   tab.click("Netherby's wall")
   draw(tab)
   expect tab.is_visible("Ghost: without Netherby's wall") and tab.count(css("dialog")) == 0
-  expect tab.texts(css("li strong")) == ["0 m", "0 m", "+55 m", "−29 m"]
+  expect cards_in(tab) == ["0 m", "0 m", "+55 m", "−29 m"]
   expect tab.texts(css("li small")) == ["0 homes lost (ghost: 4)"] and tab.count(css("li svg")) == 0
   expect tab.is_visible("Last Haven has lost 29 m of beach, and Netherby has gained 55 m.")
   expect is_marked_at(tab, 122.2, 30) and not is_marked_at(tab, 86.2, 30)
@@ -936,7 +704,7 @@ test "a rerun stands in for the ghost, even one that's switched off, until the i
 
   tab.click("Close")
   draw(tab)
-  expect tab.texts(css("li strong")) == ["+57 m", "+11 m", "−5 m", "−37 m"]
+  expect cards_in(tab) == ["+57 m", "+11 m", "−5 m", "−37 m"]
   expect tab.count(css("li svg")) == 4 and not tab.is_checked("Ghost shoreline")
   expect not is_marked_at(tab, 122.2, 30) and not has_red_hatching_at_last_haven(tab)
 
@@ -977,12 +745,6 @@ test "a removed wall's place is marked, and so is each spot where a suspect's sa
   expect marked == [[true, false, false, false], [false, true, false, true]]
 }
 
-fn choose_on_opening_page(tab: BrowserTab) {
-  tab.press("w")
-  wait_for_answers(tab)
-  tab.click("Upton's wall")
-}
-
 fn choices_in(tab: BrowserTab) -> List<Text?> {
   ["Rock wall", "Pause", "Play", "Fast forward"].map(label => tab.attribute(label, "aria-pressed"))
     + [if tab.is_checked("Ghost shoreline") { "ghost" } else { none }]
@@ -1001,9 +763,7 @@ test "while a rerun is on the map, the waves roll but no tool, key or weather co
   }
 
   click_map(tab, 100.0, 30.0)
-  tab.point_at(css("section > svg"), 30.0, -30.0)
-  tab.pointer_down()
-  tab.pointer_up()
+  click_at(tab, css("section > svg"), 30.0, -30.0)
   tab.focus(css("canvas"))
   for key in ["left", "enter", "3", "s", "g", "f"] { tab.press(key) }
   draw(tab)
@@ -1023,7 +783,7 @@ test "while a rerun is on the map, the waves roll but no tool, key or weather co
 
 test "asking in the middle of a drag builds nothing" {
   set_time_limit(10m)
-  tab = open_coast()
+  tab = open_page(story: untouched)
   point(tab, 80.0, 40.0)
   tab.pointer_down()
   point(tab, 80.0, 20.0)
@@ -1046,18 +806,15 @@ test "Escape closes Help or a menu before the strip, and starting over ends the 
     expect tab.is_visible("Ghost: without Upton's wall")
   }
 
-  tab.click("Start over")
-  tab.click("An untouched coast")
-  wait(400ms)
+  start_over(tab, untouched)
   expect tab.count(css("dialog, .strip")) == 0 and tab.is_enabled("Rock wall")
-  expect tab.texts(css("li strong")) == ["0 m", "0 m", "0 m", "0 m"]
+  expect cards_in(tab) == ["0 m", "0 m", "0 m", "0 m"]
 }
 
 // A frame of "Fast forward" is nine days here, and the last is made to be five.
 test "asking twice in the middle of ten years leaves them just as they would have been" {
   set_time_limit(20m)
-  tab = open_page()
-  begin_paused(tab, "Middlewick tries barriers")
+  tab = open_page(story: "Middlewick tries barriers", is_paused: true)
   tab.click("Fast forward")
   wait(11.1s)
   tab.press("w")
@@ -1079,39 +836,28 @@ test "asking twice in the middle of ten years leaves them just as they would hav
   tab.click("Pause")
   tab.set_frame_rate(17)
   wait(1s)
-  tab.click("Fast forward")
-  wait(1s / 17)
-  tab.click("Pause")
+  fast_forward(tab, 1s / 17)
   wait(500ms)
 
   // world.tests has these ten years' beaches as 7,018,145,543 grains.
   expect tab.texts(css("dd"))[0] == "3,509,072"
-  expect tab.texts(css("li strong")) == ["+35 m", "+32 m", "−58 m", "−5 m"]
+  expect cards_in(tab) == ["+35 m", "+32 m", "−58 m", "−5 m"]
   expect tab.texts(css("li small")) == ["6 homes lost (ghost: 0)"]
-}
-
-// With a finger it taps, and with a mouse it clicks.
-fn press_on(tab: BrowserTab, target: Str, is_touch: Bool) {
-  wait(600ms)  // Anything quicker could be taken for the rest of a double click.
-  if is_touch { tab.tap(target) } else { tab.click(target) }
 }
 
 // This suspect has the longest name in any story, and its rerun gives two cards a toll.
 test "at five sizes, the table fits, and the strip hides no building, shore, card or control" {
   set_time_limit(20m)
   is_touch = each(false, true)
-  tab = if is_touch { open_touch_page() } else { open_page() }
-  begin_paused(tab, "Middlewick tries barriers")
-  tab.click("Fast forward")
-  wait(40.5s)
-  tab.click("Pause")
+  tab = open_page(story: "Middlewick tries barriers", is_paused: true, is_touch: is_touch)
+  fast_forward(tab, 40.5s)
   press_on(tab, "Who took it?", is_touch)
   wait_for_answers(tab)
 
   var faults = List<Text>()
   for size in sizes {
     fit(tab, size)
-    window = BoundingBox { x: 0.0, y: 0.0, width: F64(size.0), height: F64(size.1) }
+    window = window_of(size)
     var found = List<Text>()
     if not tab.bounding_boxes(css("dialog, dialog > *")).all(box => is_within(box, window)) {
       found.push("the inquiry is cut off")
@@ -1139,8 +885,7 @@ test "at five sizes, the table fits, and the strip hides no building, shore, car
 
 test "the keyboard reaches the last of many suspects, and comes back to it" {
   set_time_limit(10m)
-  tab = open_page()
-  begin_paused(tab, "An untouched coast")
+  tab = open_page(story: untouched, is_paused: true)
   for k in 0..60 { click_map(tab, 3.0 + F64(k) * 2.0, 30.0) }
   wait(200ms)
   tab.press("w")
@@ -1172,8 +917,7 @@ test "Help explains the inquiry, and lists its key" {
 // The figures are those that the same reruns give one at a time, without a page.
 test "workers that share out many suspects each fill the right row, even behind the strip" {
   set_time_limit(10m)
-  tab = open_page()
-  begin_paused(tab, "An untouched coast")
+  tab = open_page(story: untouched, is_paused: true)
   for x in [12, 30, 42, 56, 72, 84, 100, 114, 126] { click_map(tab, F64(x), 30.0) }
   tab.click("Fast forward")
   wait(4s)
@@ -1181,7 +925,7 @@ test "workers that share out many suspects each fill the right row, even behind 
   expect becomes_true(1s, () => tab.count(css("tbody button:enabled")) > 0)
   tab.click("Upton's wall")
   wait(1s)
-  expect tab.texts(css("li strong")) == ["−1 m", "0 m", "0 m", "0 m"]
+  expect cards_in(tab) == ["−1 m", "0 m", "0 m", "0 m"]
 
   tab.press("w")
   expect table_in(tab) == [
@@ -1208,29 +952,9 @@ test "workers that share out many suspects each fill the right row, even behind 
 
 // ## Undo
 
-fn open_paused() -> BrowserTab {
-  tab = open_before_first_frame()
-  tab.click("Pause")
-  wait(400ms)
-  tab
-}
-
-fn use_at(tab: BrowserTab, tool: Str, x: F64, y: F64) {
-  tab.click(tool)
-  click_map(tab, x, y)
-  wait(200ms)
-}
-
-fn undo_by(tab: BrowserTab, key: Str) {
-  tab.press(key)
-  wait(300ms)
-}
-
-fn notices_in(tab: BrowserTab) -> List<Text> { tab.texts(css("[role=alert] .notice")) }
-
 test "the opening page has nothing to undo, even after the dial and a storm" {
   set_time_limit(10m)
-  tab = open_paused()
+  tab = open_page(is_paused: true)
   expect tab.is_disabled("Undo")
   undo_by(tab, "z")
   tab.type("Swell direction", "20")
@@ -1245,8 +969,8 @@ test "the opening page has nothing to undo, even after the dial and a storm" {
 
 test "Upton's wall is put back as the same suspect, and an inquiry holds the button and the keys" {
   set_time_limit(10m)
-  tab = open_paused()
-  use_at(tab, "Remove", 42.0, 30.0)
+  tab = open_page(is_paused: true)
+  click_with(tab, "Remove", 42.0, 30.0)
   choose_on_opening_page(tab)
   expect tab.is_disabled("Undo")
   for key in ["z", "ctrl+z"] { undo_by(tab, key) }
@@ -1269,10 +993,9 @@ test "Upton's wall is put back as the same suspect, and an inquiry holds the but
 
 test "Z, Ctrl+Z and Cmd+Z each undo one step, even if held, and starting over leaves none" {
   set_time_limit(10m)
-  tab = open_page()
-  begin_paused(tab, "An untouched coast")
+  tab = open_page(story: untouched, is_paused: true)
   for (tool, x) in [("Rock wall", 42.0), ("Barrier", 100.0), ("Remove", 42.0)] {
-    use_at(tab, tool, x, 28.0)
+    click_with(tab, tool, x, 28.0)
   }
 
   hold(tab, "z", 3)
@@ -1287,23 +1010,18 @@ test "Z, Ctrl+Z and Cmd+Z each undo one step, even if held, and starting over le
   expect look(tab, 42.0, 28.0).is_water() and look(tab, 100.0, 28.0).is_water()
   expect tab.is_disabled("Undo")
 
-  use_at(tab, "Rock wall", 60.0, 28.0)
+  click_with(tab, "Rock wall", 60.0, 28.0)
   expect tab.is_enabled("Undo")
-  begin_paused(tab, "Three towns build walls")
+  start_over(tab, "Three towns build walls")
   expect tab.is_disabled("Undo")
 }
 
 test "undoing a stray drag of sand brings back the quarry's figure, the card and the beach" {
   set_time_limit(10m)
-  tab = open_page()
-  begin_paused(tab, "An untouched coast")
+  tab = open_page(story: untouched, is_paused: true)
   figures = tab.texts(css("dd, li, .date"))
-  tab.click("Violet sand")
-  point(tab, 104.0, 38.0)
-  tab.pointer_down()
-  point(tab, 124.0, 38.0)
-  tab.pointer_up()
-  expect loads_tipped(tab) == 6 and tab.texts(css("li strong"))[2] == "+17 m"
+  drag_with(tab, "Violet sand", (104.0, 38.0), (124.0, 38.0))
+  expect loads_tipped(tab) == 6 and cards_in(tab)[2] == "+17 m"
   draw(tab)
   expect has_violet_at_netherby(tab)
 
@@ -1329,8 +1047,7 @@ test "Help explains undo, and lists its keys" {
 test "at five sizes, a mouse, a finger or Enter can press Undo, and no notice gets in the way" {
   set_time_limit(10m)
   is_touch = each(false, true)
-  tab = if is_touch { open_touch_page() } else { open_page() }
-  begin_paused(tab, "An untouched coast")
+  tab = open_page(story: untouched, is_paused: true, is_touch: is_touch)
   for k in 0..15 { click_map(tab, 5.0 + F64(k) * 8.0, 30.0) }
   for size in sizes {
     fit(tab, size)
@@ -1340,7 +1057,7 @@ test "at five sizes, a mouse, a finger or Enter can press Undo, and no notice ge
     expect notices_in(tab) == ["Undone: the wall is taken away."]
 
     (button, notices) = (tab.bounding_box("Undo"), tab.bounding_boxes(css(".notice")))
-    window = BoundingBox { x: 0.0, y: 0.0, width: F64(size.0), height: F64(size.1) }
+    window = window_of(size)
     expect is_within(button, window) and min(button.width, button.height) >= 24.0
     expect notices.all(notice => is_within(notice, window) and not notice.overlaps(button))
   }
@@ -1370,14 +1087,10 @@ fn swell_seen_at(tab: BrowserTab, places: [(F64, F64)]) -> List<Int> {
 
 test "a wide window shows waves getting round a wall at an end of the map, and its shadow beyond" {
   set_time_limit(10m)
-  tab = open_page()
-  begin_paused(tab, "An untouched coast")
+  tab = open_page(story: untouched, is_paused: true)
   fit(tab, (1280, 440))
   for (from, to) in [(0.0, 30.0), (162.0, 192.0)] {
-    tab.point_at(css("canvas"), wide_pixel(from, 22.0).0, wide_pixel(from, 22.0).1)
-    tab.pointer_down()
-    tab.point_at(css("canvas"), wide_pixel(to, 22.0).0, wide_pixel(to, 22.0).1)
-    tab.pointer_up()
+    drag_pixels(tab, wide_pixel(from, 22.0), wide_pixel(to, 22.0))
   }
 
   wait(1s)
@@ -1390,7 +1103,7 @@ test "a wide window shows waves getting round a wall at an end of the map, and i
 
 // All that's wrong with the notices that are now shown.
 fn notice_faults(tab: BrowserTab, size: (Int, Int)) -> List<Text> {
-  window = BoundingBox { x: 0.0, y: 0.0, width: F64(size.0), height: F64(size.1) }
+  window = window_of(size)
   others = tab.bounding_boxes(css("li, .strip, .tools, header, section"))
   notices = tab.bounding_boxes(css(".notice"))
   var faults = List<Text>()
@@ -1411,8 +1124,7 @@ fn notice_faults(tab: BrowserTab, size: (Int, Int)) -> List<Text> {
 
 test "at five sizes, three quick undos show one notice, which covers nothing" {
   set_time_limit(10m)
-  tab = open_page()
-  begin_paused(tab, "An untouched coast")
+  tab = open_page(story: untouched, is_paused: true)
   tab.click("Barrier")
   for k in 0..15 { click_map(tab, 10.0 + F64(k) * 8.0, 25.0) }
   var faults = List<Text>()
@@ -1424,14 +1136,6 @@ test "at five sizes, three quick undos show one notice, which covers nothing" {
   }
 
   expect faults.join(", ") == ""
-}
-
-fn drag_with(tab: BrowserTab, tool: Str, from_x: F64, to_x: F64, y: F64) {
-  tab.click(tool)
-  point(tab, from_x, y)
-  tab.pointer_down()
-  point(tab, to_x, y)
-  tab.pointer_up()
 }
 
 fn expect_clear_notice(tab: BrowserTab, text: Str) {
@@ -1446,30 +1150,28 @@ fn expect_clear_notice(tab: BrowserTab, text: Str) {
 
 test "at five sizes, with a mouse or a finger, each of the longer notices covers nothing" {
   set_time_limit(10m)
-  tab = if each(false, true) { open_touch_page() } else { open_page() }
-  begin_paused(tab, "An untouched coast")
-  drag_with(tab, "Rock wall", 48.0, 92.0, 34.0)
-  for _ in 0..4 { use_at(tab, "Orange sand", 70.0, 36.0) }
+  tab = open_page(story: untouched, is_paused: true, is_touch: each(false, true))
+  drag_with(tab, "Rock wall", (48.0, 34.0), (92.0, 34.0))
+  for _ in 0..4 { click_with(tab, "Orange sand", 70.0, 36.0) }
   expect_clear_notice(
     tab,
     "A truck had no room to tip all its sand, so the rest goes back to the quarry.",
   )
 
-  tab.click("Fast forward")
-  wait(2.5s)
-  for label in ["Pause", "Undo"] { tab.click(label) }
+  fast_forward(tab, 2.5s)
+  tab.click("Undo")
   expect_clear_notice(tab, "The orange sand has been on the coast too long to take back.")
 
-  drag_with(tab, "Rock wall", 76.0, 120.0, 16.0)
-  use_at(tab, "Orange sand", 98.0, 14.0)
+  drag_with(tab, "Rock wall", (76.0, 16.0), (120.0, 16.0))
+  click_with(tab, "Orange sand", 98.0, 14.0)
   expect_clear_notice(tab, "No truck goes there, since a wall cuts it off from the shore.")
 }
 
 test "the latest notice has the hint's place for five seconds, and is heard in Help too" {
   set_time_limit(10m)
-  tab = open_paused()
+  tab = open_page(is_paused: true)
   for _ in 0..2 {
-    use_at(tab, "Remove", 100.0, 20.0)
+    click_with(tab, "Remove", 100.0, 20.0)
     wait(4s)
     expect notices_in(tab) == ["There's no wall or barrier there."] and tab.count(css(".hint")) == 0
   }
@@ -1483,8 +1185,8 @@ test "the latest notice has the hint's place for five seconds, and is heard in H
 
 test "a notice makes way for the inquiry's strip" {
   set_time_limit(10m)
-  tab = open_paused()
-  use_at(tab, "Remove", 100.0, 20.0)
+  tab = open_page(is_paused: true)
+  click_with(tab, "Remove", 100.0, 20.0)
   choose_on_opening_page(tab)
   expect notices_in(tab).is_empty()
   tab.click("Close")
