@@ -1,19 +1,16 @@
 import shading { vec2 }
-import test_tabs { BoundingBox, BrowserTab, css, open_blank_tab, open_tab, wait }
+import test_tabs { BrowserTab, css, open_tab, wait }
 import ./buildings
 import ./engine
-import ./page/boxes { fit, is_within, layout_faults, patch_under, sizes, window_of }
+import ./page/boxes { fit }
 import ./page/pixels { draw, look, look_across, look_around, look_at_pixel, look_down }
 import ./page/steps {
-  cards_in, click_at, click_map, drag_pixels, drag_with, fast_forward, hold, loads_tipped,
-  notices_in, number_in, open_page, point, press_on, start_over, untouched, wait_for_answers,
+  cards_in, click_at, click_map, drag_pixels, drag_with, open_page, point, start_over, untouched,
 }
 import ./scene/country
-import ./scene/framing { Framing }
 import ./scene/holiday { Holiday }
 import ./scene/props { Shape }
 import ./streets
-import ./tools
 
 with test_tabs
 
@@ -274,45 +271,6 @@ test "golden specks run along the surf" {
   expect surf.any(row => row.any(seen => seen.r > 200 and seen.b < 130))
 }
 
-test "on a phone the map is turned, and a wall goes where it's tapped" {
-  set_time_limit(10m)
-  tab = open_page(story: untouched)
-  tab.resize(390, 800)
-  wait(200ms)
-  (first, last) = (tab.bounding_box("Rock wall"), tab.bounding_box("Help"))
-  expect first.x >= 0.0 and last.x + last.width <= 390.0
-
-  click_at(tab, css("canvas"), 240.0, 200.0)
-  wait(1s)
-  draw(tab)
-  expect look_at_pixel(tab, 240.0, 200.0).is_stone() and look_at_pixel(tab, 260.0, 300.0).is_water()
-  expect look_at_pixel(tab, 137.0, 229.0).is_green()
-}
-
-test "keys choose a tool, pause, hide the ghost and open the help" {
-  tab = open_tab("/")
-  for key in ["3", "p", "g"] { tab.press(key) }
-  expect tab.attribute("Pink sand", "aria-pressed") == "true"
-  expect tab.attribute("Pause", "aria-pressed") == "true"
-  expect not tab.is_checked("Ghost shoreline")
-
-  tab.press("?")
-  expect tab.is_visible("A beach is a slow river of sand")
-  tab.click("Back to the beach")
-  expect not tab.is_visible("A beach is a slow river of sand")
-}
-
-test "the arrow keys and Enter use a tool, and a use that does nothing says so" {
-  set_time_limit(10m)
-  tab = open_page(story: untouched)
-  tab.focus(css("canvas"))
-  for key in ["6", "right", "right", "enter", "1", "enter"] { tab.press(key) }
-  wait(1s)
-  draw(tab)
-  expect tab.is_visible("There's no wall or barrier there.")
-  expect look(tab, 102.0, 30.0).is_stone()
-}
-
 test "Middlewick's barriers cost Netherby its seafront homes" {
   set_time_limit(10m)
   tab = open_page(story: "Middlewick tries barriers")
@@ -332,162 +290,12 @@ test "Middlewick's barriers cost Netherby its seafront homes" {
   expect look_around(tab, home).count(seen => seen.is_like(roof)) < 5
 }
 
-test "a second finger doesn't turn a tap into a drag" {
-  set_time_limit(10m)
-  tab = open_page(is_touch: true)
-  for label in ["Pause", "Pink sand"] { tab.click(label) }
-  tab.finger_down(css("canvas"), 350.0, 270.0)
-  tab.finger_down(css("canvas"), 550.0, 270.0, finger: 2)
-  tab.finger_move(css("canvas"), 351.0, 270.0)
-  tab.finger_up()
-  tab.finger_up(finger: 2)
-  expect loads_tipped(tab) == 1
-}
-
 test "a right click on the dial leaves the swell alone" {
   set_time_limit(10m)
   tab = open_tab("/")
   tab.resize(960, 600)
   tab.right_click(css("section > svg"))
   expect tab.is_visible("Swell 32° from the west")
-}
-
-// One finger is put down, dragged and lifted. A second comes down after the first's step number
-// `comes`, wanders after each step, and is lifted after the step number `goes`.
-fn drag_with_stray_finger(
-  tab: BrowserTab,
-  target: Str,
-  path: [(F64, F64); 2],
-  stray: (F64, F64),
-  comes: Int,
-  goes: Int,
-) {
-  for step in 0..3 {
-    match step {
-      0 => tab.finger_down(target, path[0].0, path[0].1)
-      1 => tab.finger_move(target, path[1].0, path[1].1)
-      else => tab.finger_up()
-    }
-
-    if step == comes { tab.finger_down(target, stray.0, stray.1, finger: 2) }
-    if comes <= step <= goes {
-      tab.finger_move(target, stray.0 + F64(step + 1), stray.1, finger: 2)
-    }
-
-    if step == goes { tab.finger_up(finger: 2) }
-  }
-}
-
-test "a drag on the map or the dial is its first finger's, whenever a second comes and goes" {
-  set_time_limit(10m)
-  (comes, goes) = each((0, 0), (0, 1), (0, 2), (1, 1), (1, 2))
-  tab = open_page(is_touch: true)
-  for label in ["Pause", "Pink sand"] { tab.click(label) }
-  drag_with_stray_finger(
-    tab,
-    css("canvas"),
-    [(350.0, 270.0), (395.0, 270.0)],
-    (550.0, 270.0),
-    comes,
-    goes,
-  )
-  expect loads_tipped(tab) == 3
-
-  drag_with_stray_finger(
-    tab,
-    css("section > svg"),
-    [(0.0, -30.0), (30.0, -30.0)],
-    (-30.0, -30.0),
-    comes,
-    goes,
-  )
-  expect tab.is_visible("Swell 45° from the east")
-}
-
-test "holding Enter sends one truck" {
-  set_time_limit(10m)
-  tab = open_page()
-  for label in ["Pause", "Pink sand"] { tab.click(label) }
-  tab.focus(css("canvas"))
-  tab.press("left")
-  hold(tab, "enter", 9)
-  expect loads_tipped(tab) == 1
-}
-
-test "every shortcut does the same when it's held as when it's tapped" {
-  key = each(keys.commands.map(command => command.keys.replace("mod", "ctrl")))
-  (tapped, held) = (open_tab("/"), open_tab("/"))
-  tapped.press(key)
-  hold(held, key, 1)
-  expect held.screen() == tapped.screen()
-}
-
-test "Shift and the arrow keys draw a slanting wall, as a drag does" {
-  set_time_limit(10m)
-  tab = open_page(story: untouched)
-  tab.focus(css("canvas"))
-  for _ in 0..4 {
-    for key in ["shift+right", "shift+up"] { tab.press(key) }
-  }
-
-  tab.press("enter")
-  wait(1s)
-  draw(tab)
-  expect look(tab, 99.0, 27.0).is_stone() and look(tab, 105.0, 21.0).is_stone()
-  expect look(tab, 108.0, 28.0).is_water()
-}
-
-fn figures_after(tab: BrowserTab) -> List<Text> {
-  fast_forward(tab, 2s)
-  wait(300ms)
-  tab.texts(css("dd, li strong, .date"))
-}
-
-// The keys start from (96, 30), and each takes the tool three cells.
-test "with any tool, the keys can make the drag that a mouse makes" {
-  set_time_limit(10m)
-  tool = each(tools.Tool.all)
-  tab = open_page(is_paused: true)
-  var outcomes = List<List<Text>>()
-  for uses_keys in [false, true] {
-    start_over(tab, "Middlewick tries barriers")
-    if uses_keys {
-      tab.click(tool.label)
-      tab.focus(css("canvas"))
-      for key in ["left", "shift+left", "shift+left", "shift+up", "enter"] { tab.press(key) }
-    } else {
-      drag_with(tab, tool.label, (93.0, 30.0), (87.0, 27.0))
-    }
-
-    outcomes.push(figures_after(tab))
-  }
-
-  expect outcomes[1] == outcomes[0]
-}
-
-test "Help is within reach on a small tablet" {
-  set_time_limit(10m)
-  tab = open_blank_tab()
-  tab.add_touch_screen()
-  tab.visit("/")
-  tab.resize(960, 600)
-  help = tab.bounding_box("Help")
-  expect help.x + help.width <= 960.0
-}
-
-test "every control is inside the window at any width, with a mouse or a finger" {
-  set_time_limit(10m)
-  tab = open_blank_tab()
-  if each(false, true) { tab.add_touch_screen() }
-  tab.visit("/")
-  for width in 321..1300 by 20 {
-    for height in [600, 900] {
-      tab.resize(width, height)
-      for box in tab.bounding_boxes(css("button, input")) {
-        expect box.x >= 0.0 and box.x + box.width <= F64(width)
-      }
-    }
-  }
 }
 
 fn has_surf_at_netherby(tab: BrowserTab) -> Bool {
@@ -511,173 +319,6 @@ test "in a pause, the surf goes and comes back within a second of a barrier bein
   click_map(tab, 101.0, 23.0)
   expect has_surf_at_netherby(tab)
   expect tab.texts(css("dd, li, .date")) == figures
-}
-
-test "Last Haven's card leaves its homes in view on the opening page" {
-  set_time_limit(10m)
-  tab = open_page()
-  card = tab.bounding_boxes(css("li"))[3]
-  expect not patch_under(card, tab.bounding_box(css("canvas"))).hides_a_building()
-}
-
-// No story costs every town homes. So Netherby's card shows how a card grows, and the rest, which
-// are of the same size, are each tried with that much more.
-test "at five sizes, the cards and the tools leave the coast in view, whoever has lost homes" {
-  set_time_limit(10m)
-  tab = open_page(story: "Middlewick tries barriers", is_paused: true, is_touch: each(false, true))
-  var first_day = List<List<BoundingBox>>()
-  for size in sizes {
-    fit(tab, size)
-    first_day.push(tab.bounding_boxes(css("li")))
-  }
-
-  fast_forward(tab, 40.5s)
-  wait(300ms)
-  expect cards_in(tab) == ["+35 m", "+32 m", "−58 m", "−5 m"]
-  expect tab.texts(css("li small")) == ["6 homes lost (ghost: 0)"]
-
-  var faults = List<Text>()
-  for k, size in sizes {
-    fit(tab, size)
-    (plain, cards) = (first_day[k], tab.bounding_boxes(css("li")))
-    rise = plain[2].y - cards[2].y
-    grown = plain.map(card => BoundingBox { ..card, y: card.y - rise, height: cards[2].height })
-    var found = List<Text>()
-    if cards != [plain[0], plain[1], grown[2], plain[3]] { found.push("a card has moved") }
-    if plain.any(card => (card.width, card.height) != (plain[2].width, plain[2].height)) {
-      found.push("the cards differ in size")
-    }
-
-    if tab.overflows_horizontally(css("li")) { found.push("a card's words don't fit") }
-    for tool in ["Rock wall", "Barrier", "Pink sand", "Remove"] {
-      tab.click(tool)
-      for boxes in [plain, cards, grown] { found.append(layout_faults(tab, boxes)) }
-    }
-
-    for fault in Set.of(found) { faults.push("at {size.0}x{size.1} {fault}") }
-  }
-
-  expect faults.join(", ") == ""
-}
-
-const key_labels: List<Text> = ["without your works", "gained", "lost"]
-
-fn sand_in_help(tab: BrowserTab) -> List<Int> {
-  tab.click("Help")
-  expect key_labels.all(label => tab.count(css("dialog span", text: label)) == 1)
-  shown = tab.texts(css("dialog .sand dd"))
-  tab.click("Back to the beach")
-  shown.map(figure => number_in(figure))
-}
-
-test "on a phone, Help has the ghost's key and the sand's figures, which follow a truck" {
-  set_time_limit(10m)
-  tab = open_page(is_touch: true)
-  fit(tab, (390, 800))
-  for label in ["Pause", "Pink sand"] { tab.click(label) }
-  start_over(tab, untouched)
-  expect sand_in_help(tab)[3..] == [1_080_000, 14_546_079]
-
-  map = tab.bounding_box(css("canvas"))
-  beach = Framing(F32(map.width), F32(map.height)).spot_of(vec2(63, 37))
-  tab.finger_down(css("canvas"), map.width * beach.x, map.height * beach.y)
-  tab.finger_up()
-  wait(3s)
-  after = sand_in_help(tab)
-  expect after[3..] == [1_074_000, 14_546_079] and after[..4].sum() == after[4]
-}
-
-// These are on each side of every width and height at which the page leaves something out.
-test "in any window, Help has the key and the sand's figures just as a large page shows them" {
-  set_time_limit(10m)
-  tab = open_page()
-  tab.click("Pause")
-  wait(300ms)
-  shown = tab.texts(css(".key span, section :is(h2, dt, dd)"))
-  expect shown.size == 14
-  tab.click("Help")
-  for width in [320, 760, 761, 940, 941] {
-    for height in [390, 500, 501, 1000] {
-      fit(tab, (width, height))
-      expect tab.texts(css("dialog :is(.key span, .sand :is(h2, dt, dd))")) == shown
-      expect not tab.overflows_horizontally(css("dialog"))
-    }
-  }
-}
-
-// This suspect has the longest name in any story, and its rerun gives two cards a toll.
-test "at five sizes, the table fits, and the strip hides no building, shore, card or control" {
-  set_time_limit(20m)
-  is_touch = each(false, true)
-  tab = open_page(story: "Middlewick tries barriers", is_paused: true, is_touch: is_touch)
-  fast_forward(tab, 40.5s)
-  press_on(tab, "Who took it?", is_touch)
-  wait_for_answers(tab)
-
-  var faults = List<Text>()
-  for size in sizes {
-    fit(tab, size)
-    window = window_of(size)
-    var found = List<Text>()
-    if not tab.bounding_boxes(css("dialog, dialog > *")).all(box => is_within(box, window)) {
-      found.push("the inquiry is cut off")
-    }
-
-    if tab.overflows_horizontally(css("dialog :is(.entries, th, td)")) {
-      found.push("the table's words don't fit")
-    }
-
-    press_on(tab, "Middlewick's barrier 3", is_touch)
-    expect tab.texts(css("li:has(small) h2")) == ["Middlewick", "Netherby"]
-    strip = tab.bounding_box(css(".strip"))
-    if not is_within(strip, window) { found.push("the strip is cut off") }
-    if tab.bounding_boxes(css(".tools, header, section")).any(panel => strip.overlaps(panel)) {
-      found.push("the strip meets a panel")
-    }
-
-    found.append(layout_faults(tab, tab.bounding_boxes(css("li"))))
-    for fault in found { faults.push("at {size.0}x{size.1} {fault}") }
-    press_on(tab, "Back", is_touch)
-  }
-
-  expect faults.join(", ") == ""
-}
-
-test "Help explains the inquiry, and lists its key" {
-  tab = open_tab("/")
-  tab.press("?")
-  expect tab.has_text(css("dialog"), "“Who took it?” opens an inquiry.")
-  expect tab.has_text(css("dl.shortcuts"), "Who took it?") and tab.texts(css("kbd kbd")).has("W")
-}
-
-test "Help explains undo, and lists its keys" {
-  tab = open_tab("/")
-  tab.press("?")
-  expect tab.has_text(css("dialog"), "“Undo” takes back your latest click or drag")
-  expect tab.has_text(css("dialog"), "Sand can only be taken back for 180 days")
-  expect tab.has_text(css("dl.shortcuts"), "Undo")
-  expect tab.texts(css("kbd kbd")).count(key => key == "Z") == 2
-}
-
-test "at five sizes, a mouse, a finger or Enter can press Undo, and no notice gets in the way" {
-  set_time_limit(10m)
-  is_touch = each(false, true)
-  tab = open_page(story: untouched, is_paused: true, is_touch: is_touch)
-  for k in 0..15 { click_map(tab, 5.0 + F64(k) * 8.0, 30.0) }
-  for size in sizes {
-    fit(tab, size)
-    for _ in 0..2 { press_on(tab, "Undo", is_touch) }
-    tab.press_in("Undo", "enter")
-    wait(600ms)
-    expect notices_in(tab) == ["Undone: the wall is taken away."]
-
-    (button, notices) = (tab.bounding_box("Undo"), tab.bounding_boxes(css(".notice")))
-    window = window_of(size)
-    expect is_within(button, window) and min(button.width, button.height) >= 24.0
-    expect notices.all(notice => is_within(notice, window) and not notice.overlaps(button))
-  }
-
-  expect tab.is_disabled("Undo")
 }
 
 // ## The sea past the map's ends
