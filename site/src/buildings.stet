@@ -54,21 +54,22 @@ pub spec fn Building.is_home_in(self, town: Town) -> Bool { @town == town and @u
 // A building is undermined once there's water just in front of it.
 pub fn Building.doorstep(self) -> Vec2 { @place - vec2(0, 1) }
 
-pub fn Building.weather(edit self, coast: Snapshot, time: F32) {
-  require coast.heights.size == grid.cell_count and coast.ghost_heights.size == grid.cell_count
-  claim @has_weathered(old self, coast)
+pub fn Building.weather(edit self, snapshot: Snapshot, time: F32) {
+  require snapshot.heights.size == grid.cell_count
+    and snapshot.ghost_heights.size == grid.cell_count
+  claim @has_weathered(old self, snapshot)
 
-  if @fell_at is none and not coast.is_dry(@doorstep()) { @fell_at = time }
-  if not coast.is_dry_on_ghost(@doorstep()) { @fell_on_ghost = true }
+  if @fell_at is none and not snapshot.is_dry(@doorstep()) { @fell_at = time }
+  if not snapshot.is_dry_on_ghost(@doorstep()) { @fell_on_ghost = true }
 }
 
 // On each coast, it's down just if it was down before or that coast's sea has now reached it.
-pub spec fn Building.has_weathered(self, before: Building, coast: Snapshot) -> Bool {
+pub spec fn Building.has_weathered(self, before: Building, snapshot: Snapshot) -> Bool {
   cell = grid.cell_under(before.doorstep())
-  cell < coast.heights.size
-    and cell < coast.ghost_heights.size
+  cell < snapshot.heights.size
+    and cell < snapshot.ghost_heights.size
     and identical(self, Building { ..before, fell_at: @fell_at, fell_on_ghost: @fell_on_ghost })
-    and (@fell_at is none) == (before.fell_at is none and coast.heights[cell] >= waterline)
+    and (@fell_at is none) == (before.fell_at is none and snapshot.heights[cell] >= waterline)
     and (not @fell_on_ghost)
-      == (not before.fell_on_ghost and coast.ghost_heights[cell] >= waterline)
+      == (not before.fell_on_ghost and snapshot.ghost_heights[cell] >= waterline)
 }

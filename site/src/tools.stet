@@ -29,17 +29,17 @@ pub table hint(tool: Tool) -> Str {
 // A click is a gesture that ends where it began.
 pub data Gesture { tool: Tool, from: Vec2, to: Vec2 }
 
-pub fn Gesture.proposal(self, coast: Snapshot) -> Work? {
+pub fn Gesture.proposal(self, snapshot: Snapshot) -> Work? {
   kind = try @tool.builds
   (from, to) = (onto_map(@from), onto_map(@to))
   length = (to - from).length()
-  if length < shortest_drag { return usual_work(kind, to, coast) }
+  if length < shortest_drag { return usual_work(kind, to, snapshot) }
   Work { kind, from, to: from.mix(to, min(longest_work / length, 1)) }
 }
 
 // A click builds a wall straight out from the beach, or a barrier that lies along it.
-fn usual_work(kind: Kind, place: Vec2, coast: Snapshot) -> Work {
-  shore = coast.shore_at(place)
+fn usual_work(kind: Kind, place: Vec2, snapshot: Snapshot) -> Work {
+  shore = snapshot.shore_at(place)
   middle = if place.y < shore.y - 3 { place } else { shore - vec2(0, 9) }
   (from, to) = match kind {
     :wall => (shore + vec2(0, 8), shore - vec2(0, 13))

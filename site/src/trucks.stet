@@ -26,17 +26,19 @@ pub type Truck {
 // A bit of shore where a truck can stand, the water beside it, and where its load would fall.
 data Stop { cell: Cell, water: Cell, spot: Vec2 }
 
-fn Stop.serves(self, aim: Vec2, coast: Snapshot) -> Bool {
-  not [@spot, grid.center_of(@water)].any(place => works.is_wall_between(aim, place, coast.works))
+fn Stop.serves(self, aim: Vec2, snapshot: Snapshot) -> Bool {
+  not [@spot, grid.center_of(@water)].any(
+    place => works.is_wall_between(aim, place, snapshot.works)
+  )
 }
 
 // The truck goes to the nearest bit of shore that it can reach, and that has no wall between it and
 // the aim, if there is any.
-pub fn send(lot: Lot, aim: Vec2, coast: Snapshot) -> Truck? {
-  came_from = tracks_from_road(coast)
-  stop = try stops_among(came_from.keys(), coast)
+pub fn send(lot: Lot, aim: Vec2, snapshot: Snapshot) -> Truck? {
+  came_from = tracks_from_road(snapshot)
+  stop = try stops_among(came_from.keys(), snapshot)
     .sorted_by(shore => (grid.center_of(shore.cell) - aim).length())
-    .first_where(shore => shore.serves(aim, coast))
+    .first_where(shore => shore.serves(aim, snapshot))
   var cell = stop.cell
   var route: List<Vec2> = [grid.center_of(cell)]
   while came_from[cell] != cell {
@@ -44,18 +46,18 @@ pub fn send(lot: Lot, aim: Vec2, coast: Snapshot) -> Truck? {
     route.push(grid.center_of(cell))
   }
 
-  route.append(approach(grid.center_of(cell), coast))
+  route.append(approach(grid.center_of(cell), snapshot))
   Truck { lot, target: Target { spot: stop.spot, aim }, route: route.reversed() }
 }
 
 // A truck that stands on a wall tips over the edge, so that its load is all on the water's side.
-fn stops_among(cells: [Cell], coast: Snapshot) -> List<Stop> {
+fn stops_among(cells: [Cell], snapshot: Snapshot) -> List<Stop> {
   var stops = List<Stop>()
   for cell in cells {
     for side in Side.all {
       water = grid.neighbor(cell, side)
-      if not shows_water(water, coast) { continue }
-      is_on_wall = coast.works.any(work => work.kind == :wall and work.stands_in(cell))
+      if not shows_water(water, snapshot) { continue }
+      is_on_wall = snapshot.works.any(work => work.kind == :wall and work.stands_in(cell))
       stops.push(Stop { cell, water, spot: grid.center_of(if is_on_wall { water } else { cell }) })
     }
   }
@@ -64,16 +66,16 @@ fn stops_among(cells: [Cell], coast: Snapshot) -> List<Stop> {
 }
 
 // The water under a work's rocks can't be seen, and may be far inland.
-fn shows_water(cell: Cell, coast: Snapshot) -> Bool {
-  coast.heights[cell] < waterline and not coast.works.any(work => work.stands_in(cell))
+fn shows_water(cell: Cell, snapshot: Snapshot) -> Bool {
+  snapshot.heights[cell] < waterline and not snapshot.works.any(work => work.stands_in(cell))
 }
 
 // For each cell that a truck can reach, the one before it on the shortest way from the road. A cell
 // that's on the road or behind it leads to itself.
-fn tracks_from_road(coast: Snapshot) -> Map<Cell, Cell> {
+fn tracks_from_road(snapshot: Snapshot) -> Map<Cell, Cell> {
   var came_from = Map<Cell, Cell>(), frontier = Deque<Cell>()
   for cell in 0..grid.cell_count {
-    if coast.heights[cell] >= waterline and streets.setback_of(grid.center_of(cell)) > -0.5 {
+    if snapshot.heights[cell] >= waterline and streets.setback_of(grid.center_of(cell)) > -0.5 {
       came_from[cell] = cell
       frontier.push_back(cell)
     }
@@ -82,12 +84,12 @@ fn tracks_from_road(coast: Snapshot) -> Map<Cell, Cell> {
   while frontier.pop_front() is some(cell) {
     for side in Side.all {
       var next = cell
-      for _ in 0..stride(cell, side, coast) {
+      for _ in 0..stride(cell, side, snapshot) {
         last = next
         next = grid.neighbor(last, side)
         if came_from.has(next) { continue }
         came_from[next] = last
-        if coast.heights[next] >= waterline { frontier.push_back(next) }
+        if snapshot.heights[next] >= waterline { frontier.push_back(next) }
       }
     }
   }
@@ -97,22 +99,22 @@ fn tracks_from_road(coast: Snapshot) -> Map<Cell, Cell> {
 
 // How many cells a truck goes from dry ground, to the next that's dry or to the water's edge. It
 // can drive straight across rocks that stand in the sea, but not out along them.
-fn stride(from: Cell, side: Side, coast: Snapshot) -> Int {
+fn stride(from: Cell, side: Side, snapshot: Snapshot) -> Int {
   var cell = from
   for rocks in 0..=widest_work {
     cell = grid.neighbor(cell, side)
-    if coast.heights[cell] >= waterline { return rocks + 1 }
-    if shows_water(cell, coast) { return rocks }
+    if snapshot.heights[cell] >= waterline { return rocks + 1 }
+    if shows_water(cell, snapshot) { return rocks }
   }
 
   0
 }
 
 // The stretch of road that leads to a turning, from there westward, for as far as it's dry.
-fn approach(turning: Vec2, coast: Snapshot) -> List<Vec2> {
+fn approach(turning: Vec2, snapshot: Snapshot) -> List<Vec2> {
   road =
     List.filled_by(10, k => streets.set_back(turning.x - F32(k + 1), streets.setback_of(turning)))
-  road[..(road.find_where(place => not coast.is_dry(place)) else road.size)]
+  road[..(road.find_where(place => not snapshot.is_dry(place)) else road.size)]
 }
 
 // Returns true at the moment when the truck arrives.

@@ -13,7 +13,7 @@ data Yacht { place: Vec2, bearing: F32 }
 
 pub type Holiday { visitors: List<Visitor>, yachts: List<Yacht> }
 
-pub fn Holiday.new(coast: Snapshot) -> Holiday {
+pub fn Holiday.new(snapshot: Snapshot) -> Holiday {
   parasols = scatter(:parasol, 0.55, 1.7, 0.55).filter(parasol => {
     place = parasol.prop.place
     streets.from_center(place.x) < 17 and streets.setback_of(place) < -2.9
@@ -25,7 +25,7 @@ pub fn Holiday.new(coast: Snapshot) -> Holiday {
   })
 
   var holiday = Holiday { visitors: parasols + scatter(:dinghy, 1, 4, 0.5), yachts }
-  holiday.step(coast, false, 1)
+  holiday.step(snapshot, false, 1)
   holiday
 }
 
@@ -48,59 +48,59 @@ fn scatter(shape: props.Shape, size: F32, spacing: F32, share: F32) -> List<Visi
   visitors
 }
 
-pub fn Holiday.step(edit self, coast: Snapshot, is_stormy: Bool, seconds: F32) {
+pub fn Holiday.step(edit self, snapshot: Snapshot, is_stormy: Bool, seconds: F32) {
   for edit visitor in @visitors {
     place = visitor.prop.place
     is_happy = if visitor.prop.shape == :dinghy {
-      is_mooring(place, coast)
+      is_mooring(place, snapshot)
     } else {
-      not is_stormy and is_beach(place, coast)
+      not is_stormy and is_beach(place, snapshot)
     }
 
-    stays = is_happy and is_clear_of_works(place, coast)
+    stays = is_happy and is_clear_of_works(place, snapshot)
     visitor.presence = saturate(visitor.presence + (if stays { seconds } else { -seconds * 2 }))
   }
 
-  for edit yacht in @yachts { yacht.sail(coast, seconds) }
+  for edit yacht in @yachts { yacht.sail(snapshot, seconds) }
 }
 
 // Bathers want dry sand, within a short walk of the water.
-fn is_beach(place: Vec2, coast: Snapshot) -> Bool {
-  coast.is_dry(place)
-    and coast.is_dry(place - vec2(0, 1.5))
-    and not coast.is_dry(place - vec2(0, 8))
+fn is_beach(place: Vec2, snapshot: Snapshot) -> Bool {
+  snapshot.is_dry(place)
+    and snapshot.is_dry(place - vec2(0, 1.5))
+    and not snapshot.is_dry(place - vec2(0, 8))
 }
 
-fn is_mooring(place: Vec2, coast: Snapshot) -> Bool {
+fn is_mooring(place: Vec2, snapshot: Snapshot) -> Bool {
   cell = grid.cell_under(place)
-  coast.heights[cell] < 0.25 and coast.energy[cell] < 0.12
+  snapshot.heights[cell] < 0.25 and snapshot.energy[cell] < 0.12
 }
 
-fn is_clear_of_works(place: Vec2, coast: Snapshot) -> Bool {
-  coast.works.all(work => work.distance_to(place) > 2.4)
+fn is_clear_of_works(place: Vec2, snapshot: Snapshot) -> Bool {
+  snapshot.works.all(work => work.distance_to(place) > 2.4)
 }
 
 // A yacht keeps turning for as long as there's something in its way.
-fn Yacht.sail(edit self, coast: Snapshot, seconds: F32) {
+fn Yacht.sail(edit self, snapshot: Snapshot, seconds: F32) {
   heading = direction(@bearing)
-  is_blocked = not is_sea_room(@place + heading * 2, coast)
-  if not is_afloat(@place, coast) {
+  is_blocked = not is_sea_room(@place + heading * 2, snapshot)
+  if not is_afloat(@place, snapshot) {
     // Something has been built or has grown where it is, so it's towed out to sea.
     @place += vec2(0, -2) * seconds
   } else if not is_blocked {
     @place += heading * seconds * 1.6
   }
 
-  if is_blocked or not is_sea_room(@place + heading * 6, coast) { @bearing += seconds * 0.9 }
+  if is_blocked or not is_sea_room(@place + heading * 6, snapshot) { @bearing += seconds * 0.9 }
 }
 
-fn is_sea_room(place: Vec2, coast: Snapshot) -> Bool {
-  0 < place.x < grid.columns and place.y > -4 and is_afloat(place, coast)
+fn is_sea_room(place: Vec2, snapshot: Snapshot) -> Bool {
+  0 < place.x < grid.columns and place.y > -4 and is_afloat(place, snapshot)
 }
 
-fn is_afloat(place: Vec2, coast: Snapshot) -> Bool {
-  is_deep = place.y < 0 or coast.heights[grid.cell_under(place)] < 0.02
-  is_deep and is_clear_of_works(place, coast)
+fn is_afloat(place: Vec2, snapshot: Snapshot) -> Bool {
+  is_deep = place.y < 0 or snapshot.heights[grid.cell_under(place)] < 0.02
+  is_deep and is_clear_of_works(place, snapshot)
 }
 
 pub fn Holiday.props(self) -> List<Prop> {
