@@ -1,6 +1,7 @@
 // The page's way in to the rules. They run as Wasm, which is several times faster than JavaScript
 // for this work. Both coasts stay there, and the page gets a snapshot of what it shows.
 import shading { Vec2, vec2 }
+import ./rules/coast
 import ./rules/comparison { Comparison }
 import ./rules/grid
 import ./rules/history { Removal }
@@ -68,11 +69,13 @@ export fn Engine.remove(edit self, work: Work) { @coasts.remove(work) }
 
 export fn Engine.put_back(edit self, removal: Removal) { @coasts.put_back(removal) }
 
-export fn Engine.tip_load(edit self, target: Target, lot: Lot) -> Int {
-  @coasts.tip_load(target, lot)
-}
+// Whether all of a load was tipped, and if not, why not.
+pub type Tipping = whole_load | no_room | quarry_ran_out
 
-export fn Engine.quarry(self) -> Pile { @coasts.real.sand.quarry }
+export fn Engine.tip_load(edit self, target: Target, lot: Lot) -> Tipping {
+  if @coasts.tip_load(target, lot) == coast.load { return :whole_load }
+  if @coasts.real.sand.quarry.count(lot.color) == 0 { :quarry_ran_out } else { :no_room }
+}
 
 export fn Engine.days_since_load_of(self, lot: Lot) -> Int? { @coasts.real.days_since_load_of(lot) }
 

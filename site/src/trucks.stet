@@ -1,8 +1,10 @@
 // Trucks, which bring colored sand from the coast road to the water's edge.
 import shading { Vec2 }
-import ./engine { Snapshot, waterline }
+import ./engine { Snapshot, Tipping, waterline }
+import ./rules/coast
 import ./rules/grid { Cell, Side }
 import ./rules/lots { Lot, Target }
+import ./rules/pile { Color }
 import ./rules/works
 import ./streets
 
@@ -14,14 +16,80 @@ const tipping_cells = 5
 // A slanting work is up to this many cells across.
 const widest_work = 3
 
-// `driven` counts steps of the route, on the way out and then on the way back.
-pub type Truck {
-  pub readonly lot: Lot,
-  pub readonly target: Target,
-  route: List<Vec2>,
-  driven: F32 = 0,
-  has_turned_back: Bool = false,
-} where route.size > 0
+// ## The fleet
+
+// All the trucks that are out. A load stays in the quarry's books until it's tipped, so a truck
+// holds no sand of its own.
+pub type Fleet { pub readonly trucks: List<Truck> = [], lots_sent: Int = 0 }
+
+pub fn Fleet.new() -> Fleet { Fleet {} }
+
+// Sends a truck to each place, while the quarry has sand for it. There's no lot if none went.
+pub fn Fleet.send_lot(
+  edit self,
+  color: Color,
+  places: [Vec2],
+  snapshot: Snapshot,
+  edit notices: List<Text>,
+) -> Lot? {
+  lot = Lot { color, number: @lots_sent }
+  for place in places {
+    promised = @trucks.count(truck => truck.lot.color == color and truck.is_due()) * coast.load
+    if snapshot.quarry.count(color) <= promised {
+      notices.push(out_of(color))
+      break
+    }
+
+    match send(lot, place, snapshot) {
+      some(truck) => @trucks.push(truck)
+      none => notices.push("No truck goes there, since a wall cuts it off from the shore.")
+    }
+  }
+
+  if not @is_bringing(lot) { return none }
+  @lots_sent += 1
+  lot
+}
+
+pub fn Fleet.is_bringing(self, lot: Lot) -> Bool {
+  @trucks.any(truck => truck.lot == lot and truck.is_due())
+}
+
+pub data Arrival { target: Target, lot: Lot }
+
+// Returns the loads that have just arrived, and are now to be tipped.
+pub fn Fleet.drive(edit self, seconds: F32) -> List<Arrival> {
+  claim if old @trucks.is_empty() { result.is_empty() }
+
+  var arrivals = List<Arrival>()
+  for edit truck in @trucks {
+    if truck.drive(seconds) {
+      arrivals.push(Arrival { target: truck.target, lot: truck.lot })
+    }
+  }
+
+  @trucks.retain(truck => not truck.has_left())
+  arrivals
+}
+
+pub fn Fleet.turn_back(edit self, lot: Lot) {
+  for edit truck in @trucks {
+    if truck.lot == lot { truck.turn_back() }
+  }
+}
+
+// What the viewer is told when a truck has tipped.
+pub fn notice_of(tipping: Tipping, color: Color) -> Text? {
+  match tipping {
+    :whole_load => none
+    :no_room => "A truck had no room to tip all its sand, so the rest goes back to the quarry."
+    :quarry_ran_out => out_of(color)
+  }
+}
+
+fn out_of(color: Color) -> Text { "The quarry has no more {color.name} sand." }
+
+// ## Finding a route
 
 // A bit of shore where a truck can stand, the water beside it, and where its load would fall.
 data Stop { cell: Cell, water: Cell, spot: Vec2 }
@@ -34,7 +102,7 @@ fn Stop.serves(self, aim: Vec2, snapshot: Snapshot) -> Bool {
 
 // The truck goes to the nearest bit of shore that it can reach, and that has no wall between it and
 // the aim, if there is any.
-pub fn send(lot: Lot, aim: Vec2, snapshot: Snapshot) -> Truck? {
+fn send(lot: Lot, aim: Vec2, snapshot: Snapshot) -> Truck? {
   came_from = tracks_from_road(snapshot)
   stop = try stops_among(came_from.keys(), snapshot)
     .sorted_by(shore => (grid.center_of(shore.cell) - aim).length())
@@ -116,6 +184,17 @@ fn approach(turning: Vec2, snapshot: Snapshot) -> List<Vec2> {
     List.filled_by(10, k => streets.set_back(turning.x - F32(k + 1), streets.setback_of(turning)))
   road[..(road.find_where(place => not snapshot.is_dry(place)) else road.size)]
 }
+
+// ## One truck
+
+// `driven` counts steps of the route, on the way out and then on the way back.
+pub type Truck {
+  pub readonly lot: Lot,
+  pub readonly target: Target,
+  route: List<Vec2>,
+  driven: F32 = 0,
+  has_turned_back: Bool = false,
+} where route.size > 0
 
 // Returns true at the moment when the truck arrives.
 pub fn Truck.drive(edit self, seconds: F32) -> Bool {

@@ -129,7 +129,7 @@ test "no truck goes to a place that's walled off from every shore, and a notice 
   corners = [vec2(60, y), vec2(80, y), vec2(70, y + 15), vec2(60, y)]
   for k in 0..3 { drag(edit world, :wall, corners[k], corners[k + 1]) }
   click(edit world, :pink, 70, y + 5)
-  expect world.trucks.is_empty() and steps_in(world).size == 3
+  expect world.fleet.trucks.is_empty() and steps_in(world).size == 3
   expect world.take_notices() == [cut_off]
 }
 
@@ -137,7 +137,7 @@ test "the trucks of a drag that a wall doesn't cut off still go, and are undone 
   var world = World()
   drag(edit world, :wall, vec2(76, 16), vec2(120, 16))
   drag(edit world, :pink, vec2(58, 14), vec2(98, 14))
-  expect world.trucks.size == 6 and world.take_notices() == List<Text>.filled(5, cut_off)
+  expect world.fleet.trucks.size == 6 and world.take_notices() == List<Text>.filled(5, cut_off)
   wait_for_trucks(edit world)
   expect in_quarry(world) == 1_044_000 and cards(world) == [3, 15, 0, 0]
 
@@ -241,13 +241,13 @@ test "trucks tip their loads on arriving, until the quarry is empty" {
   var world = World()
   before = world.snapshot.tally
   for _ in 0..5 { drag(edit world, :violet, vec2(10, 30), vec2(120, 30)) }
-  expect world.trucks.size == 60 and world.take_notices().is_empty()
+  expect world.fleet.trucks.size == 60 and world.take_notices().is_empty()
   click(edit world, :violet, 10, 30)
   expect world.take_notices() == ["The quarry has no more violet sand."]
   expect world.snapshot.tally == before
 
   for _ in 0..100 { world.step(0.1, :paused) }
-  expect world.trucks.is_empty() and world.weather.day == 0
+  expect world.fleet.trucks.is_empty() and world.weather.day == 0
   expect world.snapshot.tally.quarry == before.quarry - 60 * coast.load
   expect world.take_notices().is_empty()
 }
@@ -256,7 +256,7 @@ test "loads that are on their way only use up their own color" {
   var world = World()
   for _ in 0..5 { drag(edit world, :violet, vec2(10, 30), vec2(120, 30)) }
   click(edit world, :orange, 10, 30)
-  expect world.trucks.size == 61 and world.take_notices().is_empty()
+  expect world.fleet.trucks.size == 61 and world.take_notices().is_empty()
 }
 
 test "a truck that's hemmed in by a wall says that it couldn't tip its whole load" {

@@ -58,9 +58,9 @@ test "a drag counts if the quarry had any sand for it, and its undoing frees tha
   expect world.take_notices() == List.filled(2, "The quarry has no more violet sand.")
 
   world.obey(:undo)
-  expect world.trucks.count(truck => truck.is_due()) == 49
+  expect world.fleet.trucks.count(truck => truck.is_due()) == 49
   drag(edit world, :violet, vec2(10, 30), vec2(120, 30))
-  expect world.trucks.count(truck => truck.is_due()) == 60
+  expect world.fleet.trucks.count(truck => truck.is_due()) == 60
 }
 
 test "undos go back one step at a time, each with its notice, and there's no redo" {
@@ -127,10 +127,10 @@ test "a truck that's undone before it arrives turns back, and its sand is no sus
   click(edit world, :pink, 60, 34)
   world.step(0.5, :paused)
   world.obey(:undo)
-  expect world.trucks.size == 1
+  expect world.fleet.trucks.size == 1
   expect world.take_notices() == ["Undone: the pink sand is sent back."]
   world.step(0.6, :paused)
-  expect world.trucks.is_empty() and world.snapshot == before
+  expect world.fleet.trucks.is_empty() and world.snapshot == before
 
   world.step(1, :steady)
   expect in_quarry(world) == 1_080_000
@@ -162,15 +162,15 @@ test "one undo takes back a whole drag of sand, whether all its trucks have tipp
   var world = paused(World())
   before = copy world.snapshot
   drag(edit world, :violet, vec2(104, 38), vec2(124, 38))
-  expect world.trucks.size == 6
+  expect world.fleet.trucks.size == 6
   wait_for_trucks(edit world)
   expect in_quarry(world) == 1_044_000 and cards(world) == [0, 0, 17, 0]
   world.obey(:undo)
   expect in_quarry(world) == 1_080_000 and cards(world) == [0, 0, 0, 0] and not world.can_undo()
 
   drag(edit world, :violet, vec2(104, 38), vec2(124, 38))
-  while world.trucks.all(truck => truck.is_due()) { world.step(0.02, :paused) }
-  expect world.trucks.any(truck => truck.is_due())
+  while world.fleet.trucks.all(truck => truck.is_due()) { world.step(0.02, :paused) }
+  expect world.fleet.trucks.any(truck => truck.is_due())
   world.obey(:undo)
   wait_for_trucks(edit world)
   expect world.snapshot == before and world.snapshot.heights == world.snapshot.ghost_heights
@@ -311,7 +311,7 @@ test "a drag's 180 days run from its last truck's tipping, however long ago its 
   var world = World()
   drag(edit world, :pink, vec2(124, 40), vec2(138, 40))
   while pink_tipped(world) == 0 { wait_paused(edit world) }
-  expect world.trucks.any(truck => truck.is_due())
+  expect world.fleet.trucks.any(truck => truck.is_due())
   pass_days(edit world, gap)
   wait_for_trucks(edit world)
   pass_days(edit world, age)

@@ -17,7 +17,7 @@ import ./rules/weather { Slant, Swell, Weather }
 import ./rules/works { Work }
 import ./stories { Story }
 import ./tools { Gesture }
-import ./trucks { Truck }
+import ./trucks { Fleet }
 import ./undo { Step }
 
 // `swing` is how quickly the crests on the screen turn to follow the swell.
@@ -42,7 +42,7 @@ pub type World {
   pub readonly snapshot_count: Int = 0,
   pub readonly weather: Weather,
   pub readonly buildings: List<Building>,
-  pub readonly trucks: List<Truck> = [],
+  pub readonly fleet: Fleet = Fleet(),
   pub readonly time: F64 = 0.0,
   shown_slant: F32 = F32(weather.usual_slant),
   is_paused: Bool = false,
@@ -50,7 +50,6 @@ pub type World {
   past_gains: List<List<F32>> = [],
   notices: List<Text> = [],
   steps: List<Step> = [],
-  lots_sent: Int = 0,
 }
   // The coasts have had one swell for each of the weather's days.
   claim @engine.comparison().swells.size == @weather.day
@@ -248,7 +247,8 @@ fn World.use_tool(edit self, gesture: Gesture) {
   if gesture.proposal(@snapshot) is some(work) {
     @build(work)
   } else if gesture.tool.tips is some(color) {
-    @send_trucks(color, gesture.tipping_places())
+    sent = @fleet.send_lot(color, gesture.tipping_places(), @snapshot, edit @notices)
+    if sent is some(lot) { @steps.push(:sent(lot)) }
   } else if @engine.remove_near(gesture.to) is some(removal) {
     @steps.push(:removed(removal))
   } else {
@@ -267,30 +267,6 @@ fn World.build(edit self, work: Work) {
   }
 }
 
-// A load stays in the quarry's books until it's tipped, so a truck holds no sand of its own.
-fn World.send_trucks(edit self, color: Color, places: [Vec2]) {
-  lot = Lot { color, number: @lots_sent }
-  for place in places {
-    promised = @trucks.count(truck => truck.lot.color == color and truck.is_due()) * coast.load
-    if @snapshot.quarry.count(color) <= promised {
-      @notices.push(out_of(color))
-      break
-    }
-
-    match trucks.send(lot, place, @snapshot) {
-      some(truck) => @trucks.push(truck)
-      none => @notices.push("No truck goes there, since a wall cuts it off from the shore.")
-    }
-  }
-
-  if @trucks.any(truck => truck.lot == lot) {
-    @steps.push(:sent(lot))
-    @lots_sent += 1
-  }
-}
-
-fn out_of(color: Color) -> Text { "The quarry has no more {color.name} sand." }
-
 fn World.undo(edit self) {
   spec before = old @engine.comparison()
   claim @weather == old @weather
@@ -299,7 +275,7 @@ fn World.undo(edit self) {
   claim match (old @steps).last() {
     some(step) => identical(@steps + [step], old @steps)
       and if step is :sent(lot) and (old self).has_settled(lot) {
-        identical(@engine, old @engine) and identical(@trucks, old @trucks)
+        identical(@engine, old @engine) and identical(@fleet, old @fleet)
       } else {
         step.is_undone(before, @engine.comparison())
       }
@@ -307,11 +283,11 @@ fn World.undo(edit self) {
   }
 
   // The trucks of that click or drag won't tip, and all the others go on as they were.
-  claim @trucks.size == (old @trucks).size and every k, truck in old @trucks {
+  claim @fleet.trucks.size == (old @fleet.trucks).size and every k, truck in old @fleet.trucks {
     if (old @steps).last() is some(:sent(lot)) and lot == truck.lot {
-      not @trucks[k].is_due()
+      not @fleet.trucks[k].is_due()
     } else {
-      identical(@trucks[k], truck)
+      identical(@fleet.trucks[k], truck)
     }
   }
 
@@ -322,10 +298,7 @@ fn World.undo(edit self) {
     :sent(lot) if @has_settled(lot) =>
       return @notices.push("The {lot.color.name} sand has been on the coast too long to take back.")
     :sent(lot) => {
-      for edit truck in @trucks {
-        if truck.lot == lot { truck.turn_back() }
-      }
-
+      @fleet.turn_back(lot)
       @engine.take_back(lot)
     }
   }
@@ -335,7 +308,7 @@ fn World.undo(edit self) {
 
 // Whether it's too late to undo a lot.
 fn World.has_settled(self, lot: Lot) -> Bool {
-  not @trucks.any(truck => truck.lot == lot and truck.is_due())
+  not @fleet.is_bringing(lot)
     and @engine.days_since_load_of(lot) is some(days)
     and days > undo.days_to_undo_sand
 }
@@ -350,14 +323,14 @@ pub fn World.step(edit self, seconds: F32, pace: Pace) {
 
   // Time alone builds nothing, and it only touches the real coast by a truck that was sent.
   claim identical(@engine.comparison().works, old @engine.comparison().works)
-  claim if old @trucks.is_empty() {
+  claim if old @fleet.trucks.is_empty() {
     @engine.comparison().is_touched == old @engine.comparison().is_touched
   }
 
   // A pause shows the present waves, and showing them changes neither the weather nor the coasts.
   claim if pace == :paused and old @is_up_to_date() { @shows_present_waves() }
   claim if pace == :paused { @weather == old @weather }
-  claim if pace == :paused and old @trucks.is_empty() { identical(@engine, old @engine) }
+  claim if pace == :paused and old @fleet.trucks.is_empty() { identical(@engine, old @engine) }
 
   @mark_time(seconds, pace)
   @drive_trucks(seconds)
@@ -372,7 +345,7 @@ pub fn World.step(edit self, seconds: F32, pace: Pace) {
 pub fn World.mark_time(edit self, seconds: F32, pace: Pace) {
   claim identical(@engine, old @engine) and identical(@snapshot, old @snapshot)
   claim @weather == old @weather and identical(@days_owed, old @days_owed)
-  claim identical(@buildings, old @buildings) and identical(@trucks, old @trucks)
+  claim identical(@buildings, old @buildings) and identical(@fleet, old @fleet)
 
   @time += seconds
   @shown_slant += (F32(@weather.swell().slant) - @shown_slant) * min(seconds * pace.swing, 1)
@@ -410,30 +383,17 @@ fn World.pass_days(edit self, days: Int) {
 fn World.drive_trucks(edit self, seconds: F32) {
   claim @weather == old @weather and @swells() == old @swells() and @keeps_ruins(old @buildings)
   claim identical(@engine.comparison().works, old @engine.comparison().works)
-  claim if old @trucks.is_empty() { identical(@engine, old @engine) }
+  claim if old @fleet.trucks.is_empty() { identical(@engine, old @engine) }
   claim if old @is_up_to_date() { @is_up_to_date() }
 
-  var has_tipped = false
-  for edit truck in @trucks {
-    invariant has_tipped or identical(@engine, old @engine)
-
-    if truck.drive(seconds) {
-      if @engine.tip_load(truck.target, truck.lot) < coast.load {
-        @notices.push(
-          if @engine.quarry().count(truck.lot.color) == 0 {
-            out_of(truck.lot.color)
-          } else {
-            "A truck had no room to tip all its sand, so the rest goes back to the quarry."
-          }
-        )
-      }
-
-      has_tipped = true
-    }
+  arrivals = @fleet.drive(seconds)
+  if arrivals.is_empty() { return }
+  for arrival in arrivals {
+    tipping = @engine.tip_load(arrival.target, arrival.lot)
+    if trucks.notice_of(tipping, arrival.lot.color) is some(notice) { @notices.push(notice) }
   }
 
-  @trucks.retain(truck => not truck.has_left())
-  if has_tipped { @take_snapshot() }
+  @take_snapshot()
 }
 
 // A day works out its own waves. In a pause there's none to do so, and the snapshot has to.

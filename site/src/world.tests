@@ -3,7 +3,7 @@ import shading { vec2 }
 import ./rules/coast { Coast }
 import ./rules/grid { Cell }
 import ./rules/lots { Target }
-import ./rules/pile { Pile }
+import ./rules/pile { Color, Pile }
 import ./tools { Tool }
 
 // ## Playing as a viewer does
@@ -19,7 +19,7 @@ pub fn click(edit world: World, tool: Tool, x: F32, y: F32) {
 pub fn wait_paused(edit world: World) { world.step(0.1, :paused) }
 
 pub fn wait_for_trucks(edit world: World) {
-  while not world.trucks.is_empty() { wait_paused(edit world) }
+  while not world.fleet.trucks.is_empty() { wait_paused(edit world) }
 }
 
 // A frame is less than a day long, so this stops on that very day.
@@ -112,7 +112,7 @@ test "every story can be carried out in full" {
     var world = World.from_story(story)
     expect world.take_notices().is_empty()
     expect world.snapshot.works.size == [0, 1, 3, 3, 0][Int(story)]
-    expect world.trucks.is_empty() == (story != :shared_sand)
+    expect world.fleet.trucks.is_empty() == (story != :shared_sand)
   }
 }
 

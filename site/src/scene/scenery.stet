@@ -36,7 +36,7 @@ pub fn Scenery.draw(self, edit pass: RenderPass, world: World, chart: Chart, sky
     (pixel, roof) => roof.color_at(pixel.position_2d(), sky),
   )
   pass.draw_quads(
-    Buffer.of(@holiday.props() + world.trucks.map(props.of_truck) + holiday.gulls(sky.time)),
+    Buffer.of(@holiday.props() + world.fleet.trucks.map(props.of_truck) + holiday.gulls(sky.time)),
     :alpha,
     prop => prop.quad(),
     (pixel, prop) => prop.color_at(pixel.position_2d(), sky),
