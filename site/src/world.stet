@@ -225,7 +225,7 @@ pub fn World.obey(edit self, order: Order) {
 
   match order {
     :use_tool(gesture) => @use_tool(gesture)
-    :undo => @undo()
+    :undo => undo.latest(edit @steps, edit @engine, edit @fleet, edit @notices)
     :turn_swell(slant) => @weather.slant = slant
     :start_storm => @weather.start_storm()
   }
@@ -265,52 +265,6 @@ fn World.build(edit self, work: Work) {
     @engine.build(work)
     @steps.push(:built(work))
   }
-}
-
-fn World.undo(edit self) {
-  spec before = old @engine.comparison()
-  claim @weather == old @weather
-    and identical(@engine.comparison().ghost, before.ghost)
-    and @swells() == old @swells()
-  claim match (old @steps).last() {
-    some(step) => identical(@steps + [step], old @steps)
-      and if step is :sent(lot) and (old self).has_settled(lot) {
-        identical(@engine, old @engine) and identical(@fleet, old @fleet)
-      } else {
-        step.is_undone(before, @engine.comparison())
-      }
-    none => identical(self, old self)
-  }
-
-  // The trucks of that click or drag won't tip, and all the others go on as they were.
-  claim @fleet.trucks.size == (old @fleet.trucks).size and every k, truck in old @fleet.trucks {
-    if (old @steps).last() is some(:sent(lot)) and lot == truck.lot {
-      not @fleet.trucks[k].is_due()
-    } else {
-      identical(@fleet.trucks[k], truck)
-    }
-  }
-
-  step = @steps.pop() else return
-  match step {
-    :built(work) => @engine.remove(work)
-    :removed(removal) => @engine.put_back(removal)
-    :sent(lot) if @has_settled(lot) =>
-      return @notices.push("The {lot.color.name} sand has been on the coast too long to take back.")
-    :sent(lot) => {
-      @fleet.turn_back(lot)
-      @engine.take_back(lot)
-    }
-  }
-
-  @notices.push(step.notice())
-}
-
-// Whether it's too late to undo a lot.
-fn World.has_settled(self, lot: Lot) -> Bool {
-  not @fleet.is_bringing(lot)
-    and @engine.days_since_load_of(lot) is some(days)
-    and days > undo.days_to_undo_sand
 }
 
 // ## Time

@@ -2,7 +2,7 @@
 import shading { vec2 }
 import ./rules/coast { Coast }
 import ./rules/grid { Cell }
-import ./rules/lots { Target }
+import ./rules/lots { Lot, Target }
 import ./rules/pile { Color, Pile }
 import ./tools { Tool }
 
