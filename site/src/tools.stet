@@ -1,9 +1,11 @@
-// The viewer's tools, and what a click or a drag with one would build.
+// The viewer's tools, and what a click or a drag with one does.
 import shading { Vec2, clamp, vec2 }
-import ./engine { Snapshot }
+import ./engine { Engine, Snapshot }
 import ./rules/grid
 import ./rules/pile { Color }
 import ./rules/works { Kind, Work }
+import ./trucks { Fleet }
+import ./undo { Step }
 
 const shortest_drag = 3
 const longest_work = 45
@@ -29,6 +31,44 @@ pub table hint(tool: Tool) -> Str {
 // A click is a gesture that ends where it began.
 pub data Gesture { tool: Tool, from: Vec2, to: Vec2 }
 
+// Returns the step that undo would take back. If there's none, it did nothing, and a notice says
+// why.
+pub fn Gesture.carry_out(
+  self,
+  snapshot: Snapshot,
+  edit engine: Engine,
+  edit fleet: Fleet,
+  edit notices: List<Text>,
+) -> Step? {
+  if @proposal(snapshot) is some(work) {
+    if refusal_of(work, snapshot) is some(refusal) {
+      notices.push(refusal)
+      return none
+    }
+
+    engine.build(work)
+    :built(work)
+  } else if @tool.tips is some(color) {
+    :sent(try fleet.send_lot(color, @tipping_places(), snapshot, edit notices))
+  } else if engine.remove_near(@to) is some(removal) {
+    :removed(removal)
+  } else {
+    notices.push("There's no wall or barrier there.")
+    none
+  }
+}
+
+fn refusal_of(work: Work, snapshot: Snapshot) -> Text? {
+  if work.kind == :barrier and snapshot.is_dry(work.from.mix(work.to, 0.5)) {
+    "A barrier has to stand in the water."
+  } else if snapshot.works.any(standing => work.repeats(standing)) {
+    "There's already a {work.kind.name} there."
+  } else {
+    none
+  }
+}
+
+// The work that it would build, unless that's refused.
 pub fn Gesture.proposal(self, snapshot: Snapshot) -> Work? {
   kind = try @tool.builds
   (from, to) = (onto_map(@from), onto_map(@to))
@@ -50,7 +90,7 @@ fn usual_work(kind: Kind, place: Vec2, snapshot: Snapshot) -> Work {
 }
 
 // A drag with sand sends a line of trucks.
-pub fn Gesture.tipping_places(self) -> List<Vec2> {
+fn Gesture.tipping_places(self) -> List<Vec2> {
   gaps = ((@to - @from).length() / cells_between_loads).to_int_clamped(0, most_loads - 1)
   List.filled_by(gaps + 1, k => @from.mix(@to, F32(k) / F32(max(gaps, 1))))
 }

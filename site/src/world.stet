@@ -244,27 +244,8 @@ fn World.use_tool(edit self, gesture: Gesture) {
     identical(@steps, old @steps) and identical(@engine.comparison(), before)
   }
 
-  if gesture.proposal(@snapshot) is some(work) {
-    @build(work)
-  } else if gesture.tool.tips is some(color) {
-    sent = @fleet.send_lot(color, gesture.tipping_places(), @snapshot, edit @notices)
-    if sent is some(lot) { @steps.push(:sent(lot)) }
-  } else if @engine.remove_near(gesture.to) is some(removal) {
-    @steps.push(:removed(removal))
-  } else {
-    @notices.push("There's no wall or barrier there.")
-  }
-}
-
-fn World.build(edit self, work: Work) {
-  if work.kind == :barrier and @snapshot.is_dry(work.from.mix(work.to, 0.5)) {
-    @notices.push("A barrier has to stand in the water.")
-  } else if @snapshot.works.any(standing => work.repeats(standing)) {
-    @notices.push("There's already a {work.kind.name} there.")
-  } else {
-    @engine.build(work)
-    @steps.push(:built(work))
-  }
+  done = gesture.carry_out(@snapshot, edit @engine, edit @fleet, edit @notices)
+  if done is some(step) { @steps.push(step) }
 }
 
 // ## Time
