@@ -2,6 +2,7 @@
 import shading { Vec2, random, vec2 }
 import ./engine { Snapshot, waterline }
 import ./rules/grid
+import ./rules/rerun { Home }
 import ./rules/towns { Town }
 import ./streets
 
@@ -53,6 +54,13 @@ pub spec fn Building.is_home_in(self, town: Town) -> Bool { @town == town and @u
 
 // A building is undermined once there's water just in front of it.
 pub fn Building.doorstep(self) -> Vec2 { @place - vec2(0, 1) }
+
+// As they stood on the first day, which is how a rerun needs them.
+pub fn homes_among(buildings: [Building]) -> List<Home> {
+  buildings
+    .filter(building => building.use == :home)
+    .map(home => Home { town: home.town, doorstep: grid.cell_under(home.doorstep()) })
+}
 
 pub fn Building.weather(edit self, snapshot: Snapshot, time: F32) {
   require snapshot.heights.size == grid.cell_count

@@ -1,7 +1,24 @@
 // The figures that the page shows beside the map.
+import ./buildings { Building }
+import ./engine { Snapshot }
 import ./rules/pile { grains_per_cubic_meter }
 import ./rules/sand { Tally }
 import ./rules/towns { Town }
+import ./rules/weather { Weather }
+
+// Each town's gain is noted every two months, and kept for about twenty years.
+pub const days_between_notes = 60
+const notes_kept = 120
+
+// Each note has the four towns' gains, and the oldest is first.
+pub type Trends { notes: List<List<F32>> = [] }
+
+pub fn Trends.new() -> Trends { Trends {} }
+
+pub fn Trends.note(edit self, day: Int, gains: [F32]) {
+  if day % days_between_notes == 0 { @notes.push(gains) }
+  if @notes.size > notes_kept { _ = @notes.remove(0) }
+}
 
 // `gain` is in meters of shore, against the ghost. `history` has its past values, oldest first.
 pub data TownReport {
@@ -17,6 +34,48 @@ pub data Report {
   tally: Tally = Tally {},
   day: Int = 0,
   is_stormy: Bool = false,
+}
+
+// It has the snapshot's sand, and a card for each town, in order.
+pub spec fn Report.is_true_to(self, snapshot: Snapshot, buildings: [Building]) -> Bool {
+  @tally == snapshot.tally
+    and @towns.size == Town.all.size
+    and every k, card in @towns { card.town == Town.all[k] and card.is_toll_right(buildings) }
+}
+
+// A town's card counts the fallen homes of that town, on each coast, and no beach huts.
+spec fn TownReport.is_toll_right(self, buildings: [Building]) -> Bool {
+  @homes_lost
+      == buildings.count(building => building.is_home_in(@town) and building.fell_at is not none)
+    and @homes_lost_anyway
+      == buildings.count(building => building.is_home_in(@town) and building.fell_on_ghost)
+}
+
+pub fn Report.new(
+  snapshot: Snapshot,
+  buildings: [Building],
+  trends: Trends,
+  weather: Weather,
+) -> Report {
+  Report {
+    towns: Town.all.map(town => card_of(town, snapshot, buildings, trends)),
+    tally: snapshot.tally,
+    day: weather.day,
+    is_stormy: weather.is_stormy(),
+  }
+}
+
+fn card_of(town: Town, snapshot: Snapshot, buildings: [Building], trends: Trends) -> TownReport {
+  claim result.town == town and result.is_toll_right(buildings)
+
+  homes = buildings.filter(building => building.town == town and building.use == :home)
+  TownReport {
+    town,
+    gain: whole_meters(snapshot.gains[Int(town)]),
+    history: trends.notes.map(gains => gains[Int(town)]),
+    homes_lost: homes.count(home => home.fell_at is not none),
+    homes_lost_anyway: homes.count(home => home.fell_on_ghost),
+  }
 }
 
 pub fn whole_meters(gain: F32) -> Int { gain.round().to_int_clamped() }

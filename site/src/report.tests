@@ -11,6 +11,21 @@ test "each town's card has its own gain, to the nearest meter" {
   expect cards(world) == [0, 3, 11, 2]
 }
 
+test "a town's history has the gain of the day that it was noted, even in the middle of a frame" {
+  var daily = World.from_story(:first_wall), hurried = World.from_story(:first_wall)
+  pass_days(edit daily, days_between_notes)
+  for _ in 0..7 { pass_days(edit hurried, 9) }
+  expect hurried.report().towns[0].history == [0, daily.snapshot.gains[0]]
+}
+
+test "a town's history lets go of its oldest gains" {
+  var trends = Trends { notes: List.filled_by(notes_kept, k => List.filled(4, F32(k + 1))) }
+  snapshot = engine.start().snapshot()
+  trends.note(0, snapshot.gains)
+  history = Report(snapshot, [], trends, Weather()).towns[0].history
+  expect history.size == notes_kept and history.first() == 2 and history.last() == 0
+}
+
 fn verdict_on(gains: [Int]) -> Text {
   verdict(Town.all.map(town => TownReport { town, gain: gains[Int(town)] }))
 }

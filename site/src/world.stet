@@ -1,17 +1,12 @@
-// Everything that happens on the coast. Nothing here is on the GPU, so it outlasts the loss of one.
+// The world, which passes time and hands each order to the module that carries it out. Nothing here
+// is on the GPU, so it outlasts the loss of one.
 import shading { Vec2 }
 import ./buildings { Building }
 import ./engine { Engine, Snapshot }
-import ./report { Report, TownReport }
-import ./rules/coast
-import ./rules/history
-import ./rules/lots { Lot }
-import ./rules/pile { Color }
-import ./rules/grid
-import ./rules/rerun { Dossier, Home }
+import ./report { Report, Trends }
+import ./rules/rerun { Dossier }
 import ./rules/sand
 import ./rules/suspects { Suspect }
-import ./rules/towns { Town }
 import ./rules/waves { Waves }
 import ./rules/weather { Slant, Swell, Weather }
 import ./rules/works { Work }
@@ -27,9 +22,8 @@ pub table Pace | label: Str     | days_a_second: F32 | swing: F32 {
   fast         | "Fast forward" | 90                 | 1.5
 }
 
-// Each town's gain is noted every two months, and kept for twenty years.
-const days_between_notes = 60
-const notes_kept = 120
+// The page opens this far into a story, so that there's already a difference to see.
+const opening_day = 360
 
 pub type Order = use_tool(Gesture) | undo | turn_swell(Slant) | start_storm
 
@@ -47,7 +41,7 @@ pub type World {
   shown_slant: F32 = F32(weather.usual_slant),
   is_paused: Bool = false,
   days_owed: F32 = 0,
-  past_gains: List<List<F32>> = [],
+  trends: Trends = Trends(),
   notices: List<Text> = [],
   steps: List<Step> = [],
 }
@@ -124,18 +118,16 @@ pub fn World.from_story(story: Story) -> World {
   world
 }
 
-// The page opens a year into a story, so that there's already a difference to see.
 pub fn World.opening() -> World {
+  claim result.weather.day == opening_day
   claim result.has_had_weather_since(Weather(), []) and result.is_up_to_date()
 
   var world = World.from_story(:first_wall)
-  for _ in 0..weather.days_a_year / days_between_notes {
-    proof weather.outlooks_join(Weather(), world.weather.day, days_between_notes)
-    world.pass_days(days_between_notes)
-  }
-
+  world.pass_days(opening_day)
   world
 }
+
+// ## What the page is told
 
 // What the viewer should be told, since the last time that this was called.
 pub fn World.take_notices(edit self) -> List<Text> { replace(edit @notices, []) }
@@ -147,59 +139,17 @@ pub fn World.swell_heading(self) -> Vec2 { waves.heading_of(@shown_slant) }
 pub fn World.work_near(self, place: Vec2) -> Work? { @engine.work_near(place) }
 
 pub fn World.report(self) -> Report {
-  claim result.tally == @snapshot.tally
-  claim result.towns.size == Town.all.size
-    and every k, card in result.towns { card.town == Town.all[k] and @is_toll_right(card) }
+  claim result.is_true_to(@snapshot, @buildings)
 
-  Report {
-    towns: Town.all.map(town => @report_on(town)),
-    tally: @snapshot.tally,
-    day: @weather.day,
-    is_stormy: @weather.is_stormy(),
-  }
+  Report(@snapshot, @buildings, @trends, @weather)
 }
-
-// A town's card counts the fallen homes of that town, on each coast, and no beach huts.
-pub spec fn World.is_toll_right(self, card: TownReport) -> Bool {
-  card.homes_lost == @buildings.count(
-    building => building.is_home_in(card.town) and building.fell_at is not none
-  )
-    and card.homes_lost_anyway
-      == @buildings.count(building => building.is_home_in(card.town) and building.fell_on_ghost)
-}
-
-fn World.report_on(self, town: Town) -> TownReport {
-  claim result.town == town and @is_toll_right(result)
-
-  homes = @buildings.filter(building => building.town == town and building.use == :home)
-  TownReport {
-    town,
-    gain: report.whole_meters(@snapshot.gains[Int(town)]),
-    history: @past_gains.map(gains => gains[Int(town)]),
-    homes_lost: homes.count(home => home.fell_at is not none),
-    homes_lost_anyway: homes.count(home => home.fell_on_ghost),
-  }
-}
-
-// ## What an inquiry is told
 
 pub fn World.suspects(self) -> List<Suspect> { @engine.suspects() }
 
 pub fn World.dossier(self) -> Dossier {
-  // The page's own coast is what the dossier's events make, and they have the ghost's weather.
-  claim history.made_by(result.events) is some(made)
-    and identical(made.coast, @engine.comparison().real)
-  claim history.swells_in(result.events) == @swells()
-  claim identical(
-    result.ghost_land,
-    Town.all.map(town => @engine.comparison().ghost.land_along(town)),
-  )
+  claim result.is_true_to(@engine.comparison())
 
-  homes = @buildings.filter(building => building.use == :home)
-  @engine.dossier(homes.map(home => Home {
-    town: home.town,
-    doorstep: grid.cell_under(home.doorstep()),
-  }))
+  @engine.dossier(buildings.homes_among(@buildings))
 }
 
 // ## Orders
@@ -354,8 +304,7 @@ fn World.pass_day(edit self) {
   // The page is given that day's own waves, even straight after a pause.
   claim identical(@snapshot, @engine.snapshot(swell: none))
 
-  if @weather.day % days_between_notes == 0 { @past_gains.push(@snapshot.gains) }
-  if @past_gains.size > notes_kept { _ = @past_gains.remove(0) }
+  @trends.note(@weather.day, @snapshot.gains)
   @weather.pass_day()
   @engine.pass_day(@weather.swell())
   @is_paused = false

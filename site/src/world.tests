@@ -4,6 +4,7 @@ import ./rules/coast { Coast }
 import ./rules/grid { Cell }
 import ./rules/lots { Lot, Target }
 import ./rules/pile { Color, Pile }
+import ./rules/towns { Town }
 import ./tools { Tool }
 
 // ## Playing as a viewer does
@@ -130,24 +131,9 @@ test "days leave the same world, however they're shared out among frames" {
   set_time_limit(10m)
   (slant, days_a_frame) = (each(-40, 32), each(2..10))
   var daily = crowded_shore(slant), hurried = crowded_shore(slant)
-  while hurried.weather.day <= days_between_notes { pass_days(edit hurried, days_a_frame) }
+  while hurried.weather.day <= report.days_between_notes { pass_days(edit hurried, days_a_frame) }
   while daily.weather.day < hurried.weather.day { pass_days(edit daily, 1) }
   expect hurried.report() == daily.report() and hurried.buildings == daily.buildings
-}
-
-test "a town's history has the gain of the day that it was noted, even in the middle of a frame" {
-  var daily = World.from_story(:first_wall), hurried = World.from_story(:first_wall)
-  pass_days(edit daily, days_between_notes)
-  for _ in 0..7 { pass_days(edit hurried, 9) }
-  expect hurried.report().towns[0].history == [0, daily.snapshot.gains[0]]
-}
-
-test "a town's history lets go of its oldest gains" {
-  var world = World()
-  world.past_gains = List.filled_by(notes_kept, k => List.filled(4, F32(k + 1)))
-  pass_days(edit world, 1)
-  history = world.report().towns[0].history
-  expect history.size == notes_kept and history.first() == 2 and history.last() == 0
 }
 
 // ## The ghost's weather

@@ -1,5 +1,6 @@
 // The coast run again from the first day, without one suspect.
 import ./coast { Coast }
+import ./comparison { Comparison }
 import ./grid { Cell }
 import ./history { Event, Replay }
 import ./suspects { Charge }
@@ -10,6 +11,14 @@ pub data Home { town: Town, doorstep: Cell, has_fallen: Bool = false }
 // All that a rerun needs, which is small enough to send to another core. `ghost_land` has the land
 // that the ghost now has along each town, and `homes` are as they stood on the first day.
 pub data Dossier { events: List<Event>, ghost_land: List<List<F32>>, homes: List<Home> }
+
+// The real coast is what its events make, and it has the ghost's weather and the ghost's land.
+pub spec fn Dossier.is_true_to(self, coasts: Comparison) -> Bool {
+  history.made_by(@events) is some(made)
+    and identical(made.coast, coasts.real)
+    and history.swells_in(@events) == coasts.swells
+    and identical(@ghost_land, Town.all.map(town => coasts.ghost.land_along(town)))
+}
 
 // What each town's card would show after a rerun, and the height of each cell.
 pub data Finding { gains: List<F32>, homes_lost: List<Int>, heights: List<F32> }

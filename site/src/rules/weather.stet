@@ -52,17 +52,6 @@ pub proof fn outlook_goes_on(start: Weather, days: Int) {
   }
 }
 
-// It makes no difference whether days pass all at once or in two runs.
-pub proof fn outlooks_join(start: Weather, days: Int, more: Int) {
-  require days >= 0 and more >= 0
-  claim if start.outlook(days) is some(first) and first.weather.outlook(more) is some(second) {
-    start.outlook(days + more)
-      == Outlook { weather: second.weather, swells: first.swells + second.swells }
-  }
-
-  if more > 0 { outlooks_join(start, days, more - 1) }
-}
-
 pub fn Weather.is_stormy(self) -> Bool { @day >= @storm_start }
 
 pub fn Weather.start_storm(edit self) {
