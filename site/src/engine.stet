@@ -60,7 +60,7 @@ export fn Engine.pass_day(edit self, swell: Swell) { @coasts.pass_day(swell) }
 export fn Engine.build(edit self, work: Work) { @coasts.build(work) }
 
 export fn Engine.work_near(self, place: Vec2) -> Work? {
-  @coasts.works[try @coasts.work_near(place)]
+  @coasts.real.works[try @coasts.work_near(place)]
 }
 
 export fn Engine.remove_near(edit self, place: Vec2) -> Removal? { @coasts.remove_near(place) }
@@ -92,7 +92,7 @@ export fn Engine.snapshot(self, swell: Swell? = none) -> Snapshot {
   claim identical(result.heights, @coasts.real.sand.cells.map(pile => pile.height()))
   claim identical(result.ghost_heights, @coasts.ghost.sand.cells.map(pile => pile.height()))
   claim identical(result.energy, shown.energy.map(energy => F32(energy) / storm_energy))
-  claim identical(result.works, @coasts.works)
+  claim identical(result.works, @coasts.real.works)
   claim identical(result.gains, Town.all.map(town => @coasts.gain_of(town)))
   claim result.tally == @coasts.real.sand.tally() and result.quarry == @coasts.real.sand.quarry
 
@@ -110,7 +110,7 @@ export fn Engine.snapshot(self, swell: Swell? = none) -> Snapshot {
     violet: shares_of(:violet, cells),
     orange: shares_of(:orange, cells),
     margin_energy,
-    works: @coasts.works,
+    works: @coasts.real.works,
     gains: Town.all.map(town => @coasts.gain_of(town)),
     tally: @coasts.real.sand.tally(),
     quarry: @coasts.real.sand.quarry,

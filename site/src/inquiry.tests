@@ -204,7 +204,7 @@ test "without its one wall, the opening page's coast is the ghost, to the grain"
   }
 
   again = rerun_without(world, suspect)
-  expect suspect.name == "Upton's wall" and again.replay.coast == ghost
+  expect suspect.name == "Upton's wall" and again.coast == ghost
   expect again.finding()?.heights == world.snapshot.ghost_heights
   expect again.finding()?.gains == [0, 0, 0, 0]
 }
@@ -215,7 +215,7 @@ test "a load that found no room is still tipped in a rerun that has room for it"
   while tip_at_once(edit world, :pink, place) > 0 {}
   expect tip_at_once(edit world, :violet, place) == 0
   [pink] = world.suspects() else panic("no violet sand was tipped")
-  quarry = copy rerun_without(world, pink).replay.coast.sand.quarry
+  quarry = copy rerun_without(world, pink).coast.sand.quarry
   expect quarry.pink == quarry.orange and quarry.violet < quarry.orange
 }
 
@@ -333,8 +333,8 @@ fn expect_reruns_to_be_games_without_each_suspect(acts: [Act]) {
       heights: other.snapshot.heights,
     }
 
-    expect again.replay.works == other.snapshot.works
-    expect again.replay.coast.sand.quarry == other.snapshot.quarry
+    expect again.coast.works == other.snapshot.works
+    expect again.coast.sand.quarry == other.snapshot.quarry
   }
 }
 

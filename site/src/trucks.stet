@@ -5,7 +5,7 @@ import ./rules/coast
 import ./rules/grid { Cell, Side }
 import ./rules/lots { Lot, Target }
 import ./rules/pile { Color }
-import ./rules/works
+import ./rules/works { Walls }
 import ./streets
 
 const cells_a_second = 13
@@ -94,19 +94,17 @@ fn out_of(color: Color) -> Text { "The quarry has no more {color.name} sand." }
 // A bit of shore where a truck can stand, the water beside it, and where its load would fall.
 data Stop { cell: Cell, water: Cell, spot: Vec2 }
 
-fn Stop.serves(self, aim: Vec2, snapshot: Snapshot) -> Bool {
-  not [@spot, grid.center_of(@water)].any(
-    place => works.is_wall_between(aim, place, snapshot.works)
-  )
+fn Stop.serves(self, aim: Vec2, walls: Walls) -> Bool {
+  not [@spot, grid.center_of(@water)].any(place => walls.lie_between(aim, place))
 }
 
 // The truck goes to the nearest bit of shore that it can reach, and that has no wall between it and
 // the aim, if there is any.
 fn send(lot: Lot, aim: Vec2, snapshot: Snapshot) -> Truck? {
-  came_from = tracks_from_road(snapshot)
-  stop = try stops_among(came_from.keys(), snapshot)
+  (came_from, walls) = (tracks_from_road(snapshot), Walls(snapshot.works))
+  stop = try stops_among(came_from.keys(), snapshot, walls)
     .sorted_by(shore => (grid.center_of(shore.cell) - aim).length())
-    .first_where(shore => shore.serves(aim, snapshot))
+    .first_where(shore => shore.serves(aim, walls))
   var cell = stop.cell
   var route: List<Vec2> = [grid.center_of(cell)]
   while came_from[cell] != cell {
@@ -119,14 +117,14 @@ fn send(lot: Lot, aim: Vec2, snapshot: Snapshot) -> Truck? {
 }
 
 // A truck that stands on a wall tips over the edge, so that its load is all on the water's side.
-fn stops_among(cells: [Cell], snapshot: Snapshot) -> List<Stop> {
+fn stops_among(cells: [Cell], snapshot: Snapshot, walls: Walls) -> List<Stop> {
   var stops = List<Stop>()
   for cell in cells {
     for side in Side.all {
       water = grid.neighbor(cell, side)
       if not shows_water(water, snapshot) { continue }
-      is_on_wall = snapshot.works.any(work => work.kind == :wall and work.stands_in(cell))
-      stops.push(Stop { cell, water, spot: grid.center_of(if is_on_wall { water } else { cell }) })
+      spot = grid.center_of(if walls.stand_in(cell) { water } else { cell })
+      stops.push(Stop { cell, water, spot })
     }
   }
 

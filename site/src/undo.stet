@@ -15,10 +15,10 @@ pub type Step = built(Work) | removed(Removal) | sent(Lot)
 // It's the only change between the two. Sending for sand changes nothing until a truck tips.
 pub spec fn Step.is_done(self, before: Comparison, after: Comparison) -> Bool {
   identical(after.real.sand, before.real.sand) and match self {
-    :built(work) => identical(after.works, before.works + [work])
-    :removed(removal) => removal.position < before.works.size
-      and identical(before.works[removal.position], removal.work)
-      and identical(after.works, before.works.without(removal.position))
+    :built(work) => identical(after.real.works, before.real.works + [work])
+    :removed(removal) => removal.position < before.real.works.size
+      and identical(before.real.works[removal.position], removal.work)
+      and identical(after.real.works, before.real.works.without(removal.position))
     :sent(_) => identical(after, before)
   }
 }
@@ -27,13 +27,13 @@ pub spec fn Step.is_done(self, before: Comparison, after: Comparison) -> Bool {
 spec fn Step.is_undone(self, before: Comparison, after: Comparison) -> Bool {
   match self {
     :built(work) => identical(after.real.sand, before.real.sand)
-      and before.works.find(work) is some(position)
-      and identical(after.works, before.works.without(position))
+      and before.real.works.find(work) is some(position)
+      and identical(after.real.works, before.real.works.without(position))
     :removed(removal) => identical(after.real.sand, before.real.sand)
-      and removal.position < after.works.size
-      and identical(after.works[removal.position], removal.work)
-      and identical(after.works.without(removal.position), before.works)
-    :sent(lot) => identical(after.works, before.works)
+      and removal.position < after.real.works.size
+      and identical(after.real.works[removal.position], removal.work)
+      and identical(after.real.works.without(removal.position), before.real.works)
+    :sent(lot) => identical(after.real.works, before.real.works)
       and history.without_lot(before.real, lot) is some(cleared)
       and identical(after.real, cleared)
   }

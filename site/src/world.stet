@@ -207,7 +207,7 @@ pub fn World.step(edit self, seconds: F32, pace: Pace) {
   claim @keeps_ruins(old @buildings)
 
   // Time alone builds nothing, and it only touches the real coast by a truck that was sent.
-  claim identical(@engine.comparison().works, old @engine.comparison().works)
+  claim identical(@engine.comparison().real.works, old @engine.comparison().real.works)
   claim if old @fleet.trucks.is_empty() {
     @engine.comparison().is_touched == old @engine.comparison().is_touched
   }
@@ -248,7 +248,7 @@ fn World.pause(edit self) {
 
 fn World.pass_days(edit self, days: Int) {
   claim @weather.day == old @weather.day + max(days, 0) and @keeps_ruins(old @buildings)
-  claim identical(@engine.comparison().works, old @engine.comparison().works)
+  claim identical(@engine.comparison().real.works, old @engine.comparison().real.works)
   claim @engine.comparison().is_touched == old @engine.comparison().is_touched
   claim @has_had_weather_since(old @weather, old @swells())
   claim if days > 0 { @is_up_to_date() } else { identical(self, old self) }
@@ -267,7 +267,7 @@ fn World.pass_days(edit self, days: Int) {
 
 fn World.drive_trucks(edit self, seconds: F32) {
   claim @weather == old @weather and @swells() == old @swells() and @keeps_ruins(old @buildings)
-  claim identical(@engine.comparison().works, old @engine.comparison().works)
+  claim identical(@engine.comparison().real.works, old @engine.comparison().real.works)
   claim if old @fleet.trucks.is_empty() { identical(@engine, old @engine) }
   claim if old @is_up_to_date() { @is_up_to_date() }
 

@@ -9,7 +9,7 @@ import ./sand { Haul, Sand, Source, allowance }
 import ./towns { Town }
 import ./waves { Cover, Waves }
 import ./weather { Swell }
-import ./works { Work }
+import ./works { Walls, Work }
 
 const sand_past_ends = 20_000 * pile.full
 
@@ -18,16 +18,19 @@ pub const load = 12 * pile.full
 const load_reach = 14
 const quarry_stock = 60 * load
 
-// `deliveries` has each lot that has been tipped and not taken back.
+// `works` has those that stand, and `deliveries` has each lot that has been tipped and not taken
+// back.
 pub type Coast {
   pub readonly sand: Sand,
+  pub readonly works: List<Work> = [],
   pub readonly covers: List<Cover>,
-  pub readonly walls: List<Work> = [],
   pub readonly waves: Waves,
   pub readonly days: Int = 0,
   pub readonly deliveries: Map<Lot, Delivery> = Map(),
 }
   claim @covers.size == cell_count
+  // Every listed work covers its cells, and nothing else covers any.
+  claim works.are_covers_of(@covers, @works)
 
 // Where all that a lot has tipped so far fell.
 pub spec fn Coast.layers_of(self, lot: Lot) -> [Layer] {
@@ -53,7 +56,7 @@ pub fn Coast.new() -> Coast {
 pub fn Coast.pass_day(edit self, swell: Swell) {
   claim @waves.swell == swell and @days == old @days + 1
   claim @sand.supply == old @sand.supply and @sand.quarry == old @sand.quarry
-  claim @covers == old @covers and identical(@walls, old @walls)
+  claim @covers == old @covers and identical(@works, old @works)
   claim identical(@deliveries, old @deliveries)
 
   // The day's waves come over the sand and the works as they stood that morning.
@@ -96,11 +99,28 @@ pub fn Coast.pass_day(edit self, swell: Swell) {
   @days += 1
 }
 
-pub fn Coast.set_works(edit self, standing: [Work]) {
+pub fn Coast.build(edit self, work: Work) {
   claim identical(@deliveries, old @deliveries)
 
-  @covers = works.covers_of(standing)
-  @walls = standing.filter(work => work.kind == :wall)
+  @works.push(work)
+  @covers = works.covers_of(@works)
+}
+
+// A rerun lacks its suspect, so the work may not be there. Then this does nothing.
+pub fn Coast.remove(edit self, work: Work) {
+  claim identical(@deliveries, old @deliveries)
+
+  _ = @works.remove(@works.find(work) else return)
+  @covers = works.covers_of(@works)
+}
+
+// It gets its old position in the list, which decides how crossing works are drawn, and which of
+// two is nearest on a tie. A rerun's list may be too short for that, and then it goes last.
+pub fn Coast.put_back(edit self, work: Work, position: Size) {
+  claim identical(@deliveries, old @deliveries)
+
+  @works.insert(min(position, @works.size), work)
+  @covers = works.covers_of(@works)
 }
 
 // Tips a load of sand from the quarry, which fills the nearest cells that have room and aren't
@@ -121,8 +141,9 @@ pub fn Coast.tip_load(edit self, target: Target, lot: Lot) -> Grains {
 
   // None goes across a wall from the place that was pointed at.
   claim every cell, before in old @sand.cells {
-    @sand.cells[cell] == before
-      or not works.is_wall_between(target.aim, grid.center_of(cell), @walls)
+    @sand.cells[cell] == before or every work in @works {
+      work.kind != :wall or not work.lies_between(target.aim, grid.center_of(cell))
+    }
   }
 
   // Every grain that's tipped is noted against its lot and its cell, and no other grain moves.
@@ -134,12 +155,13 @@ pub fn Coast.tip_load(edit self, target: Target, lot: Lot) -> Grains {
 
   claim every other: Lot { other == lot or @layers_of(other) == old @layers_of(other) }
 
+  walls = Walls(@works)
   var tipped: Grains = 0, layers = List<Layer>()
   for cell in grid.cells_around(target.spot, load_reach) {
     invariant layers.sum(layer => layer.grains) == tipped
     invariant lots.is_layered(@sand, old @sand, lot.color, layers)
 
-    if @covers[cell] == :wall or not target.reaches(cell, @walls) { continue }
+    if @covers[cell] == :wall or not target.reaches(cell, walls) { continue }
     grains = @sand.fill(cell, lot.color, load - tipped)
     if grains > 0 { layers.push(Layer { cell, grains }) }
     tipped += grains
@@ -212,12 +234,13 @@ pub fn tip_and_take_back(edit coast: Coast, lot: Lot, targets: [Target]) {
 fn Coast.sources_of(self, color: Color, delivery: Delivery) -> List<Source> {
   claim every source: Source { @sand.count_at(source, color) == 0 or result.has(source) }
 
+  walls = Walls(@works)
   everywhere = List.filled_by(cell_count, cell => Source.cell(cell)) + [:past_ends]
   prove every cell: Cell { everywhere[cell] == :cell(cell) }
   prove every source: Source { everywhere.has(source) }
   everywhere
     .filter(source => @sand.count_at(source, color) > 0)
-    .sorted_by(source => (@is_walled(source), delivery.remoteness_of(source, @walls)))
+    .sorted_by(source => (@is_walled(source), delivery.remoteness_of(source, walls)))
 }
 
 fn Coast.is_walled(self, source: Source) -> Bool {

@@ -86,14 +86,14 @@ test "a steady storm never sets a cell seesawing, whatever has been built" (
   set_time_limit(10m)
   var coast = Coast()
   work = Work { kind, from: grid.center_of(from), to: grid.center_of(to) }
-  coast.set_works([work])
+  coast.build(work)
   expect coast.worst_seesaw(Swell { slant, energy: sand.storm_energy }, 120) < pile.full / 20
 }
 
 test "a bar that a storm drives along a wall doesn't set the cells seesawing" {
   var coast = Coast()
   wall = Work { kind: :wall, from: vec2(187.5, 79.5), to: vec2(26.5, 5.5) }
-  coast.set_works([wall])
+  coast.build(wall)
   expect coast.worst_seesaw(Swell { slant: -31, energy: sand.storm_energy }, 120) < pile.full / 20
 }
 
@@ -116,7 +116,7 @@ fn Coast.pink_between(self, west: Int, east: Int) -> Int {
 }
 
 fn Coast.wall_off(edit self, x: F32) {
-  @set_works([Work { kind: :wall, from: vec2(x, 48), to: vec2(x, 24) }])
+  @build(Work { kind: :wall, from: vec2(x, 48), to: vec2(x, 24) })
 }
 
 test "a lot that's taken back at once leaves the coast as it was, even among sand of its color" (
@@ -196,7 +196,7 @@ test "a lot is all taken back from its own side of a wall, at any angle and in a
   var coast = Coast(), dice = random.new(seed)
   x = F32([9, 60, 100, 183][dice.below(4)])
   (foot, along) = (vec2(x, geography.shore_at(x)), vec2(F32(dice.between(-8, 8)), -20))
-  coast.set_works([Work { kind: :wall, from: foot - along, to: foot + along }])
+  coast.build(Work { kind: :wall, from: foot - along, to: foot + along })
   slip_side = F32(dice.below(2) * 2 - 1)
   for (lot, side) in [(kept, -slip_side), (slip, slip_side)] {
     for _ in 0..3 {
@@ -216,7 +216,7 @@ test "a lot is all taken back from its own side of a wall, at any angle and in a
 
 test "sand that has drifted round a short wall is taken back last" {
   var coast = Coast()
-  coast.set_works([Work { kind: :wall, from: vec2(63, 48), to: vec2(63, 35) }])
+  coast.build(Work { kind: :wall, from: vec2(63, 48), to: vec2(63, 35) })
   for lot in [kept, slip] { _ = coast.tip_load(Target.at(vec2(60, 36)), lot) }
   coast.pass_days(100)
   behind_wall = cell_at(65, 36)

@@ -16,7 +16,6 @@ import ./works { Work }
 pub type Comparison {
   pub readonly real: Coast,
   pub readonly ghost: Coast,
-  pub readonly works: List<Work> = [],
   pub readonly is_touched: Bool = false,
   pub readonly events: List<Event> = [],
   pub readonly washed: List<Color> = [],
@@ -30,15 +29,10 @@ pub type Comparison {
   claim first_coast() is some(first) and @real.sand.supply == first.sand.supply
   claim @real.sand.supply == @ghost.sand.supply
   claim every cover in @ghost.covers { cover == :open }
-  // The works that are listed are just those that stand on the real coast.
-  claim works.are_covers_of(@real.covers, @works)
-  claim identical(@real.walls, @works.filter(work => work.kind == :wall))
   // So nobody is blamed for the weather: until someone acts, the two don't differ by a grain.
   claim @is_touched or identical(@real, @ghost)
   // Nothing is missing from the record: played again, it makes the real coast, to the grain.
-  claim history.made_by(@events) is some(again)
-    and identical(again.coast, @real)
-    and identical(again.works, @works)
+  claim history.made_by(@events) is some(again) and identical(again, @real)
   claim history.swells_in(@events) == @swells
 
 // The first day's coast, after a day of each of these swells and nothing else.
@@ -58,7 +52,7 @@ pub fn a_day_later(take coast: Coast, swell: Swell) -> Coast? {
 
 // Wherever a listed wall stands, the sand is just as it was on an earlier coast.
 pub spec fn Comparison.keeps_ground_under_walls(self, earlier: Coast) -> Bool {
-  every work in @works {
+  every work in @real.works {
     every cell in 0..grid.cell_count {
       if work.kind == :wall and work.stands_in(cell) {
         @real.sand.cells[cell] == earlier.sand.cells[cell]
@@ -68,7 +62,7 @@ pub spec fn Comparison.keeps_ground_under_walls(self, earlier: Coast) -> Bool {
 }
 
 pub fn Comparison.new() -> Comparison {
-  claim result.swells == [] and result.works.is_empty() and not result.is_touched
+  claim result.swells == [] and result.real.works.is_empty() and not result.is_touched
 
   start = Coast()
   Comparison { real: start, ghost: start }
@@ -77,7 +71,7 @@ pub fn Comparison.new() -> Comparison {
 pub fn Comparison.pass_day(edit self, swell: Swell) {
   claim @ghost.days == old @ghost.days + 1 and @ghost.waves.swell == swell
   claim @swells == old @swells + [swell] and identical(@events, old @events + [:day(swell)])
-  claim identical(@works, old @works) and @is_touched == old @is_touched
+  claim identical(@real.works, old @real.works) and @is_touched == old @is_touched
   claim a_day_later(old @real, swell) is some(later) and identical(@real, later)
   claim @keeps_ground_under_walls(old @real)
 
@@ -91,22 +85,22 @@ pub fn Comparison.pass_day(edit self, swell: Swell) {
 pub fn Comparison.build(edit self, work: Work) {
   claim @swells == old @swells
   claim identical(@ghost, old @ghost) and identical(@real.sand, old @real.sand)
-  claim identical(@works, old @works + [work]) and identical(@events, old @events + [:build(work)])
+  claim identical(@real.works, old @real.works + [work])
+    and identical(@events, old @events + [:build(work)])
 
   @is_touched = true
   @events.push(:build(work))
-  @works.push(work)
-  @real.set_works(@works)
+  @real.build(work)
   prove history.made_by(old @events) is some(before)
     and history.with_work(before, work) is some(after)
-    and identical(after.coast, @real)
+    and identical(after, @real)
 }
 
-// The position in `works` of the nearest one, if it's near enough to be pointed at.
+// The position of the nearest work, if it's near enough to be pointed at.
 pub fn Comparison.work_near(self, place: Vec2) -> Size? {
-  nearest = try @works.min_by(work => work.distance_to(place))
+  nearest = try @real.works.min_by(work => work.distance_to(place))
   if nearest.distance_to(place) > 4 { return none }
-  @works.find(nearest)
+  @real.works.find(nearest)
 }
 
 // Returns none if there's nothing near that place.
@@ -116,17 +110,17 @@ pub fn Comparison.remove_near(edit self, place: Vec2) -> Removal? {
   claim match (old self).work_near(place) {
     some(position) => result is some(removal)
       and removal.position == position
-      and identical(removal.work, (old @works)[position])
-      and identical(@works, (old @works).without(position))
-      and identical(@events, old @events + [:remove((old @works)[position])])
+      and identical(removal.work, (old @real.works)[position])
+      and identical(@real.works, (old @real.works).without(position))
+      and identical(@events, old @events + [:remove((old @real.works)[position])])
     none => result is none and identical(self, old self)
   }
 
   position = try @work_near(place)
 
   // The record names the work and not its position, and that leads back to the same one.
-  prove @works.find(@works[position]) == position
-  work = copy @works[position]
+  prove @real.works.find(@real.works[position]) == position
+  work = copy @real.works[position]
   removal = Removal { work, position, built: history.building_of(work, @events) }
   @remove(work)
   removal
@@ -135,41 +129,37 @@ pub fn Comparison.remove_near(edit self, place: Vec2) -> Removal? {
 pub fn Comparison.remove(edit self, work: Work) {
   claim @swells == old @swells and @is_touched
   claim identical(@ghost, old @ghost) and identical(@real.sand, old @real.sand)
-  claim (old @works).find(work) is some(position)
-    and identical(@works, (old @works).without(position))
+  claim (old @real.works).find(work) is some(position)
+    and identical(@real.works, (old @real.works).without(position))
   claim identical(@events, old @events + [:remove(work)])
 
-  position = @works.find(work) else panic("only a work that stands is removed")
+  if not @real.works.has(work) { panic("only a work that stands is removed") }
   @is_touched = true
   @events.push(:remove(work))
-  _ = @works.remove(position)
-  @real.set_works(@works)
+  @real.remove(work)
 }
 
-// It gets its old position too, which decides how crossing works are drawn, and which of two is
-// nearest on a tie.
 pub fn Comparison.put_back(edit self, removal: Removal) {
-  require removal.position <= @works.size
+  require removal.position <= @real.works.size
   claim @swells == old @swells
   claim identical(@ghost, old @ghost) and identical(@real.sand, old @real.sand)
   claim identical(
-    @works,
-    (old @works)[..removal.position] + [removal.work] + (old @works)[removal.position..],
+    @real.works,
+    (old @real.works)[..removal.position] + [removal.work] + (old @real.works)[removal.position..],
   )
   claim identical(@events, old @events + [:put_back(removal)])
 
   @is_touched = true
   @events.push(:put_back(removal))
-  removal.put_back_among(edit @works)
-  @real.set_works(@works)
+  @real.put_back(removal.work, removal.position)
   prove history.made_by(old @events) is some(before)
     and history.with_work_back(before, removal) is some(after)
-    and identical(after.coast, @real)
+    and identical(after, @real)
 }
 
 pub fn Comparison.tip_load(edit self, target: Target, lot: Lot) -> Grains {
   claim @swells == old @swells
-  claim identical(@ghost, old @ghost) and identical(@works, old @works)
+  claim identical(@ghost, old @ghost) and identical(@real.works, old @real.works)
   claim @keeps_ground_under_walls(old @real)
   claim identical(@events, old @events + [:tip(target, lot)])
 
@@ -180,7 +170,7 @@ pub fn Comparison.tip_load(edit self, target: Target, lot: Lot) -> Grains {
 
 pub fn Comparison.take_back(edit self, lot: Lot) {
   claim @swells == old @swells and @is_touched
-  claim identical(@ghost, old @ghost) and identical(@works, old @works)
+  claim identical(@ghost, old @ghost) and identical(@real.works, old @real.works)
   claim identical(@events, old @events + [:take_back(lot)])
 
   @is_touched = true

@@ -1,6 +1,5 @@
 import shading { vec2 }
 import ./grid { Cell, cell_at }
-import ./history { Replay }
 
 const border_wall = Work { kind: :wall, from: vec2(42, 48), to: vec2(42, 24) }
 
@@ -95,7 +94,7 @@ test "removing takes the nearer of two works, and none that's more than four cel
   coasts.build(other)
   expect coasts.remove_near(vec2(51.1, 30)) is none
   (x, left) = each((44.4, other), (44.6, border_wall), (50.9, border_wall))
-  expect coasts.remove_near(vec2(F32(x), 30)) is not none and coasts.works == [left]
+  expect coasts.remove_near(vec2(F32(x), 30)) is not none and coasts.real.works == [left]
 }
 
 test "a work that's put back has its old cells and its old place in the list" {
@@ -106,7 +105,7 @@ test "a work that's put back has its old cells and its old place in the list" {
   removal = coasts.remove_near(vec2(42, 40)) else panic("there's a wall")
   expect coasts.real != before.real
   coasts.put_back(removal)
-  expect coasts.real == before.real and coasts.works == before.works
+  expect coasts.real == before.real
 }
 
 test "a wall that's put back is its old self, though a twin has come and gone since" {
@@ -172,8 +171,8 @@ test "the record of a coast makes it again, with each day's deeds in their order
   coasts.build(Work { kind: :barrier, from: vec2(35, 28), to: vec2(50, 28) })
   coasts.pass_days(3, -20)
 
-  var again = Replay()
-  for event in coasts.events { again.play(event) }
+  var again = Coast()
+  for event in coasts.events { history.play(edit again, event) }
   expect coasts.events.size == 10
-  expect again.coast == coasts.real and again.works == coasts.works
+  expect again == coasts.real
 }

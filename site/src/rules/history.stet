@@ -20,11 +20,6 @@ pub type Event =
 // the record has its building.
 pub data Removal { work: Work, position: Size, built: Size }
 
-// A rerun lacks its suspect, so its list may be shorter than the real one was.
-pub fn Removal.put_back_among(self, edit standing: List<Work>) {
-  standing.insert(min(@position, standing.size), @work)
-}
-
 pub fn Event.puts_back(self, built: Size) -> Bool {
   self is :put_back(removal) and removal.built == built
 }
@@ -58,71 +53,51 @@ pub proof fn putting_back_has_no_swells(events: [Event], built: Size) {
   if events.size > 0 { putting_back_has_no_swells(events[..events.size - 1], built) }
 }
 
-// The coast that some events have made, and the works that they've left standing on it.
-pub data Replay { coast: Coast, works: List<Work> = [] }
-
-pub fn Replay.new() -> Replay { Replay { coast: Coast() } }
-
 // Removing a work that isn't there does nothing, and nor does taking back a lot that never came.
-pub fn Replay.play(edit self, event: Event) {
-  claim (old self).after(event) is some(later) and identical(self, later)
+pub fn play(edit coast: Coast, event: Event) {
+  claim after(old coast, event) is some(later) and identical(coast, later)
 
   match event {
-    :day(swell) => @coast.pass_day(swell)
-    :build(work) => @build(work)
-    :remove(work) => @remove(work)
-    :put_back(removal) => @put_back(removal)
-    :tip(target, lot) => _ = @coast.tip_load(target, lot)
-    :take_back(lot) => @coast.take_back(lot)
+    :day(swell) => coast.pass_day(swell)
+    :build(work) => coast.build(work)
+    :remove(work) => coast.remove(work)
+    :put_back(removal) => coast.put_back(removal.work, removal.position)
+    :tip(target, lot) => _ = coast.tip_load(target, lot)
+    :take_back(lot) => coast.take_back(lot)
   }
 }
 
-fn Replay.build(edit self, work: Work) {
-  @works.push(work)
-  @coast.set_works(@works)
-}
-
-fn Replay.remove(edit self, work: Work) {
-  _ = @works.remove(@works.find(work) else return)
-  @coast.set_works(@works)
-}
-
-fn Replay.put_back(edit self, removal: Removal) {
-  removal.put_back_among(edit @works)
-  @coast.set_works(@works)
-}
-
 // The first day's coast, after each of these events and nothing else.
-pub spec fn made_by(events: [Event]) -> Replay? {
-  event = events.last() else return Replay { coast: try comparison.first_coast() }
-  (try made_by(events[..events.size - 1])).after(event)
+pub spec fn made_by(events: [Event]) -> Coast? {
+  event = events.last() else return comparison.first_coast()
+  after(try made_by(events[..events.size - 1]), event)
 }
 
-pub spec fn Replay.after(self, event: Event) -> Replay? {
+pub spec fn after(coast: Coast, event: Event) -> Coast? {
   match event {
-    :day(swell) => Replay { coast: try comparison.a_day_later(@coast, swell), works: @works }
-    :build(work) => with_work(self, work)
-    :remove(work) => without_work(self, work)
-    :put_back(removal) => with_work_back(self, removal)
-    :tip(target, lot) => Replay { coast: try with_load(@coast, target, lot), works: @works }
-    :take_back(lot) => Replay { coast: try without_lot(@coast, lot), works: @works }
+    :day(swell) => comparison.a_day_later(coast, swell)
+    :build(work) => with_work(coast, work)
+    :remove(work) => without_work(coast, work)
+    :put_back(removal) => with_work_back(coast, removal)
+    :tip(target, lot) => with_load(coast, target, lot)
+    :take_back(lot) => without_lot(coast, lot)
   }
 }
 
 // Only claims call these. To a proof they're none if the call wouldn't return.
-pub fn with_work(take replay: Replay, work: Work) -> Replay? {
-  replay.build(work)
-  replay
+pub fn with_work(take coast: Coast, work: Work) -> Coast? {
+  coast.build(work)
+  coast
 }
 
-pub fn without_work(take replay: Replay, work: Work) -> Replay? {
-  replay.remove(work)
-  replay
+pub fn without_work(take coast: Coast, work: Work) -> Coast? {
+  coast.remove(work)
+  coast
 }
 
-pub fn with_work_back(take replay: Replay, removal: Removal) -> Replay? {
-  replay.put_back(removal)
-  replay
+pub fn with_work_back(take coast: Coast, removal: Removal) -> Coast? {
+  coast.put_back(removal.work, removal.position)
+  coast
 }
 
 pub fn with_load(take coast: Coast, target: Target, lot: Lot) -> Coast? {

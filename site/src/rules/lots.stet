@@ -3,7 +3,7 @@ import shading { Vec2, vec2 }
 import ./grid { Cell, cell_count }
 import ./pile { Color, Grains }
 import ./sand { Sand, Source }
-import ./works { Work }
+import ./works { Walls }
 
 pub data Lot { color: Color, number: Int = 0 }
 
@@ -13,9 +13,9 @@ pub data Target { spot: Vec2, aim: Vec2 }
 pub fn Target.at(place: Vec2) -> Target { Target { spot: place, aim: place } }
 
 // Whether the load may spread to a cell, which it mustn't across a wall from either place.
-pub fn Target.reaches(self, cell: Cell, walls: [Work]) -> Bool {
-  not works.is_wall_between(@spot, grid.center_of(cell), walls)
-    and not works.is_wall_between(@aim, grid.center_of(cell), walls)
+pub fn Target.reaches(self, cell: Cell, walls: Walls) -> Bool {
+  not walls.lie_between(@spot, grid.center_of(cell))
+    and not walls.lie_between(@aim, grid.center_of(cell))
 }
 
 // The grains that a load added to a cell.
@@ -28,7 +28,7 @@ pub fn Delivery.grains(self) -> Grains { @layers.sum(layer => layer.grains) }
 
 // Whether a source is across a wall from all the spots, and how far it is from the nearest that it
 // isn't parted from, if there's one. The lower this is, the likelier that its sand is this lot's.
-pub fn Delivery.remoteness_of(self, source: Source, walls: [Work]) -> (Bool, F32) {
+pub fn Delivery.remoteness_of(self, source: Source, walls: Walls) -> (Bool, F32) {
   ways = @spots.map(spot => match source {
     :cell(cell) => way_between(spot, grid.center_of(cell), walls)
     :past_ends => min(
@@ -40,8 +40,8 @@ pub fn Delivery.remoteness_of(self, source: Source, walls: [Work]) -> (Bool, F32
   ways.min() else panic("a delivery begins with a load")
 }
 
-fn way_between(spot: Vec2, place: Vec2, walls: [Work]) -> (Bool, F32) {
-  (works.is_wall_between(spot, place, walls), (place - spot).length())
+fn way_between(spot: Vec2, place: Vec2, walls: Walls) -> (Bool, F32) {
+  (walls.lie_between(spot, place), (place - spot).length())
 }
 
 pub spec fn grains_in(cell: Int, layers: [Layer]) -> Int {

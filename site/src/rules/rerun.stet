@@ -2,7 +2,7 @@
 import ./coast { Coast }
 import ./comparison { Comparison }
 import ./grid { Cell }
-import ./history { Event, Replay }
+import ./history { Event }
 import ./suspects { Charge }
 import ./towns { Town }
 
@@ -15,7 +15,7 @@ pub data Dossier { events: List<Event>, ghost_land: List<List<F32>>, homes: List
 // The real coast is what its events make, and it has the ghost's weather and the ghost's land.
 pub spec fn Dossier.is_true_to(self, coasts: Comparison) -> Bool {
   history.made_by(@events) is some(made)
-    and identical(made.coast, coasts.real)
+    and identical(made, coasts.real)
     and history.swells_in(@events) == coasts.swells
     and identical(@ghost_land, Town.all.map(town => coasts.ghost.land_along(town)))
 }
@@ -26,13 +26,13 @@ pub data Finding { gains: List<F32>, homes_lost: List<Int>, heights: List<F32> }
 pub type Rerun {
   pub readonly events: List<Event>,
   pub readonly done: Size = 0,
-  pub readonly replay: Replay,
+  pub readonly coast: Coast,
   pub readonly homes: List<Home>,
   pub readonly ghost_land: List<List<F32>>,
 }
   claim @done <= @events.size
   // However the work is split up, it's the very coast that the events so far would have made.
-  claim history.made_by(@events[..@done]) is some(made) and identical(@replay, made)
+  claim history.made_by(@events[..@done]) is some(made) and identical(@coast, made)
 
 pub fn Rerun.new(take dossier: Dossier, without: Charge) -> Rerun {
   claim identical(result.events, without.left_out_of((old dossier).events)) and result.done == 0
@@ -40,7 +40,7 @@ pub fn Rerun.new(take dossier: Dossier, without: Charge) -> Rerun {
     and identical(result.ghost_land, (old dossier).ghost_land)
 
   Dossier { events, ghost_land, homes } = take dossier
-  Rerun { events: without.left_out_of(events), replay: Replay(), homes, ghost_land }
+  Rerun { events: without.left_out_of(events), coast: Coast(), homes, ghost_land }
 }
 
 // Plays up to this many more events, and returns the share of them all that has been played.
@@ -60,29 +60,29 @@ fn Rerun.play_next(edit self) {
   claim @homes.size == (old @homes).size and every k, before in old @homes {
     @homes[k] == Home {
       ..before,
-      has_fallen: before.has_fallen or not @replay.coast.sand.cells[before.doorstep].is_dry(),
+      has_fallen: before.has_fallen or not @coast.sand.cells[before.doorstep].is_dry(),
     }
   }
 
-  @replay.play(@events[@done])
+  history.play(edit @coast, @events[@done])
   @done += 1
   for edit home in @homes {
-    if not @replay.coast.sand.cells[home.doorstep].is_dry() { home.has_fallen = true }
+    if not @coast.sand.cells[home.doorstep].is_dry() { home.has_fallen = true }
   }
 }
 
 // There's none until every event has been played.
 pub fn Rerun.finding(self) -> Finding? {
   claim match result {
-    some(found) => history.made_by(@events) is some(made) and @has_found(found, made.coast)
+    some(found) => history.made_by(@events) is some(made) and @has_found(found, made)
     none => @done < @events.size
   }
 
   if @done < @events.size { return none }
   Finding {
-    gains: Town.all.map(town => @replay.coast.gain_over(@ghost_land[Int(town)], town)),
+    gains: Town.all.map(town => @coast.gain_over(@ghost_land[Int(town)], town)),
     homes_lost: Town.all.map(town => @homes.count(home => home.town == town and home.has_fallen)),
-    heights: @replay.coast.sand.cells.map(pile => pile.height()),
+    heights: @coast.sand.cells.map(pile => pile.height()),
   }
 }
 

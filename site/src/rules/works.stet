@@ -17,10 +17,10 @@ pub fn Work.distance_to(self, place: Vec2) -> F32 { grid.distance_to_line(place,
 
 pub fn Work.stands_in(self, cell: Cell) -> Bool { @distance_to(grid.center_of(cell)) < half_width }
 
-// Whether it's a wall, and the straight line between two places meets it. A place on the wall
-// itself is on both its sides.
-pub fn Work.parts(self, first: Vec2, second: Vec2) -> Bool {
-  if @kind != :wall or min(@distance_to(first), @distance_to(second)) < half_width { return false }
+// Whether the straight line between two places meets it. A place on the work itself is on both its
+// sides.
+pub fn Work.lies_between(self, first: Vec2, second: Vec2) -> Bool {
+  if min(@distance_to(first), @distance_to(second)) < half_width { return false }
   is_crossed = lie_astride(first, second, @from, @to) and lie_astride(@from, @to, first, second)
   is_crossed or [@from, @to].any(end => grid.distance_to_line(end, first, second) < half_width)
 }
@@ -31,15 +31,25 @@ fn lie_astride(first: Vec2, second: Vec2, from: Vec2, to: Vec2) -> Bool {
   (first - from).dot(across) * (second - from).dot(across) < 0
 }
 
-pub fn is_wall_between(first: Vec2, second: Vec2, works: [Work]) -> Bool {
-  works.any(work => work.parts(first, second))
-}
-
 // Whether it would only be laid on top of another of its kind. There's some slack, since the hand
 // and the shore both move a little between two clicks.
 pub fn Work.repeats(self, other: Work) -> Bool {
   @kind == other.kind and max(other.distance_to(@from), other.distance_to(@to)) < half_width * 1.5
 }
+
+// The walls among some works, since only a wall keeps sand to one side. They're picked out once for
+// a job that asks about many places, and aren't kept.
+pub type Walls { list: List<Work> }
+
+pub fn Walls.new(works: [Work]) -> Walls {
+  Walls { list: works.filter(work => work.kind == :wall) }
+}
+
+pub fn Walls.lie_between(self, first: Vec2, second: Vec2) -> Bool {
+  @list.any(wall => wall.lies_between(first, second))
+}
+
+pub fn Walls.stand_in(self, cell: Cell) -> Bool { @list.any(wall => wall.stands_in(cell)) }
 
 // Every work covers its cells, and nothing else covers any. Where a wall and a barrier cross, it's
 // the wall.

@@ -49,7 +49,7 @@ test "no load is tipped through a wall, at any angle" (end: Spot, east: Offset, 
   (from, to) = (middle - along, middle + along)
   place = middle + vec2(F32(east), F32(south)) / 10
   var shore = Coast()
-  shore.set_works([Work { kind: :wall, from, to }])
+  shore.build(Work { kind: :wall, from, to })
   for _ in 0..6 {
     expect shore.tip_load(Target.at(place), Lot { color: :pink }) == coast.load
   }
