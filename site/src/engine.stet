@@ -6,6 +6,7 @@ import ./rules/comparison { Comparison }
 import ./rules/grid
 import ./rules/history { Removal }
 import ./rules/lots { Lot, Target }
+import ./rules/margins
 import ./rules/pile { Color, Pile }
 import ./rules/rerun { Dossier, Finding, Home, Rerun }
 import ./rules/sand { Tally, storm_energy }
@@ -23,7 +24,7 @@ pub unique type Engine { coasts: Comparison }
 pub spec fn Engine.comparison(self) -> Comparison { @coasts }
 
 // The first six lists have a number from 0 to about 1 for every cell, and `margin_energy` has the
-// waves past the map's ends. `gains` has a number for each town, in meters.
+// waves past the map's ends, where `margins.index_of` says. `gains` has each town's, in meters.
 pub data Snapshot {
   heights: List<F32>,
   ghost_heights: List<F32>,
@@ -96,33 +97,27 @@ export fn Engine.snapshot(self, swell: Swell? = none) -> Snapshot {
   claim identical(result.gains, Town.all.map(town => @coasts.gain_of(town)))
   claim result.tally == @coasts.real.sand.tally() and result.quarry == @coasts.real.sand.quarry
 
-  cells = @coasts.real.sand.cells
-  (energy, margin_energy) = match swell {
-    some(given) => strengths_of(Waves(given, cells, @coasts.real.covers), cells)
-    none => strengths_of(@coasts.real.waves, cells)
+  match swell {
+    some(given) => @snapshot_with(Waves(given, @coasts.real.sand.cells, @coasts.real.covers))
+    none => @snapshot_with(@coasts.real.waves)
   }
+}
 
+fn Engine.snapshot_with(self, waves: Waves) -> Snapshot {
+  cells = @coasts.real.sand.cells
   Snapshot {
     heights: cells.map(pile => pile.height()),
     ghost_heights: @coasts.ghost.sand.cells.map(pile => pile.height()),
-    energy,
+    energy: waves.energy.map(energy => F32(energy) / storm_energy),
     pink: shares_of(:pink, cells),
     violet: shares_of(:violet, cells),
     orange: shares_of(:orange, cells),
-    margin_energy,
+    margin_energy: margins.energy_of(waves, cells).map(energy => F32(energy) / storm_energy),
     works: @coasts.real.works,
     gains: Town.all.map(town => @coasts.gain_of(town)),
     tally: @coasts.real.sand.tally(),
     quarry: @coasts.real.sand.quarry,
   }
-}
-
-// On the map, and in its margins.
-fn strengths_of(waves: Waves, cells: [Pile]) -> (List<F32>, List<F32>) {
-  (
-    waves.energy.map(energy => F32(energy) / storm_energy),
-    waves.in_margins(cells).map(energy => F32(energy) / storm_energy),
-  )
 }
 
 // A few grains on a bare seabed don't color it, so a pile counts as having some least size.

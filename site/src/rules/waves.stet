@@ -20,13 +20,14 @@ pub table Cover | lets_through: Percent {
 // The outer two reach in behind an obstacle, and that's what sweeps sand into its shadow.
 const spread_degrees = 28
 
-// The picture follows the waves for this many cells past each end of the map.
-pub const margin = 32
-
 // `sideways` is the share of a cell's waves that come from the side, and not from seaward.
-data Train { heading: Vec2, sideways: Percent, open_sea: Energy, energy: List<Energy> }
+internal data Train { heading: Vec2, sideways: Percent, open_sea: Energy, energy: List<Energy> }
 
-pub type Waves { pub readonly swell: Swell, pub readonly energy: List<Energy>, trains: List<Train> }
+pub type Waves {
+  pub readonly swell: Swell,
+  pub readonly energy: List<Energy>,
+  internal readonly trains: List<Train>,
+}
   claim @energy.size == cell_count
 
 // No cell has more of the open sea's waves than its cover lets through.
@@ -63,46 +64,13 @@ pub fn Waves.heading(self, cell: Cell) -> Vec2 {
   sum / F32(max(@energy[cell], 1))
 }
 
-// The waves in the margins, which are only for show. Each row has the western margin's cells and
-// then the eastern's, from west to east.
-pub fn Waves.in_margins(self, cells: [Pile]) -> List<Int> {
-  var energy = List.filled(rows * 2 * margin, 0)
-  for train in @trains {
-    for end in [0, columns - 1] { train.roll_past(end, cells, edit energy) }
-  }
-
-  energy
-}
-
-// Where a train leaves the map, it takes its shadows with it. They fade out in the outer half of
-// the margin, since the picture repeats its last cell from there on.
-fn Train.roll_past(self, end: Int, cells: [Pile], edit energy: List<Int>) {
-  sideways = if (@heading.x > 0) == (end > 0) { @sideways } else { 0 }
-  var from_seaward: List<Energy> = List.filled(margin, @open_sea)
-  var unsheltered = @open_sea
-  for row in 0..rows {
-    passing = passing_over(cells[row * columns + end].total())
-    var from_side = reduce(@energy[row * columns + end], passing)
-    for step in 0..margin {
-      arriving = blend(from_seaward[step], from_side, sideways)
-      fading = max(200 * (step + 1) / margin - 100, 0)
-      column = if end > 0 { margin + step } else { margin - 1 - step }
-      energy[row * 2 * margin + column] += blend(arriving, unsheltered, fading)
-      from_side = reduce(arriving, passing)
-      from_seaward[step] = from_side
-    }
-
-    unsheltered = reduce(unsheltered, passing)
-  }
-}
-
 pub fn heading_of(slant_degrees: F32) -> Vec2 {
   angle = slant_degrees * F32(pi) / 180
   vec2(angle.sin(), angle.cos())
 }
 
 // Waves die away as they run up a beach.
-fn passing_over(sand: Grains) -> Percent { 100 - ((sand - sea_level) / 6000).clamp(0, 70) }
+internal fn passing_over(sand: Grains) -> Percent { 100 - ((sand - sea_level) / 6000).clamp(0, 70) }
 
 // Each cell takes its waves from two neighbors: the one to seaward, and the one on the side that
 // the train comes from. Mixing the two softens a shadow's edges, much as diffraction does.
@@ -136,13 +104,13 @@ fn roll_in(slant_degrees: Int, open_sea: Energy, passing: [Percent], covers: [Co
   Train { heading, sideways, open_sea, energy }
 }
 
-fn blend(first: Energy, second: Energy, share_of_second: Percent) -> Energy {
+internal fn blend(first: Energy, second: Energy, share_of_second: Percent) -> Energy {
   claim result <= max(first, second)
 
   (first * (100 - share_of_second) + second * share_of_second + 50) / 100
 }
 
-fn reduce(energy: Energy, share: Percent) -> Energy {
+internal fn reduce(energy: Energy, share: Percent) -> Energy {
   claim result <= energy and result * 100 <= energy * share
 
   energy * share / 100

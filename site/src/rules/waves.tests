@@ -3,7 +3,7 @@ import ../world { World, cards, drag, pass_days }
 import ./grid { cell_at }
 import ./weather { Slant }
 
-fn open_water() -> List<Pile> { List.filled(cell_count, Pile {}) }
+pub fn open_water() -> List<Pile> { List.filled(cell_count, Pile {}) }
 
 // Covers part of row 20.
 fn row_of(cover: Cover, from: Int, to: Int) -> List<Cover> {
@@ -60,9 +60,9 @@ test "a bank of sand shelters the water behind it, unless it's under water" {
 
 // ## Works at the map's ends
 
-type Length = Int where 1 <= it <= 30
+pub type Length = Int where 1 <= it <= 30
 
-fn block_of(cover: Cover, west: Int, width: Length, depth: Length) -> List<Cover> {
+pub fn block_of(cover: Cover, west: Int, width: Length, depth: Length) -> List<Cover> {
   var covers = List.filled(cell_count, Cover.open)
   for row in 10..10 + depth {
     for column in west..west + width { covers[cell_at(column, row)] = cover }
@@ -87,29 +87,6 @@ test "a work at either end of the map casts just the shadow that it would in the
           == middle.energy[cell_at(column - west + 80, row)]
       }
     }
-  }
-}
-
-test "past an end, a work's shadow goes on as it would in the middle, and then fades out" (
-  swell: Swell,
-  cover: Cover,
-  width: Length,
-  depth: Length,
-) {
-  set_time_limit(5m)
-  middle = Waves(swell, open_water(), block_of(cover, 80, width, depth))
-  [western, eastern] = [0, columns - width].map(
-    west => Waves(swell, open_water(), block_of(cover, west, width, depth)).in_margins(open_water())
-  ) else panic("there are two ends")
-  for row in 0..rows {
-    at_map = (row * 2 + 1) * margin
-    for step in 0..margin / 2 {
-      expect western[at_map - 1 - step] == middle.energy[cell_at(79 - step, row)]
-      expect eastern[at_map + step] == middle.energy[cell_at(80 + width + step, row)]
-    }
-
-    expect western[at_map - margin] == middle.energy[0]
-    expect eastern[at_map + margin - 1] == middle.energy[0]
   }
 }
 

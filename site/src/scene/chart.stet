@@ -2,7 +2,7 @@
 import graphics { Texture }
 import shading { Rgba, Vec2, Vec3, floor, rgba, vec2 }
 import ../rules/grid { rows }
-import ../rules/waves { margin }
+import ../rules/margins { margin }
 import ./survey { Survey }
 
 pub type Chart { water: Texture, ground: Texture, dyes: Texture }

@@ -5,7 +5,7 @@ import graphics { Grid }
 import shading { Vec2, Vec3, abs, mix, saturate, smoothstep, sqrt, vec3 }
 import ../engine { Snapshot, waterline }
 import ../rules/grid { columns, rows }
-import ../rules/waves { margin }
+import ../rules/margins { margin }
 
 // It goes past both ends of the map, so that crests can curl round a work that touches one.
 pub const width = columns + 2 * margin
@@ -49,14 +49,15 @@ pub fn Survey.sound(edit self, snapshot: Snapshot) {
   (violet, orange) = (Buffer.of(snapshot.violet), Buffer.of(snapshot.orange))
   margin_energy = Buffer.of(snapshot.margin_energy)
   @soundings.update((x, y, edit sounding) => {
-    cell = grid.cell_at(x - margin, y)
+    column = x - margin
+    cell = grid.cell_at(column, y)
     sounding = Sounding {
       height: heights.items()[cell],
       ghost_height: ghost_heights.items()[cell],
-      energy: if margin <= x < margin + columns {
+      energy: if 0 <= column < columns {
         energy.items()[cell]
       } else {
-        margin_energy.items()[y * 2 * margin + (if x < margin { x } else { x - columns })]
+        margin_energy.items()[margins.index_of(column, y)]
       },
       dyes: vec3(pink.items()[cell], violet.items()[cell], orange.items()[cell]),
     }
