@@ -1,4 +1,4 @@
-// Undo, which takes back the latest click or drag. rules/lots.stet digs up its sand.
+// Undo, which takes back the latest click or drag. rules/digging.stet digs up its sand.
 import ./engine { Engine }
 import ./rules/comparison { Comparison }
 import ./rules/history { Removal }

@@ -1,4 +1,4 @@
-// The order in which sand is dug up is tested in rules/coast.tests.
+// The order in which sand is dug up is tested in rules/digging.tests.
 import shading { Vec2, vec2 }
 import ./engine { Snapshot }
 import ./inquiry { ask, lines_of }

@@ -1,11 +1,12 @@
 // One coast: its sand, what has been built on it, and the waves that it had today.
 import shading
+import ./digging
 import ./drift
 import ./geography
 import ./grid { Cell, Side, cell_count }
 import ./lots { Delivery, Layer, Lot, Target }
 import ./pile { Color, Grains, Pile }
-import ./sand { Haul, Sand, Source, allowance }
+import ./sand { Haul, Sand, allowance }
 import ./towns { Town }
 import ./waves { Cover, Waves }
 import ./weather { Swell }
@@ -175,8 +176,7 @@ pub fn Coast.tip_load(edit self, target: Target, lot: Lot) -> Grains {
   tipped
 }
 
-// Takes all that a lot's trucks have tipped back to the quarry. Grains of one color can't be told
-// apart, so any that the waves have moved are made up from the nearest that there are.
+// Takes as much as a lot's trucks have tipped back to the quarry. digging.stet says from where.
 pub fn Coast.take_back(edit self, lot: Lot) {
   spec layers = old @layers_of(lot)
   claim @sand.supply == old @sand.supply and @covers == old @covers
@@ -205,10 +205,7 @@ pub fn Coast.take_back(edit self, lot: Lot) {
   }
 
   delivery = @deliveries.swap_remove(lot) else return
-  moved = delivery.grains() - lots.lift(edit @sand, lot.color, delivery.layers)
-  if moved > 0 {
-    lots.gather(edit @sand, lot.color, moved, @sources_of(lot.color, delivery))
-  }
+  digging.dig_up(edit @sand, lot.color, delivery, @covers, Walls(@works))
 }
 
 // Only the prover needs this. However many loads a new lot tips, and wherever, taking it back
@@ -226,25 +223,6 @@ pub fn tip_and_take_back(edit coast: Coast, lot: Lot, targets: [Target]) {
   }
 
   coast.take_back(lot)
-}
-
-// Everywhere that has sand of a color, with the nearest to a delivery first, and all that's on its
-// side of the walls before any that's across one. The ground under walls comes last, since what
-// lies there was usually buried before that delivery was made.
-fn Coast.sources_of(self, color: Color, delivery: Delivery) -> List<Source> {
-  claim every source: Source { @sand.count_at(source, color) == 0 or result.has(source) }
-
-  walls = Walls(@works)
-  everywhere = List.filled_by(cell_count, cell => Source.cell(cell)) + [:past_ends]
-  prove every cell: Cell { everywhere[cell] == :cell(cell) }
-  prove every source: Source { everywhere.has(source) }
-  everywhere
-    .filter(source => @sand.count_at(source, color) > 0)
-    .sorted_by(source => (@is_walled(source), delivery.remoteness_of(source, walls)))
-}
-
-fn Coast.is_walled(self, source: Source) -> Bool {
-  source is :cell(cell) and @covers[cell] == :wall
 }
 
 // How many cells' depth of land a column has. It counts a share of each cell at the water's edge,
