@@ -31,8 +31,7 @@ test culprit_of {
 
 test "rows fill in any order, and the leftover and the answers wait for them all" {
   today = Town.all.map(town => TownReport { town, gain: -3, homes_lost: 1 })
-  var asked =
-    Inquiry(today, ["A", "B"].map(name => Suspect { name, charge: :built(0), places: [] }))
+  var asked = Inquiry(today, ["A", "B"].map(name => Suspect { name, charge: :built(0), marks: [] }))
   asked.record(1, Finding { gains: [1.6, -0.4, -3.4, -9], homes_lost: [0, 1, 3, 1], heights: [] })
   expect asked.entry(0, :upton) is none and asked.cards_without(0) is none
   expect asked.cards_without(1)?.map(card => (card.gain, card.homes_lost, card.homes_lost_anyway))

@@ -1,5 +1,5 @@
 import ./rules/grid { Cell }
-import ./rules/lots { Lot, Target }
+import ./rules/lots { Lot, target_at }
 import ./world { World, click, drag }
 
 // ## What a gesture would build
@@ -33,7 +33,7 @@ test "a click on any shore or in any clear water builds there, whatever lies far
 ) {
   set_time_limit(10m)
   var started = engine.start()
-  _ = started.tip_load(Target.at(grid.center_of(island)), Lot { color: :pink })
+  _ = started.tip_load(target_at(grid.center_of(island)), Lot { color: :pink })
   snapshot = started.snapshot()
   for cell in grid.cell_at(0, 3)..grid.cell_count {
     place = grid.center_of(cell)

@@ -301,7 +301,7 @@ test "after 181 days each press passes over a drag of sand, and a work can still
   expect world.snapshot.works.map(work => work.kind) == [:wall] and not world.can_undo()
   expect world.suspects().last() is some(pink)
     and pink.name == "Pink sand"
-    and pink.places.size == 12
+    and pink.marks.size == 12
 }
 
 // The drag runs along the spit, so that each truck has farther to go than the last.

@@ -2,7 +2,7 @@
 import shading { vec2 }
 import ./rules/coast { Coast }
 import ./rules/grid { Cell }
-import ./rules/lots { Lot, Target }
+import ./rules/lots { Lot, target_at }
 import ./rules/pile { Color, Pile }
 import ./rules/towns { Town }
 import ./tools { Tool }
@@ -72,7 +72,7 @@ pub fn pass_days(edit world: World, days: Int) { world.pass_days(days) }
 pub fn tip_at_once(edit world: World, color: Color, place: Vec2) -> Int {
   lot = Lot { color, number: -1 - world.snapshot_count }  // No truck's lot has a negative number.
   before = world.snapshot.quarry.count(color)
-  _ = world.engine.tip_load(Target.at(place), lot)
+  _ = world.engine.tip_load(target_at(place), lot)
   world.steps.push(:sent(lot))
   world.take_snapshot()
   before - world.snapshot.quarry.count(color)

@@ -1,5 +1,6 @@
 import shading { vec2 }
 import ./grid { Cell, cell_at }
+import ./lots { target_at }
 
 const border_wall = Work { kind: :wall, from: vec2(42, 48), to: vec2(42, 24) }
 
@@ -34,7 +35,7 @@ test "a bar grows out toward a barrier, even when the swell comes straight in" {
 test "colored sand travels the way that the waves slant" {
   side = each(-1, 1)
   var coasts = Comparison()
-  expect coasts.tip_load(Target.at(vec2(60, 35)), Lot { color: :pink }) == coast.load
+  expect coasts.tip_load(target_at(vec2(60, 35)), Lot { color: :pink }) == coast.load
   coasts.pass_days(200, 32 * side)
   expect (mean_column(coasts.real, :pink) - 60) * side >= 2
   expect coasts.gain_of(:middlewick) > 2
@@ -42,7 +43,7 @@ test "colored sand travels the way that the waves slant" {
 
 test "a gain is the new land, spread over the length of the town's shore" {
   var coasts = Comparison()
-  _ = coasts.tip_load(Target.at(vec2(100, 10)), Lot { color: :pink })
+  _ = coasts.tip_load(target_at(vec2(100, 10)), Lot { color: :pink })
 
   // That's an island of 1,200 square meters, off 420 meters of shore.
   expect (coasts.gain_of(:netherby) - 1200.0 / 420.0).abs() < 0.01
@@ -59,7 +60,7 @@ test "every column of the map counts toward one town's gain" {
     (192, [0, 0, 0, 1200]),
   )
   var coasts = Comparison()
-  _ = coasts.tip_load(Target.at(vec2(F32(x), 10)), Lot { color: :pink })
+  _ = coasts.tip_load(target_at(vec2(F32(x), 10)), Lot { color: :pink })
   for k, shore_meters in [420, 420, 420, 660] {
     expect (coasts.gain_of(Town.all[k]) * F32(shore_meters) - F32(areas[k])).abs() < 1
   }
@@ -67,13 +68,13 @@ test "every column of the map counts toward one town's gain" {
 
 test "sand can't be tipped on high ground, or once the quarry is empty" {
   var coasts = Comparison()
-  expect coasts.tip_load(Target.at(vec2(60, 75)), Lot { color: :pink }) == 0
+  expect coasts.tip_load(target_at(vec2(60, 75)), Lot { color: :pink }) == 0
   for k in 0..60 {
-    expect coasts.tip_load(Target.at(vec2(F32(k) * 3 + 5, 10)), Lot { color: :pink }) == coast.load
+    expect coasts.tip_load(target_at(vec2(F32(k) * 3 + 5, 10)), Lot { color: :pink }) == coast.load
   }
 
-  expect coasts.tip_load(Target.at(vec2(60, 25)), Lot { color: :pink }) == 0
-  expect coasts.tip_load(Target.at(vec2(60, 25)), Lot { color: :violet }) == coast.load
+  expect coasts.tip_load(target_at(vec2(60, 25)), Lot { color: :pink }) == 0
+  expect coasts.tip_load(target_at(vec2(60, 25)), Lot { color: :violet }) == coast.load
 }
 
 test "removing takes away the nearest work, and leaves one that crossed it" {
@@ -125,7 +126,7 @@ test "a wall that's put back is its old self, though a twin has come and gone si
 test "no sand gets through a slanting wall" {
   var coasts = Comparison()
   coasts.build(Work { kind: :wall, from: vec2(50, 50), to: vec2(80, 20) })
-  _ = coasts.tip_load(Target.at(vec2(56, 34)), Lot { color: :pink })
+  _ = coasts.tip_load(target_at(vec2(56, 34)), Lot { color: :pink })
   coasts.pass_days(200, 32)
   for cell, pile in coasts.real.sand.cells {
     expect pile.pink == 0 or cell % grid.columns + cell / grid.columns < 99
@@ -135,7 +136,7 @@ test "no sand gets through a slanting wall" {
 test "sand gets through a barrier" {
   var coasts = Comparison()
   coasts.build(Work { kind: :barrier, from: vec2(60, 50), to: vec2(60, 20) })
-  _ = coasts.tip_load(Target.at(vec2(56, 35)), Lot { color: :pink })
+  _ = coasts.tip_load(target_at(vec2(56, 35)), Lot { color: :pink })
   expect coasts.real.sand.cells[cell_at(61, 35)].pink == 0
   coasts.pass_days(200, 32)
   expect coasts.real.sand.cells[cell_at(61, 35)].pink > 0
@@ -154,7 +155,7 @@ test "whatever people do, the ghost is the coast that the same days make alone" 
       :build(kind, from, to) =>
         coasts.build(Work { kind, from: grid.center_of(from), to: grid.center_of(to) })
       :remove(cell) => _ = coasts.remove_near(grid.center_of(cell))
-      :tip(cell, color) => _ = coasts.tip_load(Target.at(grid.center_of(cell)), Lot { color })
+      :tip(cell, color) => _ = coasts.tip_load(target_at(grid.center_of(cell)), Lot { color })
     }
   }
 
@@ -164,9 +165,9 @@ test "whatever people do, the ghost is the coast that the same days make alone" 
 test "the record of a coast makes it again, with each day's deeds in their order" {
   var coasts = Comparison()
   coasts.pass_days(2, 32)
-  _ = coasts.tip_load(Target.at(vec2(40, 35)), Lot { color: :pink })
+  _ = coasts.tip_load(target_at(vec2(40, 35)), Lot { color: :pink })
   coasts.build(border_wall)
-  _ = coasts.tip_load(Target.at(vec2(40, 35)), Lot { color: :violet })
+  _ = coasts.tip_load(target_at(vec2(40, 35)), Lot { color: :violet })
   expect coasts.remove_near(vec2(90, 30)) is none and coasts.remove_near(vec2(42, 30)) is not none
   coasts.build(Work { kind: :barrier, from: vec2(35, 28), to: vec2(50, 28) })
   coasts.pass_days(3, -20)

@@ -2,7 +2,7 @@ import random
 import ./coast { Coast, load }
 import ./geography
 import ./grid { cell_at }
-import ./lots { Lot, Target }
+import ./lots { Lot, target_at }
 import ./pile { Pile }
 import ./weather { Swell }
 import ./works { Work }
@@ -31,11 +31,11 @@ test "a lot that's taken back at once leaves the coast as it was, even among san
   places: [(u8, u8); 3],
 ) {
   var coast = Coast()
-  _ = coast.tip_load(Target.at(vec2(60, 35)), kept)
+  _ = coast.tip_load(target_at(vec2(60, 35)), kept)
   coast.pass_days(2)
   before = copy coast
   for (x, y) in places {
-    _ = coast.tip_load(Target.at(vec2(50 + F32(x) / 12, 25 + F32(y) / 12)), slip)
+    _ = coast.tip_load(target_at(vec2(50 + F32(x) / 12, 25 + F32(y) / 12)), slip)
   }
 
   expect coast != before
@@ -46,8 +46,8 @@ test "a lot that's taken back at once leaves the coast as it was, even among san
 test "sand that has drifted, even past an end, is all taken back, and a distant lot is left alone" {
   x = each(100, 190)
   var coast = Coast()
-  _ = coast.tip_load(Target.at(vec2(30, 35)), kept)
-  _ = coast.tip_load(Target.at(vec2(F32(x), geography.shore_at(F32(x)))), slip)
+  _ = coast.tip_load(target_at(vec2(30, 35)), kept)
+  _ = coast.tip_load(target_at(vec2(F32(x), geography.shore_at(F32(x)))), slip)
   coast.pass_days(200)
   before = copy coast
   expect (before.sand.past_ends.pink > 0) == (x == 190)
@@ -62,7 +62,7 @@ test "sand that has drifted, even past an end, is all taken back, and a distant 
 
 test "two lots that have mixed each give back as much as they brought" {
   var coast = Coast()
-  for lot in [kept, slip, slip] { _ = coast.tip_load(Target.at(vec2(60, 35)), lot) }
+  for lot in [kept, slip, slip] { _ = coast.tip_load(target_at(vec2(60, 35)), lot) }
   coast.pass_days(100)
   coast.take_back(slip)
   coast.take_back(slip)
@@ -73,10 +73,10 @@ test "two lots that have mixed each give back as much as they brought" {
 
 test "a wall keeps the sand that was under it before a lot came" {
   var coast = Coast()
-  _ = coast.tip_load(Target.at(vec2(60, 35)), kept)
+  _ = coast.tip_load(target_at(vec2(60, 35)), kept)
   coast.wall_off(60)
   buried = coast.pink_between(59, 61)
-  _ = coast.tip_load(Target.at(vec2(62, 35)), slip)
+  _ = coast.tip_load(target_at(vec2(62, 35)), slip)
   coast.pass_days(100)
   coast.take_back(slip)
   expect buried > 0 and coast.pink_between(59, 61) == buried
@@ -86,7 +86,7 @@ test "a wall keeps the sand that was under it before a lot came" {
 test "a lot is dug out from under a wall that was put back on top of it" {
   (x, days) = each((60, 0), (66, 100))
   var coast = Coast()
-  _ = coast.tip_load(Target.at(vec2(60, 35)), slip)
+  _ = coast.tip_load(target_at(vec2(60, 35)), slip)
   coast.pass_days(days)
   coast.wall_off(F32(x))
   expect coast.pink_between(x - 1, x + 1) > 0
@@ -109,7 +109,7 @@ test "a lot is all taken back from its own side of a wall, at any angle and in a
   for (lot, side) in [(kept, -slip_side), (slip, slip_side)] {
     for _ in 0..3 {
       spot = x + side * F32(dice.between(3, 8))
-      _ = coast.tip_load(Target.at(vec2(spot, geography.shore_at(spot))), lot)
+      _ = coast.tip_load(target_at(vec2(spot, geography.shore_at(spot))), lot)
     }
   }
 
@@ -125,7 +125,7 @@ test "a lot is all taken back from its own side of a wall, at any angle and in a
 test "sand that has drifted round a short wall is taken back last" {
   var coast = Coast()
   coast.build(Work { kind: :wall, from: vec2(63, 48), to: vec2(63, 35) })
-  for lot in [kept, slip] { _ = coast.tip_load(Target.at(vec2(60, 36)), lot) }
+  for lot in [kept, slip] { _ = coast.tip_load(target_at(vec2(60, 36)), lot) }
   coast.pass_days(100)
   behind_wall = cell_at(65, 36)
   drifted = coast.sand.cells[behind_wall].pink

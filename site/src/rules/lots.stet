@@ -10,8 +10,6 @@ pub data Lot { color: Color, number: Int = 0 }
 // `spot` is where a load falls, and `aim` is the place that the viewer pointed at.
 pub data Target { spot: Vec2, aim: Vec2 }
 
-pub fn Target.at(place: Vec2) -> Target { Target { spot: place, aim: place } }
-
 // Whether the load may spread to a cell, which it mustn't across a wall from either place.
 pub fn Target.reaches(self, cell: Cell, walls: Walls) -> Bool {
   not walls.lie_between(@spot, grid.center_of(cell))

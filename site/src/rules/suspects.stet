@@ -2,17 +2,18 @@
 import shading { Vec2 }
 import ./history { Event }
 import ./pile { Color }
-import ./towns { Town }
+import ./towns
 import ./works { Work }
 
 // A work is known by the position of the event that built it, since another may later be built on
 // the very same cells.
 pub type Charge = built(Size) | tipped(Color)
 
-// A work's place runs from one end to the other, and a tipping spot ends where it begins.
-pub data Place { from: Vec2, to: Vec2 }
+// A line on the map that shows where a suspect was. A work's runs from one of its ends to the
+// other, and a tipping spot's ends where it begins.
+pub data Mark { from: Vec2, to: Vec2 }
 
-pub data Suspect { name: Text, charge: Charge, places: List<Place>, is_removed: Bool = false }
+pub data Suspect { name: Text, charge: Charge, marks: List<Mark>, is_removed: Bool = false }
 
 // `tipped` has the colors of which any sand is out of the quarry, or ever was for a day.
 pub fn line_up(events: [Event], tipped: [Color]) -> List<Suspect> {
@@ -22,12 +23,13 @@ pub fn line_up(events: [Event], tipped: [Color]) -> List<Suspect> {
     life = life_of(work, position, events)
     if not life.is_standing and not life.has_stood_a_day { continue }
 
-    name = "{town_of(work).label}'s {work.kind.name}"
+    town = towns.town_at((work.from.x + work.to.x) / 2)
+    name = "{town.label}'s {work.kind.name}"
     namesakes.get_or_insert(name, 0) += 1
     suspects.push(Suspect {
       name: if namesakes[name] == 1 { name } else { "{name} {namesakes[name]}" },
       charge: :built(position),
-      places: [Place { from: work.from, to: work.to }],
+      marks: [Mark { from: work.from, to: work.to }],
       is_removed: not life.is_standing,
     })
   }
@@ -38,7 +40,7 @@ pub fn line_up(events: [Event], tipped: [Color]) -> List<Suspect> {
     (:orange, "Orange sand"),
   ] {
     if tipped.has(color) {
-      suspects.push(Suspect { name, charge: :tipped(color), places: spots_of(color, events) })
+      suspects.push(Suspect { name, charge: :tipped(color), marks: spots_of(color, events) })
     }
   }
 
@@ -59,18 +61,12 @@ fn life_of(work: Work, built: Size, events: [Event]) -> Life {
   life
 }
 
-// Unlike `towns.town_at`, this gives a boundary to the western town.
-fn town_of(work: Work) -> Town {
-  middle = (work.from.x + work.to.x) / 2
-  Town.all.first_where(town => middle <= F32(town.east)) else :last_haven
-}
-
 // A load that was taken back before a day passed has no spot.
-fn spots_of(color: Color, events: [Event]) -> List<Place> {
-  var spots = List<Place>()
+fn spots_of(color: Color, events: [Event]) -> List<Mark> {
+  var spots = List<Mark>()
   for position, event in events {
     :tip(target, lot) = event else continue
-    spot = Place { from: target.spot, to: target.spot }
+    spot = Mark { from: target.spot, to: target.spot }
     next = events[position..].first_where(later => later is :day(_) or later == :take_back(lot))
     if lot.color == color and next is not some(:take_back(_)) and not spots.has(spot) {
       spots.push(spot)

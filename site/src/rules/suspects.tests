@@ -1,6 +1,6 @@
 import shading { vec2 }
 import ./comparison { Comparison }
-import ./lots { Lot, Target }
+import ./lots { Lot, target_at }
 import ./weather { Swell }
 
 const day = Event.day(Swell { slant: 32, energy: 500 })
@@ -44,7 +44,7 @@ test "a work belongs to the town that has its middle, or to the western one on a
 test "a removed work is a suspect, unless no day passed while it stood" {
   (build, remove) = (Event.build(wall(10)), Event.remove(wall(10)))
   expect names_in([build, day, remove]) == ["Upton's wall, removed"]
-  expect names_in([day, build, :tip(Target.at(vec2(9, 35)), Lot { color: :pink }), remove, day])
+  expect names_in([day, build, :tip(target_at(vec2(9, 35)), Lot { color: :pink }), remove, day])
     == []
 
   // One that's no suspect doesn't use up a number.
@@ -78,38 +78,38 @@ test "a work that's left out is never put back, but its twin is" {
 test "each color that was tipped is one suspect, after the works and in a fixed order" {
   var coasts = Comparison()
   for (x, color) in [(90, Color.orange), (60, :pink), (70, :pink), (60, :pink)] {
-    _ = coasts.tip_load(Target.at(vec2(F32(x), 35)), Lot { color })
+    _ = coasts.tip_load(target_at(vec2(F32(x), 35)), Lot { color })
   }
 
-  expect coasts.tip_load(Target.at(vec2(60, 75)), Lot { color: :violet }) == 0
+  expect coasts.tip_load(target_at(vec2(60, 75)), Lot { color: :violet }) == 0
   coasts.build(wall(10))
   found = coasts.suspects()
   expect found.map(suspect => suspect.name) == ["Upton's wall", "Pink sand", "Orange sand"]
-  expect found[0].places == [Place { from: vec2(10, 48), to: vec2(10, 24) }]
-  expect found[1].places == [vec2(60, 35), vec2(70, 35)].map(spot => Place { from: spot, to: spot })
+  expect found[0].marks == [Mark { from: vec2(10, 48), to: vec2(10, 24) }]
+  expect found[1].marks == [vec2(60, 35), vec2(70, 35)].map(spot => Mark { from: spot, to: spot })
 }
 
 test "sand that's taken back is a suspect, with a spot, only if a day passed while it lay there" {
   (kept, slip) = (Lot { color: :pink, number: 1 }, Lot { color: :pink, number: 2 })
   var coasts = Comparison()
-  _ = coasts.tip_load(Target.at(vec2(90, 35)), slip)
+  _ = coasts.tip_load(target_at(vec2(90, 35)), slip)
   coasts.take_back(slip)
   coasts.pass_day(Swell { slant: 32, energy: 500 })
   expect coasts.suspects().is_empty()
 
-  _ = coasts.tip_load(Target.at(vec2(60, 35)), kept)
+  _ = coasts.tip_load(target_at(vec2(60, 35)), kept)
   coasts.pass_day(Swell { slant: 32, energy: 500 })
-  _ = coasts.tip_load(Target.at(vec2(70, 35)), slip)
+  _ = coasts.tip_load(target_at(vec2(70, 35)), slip)
   for lot in [slip, kept] { coasts.take_back(lot) }
   expect coasts.real.sand.quarry == coasts.ghost.sand.quarry
-  expect coasts.suspects().map(suspect => (suspect.name, suspect.places.map(spot => spot.from)))
+  expect coasts.suspects().map(suspect => (suspect.name, suspect.marks.map(spot => spot.from)))
     == [("Pink sand", [vec2(60, 35)])]
 }
 
 test "leaving a suspect out keeps all the other events, in their order" {
   (pink, violet) = (
-    Event.tip(Target.at(vec2(60, 35)), Lot { color: :pink }),
-    Event.tip(Target.at(vec2(60, 35)), Lot { color: :violet }),
+    Event.tip(target_at(vec2(60, 35)), Lot { color: :pink }),
+    Event.tip(target_at(vec2(60, 35)), Lot { color: :violet }),
   )
   (build, remove) = (Event.build(wall(10)), Event.remove(wall(10)))
   events: List<Event> = [pink, build, violet, day, remove, pink, build]

@@ -6,8 +6,10 @@ pub table Town | label: Str   | west: Int | east: Int | center: F32 {
   last_haven   | "Last Haven" | 126       | 192       | 171
 }
 
+// A boundary belongs to the western town.
 pub fn town_at(x: F32) -> Town {
-  Town.all.first_where(town => x < F32(town.east)) else :last_haven
+  Town.all.first_where(town => x <= F32(town.east)) else :last_haven
 }
 
-expect town_at(-3) == :upton and town_at(42) == :middlewick and town_at(200) == :last_haven
+expect town_at(-3) == :upton and town_at(200) == :last_haven
+expect town_at(42) == :upton and town_at(42.1) == :middlewick

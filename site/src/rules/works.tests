@@ -1,7 +1,7 @@
 import shading { vec2 }
 import ./coast { Coast }
 import ./grid { Side, cell_at, center_of }
-import ./lots { Lot, Target }
+import ./lots { Lot, target_at }
 
 // A place on the map, in tenths of a cell.
 data Spot { x: Int, y: Int } where 0 <= x <= 1920 and 0 <= y <= 800
@@ -51,7 +51,7 @@ test "no load is tipped through a wall, at any angle" (end: Spot, east: Offset, 
   var shore = Coast()
   shore.build(Work { kind: :wall, from, to })
   for _ in 0..6 {
-    expect shore.tip_load(Target.at(place), Lot { color: :pink }) == coast.load
+    expect shore.tip_load(target_at(place), Lot { color: :pink }) == coast.load
   }
 
   // A place on the wall itself is on both its sides.

@@ -4,7 +4,7 @@ import graphics { Frame, RenderPass }
 import shading
 import ../engine { Snapshot }
 import ../inquiry { StandIn }
-import ../rules/suspects { Place }
+import ../rules/suspects { Mark }
 import ../tools { Gesture }
 import ../world { World }
 import ./air
@@ -30,7 +30,7 @@ pub type Scene {
   surveyed_day: Int,
   snapshot_count: Int = 0,
   stand_in_row: Size? = none,
-  marked: List<Place> = [],
+  marked: List<Mark> = [],
 }
 
 pub fn Scene.new(world: World) -> Scene {
@@ -52,7 +52,7 @@ pub fn Scene.follow(edit self, world: World, stand_in: StandIn?, seconds: F32) {
       none => @survey.sound(world.snapshot)
     }
 
-    @marked = stand_in?.suspect.places else []
+    @marked = stand_in?.suspect.marks else []
   }
 
   (@snapshot_count, @stand_in_row) = (world.snapshot_count, stand_in?.row)
