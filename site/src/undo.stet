@@ -49,6 +49,7 @@ pub fn latest(
   spec before = old engine.comparison()
   claim identical(engine.comparison().ghost, before.ghost)
     and engine.comparison().swells == before.swells
+  claim engine.comparison().is_touched or identical(engine, old engine)
   claim match (old steps).last() {
     some(step) => identical(steps + [step], old steps)
       and if step is :sent(lot) and has_settled(lot, old engine, old fleet) {
