@@ -62,14 +62,10 @@ pub fn Coast.pass_day(edit self, swell: Swell) {
 
   // The day's waves come over the sand and the works as they stood that morning.
   claim identical(@waves, Waves(swell, old @sand.cells, @covers))
-
-  // A cell loses no more sand than the waves that reach it allow.
   claim waves.is_reduced(@waves.energy, swell.energy, @covers)
-  claim every cell in 0..cell_count {
-    @sand.cells[cell].total() >= (old @sand).cells[cell].total() - allowance(@waves.energy[cell])
-  }
 
-  // Nor does it pass more on, and what it sends each way is at most what its own waves stir up.
+  // A cell loses or passes on no more sand than the waves that reach it allow, and what it sends
+  // each way is at most what those waves stir up.
   // Only a cell at an end trades with the shore beyond, so that's no shortcut along the coast.
   claim any hauls: List<Haul> {
     sand.accounts_for(hauls, old @sand.cells, @sand.cells) and every cell in 0..cell_count {

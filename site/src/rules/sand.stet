@@ -86,9 +86,6 @@ pub fn Sand.new(take cells: List<Pile>, past_ends: Pile, quarry: Pile) -> Sand {
 pub fn Sand.wash(edit self, moves: [Move], energy: [Energy]) {
   require energy.size == cell_count
   claim @supply == old @supply and @quarry == old @quarry
-  claim every cell in 0..cell_count {
-    @cells[cell].total() >= (old @cells)[cell].total() - allowance(energy[cell])
-  }
 
   // A cell that's in a dead calm, and that no move leads into, stays exactly as it was.
   claim every cell in 0..cell_count {
@@ -97,7 +94,8 @@ pub fn Sand.wash(edit self, moves: [Move], energy: [Energy]) {
     }
   }
 
-  // No cell moves more than its allowance in all, or more along any route than it was asked to.
+  // No cell moves more than its allowance in all, so none can lose more. Nor does one move more
+  // along any route than it was asked to.
   claim any hauls: List<Haul> {
     accounts_for(hauls, old @cells, @cells) and every cell in 0..cell_count {
       moved_by(cell, hauls) <= allowance(energy[cell])
@@ -116,10 +114,7 @@ pub fn Sand.wash(edit self, moves: [Move], energy: [Energy]) {
     }
 
     invariant every cell in 0..cell_count { moved_by(cell, hauls) <= spent[cell] }
-    invariant every cell in 0..cell_count {
-      spent[cell] <= allowance(energy[cell])
-        and @cells[cell].total() >= (old @cells)[cell].total() - spent[cell]
-    }
+    invariant every cell in 0..cell_count { spent[cell] <= allowance(energy[cell]) }
 
     grains = min(move.grains, allowance(energy[move.cell]) - spent[move.cell])
     spent[move.cell] += grains
@@ -137,10 +132,6 @@ fn Sand.carry(edit self, cell: Cell, route: Route, most: Grains) -> Pile {
         == (old @cells)[other].count(color)
           + Haul { cell, route, load: result }.change_to(other, color)
     }
-  }
-
-  claim every other in 0..cell_count {
-    @cells[other].total() >= (old @cells)[other].total() - (if other == cell { most } else { 0 })
   }
 
   match route {
