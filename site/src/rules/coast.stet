@@ -3,7 +3,7 @@ import shading
 import ./digging
 import ./drift
 import ./geography
-import ./grid { Cell, Side, cell_count }
+import ./grid { Side, cell_count }
 import ./lots { Delivery, Layer, Lot, Target }
 import ./pile { Color, Grains, Pile }
 import ./sand { Haul, Sand, allowance }
@@ -65,8 +65,8 @@ pub fn Coast.pass_day(edit self, swell: Swell) {
   claim waves.is_reduced(@waves.energy, swell.energy, @covers)
 
   // A cell loses or passes on no more sand than the waves that reach it allow, and what it sends
-  // each way is at most what those waves stir up.
-  // Only a cell at an end trades with the shore beyond, so that's no shortcut along the coast.
+  // each way is at most what those waves stir up. Only a cell at an end trades with the shore
+  // beyond, so that's no shortcut along the coast.
   claim any hauls: List<Haul> {
     sand.accounts_for(hauls, old @sand.cells, @sand.cells) and every cell in 0..cell_count {
       traded = sand.hauled(cell, :leaving, hauls) + sand.hauled(cell, :arriving, hauls)

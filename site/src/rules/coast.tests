@@ -1,5 +1,5 @@
 import shading { vec2 }
-import ./grid { cell_at }
+import ./grid { Cell, cell_at }
 import ./works { Work }
 
 fn after(days: Int, slant: weather.Slant, energy: sand.Energy) -> Coast {

@@ -142,9 +142,11 @@ test "sand gets through a barrier" {
   expect coasts.real.sand.cells[cell_at(61, 35)].pink > 0
 }
 
-type Deed = day(Swell) | build(works.Kind, Cell, Cell) | remove(Cell) | tip(Cell, Color)
+type CoastDeed = day(Swell) | build(works.Kind, Cell, Cell) | remove(Cell) | tip(Cell, Color)
 
-test "whatever people do, the ghost is the coast that the same days make alone" (deeds: [Deed; 6]) {
+test "whatever people do, the ghost is the coast that the same days make alone" (
+  deeds: [CoastDeed; 6],
+) {
   var coasts = Comparison(), alone = Coast()
   for deed in deeds {
     match deed {

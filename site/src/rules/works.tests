@@ -4,9 +4,9 @@ import ./grid { Side, cell_at, center_of }
 import ./lots { Lot, target_at }
 
 // A place on the map, in tenths of a cell.
-data Spot { x: Int, y: Int } where 0 <= x <= 1920 and 0 <= y <= 800
+data FinePlace { x: Int, y: Int } where 0 <= x <= 1920 and 0 <= y <= 800
 
-fn Spot.place(self) -> Vec2 { vec2(F32(@x), F32(@y)) / 10 }
+fn FinePlace.place(self) -> Vec2 { vec2(F32(@x), F32(@y)) / 10 }
 
 // Whether two places are on opposite sides of the line through two others, or on it.
 fn are_astride(a: Vec2, b: Vec2, from: Vec2, to: Vec2) -> Bool {
@@ -22,7 +22,10 @@ test "a work covers a strip two cells wide, with rounded ends" {
   }
 }
 
-test "no step from a cell to the next crosses a wall without meeting it" (start: Spot, end: Spot) {
+test "no step from a cell to the next crosses a wall without meeting it" (
+  start: FinePlace,
+  end: FinePlace,
+) {
   (from, to) = (start.place(), end.place())
   covers = covers_of([Work { kind: :wall, from, to }])
   for cell in 0..cell_count {
@@ -42,7 +45,11 @@ test "no step from a cell to the next crosses a wall without meeting it" (start:
 // How far a truck is from the middle of a wall, in tenths of a cell.
 type Offset = Int where -60 <= it <= 60
 
-test "no load is tipped through a wall, at any angle" (end: Spot, east: Offset, south: Offset) {
+test "no load is tipped through a wall, at any angle" (
+  end: FinePlace,
+  east: Offset,
+  south: Offset,
+) {
   set_time_limit(10m)
   middle = vec2(96, 18)
   along = (end.place() - middle).normalize_or_zero() * 8
